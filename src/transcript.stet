@@ -1,0 +1,155 @@
+// An interview, as a list of words that each have a speaker.
+import unicode
+
+// What one person said before the next label. `line` is the label's line in the imported file.
+pub data Turn { speaker: Text, line: Size, time: Text?, speech: Text }
+
+// `speaker` and `turn` are positions in a Transcript's `speakers` and `turns`.
+pub data Word { text: Text, speaker: Size, turn: Size }
+
+// The words from `from` up to, but not including, `to`.
+pub data Span { from: Size, to: Size }
+
+pub type Transcript {
+  pub readonly name: Text,
+  pub readonly turns: List<Turn>,
+  pub readonly speakers: List<Text>,
+  pub readonly words: List<Word>,
+}
+
+pub type Unreadable = no_speech | unclear_label(line: Size)
+
+pub Unreadable is Shown {
+  fn text(self) -> LogLine {
+    match self {
+      :no_speech => "no speech was found. Begin each turn with a name and a colon"
+      :unclear_label(line) => {
+        "line {line} may begin with a speaker. If so, capitalize the name. If not, indent the line"
+      }
+    }
+  }
+}
+
+// A phrase this short before a colon could be a speaker, even if it isn't capitalized.
+const max_unclear_label_words = 6
+
+const name_particles: List<Text> = [
+  "al", "bin", "da", "de", "del", "der", "la", "of", "the", "van", "von",
+]
+
+const titles: List<Text> = ["Dr.", "Gov.", "Mr.", "Mrs.", "Ms.", "Prof.", "Rep.", "Sen.", "St."]
+
+pub fn Transcript.new(name: Str, take turns: List<Turn>) -> Transcript {
+  var speakers = List<Text>(), speaker_by_key = Map<Text, Size>(), words = List<Word>()
+  for index, turn in turns {
+    speaker = speaker_by_key.get_or_insert(unicode.name_key(turn.speaker), speakers.size)
+    if speaker == speakers.size { speakers.push(turn.speaker) }
+    for text in unicode.words(without_marks(turn.speech)) {
+      words.push(Word { text, speaker, turn: index })
+    }
+  }
+
+  if words.is_empty() { fail Unreadable.no_speech }
+  Transcript { name, turns, speakers, words }
+}
+
+// Square brackets and the ellipsis character have to mean the writer's changes, so a transcriber's
+// are respelled.
+fn without_marks(speech: Str) -> Text {
+  speech.replace("[", "(").replace("]", ")").replace("…", "...")
+}
+
+// Reads lines such as `[00:12:03] MARIA OKAFOR: It leaked.` A line with no label continues the turn
+// above it, and what comes before the first label is a heading.
+pub fn parse(name: Str, contents: Str) -> Transcript {
+  var turns = List<Turn>(), known_speakers = Set<Text>()
+  for index, line in contents.trim_prefix("\u{feff}").replace("\r\n", "\n").split_in(line_ends) {
+    if new_turn(line, index + 1, known_speakers) is some(turn) {
+      known_speakers.add(unicode.name_key(turn.speaker))
+      turns.push(turn)
+    } else if edit turns.last() is some(turn) and not line.is_blank() {
+      turn.speech.add(" {line.trim()}")
+    }
+  }
+
+  Transcript.new(name, turns)
+}
+
+const line_ends = ascii_set("\r\n")
+
+// Missing a label would put one person's words in another's mouth, so this fails if it can't tell.
+fn new_turn(line: Str, number: Size, known_speakers: Set<Text>) -> Turn? {
+  colon = try label_end(line)
+  label = unicode.words(line[..colon])
+  name = label.filter(word => not is_time(word))
+  if name.is_empty() { return none }
+
+  speaker = name.join(" ")
+  if not known_speakers.has(unicode.name_key(speaker)) {
+    if line[0].is_space() { return none }
+    if not is_capitalized(name) {
+      if name.size > max_unclear_label_words { return none }
+      fail Unreadable.unclear_label(number)
+    }
+  }
+
+  time = label.first_where(is_time).map(word => Text(word.trim_chars(time_brackets)))
+  Turn { speaker, line: number, time, speech: line[colon + 1..].trim() }
+}
+
+// Returns the offset of the first colon that isn't part of a time.
+fn label_end(line: Str) -> Size? {
+  for at, byte in line.bytes {
+    is_in_time = line.get(at - 1) is some('0'..='9') and line.get(at + 1) is some('0'..='9')
+    if byte == ':' and not is_in_time { return at }
+  }
+
+  none
+}
+
+const time_brackets = ascii_set("[]()")
+
+fn is_time(word: Str) -> Bool {
+  word.has(':') and word.trim_chars(time_brackets).bytes.all(b => b is '0'..='9' | ':' | '.')
+}
+
+fn is_capitalized(name: [Str]) -> Bool {
+  not starts_small(name[0])
+    and name.all(word => not starts_small(word) or name_particles.any(each => each == word))
+}
+
+fn starts_small(word: Str) -> Bool { word.first_chars(1).char_list().any(unicode.is_lower) }
+
+pub fn Transcript.turn_of(self, word: Size) -> read Turn { @turns[@words[word].turn] }
+
+// Returns the words of a turn, which may have none.
+pub fn Transcript.turn_span(self, turn: Size) -> Span {
+  Span {
+    from: @words.partition_point(word => word.turn < turn),
+    to: @words.partition_point(word => word.turn <= turn),
+  }
+}
+
+// Returns the sentence that a word is in, which is never more than its turn.
+pub fn Transcript.sentence_at(self, word: Size) -> Span {
+  require word < @words.size
+  claim result.from <= word < result.to <= @words.size
+
+  var from = word, last = word
+  while from > 0 and not @ends_sentence(from - 1) { from -= 1 }
+  while last + 1 < @words.size and not @ends_sentence(last) { last += 1 }
+  Span { from, to: last + 1 }
+}
+
+fn Transcript.ends_sentence(self, index: Size) -> Bool {
+  word = @words[index]
+  if @words.get(index + 1)?.turn != word.turn { return true }
+
+  text = unicode.trim_where(word.text, c => c is '"' | '\'' | '”' | '’' | ')')
+  if text.ends_with("?") or text.ends_with("!") { return true }
+
+  // An initial, "U.S." and "well..." don't end one.
+  stem = text.strip_suffix(".") else return false
+  is_initial = stem.size == 1 and stem[0] is 'A'..='Z' and stem != "I"
+  not (is_initial or stem.has('.') or titles.any(title => title == text))
+}

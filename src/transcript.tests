@@ -1,0 +1,64 @@
+// Returns each word after its speaker's name.
+fn attributed(contents: Str) -> Text {
+  interview = parse("t", contents)
+  interview.words.map(word => "{interview.speakers[word.speaker]}/{word.text}").join(" ")
+}
+
+fn sentence(contents: Str, word: Size) -> Text {
+  interview = parse("t", contents)
+  span = interview.sentence_at(word)
+  interview.words[span.from..span.to].map(each => each.text).join(" ")
+}
+
+test "each word belongs to the label before it" {
+  line_end = each("\n", "\r\n", "\r")
+  expect attributed(["\u{feff}Q: Why?", "ANA:It", "", "leaked.", "Q:", "Oh"].join(line_end))
+    == "Q/Why? ANA/It ANA/leaked. Q/Oh"
+}
+
+test "a heading is nobody's words" { expect attributed("The dam\n\nA: Yes.") == "A/Yes." }
+
+test "a known speaker is recognized in any case, and when indented" {
+  expect attributed("Ana: a\nQ: b\n  ana: c") == "Ana/a Q/b Ana/c"
+}
+
+test "names can be long, and in any script" {
+  expect attributed("Dr. Jan van der Berg (Head of the Board): Ja")
+    == "Dr. Jan van der Berg (Head of the Board)/Ja"
+  expect attributed("Speaker 2: a\n王伟: b") == "Speaker 2/a 王伟/b"
+}
+
+test "a time is kept apart from the name" {
+  label = each("[00:12:03] ANA:", "00:12:03 ANA:", "ANA (00:12:03):")
+  expect parse("t", "\n{label} At 10:30.").turns
+    == [Turn { speaker: "ANA", line: 2, time: "00:12:03", speech: "At 10:30." }]
+}
+
+test "a line that may or may not name a speaker is refused" {
+  expect parse("t", "A: a\nUnknown speaker: b") fails :unclear_label(2)
+  expect attributed("A: a\n  the thing: b") == "A/a A/the A/thing: A/b"
+  expect parse("t", "A: a\nand so I said to the whole board: no").speakers == ["A"]
+}
+
+test "a file with no speech is refused" {
+  expect parse("t", each("", "just some notes", "A:\nB:", ": a")) fails :no_speech
+}
+
+test "a transcriber's brackets and ellipses can't pass for the writer's" {
+  expect attributed("A: Well… [laughs]") == "A/Well... A/(laughs)"
+}
+
+test "a sentence ends at its punctuation or its turn" {
+  speech = "A: Hi. Dr. J. Roe of the U.S. said \"no.\" So did I. Then\nB: What?"
+  expect sentence(speech, 3) == "Dr. J. Roe of the U.S. said \"no.\""
+  expect sentence(speech, 9) == "So did I."
+  expect sentence(speech, 12) == "Then" and sentence(speech, 13) == "What?"
+}
+
+test "any text is read or refused" (contents: Text) {
+  interview = parse("t", "A: a\n{contents}") catch :unclear_label(_) { return }
+  for index, word in interview.words {
+    span = interview.turn_span(word.turn)
+    expect span.from <= index < span.to
+  }
+}
