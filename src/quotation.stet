@@ -1,0 +1,164 @@
+// A quotation holds no quoted text of its own. It records which of a transcript's words are kept
+// and what the writer has added between them, and its ellipses and brackets are worked out from
+// that.
+//
+// A *gap* is a place between words: gap n is just before word n.
+import ./transcript { Span, Transcript }
+
+// A bracket in the writer's words could pass them off as the speaker's.
+pub type Addition = Text where not it.has('[') and not it.has(']')
+
+pub type Quotation {
+  pub readonly source: Frozen<Transcript>,
+  pub readonly speaker: Size,
+  // The whole sentences that the quotation was taken from, and everything between them.
+  pub readonly original: Span,
+  pub readonly kept: Set<Size>,
+  // The writer's words, by gap.
+  pub readonly added: Map<Size, Addition>,
+}
+  claim @original.from < @original.to <= @source.words.size
+  claim every word in @kept {
+    @original.from <= word < @original.to and @source.words[word].speaker == @speaker
+  }
+  claim every gap, _ in @added { @original.from <= gap <= @original.to }
+
+pub type PartKind = word | ellipsis | addition
+
+// One thing that's printed, and the words of the transcript that it stands for.
+pub data Part { kind: PartKind, from: Size, to: Size }
+
+// Quotes what the speaker of the word `anchor` says in `span`. The rest of those sentences counts
+// as cut, so that starting just after a "not" is noticed.
+pub fn Quotation.pull(take source: Frozen<Transcript>, anchor: Size, span: Span) -> Quotation {
+  require span.from <= anchor < span.to <= source.words.size
+  claim result.speaker == source.words[anchor].speaker and result.added.is_empty()
+  claim every word: Size {
+    result.kept.has(word) == (span.from <= word < span.to and result.is_by_speaker(word))
+  }
+
+  speaker = source.words[anchor].speaker
+  original = source.sentence_at(anchor)
+  var quotation = Quotation { source, speaker, original, kept: Set(), added: Map() }
+  quotation.restore(span)
+  quotation
+}
+
+pub fn Quotation.is_by_speaker(self, word: Size) -> Bool {
+  word < @source.words.size and @source.words[word].speaker == @speaker
+}
+
+pub fn Quotation.cut(edit self, word: Size) {
+  claim every other: Size {
+    @kept.has(other) == ((old @kept).has(other) and other != word)
+  }
+
+  claim identical(self, Quotation { ..old self, kept: @kept })
+
+  @kept.swap_remove(word)
+}
+
+// Keeps all of the speaker's words in `span`, and widens the original if it doesn't reach them.
+pub fn Quotation.restore(edit self, span: Span) {
+  require span.to <= @source.words.size
+  claim every word: Size {
+    @kept.has(word)
+      == ((old @kept).has(word) or (span.from <= word < span.to and @is_by_speaker(word)))
+  }
+
+  claim identical(self, Quotation { ..old self, kept: @kept, original: @original })
+
+  for word in span.from..span.to {
+    if not @is_by_speaker(word) { continue }
+    if not (@original.from <= word < @original.to) {
+      sentence = @source.sentence_at(word)
+      @original = Span {
+        from: min(@original.from, sentence.from),
+        to: max(@original.to, sentence.to),
+      }
+    }
+
+    @kept.add(word)
+  }
+}
+
+// Replaces the writer's words in a gap. Blank text removes them, and so their brackets.
+pub fn Quotation.set_addition(edit self, gap: Size, take text: Addition) {
+  require @original.from <= gap <= @original.to
+  claim @added.has(gap) == not text.is_blank()
+  claim identical(self, Quotation { ..old self, added: @added })
+
+  if text.is_blank() { @added.swap_remove(gap) } else { @added[gap] = text }
+}
+
+spec fn has_part(parts: [Part], kind: PartKind, from: Int) -> Bool {
+  parts.any(part => part.kind == kind and part.from == from)
+}
+
+// Returns what's printed between the quotation marks. The editor and the exports all draw from
+// this.
+pub fn Quotation.parts(self) -> List<Part> {
+  // Each quoted word is one that this speaker said, and they come in the order that they were said.
+  claim every part in result {
+    if part.kind is :word {
+      part.to == part.from + 1 and @kept.has(part.from) and @is_by_speaker(part.from)
+    }
+  }
+
+  claim every later in 0..result.size {
+    every earlier in 0..later { result[earlier].to <= result[later].from }
+  }
+
+  // Each part starts where the last one ended, and brackets stand for no words. So nothing but an
+  // ellipsis can get from one word to another that didn't follow it.
+  claim every at in 1..result.size { result[at - 1].to == result[at].from }
+  claim every part in result {
+    if part.kind is :addition { part.to == part.from and @added.has(part.from) }
+  }
+
+  // No ellipsis is needless. It stands for cut words only, and has something else on both sides.
+  claim every at, part in result {
+    if part.kind is :ellipsis {
+      part.from < part.to
+        and (every word in part.from..part.to { not @kept.has(word) })
+        and 0 < at < result.size - 1
+        and result[at + 1].kind is not :ellipsis
+    }
+  }
+
+  // Nothing that the writer kept or added is left out.
+  claim every word in @kept { has_part(result, :word, word) }
+  claim every gap, _ in @added { has_part(result, :addition, gap) }
+
+  var parts = List<Part>()
+  for gap in @original.from..@original.to + 1 {
+    invariant every word in @kept {
+      if word < gap { has_part(parts, :word, word) }
+    }
+
+    invariant every at, _ in @added {
+      if at < gap { has_part(parts, :addition, at) }
+    }
+
+    if not @added.has(gap) and not @kept.has(gap) { continue }
+    if parts.last()?.to is some(end) and end < gap {
+      parts.push(Part { kind: :ellipsis, from: end, to: gap })
+    }
+
+    if @added.has(gap) { parts.push(Part { kind: :addition, from: gap, to: gap }) }
+    if @kept.has(gap) { parts.push(Part { kind: :word, from: gap, to: gap + 1 }) }
+  }
+
+  parts
+}
+
+pub fn Quotation.part_text(self, part: Part) -> Text {
+  match part.kind {
+    :word => @source.words[part.from].text
+    :ellipsis => "…"
+    :addition => "[{@added[part.from]}]"
+  }
+}
+
+// Returns the quotation as it's printed in the article.
+pub fn Quotation.text(self) -> Text { "“{@parts().map(part => @part_text(part)).join(" ")}”" }

@@ -1,0 +1,19 @@
+// Transcripts and quotations for other tests to share.
+import ./quotation { Quotation }
+import ./transcript { Span, Transcript }
+
+pub fn interview(contents: Str) -> Frozen<Transcript> {
+  Frozen.of(transcript.parse("ana.txt", contents) catch _ { panic("the sample is unreadable") })
+}
+
+// Quotes the words from `from` up to `to`, for the speaker of the first.
+pub fn pulled(contents: Str, from: Size, to: Size) -> Quotation {
+  Quotation.pull(interview(contents), from, Span { from, to })
+}
+
+// Quotes all that the first speaker says, and then cuts these words.
+pub fn trimmed(contents: Str, cuts: [Size] = []) -> Quotation {
+  var quoted = pulled(contents, 0, interview(contents).words.size)
+  for word in cuts { quoted.cut(word) }
+  quoted
+}
