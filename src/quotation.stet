@@ -82,6 +82,24 @@ pub fn Quotation.restore(edit self, span: Span) {
   }
 }
 
+// Returns the run of cut words that touches a gap, as far as the next thing that's printed.
+pub fn Quotation.cut_around(self, gap: Size) -> Span {
+  require @original.from <= gap <= @original.to
+  claim @original.from <= result.from <= gap <= result.to <= @original.to
+
+  var from = gap, to = gap
+  while from > @original.from
+      and not @kept.has(from - 1)
+      and (from == gap or not @added.has(from)) {
+    from -= 1
+  }
+
+  while to < @original.to and not @kept.has(to) and (to == gap or not @added.has(to)) { to += 1 }
+  Span { from, to }
+}
+
+pub fn Quotation.addition(self, gap: Size) -> Str { @added.get(gap) else "" }
+
 // Replaces the writer's words in a gap. Blank text removes them, and so their brackets.
 pub fn Quotation.set_addition(edit self, gap: Size, take text: Addition) {
   require @original.from <= gap <= @original.to
@@ -162,3 +180,14 @@ pub fn Quotation.part_text(self, part: Part) -> Text {
 
 // Returns the quotation as it's printed in the article.
 pub fn Quotation.text(self) -> Text { "“{@parts().map(part => @part_text(part)).join(" ")}”" }
+
+// Cutting a word and restoring it leaves a quotation as it was.
+pub fn restoring_undoes_a_cut(before: Quotation, word: Size) -> ProofOnly<Bool> {
+  require before.kept.has(word)
+  claim result
+
+  var after = copy before
+  after.cut(word)
+  after.restore(Span { from: word, to: word + 1 })
+  proof_only(after.kept == before.kept and after.added == before.added)
+}
