@@ -1,0 +1,142 @@
+// Finds the cuts that could change what a speaker meant.
+import unicode
+import ./quotation { Quotation }
+import ./transcript { Span }
+
+// Remarks with more words than this between them are distant.
+const max_words_between = 40
+
+pub const default_list: [u8] = embed "listed_words.txt"
+
+pub type WordList { keys: Set<Text> }
+
+// Reads words that are separated by spaces, commas or lines. A # starts a comment.
+pub fn WordList.parse(contents: Str) -> WordList {
+  WordList { keys: Set.of(contents.lines().flat_map(line => keys_in(line.cut('#').0))) }
+}
+
+pub fn WordList.standard() -> WordList { WordList.parse(default_list.utf8_lossy()) }
+
+// Returns the listed words in one of a transcript's words, which may be several, as in "no—never".
+fn WordList.found_in(self, word: Str) -> List<Text> { keys_in(word).filter(key => @keys.has(key)) }
+
+fn keys_in(text: Str) -> List<Text> {
+  folded = unicode.nfc(unicode.fold_simple(text)).replace("’", "'")
+  unicode
+    .split_where(folded, c => c != '\'' and (c.is_space() or unicode.is_punctuation_or_symbol(c)))
+    .map(piece => Text(piece.trim_chars("'")))
+    .filter(key => not key.is_empty())
+}
+
+// Returns the speaker's listed words that are missing from the quotation, even at its ends.
+fn listed_cuts(quoted: Quotation, list: WordList) -> List<Size> {
+  claim every word in quoted.original.from..quoted.original.to {
+    result.has(word)
+      == (quoted.is_by_speaker(word)
+        and not quoted.kept.has(word)
+        and is_listed(quoted, word, list))
+  }
+
+  var words = List<Size>()
+  for word in quoted.original.from..quoted.original.to {
+    if quoted.kept.has(word) or not quoted.is_by_speaker(word) { continue }
+    if is_listed(quoted, word, list) { words.push(word) }
+  }
+
+  words
+}
+
+fn is_listed(quoted: Quotation, word: Size, list: WordList) -> Bool {
+  not list.found_in(quoted.source.words[word].text).is_empty()
+}
+
+// Returns what lies between each pair of neighboring quoted words that were far apart.
+fn distant_joins(quoted: Quotation) -> List<Span> {
+  claim every before in quoted.kept {
+    every after in quoted.kept {
+      if is_distant_join(quoted, before, after) { result.has(Span { from: before + 1, to: after }) }
+    }
+  }
+
+  claim every join in result { is_distant_join(quoted, join.from - 1, join.to) }
+
+  var joins = List<Span>(), previous: Size? = none
+  for word in quoted.original.from..quoted.original.to {
+    invariant if previous is some(last) { last < word and quoted.kept.has(last) }
+    invariant every other in quoted.kept {
+      if other < word { previous is some(last) and other <= last }
+    }
+
+    invariant every join in joins { is_distant_join(quoted, join.from - 1, join.to) }
+    invariant every before in quoted.kept {
+      every after in quoted.kept {
+        if after < word and is_distant_join(quoted, before, after) {
+          joins.has(Span { from: before + 1, to: after })
+        }
+      }
+    }
+
+    if not quoted.kept.has(word) { continue }
+    if previous is some(before) {
+      between = Span { from: before + 1, to: word }
+      prove every other in quoted.kept {
+        if is_distant_join(quoted, other, word) { other == before }
+      }
+
+      if between.to - between.from > max_words_between or is_interrupted(quoted, between) {
+        joins.push(between)
+      }
+    }
+
+    previous = word
+  }
+
+  joins
+}
+
+spec fn is_distant_join(quoted: Quotation, before: Int, after: Int) -> Bool {
+  0 <= before < after <= quoted.source.words.size
+    and quoted.kept.has(before)
+    and quoted.kept.has(after)
+    and (every word in before + 1..after { not quoted.kept.has(word) })
+    and (after - before - 1 > 40
+      or any word in before + 1..after { quoted.source.words[word].speaker != quoted.speaker })
+}
+
+fn is_interrupted(quoted: Quotation, span: Span) -> Bool {
+  claim result
+    == any word in span.from..span.to { quoted.source.words[word].speaker != quoted.speaker }
+
+  quoted.source.words[span.from..span.to].any(word => word.speaker != quoted.speaker)
+}
+
+// Returns a sentence for each thing that's wrong, for the writer and the fact-checker.
+pub fn describe(quoted: Quotation, list: WordList) -> List<Text> {
+  // Neither kind of cut goes without a warning.
+  claim every word in quoted.original.from..quoted.original.to {
+    if quoted.is_by_speaker(word) and not quoted.kept.has(word) and is_listed(quoted, word, list) {
+      result.size > 0
+    }
+  }
+
+  claim every before in quoted.kept {
+    every after in quoted.kept {
+      if is_distant_join(quoted, before, after) { result.size > 0 }
+    }
+  }
+
+  var messages = List<Text>()
+  cuts = listed_cuts(quoted, list)
+  if not cuts.is_empty() {
+    found = cuts.flat_map(word => list.found_in(quoted.source.words[word].text))
+    messages.push("A cut removes {Set.of(found).map(key => "“{key}”").join(", ")}.")
+  }
+
+  for join in distant_joins(quoted) {
+    distance = (join.to - join.from).with_noun("word", "words")
+    remark = if is_interrupted(quoted, join) { ", and someone else spoke in between" } else { "" }
+    messages.push("A cut joins remarks that were {distance} apart{remark}.")
+  }
+
+  messages
+}

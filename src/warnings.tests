@@ -1,0 +1,53 @@
+import ./samples { pulled, trimmed }
+
+fn warned(quoted: Quotation) -> List<Text> { describe(quoted, WordList.standard()) }
+
+test "a harmless cut has no warning" {
+  expect warned(trimmed("ANA: It is, you know, not a knotty note.", [2, 3, 6])).is_empty()
+}
+
+test "a listed word is found whatever its case or punctuation" {
+  word = each("not", "NOT,", "'not'", "“Not.”", "safe—not", "not-so-safe")
+  expect warned(trimmed("ANA: It is {word} fine.", [2])) == ["A cut removes “not”."]
+  expect warned(trimmed("ANA: It isn’t fine.", [1])) == ["A cut removes “isn't”."]
+}
+
+test "each listed word is named once" {
+  expect warned(trimmed("ANA: It is not, not ever, never safe.", [2, 3, 5]))
+    == ["A cut removes “not”, “never”."]
+}
+
+test "pulling part of a sentence counts as cutting the rest" {
+  speech = "ANA: No. I don't think it's safe unless it's boiled. Never."
+  expect warned(pulled(speech, 4, 6)) == ["A cut removes “don't”, “unless”."]
+}
+
+test "a listed word in brackets doesn't make up for cutting it" {
+  var quoted = trimmed("ANA: It is really not very safe.", [2, 3, 4])
+  quoted.set_addition(5, "not")
+  expect warned(quoted).size == 1
+}
+
+test "remarks are distant from 41 words apart" {
+  between = each(40, 41)
+  var quoted = pulled("ANA: First. {"um ".repeat(between)}Last.", 0, 1)
+  quoted.restore(Span { from: between + 1, to: between + 2 })
+  expect warned(quoted).join("")
+    == if between == 40 { "" } else { "A cut joins remarks that were 41 words apart." }
+}
+
+test "answers to different questions are distant, whatever is added between them" {
+  var quoted = trimmed("ANA: I signed.\nQ: Not you?\nANA: Yes.")
+  quoted.set_addition(each(2, 3, 4), "and")
+  expect warned(quoted)
+    == ["A cut joins remarks that were 2 words apart, and someone else spoke in between."]
+}
+
+test "a speaker's own turns in a row aren't distant" {
+  expect warned(trimmed("ANA: It leaked, um,\nANA: badly.", [2])).is_empty()
+}
+
+test "the writer's own list replaces the standard one" {
+  list = WordList.parse("# not\nPas, jamais # rien")
+  expect describe(trimmed("ANA: a not pas rien b", [1, 2, 3]), list) == ["A cut removes “pas”."]
+}
