@@ -18,6 +18,7 @@ pub type Quotation {
   pub readonly added: Map<Size, Addition>,
 }
   claim @original.from < @original.to <= @source.words.size
+  claim @kept.size > 0
   claim every word in @kept {
     @original.from <= word < @original.to and @source.words[word].speaker == @speaker
   }
@@ -39,7 +40,7 @@ pub fn Quotation.pull(take source: Frozen<Transcript>, anchor: Size, span: Span)
 
   speaker = source.words[anchor].speaker
   original = source.sentence_at(anchor)
-  var quotation = Quotation { source, speaker, original, kept: Set(), added: Map() }
+  var quotation = Quotation { source, speaker, original, kept: Set.of([anchor]), added: Map() }
   quotation.restore(span)
   quotation
 }
@@ -49,6 +50,7 @@ pub fn Quotation.is_by_speaker(self, word: Size) -> Bool {
 }
 
 pub fn Quotation.cut(edit self, word: Size) {
+  require @kept.size > 1
   claim every other: Size {
     @kept.has(other) == ((old @kept).has(other) and other != word)
   }
@@ -183,7 +185,7 @@ pub fn Quotation.text(self) -> Text { "“{@parts().map(part => @part_text(part)
 
 // Cutting a word and restoring it leaves a quotation as it was.
 pub fn restoring_undoes_a_cut(before: Quotation, word: Size) -> ProofOnly<Bool> {
-  require before.kept.has(word)
+  require before.kept.has(word), before.kept.size > 1
   claim result
 
   var after = copy before

@@ -1,0 +1,128 @@
+// Moving and typing inside a quotation. The cursor steps over a quoted word whole, so "unsafe"
+// can't be whittled down to "safe", and goes through the writer's own words a character at a time.
+import ./graphemes
+import ./quotation { Addition, Quotation }
+import ./retyping
+
+// `offset` is in the gap's added text, and is 0 if there's none.
+pub data Spot { gap: Size, offset: Size = 0 }
+
+pub table Refusal | message: Str {
+  bracket         | "Brackets are added for you, so they can't be typed in a quotation."
+  last_word       | "That's the last quoted word. Ctrl-K takes out the whole quotation."
+  no_cut          | "There's nothing to restore here. Move next to a cut, or to a trimmed end."
+}
+
+// The cursor only stops in a gap that's beside something printed.
+fn is_stop(quoted: Quotation, gap: Size) -> Bool {
+  quoted.added.has(gap) or quoted.kept.has(gap) or (gap > 0 and quoted.kept.has(gap - 1))
+}
+
+fn stop_from(quoted: Quotation, start: Size) -> Spot? {
+  for gap in start..=quoted.original.to {
+    if is_stop(quoted, gap) { return Spot { gap } }
+  }
+
+  none
+}
+
+fn stop_before(quoted: Quotation, end: Size) -> Spot? {
+  for gap in reverse quoted.original.from..end {
+    if is_stop(quoted, gap) { return end_of_gap(quoted, gap) }
+  }
+
+  none
+}
+
+fn end_of_gap(quoted: Quotation, gap: Size) -> Spot {
+  Spot { gap, offset: quoted.addition(gap).size }
+}
+
+pub fn first_spot(quoted: Quotation) -> Spot {
+  stop_from(quoted, quoted.original.from) else panic("a quotation always keeps a word")
+}
+
+pub fn last_spot(quoted: Quotation) -> Spot {
+  stop_before(quoted, quoted.original.to + 1) else panic("a quotation always keeps a word")
+}
+
+pub fn left_of(quoted: Quotation, spot: Spot) -> Spot? {
+  if spot.offset == 0 { return stop_before(quoted, spot.gap) }
+  Spot { ..spot, offset: graphemes.previous(quoted.addition(spot.gap), spot.offset) }
+}
+
+pub fn right_of(quoted: Quotation, spot: Spot) -> Spot? {
+  if spot == end_of_gap(quoted, spot.gap) { return stop_from(quoted, spot.gap + 1) }
+  Spot { ..spot, offset: graphemes.next(quoted.addition(spot.gap), spot.offset) }
+}
+
+// Returns where the cursor belongs after an edit that may have done away with its spot.
+pub fn nearest(quoted: Quotation, spot: Spot) -> Spot {
+  if not is_stop(quoted, spot.gap) { return stop_from(quoted, spot.gap) else last_spot(quoted) }
+  Spot { ..spot, offset: graphemes.start(quoted.addition(spot.gap), spot.offset) }
+}
+
+// Each edit returns the cursor's new spot, and changes nothing if it's refused.
+pub fn insert(edit quoted: Quotation, spot: Spot, typed: Str) -> Spot {
+  before = Text(quoted.addition(spot.gap))
+  after =
+    Addition.of(before[..spot.offset] + typed + before[spot.offset..]) else fail Refusal.bracket
+  quoted.set_addition(spot.gap, after)
+
+  // A word isn't compared with the source until it's finished, since "not" may become "nothing".
+  has_finished_word = typed.ends_with(" ") and spot.offset == before.size
+  if not has_finished_word {
+    return nearest(quoted, Spot { ..spot, offset: spot.offset + typed.size })
+  }
+
+  gap = retyping.settle(edit quoted, spot.gap)
+  quoted.set_addition(gap, "{quoted.addition(gap)} ")
+  nearest(quoted, end_of_gap(quoted, gap))
+}
+
+// Removes the quoted word or the added character before the cursor, looking past an ellipsis.
+pub fn erase_back(edit quoted: Quotation, spot: Spot) -> Spot {
+  left = left_of(quoted, spot) else return spot
+  if left.gap == spot.gap { return erase_added(edit quoted, left, spot.offset) }
+  if not quoted.kept.has(left.gap) { return erase_back(edit quoted, left) }
+
+  cut_word(edit quoted, left.gap)
+  nearest(quoted, spot)
+}
+
+pub fn erase_forward(edit quoted: Quotation, spot: Spot) -> Spot {
+  right = right_of(quoted, spot) else return spot
+  if right.gap == spot.gap { return erase_added(edit quoted, spot, right.offset) }
+  if not quoted.kept.has(spot.gap) { return erase_forward(edit quoted, right) }
+
+  cut_word(edit quoted, spot.gap)
+  if is_stop(quoted, spot.gap) { return nearest(quoted, spot) }
+  stop_before(quoted, spot.gap) else first_spot(quoted)
+}
+
+fn erase_added(edit quoted: Quotation, start: Spot, end_offset: Size) -> Spot {
+  text = Text(quoted.addition(start.gap))
+  quoted.set_addition(start.gap, text[..start.offset] + text[end_offset..])
+  nearest(quoted, start)
+}
+
+fn cut_word(edit quoted: Quotation, word: Size) {
+  if quoted.kept.size == 1 { fail Refusal.last_word }
+  quoted.cut(word)
+  retyping.settle_all(edit quoted)
+}
+
+// Puts back the cut that the cursor is beside.
+pub fn restore_cut(edit quoted: Quotation, spot: Spot) -> Spot {
+  kept_before = quoted.kept.size
+  quoted.restore(quoted.cut_around(spot.gap))
+  if quoted.kept.size == kept_before { fail Refusal.no_cut }
+  spot
+}
+
+// Puts back all of the original, and drops the writer's words.
+pub fn restore_original(edit quoted: Quotation, spot: Spot) -> Spot {
+  for gap in quoted.added.keys() { quoted.set_addition(gap, "") }
+  quoted.restore(quoted.original)
+  nearest(quoted, spot)
+}

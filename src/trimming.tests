@@ -1,0 +1,89 @@
+import ./samples { trimmed }
+
+const remark = "ANA: It is not safe to drink."
+
+// Shows the quotation with a bar for the cursor.
+fn drawn(quoted: Quotation, spot: Spot) -> Text {
+  var pieces = List<Text>(), is_placed = false
+  for part in quoted.parts() {
+    var text = quoted.part_text(part)
+    if part.from == spot.gap and not is_placed {
+      text.insert(if part.kind is :addition { spot.offset + 1 } else { 0 }, "|")
+      is_placed = true
+    }
+
+    pieces.push(text)
+  }
+
+  pieces.join(" ") + if is_placed { "" } else { "|" }
+}
+
+// < and > are arrows, ~ is Backspace, _ is Delete, ^ restores a cut and * restores everything.
+fn after(keys: Str, contents: Str = remark) -> Text {
+  var quoted = trimmed(contents), spot = first_spot(quoted)
+  for key in keys.chars {
+    spot = match key {
+      '<' => left_of(quoted, spot) else spot
+      '>' => right_of(quoted, spot) else spot
+      '~' => erase_back(edit quoted, spot)
+      '_' => erase_forward(edit quoted, spot)
+      '^' => restore_cut(edit quoted, spot)
+      '*' => restore_original(edit quoted, spot)
+      else => insert(edit quoted, spot, "{key}")
+    }
+  }
+
+  drawn(quoted, spot)
+}
+
+test "Backspace and Delete cut whole words, and carry on past the ellipsis" {
+  expect after(">>>~") == "It is … |safe to drink."
+  expect after(">>>~~") == "It … |safe to drink."
+  expect after(">__") == "It |… safe to drink."
+  expect after(">>_<_") == "It |… safe to drink."
+}
+
+test "the cursor stays inside a trimmed quotation" {
+  expect after("__<<~") == "|not safe to drink."
+  expect after(">>>>>>~~>>_") == "It is not safe|"
+}
+
+test "an ellipsis is one step wide" {
+  expect after(">__>") == "It … |safe to drink."
+  expect after(">>>~~<") == "It |… safe to drink."
+}
+
+test "typing goes in brackets, where it's edited by the character" {
+  expect after("_The watr<e") == "[The wate|r] is not safe to drink."
+  expect after(">e\u{301}x<<_") == "It [|x] is not safe to drink."
+}
+
+test "erasing an addition removes its brackets" {
+  expect after(">a b~~~") == "It |is not safe to drink."
+  expect after(">   ") == "It |is not safe to drink."
+}
+
+test "a retyped word is restored at the space after it" {
+  expect after(">___is") == "It [is|] … to drink."
+  expect after(">___is ") == "It is |… to drink."
+  expect after(">___is not safe ") == "It is not safe |to drink."
+  expect after(">>>>~~~is not safe ") == "It is not safe |to drink."
+  expect after(">>_nothing like") == "It is [nothing like|] … safe to drink."
+}
+
+test "a cut is restored from either side, and at a trimmed end" {
+  expect after(">_>>_^") == "It … not |safe to drink."
+  expect after(">>>~~^") == "It is not |safe to drink."
+  expect after("__^") == "It is |not safe to drink."
+}
+
+test "restoring the original removes every mark" {
+  expect after("_Water>>_>yet*") == "It is not safe |to drink."
+}
+
+test "what can't be done is refused" {
+  expect after(each("a]", "[")) fails :bracket
+  expect after("______") fails :last_word
+  expect after(">^") fails :no_cut
+  expect after(">^", "ANA: Yes.\nQ: Why?\nANA: Because.") fails :no_cut
+}
