@@ -16,6 +16,8 @@ pub type Piece = prose(Str) | quotation(read Quotation)
 // `offset` counts bytes of the paragraph's text, in which a quotation takes one.
 pub data Position { paragraph: Size = 0, offset: Size = 0 }
 
+pub Position is Ordered
+
 pub type Article { pub readonly paragraphs: List<Frozen<Paragraph>>, pub readonly word_count: Size }
   where paragraphs.size > 0
 

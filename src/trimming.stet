@@ -7,10 +7,11 @@ import ./retyping
 // `offset` is in the gap's added text, and is 0 if there's none.
 pub data Spot { gap: Size, offset: Size = 0 }
 
-pub table Refusal | message: Str {
-  bracket         | "Brackets are added for you, so they can't be typed in a quotation."
-  last_word       | "That's the last quoted word. Ctrl-K takes out the whole quotation."
-  no_cut          | "There's nothing to restore here. Move next to a cut, or to a trimmed end."
+pub table Refusal  | message: Str {
+  bracket          | "Brackets are added for you, so they can't be typed in a quotation."
+  last_word        | "That's the last quoted word. Ctrl-K takes out the whole quotation."
+  no_cut           | "There's nothing to restore here. Move next to a cut, or to a trimmed end."
+  not_in_quotation | "Move inside a quotation first. Tab goes to the next one."
 }
 
 // The cursor only stops in a gap that's beside something printed.

@@ -1,0 +1,195 @@
+// An article with a cursor, and the commands that edit it. It knows nothing of keys or the screen.
+import ./article { Article, Paragraph, Position }
+import ./graphemes
+import ./quotation { Quotation }
+import ./retyping
+import ./trimming { Spot }
+
+// If `inside` is set, the cursor is in the quotation at `position`.
+pub data Cursor { position: Position = Position {}, inside: Spot? = none }
+
+pub type Command =
+  | write(Text)
+  | new_paragraph
+  | erase_back
+  | erase_forward
+  | restore_cut
+  | restore_original
+  | left
+  | right
+  | next_quotation
+  | previous_quotation
+
+pub type Editor { pub readonly article: Article, pub readonly cursor: Cursor = Cursor {} }
+
+pub fn Editor.new(take article: Article) -> Editor { Editor { article } }
+
+pub fn Editor.paragraph(self) -> read Paragraph {
+  @article.paragraphs[@cursor.position.paragraph].value
+}
+
+// Returns the quotation that the cursor is inside.
+pub fn Editor.quotation(self) -> read Quotation? {
+  if @cursor.inside is none { return none }
+  @paragraph().quotation_at(@cursor.position.offset)
+}
+
+// Fails with a trimming.Refusal.
+pub fn Editor.apply(edit self, command: Command) {
+  match command {
+    :write(text) => @write(text)
+    :new_paragraph => if @cursor.inside is none { @write("\n") } else { @step_out() }
+    :erase_back => @erase(@cursor_to_left(), trimming.erase_back)
+    :erase_forward => @erase(@cursor_to_right(), trimming.erase_forward)
+    :restore_cut => @trim(trimming.restore_cut)
+    :restore_original => @trim(trimming.restore_original)
+    :left => @move_to(@cursor_to_left())
+    :right => @move_to(@cursor_to_right())
+    :next_quotation => {
+      all = @article.quotation_positions()
+      is_outside = @cursor.inside is none
+      next = all.first_where(
+        each => each > @cursor.position or (is_outside and each == @cursor.position)
+      )
+      @enter(next else all.first())
+    }
+    :previous_quotation => {
+      all = @article.quotation_positions()
+      @enter(all.last_where(each => each < @cursor.position) else all.last())
+    }
+  }
+}
+
+// Sets a quotation into the article, or just after the one that the cursor is in.
+pub fn Editor.insert_quotation(edit self, take quoted: Quotation) {
+  @step_out()
+  @insert([Paragraph.of_quotation(quoted)])
+}
+
+fn Editor.write(edit self, text: Str) {
+  if @cursor.inside is not none {
+    return @trim((edit quoted, spot) => trimming.insert(edit quoted, spot, article.one_line(text)))
+  }
+
+  // Blank lines are dropped, since paragraphs are always shown and printed with one between them.
+  lines = text.split_in(line_ends)
+  var paragraphs = List<Paragraph>()
+  for index, line in lines {
+    if index == 0 or index == lines.size - 1 or not line.is_empty() {
+      paragraphs.push(Paragraph.of_prose(line))
+    }
+  }
+
+  @insert(paragraphs)
+}
+
+const line_ends = ascii_set("\r\n")
+
+fn Editor.insert(edit self, paragraphs: [Paragraph]) {
+  @replace(@cursor.position, @cursor.position, paragraphs)
+}
+
+fn Editor.replace(edit self, from: Position, to: Position, paragraphs: [Paragraph]) {
+  @cursor = Cursor { position: @article.replace(from, to, paragraphs) }
+}
+
+// Erases what's between the cursor and the next place to one side. If that's a quotation mark, the
+// cursor just steps over it.
+fn Editor.erase<E>(
+  edit self,
+  beside: Cursor,
+  in_quotation: fn(edit Quotation, Spot) -> Spot fails E,
+) {
+  match (@cursor.inside, beside.inside) {
+    (none, none) => {
+      @replace(min(@cursor.position, beside.position), max(@cursor.position, beside.position), [])
+    }
+    (some(_), some(_)) => @trim(in_quotation)
+    else => @move_to(beside)
+  }
+}
+
+// Changes the quotation that the cursor is inside.
+fn Editor.trim<E>(edit self, change: fn(edit Quotation, Spot) -> Spot fails E) {
+  spot = @cursor.inside else fail trimming.Refusal.not_in_quotation
+  var quoted: Quotation = @quotation() else panic("a cursor with a spot is at a quotation")
+  inside = change(edit quoted, spot)
+  @put_quotation(quoted, inside)
+}
+
+fn Editor.put_quotation(edit self, take quoted: Quotation, inside: Spot) {
+  position = @cursor.position
+  _ = @article.replace(position, just_after(position), [Paragraph.of_quotation(quoted)])
+  @cursor = Cursor { position, inside }
+}
+
+fn just_after(quotation_position: Position) -> Position {
+  Position { ..quotation_position, offset: quotation_position.offset + 1 }
+}
+
+// Treats the word that's being typed in a quotation as finished, which may restore it.
+pub fn Editor.finish_typing(edit self) {
+  spot = @cursor.inside else return
+  before = @quotation() else panic("a cursor with a spot is at a quotation")
+  var settled: Quotation = copy before
+  retyping.settle_all(edit settled)
+  if settled.added != before.added { @put_quotation(settled, trimming.nearest(settled, spot)) }
+}
+
+// `target` has to be a place in the article as it is now.
+pub fn Editor.move_to(edit self, target: Cursor) {
+  if target.position != @cursor.position or target.inside?.gap != @cursor.inside?.gap {
+    @finish_typing()
+  }
+
+  @cursor = target
+  if @quotation() is some(quoted) and target.inside is some(spot) {
+    @cursor.inside = trimming.nearest(quoted, spot)
+  }
+}
+
+fn Editor.step_out(edit self) {
+  if @cursor.inside is not none { @move_to(Cursor { position: just_after(@cursor.position) }) }
+}
+
+fn Editor.enter(edit self, target: Position?) {
+  position = target else return
+  quoted = @article.paragraphs[position.paragraph].quotation_at(position.offset) else {
+    panic("the position is a quotation's")
+  }
+
+  @move_to(Cursor { position, inside: trimming.first_spot(quoted) })
+}
+
+fn Editor.cursor_to_left(self) -> Cursor {
+  Position { paragraph, offset } = @cursor.position
+  if @quotation() is some(quoted) and @cursor.inside is some(spot) {
+    return Cursor { ..@cursor, inside: trimming.left_of(quoted, spot) }
+  }
+
+  if offset == 0 {
+    if paragraph == 0 { return @cursor }
+    end = @article.paragraphs[paragraph - 1].text.size
+    return Cursor { position: Position { paragraph: paragraph - 1, offset: end } }
+  }
+
+  Cursor {
+    position: Position { paragraph, offset: graphemes.previous(@paragraph().text, offset) },
+    inside: @paragraph().quotation_at(offset - 1).map(trimming.last_spot),
+  }
+}
+
+fn Editor.cursor_to_right(self) -> Cursor {
+  Position { paragraph, offset } = @cursor.position
+  if @paragraph().quotation_at(offset) is some(quoted) {
+    spot = @cursor.inside else return Cursor { ..@cursor, inside: trimming.first_spot(quoted) }
+    if trimming.right_of(quoted, spot) is some(inside) { return Cursor { ..@cursor, inside } }
+  }
+
+  if @cursor.position == @article.end() { return @cursor }
+  if offset == @paragraph().text.size {
+    return Cursor { position: Position { paragraph: paragraph + 1 } }
+  }
+
+  Cursor { position: Position { paragraph, offset: graphemes.next(@paragraph().text, offset) } }
+}

@@ -1,0 +1,72 @@
+import ./samples { trimmed }
+
+// < and > are arrows, ~ is Backspace, _ is Delete, # inserts a quotation, and Tab and % go to the
+// next and the previous one.
+fn Editor.press(edit self, keys: Str) {
+  for key in keys.chars {
+    match key {
+      '#' => @insert_quotation(trimmed("ANA: It is not safe."))
+      '<' => @apply(:left)
+      '>' => @apply(:right)
+      '~' => @apply(:erase_back)
+      '_' => @apply(:erase_forward)
+      '\n' => @apply(:new_paragraph)
+      '\t' => @apply(:next_quotation)
+      '%' => @apply(:previous_quotation)
+      else => @apply(:write("{key}"))
+    }
+  }
+}
+
+fn after(keys: Str) -> Text {
+  var writing = Editor.new(Article.new())
+  writing.press(keys)
+  writing.article.printed().trim()
+}
+
+test "prose is edited by the character, with no marks" {
+  expect after("~_Hx~i thr<e>e>>") == "Hi there"
+  expect after("ae\u{301}b<~") == "ab"
+}
+
+test "Enter splits a paragraph, and erasing joins two" {
+  expect after("ab<\n") == "a\n\nb"
+  expect after(each("a\nb<~", "a\nb<<_")) == "ab"
+}
+
+test "a paste's lines become paragraphs" {
+  var writing = Editor.new(Article.new())
+  writing.apply(:write("a\r\n\r\nb\rc"))
+  expect writing.article.paragraphs.map(paragraph => paragraph.text) == ["a", "b", "c"]
+}
+
+test "the same keys leave marks inside a quotation, and none outside" {
+  expect after("a #<<~so>> b") == "a “It is … [so] safe.” b"
+}
+
+test "erasing a quotation mark steps over it" {
+  expect after("#~~") == "“It is not”"
+  expect after("a#\t~~") == "“It is not safe.”"
+  expect after("#\t<__") == "“is not safe.”"
+}
+
+test "a retyped word is restored when the cursor leaves it" {
+  expect after("#<<~not") == "“It is … [not] safe.”"
+  expect after("#<<~not" + each(">", "\n", "<<<<", "\t")) == "“It is not safe.”"
+}
+
+test "Enter leaves a quotation, and a new one never goes inside another" {
+  expect after("#\t>\n!") == "“It is not safe.”!"
+  expect after("#\t>#") == "“It is not safe.”“It is not safe.”"
+}
+
+test "Tab goes round the quotations in both directions" {
+  expect after("\t%#\n#\ta\tb\t>c%>d") == "“[ac] It is not safe.”\n\n“[bd] It is not safe.”"
+}
+
+test "a line break that's pasted into a quotation becomes a space" {
+  var writing = Editor.new(Article.new())
+  writing.press("#<")
+  writing.apply(:write("a\nb"))
+  expect writing.article.printed() == "“It is not safe. [a b]”\n"
+}
