@@ -40,6 +40,19 @@ pub fn settle(edit quoted: Quotation, gap: Size) -> Size {
   if trailing > 0 { cut.to } else { rest_gap }
 }
 
+// Returns whether the words added in `gap` may be the beginning of a longer retyping. If "the dam
+// and the" was trimmed, it's too soon to tell which "the" has been typed.
+pub fn may_continue(quoted: Quotation, gap: Size) -> Bool {
+  typed = unicode.words(quoted.addition(gap))
+  cut = quoted.cut_around(gap)
+  first_unsure = if cut.from > quoted.original.from { cut.from + 1 } else { cut.from }
+  for start in first_unsure..cut.to - typed.size {
+    if every at in 0..typed.size { repeats(quoted, start + at, typed[at]) } { return true }
+  }
+
+  false
+}
+
 pub fn settle_all(edit quoted: Quotation) {
   for gap in quoted.added.keys().sorted() { _ = settle(edit quoted, gap) }
 }

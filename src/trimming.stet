@@ -72,7 +72,7 @@ pub fn insert(edit quoted: Quotation, spot: Spot, typed: Str) -> Spot {
 
   // A word isn't compared with the source until it's finished, since "not" may become "nothing".
   has_finished_word = typed.ends_with(" ") and spot.offset == before.size
-  if not has_finished_word {
+  if not has_finished_word or retyping.may_continue(quoted, spot.gap) {
     return nearest(quoted, Spot { ..spot, offset: spot.offset + typed.size })
   }
 
