@@ -6,6 +6,8 @@ import io
 import screen_io { ScreenIo }
 import terminal
 import extra/term_ui as ui
+import ./picker { Picker }
+import ./picker_view { Browser }
 import ./transcript { Transcript }
 import ./view
 
@@ -28,9 +30,9 @@ fn read_transcript(file: cli.File) -> Transcript {
 }
 
 // Takes over the terminal, runs the view until it ends, and then puts the terminal back.
-fn run_on_screen(edit interview: Transcript) {
+fn run_on_screen(edit browser: Browser) {
   (_, received) = terminal.full_screen(time_to_stop, screen => with ScreenIo = screen.io() {
-    ui.run(edit interview, (edit draft, edit provider) => with ui.View = edit provider {
+    ui.run(edit browser, (edit draft, edit provider) => with ui.View = edit provider {
       view.show(edit draft)
     })
   }) catch e {
@@ -42,8 +44,8 @@ fn run_on_screen(edit interview: Transcript) {
 }
 
 fn run(options: Options) {
-  var interview = read_transcript(options.transcript)
-  run_on_screen(edit interview)
+  var browser = Browser { picker: Picker.new([Frozen.of(read_transcript(options.transcript))]) }
+  run_on_screen(edit browser)
 }
 
 fn main() -> u8 {

@@ -1,0 +1,122 @@
+// The screen on which words are chosen from a transcript.
+import extra/term_ui as ui
+import extra/tui { Key }
+import ./flow { Row, Window }
+import ./picker { Picker }
+import ./styles
+
+// The cursor in the transcripts, and the phrase that it's looking for.
+pub data Browser {
+  picker: Picker,
+  phrase: Text = "",
+  is_searching: Bool = false,
+  notice: Text = "",
+}
+
+pub type Outcome = chosen | canceled
+
+const help = [
+  "Enter quote the highlight   Space start or drop a selection   , . by sentence",
+  "/ find   n find again   Tab next transcript   Esc back to the article",
+]
+
+pub fn show(edit browser: Browser) -> Outcome? {
+  var outcome: Outcome? = none
+  picker = copy browser.picker
+  ui.row(style: styles.bar, () => {
+    ui.label(" {picker.transcript().name}", width: :fill)
+    ui.label("transcript {picker.shown + 1} of {picker.transcripts.size} ")
+  })
+
+  ui.with_size((columns, rows) => {
+    ui.canvas((edit frame) => window(browser.picker, columns, rows).draw_with_cursor(edit frame))
+    if browser.is_searching { return }
+    ui.intercept_keys(event => {
+      :key(key, :plain) = event else return false
+      browser.notice = ""
+      outcome = press(edit browser, key, columns, rows)
+      true
+    })
+  })
+
+  if browser.is_searching {
+    search_line(edit browser)
+  } else {
+    ui.label(" {browser.notice}", style: styles.notice)
+  }
+
+  for line in help { ui.label(" {line}", style: styles.muted) }
+  outcome
+}
+
+fn press(edit browser: Browser, key: Key, columns: Size, rows: Size) -> Outcome? {
+  edit picker = browser.picker
+  match key {
+    :enter => return :chosen
+    :escape => return :canceled
+    :left => picker.go_to(picker.word - 1)
+    :right => picker.go_to(picker.word + 1)
+    :up => move_down(edit picker, -1, columns)
+    :down => move_down(edit picker, 1, columns)
+    :page_up => move_down(edit picker, -rows, columns)
+    :page_down => move_down(edit picker, rows, columns)
+    :home => picker.go_to(0)
+    :end => picker.go_to(picker.transcript().words.size - 1)
+    :tab => picker.show_next_transcript()
+    :char(',') => picker.go_to_sentence_start()
+    :char('.') => picker.go_to_sentence_end()
+    :char(' ') => picker.toggle_mark()
+    :char('/') => (browser.phrase, browser.is_searching) = ("", true)
+    :char('n') => find(edit browser)
+    else => {}
+  }
+
+  none
+}
+
+fn move_down(edit picker: Picker, distance: Int, columns: Size) {
+  shown = window(picker, columns, distance.abs() + 1)
+  if shown.place_below(distance, shown.column) is some(word) { picker.go_to(word) }
+}
+
+fn search_line(edit browser: Browser) {
+  ui.row(() => {
+    ui.label(" Find: ", style: styles.notice)
+    if ui.text_input("phrase", edit browser.phrase) {
+      browser.is_searching = false
+      find(edit browser)
+    }
+  })
+
+  if ui.is_pressed(:escape) { browser.is_searching = false }
+}
+
+fn find(edit browser: Browser) {
+  if browser.phrase.is_blank() { return }
+  if not browser.picker.find(browser.phrase) {
+    browser.notice = "“{browser.phrase}” isn't in this transcript."
+  }
+}
+
+// A place is a word of the transcript.
+fn window(picker: Picker, columns: Size, reach: Size) -> Window<Size> {
+  interview = picker.transcript()
+  selection = picker.selection()
+  speaker = interview.words[picker.anchor()].speaker
+  flow.around(interview.turns.size, interview.words[picker.word].turn, picker.word, reach, turn => {
+    span = interview.turn_span(turn)
+    if span.from == span.to { return [] }
+
+    var row = Row<Size> {}
+    row.add("{interview.turns[turn].speaker}: ", styles.heading)
+    for index in span.from..span.to {
+      word = interview.words[index]
+      is_selected = selection.from <= index < selection.to and word.speaker == speaker
+      style = if is_selected { styles.selected } else { styles.plain }
+      row.add(word.text, style, index)
+      row.add(" ", if index + 1 < min(selection.to, span.to) { style } else { styles.plain })
+    }
+
+    row.wrap(max(columns - flow.margin, 0)) + [Row {}]
+  })
+}

@@ -1,0 +1,50 @@
+import ./samples { interview }
+import ./transcript
+
+const left = "\x1b[D"
+const right = "\x1b[C"
+const down = "\x1b[B"
+
+// Returns the screen after these keys, and what Enter would quote.
+fn after(keys: Str) -> (tui.Frame, Text) {
+  transcripts: List<Frozen<transcript.Transcript>> = [
+    interview(
+      "Q: Is it safe?\nANA: It isn’t. We knew in March.\nQ:\nQ: So?\nANA: We said nothing."
+    ),
+    interview("BO: No comment."),
+  ]
+  var browser = Browser { picker: Picker.new(transcripts) }, session = ui.Session.new((80, 16))
+  session.send_keys(keys)
+  frame = session.render((edit provider) => with ui.View = edit provider { _ = show(edit browser) })
+  (frame, browser.picker.pull().text())
+}
+
+fn pulled(keys: Str) -> Text { after(keys).1 }
+
+test "the cursor's sentence is chosen unless a selection is started" {
+  expect pulled(left) == "“Is it safe?”"
+  expect pulled("{down}{down}") == "“So?”"
+  expect pulled("{right} {right}{right}{left}") == "“it safe?”"
+  expect pulled("{right} {right} ") == "“Is it safe?”"
+}
+
+test "a selection can go by sentences, in either direction" {
+  expect pulled("{down} ..") == "“It isn’t. We knew in March.”"
+  expect pulled("... ,") == "“We knew in March.”"
+}
+
+test "a selection holds only the speaker that it began with" {
+  (frame, quoted) = after("/knew\r ...")
+  expect quoted == "“knew in March. … We said nothing.”"
+  expect ui.highlighted_text(frame).lines()[1..] == ["knew in March.", "We said nothing."]
+}
+
+test "a search ignores case and apostrophes' shapes, and goes round" {
+  expect pulled("/IT ISN'T\r") == "“It isn’t.”"
+  expect pulled("/we\rn") == "“We said nothing.”" and pulled("/we\rnn") == "“We knew in March.”"
+  expect after("/nothing more\r").0.text().contains("“nothing more” isn't in this transcript.")
+}
+
+test "Tab goes to the next transcript, and drops the selection" {
+  expect pulled("... \t") == "“No comment.”"
+}

@@ -1,0 +1,10 @@
+// What the colors mean, on every screen.
+import extra/tui { Style }
+
+pub const plain = Style {}
+pub const muted = Style { dim: true }
+pub const heading = Style { bold: true }
+pub const bar = Style { reverse: true }
+pub const selected = Style { reverse: true }
+pub const quoted = Style { color: :cyan }
+pub const notice = Style { color: :yellow, bold: true }
