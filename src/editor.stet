@@ -90,7 +90,9 @@ fn Editor.insert(edit self, paragraphs: [Paragraph]) {
 }
 
 fn Editor.replace(edit self, from: Position, to: Position, paragraphs: [Paragraph]) {
-  @cursor = Cursor { position: @article.replace(from, to, paragraphs) }
+  end = @article.replace(from, to, paragraphs)
+  offset = graphemes.boundary(@article.paragraphs[end.paragraph].text, end.offset)
+  @cursor = Cursor { position: Position { ..end, offset } }
 }
 
 // Erases what's between the cursor and the next place to one side. If that's a quotation mark, the

@@ -29,6 +29,11 @@ test "prose is edited by the character, with no marks" {
   expect after("ae\u{301}b<~") == "ab"
 }
 
+test "the cursor is never left inside a character" {
+  expect after("🇷<🇫x") == "🇫🇷x"
+  expect after("#<\u{301}<ex") == "“It is not safe. [e\u{301}x]”"
+}
+
 test "Enter splits a paragraph, and erasing joins two" {
   expect after("ab<\n") == "a\n\nb"
   expect after(each("a\nb<~", "a\nb<<_")) == "ab"

@@ -92,6 +92,7 @@ fn locate<P: Equal>(rows: [Row<P>], cursor: P) -> (Size, Size) {
 // Returns the place nearest to `column`, this many rows down or, if that's negative, up. It skips
 // rows that have none, and stops at the document's ends.
 pub fn Window.place_below<P: Copy>(self, distance: Int, column: Size) -> P? {
+  if distance == 0 { return none }
   var found: P? = none, row = @row + distance.sign()
   while 0 <= row < @rows.size and (found is none or (row - @row).abs() <= distance.abs()) {
     found = @rows[row].place_at(column) else found
@@ -101,7 +102,7 @@ pub fn Window.place_below<P: Copy>(self, distance: Int, column: Size) -> P? {
   found
 }
 
-fn Row.place_at<P: Copy>(self, column: Size) -> P? {
+pub fn Row.place_at<P: Copy>(self, column: Size) -> P? {
   var found: P? = none, start = 0
   for glyph in @glyphs {
     if start > column and found is not none { break }

@@ -30,6 +30,9 @@ test "the cursor moves to the nearest column, past blank rows and no further tha
   shown = window(["abcd", "", "ab", "abcd"], (0, 3))
   expect shown.place_below(1, 3) == (2, 1) and shown.place_below(9, 3) == (3, 3)
   expect shown.place_below(-1, 3) is none
+
+  // A page is this long on a screen with no room for text.
+  expect shown.place_below(0, 0) is none
 }
 
 test "the cursor's row stays in the middle, except at the ends" {

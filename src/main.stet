@@ -1,17 +1,17 @@
 // quoted TRANSCRIPT
 //
-// Shows an interview on the terminal until the user quits.
+// Edits an article on the terminal until the user quits.
 import cli
 import io
 import screen_io { ScreenIo }
 import terminal
 import extra/term_ui as ui
-import ./picker { Picker }
-import ./picker_view { Browser }
+import ./app { App }
 import ./transcript { Transcript }
 import ./view
+import ./warnings { WordList }
 
-// Shows an interview's transcript.
+// Edits an article that quotes TRANSCRIPT.
 data Options { transcript: cli.File }
 
 Options is cli.Cli { transcript as "TRANSCRIPT" }
@@ -30,9 +30,11 @@ fn read_transcript(file: cli.File) -> Transcript {
 }
 
 // Takes over the terminal, runs the view until it ends, and then puts the terminal back.
-fn run_on_screen(edit browser: Browser) {
+fn run_on_screen(edit state: App) {
+  // With the mouse off, the terminal can select and copy text as usual.
+  options = ui.Options { uses_mouse: false }
   (_, received) = terminal.full_screen(time_to_stop, screen => with ScreenIo = screen.io() {
-    ui.run(edit browser, (edit draft, edit provider) => with ui.View = edit provider {
+    ui.run(edit state, options, (edit draft, edit provider) => with ui.View = edit provider {
       view.show(edit draft)
     })
   }) catch e {
@@ -44,8 +46,9 @@ fn run_on_screen(edit browser: Browser) {
 }
 
 fn run(options: Options) {
-  var browser = Browser { picker: Picker.new([Frozen.of(read_transcript(options.transcript))]) }
-  run_on_screen(edit browser)
+  interview = Frozen.of(read_transcript(options.transcript))
+  var state = App.new("Article", [interview], WordList.standard())
+  run_on_screen(edit state)
 }
 
 fn main() -> u8 {

@@ -23,7 +23,7 @@ fn press(process: HostProcess, keys: Str, expected: Str) {
 test "a transcript is shown until Ctrl-Q" with scenarios {
   on_machine(() => {
     process = start_command("ana.txt", has_terminal: true)
-    press(process, "", "ANA: It is not safe")
+    press(process, "\x14", "ANA: It is not safe")
     process.type_text("\x11")
     expect process.wait_for_exit(1s) == 0
   })

@@ -8,3 +8,6 @@ pub const bar = Style { reverse: true }
 pub const selected = Style { reverse: true }
 pub const quoted = Style { color: :cyan }
 pub const notice = Style { color: :yellow, bold: true }
+pub const mark = Style { color: :yellow, bold: true }
+pub const warning = Style { color: :red, bold: true }
+pub const addition = Style { color: :yellow }

@@ -60,7 +60,7 @@ pub fn right_of(quoted: Quotation, spot: Spot) -> Spot? {
 // Returns where the cursor belongs after an edit that may have done away with its spot.
 pub fn nearest(quoted: Quotation, spot: Spot) -> Spot {
   if not is_stop(quoted, spot.gap) { return stop_from(quoted, spot.gap) else last_spot(quoted) }
-  Spot { ..spot, offset: graphemes.start(quoted.addition(spot.gap), spot.offset) }
+  Spot { ..spot, offset: graphemes.boundary(quoted.addition(spot.gap), spot.offset) }
 }
 
 // Each edit returns the cursor's new spot, and changes nothing if it's refused.

@@ -1,8 +1,94 @@
-// What the screen shows, and what each key does.
+// The writing screen, and what each key does there.
 import extra/term_ui as ui
-import ./picker_view { Browser }
+import extra/tui { Event, Key, Mods }
+import ./app { App }
+import ./article_view
+import ./editor { Command }
+import ./picker_view
+import ./styles
 
-pub fn show(edit browser: Browser) {
-  _ = picker_view.show(edit browser)
+const prose_help = ["^T quote from a transcript   Tab next quotation", "^Q quit"]
+
+const quotation_help = [
+  "Backspace, Del cut a word   ^R restore this cut   ^O restore the original",
+  "Enter leave",
+]
+
+// This runs again after every key or timer, so the state only changes inside a handler.
+pub fn show(edit state: App) {
   if ui.is_pressed(:char('q'), mods: :ctrl) { ui.quit() }
+  if state.is_picking {
+    match picker_view.show(edit state.browser) {
+      some(:chosen) => state.quote_selection()
+      some(:canceled) => state.close_picker()
+      none => {}
+    }
+  } else {
+    show_article(edit state)
+  }
+}
+
+fn show_article(edit state: App) {
+  ui.row(style: styles.bar, () => {
+    ui.label(" {state.title}", width: :fill)
+    ui.label("{state.editor.article.word_count.with_noun("word", "words")} ")
+  })
+
+  ui.with_size((columns, rows) => {
+    ui.canvas((edit frame) => {
+      article_view.window(state.editor, state.listed, columns, rows).draw_with_cursor(edit frame)
+    })
+
+    ui.intercept_keys(event => handle(edit state, event, columns, rows))
+  })
+
+  ui.label(" {state.notice}", style: styles.notice)
+  help = if state.editor.cursor.inside is none { prose_help } else { quotation_help }
+  for line in help { ui.label(" {line}", style: styles.muted) }
+}
+
+table command_for(key: Key, mods: Mods) -> Command? {
+  :enter     | :plain => :new_paragraph
+  :backspace | _      => :erase_back
+  :delete    | _      => :erase_forward
+  :left      | _      => :left
+  :right     | _      => :right
+  :tab       | :plain => :next_quotation
+  :tab       | :shift => :previous_quotation
+  :char('r') | :ctrl  => :restore_cut
+  :char('o') | :ctrl  => :restore_original
+  _          | _      => none
+}
+
+// Returns whether the event meant anything here.
+fn handle(edit state: App, event: Event, columns: Size, rows: Size) -> Bool {
+  goal_column = state.goal_column.take()
+  state.notice = ""
+  match event {
+    :paste(text) => state.apply(:write(text))
+    :key(:char(c), :plain) => state.apply(:write("{c}"))
+    :key(:char('t'), :ctrl) => state.open_picker()
+    :key(:up, _) => move_down(edit state, -1, goal_column, columns)
+    :key(:down, _) => move_down(edit state, 1, goal_column, columns)
+    :key(:page_up, _) => move_down(edit state, -rows, goal_column, columns)
+    :key(:page_down, _) => move_down(edit state, rows, goal_column, columns)
+    :key(:home, :plain) => move_in_row(edit state, 0, columns)
+    :key(:end, :plain) => move_in_row(edit state, columns, columns)
+    :key(key, mods) => state.apply(command_for(key, mods) else return false)
+    else => return false
+  }
+
+  true
+}
+
+fn move_down(edit state: App, distance: Int, goal_column: Size?, columns: Size) {
+  shown = article_view.window(state.editor, state.listed, columns, distance.abs() + 1)
+  column = goal_column else shown.column
+  if shown.place_below(distance, column) is some(cursor) { state.editor.move_to(cursor) }
+  state.goal_column = column
+}
+
+fn move_in_row(edit state: App, column: Size, columns: Size) {
+  shown = article_view.window(state.editor, state.listed, columns, 0)
+  if shown.rows[shown.row].place_at(column) is some(cursor) { state.editor.move_to(cursor) }
 }

@@ -30,7 +30,9 @@ fn main() {
   :started(child) = exec.start("{program} ana.txt", options) else panic("it didn't start")
   terminal = Exec.stream(child, :input) else panic("it has no terminal")
   var screen = tui.Pane.new(80, 24, 0)
-  wait_for(terminal, edit screen, "not safe")
+  wait_for(terminal, edit screen, "0 words")
+  terminal.add("\x14.\r".bytes)
+  wait_for(terminal, edit screen, "“Is it safe?”")
   terminal.add("\x11".bytes)
 
   // Read to the end, since it can't end while the terminal's buffer is full.

@@ -1,0 +1,48 @@
+// The state of the interface, which ties the editor to the transcripts.
+import ./article { Article }
+import ./editor { Command, Editor }
+import ./picker { Picker }
+import ./picker_view { Browser }
+import ./transcript { Transcript }
+import ./warnings { WordList }
+
+pub data App {
+  title: Text,
+  editor: Editor,
+  browser: Browser,
+  listed: Frozen<WordList>,
+  is_picking: Bool = false,
+  // Shown until the next key.
+  notice: Text = "",
+  // The column that a run of Up and Down keys started from.
+  goal_column: Size? = none,
+}
+
+pub fn App.new(
+  title: Str,
+  take transcripts: List<Frozen<Transcript>>,
+  take listed: WordList,
+) -> App {
+  App {
+    title,
+    editor: Editor.new(Article.new()),
+    browser: Browser { picker: Picker.new(transcripts) },
+    listed: Frozen.of(listed),
+  }
+}
+
+pub fn App.apply(edit self, command: Command) {
+  @editor.apply(command) catch refusal { @notice = refusal.message }
+}
+
+pub fn App.open_picker(edit self) { @is_picking = true }
+
+pub fn App.close_picker(edit self) {
+  @browser.picker.clear_mark()
+  @is_picking = false
+}
+
+pub fn App.quote_selection(edit self) {
+  @editor.insert_quotation(@browser.picker.pull())
+  @close_picker()
+}
