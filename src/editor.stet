@@ -34,6 +34,16 @@ pub fn Editor.quotation(self) -> read Quotation? {
   @paragraph().quotation_at(@cursor.position.offset)
 }
 
+// Returns the quotation that the cursor is at or has last passed in its paragraph, or else the
+// paragraph's first.
+pub fn Editor.nearby_quotation(self) -> read Quotation? {
+  for offset in reverse 0..=@cursor.position.offset {
+    if @paragraph().quotation_at(offset) is some(quoted) { return quoted }
+  }
+
+  @paragraph().quotations.first()?.value
+}
+
 // Fails with a trimming.Refusal.
 pub fn Editor.apply(edit self, command: Command) {
   match command {

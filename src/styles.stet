@@ -11,3 +11,4 @@ pub const notice = Style { color: :yellow, bold: true }
 pub const mark = Style { color: :yellow, bold: true }
 pub const warning = Style { color: :red, bold: true }
 pub const addition = Style { color: :yellow }
+pub const cut = Style { color: :red, strike: true }

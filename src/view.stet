@@ -5,6 +5,7 @@ import ./app { App }
 import ./article_view
 import ./editor { Command }
 import ./picker_view
+import ./source_view
 import ./styles
 
 const prose_help = ["^T quote from a transcript   Tab next quotation", "^Q quit"]
@@ -35,16 +36,27 @@ fn show_article(edit state: App) {
   })
 
   ui.with_size((columns, rows) => {
+    show_text(edit state)
+    if state.editor.nearby_quotation() is some(quoted) {
+      source_view.show(quoted, state.editor.cursor.inside?.gap, state.listed, columns, rows / 2)
+    } else {
+      source_view.show_hint(rows / 2)
+    }
+  })
+
+  ui.label(" {state.notice}", style: styles.notice)
+  help = if state.editor.cursor.inside is none { prose_help } else { quotation_help }
+  for line in help { ui.label(" {line}", style: styles.muted) }
+}
+
+fn show_text(edit state: App) {
+  ui.with_size((columns, rows) => {
     ui.canvas((edit frame) => {
       article_view.window(state.editor, state.listed, columns, rows).draw_with_cursor(edit frame)
     })
 
     ui.intercept_keys(event => handle(edit state, event, columns, rows))
   })
-
-  ui.label(" {state.notice}", style: styles.notice)
-  help = if state.editor.cursor.inside is none { prose_help } else { quotation_help }
-  for line in help { ui.label(" {line}", style: styles.muted) }
 }
 
 table command_for(key: Key, mods: Mods) -> Command? {

@@ -66,6 +66,25 @@ test "a quotation with a warning is flagged in the margin until it's restored" {
   expect cursor_row(cut_not + restore) == "  “The water is| not safe to drink.”"
 }
 
+test "the original stays visible below a trimmed quotation, with its warning" {
+  screen = screen_after("{pull}\t{right}{right}{right}{delete}" + each("", "\r she said."))
+  expect screen.contains("Source: ANA, ana.txt line 1")
+  expect screen.contains("ANA: The water is not safe to drink. We knew.")
+  expect screen.contains("! A cut removes “not”.")
+  expect not screen_after("{pull}\r").contains("ANA: The water")
+}
+
+test "the panel grows for a long original, and scrolls with the cursor if it can't" {
+  (count, is_whole) = each((110, true), (900, false))
+  long = samples.interview("ANA: First {"word ".repeat(count)}last. Then more.")
+  var state = App.new("dam", [long], WordList.standard()), session = ui.Session.new((80, 24))
+  session.send_keys("{pull}{left}")
+  screen = render(edit session, edit state).text()
+  (_, some(panel)) = screen.cut_text("Source:") else panic("there's no panel")
+  expect panel.contains("last.") and panel.contains("First") == is_whole
+  expect panel.contains("The original is longer") == not is_whole
+}
+
 test "a refused key says why" {
   expect screen_after("{pull}\t]").contains("Brackets are added for you")
   expect not screen_after("{pull}\t]a").contains("Brackets")
