@@ -35,7 +35,14 @@ pub fn App.apply(edit self, command: Command) {
   @editor.apply(command) catch refusal { @notice = refusal.message }
 }
 
-pub fn App.open_picker(edit self) { @is_picking = true }
+pub fn App.open_picker(edit self) {
+  @editor.finish_typing()
+  if @editor.quotation() is some(quoted) and @editor.cursor.inside is some(spot) {
+    @browser.picker.show_source_of(quoted, spot.gap)
+  }
+
+  @is_picking = true
+}
 
 pub fn App.close_picker(edit self) {
   @browser.picker.clear_mark()
@@ -43,6 +50,10 @@ pub fn App.close_picker(edit self) {
 }
 
 pub fn App.quote_selection(edit self) {
-  @editor.insert_quotation(@browser.picker.pull())
+  @editor.apply(:quote(@browser.picker.pull())) catch refusal {
+    @browser.notice = refusal.message
+    return
+  }
+
   @close_picker()
 }

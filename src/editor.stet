@@ -10,6 +10,7 @@ pub data Cursor { position: Position = Position {}, inside: Spot? = none }
 
 pub type Command =
   | write(Text)
+  | quote(Quotation)
   | new_paragraph
   | erase_back
   | erase_forward
@@ -48,6 +49,7 @@ pub fn Editor.nearby_quotation(self) -> read Quotation? {
 pub fn Editor.apply(edit self, command: Command) {
   match command {
     :write(text) => @write(text)
+    :quote(passage) => @quote(passage)
     :new_paragraph => if @cursor.inside is none { @write("\n") } else { @step_out() }
     :erase_back => @erase(@cursor_to_left(), trimming.erase_back)
     :erase_forward => @erase(@cursor_to_right(), trimming.erase_forward)
@@ -70,10 +72,10 @@ pub fn Editor.apply(edit self, command: Command) {
   }
 }
 
-// Sets a quotation into the article, or just after the one that the cursor is in.
-pub fn Editor.insert_quotation(edit self, take quoted: Quotation) {
-  @step_out()
-  @insert([Paragraph.of_quotation(quoted)])
+// Adds a passage to the quotation that the cursor is inside, or else makes a new one of it.
+fn Editor.quote(edit self, passage: Quotation) {
+  if @cursor.inside is none { return @insert([Paragraph.of_quotation(passage)]) }
+  @trim((edit quoted, spot) => trimming.include(edit quoted, spot, passage))
 }
 
 fn Editor.write(edit self, text: Str) {

@@ -5,7 +5,7 @@ import ./samples { trimmed }
 fn Editor.press(edit self, keys: Str) {
   for key in keys.chars {
     match key {
-      '#' => @insert_quotation(trimmed("ANA: It is not safe."))
+      '#' => @apply(:quote(trimmed("ANA: It is not safe.")))
       '<' => @apply(:left)
       '>' => @apply(:right)
       '~' => @apply(:erase_back)
@@ -60,9 +60,9 @@ test "a retyped word is restored when the cursor leaves it" {
   expect after("#<<~not" + each(">", "\n", "<<<<", "\t")) == "“It is not safe.”"
 }
 
-test "Enter leaves a quotation, and a new one never goes inside another" {
+test "Enter leaves a quotation, and a passage that's quoted inside one joins it" {
   expect after("#\t>\n!") == "“It is not safe.”!"
-  expect after("#\t>#") == "“It is not safe.”“It is not safe.”"
+  expect after("#\t>_#") == "“It is not safe.”"
 }
 
 test "Tab goes round the quotations in both directions" {

@@ -22,7 +22,15 @@ table Typing | text: Str {
   accent     | "\u{301}"
 }
 
-type Step = typing(Typing) | left | right | erase_back | erase_forward | restore_cut | enter_again
+type Step =
+  | typing(Typing)
+  | left
+  | right
+  | erase_back
+  | erase_forward
+  | restore_cut
+  | enter_again
+  | include(u8)
 
 // Returns the words and ellipses that aren't in brackets, with "+" for each pair of brackets.
 fn outside_brackets(printed: Str) -> List<Text> {
@@ -66,7 +74,7 @@ test "no edits make a quotation dishonest, and restoring it removes their marks"
   steps: List<Step>,
 ) {
   var writing = Editor.new(Article.new())
-  writing.insert_quotation(samples.trimmed(speech))
+  writing.apply(:quote(samples.trimmed(speech)))
   for step in steps {
     if writing.cursor.inside is none { writing.apply(:next_quotation) }
     writing.apply(match step {
@@ -76,8 +84,9 @@ test "no edits make a quotation dishonest, and restoring it removes their marks"
       :erase_back => :erase_back
       :erase_forward => :erase_forward
       :restore_cut => :restore_cut
+      :include(at) => :quote(samples.pulled(speech, Int(at) % 9, Int(at) % 9 + 1))
       :enter_again => :next_quotation
-    }) catch :bracket | :last_word | :no_cut {}
+    }) catch :bracket | :last_word | :no_cut | :other_source {}
 
     expect_honest(writing.article.printed().trim())
   }
@@ -92,7 +101,7 @@ test "any run of words that's erased and retyped leaves no marks" {
   from = each(0..6)
   to = each(from + 1..=min(from + 5, 6))
   var writing = Editor.new(Article.new())
-  writing.insert_quotation(samples.trimmed("ANA: {words.join(" ")}"))
+  writing.apply(:quote(samples.trimmed("ANA: {words.join(" ")}")))
   writing.apply(:next_quotation)
   is_backward = each(false, true)
   for _ in 0..if is_backward { to } else { from } { writing.apply(:right) }

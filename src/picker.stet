@@ -51,6 +51,15 @@ pub fn Picker.toggle_mark(edit self) {
 
 pub fn Picker.clear_mark(edit self) { @mark = none }
 
+pub fn Picker.show_source_of(edit self, quoted: Quotation, gap: Size) {
+  @shown = @transcripts.find_where(each => each.name == quoted.source.name) else {
+    panic("a quotation's transcript is one of the story's")
+  }
+
+  @mark = none
+  @go_to(min(gap, quoted.original.to - 1))
+}
+
 pub fn Picker.show_next_transcript(edit self) {
   if @transcripts.size > 1 {
     (@shown, @word, @mark) = ((@shown + 1) % @transcripts.size, 0, none)

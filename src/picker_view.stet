@@ -1,8 +1,10 @@
 // The screen on which words are chosen from a transcript.
 import extra/term_ui as ui
-import extra/tui { Key }
+import extra/tui { Key, Style }
+import ./excerpt { Role }
 import ./flow { Row, Window }
 import ./picker { Picker }
+import ./quotation { Quotation }
 import ./styles
 
 // The cursor in the transcripts, and the phrase that it's looking for.
@@ -20,16 +22,20 @@ const help = [
   "/ find   n find again   Tab next transcript   Esc back to the article",
 ]
 
-pub fn show(edit browser: Browser) -> Outcome? {
+// `open` is the quotation that the chosen words will be added to, if they won't make a new one.
+pub fn show(edit browser: Browser, open: read Quotation?) -> Outcome? {
   var outcome: Outcome? = none
   picker = copy browser.picker
   ui.row(style: styles.bar, () => {
-    ui.label(" {picker.transcript().name}", width: :fill)
+    purpose = if open is none { "Quote from" } else { "Add to the quotation from" }
+    ui.label(" {purpose} {picker.transcript().name}", width: :fill)
     ui.label("transcript {picker.shown + 1} of {picker.transcripts.size} ")
   })
 
   ui.with_size((columns, rows) => {
-    ui.canvas((edit frame) => window(browser.picker, columns, rows).draw_with_cursor(edit frame))
+    ui.canvas(
+      (edit frame) => window(browser.picker, open, columns, rows).draw_with_cursor(edit frame)
+    )
     if browser.is_searching { return }
     ui.intercept_keys(event => {
       :key(key, :plain) = event else return false
@@ -75,7 +81,7 @@ fn press(edit browser: Browser, key: Key, columns: Size, rows: Size) -> Outcome?
 }
 
 fn move_down(edit picker: Picker, distance: Int, columns: Size) {
-  shown = window(picker, columns, distance.abs() + 1)
+  shown = window(picker, none, columns, distance.abs() + 1)
   if shown.place_below(distance, shown.column) is some(word) { picker.go_to(word) }
 }
 
@@ -98,8 +104,14 @@ fn find(edit browser: Browser) {
   }
 }
 
+table style_of(role: Role) -> Style {
+  :quoted  => styles.quoted
+  :cut     => styles.cut
+  :context => styles.plain
+}
+
 // A place is a word of the transcript.
-fn window(picker: Picker, columns: Size, reach: Size) -> Window<Size> {
+fn window(picker: Picker, open: read Quotation?, columns: Size, reach: Size) -> Window<Size> {
   interview = picker.transcript()
   selection = picker.selection()
   speaker = interview.words[picker.anchor()].speaker
@@ -112,9 +124,15 @@ fn window(picker: Picker, columns: Size, reach: Size) -> Window<Size> {
     for index in span.from..span.to {
       word = interview.words[index]
       is_selected = selection.from <= index < selection.to and word.speaker == speaker
-      style = if is_selected { styles.selected } else { styles.plain }
+      role = if open is some(quoted) and quoted.source.name == interview.name {
+        excerpt.role(quoted, index)
+      } else {
+        :context
+      }
+
+      style = Style { ..style_of(role), reverse: is_selected }
       row.add(word.text, style, index)
-      row.add(" ", if index + 1 < min(selection.to, span.to) { style } else { styles.plain })
+      row.add(" ", Style { reverse: is_selected and index + 1 < min(selection.to, span.to) })
     }
 
     row.wrap(max(columns - flow.margin, 0)) + [Row {}]

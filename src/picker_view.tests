@@ -15,7 +15,8 @@ fn after(keys: Str) -> (tui.Frame, Text) {
   ]
   var browser = Browser { picker: Picker.new(transcripts) }, session = ui.Session.new((80, 16))
   session.send_keys(keys)
-  frame = session.render((edit provider) => with ui.View = edit provider { _ = show(edit browser) })
+  frame =
+    session.render((edit provider) => with ui.View = edit provider { _ = show(edit browser, none) })
   (frame, browser.picker.pull().text())
 }
 

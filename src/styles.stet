@@ -5,7 +5,6 @@ pub const plain = Style {}
 pub const muted = Style { dim: true }
 pub const heading = Style { bold: true }
 pub const bar = Style { reverse: true }
-pub const selected = Style { reverse: true }
 pub const quoted = Style { color: :cyan }
 pub const notice = Style { color: :yellow, bold: true }
 pub const mark = Style { color: :yellow, bold: true }

@@ -3,6 +3,7 @@
 import ./graphemes
 import ./quotation { Addition, Quotation }
 import ./retyping
+import ./transcript { Span }
 
 // `offset` is in the gap's added text, and is 0 if there's none.
 pub data Spot { gap: Size, offset: Size = 0 }
@@ -12,6 +13,7 @@ pub table Refusal  | message: Str {
   last_word        | "That's the last quoted word. Ctrl-K takes out the whole quotation."
   no_cut           | "There's nothing to restore here. Move next to a cut, or to a trimmed end."
   not_in_quotation | "Move inside a quotation first. Tab goes to the next one."
+  other_source     | "A quotation can only hold one speaker's words, from one transcript."
 }
 
 // The cursor only stops in a gap that's beside something printed.
@@ -119,6 +121,18 @@ pub fn restore_cut(edit quoted: Quotation, spot: Spot) -> Spot {
   quoted.restore(quoted.cut_around(spot.gap))
   if quoted.kept.size == kept_before { fail Refusal.no_cut }
   spot
+}
+
+// Adds the words of another passage, which is how one word of a cut is restored, or remarks are
+// joined.
+pub fn include(edit quoted: Quotation, spot: Spot, passage: Quotation) -> Spot {
+  if passage.source.name != quoted.source.name or passage.speaker != quoted.speaker {
+    fail Refusal.other_source
+  }
+
+  for word in passage.kept { quoted.restore(Span { from: word, to: word + 1 }) }
+  retyping.settle_all(edit quoted)
+  nearest(quoted, spot)
 }
 
 // Puts back all of the original, and drops the writer's words.

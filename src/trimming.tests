@@ -81,6 +81,15 @@ test "restoring the original removes every mark" {
   expect after("_Water>>_>yet*") == "It is not safe |to drink."
 }
 
+test "a passage from another transcript isn't included, even if its speaker has the same name" {
+  var quoted = trimmed(remark)
+  other = Frozen.of(transcript.parse("later.txt", remark))
+  expect include(edit quoted, Spot { gap: 0 }, Quotation.pull(other, 0, Span {
+    from: 0,
+    to: 1,
+  })) fails :other_source
+}
+
 test "what can't be done is refused" {
   expect after(each("a]", "[")) fails :bracket
   expect after("______") fails :last_word

@@ -12,14 +12,14 @@ const prose_help = ["^T quote from a transcript   Tab next quotation", "^Q quit"
 
 const quotation_help = [
   "Backspace, Del cut a word   ^R restore this cut   ^O restore the original",
-  "Enter leave",
+  "^T add more from the transcript   Enter leave",
 ]
 
 // This runs again after every key or timer, so the state only changes inside a handler.
 pub fn show(edit state: App) {
   if ui.is_pressed(:char('q'), mods: :ctrl) { ui.quit() }
   if state.is_picking {
-    match picker_view.show(edit state.browser) {
+    match picker_view.show(edit state.browser, state.editor.quotation()) {
       some(:chosen) => state.quote_selection()
       some(:canceled) => state.close_picker()
       none => {}

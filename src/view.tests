@@ -85,6 +85,22 @@ test "the panel grows for a long original, and scrolls with the cursor if it can
   expect panel.contains("The original is longer") == not is_whole
 }
 
+test "one word of a cut can be restored from the transcript" {
+  cut_three = "{pull}\t{right}{right}{delete}{delete}{delete}"
+  expect cursor_row("{cut_three}{transcripts}{right} \r") == "  “The water| … not … to drink.”"
+}
+
+test "remarks are joined in the order they were said, with a warning" {
+  screen = screen_after("{transcripts}{end}\r\t{transcripts}/knew\r\r")
+  expect screen.contains("“We knew. … Yes, we did.”") and screen.contains("someone else spoke")
+}
+
+test "another speaker's words can't be added to a quotation" {
+  refused = "{pull}\t{transcripts}/lie\r\r"
+  expect screen_after(refused).contains("can only hold one speaker's words")
+  expect cursor_row("{refused}\x1b") == "  “|The water is not safe to drink.”"
+}
+
 test "a refused key says why" {
   expect screen_after("{pull}\t]").contains("Brackets are added for you")
   expect not screen_after("{pull}\t]a").contains("Brackets")
