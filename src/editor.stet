@@ -16,12 +16,26 @@ pub type Command =
   | erase_forward
   | restore_cut
   | restore_original
+  | take_out
+  | put_back
   | left
   | right
   | next_quotation
   | previous_quotation
 
-pub type Editor { pub readonly article: Article, pub readonly cursor: Cursor = Cursor {} }
+type Version { article: Article, cursor: Cursor }
+
+pub type Editor {
+  pub readonly article: Article,
+  pub readonly cursor: Cursor = Cursor {},
+  // Goes up whenever the article changes.
+  pub readonly revision: Int = 0,
+  past: List<Frozen<Version>> = [],
+  future: List<Frozen<Version>> = [],
+  // A word is undone whole, and not a letter at a time.
+  is_in_word: Bool = false,
+  clipboard: Frozen<Paragraph>? = none,
+}
 
 pub fn Editor.new(take article: Article) -> Editor { Editor { article } }
 
@@ -45,8 +59,40 @@ pub fn Editor.nearby_quotation(self) -> read Quotation? {
   @paragraph().quotations.first()?.value
 }
 
-// Fails with a trimming.Refusal.
+// Fails with a trimming.Refusal, and then changes nothing.
 pub fn Editor.apply(edit self, command: Command) {
+  (before, revision) = (@version(), @revision)
+  is_letter = command is :write(text) and text.char_count() == 1 and text != " "
+  @run(command)
+  if @revision == revision { return }
+
+  if not (is_letter and @is_in_word) { @past.push(before) }
+  @is_in_word = is_letter
+  @future.clear()
+}
+
+fn Editor.version(self) -> Frozen<Version> {
+  Frozen.of(Version { article: @article, cursor: @cursor })
+}
+
+pub fn Editor.undo(edit self) {
+  earlier = @past.pop() else return
+  @future.push(@version())
+  @return_to(earlier)
+}
+
+pub fn Editor.redo(edit self) {
+  later = @future.pop() else return
+  @past.push(@version())
+  @return_to(later)
+}
+
+fn Editor.return_to(edit self, version: Frozen<Version>) {
+  (@article, @cursor, @is_in_word) = (version.article, version.cursor, false)
+  @revision += 1
+}
+
+fn Editor.run(edit self, command: Command) {
   match command {
     :write(text) => @write(text)
     :quote(passage) => @quote(passage)
@@ -55,6 +101,8 @@ pub fn Editor.apply(edit self, command: Command) {
     :erase_forward => @erase(@cursor_to_right(), trimming.erase_forward)
     :restore_cut => @trim(trimming.restore_cut)
     :restore_original => @trim(trimming.restore_original)
+    :take_out => @take_out()
+    :put_back => @put_back()
     :left => @move_to(@cursor_to_left())
     :right => @move_to(@cursor_to_right())
     :next_quotation => {
@@ -97,6 +145,28 @@ fn Editor.write(edit self, text: Str) {
 
 const line_ends = ascii_set("\r\n")
 
+// Moves the quotation that the cursor is inside, or else the rest of the paragraph, to the
+// clipboard.
+fn Editor.take_out(edit self) {
+  @finish_typing()
+  from = @cursor.position
+  to = if @cursor.inside is none {
+    Position { ..from, offset: @paragraph().text.size }
+  } else {
+    just_after(from)
+  }
+
+  if from == to { return }
+  @clipboard = Frozen.of(@paragraph().slice(from.offset, to.offset))
+  @replace(from, to, [])
+}
+
+fn Editor.put_back(edit self) {
+  taken = copy @clipboard else return
+  @step_out()
+  @insert([taken.value])
+}
+
 fn Editor.insert(edit self, paragraphs: [Paragraph]) {
   @replace(@cursor.position, @cursor.position, paragraphs)
 }
@@ -105,6 +175,7 @@ fn Editor.replace(edit self, from: Position, to: Position, paragraphs: [Paragrap
   end = @article.replace(from, to, paragraphs)
   offset = graphemes.boundary(@article.paragraphs[end.paragraph].text, end.offset)
   @cursor = Cursor { position: Position { ..end, offset } }
+  @revision += 1
 }
 
 // Erases what's between the cursor and the next place to one side. If that's a quotation mark, the
@@ -135,6 +206,7 @@ fn Editor.put_quotation(edit self, take quoted: Quotation, inside: Spot) {
   position = @cursor.position
   _ = @article.replace(position, just_after(position), [Paragraph.of_quotation(quoted)])
   @cursor = Cursor { position, inside }
+  @revision += 1
 }
 
 fn just_after(quotation_position: Position) -> Position {
@@ -156,7 +228,7 @@ pub fn Editor.move_to(edit self, target: Cursor) {
     @finish_typing()
   }
 
-  @cursor = target
+  (@cursor, @is_in_word) = (target, false)
   if @quotation() is some(quoted) and target.inside is some(spot) {
     @cursor.inside = trimming.nearest(quoted, spot)
   }

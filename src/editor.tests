@@ -1,7 +1,7 @@
 import ./samples { trimmed }
 
 // < and > are arrows, ~ is Backspace, _ is Delete, # inserts a quotation, and Tab and % go to the
-// next and the previous one.
+// next and the previous one. ( is undo and ) is redo, and - takes out what + puts back.
 fn Editor.press(edit self, keys: Str) {
   for key in keys.chars {
     match key {
@@ -13,6 +13,10 @@ fn Editor.press(edit self, keys: Str) {
       '\n' => @apply(:new_paragraph)
       '\t' => @apply(:next_quotation)
       '%' => @apply(:previous_quotation)
+      '(' => @undo()
+      ')' => @redo()
+      '-' => @apply(:take_out)
+      '+' => @apply(:put_back)
       else => @apply(:write("{key}"))
     }
   }
@@ -74,4 +78,22 @@ test "a line break that's pasted into a quotation becomes a space" {
   writing.press("#<")
   writing.apply(:write("a\nb"))
   expect writing.article.printed() == "“It is not safe. [a b]”\n"
+}
+
+test "undo takes back a word at a time, and redo brings it back until something else is typed" {
+  expect after("one two(") == "one" and after("one two((((") == ""
+  expect after("one two((()))") == "one two"
+  expect after("one two(x)") == "one x"
+  expect after("ab<c(") == "ab"
+}
+
+test "undoing a cut removes its mark, and returns the cursor to the quotation" {
+  expect after("#\t>__(") == "“It … not safe.”"
+  expect after("#\t>_\n((x") == "x" and after("#\t>_\n(x") == "“It [x] is not safe.”"
+}
+
+test "a quotation that's moved keeps its marks and its link" {
+  expect after("#a\t>_->+") == "a“It … not safe.”"
+  expect after("#a\t>_->+\t>is ") == "a“It is not safe.”"
+  expect after("a#b\t<-\n+") == "a\n\n“It is not safe.”b"
 }

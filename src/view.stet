@@ -8,11 +8,14 @@ import ./picker_view
 import ./source_view
 import ./styles
 
-const prose_help = ["^T quote from a transcript   Tab next quotation", "^Q quit"]
+const prose_help = [
+  "^T quote from a transcript   Tab next quotation",
+  "^K take out the rest   ^U put back   ^Z undo   ^Y redo   ^Q quit",
+]
 
 const quotation_help = [
   "Backspace, Del cut a word   ^R restore this cut   ^O restore the original",
-  "^T add more from the transcript   Enter leave",
+  "^T add from the transcript   ^K take out   ^Z undo   Enter leave",
 ]
 
 // This runs again after every key or timer, so the state only changes inside a handler.
@@ -69,6 +72,8 @@ table command_for(key: Key, mods: Mods) -> Command? {
   :tab       | :shift => :previous_quotation
   :char('r') | :ctrl  => :restore_cut
   :char('o') | :ctrl  => :restore_original
+  :char('k') | :ctrl  => :take_out
+  :char('u') | :ctrl  => :put_back
   _          | _      => none
 }
 
@@ -80,6 +85,8 @@ fn handle(edit state: App, event: Event, columns: Size, rows: Size) -> Bool {
     :paste(text) => state.apply(:write(text))
     :key(:char(c), :plain) => state.apply(:write("{c}"))
     :key(:char('t'), :ctrl) => state.open_picker()
+    :key(:char('z'), :ctrl) => state.editor.undo()
+    :key(:char('y'), :ctrl) => state.editor.redo()
     :key(:up, _) => move_down(edit state, -1, goal_column, columns)
     :key(:down, _) => move_down(edit state, 1, goal_column, columns)
     :key(:page_up, _) => move_down(edit state, -rows, goal_column, columns)

@@ -107,6 +107,12 @@ test "a refused key says why" {
   expect screen_after(restore).contains("Move inside a quotation first")
 }
 
+test "a quotation is taken out and put back, and that's undone and redone" {
+  moved = "{pull} a\t\x0b{end}\x15"
+  expect cursor_row(moved + each("", "\x1a\x19")) == "   a“The water is not safe to drink.”|"
+  expect cursor_row("{moved}\x1a") == "   a|"
+}
+
 test "Up and Down keep their column, and Home and End go along the row" {
   expect cursor_row("abcd\ra\rabcde{left}{left}{up}{up}") == "  abc|d"
   expect cursor_row("{pull}{up}{home}{down}", (24, 24)) == "  safe| to drink.”"
@@ -127,6 +133,10 @@ const any_keys: List<Text> = [
   transcripts,
   restore,
   "\x0f",
+  "\x0b",
+  "\x15",
+  "\x1a",
+  "\x19",
   up,
   down,
   left,
