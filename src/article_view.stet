@@ -47,18 +47,18 @@ fn inside(position: Position, gap: Size, offset: Size) -> Cursor {
 
 fn add_quotation(edit row: Row<Cursor>, quoted: Quotation, position: Position, mark: Style) {
   row.add("“", mark, Cursor { position })
-  for index, part in quoted.parts() {
+  for index, (part, text) in quoted.printed_parts() {
     // A gap is drawn at the space before the part that follows it, or else at that part.
     gap = empty_gap(quoted, position, part.from)
     if index > 0 { row.add(" ", styles.quoted, gap) }
     match part.kind {
-      :word => row.add(quoted.part_text(part), styles.quoted, if index == 0 { gap } else { none })
-      :ellipsis => row.add(quoted.part_text(part), mark)
+      :word => row.add(text, styles.quoted, if index == 0 { gap } else { none })
+      :ellipsis => row.add(text, mark)
       :addition => {
-        text = quoted.addition(part.from)
+        added = quoted.addition(part.from)
         row.add("[", styles.mark)
-        row.add_editable(text, styles.addition, offset => inside(position, part.from, offset))
-        row.add("]", styles.mark, inside(position, part.from, text.size))
+        row.add_editable(added, styles.addition, offset => inside(position, part.from, offset))
+        row.add("]", styles.mark, inside(position, part.from, added.size))
       }
     }
   }

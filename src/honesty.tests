@@ -8,8 +8,12 @@ import ./samples
 const speech = "ANA: a b c.\nQ: X Y\nANA: d e f g."
 const spoken: List<Text> = ["a", "b", "c.", "X", "Y", "d", "e", "f", "g."]
 
+const closers = ascii_set(",.")
+
 table Typing | text: Str {
   letter     | "z"
+  comma      | ","
+  full_stop  | "."
   space      | " "
   first      | "a "
   unfinished | "b"
@@ -54,11 +58,16 @@ fn expect_honest(printed: Str) {
   expect tokens.first() != "…" and tokens.last() != "…" and not tokens.join(" ").contains("… …")
 
   var previous: Int? = none, is_marked = false
-  for token in tokens {
+  for at, token in tokens {
     if token == "…" { is_marked = true }
     if token == "…" or token == "+" { continue }
 
-    position = spoken.find(token) else panic("{token} was never said")
+    // Only the last word's comma or full stop may differ.
+    position = spoken.find_where(word => {
+      word == token
+        or (at == tokens.size - 1 and word.trim_chars(closers) == token.trim_chars(closers))
+    }) else panic("{token} was never said")
+
     expect token == token.lower_ascii()
     if previous is some(before) {
       expect position > before and is_marked == (position > before + 1)

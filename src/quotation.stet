@@ -3,6 +3,7 @@
 // that.
 //
 // A *gap* is a place between words: gap n is just before word n.
+import ./ending { Ending }
 import ./transcript { Span, Transcript }
 
 // A bracket in the writer's words could pass them off as the speaker's.
@@ -16,6 +17,7 @@ pub type Quotation {
   pub readonly kept: Set<Size>,
   // The writer's words, by gap.
   pub readonly added: Map<Size, Addition>,
+  pub ending: Ending = :as_spoken,
 }
   claim @original.from < @original.to <= @source.words.size
   claim @kept.size > 0
@@ -172,7 +174,26 @@ pub fn Quotation.parts(self) -> List<Part> {
   parts
 }
 
-pub fn Quotation.part_text(self, part: Part) -> Text {
+// Returns each part with its text.
+pub fn Quotation.printed_parts(self) -> List<(Part, Text)> {
+  claim result.size == @parts().size
+  claim every at, (part, text) in result {
+    part == @parts()[at]
+      and (if part.kind is :ellipsis { text == "…" })
+      and (if part.kind is :word and (at < result.size - 1 or @ending is :as_spoken) {
+        text == @source.words[part.from].text
+      })
+  }
+
+  var printed = @parts().map(part => (part, @part_text(part)))
+  if edit printed.last() is some(last) and last.0.kind is :word {
+    last.1 = @ending.applied_to(last.1)
+  }
+
+  printed
+}
+
+fn Quotation.part_text(self, part: Part) -> Text {
   match part.kind {
     :word => @source.words[part.from].text
     :ellipsis => "…"
@@ -181,7 +202,7 @@ pub fn Quotation.part_text(self, part: Part) -> Text {
 }
 
 // Returns the quotation as it's printed in the article.
-pub fn Quotation.text(self) -> Text { "“{@parts().map(part => @part_text(part)).join(" ")}”" }
+pub fn Quotation.text(self) -> Text { "“{@printed_parts().map(((_, text)) => text).join(" ")}”" }
 
 // Cutting a word and restoring it leaves a quotation as it was.
 pub fn restoring_undoes_a_cut(before: Quotation, word: Size) -> ProofOnly<Bool> {

@@ -1,5 +1,6 @@
 // Moving and typing inside a quotation. The cursor steps over a quoted word whole, so "unsafe"
 // can't be whittled down to "safe", and goes through the writer's own words a character at a time.
+import ./ending { Ending }
 import ./graphemes
 import ./quotation { Addition, Quotation }
 import ./retyping
@@ -67,6 +68,11 @@ pub fn nearest(quoted: Quotation, spot: Spot) -> Spot {
 
 // Each edit returns the cursor's new spot, and changes nothing if it's refused.
 pub fn insert(edit quoted: Quotation, spot: Spot, typed: Str) -> Spot {
+  if typed_ending(quoted, spot, typed) is some(ending) {
+    quoted.ending = ending
+    return spot
+  }
+
   before = Text(quoted.addition(spot.gap))
   after =
     Addition.of(before[..spot.offset] + typed + before[spot.offset..]) else fail Refusal.bracket
@@ -83,8 +89,27 @@ pub fn insert(edit quoted: Quotation, spot: Spot, typed: Str) -> Spot {
   nearest(quoted, end_of_gap(quoted, gap))
 }
 
+// Returns the ending that's asked for, if this is a comma or a full stop that can close the
+// quotation.
+fn typed_ending(quoted: Quotation, spot: Spot, typed: Str) -> Ending? {
+  ending = try Ending.all.first_where(each => each is not :as_spoken and each.mark == typed)
+  if not is_after_last_word(quoted, spot) { return none }
+  word = quoted.source.words[spot.gap - 1].text
+  if word.ends_with(typed) { return :as_spoken }
+  if ending.applied_to(word) == word { none } else { ending }
+}
+
+fn is_after_last_word(quoted: Quotation, spot: Spot) -> Bool {
+  spot == last_spot(quoted) and not quoted.added.has(spot.gap)
+}
+
 // Removes the quoted word or the added character before the cursor, looking past an ellipsis.
 pub fn erase_back(edit quoted: Quotation, spot: Spot) -> Spot {
+  if quoted.ending is not :as_spoken and is_after_last_word(quoted, spot) {
+    quoted.ending = :as_spoken
+    return spot
+  }
+
   left = left_of(quoted, spot) else return spot
   if left.gap == spot.gap { return erase_added(edit quoted, left, spot.offset) }
   if not quoted.kept.has(left.gap) { return erase_back(edit quoted, left) }
@@ -139,5 +164,6 @@ pub fn include(edit quoted: Quotation, spot: Spot, passage: Quotation) -> Spot {
 pub fn restore_original(edit quoted: Quotation, spot: Spot) -> Spot {
   for gap in quoted.added.keys() { quoted.set_addition(gap, "") }
   quoted.restore(quoted.original)
+  quoted.ending = :as_spoken
   nearest(quoted, spot)
 }

@@ -5,8 +5,8 @@ const remark = "ANA: It is not safe to drink."
 // Shows the quotation with a bar for the cursor.
 fn drawn(quoted: Quotation, spot: Spot) -> Text {
   var pieces = List<Text>(), is_placed = false
-  for part in quoted.parts() {
-    var text = quoted.part_text(part)
+  for (part, printed) in quoted.printed_parts() {
+    var text = copy printed
     if part.from == spot.gap and not is_placed {
       text.insert(if part.kind is :addition { spot.offset + 1 } else { 0 }, "|")
       is_placed = true
@@ -79,6 +79,15 @@ test "a cut is restored from either side, and at a trimmed end" {
 
 test "restoring the original removes every mark" {
   expect after("_Water>>_>yet*") == "It is not safe |to drink."
+}
+
+test "a comma or a full stop closes the quotation with no brackets, and only there" {
+  expect after(">>>>>>,") == "It is not safe to drink,|"
+  expect after(">>>>>>~~.") == "It is not safe.|"
+  expect after(">>>>>>," + each("~", ".", "*")) == "It is not safe to drink.|"
+  expect after(">>>>>>.~") == "It is not safe to|"
+  expect after(">,") == "It [,|] is not safe to drink."
+  expect after(">.", "ANA: Safe?") == "Safe? [.|]"
 }
 
 test "a passage from another transcript isn't included, even if its speaker has the same name" {
