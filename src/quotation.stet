@@ -47,12 +47,28 @@ pub fn Quotation.pull(take source: Frozen<Transcript>, anchor: Size, span: Span)
   quotation
 }
 
+// Makes a quotation from saved positions. Returns none unless they're one speaker's, in `original`.
+pub fn Quotation.rebuild(
+  take source: Frozen<Transcript>,
+  original: Span,
+  kept: [Size],
+) -> Quotation? {
+  first = try kept.first()
+  if original.to > source.words.size or not kept.all(word => original.from <= word < original.to) {
+    return none
+  }
+
+  speaker = source.words[first].speaker
+  if kept.any(word => source.words[word].speaker != speaker) { return none }
+  Quotation { source, speaker, original, kept: Set.of(kept), added: Map() }
+}
+
 pub fn Quotation.is_by_speaker(self, word: Size) -> Bool {
   word < @source.words.size and @source.words[word].speaker == @speaker
 }
 
 pub fn Quotation.cut(edit self, word: Size) {
-  require @kept.size > 1
+  require @kept.size > 1 or not @kept.has(word)
   claim every other: Size {
     @kept.has(other) == ((old @kept).has(other) and other != word)
   }

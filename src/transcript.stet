@@ -120,6 +120,8 @@ fn is_capitalized(name: [Str]) -> Bool {
 
 fn starts_small(word: Str) -> Bool { word.first_chars(1).char_list().any(unicode.is_lower) }
 
+pub fn Transcript.renamed(self, name: Str) -> Transcript { Transcript { ..self, name } }
+
 pub fn Transcript.turn_of(self, word: Size) -> read Turn { @turns[@words[word].turn] }
 
 // Returns the words of a turn, which may have none.

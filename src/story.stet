@@ -1,0 +1,128 @@
+// An article together with its transcripts, and the JSON that they're saved as.
+import json { Json }
+import ./article { Article, Paragraph, Position }
+import ./ending { Ending }
+import ./quotation { Addition, Quotation }
+import ./transcript { Span, Transcript, Turn }
+
+// No two transcripts have the same name, since that's how quotations refer to them.
+pub data Story { transcripts: List<Frozen<Transcript>>, article: Article }
+
+data SavedStory { paragraphs: List<List<SavedPiece>>, transcripts: List<SavedTranscript> }
+data SavedTranscript { name: Text, turns: List<Turn> }
+type SavedPiece = prose(Text) | quotation(SavedQuotation)
+
+data SavedQuotation {
+  transcript: Text,
+  original: Span,
+  kept: List<Size>,
+  // What `kept` pointed at. If the transcript is tampered with, this stops it quoting other words.
+  words: Text,
+  added: List<(Size, Addition)>,
+  ending: Ending,
+}
+
+SavedStory is Json { is_saved = true }
+
+pub type Damage = bad_transcript | bad_quotation(paragraph: Size)
+
+pub Damage is Shown {
+  fn text(self) -> LogLine {
+    match self {
+      :bad_transcript => "a transcript is missing, empty or repeated"
+      :bad_quotation(paragraph) =>
+        "a quotation in paragraph {paragraph} doesn't match its transcript"
+    }
+  }
+}
+
+pub fn Story.new() -> Story { Story { transcripts: [], article: Article.new() } }
+
+// Adds a transcript, unless the story has it already. One that has changed is added under a new
+// name, so that quotations keep the version that they were pulled from.
+pub fn Story.add_transcript(edit self, interview: Transcript) {
+  if @transcripts.any(each => each.turns == interview.turns) { return }
+  var name = copy interview.name, version = 1
+  while @transcript_named(name) is not none {
+    version += 1
+    name = "{interview.name} ({version})"
+  }
+
+  @transcripts.push(Frozen.of(interview.renamed(name)))
+}
+
+fn Story.transcript_named(self, name: Str) -> Frozen<Transcript>? {
+  @transcripts.first_where(each => each.name == name)
+}
+
+pub fn Story.to_json(self) -> Text {
+  json.encode(SavedStory {
+    paragraphs: @article.paragraphs.map(
+      paragraph => paragraph.pieces().map(((_, piece)) => match piece {
+        :prose(text) => SavedPiece.prose(text)
+        :quotation(quoted) => SavedPiece.quotation(saved_quotation(quoted))
+      })
+    ),
+    transcripts: @transcripts.map(each => SavedTranscript { name: each.name, turns: each.turns }),
+  })
+}
+
+fn saved_quotation(quoted: Quotation) -> SavedQuotation {
+  SavedQuotation {
+    transcript: quoted.source.name,
+    original: quoted.original,
+    kept: quoted.kept.keys().sorted(),
+    words: kept_words(quoted),
+    added: quoted.added.keys().sorted().map(gap => (gap, quoted.added[gap])),
+    ending: quoted.ending,
+  }
+}
+
+fn kept_words(quoted: Quotation) -> Text {
+  quoted.kept.keys().sorted().map(word => quoted.source.words[word].text).join(" ")
+}
+
+// Fails with a json.Error or a Damage.
+pub fn Story.from_json(contents: [u8]) -> Story {
+  saved = json.decode_saved<SavedStory>(contents)
+  var story = Story.new()
+  for each in saved.transcripts {
+    if story.transcript_named(each.name) is not none { fail Damage.bad_transcript }
+    interview = Transcript.new(each.name, each.turns) catch _ { fail Damage.bad_transcript }
+    story.transcripts.push(Frozen.of(interview))
+  }
+
+  if story.transcripts.is_empty() { fail Damage.bad_transcript }
+  var paragraphs = List<Paragraph>()
+  for index, pieces in saved.paragraphs {
+    paragraphs.push(story.read_paragraph(pieces) else fail Damage.bad_quotation(index + 1))
+  }
+
+  _ = story.article.replace(Position {}, Position {}, paragraphs)
+  story
+}
+
+fn Story.read_paragraph(self, pieces: [SavedPiece]) -> Paragraph? {
+  var paragraph = Paragraph.of_prose("")
+  for piece in pieces {
+    paragraph.append(match piece {
+      :prose(text) => Paragraph.of_prose(text)
+      :quotation(saved) => Paragraph.of_quotation(try @read_quotation(saved))
+    })
+  }
+
+  paragraph
+}
+
+fn Story.read_quotation(self, saved: SavedQuotation) -> Quotation? {
+  source = try @transcript_named(saved.transcript)
+  var quoted = try Quotation.rebuild(source, saved.original, saved.kept)
+  if kept_words(quoted) != saved.words { return none }
+  for (gap, text) in saved.added {
+    if not (saved.original.from <= gap <= saved.original.to) { return none }
+    quoted.set_addition(gap, article.one_line(text))
+  }
+
+  quoted.ending = saved.ending
+  quoted
+}
