@@ -1,9 +1,8 @@
 // The state of the interface, which ties the editor to the transcripts.
-import ./article { Article }
 import ./editor { Command, Editor }
 import ./picker { Picker }
 import ./picker_view { Browser }
-import ./transcript { Transcript }
+import ./story { Story }
 import ./warnings { WordList }
 
 pub data App {
@@ -16,20 +15,25 @@ pub data App {
   notice: Text = "",
   // The column that a run of Up and Down keys started from.
   goal_column: Size? = none,
+  saved_revision: Int = 0,
+  // Shown until a save succeeds.
+  save_problem: Text? = none,
 }
 
-pub fn App.new(
-  title: Str,
-  take transcripts: List<Frozen<Transcript>>,
-  take listed: WordList,
-) -> App {
+pub fn App.new(title: Str, take opened: Story, take listed: WordList) -> App {
   App {
     title,
-    editor: Editor.new(Article.new()),
-    browser: Browser { picker: Picker.new(transcripts) },
+    editor: Editor.new(opened.article),
+    browser: Browser { picker: Picker.new(opened.transcripts) },
     listed: Frozen.of(listed),
   }
 }
+
+pub fn App.story(self) -> Story {
+  Story { transcripts: @browser.picker.transcripts, article: @editor.article }
+}
+
+pub fn App.is_unsaved(self) -> Bool { @editor.revision != @saved_revision }
 
 pub fn App.apply(edit self, command: Command) {
   @editor.apply(command) catch refusal { @notice = refusal.message }

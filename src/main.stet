@@ -1,41 +1,44 @@
-// quoted TRANSCRIPT
+// quoted STORY [TRANSCRIPT...]
 //
-// Edits an article on the terminal until the user quits.
+// Edits the article in the folder STORY, and ties its quotations to the transcripts.
 import cli
 import io
 import screen_io { ScreenIo }
 import terminal
 import extra/term_ui as ui
 import ./app { App }
+import ./folder { Failure }
+import ./saving
 import ./transcript { Transcript }
 import ./view
-import ./warnings { WordList }
 
-// Edits an article that quotes TRANSCRIPT.
-data Options { transcript: cli.File }
+// Edits the article in the folder STORY, which is made if it's new. Each TRANSCRIPT is copied into
+// the story, so name it only once. It's plain text, with a name and a colon before each turn.
+data Options { story: cli.File, transcripts: List<cli.File> = [] }
 
-Options is cli.Cli { transcript as "TRANSCRIPT" }
+Options is cli.Cli { story as "STORY", transcripts as "TRANSCRIPT" }
 
 // How long the program has to finish after a signal such as SIGTERM.
 const time_to_stop = 5s
 
-type Failure { message: LogLine }
+fn base_name(file: cli.File) -> Str {
+  (whole, after_slash) = file.text().trim_end_chars("/").cut_last('/')
+  after_slash else whole
+}
 
 fn read_transcript(file: cli.File) -> Transcript {
-  contents = io.read_text(file.path()) catch e { fail Failure { message: "{e}" } }
-  (whole, after_slash) = file.text().cut_last('/')
-  transcript.parse(after_slash else whole, contents) catch e {
-    fail Failure { message: "{file}: {e}" }
-  }
+  contents = io.read_text(file.path())
+  transcript.parse(base_name(file), contents) catch e { fail Failure { message: "{file}: {e}" } }
 }
 
 // Takes over the terminal, runs the view until it ends, and then puts the terminal back.
-fn run_on_screen(edit state: App) {
+fn run_on_screen(story_folder: Path, edit state: App) {
   // With the mouse off, the terminal can select and copy text as usual.
   options = ui.Options { uses_mouse: false }
   (_, received) = terminal.full_screen(time_to_stop, screen => with ScreenIo = screen.io() {
     ui.run(edit state, options, (edit draft, edit provider) => with ui.View = edit provider {
       view.show(edit draft)
+      saving.handle(story_folder, edit draft)
     })
   }) catch e {
     fail Failure { message: "can't use the terminal: {e}" }
@@ -46,13 +49,37 @@ fn run_on_screen(edit state: App) {
 }
 
 fn run(options: Options) {
-  interview = Frozen.of(read_transcript(options.transcript))
-  var state = App.new("Article", [interview], WordList.standard())
-  run_on_screen(edit state)
+  story_folder = options.story.path()
+  interviews = options.transcripts.map(read_transcript)
+  if interviews.is_empty() and not folder.has_story(story_folder) {
+    fail Failure {
+      message: "{options.story} has no story. To start one, name a transcript after it",
+    }
+  }
+
+  _lock = folder.lock(story_folder)
+  var story = folder.load(story_folder)
+  for interview in interviews { story.add_transcript(interview) }
+  if not interviews.is_empty() { folder.save(story_folder, story) }
+
+  var state = App.new(base_name(options.story), story, folder.listed_words(story_folder))
+  run_on_screen(story_folder, edit state) catch failure {
+    // A terminal that went away mustn't take the last few keys with it.
+    saving.finish(story_folder, edit state)
+    fail failure
+  }
+
+  saving.finish(story_folder, edit state)
 }
 
 fn main() -> u8 {
   options = cli.read<Options>("quoted") catch e { return cli.report(e) }
-  run(options) catch failure { return io.report(1, "quoted: {failure.message}") }
+  run(options) catch e {
+    return match e {
+      Failure(failure) => io.report(1, "quoted: {failure.message}")
+      io.Error(problem) => io.report(1, "quoted: {problem}")
+    }
+  }
+
   0
 }

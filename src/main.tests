@@ -1,11 +1,18 @@
 // These tests run the real main on a simulated machine.
 import extra/tui
-import server/scenarios { CommandResult, HostProcess, becomes_true, run_command, start_command }
+import server/scenarios {
+  CommandResult, HostProcess, becomes_true, power_loss, read_file, run_command, set_disk_fault,
+  start_command, wait, write_file,
+}
 
-const interview = "Q: Is it safe?\nANA: It is not safe to drink. We knew in March.\n"
+const speech = "ANA: It is not safe to drink.\nQ: Since when?\nANA: March."
+
+// Quotes the first sentence, and cuts its third word.
+const cut_not = "\x14\r\t\x1b[C\x1b[C\x1b[3~"
+const quit = "\x11"
 
 fn on_machine(scene: fn()) {
-  scenarios.run(main, autostart: false, files: [("ana.txt", interview), ("notes.txt", "hi")], scene)
+  scenarios.run(main, autostart: false, files: [("ana.txt", speech), ("notes.txt", "hi")], scene)
 }
 
 fn screen(process: HostProcess) -> Text {
@@ -17,29 +24,126 @@ fn screen(process: HostProcess) -> Text {
 // Types the keys, and waits for the screen to show the text.
 fn press(process: HostProcess, keys: Str, expected: Str) {
   process.type_text(keys)
-  expect becomes_true(1s, () => screen(process).contains(expected))
+  expect becomes_true(3s, () => screen(process).contains(expected))
 }
 
-test "a transcript is shown until Ctrl-Q" with scenarios {
+fn open(arguments: Str) -> HostProcess {
+  process = start_command(arguments, has_terminal: true)
+  press(process, "", "^Q quit")
+  process
+}
+
+fn close(process: HostProcess) {
+  process.type_text(quit)
+  expect process.wait_for_exit(1s) == 0
+}
+
+test "a story is reopened with its links, even if its transcript has changed" with scenarios {
   on_machine(() => {
-    process = start_command("ana.txt", has_terminal: true)
-    press(process, "\x14", "ANA: It is not safe")
-    process.type_text("\x11")
-    expect process.wait_for_exit(1s) == 0
+    first = open("dam ana.txt")
+    press(first, cut_not, "“It is … safe to drink.”")
+    close(first)
+
+    write_file("ana.txt", "ANA: Something else entirely.")
+    second = open(each("dam", "dam ana.txt"))
+    press(second, "", "A cut removes “not”.")
+    press(second, "\t\x0f", "“It is not safe to drink.”")
+    close(second)
   })
 }
 
-test "a transcript that can't be read is reported" with scenarios {
+test "writing survives a signal at once, and a crash after a moment" with scenarios {
   on_machine(() => {
-    expect run_command("gone.txt")
+    first = open("dam ana.txt")
+    press(first, "My lead", "My lead")
+    match each(0, 1, 2, 3) {
+      0 => first.signal(:term)
+      1 => first.signal(:hup)
+      2 => {
+        wait(1500ms)
+        first.signal(:kill)
+      }
+      else => {
+        wait(1500ms)
+        power_loss()
+      }
+    }
+
+    wait(1s)
+    second = open("dam")
+    press(second, "", "My lead")
+    close(second)
+  })
+}
+
+test "a second editor can't open a story that's in use" with scenarios {
+  on_machine(() => {
+    first = open("dam ana.txt")
+    press(first, "Mine", "Mine")
+    expect run_command("dam ana.txt")
+      == CommandResult { exit_code: 1, stderr: "quoted: that story is open in another editor\n" }
+    close(first)
+    expect read_file("dam/story.json")?.contains("Mine") == true
+  })
+}
+
+test "a failed save is shown, and tried again" with scenarios {
+  on_machine(() => {
+    process = open("dam ana.txt")
+    set_disk_fault(:full)
+    press(process, "Precious" + each("", quit), "Not saved")
+    set_disk_fault(:ok)
+    expect becomes_true(3s, () => not screen(process).contains("Not saved"))
+    expect read_file("dam/story.json")?.contains("Precious") == true
+    close(process)
+  })
+}
+
+test "work that can't be saved is printed on the way out" with scenarios {
+  on_machine(() => {
+    process = open("dam ana.txt")
+    set_disk_fault(:full)
+    press(process, "Precious{quit}", "Not saved")
+    process.type_text(quit)
+    expect process.wait_for_exit(1s) == 1
+    expect screen(process).contains("Precious") and screen(process).contains("printed above")
+    set_disk_fault(:ok)
+  })
+}
+
+test "the story's own list of words is used" with scenarios {
+  on_machine(() => {
+    close(open("dam ana.txt"))
+    expect read_file("dam/listed-words.txt")?.contains("never") == true
+    write_file("dam/listed-words.txt", "it")
+    process = open("dam")
+    press(process, "\x14\r\t\x1b[3~", "A cut removes “it”.")
+    close(process)
+  })
+}
+
+test "a damaged story is left alone" with scenarios {
+  on_machine(() => {
+    write_file("dam/story.json", "shopping list")
+    outcome = run_command("dam ana.txt")
+    expect outcome.exit_code == 1 and outcome.stderr.contains("story.json is damaged")
+    expect read_file("dam/story.json") == "shopping list"
+  })
+}
+
+test "a transcript that's missing or can't be read is reported" with scenarios {
+  on_machine(() => {
+    expect run_command("dam gone.txt")
       == CommandResult { exit_code: 1, stderr: "quoted: \"gone.txt\": no such file or folder\n" }
-    expect run_command("notes.txt").stderr.contains("no speech was found")
+    expect run_command("dam notes.txt").stderr.contains("no speech was found")
+    expect run_command("dam").stderr.contains("To start one, name a transcript")
+    expect read_file("dam/story.json") is none
   })
 }
 
 test "it says so if there's no terminal" with scenarios {
   on_machine(() => {
-    outcome = run_command("ana.txt")
+    outcome = run_command("dam ana.txt")
     expect outcome.exit_code == 1 and outcome.stderr.contains("can't use the terminal")
   })
 }

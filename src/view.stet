@@ -9,7 +9,7 @@ import ./source_view
 import ./styles
 
 const prose_help = [
-  "^T quote from a transcript   Tab next quotation",
+  "^T quote from a transcript   Tab next quotation   ^S save",
   "^K take out the rest   ^U put back   ^Z undo   ^Y redo   ^Q quit",
 ]
 
@@ -20,7 +20,6 @@ const quotation_help = [
 
 // This runs again after every key or timer, so the state only changes inside a handler.
 pub fn show(edit state: App) {
-  if ui.is_pressed(:char('q'), mods: :ctrl) { ui.quit() }
   if state.is_picking {
     match picker_view.show(edit state.browser, state.editor.quotation()) {
       some(:chosen) => state.quote_selection()
@@ -30,6 +29,8 @@ pub fn show(edit state: App) {
   } else {
     show_article(edit state)
   }
+
+  if state.save_problem is some(problem) { ui.text(problem, style: styles.warning) }
 }
 
 fn show_article(edit state: App) {

@@ -1,6 +1,7 @@
 // A Session runs the view with no terminal.
 import ./article
 import ./samples
+import ./story { Story }
 import ./warnings { WordList }
 
 const up = "\x1b[A"
@@ -19,8 +20,9 @@ const speech = "ANA: The water is not safe to drink. We knew.\nQ: Did you lie?\n
 // Quotes the first sentence, and leaves the cursor after it.
 const pull = "\x14\r"
 
-fn new_app() -> App {
-  App.new("dam", [samples.interview(speech)], WordList.standard())
+fn new_app(contents: Str = speech) -> App {
+  opened = Story { ..Story.new(), transcripts: [samples.interview(contents)] }
+  App.new("dam", opened, WordList.standard())
 }
 
 fn render(edit session: ui.Session, edit state: App) -> tui.Frame {
@@ -76,8 +78,8 @@ test "the original stays visible below a trimmed quotation, with its warning" {
 
 test "the panel grows for a long original, and scrolls with the cursor if it can't" {
   (count, is_whole) = each((110, true), (900, false))
-  long = samples.interview("ANA: First {"word ".repeat(count)}last. Then more.")
-  var state = App.new("dam", [long], WordList.standard()), session = ui.Session.new((80, 24))
+  long = "ANA: First {"word ".repeat(count)}last. Then more."
+  var state = new_app(long), session = ui.Session.new((80, 24))
   session.send_keys("{pull}{left}")
   screen = render(edit session, edit state).text()
   (_, some(panel)) = screen.cut_text("Source:") else panic("there's no panel")

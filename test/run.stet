@@ -27,7 +27,7 @@ fn main() {
   }
 
   io.save("ana.txt", "Q: Is it safe?\nANA: It is not safe to drink.\n")
-  :started(child) = exec.start("{program} ana.txt", options) else panic("it didn't start")
+  :started(child) = exec.start("{program} dam ana.txt", options) else panic("it didn't start")
   terminal = Exec.stream(child, :input) else panic("it has no terminal")
   var screen = tui.Pane.new(80, 24, 0)
   wait_for(terminal, edit screen, "0 words")

@@ -1,0 +1,35 @@
+// The files of a story's folder.
+import io
+import ./story { Story }
+import ./warnings { WordList }
+
+pub data Failure { message: LogLine }
+
+// Keeps a second editor from saving over this one's work, until the result is dropped.
+pub fn lock(folder: Path) -> io.Lock {
+  io.make_folders(folder)
+  io.lock("{folder}/", 0s) catch io.Error { reason: :busy, .. } {
+    fail Failure { message: "that story is open in another editor" }
+  }
+}
+
+pub fn has_story(folder: Path) -> Bool { io.exists("{folder}/story.json") }
+
+pub fn load(folder: Path) -> Story {
+  contents = io.read("{folder}/story.json") catch io.Error { reason: :missing, .. } {
+    return Story.new()
+  }
+
+  Story.from_json(contents) catch e {
+    fail Failure { message: "story.json is damaged, and was left as it is: {e}" }
+  }
+}
+
+pub fn save(folder: Path, current: Story) { io.save("{folder}/story.json", current.to_json()) }
+
+// Reads the story's listed words. A new story gets the standard ones, in a file that can be edited.
+pub fn listed_words(folder: Path) -> WordList {
+  path: Path = "{folder}/listed-words.txt"
+  if not io.exists(path) { io.save(path, warnings.default_list) }
+  WordList.parse(io.read_text(path))
+}

@@ -1,0 +1,45 @@
+// When the story is saved: soon after each change, at Ctrl-S, and on the way out.
+import extra/term_ui as ui
+import ./app { App }
+import ./folder
+
+const autosave_interval = 1s
+
+// The writer carries on after a failed save, which is shown and tried again.
+pub fn handle(story_folder: Path, edit state: App) {
+  if state.is_unsaved() and ui.every("autosave", autosave_interval) {
+    save(story_folder, edit state)
+  }
+
+  if ui.is_pressed(:char('s'), mods: :ctrl) {
+    state.editor.finish_typing()
+    save(story_folder, edit state)
+    if state.save_problem is none { state.notice = "Saved." }
+  }
+
+  if ui.is_pressed(:char('q'), mods: :ctrl) or ui.is_pressed(:char('c'), mods: :ctrl) {
+    was_warned = state.save_problem is not none
+    save(story_folder, edit state)
+    if state.save_problem is none or was_warned { ui.quit() }
+  }
+}
+
+fn save(story_folder: Path, edit state: App) {
+  if not state.is_unsaved() { return }
+  folder.save(story_folder, state.story()) catch e {
+    state.save_problem = "Not saved: {e}. Ctrl-Q will quit anyway, and print the article."
+    return
+  }
+
+  (state.saved_revision, state.save_problem) = (state.editor.revision, none)
+}
+
+// Runs however the editor ended. Work that can't be saved is printed, so that it can be copied.
+pub fn finish(story_folder: Path, edit state: App) {
+  state.editor.finish_typing()
+  if not state.is_unsaved() { return }
+  folder.save(story_folder, state.story()) catch e {
+    Console.print(state.editor.article.printed())
+    fail folder.Failure { message: "can't save the article, so it's printed above: {e}" }
+  }
+}
