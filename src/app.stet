@@ -35,8 +35,12 @@ pub fn App.story(self) -> Story {
 
 pub fn App.is_unsaved(self) -> Bool { @editor.revision != @saved_revision }
 
+pub fn App.announce(edit self, message: Str) {
+  if @is_picking { @browser.notice = message } else { @notice = message }
+}
+
 pub fn App.apply(edit self, command: Command) {
-  @editor.apply(command) catch refusal { @notice = refusal.message }
+  @editor.apply(command) catch refusal { @announce(refusal.message) }
 }
 
 pub fn App.open_picker(edit self) {
@@ -55,7 +59,7 @@ pub fn App.close_picker(edit self) {
 
 pub fn App.quote_selection(edit self) {
   @editor.apply(:quote(@browser.picker.pull())) catch refusal {
-    @browser.notice = refusal.message
+    @announce(refusal.message)
     return
   }
 

@@ -1,5 +1,7 @@
 // The files of a story's folder.
 import io
+import ./article { Article }
+import ./sheet
 import ./story { Story }
 import ./warnings { WordList }
 
@@ -15,8 +17,15 @@ pub fn lock(folder: Path) -> io.Lock {
 
 pub fn has_story(folder: Path) -> Bool { io.exists("{folder}/story.json") }
 
+// Returns a new story if the folder has none.
 pub fn load(folder: Path) -> Story {
   contents = io.read("{folder}/story.json") catch io.Error { reason: :missing, .. } {
+    if io.exists("{folder}/article.txt") or io.exists("{folder}/fact-check.html") {
+      fail Failure {
+        message: "a new story would overwrite that folder's article.txt or fact-check.html",
+      }
+    }
+
     return Story.new()
   }
 
@@ -26,6 +35,12 @@ pub fn load(folder: Path) -> Story {
 }
 
 pub fn save(folder: Path, current: Story) { io.save("{folder}/story.json", current.to_json()) }
+
+// Writes the article for the magazine, and the sheet for its fact-checker.
+pub fn export(folder: Path, title: Str, written: Article, listed: WordList) {
+  io.save("{folder}/article.txt", written.printed())
+  io.save("{folder}/fact-check.html", sheet.render(title, written, listed))
+}
 
 // Reads the story's listed words. A new story gets the standard ones, in a file that can be edited.
 pub fn listed_words(folder: Path) -> WordList {

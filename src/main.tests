@@ -52,6 +52,28 @@ test "a story is reopened with its links, even if its transcript has changed" wi
   })
 }
 
+test "the article and its sheet are written at Ctrl-S, and again on the way out" with scenarios {
+  on_machine(() => {
+    process = open("dam ana.txt")
+    press(process, "{cut_not}\x13", "Saved.")
+    expect read_file("dam/article.txt") == "“It is … safe to drink.”\n"
+    expect read_file("dam/fact-check.html")?.contains("<del>not</del>") == true
+
+    press(process, "not", "[not]")
+    close(process)
+    expect read_file("dam/article.txt") == "“It is not safe to drink.”\n"
+    expect read_file("dam/fact-check.html")?.contains("<del>not</del>") == false
+  })
+}
+
+test "a new story doesn't overwrite the writer's own article.txt" with scenarios {
+  on_machine(() => {
+    write_file("dam/article.txt", "My draft")
+    expect run_command("dam ana.txt").stderr.contains("would overwrite")
+    expect read_file("dam/article.txt") == "My draft"
+  })
+}
+
 test "writing survives a signal at once, and a crash after a moment" with scenarios {
   on_machine(() => {
     first = open("dam ana.txt")

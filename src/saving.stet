@@ -1,4 +1,4 @@
-// When the story is saved: soon after each change, at Ctrl-S, and on the way out.
+// The story is saved soon after each change. At Ctrl-S and on the way out, it's exported too.
 import extra/term_ui as ui
 import ./app { App }
 import ./folder
@@ -14,7 +14,14 @@ pub fn handle(story_folder: Path, edit state: App) {
   if ui.is_pressed(:char('s'), mods: :ctrl) {
     state.editor.finish_typing()
     save(story_folder, edit state)
-    if state.save_problem is none { state.notice = "Saved." }
+    if state.save_problem is none {
+      export(story_folder, state) catch e {
+        state.announce("Saved, but not exported: {e}")
+        return
+      }
+
+      state.announce("Saved. The story's folder has article.txt and fact-check.html.")
+    }
   }
 
   if ui.is_pressed(:char('q'), mods: :ctrl) or ui.is_pressed(:char('c'), mods: :ctrl) {
@@ -34,12 +41,21 @@ fn save(story_folder: Path, edit state: App) {
   (state.saved_revision, state.save_problem) = (state.editor.revision, none)
 }
 
+fn export(story_folder: Path, state: App) {
+  folder.export(story_folder, state.title, state.editor.article, state.listed.value)
+}
+
 // Runs however the editor ended. Work that can't be saved is printed, so that it can be copied.
 pub fn finish(story_folder: Path, edit state: App) {
   state.editor.finish_typing()
-  if not state.is_unsaved() { return }
-  folder.save(story_folder, state.story()) catch e {
-    Console.print(state.editor.article.printed())
-    fail folder.Failure { message: "can't save the article, so it's printed above: {e}" }
+  if state.is_unsaved() {
+    folder.save(story_folder, state.story()) catch e {
+      Console.print(state.editor.article.printed())
+      fail folder.Failure { message: "can't save the article, so it's printed above: {e}" }
+    }
+  }
+
+  export(story_folder, state) catch e {
+    fail folder.Failure { message: "the story is saved, but wasn't exported: {e}" }
   }
 }

@@ -9,7 +9,7 @@ import ./source_view
 import ./styles
 
 const prose_help = [
-  "^T quote from a transcript   Tab next quotation   ^S save",
+  "^T quote from a transcript   Tab next quotation   ^S write the sheet",
   "^K take out the rest   ^U put back   ^Z undo   ^Y redo   ^Q quit",
 ]
 

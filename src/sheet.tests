@@ -1,0 +1,57 @@
+import ./article { Paragraph, Position }
+import ./samples { pulled, trimmed }
+
+fn sheet_for(paragraphs: [Paragraph]) -> Text {
+  var written = Article.new()
+  _ = written.replace(Position {}, Position {}, paragraphs)
+  render("dam", written, WordList.standard())
+}
+
+// Returns the contents of each element that has this tag.
+fn elements(page: Str, tag: Str) -> List<Str> {
+  page.split_text("<{tag}>")[1..].map(rest => rest.cut_text("</{tag}>").0)
+}
+
+test "a quotation is paired with its citation, its warning and the turns around it" {
+  var quoted = pulled("Q: Is it safe?\n[01:05] ANA: It is not safe. Sorry.\nQ: Oh.", 3, 7)
+  quoted.cut(5)
+  quoted.set_addition(6, "quite")
+  var paragraph = Paragraph.of_prose("Ana said ")
+  paragraph.append(Paragraph.of_quotation(quoted))
+  page = sheet_for([Paragraph.of_prose("Lead"), Paragraph.of_prose(""), paragraph])
+
+  expect elements(page, "h2") == ["1. Paragraph 2 · ANA, ana.txt line 2, at 01:05"]
+  expect page.contains("Ana said <q>“It is … [quite] safe.”</q>") and page.contains("removes “not”")
+  expect page.contains("ANA:</span> <mark>It is</mark> <del>not</del> <mark>safe.</mark> Sorry.")
+  expect page.contains("Q:</span> Is it safe?") and page.contains("Q:</span> Oh.")
+}
+
+test "the context is fifty words each way, out to whole sentences" {
+  sentences = List.filled_by(100, n => "This is s{n}.").join(" ")
+  page = sheet_for([Paragraph.of_quotation(pulled("ANA: {sentences}", 150, 153))])
+  expect page.contains("</span> This is s33.") and page.contains("This is s67.</p>")
+}
+
+test "every quotation is there as it's printed, with just its words marked" (cuts: List<List<u8>>) {
+  speech = "ANA: a b c.\nQ: d\nANA: e f g."
+  quotations = cuts.first_items(8).map(each => trimmed(speech, each.map(cut => Int(cut) % 6)))
+  page = sheet_for(quotations.map(quoted => Paragraph.of_quotation(quoted)))
+  sections = elements(page, "section")
+  expect sections.size == quotations.size
+  for at, section in sections {
+    printed = quotations[at].text()
+    expect elements(section, "q") == [printed]
+    expect "“{elements(section, "mark").join(" … ")}”" == printed
+  }
+}
+
+test "quotations that were typed by hand are listed as having no source" {
+  page = sheet_for([Paragraph.of_prose(`A 6" pipe “burst” and "sank," she said, “for good`)])
+  expect elements(page, "q") == ["“burst”", "&quot;sank,&quot;", "“for good"]
+  expect page.count("no source") == 3
+}
+
+test "a transcript can't put markup in the sheet" {
+  page = sheet_for([Paragraph.of_quotation(trimmed("<A>: <script>x</script>"))])
+  expect not page.contains("<script>") and not page.contains("<A>")
+}
