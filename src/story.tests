@@ -38,11 +38,31 @@ test "a saved addition can't close its own brackets" {
   expect Story.from_json(forged) fails json.Error { .. }
 }
 
-test "a damaged file is read or refused" (position: u16, byte: u8) {
+// Returns the words that are quoted after one byte is changed, or none if the file is refused.
+fn after_damage(position: Size, byte: u8) -> Text? {
   var saved = sample([2], "so", "Hi").to_json().into_bytes()
-  saved[Int(position) % saved.size] = byte
-  story = Story.from_json(saved) catch _ { return }
-  expect story.article.printed().contains("safe. … It leaks")
+  saved[position % saved.size] = byte
+  story = Story.from_json(saved) catch _ { return none }
+  kept_words(story.article.paragraphs[1].quotations[0].value)
+}
+
+test "a damaged file is refused, or quotes the same words" (position: u16, byte: u8) {
+  words = after_damage(Int(position), byte)
+  expect words is none or words == "It is safe. It leaks."
+}
+
+test "damage that leaves the JSON valid doesn't change the quoted words either" {
+  size = sample([2], "so", "Hi").to_json().size
+  var accepted = 0
+  for position in 0..size {
+    for byte in "0146x ".bytes {
+      words = after_damage(position, byte) else continue
+      expect words == "It is safe. It leaks."
+      accepted += 1
+    }
+  }
+
+  expect accepted > 0
 }
 
 test "a transcript is added once, and a changed one doesn't replace it" {
