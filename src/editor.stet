@@ -20,6 +20,10 @@ pub type Command =
   | put_back
   | left
   | right
+  | word_left
+  | word_right
+  | start
+  | end
   | next_quotation
   | previous_quotation
 
@@ -105,6 +109,16 @@ fn Editor.run(edit self, command: Command) {
     :put_back => @put_back()
     :left => @move_to(@cursor_to_left())
     :right => @move_to(@cursor_to_right())
+    :word_left => {
+      @move_to(@cursor_to_left())
+      while not @is_at_word_edge() { @move_to(@cursor_to_left()) }
+    }
+    :word_right => {
+      @move_to(@cursor_to_right())
+      while not @is_at_word_edge() { @move_to(@cursor_to_right()) }
+    }
+    :start => @move_to(Cursor {})
+    :end => @move_to(Cursor { position: @article.end() })
     :next_quotation => {
       all = @article.quotation_positions()
       is_outside = @cursor.inside is none
@@ -245,6 +259,13 @@ fn Editor.enter(edit self, target: Position?) {
   }
 
   @move_to(Cursor { position, inside: trimming.first_spot(quoted) })
+}
+
+// A jump by words stops at the start of each, at a paragraph's ends, and anywhere in a quotation.
+fn Editor.is_at_word_edge(self) -> Bool {
+  (text, offset) = (@paragraph().text[..], @cursor.position.offset)
+  if @cursor.inside is not none or offset == 0 or offset == text.size { return true }
+  text[offset - 1] == ' ' and text[offset] != ' '
 }
 
 fn Editor.cursor_to_left(self) -> Cursor {

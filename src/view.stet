@@ -64,18 +64,22 @@ fn show_text(edit state: App) {
 }
 
 table command_for(key: Key, mods: Mods) -> Command? {
-  :enter     | :plain => :new_paragraph
-  :backspace | _      => :erase_back
-  :delete    | _      => :erase_forward
-  :left      | _      => :left
-  :right     | _      => :right
-  :tab       | :plain => :next_quotation
-  :tab       | :shift => :previous_quotation
-  :char('r') | :ctrl  => :restore_cut
-  :char('o') | :ctrl  => :restore_original
-  :char('k') | :ctrl  => :take_out
-  :char('u') | :ctrl  => :put_back
-  _          | _      => none
+  :enter     | :plain        => :new_paragraph
+  :backspace | _             => :erase_back
+  :delete    | _             => :erase_forward
+  :left      | :ctrl or :alt => :word_left
+  :right     | :ctrl or :alt => :word_right
+  :home      | :ctrl         => :start
+  :end       | :ctrl         => :end
+  :left      | _             => :left
+  :right     | _             => :right
+  :tab       | :plain        => :next_quotation
+  :tab       | :shift        => :previous_quotation
+  :char('r') | :ctrl         => :restore_cut
+  :char('o') | :ctrl         => :restore_original
+  :char('k') | :ctrl         => :take_out
+  :char('u') | :ctrl         => :put_back
+  _          | _             => none
 }
 
 // Returns whether the event meant anything here.

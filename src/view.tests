@@ -115,6 +115,15 @@ test "a quotation is taken out and put back, and that's undone and redone" {
   expect cursor_row("{moved}\x1a") == "   a|"
 }
 
+test "Ctrl with an arrow jumps by words, and with Home or End to the article's ends" {
+  (word_left, word_right) = ("\x1b[1;5D", "\x1b[1;5C")
+  expect cursor_row("one  two three{word_left}{word_left}") == "  one  |two three"
+  expect cursor_row("one  two\rx\x1b[1;5H{word_left}{word_right}") == "  one  |two"
+  expect cursor_row("{pull}, ok{word_left}{word_left}")
+    == "  “The water is not safe to drink.|”, ok"
+  expect cursor_row("a\rb{up}\x1b[1;5F{word_right}") == "  b|"
+}
+
 test "Up and Down keep their column, and Home and End go along the row" {
   expect cursor_row("abcd\ra\rabcde{left}{left}{up}{up}") == "  abc|d"
   expect cursor_row("{pull}{up}{home}{down}", (24, 24)) == "  safe| to drink.”"
@@ -136,6 +145,8 @@ const any_keys: List<Text> = [
   restore,
   "\x0f",
   "\x0b",
+  "\x1b[1;5D",
+  "\x1b[1;5C",
   "\x15",
   "\x1a",
   "\x19",
