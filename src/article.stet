@@ -1,5 +1,6 @@
 // An article is paragraphs of the writer's prose, with linked quotations set into them.
 import unicode
+import ./plain_text
 import ./quotation { Quotation }
 
 // Stands for one quotation in a paragraph's text. It's a control character, so prose can't hold it.
@@ -21,21 +22,7 @@ pub Position is Ordered
 pub type Article { pub readonly paragraphs: List<Frozen<Paragraph>>, pub readonly word_count: Size }
   where paragraphs.size > 0
 
-// Turns tabs and line breaks into spaces, and drops other control characters.
-pub fn one_line(text: Str) -> Text {
-  var line = ""
-  for c in text.chars {
-    if unicode.category(c).label != "Cc" {
-      line.push_char(c)
-    } else if c.is_space() {
-      line.push(' ')
-    }
-  }
-
-  line
-}
-
-pub fn Paragraph.of_prose(text: Str) -> Paragraph { Paragraph { text: one_line(text) } }
+pub fn Paragraph.of_prose(text: Str) -> Paragraph { Paragraph { text: plain_text.one_line(text) } }
 
 pub fn Paragraph.of_quotation(take quoted: Quotation) -> Paragraph {
   Paragraph { text: placeholder, quotations: [Frozen.of(quoted)] }

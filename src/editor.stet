@@ -1,6 +1,7 @@
 // An article with a cursor, and the commands that edit it. It knows nothing of keys or the screen.
 import ./article { Article, Paragraph, Position }
 import ./graphemes
+import ./plain_text
 import ./quotation { Quotation }
 import ./retyping
 import ./trimming { Spot }
@@ -142,11 +143,13 @@ fn Editor.quote(edit self, passage: Quotation) {
 
 fn Editor.write(edit self, text: Str) {
   if @cursor.inside is not none {
-    return @trim((edit quoted, spot) => trimming.insert(edit quoted, spot, article.one_line(text)))
+    return @trim(
+      (edit quoted, spot) => trimming.insert(edit quoted, spot, plain_text.one_line(text))
+    )
   }
 
   // Blank lines are dropped, since paragraphs are always shown and printed with one between them.
-  lines = text.split_in(line_ends)
+  lines = plain_text.lines(text)
   var paragraphs = List<Paragraph>()
   for index, line in lines {
     if index == 0 or index == lines.size - 1 or not line.is_empty() {
@@ -156,8 +159,6 @@ fn Editor.write(edit self, text: Str) {
 
   @insert(paragraphs)
 }
-
-const line_ends = ascii_set("\r\n")
 
 // Moves the quotation that the cursor is inside, or else the rest of the paragraph, to the
 // clipboard.

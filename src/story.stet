@@ -2,6 +2,7 @@
 import json { Json }
 import ./article { Article, Paragraph, Position }
 import ./ending { Ending }
+import ./plain_text
 import ./quotation { Addition, Quotation }
 import ./transcript { Span, Transcript, Turn }
 
@@ -120,7 +121,7 @@ fn Story.read_quotation(self, saved: SavedQuotation) -> Quotation? {
   if kept_words(quoted) != saved.words { return none }
   for (gap, text) in saved.added {
     if not (saved.original.from <= gap <= saved.original.to) { return none }
-    quoted.set_addition(gap, article.one_line(text))
+    quoted.set_addition(gap, plain_text.one_line(text))
   }
 
   quoted.ending = saved.ending

@@ -13,7 +13,7 @@ fn sample(cuts: [Size], added: Text, prose: Str) -> Story {
 }
 
 test "a story reads back as it was saved" (cuts: List<u8>, added: Text, prose: Text) {
-  story = sample(cuts.map(cut => Int(cut) % 6), article.one_line(added), prose)
+  story = sample(cuts.map(cut => Int(cut) % 6), plain_text.one_line(added), prose)
   expect Story.from_json(story.to_json()) == story
 }
 

@@ -1,5 +1,6 @@
 // An interview, as a list of words that each have a speaker.
 import unicode
+import ./plain_text
 
 // What one person said before the next label. `line` is the label's line in the imported file.
 pub data Turn { speaker: Text, line: Size, time: Text?, speech: Text }
@@ -56,14 +57,14 @@ pub fn Transcript.new(name: Str, take turns: List<Turn>) -> Transcript {
 // Square brackets and the ellipsis character have to mean the writer's changes, so a transcriber's
 // are respelled.
 fn without_marks(speech: Str) -> Text {
-  speech.replace("[", "(").replace("]", ")").replace("…", "...")
+  plain_text.one_line(speech).replace("[", "(").replace("]", ")").replace("…", "...")
 }
 
 // Reads lines such as `[00:12:03] MARIA OKAFOR: It leaked.` A line with no label continues the turn
 // above it, and what comes before the first label is a heading.
 pub fn parse(name: Str, contents: Str) -> Transcript {
   var turns = List<Turn>(), known_speakers = Set<Text>()
-  for index, line in contents.trim_prefix("\u{feff}").replace("\r\n", "\n").split_in(line_ends) {
+  for index, line in plain_text.lines(contents.trim_prefix("\u{feff}")) {
     if new_turn(line, index + 1, known_speakers) is some(turn) {
       known_speakers.add(unicode.name_key(turn.speaker))
       turns.push(turn)
@@ -75,8 +76,6 @@ pub fn parse(name: Str, contents: Str) -> Transcript {
   Transcript.new(name, turns)
 }
 
-const line_ends = ascii_set("\r\n")
-
 // Missing a label would put one person's words in another's mouth, so this fails if it can't tell.
 fn new_turn(line: Str, number: Size, known_speakers: Set<Text>) -> Turn? {
   colon = try label_end(line)
@@ -86,7 +85,7 @@ fn new_turn(line: Str, number: Size, known_speakers: Set<Text>) -> Turn? {
 
   speaker = name.join(" ")
   if not known_speakers.has(unicode.name_key(speaker)) {
-    if line[0].is_space() { return none }
+    if line[0].is_space() and speaker != unicode.upper(speaker) { return none }
     if not is_capitalized(name) {
       if name.size > max_unclear_label_words { return none }
       fail Unreadable.unclear_label(number)

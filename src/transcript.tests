@@ -11,7 +11,7 @@ fn sentence(contents: Str, word: Size) -> Text {
 }
 
 test "each word belongs to the label before it" {
-  line_end = each("\n", "\r\n", "\r")
+  line_end = each("\n", "\r\n", "\r", "\x0b", "\u{2028}")
   expect attributed(["\u{feff}Q: Why?", "ANA:It", "", "leaked.", "Q:", "Oh"].join(line_end))
     == "Q/Why? ANA/It ANA/leaked. Q/Oh"
 }
@@ -20,6 +20,14 @@ test "a heading is nobody's words" { expect attributed("The dam\n\nA: Yes.") == 
 
 test "a known speaker is recognized in any case, and when indented" {
   expect attributed("Ana: a\nQ: b\n  ana: c") == "Ana/a Q/b Ana/c"
+}
+
+test "a new speaker in capitals is recognized even when indented" {
+  expect attributed("ANA: a\n  BO: b\n  In Ohio: c") == "ANA/a BO/b BO/In BO/Ohio: BO/c"
+}
+
+test "control characters don't get into a transcript's words" {
+  expect attributed("A: a\x1bb\tc") == "A/ab A/c"
 }
 
 test "names can be long, and in any script" {

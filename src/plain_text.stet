@@ -1,0 +1,25 @@
+// Tidies text that comes from a file or a paste.
+import unicode
+
+// Splits at the line breaks of every system, and those that word processors write.
+pub fn lines(text: Str) -> List<Text> {
+  unicode.split_where(text.replace("\r\n", "\n"), is_line_break).map(line => Text(line))
+}
+
+fn is_line_break(c: Char) -> Bool {
+  c is '\n' | '\r' | '\x0b' | '\x0c' | '\u{85}' | '\u{2028}' | '\u{2029}'
+}
+
+// Turns tabs and line breaks into spaces, and drops other control characters.
+pub fn one_line(text: Str) -> Text {
+  var line = ""
+  for c in text.chars {
+    if unicode.category(c).label != "Cc" {
+      line.push_char(c)
+    } else if c.is_space() {
+      line.push(' ')
+    }
+  }
+
+  line
+}
