@@ -8,7 +8,7 @@ import ./transcript { Span }
 //
 // A match in the middle of a cut doesn't count, or a "the" in the writer's own phrase would be
 // lifted from some unrelated remark. Nor does the far end of a trim.
-pub fn settle(edit quoted: Quotation, gap: Size) -> Size {
+pub fn settle(edit quoted: Quotation, gap: Size, is_finished: Bool = true) -> Size {
   addition = Text(quoted.addition(gap))
   typed = unicode.words(addition)
   cut = quoted.cut_around(gap)
@@ -25,6 +25,9 @@ pub fn settle(edit quoted: Quotation, gap: Size) -> Size {
       trailing += 1
     }
   }
+
+  // While the writer's own phrase is being typed, a word of it that ends the cut is a coincidence.
+  if not is_finished and leading + trailing < typed.size { trailing = 0 }
 
   quoted.set_addition(gap, "")
   quoted.restore(Span { from: cut.from, to: cut.from + leading })

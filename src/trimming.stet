@@ -84,7 +84,7 @@ pub fn insert(edit quoted: Quotation, spot: Spot, typed: Str) -> Spot {
     return nearest(quoted, Spot { ..spot, offset: spot.offset + typed.size })
   }
 
-  gap = retyping.settle(edit quoted, spot.gap)
+  gap = retyping.settle(edit quoted, spot.gap, is_finished: false)
   quoted.set_addition(gap, "{quoted.addition(gap)} ")
   nearest(quoted, end_of_gap(quoted, gap))
 }

@@ -71,6 +71,10 @@ test "a retyped word is restored at the space after it" {
   expect after(">>_nothing like") == "It is [nothing like|] … safe to drink."
 }
 
+test "the writer's phrase isn't split by a word that happens to end the cut" {
+  expect after(">___a safe thing") == "It [a safe thing|] … to drink."
+}
+
 test "a cut is restored from either side, and at a trimmed end" {
   expect after(">_>>_^") == "It … not |safe to drink."
   expect after(">>>~~^") == "It is not |safe to drink."
