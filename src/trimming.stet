@@ -140,12 +140,14 @@ fn cut_word(edit quoted: Quotation, word: Size) {
   retyping.settle_all(edit quoted)
 }
 
-// Puts back the cut that the cursor is beside.
+// Puts back the cut that the cursor is beside, in place of any words that stood in for it.
 pub fn restore_cut(edit quoted: Quotation, spot: Spot) -> Spot {
-  kept_before = quoted.kept.size
-  quoted.restore(quoted.cut_around(spot.gap))
-  if quoted.kept.size == kept_before { fail Refusal.no_cut }
-  spot
+  sizes_before = (quoted.kept.size, quoted.added.size)
+  cut = quoted.cut_around(spot.gap)
+  quoted.restore(cut)
+  for gap in [cut.from, spot.gap, cut.to] { quoted.set_addition(gap, "") }
+  if (quoted.kept.size, quoted.added.size) == sizes_before { fail Refusal.no_cut }
+  nearest(quoted, spot)
 }
 
 // Adds the words of another passage, which is how one word of a cut is restored, or remarks are

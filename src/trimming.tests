@@ -81,6 +81,12 @@ test "a cut is restored from either side, and at a trimmed end" {
   expect after("__^") == "It is |not safe to drink."
 }
 
+test "restoring a cut drops the words that stood in for it, and no others" {
+  expect after(">>_" + each("not^", "never^")) == "It is |not safe to drink."
+  expect after("so>>_never>^") == "[so] It is not |safe to drink."
+  expect after(">very^") == "It |is not safe to drink."
+}
+
 test "restoring the original removes every mark" {
   expect after("_Water>>_>yet*") == "It is not safe |to drink."
 }
