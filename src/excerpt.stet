@@ -1,6 +1,6 @@
 // The source around a quotation, as the writer and the fact-checker see it.
 import ./quotation { Quotation }
-import ./transcript { Span }
+import ./transcript { Span, Turn }
 
 pub type Role = quoted | cut | context
 
@@ -37,6 +37,9 @@ pub fn by_turn(quoted: Quotation, span: Span) -> List<Span> {
 // Returns who is quoted, and where in the transcript their turn begins.
 pub fn citation(quoted: Quotation) -> Text {
   turn = quoted.source.turn_of(quoted.original.from)
-  time = if turn.time is some(stamp) { ", at {stamp}" } else { "" }
-  "{quoted.source.speakers[quoted.speaker]}, {quoted.source.name} line {turn.line}{time}"
+  "{quoted.source.speakers[quoted.speaker]}, {quoted.source.name} {location(turn)}"
+}
+
+pub fn location(turn: Turn) -> Text {
+  if turn.time is some(time) { "line {turn.line}, at {time}" } else { "line {turn.line}" }
 }

@@ -109,7 +109,8 @@ fn source_turn(quoted: Quotation, span: Span) -> Html {
     from = to
   }
 
-  "<p><span class='speaker'>{quoted.source.turn_of(span.from).speaker}:</span>{runs}</p>"
+  turn = quoted.source.turn_of(span.from)
+  "<p><small>{excerpt.location(turn)}</small><span class='speaker'>{turn.speaker}:</span>{runs}</p>"
 }
 
 // Returns what's between double quotation marks in prose, or after one that's never closed. A mark

@@ -24,6 +24,7 @@ test "a quotation is paired with its citation, its warning and the turns around 
   expect page.contains("Ana said <q>“It is … [quite] safe.”</q>") and page.contains("removes “not”")
   expect page.contains("ANA:</span> <mark>It is</mark> <del>not</del> <mark>safe.</mark> Sorry.")
   expect page.contains("Q:</span> Is it safe?") and page.contains("Q:</span> Oh.")
+  expect elements(page, "small") == ["line 1", "line 2, at 01:05", "line 3"]
 }
 
 test "the context is fifty words each way, out to whole sentences" {

@@ -10,6 +10,7 @@ q { quotes: none; color: #1c1c1c; font-size: 1.15rem; }
 .key, .warning { font-size: .9rem; }
 .speaker { font-size: .8rem; font-weight: 600; }
 .warning { color: #a31515; font-weight: 600; border-left: 3px solid; padding-left: .6rem; }
+small { display: block; font: .7rem system-ui, sans-serif; }
 mark { background: #fff0a8; color: #1c1c1c; font-weight: 600; }
 del { color: #a31515; }
 </style>
