@@ -196,6 +196,7 @@ pub fn Quotation.printed_parts(self) -> List<(Part, Text)> {
   claim every at, (part, text) in result {
     part == @parts()[at]
       and (if part.kind is :ellipsis { text == "…" })
+      and (if part.kind is :addition { text == "[{@added[part.from]}]" })
       and (if part.kind is :word and (at < result.size - 1 or @ending is :as_spoken) {
         text == @source.words[part.from].text
       })
