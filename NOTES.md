@@ -16,3 +16,41 @@
 4. I'm warned whenever a cut removes a listed word or joins distant remarks.
 5. The fact-checker's sheet has every quotation, exactly as it's printed, beside the source around it.
 6. I don't lose my writing, and a saved quotation stays tied to the words that I pulled.
+
+## Other rules
+Quotations
+- A quotation's original is the whole sentences that it touches, and all that's between them. Pulling
+  part of a sentence counts as cutting the rest.
+- A selection that crosses turns quotes only the speaker of the word where it was started.
+- A quoted word is cut whole, with its punctuation. The last one can't be cut.
+- Brackets can't be typed or pasted into a quotation.
+- A comma or a full stop that's typed after the last word replaces its `.`, `,`, `;` or `:` with no
+  brackets. Any other punctuation that's typed is bracketed, and a `?` or `!` is never replaced.
+- Retyped words are restored at the next space, or when the cursor leaves them, if they repeat the
+  start or the end of the cut. Case has to match, and punctuation may be left off. Words from the
+  middle of a cut stay in brackets, and can be restored with Ctrl-T.
+- A warning never blocks an edit or an export. A listed word in brackets doesn't lift one, and
+  another speaker's listed words don't raise one.
+
+Transcripts
+- A line names a speaker if what's before its colon is capitalized, or is a name that's been used.
+  Names are compared without case, and otherwise have to be spelled alike to be one speaker.
+- A transcript is refused if a line begins with up to six words and a colon that may or may not be a
+  name. An indented line continues its turn, unless the name is known or is all in capitals.
+- Lines before the first speaker are a heading, and aren't imported.
+- A transcriber's `[ ]` become `( )`, and `…` becomes `...`, so those marks are always the writer's.
+- A transcript that has changed is added as a second one, such as "ana.txt (2)". Existing quotations
+  stay tied to the first.
+
+The sheet
+- It shows at least 50 words of the transcript on each side of an original, where there are that many.
+- Prose in double quotation marks is listed as having no source. Single marks aren't looked for.
+
+Saving
+- Only one editor can have a story open. Ctrl-C quits as Ctrl-Q does.
+- A story.json that's damaged, or whose quotations don't match their transcripts, is refused and
+  left as it is.
+- A new story isn't started in a folder that already has an article.txt or a fact-check.html. After
+  that, both are overwritten at each export.
+- If a save fails, the editor says so and keeps trying. Quitting after that prints the article.
+- Undo doesn't reach back past the opening of the story.
