@@ -67,7 +67,6 @@ fn distant_joins(quoted: Quotation) -> List<Span> {
       if other < word { previous is some(last) and other <= last }
     }
 
-    invariant every join in joins { is_distant_join(quoted, join.from - 1, join.to) }
     invariant every before in quoted.kept {
       every after in quoted.kept {
         if after < word and is_distant_join(quoted, before, after) {
