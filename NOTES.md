@@ -22,7 +22,7 @@ Quotations
 - A quotation's original is the whole sentences that it touches, and all that's between them. Pulling
   part of a sentence counts as cutting the rest.
 - A selection that crosses turns quotes only the speaker of the word where it was started.
-- A quoted word is cut whole, with its punctuation. The last one can't be cut.
+- A quoted word is cut whole, with its punctuation. A quotation always keeps at least one.
 - Brackets can't be typed or pasted into a quotation.
 - A comma or a full stop that's typed after the last word replaces its `.`, `,`, `;` or `:` with no
   brackets. Any other punctuation that's typed is bracketed, and a `?` or `!` is never replaced.
