@@ -37,6 +37,8 @@ fn listed_cuts(quoted: Quotation, list: WordList) -> List<Size> {
         and is_listed(quoted, word, list))
   }
 
+  claim every word in result { quoted.original.from <= word < quoted.original.to }
+
   var words = List<Size>()
   for word in quoted.original.from..quoted.original.to {
     if quoted.kept.has(word) or not quoted.is_by_speaker(word) { continue }
@@ -59,6 +61,7 @@ fn distant_joins(quoted: Quotation) -> List<Span> {
   }
 
   claim every join in result { is_distant_join(quoted, join.from - 1, join.to) }
+  claim every at in 1..result.size { result[at - 1].to < result[at].to }
 
   var joins = List<Span>(), previous: Size? = none
   for word in quoted.original.from..quoted.original.to {
@@ -111,31 +114,52 @@ fn is_interrupted(quoted: Quotation, span: Span) -> Bool {
 
 // Returns a sentence for each thing that's wrong, for the writer and the fact-checker.
 pub fn describe(quoted: Quotation, list: WordList) -> List<Text> {
-  // Neither kind of cut goes without a warning.
+  // Neither kind of cut goes without its warning, whatever else is wrong.
   claim every word in quoted.original.from..quoted.original.to {
     if quoted.is_by_speaker(word) and not quoted.kept.has(word) and is_listed(quoted, word, list) {
-      result.size > 0
+      result.size > 0 and result[0] == removal_message(removed_words(quoted, list))
     }
   }
 
   claim every before in quoted.kept {
     every after in quoted.kept {
-      if is_distant_join(quoted, before, after) { result.size > 0 }
+      if is_distant_join(quoted, before, after) {
+        result.has(join_message(quoted, Span { from: before + 1, to: after }))
+      }
     }
   }
 
+  // Two joins get two warnings, even if they read the same, and nothing else gets one.
+  claim result.size == min(listed_cuts(quoted, list).size, 1) + distant_joins(quoted).size
+
+  removed = removed_words(quoted, list)
   var messages = List<Text>()
-  cuts = listed_cuts(quoted, list)
-  if not cuts.is_empty() {
-    found = cuts.flat_map(word => list.found_in(quoted.source.words[word].text))
-    messages.push("A cut removes {Set.of(found).map(key => "“{key}”").join(", ")}.")
+  if not removed.is_empty() { messages.push(removal_message(removed)) }
+  messages + distant_joins(quoted).map(join => join_message(quoted, join))
+}
+
+// Returns the listed words that the warning names.
+fn removed_words(quoted: Quotation, list: WordList) -> List<Text> {
+  claim every word in listed_cuts(quoted, list) {
+    every key in list.found_in(quoted.source.words[word].text) { result.has(key) }
   }
 
-  for join in distant_joins(quoted) {
-    distance = (join.to - join.from).with_noun("word", "words")
-    remark = if is_interrupted(quoted, join) { ", and someone else spoke in between" } else { "" }
-    messages.push("A cut joins remarks that were {distance} apart{remark}.")
+  claim result.is_empty() == listed_cuts(quoted, list).is_empty()
+
+  var keys = List<Text>()
+  for word in listed_cuts(quoted, list) {
+    for key in list.found_in(quoted.source.words[word].text) { keys.push_unique(key) }
   }
 
-  messages
+  keys
+}
+
+fn removal_message(words: [Text]) -> Text {
+  "A cut removes {words.map(word => "“{word}”").join(", ")}."
+}
+
+fn join_message(quoted: Quotation, join: Span) -> Text {
+  distance = (join.to - join.from).with_noun("word", "words")
+  remark = if is_interrupted(quoted, join) { ", and someone else spoke in between" } else { "" }
+  "A cut joins remarks that were {distance} apart{remark}."
 }

@@ -43,6 +43,16 @@ test "answers to different questions are distant, whatever is added between them
     == ["A cut joins remarks that were 2 words apart, and someone else spoke in between."]
 }
 
+test "a listed word and each distant join have their own warnings" {
+  speech = "ANA: Not me.\nQ: Who?\nANA: Bo.\nQ: Who?\nANA: Bo. {"um ".repeat(41)}Sorry."
+  expect warned(trimmed(speech, [0] + List.filled_by(41, at => 6 + at))) == [
+    "A cut removes “not”.",
+    "A cut joins remarks that were 1 word apart, and someone else spoke in between.",
+    "A cut joins remarks that were 1 word apart, and someone else spoke in between.",
+    "A cut joins remarks that were 41 words apart.",
+  ]
+}
+
 test "a speaker's own turns in a row aren't distant" {
   expect warned(trimmed("ANA: It leaked, um,\nANA: badly.", [2])).is_empty()
 }
