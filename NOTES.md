@@ -29,6 +29,8 @@ Quotations
 - Retyped words are restored at the next space, or when the cursor leaves them, if they repeat the
   start or the end of the cut. Case has to match, and punctuation may be left off. Words from the
   middle of a cut stay in brackets, and can be restored with Ctrl-T.
+- A listed word is found whatever its case, its punctuation or the shape of its apostrophe, and at
+  the start of a contraction such as "nobody's".
 - A warning never blocks an edit or an export. A listed word in brackets doesn't lift one, and
   another speaker's listed words don't raise one.
 

@@ -3,7 +3,7 @@
 # Denials
 not no never none nobody nothing nowhere neither nor without cannot
 ain't aren't can't couldn't didn't doesn't don't hadn't hasn't haven't isn't
-mustn't needn't shan't shouldn't wasn't weren't won't wouldn't
+mightn't mustn't needn't oughtn't shan't shouldn't wasn't weren't won't wouldn't
 
 # Conditions
 if unless except until although but only

@@ -23,3 +23,20 @@ pub fn one_line(text: Str) -> Text {
 
   line
 }
+
+// Returns text as it would come from a keyboard, so that two words which read alike compare equal.
+// Quotation marks are straight, accents are composed and invisible characters are gone.
+pub fn as_typed(text: Str) -> Text {
+  if text.is_ascii() and not text.has('`') { return text }
+  var typed = ""
+  for c in text.chars {
+    match c {
+      '’' | '‘' | 'ʼ' | '`' | '´' | '′' => typed.push('\'')
+      '“' | '”' => typed.push('"')
+      '\u{200b}' => typed.push(' ')
+      else => if not unicode.is_default_ignorable(c) { typed.push_char(c) }
+    }
+  }
+
+  unicode.nfc(typed)
+}

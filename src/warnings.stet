@@ -1,5 +1,6 @@
 // Finds the cuts that could change what a speaker meant.
 import unicode
+import ./plain_text
 import ./quotation { Quotation }
 import ./transcript { Span }
 
@@ -12,16 +13,29 @@ pub type WordList { keys: Set<Text> }
 
 // Reads words that are separated by spaces, commas or lines. A # starts a comment.
 pub fn WordList.parse(contents: Str) -> WordList {
-  WordList { keys: Set.of(contents.lines().flat_map(line => keys_in(line.cut('#').0))) }
+  WordList { keys: Set.of(plain_text.lines(contents).flat_map(line => keys_in(line.cut('#').0))) }
 }
 
 pub fn WordList.standard() -> WordList { WordList.parse(default_list.utf8_lossy()) }
 
 // Returns the listed words in one of a transcript's words, which may be several, as in "no—never".
-fn WordList.found_in(self, word: Str) -> List<Text> { keys_in(word).filter(key => @keys.has(key)) }
+fn WordList.found_in(self, word: Str) -> List<Text> {
+  keys_in(word).filter_map(key => @listed_start(key))
+}
+
+// Returns the key, or as much as is listed of a contraction such as "nobody's" or "couldn't've".
+fn WordList.listed_start(self, key: Str) -> Text? {
+  var start = key
+  while not @keys.has(start) {
+    (shorter, some(_)) = start.cut_last('\'') else return none
+    start = shorter
+  }
+
+  start
+}
 
 fn keys_in(text: Str) -> List<Text> {
-  folded = unicode.nfc(unicode.fold_simple(text)).replace("’", "'")
+  folded = unicode.fold_simple(plain_text.as_typed(text))
   unicode
     .split_where(folded, c => c != '\'' and (c.is_space() or unicode.is_punctuation_or_symbol(c)))
     .map(piece => Text(piece.trim_chars("'")))

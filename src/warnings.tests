@@ -12,6 +12,38 @@ test "a listed word is found whatever its case or punctuation" {
   expect warned(trimmed("ANA: It isn’t fine.", [1])) == ["A cut removes “isn't”."]
 }
 
+test "every word of the standard list raises a warning that names it" {
+  lines = default_list.utf8_lossy().lines().filter(line => not line.starts_with("#"))
+  for word in lines.join(" ").words() {
+    expect warned(trimmed("ANA: It is {word} fine.", [2])) == ["A cut removes “{word}”."]
+  }
+}
+
+test "a listed word is found in a contraction" {
+  (said, listed) = each(
+    ("Nobody's", "nobody"),
+    ("nothing’ll", "nothing"),
+    ("couldn't've", "couldn't"),
+    ("mightn't", "mightn't"),
+    ("isn‘t", "isn't"),
+    ("isnʼt", "isn't"),
+    ("isn`t", "isn't"),
+    ("isn´t", "isn't"),
+  )
+  expect warned(trimmed("ANA: Well {said} fine.", [1])) == ["A cut removes “{listed}”."]
+  expect warned(trimmed("ANA: I can, it's Nora's.", [1, 2, 3])).is_empty()
+}
+
+test "an invisible character doesn't hide a listed word" {
+  word = each("ne\u{ad}ver", "\u{200b}never", "never\u{200e}", "never\u{200b}ever")
+  expect warned(trimmed("ANA: It is {word} fine.", [2])) == ["A cut removes “never”."]
+}
+
+test "the list can be saved by any text editor" {
+  list = WordList.parse(each("\u{feff}pas", "# Denials\r\npas\r\n", "# Denials\rpas\r"))
+  expect describe(trimmed("ANA: a pas b", [1]), list) == ["A cut removes “pas”."]
+}
+
 test "each listed word is named once" {
   expect warned(trimmed("ANA: It is not, not ever, never safe.", [2, 3, 5]))
     == ["A cut removes “not”, “never”."]
