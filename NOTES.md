@@ -33,6 +33,8 @@ Quotations
   the start of a contraction such as "nobody's".
 - A warning never blocks an edit or an export. A listed word in brackets doesn't lift one, and
   another speaker's listed words don't raise one.
+- The panel has up to four rows for warnings. If they need more, its last row says how many aren't
+  shown in full, and the sheet has them all.
 
 Transcripts
 - A line names a speaker if what's before its colon is capitalized, or is a name that's been used.

@@ -1,6 +1,6 @@
 // The panel below the article, which shows a quotation's original and its warnings.
 import extra/term_ui as ui
-import extra/tui { Style }
+import extra/tui { Run, Style }
 import ./article
 import ./excerpt { Role }
 import ./flow { Row, Window }
@@ -42,11 +42,52 @@ pub fn show(quoted: Quotation, gap: Size?, listed: WordList, columns: Size, max_
     )
   }
 
-  ui.column(height: :at_most(max_warning_rows), () => {
-    for message in warnings.describe(quoted, listed) {
-      ui.text("! {message}", style: styles.warning)
-    }
+  room = (max_rows / 2).clamp(1, max_warning_rows)
+  rows = warning_rows(warnings.describe(quoted, listed), columns, room)
+  ui.canvas(height: :fixed(rows.size), (edit frame) => {
+    for y, row in rows { frame.put_row(0, y, row) }
   })
+}
+
+// Each warning is shown whole, or else counted in the last row.
+fn warning_rows(messages: [Text], columns: Size, room: Size) -> List<List<Run>> {
+  wrapped = messages.map(message => tui.wrap([warning(message)], columns))
+  shown = count_that_fit(wrapped.map(rows => rows.size), room)
+  var rows = List<List<Run>>()
+  for message in wrapped[..shown] { rows.extend(message) }
+  if shown == messages.size { return rows }
+
+  // The start of a very long warning is more use than nothing.
+  if shown == 0 { rows.extend(wrapped[0].first_items(room - 1)) }
+  more = if shown == 0 { "" } else { "more " }
+  count = (messages.size - shown).with_noun("{more}warning", "{more}warnings")
+  rows.push([warning("{count} won't fit here. ^S lists them all on the sheet.")])
+  rows
+}
+
+fn warning(message: Str) -> Run { Run { text: "! {message}", style: styles.warning } }
+
+// Returns how many of the warnings to show, given the rows that each takes.
+fn count_that_fit(heights: [Size], room: Size) -> Size {
+  require room > 0
+  claim result <= heights.size
+  claim (result == heights.size) == (heights.sum() <= room)
+
+  // If any are left out, there's a row to say so, and no room for the next one.
+  claim if result < heights.size {
+    heights[..result].sum() < room <= heights[..result + 1].sum()
+  }
+
+  if heights.sum() <= room { return heights.size }
+  var used = 0
+  for at, height in heights {
+    invariant used == heights[..at].sum() and used < room
+
+    if used + height >= room { return at }
+    used += height
+  }
+
+  panic("they don't all fit")
 }
 
 pub fn show_hint(max_rows: Size) {

@@ -76,6 +76,53 @@ test "the original stays visible below a trimmed quotation, with its warning" {
   expect not screen_after("{pull}\r").contains("ANA: The water")
 }
 
+// Quotes all of the first speaker's words, and cuts the second of them.
+const pull_all_and_cut = "{transcripts} {end}\r\t{right}{delete}"
+
+// Returns the rows from the panel's first warning down to the line for notices.
+fn warnings_shown(contents: Str, size: (Int, Int) = (80, 24)) -> List<Text> {
+  var state = new_app(contents), session = ui.Session.new(size)
+  session.send_keys(pull_all_and_cut)
+  rows = render(edit session, edit state).text().lines().map(row => Text(row.trim()))
+  panel = rows.find_where(row => row.starts_with("Source:")) else panic("there's no panel")
+  help = rows.find_where(row => row.starts_with("Backspace")) else panic("there's no help")
+  first = rows[panel..help].find_where(row => row.starts_with("!")) else return []
+  copy rows[panel + first..help - 1]
+}
+
+fn with_joins(count: Size) -> Text { "ANA: Well not so.{"\nQ: Oh?\nANA: Yes.".repeat(count)}" }
+
+const not_warning = "! A cut removes “not”."
+
+const join_warning =
+  "! A cut joins remarks that were 1 word apart, and someone else spoke in between."
+
+test "up to four rows of warnings are shown, and any more are counted" {
+  expect warnings_shown(with_joins(3)) == [not_warning, join_warning, join_warning, join_warning]
+  expect warnings_shown(with_joins(11)) == [
+    not_warning,
+    join_warning,
+    join_warning,
+    "! 9 more warnings won't fit here. ^S lists them all on the sheet.",
+  ]
+}
+
+test "at any size, each warning is shown whole or is counted" {
+  joins = each(0, 1, 2, 3, 4, 11)
+  shown = warnings_shown(with_joins(joins), (each(30, 50, 79, 80, 200), each(10, 14, 24, 60)))
+  messages = shown.join(" ").split_text("! ")[1..].map(message => "! {message.trim()}")
+  whole = messages.count(message => message == not_warning or message == join_warning)
+  counted = messages.last()?.words().get(1)?.to_int() else 0
+  expect whole + counted == 1 + joins and messages.size == whole + min(counted, 1)
+}
+
+test "a warning that's too long for the panel shows its start, and says so" {
+  words = warnings.default_list.utf8_lossy().lines().filter(line => not line.starts_with("#"))
+  shown = warnings_shown("ANA: Well {words.join(" ").words().list().join("—")} so.")
+  expect shown.size == 4 and shown[0].starts_with("! A cut removes “not”, “no”,")
+  expect shown[3] == "! 1 warning won't fit here. ^S lists them all on the sheet."
+}
+
 test "the panel grows for a long original, and scrolls with the cursor if it can't" {
   (count, is_whole) = each((110, true), (900, false))
   long = "ANA: First {"word ".repeat(count)}last. Then more."
