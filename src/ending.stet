@@ -8,9 +8,25 @@ pub table Ending | mark: Str {
   full_stop      | "."
 }
 
+// Whether `printed` is the word that was `said`, but for a closing comma or full stop. That's
+// either added to it, or takes the place of its last `.`, `,`, `;` or `:`.
+pub spec fn is_same_word(said: [u8], printed: [u8]) -> Bool {
+  if printed == said { return true }
+  mark = printed.last() else return false
+  stem = printed[..printed.size - 1]
+  mark is ',' | '.'
+    and (stem == said
+      or (said.last() is some('.' | ',' | ';' | ':') and stem == said[..said.size - 1]))
+}
+
 // Returns a quotation's last word with this ending. Other punctuation is left alone, so a question
 // can't be turned into a statement.
 pub fn Ending.applied_to(self, word: Str) -> Text {
+  claim is_same_word(word, result)
+  claim if self is :as_spoken { result == word }
+  claim result == word or result.ends_with(@mark)
+  claim if word.bytes.last() is some('?' | '!' | '%') { result == word }
+
   if self is :as_spoken { return word }
   var stem = word
   last = stem.next_back() else return word
@@ -28,4 +44,9 @@ pub fn Ending.applied_to(self, word: Str) -> Text {
 expect Ending.comma.applied_to(each("safe", "safe.", "safe;", "safe,")) == "safe,"
 expect Ending.full_stop.applied_to(each("3.5", "3.5,", "3.5.")) == "3.5."
 expect Ending.comma.applied_to("U.S.") == "U.S.," and Ending.comma.applied_to("3.5.") == "3.5,"
-expect Ending.full_stop.applied_to("safe?") == "safe?"
+expect Ending.full_stop.applied_to("U.S.") == "U.S." and Ending.comma.applied_to("café") == "café,"
+
+test "any other punctuation is left alone" {
+  word = each("safe?", "safe!", "40%", "40°", "(laughs)", "\"no.\"", "dogs'", "well—", "C++")
+  expect each(Ending.all).applied_to(word) == word
+}

@@ -200,6 +200,7 @@ pub fn Quotation.printed_parts(self) -> List<(Part, Text)> {
       and (if part.kind is :word and (at < result.size - 1 or @ending is :as_spoken) {
         text == @source.words[part.from].text
       })
+      and (if part.kind is :word { ending.is_same_word(@source.words[part.from].text, text) })
   }
 
   var printed = @parts().map(part => (part, @part_text(part)))
