@@ -39,8 +39,11 @@ Quotations
 Transcripts
 - A line names a speaker if what's before its colon is capitalized, or is a name that's been used.
   Names are compared without case, and otherwise have to be spelled alike to be one speaker.
-- A transcript is refused if a line begins with up to six words and a colon that may or may not be a
-  name. An indented line continues its turn, unless the name is known or is all in capitals.
+- A transcript is refused if a line begins with words and a colon that may or may not be a label.
+  An indented name is unclear too, unless it's known or is all in capitals.
+- Such words count as speech only if a sentence ends among more than 20 of them, or if they start
+  in small letters, carry on an unfinished sentence from the line above, and are indented or more
+  than six. A colon with a backslash before it is always speech, and the backslash is dropped.
 - Lines before the first speaker are a heading, and aren't imported.
 - A transcriber's `[ ]` become `( )`, and `…` becomes `...`, so those marks are always the writer's.
 - A transcript that has changed is added as a second one, such as "ana.txt (2)". Existing quotations

@@ -25,7 +25,7 @@ pub Unreadable is Shown {
     match self {
       :no_speech => "no speech was found. Begin each turn with a name and a colon"
       :unclear_label(line) => {
-        "line {line} may begin with a speaker. If so, capitalize the name. If not, indent the line"
+        "line {line} may name a speaker before a colon. If so, start the line with just the name, in capitals. If not, put a \\ before the colon"
       }
     }
   }
@@ -33,6 +33,9 @@ pub Unreadable is Shown {
 
 // A phrase this short before a colon could be a speaker, even if it isn't capitalized.
 const max_unclear_label_words = 6
+
+// More words than this before a colon are speech, if a sentence ends among them.
+const max_described_label_words = 20
 
 const name_particles: List<Text> = [
   "al", "bin", "da", "de", "del", "der", "la", "of", "the", "van", "von",
@@ -64,13 +67,19 @@ fn without_marks(speech: Str) -> Text {
 // above it, and what comes before the first label is a heading.
 pub fn parse(name: Str, contents: Str) -> Transcript {
   var turns = List<Turn>(), known_speakers = Set<Text>()
-  for index, line in plain_text.lines(contents.trim_prefix("\u{feff}")) {
+  lines = plain_text.lines(contents.trim_prefix("\u{feff}"))
+  for index, line in lines {
     if new_turn(line, index + 1, known_speakers) is some(turn) {
       known_speakers.add(unicode.name_key(turn.speaker))
       turns.push(turn)
     } else if edit turns.last() is some(turn) and not line.is_blank() {
+      if may_begin_with_label(line, lines[index - 1]) { fail Unreadable.unclear_label(index + 1) }
       turn.speech.add(" {line.trim()}")
     }
+  }
+
+  for edit turn in turns {
+    turn.speech = turn.speech.replace("\\:", ":").replace("\\：", "：")
   }
 
   Transcript.new(name, turns)
@@ -78,7 +87,8 @@ pub fn parse(name: Str, contents: Str) -> Transcript {
 
 // Missing a label would put one person's words in another's mouth, so this fails if it can't tell.
 fn new_turn(line: Str, number: Size, known_speakers: Set<Text>) -> Turn? {
-  colon = try label_end(line)
+  colon = try colons(line).first()
+  if line[colon] != ':' { return none }
   label = unicode.words(line[..colon])
   name = label.filter(word => not is_time(word))
   if name.is_empty() { return none }
@@ -96,14 +106,35 @@ fn new_turn(line: Str, number: Size, known_speakers: Set<Text>) -> Turn? {
   Turn { speaker, line: number, time, speech: line[colon + 1..].trim() }
 }
 
-// Returns the offset of the first colon that isn't part of a time.
-fn label_end(line: Str) -> Size? {
-  for at, byte in line.bytes {
+// A label can be indented, and can describe its speaker at any length. So the words before a colon
+// only pass for speech if they carry on the sentence above, or run through sentences of their own.
+fn may_begin_with_label(line: Str, above: Str) -> Bool {
+  colon = colons(line).first() else return false
+  words = unicode.words(line[..colon]).filter(word => not is_time(word))
+  if words.is_empty() { return false }
+  if words.size > max_described_label_words and words.any(is_sentence_end) { return false }
+
+  first = words.first_where(word => not is_particle(word)) else words[0]
+  not (runs_on(above) and starts_small(first) and first == unicode.lower(first))
+}
+
+// Returns whether text stops in the middle of a sentence, with no sign of being interrupted.
+fn runs_on(text: Str) -> Bool {
+  var trimmed = unicode.trim(text)
+  trimmed.next_back() is some(last)
+    and (unicode.is_letter(last) or unicode.is_digit(last) or last == ',')
+}
+
+// Returns the offset of each colon that could end a label, which one after a backslash can't.
+fn colons(line: Str) -> List<Size> {
+  var offsets = List<Size>()
+  for (at, c) in unicode.char_indices(line) {
+    if c is not ':' | '：' or line.get(at - 1) is some('\\') { continue }
     is_in_time = line.get(at - 1) is some('0'..='9') and line.get(at + 1) is some('0'..='9')
-    if byte == ':' and not is_in_time { return at }
+    if not is_in_time { offsets.push(at) }
   }
 
-  none
+  offsets
 }
 
 const time_brackets = ascii_set("[]()")
@@ -113,9 +144,10 @@ fn is_time(word: Str) -> Bool {
 }
 
 fn is_capitalized(name: [Str]) -> Bool {
-  not starts_small(name[0])
-    and name.all(word => not starts_small(word) or name_particles.any(each => each == word))
+  not starts_small(name[0]) and name.all(word => not starts_small(word) or is_particle(word))
 }
+
+fn is_particle(word: Str) -> Bool { name_particles.any(each => each == word) }
 
 fn starts_small(word: Str) -> Bool { word.first_chars(1).char_list().any(unicode.is_lower) }
 
@@ -144,9 +176,11 @@ pub fn Transcript.sentence_at(self, word: Size) -> Span {
 
 fn Transcript.ends_sentence(self, index: Size) -> Bool {
   word = @words[index]
-  if @words.get(index + 1)?.turn != word.turn { return true }
+  @words.get(index + 1)?.turn != word.turn or is_sentence_end(word.text)
+}
 
-  text = unicode.trim_where(word.text, c => c is '"' | '\'' | '”' | '’' | ')')
+fn is_sentence_end(word: Str) -> Bool {
+  text = unicode.trim_where(word, c => c is '"' | '\'' | '”' | '’' | ')')
   if text.ends_with("?") or text.ends_with("!") { return true }
 
   // An initial, "U.S." and "well..." don't end one.

@@ -23,7 +23,8 @@ test "a known speaker is recognized in any case, and when indented" {
 }
 
 test "a new speaker in capitals is recognized even when indented" {
-  expect attributed("ANA: a\n  BO: b\n  In Ohio: c") == "ANA/a BO/b BO/In BO/Ohio: BO/c"
+  expect attributed("ANA: a\n  BO: b\n  In Ohio\\: c") == "ANA/a BO/b BO/In BO/Ohio: BO/c"
+  expect parse("t", "ANA: a\n  BO: b\n  In Ohio: c") fails :unclear_label(3)
 }
 
 test "control characters don't get into a transcript's words" {
@@ -46,6 +47,29 @@ test "a line that may or may not name a speaker is refused" {
   expect parse("t", "A: a\nUnknown speaker: b") fails :unclear_label(2)
   expect attributed("A: a\n  the thing: b") == "A/a A/the A/thing: A/b"
   expect parse("t", "A: a\nand so I said to the whole board: no").speakers == ["A"]
+}
+
+test "a label that's long or indented doesn't pass for the last speaker's words" {
+  above = each("We had a problem.", "We had a—", "We had a")
+  label = each(
+    "Bo Li, a lawyer for the water board:",
+    "  Bo Li:",
+    "\t[00:12] Bo:",
+    "Gen. Bo Li, who spoke for the water board:",
+    "  de Vries:",
+    "al-Amin, a lawyer for the water board:",
+    "A lawyer {"for the board and ".repeat(9)}the town:",
+    "王伟：",
+  )
+  expect parse("t", "ANA: {above}\n{label} She has no comment.") fails :unclear_label(2)
+}
+
+test "a colon is speech if it's in a sentence that runs on, deep in a paragraph, or escaped" {
+  expect attributed("A: I said\n  this: no") == "A/I A/said A/this: A/no"
+  expect parse("t", "A: I said.\n  this: no") fails :unclear_label(2)
+  expect parse("t", "A: I said\n\n  this: no") fails :unclear_label(3)
+  expect parse("t", "A: a.\n{"We met again. ".repeat(7)}I said: no").speakers == ["A"]
+  expect attributed("A: a.\nNote\\: b\n他说\\：c") == "A/a. A/Note: A/b A/他说：c"
 }
 
 test "a file with no speech is refused" {
