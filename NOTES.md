@@ -44,6 +44,8 @@ Transcripts
 - Such words count as speech only if a sentence ends among more than 20 of them, or if they start
   in small letters, carry on an unfinished sentence from the line above, and are indented or more
   than six. A colon with a backslash before it is always speech, and the backslash is dropped.
+- It's also refused if a sentence in the middle of a line begins with a speaker's name, words in
+  capitals or several capitalized words, and then a colon.
 - Lines before the first speaker are a heading, and aren't imported.
 - A transcriber's `[ ]` become `( )`, and `…` becomes `...`, so those marks are always the writer's.
 - A transcript that has changed is added as a second one, such as "ana.txt (2)". Existing quotations

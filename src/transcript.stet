@@ -66,16 +66,23 @@ fn without_marks(speech: Str) -> Text {
 // Reads lines such as `[00:12:03] MARIA OKAFOR: It leaked.` A line with no label continues the turn
 // above it, and what comes before the first label is a heading.
 pub fn parse(name: Str, contents: Str) -> Transcript {
-  var turns = List<Turn>(), known_speakers = Set<Text>()
+  var turns = List<Turn>(), known_speakers = Set<Text>(), speech_by_line = List<(Size, Text)>()
   lines = plain_text.lines(contents.trim_prefix("\u{feff}"))
   for index, line in lines {
     if new_turn(line, index + 1, known_speakers) is some(turn) {
       known_speakers.add(unicode.name_key(turn.speaker))
+      speech_by_line.push((turn.line, turn.speech))
       turns.push(turn)
     } else if edit turns.last() is some(turn) and not line.is_blank() {
       if may_begin_with_label(line, lines[index - 1]) { fail Unreadable.unclear_label(index + 1) }
+      speech_by_line.push((index + 1, line))
       turn.speech.add(" {line.trim()}")
     }
+  }
+
+  // This waits until every speaker is known, since someone may break in before their first turn.
+  for (number, speech) in speech_by_line {
+    if may_hold_label(speech, known_speakers) { fail Unreadable.unclear_label(number) }
   }
 
   for edit turn in turns {
@@ -116,6 +123,31 @@ fn may_begin_with_label(line: Str, above: Str) -> Bool {
 
   first = words.first_where(word => not is_particle(word)) else words[0]
   not (runs_on(above) and starts_small(first) and first == unicode.lower(first))
+}
+
+// Two turns may have been run together on one line, as in "It leaked. BO LI: No comment." One
+// capitalized word, as in "Look: it leaked", is speech unless it's a speaker's name.
+fn may_hold_label(speech: Str, speakers: Set<Text>) -> Bool {
+  // The colon of "Speaker 2:30 came" looks like part of a time.
+  if speech.cut(':') is (start, some(_)) and speakers.has(unicode.name_key(start)) { return true }
+
+  var from = 0
+  for colon in colons(speech) {
+    words = unicode.words(speech[from..colon]).filter(word => not is_time(word))
+    from = colon
+    if words.is_empty() { continue }
+    last_break = words[..words.size - 1].find_last_where(word => {
+      not runs_on(word) and not is_title_or_initial(word)
+    })
+
+    name = words[(last_break else -1) + 1..]
+    speaker = name.join(" ")
+    if speakers.has(unicode.name_key(speaker)) { return true }
+    is_in_capitals = speaker == unicode.upper(speaker) and speaker != unicode.lower(speaker)
+    if is_in_capitals or (name.size > 1 and is_capitalized(name)) { return true }
+  }
+
+  false
 }
 
 // Returns whether text stops in the middle of a sentence, with no sign of being interrupted.
@@ -183,8 +215,12 @@ fn is_sentence_end(word: Str) -> Bool {
   text = unicode.trim_where(word, c => c is '"' | '\'' | '”' | '’' | ')')
   if text.ends_with("?") or text.ends_with("!") { return true }
 
-  // An initial, "U.S." and "well..." don't end one.
+  // "U.S." and "well..." don't end one.
   stem = text.strip_suffix(".") else return false
-  is_initial = stem.size == 1 and stem[0] is 'A'..='Z' and stem != "I"
-  not (is_initial or stem.has('.') or titles.any(title => title == text))
+  not (stem.has('.') or is_title_or_initial(text))
+}
+
+fn is_title_or_initial(word: Str) -> Bool {
+  is_initial = word.size == 2 and word[0] is 'A'..='Z' and word[1] == '.' and word != "I."
+  is_initial or titles.any(title => title == word)
 }

@@ -72,6 +72,25 @@ test "a colon is speech if it's in a sentence that runs on, deep in a paragraph,
   expect attributed("A: a.\nNote\\: b\n他说\\：c") == "A/a. A/Note: A/b A/他说：c"
 }
 
+test "a label in the middle of a line is refused" {
+  before = each("It leaked.", "It le—", "It leaked. (laughs)", "Look: why?")
+  label = each("Q:", "Bo:", "CY:", "Dee Li:", "Dr. Li:", "[00:12] CY:", "CY (00:12):", "CY (OFF):")
+  start = each("ANA: ", "  and so ")
+  expect parse(
+    "t",
+    "Q: Why?\nANA: Well\n{start}{before} {label} No.\nBo: Hi.",
+  ) fails :unclear_label(3)
+}
+
+test "a colon in the middle of a line is speech if no name begins its sentence" {
+  speech = each("Yes. Look: no.", "I told Q: no.", "I told the EPA: no.", "It was 2:30. Q\\: no.")
+  expect parse("t", "Q: Why?\nANA: {speech}").turns.size == 2
+}
+
+test "a name that ends in a digit isn't taken for a time" {
+  expect parse("t", "Speaker 2: a\nANA: b\nSpeaker 2:30 came.") fails :unclear_label(3)
+}
+
 test "a file with no speech is refused" {
   expect parse("t", each("", "just some notes", "A:\nB:", ": a")) fails :no_speech
 }
