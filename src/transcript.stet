@@ -44,6 +44,16 @@ const name_particles: List<Text> = [
 const titles: List<Text> = ["Dr.", "Gov.", "Mr.", "Mrs.", "Ms.", "Prof.", "Rep.", "Sen.", "St."]
 
 pub fn Transcript.new(name: Str, take turns: List<Turn>) -> Transcript {
+  // Each word's speaker has the name on its turn's label, so two people never count as one.
+  claim if succeeds {
+    result.turns == old turns and every word in result.words {
+      word.turn < result.turns.size
+        and word.speaker < result.speakers.size
+        and unicode.name_key(result.speakers[word.speaker])
+          == unicode.name_key(result.turns[word.turn].speaker)
+    }
+  }
+
   var speakers = List<Text>(), speaker_by_key = Map<Text, Size>(), words = List<Word>()
   for index, turn in turns {
     speaker = speaker_by_key.get_or_insert(unicode.name_key(turn.speaker), speakers.size)

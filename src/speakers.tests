@@ -1,0 +1,129 @@
+// Writes transcripts whose true speakers are known, and checks who each word is given to. When a
+// line is refused, it's mended as the message says, by someone who knows who spoke.
+import unicode
+import ./transcript { Transcript }
+
+table Person | full_name: Str {
+  ana        | "Ana"
+  bo         | "Bo Li"
+  cy         | "Dr. Cy de Vries"
+}
+
+type Label = plain | capitals | timed | small | described | role_only | long_role
+type Place = own_line | indented | after_blank | same_line
+
+// How a line carries on the turn above it.
+type Carrying = words | time | phrase_and_colon | clause_and_colon | place_and_colon
+
+table Stop   | mark: Str {
+  full_stop  | "."
+  question   | "?\""
+  dash       | "—"
+  unfinished | ""
+}
+
+type Step = turn(Person, Label, Place, Stop) | more(Carrying, is_indented: Bool, Stop)
+
+// `mended` replaces `text` if the line is refused, and is none if it mustn't be.
+data Line { text: Text, mended: Text? }
+
+// Each word that's spoken is unique, and is listed in `truth` with who said it.
+type Script { lines: List<Line> = [], truth: List<(Text, Person)> = [], stop: Stop = :full_stop }
+
+fn label_text(person: Person, label: Label) -> Text {
+  match label {
+    :plain => person.full_name
+    :capitals => unicode.upper(person.full_name)
+    :timed => "[00:12:03] {person.full_name}"
+    :small => unicode.lower(person.full_name)
+    :described => "{person.full_name}, a lawyer for the water board"
+    :role_only => "Unknown speaker"
+    :long_role => "the woman at the back of the room"
+  }
+}
+
+// Returns the words, with a new one after them.
+fn Script.say(edit self, person: Person, words: Str, stop: Stop) -> Text {
+  speech = "{words} w{@truth.size}{stop.mark}"
+  for word in speech.words() { @truth.push((word, person)) }
+  @stop = stop
+  speech.trim()
+}
+
+fn Script.add_turn(edit self, person: Person, label: Label, place: Place, stop: Stop) {
+  // These read just like speech, as NOTES.md says, so they get a line and a paragraph of their own.
+  is_name = label is :capitals or (label is :plain | :timed and person is not :ana)
+  is_small = label is :small | :long_role
+  can_share_line = is_name and @stop is not :unfinished and @lines.last()?.mended is none
+  if place is :after_blank or (is_small and @stop is :unfinished) {
+    @lines.push(Line { text: "", mended: none })
+  }
+
+  speech = @say(person, "", stop)
+  (text, mended) = ("{label_text(person, label)}: {speech}", "{person.full_name}: {speech}")
+  if place is :same_line and can_share_line and edit @lines.last() is some(line) {
+    line = Line { text: "{line.text} {text}", mended: "{line.text}\n{mended}" }
+  } else if place is :indented {
+    @lines.push(Line { text: "  {text}", mended })
+  } else {
+    is_clear = label is :plain | :capitals | :timed
+    @lines.push(Line { text, mended: if is_clear { none } else { mended } })
+  }
+}
+
+fn Script.add_more(edit self, carrying: Carrying, is_indented: Bool, stop: Stop) {
+  words = match carrying {
+    :words => "And then"
+    :time => "At 10:30"
+    :phrase_and_colon => "like this:"
+    :clause_and_colon => "So this is what I told the board:"
+    :place_and_colon => "In Ohio, they said:"
+  }
+
+  (_, person) = @truth.last() else panic("a script begins with a turn")
+  text = (if is_indented { "\t" } else { "" }) + @say(copy person, words, stop)
+  @lines.push(Line {
+    text,
+    mended: if words.ends_with(":") { text.replace(":", "\\:") } else { none },
+  })
+}
+
+fn parse_with_mending(take lines: List<Line>) -> Transcript {
+  loop {
+    contents = lines.map(line => line.text).join("\n")
+    return transcript.parse("t", contents) catch :unclear_label(number) {
+      mended = copy lines[number - 1].mended else panic("line {number} of {contents} is clear")
+      lines = lines[..number - 1]
+        + mended.lines().map(text => Line { text, mended: none })
+        + lines[number..]
+      continue
+    }
+  }
+}
+
+test "each word goes to the person who said it, or its line is refused" (steps: List<Step>) {
+  var script = Script {}
+  script.add_turn(:ana, :capitals, :own_line, :full_stop)
+  for step in steps {
+    match step {
+      :turn(person, label, place, stop) => script.add_turn(person, label, place, stop)
+      :more(carrying, is_indented, stop) => script.add_more(carrying, is_indented, stop)
+    }
+  }
+
+  expect_attributed(script)
+}
+
+test "every kind of label is noticed after every kind of line" {
+  var script = Script {}
+  script.add_turn(:ana, :capitals, :own_line, :full_stop)
+  script.add_more(each(Carrying.all), is_indented: false, each(Stop.all))
+  script.add_turn(each(Person.bo, Person.cy), each(Label.all), each(Place.all), :full_stop)
+  expect_attributed(script)
+}
+
+fn expect_attributed(script: Script) {
+  interview = parse_with_mending(script.lines)
+  expect interview.words.map(word => (word.text, unicode.upper(interview.speakers[word.speaker])))
+    == script.truth.map(((word, person)) => (word, unicode.upper(person.full_name)))
+}
