@@ -87,6 +87,10 @@ pub fn Quotation.restore(edit self, span: Span) {
   }
 
   claim identical(self, Quotation { ..old self, kept: @kept, original: @original })
+  claim @original.from <= (old @original).from and (old @original).to <= @original.to
+  claim if (old @original).from <= span.from and span.to <= (old @original).to {
+    @original == old @original
+  }
 
   for word in span.from..span.to {
     if not @is_by_speaker(word) { continue }
@@ -106,6 +110,14 @@ pub fn Quotation.restore(edit self, span: Span) {
 pub fn Quotation.cut_around(self, gap: Size) -> Span {
   require @original.from <= gap <= @original.to
   claim @original.from <= result.from <= gap <= result.to <= @original.to
+  claim every word in result.from..result.to { not @kept.has(word) }
+  claim every other in result.from + 1..result.to { other == gap or not @added.has(other) }
+  claim result.from == @original.from
+    or @kept.has(result.from - 1)
+    or (result.from < gap and @added.has(result.from))
+  claim result.to == @original.to
+    or @kept.has(result.to)
+    or (result.to > gap and @added.has(result.to))
 
   var from = gap, to = gap
   while from > @original.from
@@ -124,10 +136,17 @@ pub fn Quotation.addition(self, gap: Size) -> Str { @added.get(gap) else "" }
 pub fn Quotation.set_addition(edit self, gap: Size, take text: Addition) {
   require @original.from <= gap <= @original.to
   claim @added.has(gap) == not text.is_blank()
+  claim if @added.has(gap) { @added[gap] == old text }
+  claim every other: Size {
+    if other != gap { @added.get(other) == (old @added).get(other) }
+  }
+
   claim identical(self, Quotation { ..old self, added: @added })
 
   if text.is_blank() { @added.swap_remove(gap) } else { @added[gap] = text }
 }
+
+pub fn Quotation.clear_additions(edit self) { @added.clear() }
 
 spec fn has_part(parts: [Part], kind: PartKind, from: Int) -> Bool {
   parts.any(part => part.kind == kind and part.from == from)

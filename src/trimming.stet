@@ -142,11 +142,37 @@ fn cut_word(edit quoted: Quotation, word: Size) {
 
 // Puts back the cut that the cursor is beside, in place of any words that stood in for it.
 pub fn restore_cut(edit quoted: Quotation, spot: Spot) -> Spot {
-  sizes_before = (quoted.kept.size, quoted.added.size)
+  require quoted.original.from <= spot.gap <= quoted.original.to
+  spec before = old quoted
+  spec around = (old quoted).cut_around(spot.gap)
+
+  // All of the speaker's words come back there, all brackets go, and nothing changes elsewhere.
+  claim every word: Size {
+    quoted.kept.has(word)
+      == (before.kept.has(word) or (around.from <= word < around.to and before.is_by_speaker(word)))
+  }
+
+  claim every gap: Size {
+    if around.from <= gap <= around.to {
+      not quoted.added.has(gap)
+    } else {
+      quoted.added.get(gap) == before.added.get(gap)
+    }
+  }
+
+  // It's only refused if there was nothing to do.
+  claim if fails { quoted.kept == before.kept and quoted.added == before.added }
+
   cut = quoted.cut_around(spot.gap)
+  has_words = any word in cut.from..cut.to { quoted.is_by_speaker(word) }
+  has_brackets =
+    quoted.added.has(cut.from) or quoted.added.has(spot.gap) or quoted.added.has(cut.to)
+  if not has_words and not has_brackets { fail Refusal.no_cut }
+
   quoted.restore(cut)
-  for gap in [cut.from, spot.gap, cut.to] { quoted.set_addition(gap, "") }
-  if (quoted.kept.size, quoted.added.size) == sizes_before { fail Refusal.no_cut }
+  quoted.set_addition(cut.from, "")
+  quoted.set_addition(spot.gap, "")
+  quoted.set_addition(cut.to, "")
   nearest(quoted, spot)
 }
 
@@ -164,7 +190,21 @@ pub fn include(edit quoted: Quotation, spot: Spot, passage: Quotation) -> Spot {
 
 // Puts back all of the original, and drops the writer's words.
 pub fn restore_original(edit quoted: Quotation, spot: Spot) -> Spot {
-  for gap in quoted.added.keys() { quoted.set_addition(gap, "") }
+  claim quoted.original == (old quoted).original and quoted.ending is :as_spoken
+  claim quoted.speaker == (old quoted).speaker and identical(quoted.source, (old quoted).source)
+  claim every word in quoted.original.from..quoted.original.to {
+    quoted.kept.has(word) == quoted.is_by_speaker(word)
+  }
+
+  // No mark is left, except an ellipsis for what other people said.
+  claim every part in quoted.parts() {
+    part.kind is not :addition
+      and if part.kind is :ellipsis {
+        every word in part.from..part.to { not quoted.is_by_speaker(word) }
+      }
+  }
+
+  quoted.clear_additions()
   quoted.restore(quoted.original)
   quoted.ending = :as_spoken
   nearest(quoted, spot)
