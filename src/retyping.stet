@@ -1,5 +1,6 @@
 // Typing cut words again restores them, so that they lose their brackets and their ellipsis.
 import unicode
+import ./plain_text
 import ./quotation { Quotation }
 import ./transcript { Span }
 
@@ -62,11 +63,15 @@ pub fn settle_all(edit quoted: Quotation) {
 
 // Punctuation needn't be retyped. Case matters, since "[The]" is how a capital is supplied.
 fn repeats(quoted: Quotation, word: Size, typed: Str) -> Bool {
+  if not quoted.is_by_speaker(word) { return false }
   said = quoted.source.words[word].text
-  quoted.is_by_speaker(word)
-    and (typed == said or typed == unicode.trim_where(said, is_punctuation))
+  typed == said or reads_the_same(plain_text.as_typed(said), plain_text.as_typed(typed))
+}
+
+fn reads_the_same(said: Str, typed: Str) -> Bool {
+  typed == said or typed == unicode.trim_where(said, is_punctuation)
 }
 
 fn is_punctuation(c: Char) -> Bool {
-  c is '.' | ',' | ';' | ':' | '?' | '!' | '"' | '“' | '”' | '(' | ')' | '—'
+  c is '.' | ',' | ';' | ':' | '?' | '!' | '"' | '(' | ')' | '—'
 }

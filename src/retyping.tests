@@ -28,6 +28,21 @@ test "punctuation comes back with its word" {
   expect after_typing([5], 6, each("safe", "safe,")) == "“It is not at all safe, frankly.”"
 }
 
+test "a word is restored from a keyboard, however the transcript's was typeset" {
+  (said, typed) = each(
+    ("isn’t", "isn't"),
+    ("isn't", "isn’t"),
+    ("“isn’t,”", "isn't"),
+    ("“no”", "\"no\""),
+    ("cafe\u{301}", "café"),
+    ("ne\u{ad}ver", "never"),
+  )
+  var quoted = trimmed("ANA: It {said} so.", [1])
+  quoted.set_addition(1, typed)
+  settle_all(edit quoted)
+  expect quoted.text() == "“It {said} so.”"
+}
+
 test "a near miss stays in brackets" {
   typed = each("Not", "no", "nothing", "not!", "at")
   expect after_typing([2, 3, 4], 5, typed) == "“It is … [{typed}] safe, frankly.”"
