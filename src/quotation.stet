@@ -106,6 +106,21 @@ pub fn Quotation.restore(edit self, span: Span) {
   }
 }
 
+// Whether `span` runs from one kept word to the next, or to an end of the original.
+pub spec fn Quotation.is_enclosed(self, span: Span) -> Bool {
+  @original.from <= span.from < span.to <= @original.to
+    and (span.from == @original.from or @kept.has(span.from - 1))
+    and (span.to == @original.to or @kept.has(span.to))
+}
+
+// Whether `cut` is a whole cut that touches `gap`, with no brackets at any other of its gaps.
+pub spec fn Quotation.is_lone_cut(self, gap: Int, cut: Span) -> Bool {
+  @is_enclosed(cut)
+    and cut.from <= gap <= cut.to
+    and (every word in cut.from..cut.to { not @kept.has(word) })
+    and every other in cut.from..cut.to + 1 { other == gap or not @added.has(other) }
+}
+
 // Returns the run of cut words that touches a gap, as far as the next thing that's printed.
 pub fn Quotation.cut_around(self, gap: Size) -> Span {
   require @original.from <= gap <= @original.to
@@ -118,6 +133,9 @@ pub fn Quotation.cut_around(self, gap: Size) -> Span {
   claim result.to == @original.to
     or @kept.has(result.to)
     or (result.to > gap and @added.has(result.to))
+  claim every cut: Span {
+    if @is_lone_cut(gap, cut) { result == cut }
+  }
 
   var from = gap, to = gap
   while from > @original.from

@@ -1,5 +1,6 @@
 // Moving and typing inside a quotation. The cursor steps over a quoted word whole, so "unsafe"
 // can't be whittled down to "safe", and goes through the writer's own words a character at a time.
+import unicode
 import ./ending { Ending }
 import ./graphemes
 import ./quotation { Addition, Quotation }
@@ -68,6 +69,17 @@ pub fn nearest(quoted: Quotation, spot: Spot) -> Spot {
 
 // Each edit returns the cursor's new spot, and changes nothing if it's refused.
 pub fn insert(edit quoted: Quotation, spot: Spot, typed: Str) -> Spot {
+  spec added = (old quoted).addition(spot.gap)
+
+  // A cut that has been retyped loses its marks at the next space.
+  claim if typed == " " and spot.offset == added.size and not added.is_blank() {
+    succeeds and every cut: Span {
+      if retyping.is_retyped(old quoted, spot.gap, cut, unicode.words(added + typed)) {
+        retyping.is_restored(quoted, cut)
+      }
+    }
+  }
+
   if typed_ending(quoted, spot, typed) is some(ending) {
     quoted.ending = ending
     return spot
@@ -76,17 +88,35 @@ pub fn insert(edit quoted: Quotation, spot: Spot, typed: Str) -> Spot {
   before = Text(quoted.addition(spot.gap))
   after =
     Addition.of(before[..spot.offset] + typed + before[spot.offset..]) else fail Refusal.bracket
+  spec untyped = quoted
   quoted.set_addition(spot.gap, after)
+  prove if typed == " " and spot.offset == before.size and not before.is_blank() {
+    quoted.addition(spot.gap) == before + typed
+  }
+
+  prove every cut: Span {
+    if untyped.is_lone_cut(spot.gap, cut) { quoted.is_lone_cut(spot.gap, cut) }
+  }
 
   // A word isn't compared with the source until it's finished, since "not" may become "nothing".
   has_finished_word = typed.ends_with(" ") and spot.offset == before.size
-  if not has_finished_word or retyping.may_continue(quoted, spot.gap) {
-    return nearest(quoted, Spot { ..spot, offset: spot.offset + typed.size })
+  if has_finished_word and finish_word(edit quoted, spot.gap) is some(next) { return next }
+  nearest(quoted, Spot { ..spot, offset: spot.offset + typed.size })
+}
+
+// Restores what has been retyped in `gap`. Returns none if it's too soon to tell.
+fn finish_word(edit quoted: Quotation, gap: Size) -> Spot? {
+  require quoted.original.from <= gap <= quoted.original.to
+  claim every cut: Span {
+    if retyping.is_retyped(old quoted, gap, cut, unicode.words((old quoted).addition(gap))) {
+      retyping.is_restored(quoted, cut)
+    }
   }
 
-  gap = retyping.settle(edit quoted, spot.gap, is_finished: false)
-  quoted.set_addition(gap, "{quoted.addition(gap)} ")
-  nearest(quoted, end_of_gap(quoted, gap))
+  if retyping.may_continue(quoted, gap) { return none }
+  next = retyping.settle(edit quoted, gap, is_finished: false)
+  if quoted.added.has(next) { quoted.set_addition(next, "{quoted.addition(next)} ") }
+  nearest(quoted, end_of_gap(quoted, next))
 }
 
 // Returns the ending that's asked for, if this is a comma or a full stop that can close the
