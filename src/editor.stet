@@ -41,6 +41,10 @@ pub type Editor {
   is_in_word: Bool = false,
   clipboard: Frozen<Paragraph>? = none,
 }
+  // Saving goes by the revision, so a change that didn't raise it would be lost.
+  claim every method {
+    @revision > old @revision or (@revision == old @revision and identical(@article, old @article))
+  }
 
 pub fn Editor.new(take article: Article) -> Editor { Editor { article } }
 

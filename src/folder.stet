@@ -34,7 +34,12 @@ pub fn load(folder: Path) -> Story {
   }
 }
 
-pub fn save(folder: Path, current: Story) { io.save("{folder}/story.json", current.to_json()) }
+pub fn save(folder: Path, current: Story) {
+  claim if succeeds { io.save returned _ }
+  claim never uses files except [io.save]
+
+  io.save("{folder}/story.json", current.to_json())
+}
 
 // Writes the article for the magazine, and the sheet for its fact-checker.
 pub fn export(folder: Path, title: Str, written: Article, listed: WordList) {

@@ -32,6 +32,11 @@ pub fn handle(story_folder: Path, edit state: App) {
 }
 
 fn save(story_folder: Path, edit state: App) {
+  // Work only counts as saved once it has been written, and until then the writer is told.
+  claim if state.saved_revision != (old state).saved_revision { folder.save returned _ }
+  claim if state.is_unsaved() { state.save_problem is not none }
+  claim before folder.save(_, saved) { identical(saved.article, (old state).editor.article) }
+
   if not state.is_unsaved() { return }
   folder.save(story_folder, state.story()) catch e {
     state.save_problem = "Not saved: {e}. Ctrl-Q will quit anyway, and print the article."
@@ -47,6 +52,8 @@ fn export(story_folder: Path, state: App) {
 
 // Runs however the editor ended. Work that can't be saved is printed, so that it can be copied.
 pub fn finish(story_folder: Path, edit state: App) {
+  claim if succeeds and state.is_unsaved() { folder.save returned _ }
+
   state.editor.finish_typing()
   if state.is_unsaved() {
     folder.save(story_folder, state.story()) catch e {

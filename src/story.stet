@@ -116,6 +116,14 @@ fn Story.read_paragraph(self, pieces: [SavedPiece]) -> Paragraph? {
 }
 
 fn Story.read_quotation(self, saved: SavedQuotation) -> Quotation? {
+  // What's loaded quotes the words that were saved, from the transcript that they were saved with.
+  claim if result is some(loaded) {
+    loaded.source.name == saved.transcript
+      and loaded.original == saved.original
+      and loaded.kept == Set.of(saved.kept)
+      and kept_words(loaded) == saved.words
+  }
+
   source = try @transcript_named(saved.transcript)
   var quoted = try Quotation.rebuild(source, saved.original, saved.kept)
   if kept_words(quoted) != saved.words { return none }
