@@ -63,4 +63,5 @@ Saving
 - A new story isn't started in a folder that already has an article.txt or a fact-check.html. After
   that, both are overwritten at each export.
 - If a save fails, the editor says so and keeps trying. Quitting after that prints the article.
-- Undo doesn't reach back past the opening of the story.
+- Undo doesn't reach back past the opening of the story. What's undone can be redone until the next
+  edit, wherever the cursor is moved.

@@ -71,13 +71,37 @@ pub fn Editor.nearby_quotation(self) -> read Quotation? {
 // Fails with a trimming.Refusal, and then changes nothing.
 pub fn Editor.apply(edit self, command: Command) {
   (before, revision) = (@version(), @revision)
+  is_move = @is_move(command)
   is_letter = command is :write(text) and text.char_count() == 1 and text != " "
   @run(command)
   if @revision == revision { return }
 
   if not (is_letter and @is_in_word) { @past.push(before) }
   @is_in_word = is_letter
-  @future.clear()
+  if not is_move { @future.clear() }
+}
+
+// A move can change the article, by finishing a word. That mustn't cost the writer their redo.
+fn Editor.is_move(self, command: Command) -> Bool {
+  command is :left | :right | :word_left | :word_right | :start | :end
+    or command is :next_quotation | :previous_quotation
+    or (command is :new_paragraph and @cursor.inside is not none)
+}
+
+// `target` has to be a place in the article as it is now.
+pub fn Editor.move_to(edit self, target: Cursor) {
+  (before, revision) = (@version(), @revision)
+  @go(target)
+  if @revision != revision { @past.push(before) }
+}
+
+// Treats the word that's being typed in a quotation as finished, which may restore it.
+pub fn Editor.finish_typing(edit self) {
+  (before, revision) = (@version(), @revision)
+  @settle()
+  if @revision == revision { return }
+  @past.push(before)
+  @is_in_word = false
 }
 
 fn Editor.version(self) -> Frozen<Version> {
@@ -112,18 +136,18 @@ fn Editor.run(edit self, command: Command) {
     :restore_original => @trim(trimming.restore_original)
     :take_out => @take_out()
     :put_back => @put_back()
-    :left => @move_to(@cursor_to_left())
-    :right => @move_to(@cursor_to_right())
+    :left => @go(@cursor_to_left())
+    :right => @go(@cursor_to_right())
     :word_left => {
-      @move_to(@cursor_to_left())
-      while not @is_at_word_edge() { @move_to(@cursor_to_left()) }
+      @go(@cursor_to_left())
+      while not @is_at_word_edge() { @go(@cursor_to_left()) }
     }
     :word_right => {
-      @move_to(@cursor_to_right())
-      while not @is_at_word_edge() { @move_to(@cursor_to_right()) }
+      @go(@cursor_to_right())
+      while not @is_at_word_edge() { @go(@cursor_to_right()) }
     }
-    :start => @move_to(Cursor {})
-    :end => @move_to(Cursor { position: @article.end() })
+    :start => @go(Cursor {})
+    :end => @go(Cursor { position: @article.end() })
     :next_quotation => {
       all = @article.quotation_positions()
       is_outside = @cursor.inside is none
@@ -167,7 +191,7 @@ fn Editor.write(edit self, text: Str) {
 // Moves the quotation that the cursor is inside, or else the rest of the paragraph, to the
 // clipboard.
 fn Editor.take_out(edit self) {
-  @finish_typing()
+  @settle()
   from = @cursor.position
   to = if @cursor.inside is none {
     Position { ..from, offset: @paragraph().text.size }
@@ -205,11 +229,11 @@ fn Editor.erase<E>(
   in_quotation: fn(edit Quotation, Spot) -> Spot fails E,
 ) {
   match (@cursor.inside, beside.inside) {
-    (none, none) => {
+    (none, none) => if beside.position != @cursor.position {
       @replace(min(@cursor.position, beside.position), max(@cursor.position, beside.position), [])
     }
     (some(_), some(_)) => @trim(in_quotation)
-    else => @move_to(beside)
+    else => @go(beside)
   }
 }
 
@@ -232,8 +256,7 @@ fn just_after(quotation_position: Position) -> Position {
   Position { ..quotation_position, offset: quotation_position.offset + 1 }
 }
 
-// Treats the word that's being typed in a quotation as finished, which may restore it.
-pub fn Editor.finish_typing(edit self) {
+fn Editor.settle(edit self) {
   spot = @cursor.inside else return
   before = @quotation() else panic("a cursor with a spot is at a quotation")
   var settled: Quotation = copy before
@@ -241,11 +264,8 @@ pub fn Editor.finish_typing(edit self) {
   if settled.added != before.added { @put_quotation(settled, trimming.nearest(settled, spot)) }
 }
 
-// `target` has to be a place in the article as it is now.
-pub fn Editor.move_to(edit self, target: Cursor) {
-  if target.position != @cursor.position or target.inside?.gap != @cursor.inside?.gap {
-    @finish_typing()
-  }
+fn Editor.go(edit self, target: Cursor) {
+  if target.position != @cursor.position or target.inside?.gap != @cursor.inside?.gap { @settle() }
 
   (@cursor, @is_in_word) = (target, false)
   if @quotation() is some(quoted) and target.inside is some(spot) {
@@ -254,7 +274,7 @@ pub fn Editor.move_to(edit self, target: Cursor) {
 }
 
 fn Editor.step_out(edit self) {
-  if @cursor.inside is not none { @move_to(Cursor { position: just_after(@cursor.position) }) }
+  if @cursor.inside is not none { @go(Cursor { position: just_after(@cursor.position) }) }
 }
 
 fn Editor.enter(edit self, target: Position?) {
@@ -263,7 +283,7 @@ fn Editor.enter(edit self, target: Position?) {
     panic("the position is a quotation's")
   }
 
-  @move_to(Cursor { position, inside: trimming.first_spot(quoted) })
+  @go(Cursor { position, inside: trimming.first_spot(quoted) })
 }
 
 // A jump by words stops at the start of each, at a paragraph's ends, and anywhere in a quotation.

@@ -87,6 +87,25 @@ test "undo takes back a word at a time, and redo brings it back until something 
   expect after("ab<c(") == "ab"
 }
 
+test "what has been undone isn't lost by moving the cursor, or by erasing nothing" {
+  expect after("#<a b c(" + each(">", "\t", "%", "\n", "<<<<<") + ")")
+    == "“It is not safe. [a b c]”"
+  expect after("ab(" + each("~", "_") + ")") == "ab"
+}
+
+test "restoring a retyped word can be undone, however the word was finished" {
+  var writing = Editor.new(Article.new())
+  writing.press("#<<~not")
+  match each(0, 1, 2) {
+    0 => writing.press(">")
+    1 => writing.move_to(Cursor {})
+    else => writing.finish_typing()
+  }
+
+  writing.undo()
+  expect writing.article.printed() == "“It is … [not] safe.”\n"
+}
+
 test "undoing a cut removes its mark, and returns the cursor to the quotation" {
   expect after("#\t>__(") == "“It … not safe.”"
   expect after("#\t>_\n((x") == "x" and after("#\t>_\n(x") == "“It [x] is not safe.”"
