@@ -1,6 +1,7 @@
 // Edits quotations at random, and reads what's printed as a fact-checker would. The reader is
 // written from the spec's words, and sees only text.
 import ./article { Article }
+import ./checker { outside_brackets }
 import ./editor { Editor }
 import ./samples
 
@@ -35,23 +36,6 @@ type Step =
   | restore_cut
   | enter_again
   | include(u8)
-
-// Returns the words and ellipses that aren't in brackets, with "+" for each pair of brackets.
-fn outside_brackets(printed: Str) -> List<Text> {
-  var outside = "", is_in_brackets = false
-  for c in printed.trim_prefix("“").trim_suffix("”").chars {
-    if c == '[' or c == ']' {
-      expect is_in_brackets == (c == ']')
-      is_in_brackets = not is_in_brackets
-      if is_in_brackets { outside.push('+') }
-    } else if not is_in_brackets {
-      outside.push_char(c)
-    }
-  }
-
-  expect not is_in_brackets
-  outside.words().map(word => Text(word))
-}
 
 fn expect_honest(printed: Str) {
   tokens = outside_brackets(printed)

@@ -1,0 +1,103 @@
+// A fact-checker, who has the recordings and reads only text. This is written from the spec, and
+// shares no code with the editor.
+
+// One word of a recording. `sentence` counts from that recording's start.
+pub data Said { text: Text, speaker: Text, recording: Size, sentence: Size }
+
+// Each word is used once, so a printed word shows where it came from. Both have an Ana.
+pub const recordings: List<Text> = [
+  """
+    ANA: Well it's not safe. Why a1 a2?
+    Q: Q1 never q2!
+    ANA: About 40% a3, if a4. {List.filled_by(70, n => "f{n}{if n % 7 == 6 { "." } else { "" }}").join(" ")}
+    ANA: A5 isn’t a6; café a7.
+    """,
+  "ANA: B1 nobody’s b2.\nBO: B3 b4\nANA: B5 b6.",
+]
+
+// All of the recordings' words, end to end. A position is an index into this.
+pub const said: List<Said> = listen()
+
+fn listen() -> List<Said> {
+  var words = List<Said>()
+  for recording, contents in recordings {
+    var sentence = 0
+    for line in contents.lines() {
+      (speaker, speech) = line.cut(':')
+      for text in (speech else "").words() {
+        words.push(Said { text, speaker, recording, sentence })
+        if text.bytes.last() is some('.' | '?' | '!') { sentence += 1 }
+      }
+
+      sentence += 1
+    }
+  }
+
+  words
+}
+
+// Returns each quotation in the text, with its quotation marks.
+pub fn quotations_in(text: Str) -> List<Text> {
+  text.split_text("“")[1..].map(rest => "“{rest.cut_text("”").0}”")
+}
+
+// Returns the text with each quotation emptied.
+pub fn prose_in(text: Str) -> Text {
+  text.split_text("“").map(part => Text(part.cut_text("”").1 else part)).join("“”")
+}
+
+// Returns the words and ellipses that aren't in brackets, with "+" for each pair of brackets.
+pub fn outside_brackets(printed: Str) -> List<Text> {
+  var outside = "", is_in_brackets = false
+  for c in printed.trim_prefix("“").trim_suffix("”").chars {
+    if c == '[' or c == ']' {
+      expect is_in_brackets == (c == ']')
+      is_in_brackets = not is_in_brackets
+      if is_in_brackets { outside.push('+') }
+    } else if not is_in_brackets {
+      outside.push_char(c)
+    }
+  }
+
+  expect not is_in_brackets
+  outside.words().map(word => Text(word))
+}
+
+fn without_closer(word: Str) -> Str {
+  if word.bytes.last() is some('.' | ',' | ';' | ':') { word[..word.size - 1] } else { word }
+}
+
+// Expects a quotation to keep rules 1 and 2 with no needless ellipsis, and returns the positions of
+// its words.
+pub fn trace_words(printed: Str) -> List<Size> {
+  tokens = outside_brackets(printed)
+  expect tokens.first() != "…" and tokens.last() != "…" and not tokens.join(" ").contains("… …")
+
+  var positions = List<Size>(), is_marked = false
+  for at, token in tokens {
+    if token == "…" { is_marked = true }
+    if token == "…" or token == "+" { continue }
+
+    is_closed = at == tokens.size - 1 and token.bytes.last() is some('.' | ',')
+    position = said.find_where(word => {
+      word.text == token or (is_closed and without_closer(word.text) == without_closer(token))
+    }) else panic("{token} was never said")
+
+    if positions.last() is some(before) {
+      expect said[position].speaker == said[before].speaker
+      expect said[position].recording == said[before].recording
+      expect position > before and is_marked == (position > before + 1)
+    }
+
+    positions.push(position)
+    is_marked = false
+  }
+
+  expect not positions.is_empty()
+  positions
+}
+
+test "the checker traces an honest quotation" {
+  expect trace_words("“[The water] it's … safe,”") == [1, 3]
+  expect prose_in("a “b” c“d”") == "a “” c“”" and quotations_in("a “b” c“d”") == ["“b”", "“d”"]
+}

@@ -1,0 +1,179 @@
+// Writes whole articles with random keys, and has the checker read the result after each one.
+import random
+import extra/term_ui as ui
+import ./app { App }
+import ./checker { prose_in, quotations_in, said, trace_words }
+import ./story { Story }
+import ./transcript
+import ./view
+import ./warnings { WordList }
+
+// `weight` is how often a long sitting presses the key.
+table Key   | bytes: Str                 | weight: F64 {
+  letter    | "z"                        | 2.0
+  space     | " "                        | 2.0
+  comma     | ","                        | 2.0
+  full_stop | "."                        | 1.0
+  retyped   | "not"                      | 1.0
+  forgery   | "z] z [z"                  | 1.0
+  paste     | "\x1b[200~x …\ny\x1b[201~" | 1.0
+  enter     | "\r"                       | 2.0
+  backspace | "\x7f"                     | 5.0
+  delete    | "\x1b[3~"                  | 5.0
+  left      | "\x1b[D"                   | 4.0
+  right     | "\x1b[C"                   | 6.0
+  up        | "\x1b[A"                   | 1.0
+  down      | "\x1b[B"                   | 1.0
+  home      | "\x1b[H"                   | 1.0
+  end       | "\x1b[F"                   | 1.0
+  tab       | "\t"                       | 4.0
+  restore   | "\x12"                     | 1.0
+  original  | "\x0f"                     | 1.0
+  take_out  | "\x0b"                     | 1.0
+  put_back  | "\x15"                     | 1.0
+  undo      | "\x1a"                     | 2.0
+  redo      | "\x19"                     | 2.0
+}
+
+// A pull selects from one position to a nearby one, in either direction.
+type Step = press(Key) | pull(u8, length: u8) | reopen
+
+type Sitting { state: App, session: ui.Session, opened_with: Text }
+
+fn Sitting.open(take saved: Story) -> Sitting {
+  opened_with = saved.article.printed()
+  state = App.new("dam", saved, WordList.standard())
+  Sitting { state, session: ui.Session.new((100, 40)), opened_with }
+}
+
+// Starts with two paragraphs that each have a quotation, and the cursor inside the first.
+fn Sitting.new() -> Sitting {
+  var started = Story.new()
+  for index, contents in checker.recordings {
+    started.add_transcript(transcript.parse("tape{index}.txt", contents))
+  }
+
+  var sitting = Sitting.open(started)
+  sitting.press("x ")
+  sitting.pull(0, 3)
+  sitting.press(" y\r")
+  sitting.pull(5, 11)
+  sitting.press("\t")
+  sitting
+}
+
+fn Sitting.press(edit self, keys: Str) {
+  @session.send_keys(keys)
+  _ = @session.render((edit provider) => with ui.View = edit provider { view.show(edit @state) })
+}
+
+fn Sitting.pull(edit self, from: Size, to: Int) {
+  recording = said[from].recording
+  start = said.find_where(word => word.recording == recording) else panic("it has that word")
+  @press("\x14")
+  if @state.browser.picker.shown != recording { @press("\t") }
+  @state.browser.picker.go_to(from - start)
+  @press(" ")
+  @state.browser.picker.go_to(to - start)
+  @press("\r")
+  if @state.is_picking { @press("\x1b") }
+}
+
+fn Sitting.printed(self) -> Text { @state.editor.article.printed() }
+
+fn Sitting.take_step(edit self, step: Step) {
+  (before, was_inside) = (@printed(), @state.editor.cursor.inside is not none)
+  match step {
+    :press(key) => {
+      @press(key.bytes)
+      @expect_effect(key, before, was_inside)
+    }
+    :pull(at, length) => {
+      // The long turn's middle is passed over, so that pulls often meet.
+      from = [0, 2, 3, 5, 8, 10, 12, 13, 30, 54, 55, 85, 87, 90, 93, 96][Int(at) % 16]
+      @pull(from, from + Int(length) % 12 - 3)
+      expect quotations_in(@printed()).size
+        == quotations_in(before).size + if was_inside { 0 } else { 1 }
+    }
+    :reopen => {
+      saved = @state.story()
+      self = Sitting.open(Story.from_json(saved.to_json()))
+      expect @state.story() == saved and @printed() == before
+    }
+  }
+
+  for quotation in quotations_in(@printed()) { _ = trace_words(quotation) }
+}
+
+// No key loses writing that it wasn't aimed at.
+fn Sitting.expect_effect(edit self, key: Key, before: Str, was_inside: Bool) {
+  after = @printed()
+  (were, are) = (quotations_in(before), quotations_in(after))
+  match key {
+    :undo => if after != before {
+      @press(Key.redo.bytes)
+      expect @printed() == before
+      @press(Key.undo.bytes)
+      expect @printed() == after
+    }
+    :redo => {}
+    :take_out => if after != before {
+      @press(Key.put_back.bytes)
+      expect prose_in(@printed()) == prose_in(before)
+      expect changed_count(were, quotations_in(@printed())) <= if was_inside { 1 } else { 0 }
+      @press(Key.undo.bytes)
+      expect @printed() == after
+    }
+    :put_back => expect are.size >= were.size
+    else => if was_inside {
+      expect prose_in(after) == prose_in(before) and changed_count(were, are) <= 1
+    } else {
+      expect are == were
+    }
+  }
+
+  if key is :original and was_inside { @expect_no_marks() }
+}
+
+fn changed_count(were: [Text], are: [Text]) -> Size {
+  expect are.size == were.size
+  var count = 0
+  for at, quotation in are {
+    if quotation != were[at] { count += 1 }
+  }
+
+  count
+}
+
+// The quotation at the cursor has no brackets, and leaves out only what other people said.
+fn Sitting.expect_no_marks(self) {
+  printed = @state.editor.quotation()?.text() else panic("the cursor is in a quotation")
+  quoted = trace_words(printed)
+  expect not printed.has('[')
+  for position in quoted[0]..quoted[quoted.size - 1] {
+    expect quoted.has(position) == (said[position].speaker == said[quoted[0]].speaker)
+  }
+}
+
+fn write(steps: [Step]) {
+  var sitting = Sitting.new()
+  for step in steps { sitting.take_step(step) }
+
+  // Every change can be undone, and none takes more than one step for each key.
+  for _ in 0..20 + 10 * steps.size { sitting.state.editor.undo() }
+  expect sitting.printed() == sitting.opened_with
+}
+
+type Steps = List<Step> where it.size <= 30
+
+test "no keys make an article dishonest, or lose any of it" (steps: Steps) { write(steps) }
+
+test "nor does a long sitting" {
+  var rng = random.new(each(0..12))
+  weights = Key.all.map(key => key.weight)
+  write(List.filled_by(150, _ => {
+    if rng.chance(0.02) { return :reopen }
+    if rng.chance(0.12) { return :pull(u8(rng.below(16)), u8(rng.below(12))) }
+    :press(Key.all[rng.weighted(weights) else panic("the weights are positive")])
+  }))
+}
