@@ -97,6 +97,99 @@ pub fn trace_words(printed: Str) -> List<Size> {
   positions
 }
 
+const listed: List<(Text, Text)> = [
+  ("not", "not"),
+  ("never", "never"),
+  ("if", "if"),
+  ("isn’t", "isn't"),
+  ("nobody’s", "nobody"),
+]
+
+// Returns the warnings that rule 4 asks for, given a quotation's words and those of its original.
+pub fn due_warnings(quoted: [Size], original: [Size]) -> List<Text> {
+  speaker = said[quoted[0]].speaker
+  var due = List<Text>(), removed = List<Text>()
+  for position in original {
+    if quoted.has(position) or said[position].speaker != speaker { continue }
+    for (spoken, named) in listed {
+      if said[position].text == spoken { removed.push("“{named}”") }
+    }
+  }
+
+  if not removed.is_empty() { due.push("A cut removes {removed.join(", ")}.") }
+  for at in 1..quoted.size {
+    between = said[quoted[at - 1] + 1..quoted[at]]
+    start = "A cut joins remarks that were {between.size} words apart"
+    if between.any(word => word.speaker != speaker) {
+      due.push("{start}, and someone else spoke in between.")
+    } else if between.size > 40 {
+      due.push("{start}.")
+    }
+  }
+
+  due
+}
+
+// What the sheet says about one quotation.
+pub data Entry { quotation: Text, original: List<Size>, warnings: List<Text> }
+
+fn between_each(page: Str, open: Str, close: Str) -> List<Text> {
+  page.split_text(open)[1..].map(rest => rest.cut_text(close).0.replace("&#39;", "'"))
+}
+
+// Expects each entry of a sheet to keep rules 4 and 5.
+pub fn read_sheet(page: Str) -> List<Entry> {
+  between_each(page, "<section>", "</section>").map(read_entry)
+}
+
+fn read_entry(section: Str) -> Entry {
+  [quotation] = between_each(section, "<q>", "</q>") else panic("an entry has one quotation")
+  quoted = trace_words(quotation)
+  first = said[quoted[0]]
+  expect section.contains(" · {first.speaker}, tape{first.recording}.txt line ")
+
+  // The source has each word under its speaker's name, and marks just those that are quoted.
+  var shown = List<Size>(), marked = List<Size>(), original = List<Size>()
+  for turn in between_each(section, "<span class='speaker'>", "</p>") {
+    (speaker, some(speech)) = turn.cut_text(":</span>") else panic("a turn has a speaker")
+    var tag = ""
+    for token in speech.replace("<", " <").replace(">", "> ").words() {
+      if token.starts_with("<") {
+        tag = token
+        continue
+      }
+
+      position = said.find_where(word => word.text == token) else panic("{token} was never said")
+      expect said[position].speaker == speaker
+      shown.push(position)
+      if tag == "<mark>" { marked.push(position) }
+      if tag == "<mark>" or tag == "<del>" { original.push(position) }
+    }
+  }
+
+  expect marked == quoted and is_whole_sentences(original) and is_whole_sentences(shown)
+  for position, word in said {
+    is_near = original[0] - 50 <= position <= original[original.size - 1] + 50
+    if is_near and word.recording == first.recording { expect shown.has(position) }
+  }
+
+  warnings = between_each(section, "<p class='warning'>", "</p>")
+  expect warnings == due_warnings(quoted, original)
+  Entry { quotation, original, warnings }
+}
+
+fn is_whole_sentences(positions: [Size]) -> Bool {
+  (first, last) = (positions[0], positions[positions.size - 1])
+  positions == List.filled_by(last + 1 - first, at => first + at)
+    and not is_same_sentence(first - 1, first)
+    and not is_same_sentence(last, last + 1)
+}
+
+fn is_same_sentence(one: Int, other: Int) -> Bool {
+  said.get(one)?.recording == said.get(other)?.recording
+    and said.get(one)?.sentence == said.get(other)?.sentence
+}
+
 test "the checker traces an honest quotation" {
   expect trace_words("“[The water] it's … safe,”") == [1, 3]
   expect prose_in("a “b” c“d”") == "a “” c“”" and quotations_in("a “b” c“d”") == ["“b”", "“d”"]

@@ -1,8 +1,11 @@
-// Writes whole articles with random keys, and has the checker read the result after each one.
+// Writes whole articles with random keys, and after each one has the checker read the printed
+// article, the sheet and the screen.
 import random
 import extra/term_ui as ui
+import extra/tui
 import ./app { App }
-import ./checker { prose_in, quotations_in, said, trace_words }
+import ./checker { Entry, prose_in, quotations_in, said, trace_words }
+import ./sheet
 import ./story { Story }
 import ./transcript
 import ./view
@@ -64,7 +67,11 @@ fn Sitting.new() -> Sitting {
 
 fn Sitting.press(edit self, keys: Str) {
   @session.send_keys(keys)
-  _ = @session.render((edit provider) => with ui.View = edit provider { view.show(edit @state) })
+  _ = @render()
+}
+
+fn Sitting.render(edit self) -> tui.Frame {
+  @session.render((edit provider) => with ui.View = edit provider { view.show(edit @state) })
 }
 
 fn Sitting.pull(edit self, from: Size, to: Int) {
@@ -102,7 +109,43 @@ fn Sitting.take_step(edit self, step: Step) {
     }
   }
 
-  for quotation in quotations_in(@printed()) { _ = trace_words(quotation) }
+  entries = checker.read_sheet(sheet.render("dam", @state.editor.article, @state.listed.value))
+  expect entries.map(entry => entry.quotation) == quotations_in(@printed())
+  @expect_screen(entries)
+}
+
+fn without_spaces(text: Str) -> Text { text.words().list().join("") }
+
+// The screen has the article as it's printed, and the original and warnings of a quotation in it.
+fn Sitting.expect_screen(edit self, entries: [Entry]) {
+  // This is tall enough for all of the article.
+  @session.resize((100, 30 + 2 * @state.editor.article.paragraphs.size + @printed().size / 50))
+  rows = @render().text().lines().map(row => Text(row))
+  panel = rows.find_where(row => row.starts_with(" Source")) else panic("there's no panel")
+  page = rows[1..panel].map(row => Text(row.trim_prefix("!"))).join(" ")
+  expect without_spaces(page) == without_spaces(@printed())
+  expect quotations_in(page).map(trace_words) == entries.map(entry => trace_words(entry.quotation))
+
+  // A row is flagged where a quotation with a warning begins, and only if there is one.
+  var count = 0
+  for row in rows[1..panel] {
+    for _ in 0..row.count("“") {
+      if not entries[count].warnings.is_empty() { expect row.starts_with("!") }
+      count += 1
+    }
+
+    if row.starts_with("!") {
+      expect entries[..count].any(entry => not entry.warnings.is_empty())
+    }
+  }
+
+  if @state.editor.cursor.inside is none { return }
+  positions = @state.editor.article.quotation_positions()
+  entry = entries[positions.find(@state.editor.cursor.position) else panic("it's at a quotation")]
+  below = rows[panel + 1..].join(" ").words().filter(word => not word.ends_with(":")).join(" ")
+  expect below.contains(entry.original.map(position => said[position].text).join(" "))
+  expect rows[panel..].filter(row => row.starts_with("!")).map(row => Text(row.trim()))
+    == entry.warnings.map(warning => "! {warning}")
 }
 
 // No key loses writing that it wasn't aimed at.
