@@ -133,6 +133,32 @@ test "work that can't be saved is printed on the way out" with scenarios {
   })
 }
 
+test "a sheet that can't be written is reported, and the story is still saved" with scenarios {
+  on_machine(() => {
+    process = open("dam ana.txt")
+    write_file("dam/fact-check.html/in the way", "")
+    press(process, "Precious\x13", "Saved, but not exported")
+    process.type_text(quit)
+    expect process.wait_for_exit(1s) == 1 and screen(process).contains("wasn't exported")
+    expect read_file("dam/story.json")?.contains("Precious") == true
+  })
+}
+
+test "a transcript with an unclear speaker is refused until it's mended" with scenarios {
+  on_machine(() => {
+    write_file("bo.txt", "ANA: We had a problem.\n  Bo Li: She has no comment.")
+    outcome = run_command("dam bo.txt")
+    expect outcome.exit_code == 1 and read_file("dam/story.json") is none
+    expect outcome.stderr.contains("line 2 may name a speaker before a colon")
+    expect outcome.stderr.contains("put a \\ before the colon")
+
+    write_file("bo.txt", "ANA: We had a problem.\nBO LI: She has no comment.")
+    process = open("dam bo.txt")
+    press(process, "\x14/comment\r\r", "Source: BO LI, bo.txt line 2")
+    close(process)
+  })
+}
+
 test "the story's own list of words is used" with scenarios {
   on_machine(() => {
     close(open("dam ana.txt"))

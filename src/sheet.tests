@@ -46,6 +46,14 @@ test "every quotation is there as it's printed, with just its words marked" (cut
   }
 }
 
+test "long prose beside a quotation is cut at a word" {
+  var paragraph = Paragraph.of_prose("First {"before ".repeat(20)}")
+  paragraph.append(Paragraph.of_quotation(trimmed("ANA: Yes.")))
+  paragraph.append(Paragraph.of_prose("{" after".repeat(20)} last"))
+  expect sheet_for([paragraph])
+    .contains(">{"before ".repeat(14)}<q>“Yes.”</q>{" after".repeat(16)}<")
+}
+
 test "quotations that were typed by hand are listed as having no source" {
   page = sheet_for([Paragraph.of_prose(`A 6" pipe “burst” and "sank," she said, “for good`)])
   expect elements(page, "q") == ["“burst”", "&quot;sank,&quot;", "“for good"]

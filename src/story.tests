@@ -33,6 +33,15 @@ test "a quotation that has been tampered with is refused" {
   expect Story.from_json(saved.replace(good, bad)) fails Damage.bad_quotation(2)
 }
 
+test "a story whose transcripts are missing, empty or repeated is refused" {
+  spoken = `{"name":"a","turns":[{"speaker":"A","line":1,"speech":"Hi"}]}`
+  expect Story.from_json(`{"paragraphs":[],"transcripts":[` + spoken + "]}").transcripts.size == 1
+  transcripts = each("", `{"name":"a","turns":[]}`, "{spoken},{spoken}")
+  expect Story.from_json(
+    `{"paragraphs":[],"transcripts":[` + transcripts + "]}"
+  ) fails Damage.bad_transcript
+}
+
 test "a saved addition can't close its own brackets" {
   forged = sample([], "so", "").to_json().replace(`"so"`, `"so] very [so"`)
   expect Story.from_json(forged) fails json.Error { .. }
