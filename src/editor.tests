@@ -64,6 +64,10 @@ test "a retyped word is restored when the cursor leaves it" {
   expect after("#<<~not" + each(">", "\n", "<<<<", "\t")) == "“It is not safe.”"
 }
 
+test "a retyped word is restored when its quotation is taken out" {
+  expect after("#<<~not-+") == "“It is not safe.”"
+}
+
 test "Enter leaves a quotation, and a passage that's quoted inside one joins it" {
   expect after("#\t>\n!") == "“It is not safe.”!"
   expect after("#\t>_#") == "“It is not safe.”"
@@ -83,7 +87,7 @@ test "a line break that's pasted into a quotation becomes a space" {
 test "undo takes back a word at a time, and redo brings it back until something else is typed" {
   expect after("one two(") == "one" and after("one two((((") == ""
   expect after("one two((()))") == "one two"
-  expect after("one two(x)") == "one x"
+  expect after("one two(x)") == "one x" and after("one two(~)") == "one"
   expect after("ab<c(") == "ab"
 }
 

@@ -66,6 +66,15 @@ test "the article and its sheet are written at Ctrl-S, and again on the way out"
   })
 }
 
+test "Ctrl-S finishes a retyped word before it exports" with scenarios {
+  on_machine(() => {
+    process = open("dam ana.txt")
+    press(process, "{cut_not}not\x13", "Saved.")
+    expect read_file("dam/article.txt") == "“It is not safe to drink.”\n"
+    close(process)
+  })
+}
+
 test "a new story doesn't overwrite the writer's own article.txt" with scenarios {
   on_machine(() => {
     write_file("dam/article.txt", "My draft")

@@ -84,7 +84,17 @@ test "a cut is restored from either side, and at a trimmed end" {
 test "restoring a cut drops the words that stood in for it, and no others" {
   expect after(">>_" + each("not^", "never^")) == "It is |not safe to drink."
   expect after("so>>_never>^") == "[so] It is not |safe to drink."
+  expect after(">>>~never<<<<<<^") == "It is |not safe to drink."
   expect after(">very^") == "It |is not safe to drink."
+}
+
+test "brackets go if another edit makes their words the ones that were said" {
+  expect after(">>not_") == "It is |not safe to drink."
+
+  var quoted = trimmed(remark, [1, 2, 3])
+  quoted.set_addition(4, "not")
+  _ = include(edit quoted, Spot { gap: 1 }, samples.pulled(remark, 1, 2))
+  expect quoted.text() == "“It is not … to drink.”"
 }
 
 test "restoring the original removes every mark" {

@@ -76,6 +76,21 @@ test "the original stays visible below a trimmed quotation, with its warning" {
   expect not screen_after("{pull}\r").contains("ANA: The water")
 }
 
+test "the original strikes out just the words that were cut" {
+  var struck = ""
+  for row in frame_after("{pull}\t{right}{right}{delete}{delete}").runs() {
+    for run in row {
+      if run.style.strike { struck.add("{run.text} ") }
+    }
+  }
+
+  expect struck == "is not "
+}
+
+test "opening the transcript finishes a retyped word" {
+  expect screen_after("{pull}\t{right}{delete}water{transcripts}\x1b").contains("“The water is not")
+}
+
 // Quotes all of the first speaker's words, and cuts the second of them.
 const pull_all_and_cut = "{transcripts} {end}\r\t{right}{delete}"
 
