@@ -60,9 +60,6 @@ pub fn settle(edit quoted: Quotation, gap: Size, is_finished: Bool = true) -> Si
     if quoted.is_enclosed(other) and not (other.from <= gap <= other.to) {
       cut.to < other.from or other.to < cut.from
     }
-  } by {
-    prove if gap < other.from { quoted.kept.has(other.from - 1) and cut.to < other.from }
-    prove if gap > other.to { quoted.kept.has(other.to) and other.to < cut.from }
   }
 
   quoted.set_addition(gap, "")

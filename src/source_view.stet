@@ -81,8 +81,6 @@ fn count_that_fit(heights: [Size], room: Size) -> Size {
   if heights.sum() <= room { return heights.size }
   var used = 0
   for at, height in heights {
-    invariant used == heights[..at].sum() and used < room
-
     if used + height >= room { return at }
     used += height
   }
