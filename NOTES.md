@@ -7,6 +7,13 @@
   only the brackets. The spec says that every internal omission is marked, so both are printed.
 - **How far apart are "distant" remarks?** More than 40 words, or any distance if someone else spoke
   in between.
+- **How strict should reading a transcript be?** Refusing every colon that isn't escaped would be
+  safest, but tiresome. So these are still read as the last speaker's words:
+  - a label in small letters, indented or long, straight after a line that stops in mid-sentence
+  - a label in the middle of a line, unless it's a plain name that begins a sentence, as below
+  - a change of speaker with no colon
+
+  And a wrapped line of speech that begins like a label, such as "Ohio: it was far", is read as one.
 
 ## Rules that must always hold
 1. Nobody is quoted as saying what they didn't. Every word outside brackets is in the transcript, in
@@ -25,7 +32,8 @@ Quotations
 - A quoted word is cut whole, with its punctuation. A quotation always keeps at least one.
 - Brackets can't be typed or pasted into a quotation.
 - A comma or a full stop that's typed after the last word replaces its `.`, `,`, `;` or `:` with no
-  brackets. Any other punctuation that's typed is bracketed, and a `?` or `!` is never replaced.
+  brackets. Any other punctuation that's typed is bracketed, and no other, such as `?`, `!` or `%`,
+  is ever replaced.
 - Retyped words are restored at the next space, or when the cursor leaves them, if they repeat the
   start or the end of the cut. Case has to match, punctuation may be left off, and a straight
   apostrophe matches a curly one. Words from the middle of a cut stay in brackets, and can be
