@@ -54,6 +54,15 @@ test "pulling part of a sentence counts as cutting the rest" {
   expect warned(pulled(speech, 4, 6)) == ["A cut removes “don't”, “unless”."]
 }
 
+test "an abbreviation or a repeated label doesn't hide the start of a sentence" {
+  speech = each(
+    "ANA: I never said Acme Inc. poisoned it.",
+    "ANA: I never said Gen. Li poisoned it.",
+    "[00:01] ANA: I never said that they\n[00:04] ANA: poisoned it.",
+  )
+  expect warned(pulled(speech, 5, 7)) == ["A cut removes “never”."]
+}
+
 test "a listed word in brackets doesn't make up for cutting it" {
   var quoted = trimmed("ANA: It is really not very safe.", [2, 3, 4])
   quoted.set_addition(5, "not")
