@@ -1,0 +1,62 @@
+// Writes speech whose true sentences are known. One that's ended too soon would hide the words
+// before it from the warnings, and one that's ended too late would raise false ones.
+import ./samples
+import ./transcript { Span }
+
+// What can come inside a sentence without ending it.
+table Middle   | text: Str {
+  word         | "really"
+  title        | "Gen. Li"
+  loud_title   | "DR. LI"
+  aside        | "(Dr. Li)"
+  initial      | "É. Roy"
+  dotted       | "U.S. Steel"
+  company      | "Acme Inc. Europe"
+  unlisted     | "the Transp. board"
+  shortened    | "approx. five"
+  numbered     | "well No. 5"
+  dated        | "on Jan. 12"
+  brand        | "Yahoo! staff"
+  inner_speech | "\"who cares?\" and"
+  trailing_off | "well..."
+  wrapped      | "the\nboard"
+  relabeled    | "that\n[00:04] ANA: Bo"
+}
+
+table Close | text: Str {
+  full_stop | "left. "
+  name      | "met Bo. "
+  question  | "left? "
+  quoted    | "said \"no.\" "
+  new_label | "left!\nANA: "
+}
+
+type Sentence = (List<Middle>, Close)
+
+fn expect_sentences(sentences: [Sentence]) {
+  var speech = "ANA: ", spans = List<Span>()
+  for (middles, close) in sentences {
+    text = "We never {middles.map(middle => middle.text).join(" ")} {close.text}"
+    from = spans.last()?.to else 0
+    spans.push(Span { from, to: from + text.words().filter(word => not word.has(':')).size })
+    speech.add(text)
+  }
+
+  interview = samples.interview("{speech}\nQ: Oh?")
+  for span in spans {
+    for word in span.from..span.to { expect interview.sentence_at(word) == span }
+  }
+}
+
+test "each word's sentence is the one that it was said in" (sentences: List<Sentence>) {
+  expect_sentences(sentences)
+}
+
+test "nothing inside a sentence ends it, and each kind of close does" {
+  expect_sentences([([each(Middle.all)], each(Close.all)), ([], :full_stop)])
+}
+
+test "notes that were typed in small letters still have sentences" {
+  expect samples.interview("ANA: it leaked. why? we knew.").sentence_at(2)
+    == Span { from: 2, to: 3 }
+}
