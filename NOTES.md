@@ -28,6 +28,9 @@
 Quotations
 - A quotation's original is the whole sentences that it touches, and all that's between them. Pulling
   part of a sentence counts as cutting the rest.
+- A sentence ends at its `.`, `?` or `!`, or where someone else speaks, but not at its own speaker's
+  next label. It goes on past an initial, a title or a common abbreviation, and past a number or a
+  capitalized or quoted word if a small letter or a digit follows, as in "Yahoo! staff" or "No. 5".
 - A selection that crosses turns quotes only the speaker of the word where it was started.
 - A quoted word is cut whole, with its punctuation. A quotation always keeps at least one.
 - Brackets can't be typed or pasted into a quotation.

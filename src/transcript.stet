@@ -1,6 +1,7 @@
 // An interview, as a list of words that each have a speaker.
 import unicode
 import ./plain_text
+import ./sentences { starts_small }
 
 // What one person said before the next label. `line` is the label's line in the imported file.
 pub data Turn { speaker: Text, line: Size, time: Text?, speech: Text }
@@ -40,8 +41,6 @@ const max_described_label_words = 20
 const name_particles: List<Text> = [
   "al", "bin", "da", "de", "del", "der", "la", "of", "the", "van", "von",
 ]
-
-const titles: List<Text> = ["Dr.", "Gov.", "Mr.", "Mrs.", "Ms.", "Prof.", "Rep.", "Sen.", "St."]
 
 pub fn Transcript.new(name: Str, take turns: List<Turn>) -> Transcript {
   // Each word's speaker has the name on its turn's label, so two people never count as one.
@@ -129,7 +128,7 @@ fn may_begin_with_label(line: Str, above: Str) -> Bool {
   colon = colons(line).first() else return false
   words = unicode.words(line[..colon]).filter(word => not is_time(word))
   if words.is_empty() { return false }
-  if words.size > max_described_label_words and words.any(is_sentence_end) { return false }
+  if words.size > max_described_label_words and words.any(sentences.can_end) { return false }
 
   first = words.first_where(word => not is_particle(word)) else words[0]
   not (runs_on(above) and starts_small(first) and first == unicode.lower(first))
@@ -147,7 +146,7 @@ fn may_hold_label(speech: Str, speakers: Set<Text>) -> Bool {
     from = colon
     if words.is_empty() { continue }
     last_break = words[..words.size - 1].find_last_where(word => {
-      not runs_on(word) and not is_title_or_initial(word)
+      not runs_on(word) and not sentences.is_title_or_initial(word)
     })
 
     name = words[(last_break else -1) + 1..]
@@ -191,8 +190,6 @@ fn is_capitalized(name: [Str]) -> Bool {
 
 fn is_particle(word: Str) -> Bool { name_particles.any(each => each == word) }
 
-fn starts_small(word: Str) -> Bool { word.first_chars(1).char_list().any(unicode.is_lower) }
-
 pub fn Transcript.renamed(self, name: Str) -> Transcript { Transcript { ..self, name } }
 
 pub fn Transcript.turn_of(self, word: Size) -> read Turn { @turns[@words[word].turn] }
@@ -205,7 +202,7 @@ pub fn Transcript.turn_span(self, turn: Size) -> Span {
   }
 }
 
-// Returns the sentence that a word is in, which is never more than its turn.
+// Returns the sentence that a word is in. It can run over several turns, if they're one speaker's.
 pub fn Transcript.sentence_at(self, word: Size) -> Span {
   require word < @words.size
   claim result.from <= word < result.to <= @words.size
@@ -217,20 +214,6 @@ pub fn Transcript.sentence_at(self, word: Size) -> Span {
 }
 
 fn Transcript.ends_sentence(self, index: Size) -> Bool {
-  word = @words[index]
-  @words.get(index + 1)?.turn != word.turn or is_sentence_end(word.text)
-}
-
-fn is_sentence_end(word: Str) -> Bool {
-  text = unicode.trim_where(word, c => c is '"' | '\'' | '”' | '’' | ')')
-  if text.ends_with("?") or text.ends_with("!") { return true }
-
-  // "U.S." and "well..." don't end one.
-  stem = text.strip_suffix(".") else return false
-  not (stem.has('.') or is_title_or_initial(text))
-}
-
-fn is_title_or_initial(word: Str) -> Bool {
-  is_initial = word.size == 2 and word[0] is 'A'..='Z' and word[1] == '.' and word != "I."
-  is_initial or titles.any(title => title == word)
+  (word, next) = (@words[index], @words[index + 1])
+  next.speaker != word.speaker or sentences.is_break(word.text, next.text)
 }
