@@ -82,6 +82,17 @@ test "a label in the middle of a line is refused" {
   ) fails :unclear_label(3)
 }
 
+test "someone who breaks in isn't taken for the speaker of the line" {
+  speech = each(
+    "We had a BO LI: No comment.",
+    "We had a CY ROE: No comment.",
+    "We had [Bo Li: no comment] a leak.",
+    "We had a leak. [Lawyer: No comment.]",
+    "It leaked. Bo Li, a lawyer for the board: No comment.",
+  )
+  expect parse("t", "BO LI: Hi.\nANA: {speech}") fails :unclear_label(2)
+}
+
 test "a colon in the middle of a line is speech if no name begins its sentence" {
   speech = each("Yes. Look: no.", "I told Q: no.", "I told the EPA: no.", "It was 2:30. Q\\: no.")
   expect parse("t", "Q: Why?\nANA: {speech}").turns.size == 2
