@@ -52,9 +52,11 @@ fn Script.say(edit self, person: Person, words: Str, stop: Stop) -> Text {
 
 fn Script.add_turn(edit self, person: Person, label: Label, place: Place, stop: Stop) {
   // These read just like speech, as NOTES.md says, so they get a line and a paragraph of their own.
-  is_name = label is :capitals or (label is :plain | :timed and person is not :ana)
+  is_name = label is :capitals or (label is :plain | :timed | :described and person is not :ana)
+  is_loud_name = label is :capitals and person is not :ana
   is_small = label is :small | :long_role
-  can_share_line = is_name and @stop is not :unfinished and @lines.last()?.mended is none
+  can_share_line =
+    (is_loud_name or (is_name and @stop is not :unfinished)) and @lines.last()?.mended is none
   if place is :after_blank or (is_small and @stop is :unfinished) {
     @lines.push(Line { text: "", mended: none })
   }
@@ -126,4 +128,27 @@ fn expect_attributed(script: Script) {
   interview = parse_with_mending(script.lines)
   expect interview.words.map(word => (word.text, unicode.upper(interview.speakers[word.speaker])))
     == script.truth.map(((word, person)) => (word, unicode.upper(person.full_name)))
+}
+
+// How a label is set into someone else's line.
+table Setting | before: Str  | after: Str {
+  bare        | " "          | ""
+  square      | " ["         | "]"
+  round       | " ("         | ")"
+  after_dash  | "—"          | ""
+  after_title | " Main St. " | ""
+}
+
+test "a person who has a turn of their own is noticed anywhere in a line" {
+  (person, setting, stop) = (each(Person.all), each(Setting.all), each(Stop.all))
+  label = label_text(person, each(Label.plain, Label.capitals, Label.timed, Label.small))
+  line = "Q: So{stop.mark}{setting.before}{label}: no{setting.after} we left."
+  own_turn = "{person.full_name}: Hello."
+  (contents, number) = each(("{own_turn}\n{line}", 2), ("{line}\n{own_turn}", 1))
+  expect refused_line(contents) == number
+}
+
+fn refused_line(contents: Str) -> Size? {
+  _ = transcript.parse("t", contents) catch :unclear_label(number) { return number }
+  none
 }
