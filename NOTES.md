@@ -10,7 +10,8 @@
 - **How strict should reading a transcript be?** Refusing every colon that isn't escaped would be
   safest, but tiresome. So these are still read as the last speaker's words:
   - a label in small letters, indented or long, straight after a line that stops in mid-sentence
-  - a label in the middle of a line, unless it's a plain name that begins a sentence, as below
+  - a label in the middle of a line that the rules below miss, such as "It leaked. Lawyer: No." if
+    the lawyer never begins a line
   - a change of speaker with no colon
 
   And a wrapped line of speech that begins like a label, such as "Ohio: it was far", is read as one.
@@ -56,8 +57,10 @@ Transcripts
 - Such words count as speech only if a sentence ends among more than 20 of them, or if they start
   in small letters, carry on an unfinished sentence from the line above, and are indented or more
   than six. A colon with a backslash before it is always speech, and the backslash is dropped.
-- It's also refused if a sentence in the middle of a line begins with a speaker's name, words in
-  capitals or several capitalized words, and then a colon.
+- It's also refused if a colon in the middle of a line follows a speaker's name or two words in
+  capitals, or is in brackets that don't begin with a small letter. So is one whose sentence up to
+  there is in capitals, or is a speaker's name or several capitalized words, perhaps with a
+  description after a comma or a bracket.
 - Lines before the first speaker are a heading, and aren't imported.
 - A transcriber's `[ ]` become `( )`, and `…` becomes `...`, so those marks are always the writer's.
 - A transcript that has changed is added as a second one, such as "ana.txt (2)". Existing quotations

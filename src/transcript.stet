@@ -134,8 +134,7 @@ fn may_begin_with_label(line: Str, above: Str) -> Bool {
   not (runs_on(above) and starts_small(first) and first == unicode.lower(first))
 }
 
-// Two turns may have been run together on one line, as in "It leaked. BO LI: No comment." One
-// capitalized word, as in "Look: it leaked", is speech unless it's a speaker's name.
+// Two turns may have been run together on one line, as in "It leaked. BO LI: No comment."
 fn may_hold_label(speech: Str, speakers: Set<Text>) -> Bool {
   // The colon of "Speaker 2:30 came" looks like part of a time.
   if speech.cut(':') is (start, some(_)) and speakers.has(unicode.name_key(start)) { return true }
@@ -145,19 +144,44 @@ fn may_hold_label(speech: Str, speakers: Set<Text>) -> Bool {
     words = unicode.words(speech[from..colon]).filter(word => not is_time(word))
     from = colon
     if words.is_empty() { continue }
-    last_break = words[..words.size - 1].find_last_where(word => {
-      not runs_on(word) and not sentences.is_title_or_initial(word)
-    })
-
-    name = words[(last_break else -1) + 1..]
-    speaker = name.join(" ")
-    if speakers.has(unicode.name_key(speaker)) { return true }
-    is_in_capitals = speaker == unicode.upper(speaker) and speaker != unicode.lower(speaker)
-    if is_in_capitals or (name.size > 1 and is_capitalized(name)) { return true }
+    if ends_with_name(words, speakers) or is_named_sentence(words, speakers) { return true }
+    if is_named_aside(words.join(" ")) { return true }
   }
 
   false
 }
+
+// Someone can break in at any point, as in "We had a BO LI:".
+fn ends_with_name(words: [Str], speakers: Set<Text>) -> Bool {
+  if words.size > 1 and words.last_items(2).all(is_in_capitals) { return true }
+  text = unicode.name_key(words.join(" "))
+  speakers.any(speaker => {
+    var before = text.strip_suffix(speaker) else return false
+    not (before.next_back() is some(c) and unicode.is_letter(c))
+  })
+}
+
+// Whether the last sentence of these words is a name, perhaps with a description after it. One
+// capitalized word, as in "Look: it leaked", is speech unless it's a speaker's name.
+fn is_named_sentence(words: [Str], speakers: Set<Text>) -> Bool {
+  last_break = words[..words.size - 1].find_last_where(word => {
+    not runs_on(word) and not sentences.is_title_or_initial(word)
+  })
+
+  sentence = words[(last_break else -1) + 1..].join(" ")
+  name = unicode.words(sentence.cut(',').0.cut('(').0)
+  is_in_capitals(sentence)
+    or speakers.has(unicode.name_key(name.join(" ")))
+    or (name.size > 1 and is_capitalized(name))
+}
+
+// Whether text stops inside brackets that could begin with a name, as in "It leaked. [Lawyer".
+fn is_named_aside(text: Str) -> Bool {
+  (_, some(aside)) = text.replace("[", "(").replace("]", ")").cut_last('(') else return false
+  not aside.has(')') and not starts_small(aside)
+}
+
+fn is_in_capitals(text: Str) -> Bool { text == unicode.upper(text) and text != unicode.lower(text) }
 
 // Returns whether text stops in the middle of a sentence, with no sign of being interrupted.
 fn runs_on(text: Str) -> Bool {

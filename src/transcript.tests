@@ -93,9 +93,17 @@ test "someone who breaks in isn't taken for the speaker of the line" {
   expect parse("t", "BO LI: Hi.\nANA: {speech}") fails :unclear_label(2)
 }
 
-test "a colon in the middle of a line is speech if no name begins its sentence" {
-  speech = each("Yes. Look: no.", "I told Q: no.", "I told the EPA: no.", "It was 2:30. Q\\: no.")
+test "a colon in the middle of a line is speech if no name comes before it" {
+  speech = each(
+    "Yes. Look: no.",
+    "I told Q\\: no.",
+    "I told the EPA: no.",
+    "It was 2:30. Q\\: no.",
+    "Well, look: I went to Iraq: It was far.",
+    "We left (for one reason: money) in May (Ohio): so.",
+  )
   expect parse("t", "Q: Why?\nANA: {speech}").turns.size == 2
+  expect parse("t", "Q: Why?\nANA: I told Q: no.") fails :unclear_label(2)
 }
 
 test "a name that ends in a digit isn't taken for a time" {
