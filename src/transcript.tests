@@ -106,6 +106,15 @@ test "a colon in the middle of a line is speech if no name comes before it" {
   expect parse("t", "Q: Why?\nANA: I told Q: no.") fails :unclear_label(2)
 }
 
+test "a turn whose colon is missing isn't added to the turn above" {
+  contents = each(
+    "BO LI: Hi.\nANA: It leaked.\nBO LI; No comment.",
+    "Date: 3 March\n\nAna Ruiz  0:03\nIt leaked.\n\nBo Li  0:09\nNo comment.",
+    "Witness: Ana Ruiz\n\nQ. Did you lie?\nA. No.",
+  )
+  expect parse("t", contents) fails Unreadable.unclear_label(3)
+}
+
 test "a name that ends in a digit isn't taken for a time" {
   expect parse("t", "Speaker 2: a\nANA: b\nSpeaker 2:30 came.") fails :unclear_label(3)
 }
