@@ -152,3 +152,32 @@ fn refused_line(contents: Str) -> Size? {
   _ = transcript.parse("t", contents) catch :unclear_label(number) { return number }
   none
 }
+
+// What a typist or another program may put after a name, where its colon should be.
+table Separator | text: Str {
+  semicolon     | "; "
+  hyphen        | " - "
+  dash          | "—"
+  tab           | "\t"
+  line_break    | "\n"
+  time          | "  0:09\n"
+}
+
+test "a known speaker's turn is noticed whatever takes the place of its colon" {
+  person = each(Person.all)
+  label = label_text(person, each(Label.plain, Label.capitals, Label.timed, Label.small))
+  line = "{each("", "  ")}{label}{each(Separator.all).text}No comment."
+  (own_turn, above) = ("{person.full_name}: Hello.", "Q: So{each(Stop.all).mark}")
+  (contents, number) = each(("{own_turn}\n{above}\n{line}", 3), ("{above}\n{line}\n{own_turn}", 2))
+  expect refused_line(contents) == number
+}
+
+test "so is a turn that's marked in some other way" {
+  line = each("BO LI No.", "BO LI. No.", "Cy Roe 0:09", "[00:09] Cy", ">> No.", "Q. Why?")
+  expect refused_line("BO LI: Hi.\nANA: It leaked.\n{line}") == 3
+}
+
+test "a line of speech may still begin with a speaker's name, or with a time" {
+  line = each("Bo Li was there.", "Bo Li, of course.", "A lot.", "At 10:30 we left", "[00:09]")
+  expect refused_line("BO LI: Hi.\nA: It leaked.\n{line}") is none
+}
