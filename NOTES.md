@@ -12,7 +12,7 @@
   - a label in small letters, indented or long, straight after a line that stops in mid-sentence
   - a label in the middle of a line that the rules below miss, such as "It leaked. Lawyer: No." if
     the lawyer never begins a line
-  - a change of speaker with no colon
+  - a change of speaker with no colon that the rules below miss, such as "Bo Li No comment"
 
   And a wrapped line of speech that begins like a label, such as "Ohio: it was far", is read as one.
 
@@ -61,6 +61,9 @@ Transcripts
   capitals, or is in brackets that don't begin with a small letter. So is one whose sentence up to
   there is in capitals, or is a speaker's name or several capitalized words, perhaps with a
   description after a comma or a bracket.
+- It's refused too if a line may begin a turn but has no colon. That's one that's only a name and a
+  time, or begins with `>>`, with `Q.` or with a speaker's name in capitals. A speaker's name in any
+  case counts if it's alone, or before a semicolon, a dash or a tab.
 - Lines before the first speaker are a heading, and aren't imported.
 - A transcriber's `[ ]` become `( )`, and `…` becomes `...`, so those marks are always the writer's.
 - A transcript that has changed is added as a second one, such as "ana.txt (2)". Existing quotations

@@ -149,7 +149,10 @@ test "a person who has a turn of their own is noticed anywhere in a line" {
 }
 
 fn refused_line(contents: Str) -> Size? {
-  _ = transcript.parse("t", contents) catch :unclear_label(number) { return number }
+  _ = transcript.parse("t", contents) catch :unclear_label(number) | :missing_colon(number) {
+    return number
+  }
+
   none
 }
 
@@ -166,7 +169,7 @@ table Separator | text: Str {
 test "a known speaker's turn is noticed whatever takes the place of its colon" {
   person = each(Person.all)
   label = label_text(person, each(Label.plain, Label.capitals, Label.timed, Label.small))
-  line = "{each("", "  ")}{label}{each(Separator.all).text}No comment."
+  line = "{each("", "  ", "0:09\t")}{label}{each(Separator.all).text}No comment."
   (own_turn, above) = ("{person.full_name}: Hello.", "Q: So{each(Stop.all).mark}")
   (contents, number) = each(("{own_turn}\n{above}\n{line}", 3), ("{above}\n{line}\n{own_turn}", 2))
   expect refused_line(contents) == number

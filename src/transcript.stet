@@ -19,7 +19,7 @@ pub type Transcript {
   pub readonly words: List<Word>,
 }
 
-pub type Unreadable = no_speech | unclear_label(line: Size)
+pub type Unreadable = no_speech | unclear_label(line: Size) | missing_colon(line: Size)
 
 pub Unreadable is Shown {
   fn text(self) -> LogLine {
@@ -27,6 +27,9 @@ pub Unreadable is Shown {
       :no_speech => "no speech was found. Begin each turn with a name and a colon"
       :unclear_label(line) => {
         "line {line} may name a speaker before a colon. If so, start the line with just the name, in capitals. If not, put a \\ before the colon"
+      }
+      :missing_colon(line) => {
+        "line {line} may begin a turn, but has no colon. If so, start it with a name and a colon. If not, join it to the line above"
       }
     }
   }
@@ -90,8 +93,12 @@ pub fn parse(name: Str, contents: Str) -> Transcript {
   }
 
   // This waits until every speaker is known, since someone may break in before their first turn.
+  labeled_lines = Set.of(turns.map(turn => turn.line))
   for (number, speech) in speech_by_line {
     if may_hold_label(speech, known_speakers) { fail Unreadable.unclear_label(number) }
+    if not labeled_lines.has(number) and may_lack_colon(speech, known_speakers) {
+      fail Unreadable.missing_colon(number)
+    }
   }
 
   for edit turn in turns {
@@ -126,12 +133,33 @@ fn new_turn(line: Str, number: Size, known_speakers: Set<Text>) -> Turn? {
 // only pass for speech if they carry on the sentence above, or run through sentences of their own.
 fn may_begin_with_label(line: Str, above: Str) -> Bool {
   colon = colons(line).first() else return false
-  words = unicode.words(line[..colon]).filter(word => not is_time(word))
+  words = untimed_words(line[..colon])
   if words.is_empty() { return false }
   if words.size > max_described_label_words and words.any(sentences.can_end) { return false }
 
   first = words.first_where(word => not is_particle(word)) else words[0]
   not (runs_on(above) and starts_small(first) and first == unicode.lower(first))
+}
+
+// A turn may begin with a slip, as in "BO LI; No", or be marked in another program's way.
+fn may_lack_colon(line: Str, speakers: Set<Text>) -> Bool {
+  words = untimed_words(line)
+  if words.is_empty() { return false }
+  if words[0] == "Q." or words[0].starts_with(">>") { return true }
+  has_time = unicode.words(line).any(is_time)
+  if has_time and is_capitalized(words) and runs_on(words.join(" ")) { return true }
+
+  name = unicode
+    .split_where(line.replace(" - ", ";"), c => c is ';' | '\t' | '–' | '—')
+    .map(part => untimed_words(part).join(" "))
+    .first_where(part => not part.is_empty())
+  if name is some(first) and speakers.has(unicode.name_key(first)) { return true }
+
+  // Speech can begin with a name, but not with one in capitals. The "A" of "A lot" doesn't count.
+  any count in 1..=min(words.size, max_unclear_label_words) {
+    start = words[..count].join(" ").trim_suffix(".")
+    start.size > 1 and is_in_capitals(start) and speakers.has(unicode.name_key(start))
+  }
 }
 
 // Two turns may have been run together on one line, as in "It leaked. BO LI: No comment."
@@ -141,7 +169,7 @@ fn may_hold_label(speech: Str, speakers: Set<Text>) -> Bool {
 
   var from = 0
   for colon in colons(speech) {
-    words = unicode.words(speech[from..colon]).filter(word => not is_time(word))
+    words = untimed_words(speech[from..colon])
     from = colon
     if words.is_empty() { continue }
     if ends_with_name(words, speakers) or is_named_sentence(words, speakers) { return true }
@@ -207,6 +235,8 @@ const time_brackets = ascii_set("[]()")
 fn is_time(word: Str) -> Bool {
   word.has(':') and word.trim_chars(time_brackets).bytes.all(b => b is '0'..='9' | ':' | '.')
 }
+
+fn untimed_words(text: Str) -> List<Str> { unicode.words(text).filter(word => not is_time(word)) }
 
 fn is_capitalized(name: [Str]) -> Bool {
   not starts_small(name[0]) and name.all(word => not starts_small(word) or is_particle(word))

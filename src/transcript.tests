@@ -112,7 +112,7 @@ test "a turn whose colon is missing isn't added to the turn above" {
     "Date: 3 March\n\nAna Ruiz  0:03\nIt leaked.\n\nBo Li  0:09\nNo comment.",
     "Witness: Ana Ruiz\n\nQ. Did you lie?\nA. No.",
   )
-  expect parse("t", contents) fails Unreadable.unclear_label(3)
+  expect parse("t", contents) fails :missing_colon(3)
 }
 
 test "a name that ends in a digit isn't taken for a time" {
@@ -135,7 +135,7 @@ test "a sentence ends at its punctuation or its turn" {
 }
 
 test "any text is read or refused" (contents: Text) {
-  interview = parse("t", "A: a\n{contents}") catch :unclear_label(_) { return }
+  interview = parse("t", "A: a\n{contents}") catch :unclear_label(_) | :missing_colon(_) { return }
   for index, word in interview.words {
     span = interview.turn_span(word.turn)
     expect span.from <= index < span.to
