@@ -115,6 +115,12 @@ test "a turn whose colon is missing isn't added to the turn above" {
   expect parse("t", contents) fails :missing_colon(3)
 }
 
+test "a wrapped line of speech isn't taken for someone else's turn" {
+  above = "ANA: It was late in the spring, I think, when I finally told"
+  line = each("Bo: I have no comment.", "Ohio: the water is safe.", "them. BO: No.", "Cy. BO: No.")
+  expect parse("t", "BO: Hi.\n{above}\n{line}") fails :unclear_label(3)
+}
+
 test "a name that ends in a digit isn't taken for a time" {
   expect parse("t", "Speaker 2: a\nANA: b\nSpeaker 2:30 came.") fails :unclear_label(3)
 }
