@@ -184,3 +184,34 @@ test "a line of speech may still begin with a speaker's name, or with a time" {
   line = each("Bo Li was there.", "Bo Li, of course.", "A lot.", "At 10:30 we left", "[00:09]")
   expect refused_line("BO LI: Hi.\nA: It leaked.\n{line}") is none
 }
+
+test "wrapping a turn at any width gives none of it to anyone else" {
+  speech = """
+    It was late in the spring, I think, when I finally went and told Bo: I have no comment. We never
+    said any such thing to the people who came over from Ohio: The water was bad. I can only think
+    of a single reason for it, and that is Water Board Politics: nothing more.
+    """
+  width = each(60..=100)
+  var lines: List<Text> = ["BO: Why?", "ANA:", ""]
+  for word in speech.words() {
+    if lines[lines.size - 1].size + 1 + word.size > width { lines.push("") }
+    lines[lines.size - 1] = "{lines[lines.size - 1]} {word}".trim()
+  }
+
+  interview = parse_with_mending(lines.map(text => Line { text, mended: text.replace(":", "\\:") }))
+  expect interview.speakers == ["BO", "ANA"]
+  expect interview.words.filter(word => word.speaker == 1).map(word => word.text).join(" ")
+    == speech.words().list().join(" ")
+}
+
+test "a label is still clear after an unfinished line, if it can't be a wrapped one" {
+  long = "Ana: It was late in the spring, I think, when I finally told"
+  contents = each(
+    "Date: 3 March\nPlace: Harlow\nAna: Hi.",
+    "{long}\n\nBo: No.",
+    "{long}\nBO: No.",
+    "{long}\n[00:09] Bo: No.",
+    "{long}\nBo: no\nAna: Yes.\nBo: No.",
+  )
+  expect refused_line(contents) is none
+}
