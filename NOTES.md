@@ -14,7 +14,9 @@
     the lawyer never begins a line
   - a change of speaker with no colon that the rules below miss, such as "Bo Li No comment"
 
-  And a wrapped line of speech that begins like a label, such as "Ohio: it was far", is read as one.
+  And a wrapped line of speech is read as a label if it begins with a word in capitals and a colon,
+  or with a label that's used elsewhere, as in "I told" and then "Bo: no". So is "Look: no" where it
+  begins both a line and a sentence.
 
 ## Rules that must always hold
 1. Nobody is quoted as saying what they didn't. Every word outside brackets is in the transcript, in
@@ -54,7 +56,11 @@ Transcripts
   Names are compared without case, and otherwise have to be spelled alike to be one speaker.
 - A transcript is refused if a line begins with words and a colon that may or may not be a label.
   An indented name is unclear too, unless it's known or is all in capitals.
-- Such words count as speech only if a sentence ends among more than 20 of them, or if they start
+  So is a name that holds the end of a sentence, as "No. Bo" does, unless it's all in capitals.
+- A label may be wrapped speech if the line above it has 45 characters or more and stops in
+  mid-sentence. It's refused there unless it's in capitals, has a time, or is spelled the same way
+  in a clear place.
+- Unclear words before a colon count as speech only if a sentence ends among more than 20 of them, or if they start
   in small letters, carry on an unfinished sentence from the line above, and are indented or more
   than six. A colon with a backslash before it is always speech, and the backslash is dropped.
 - It's also refused if a colon in the middle of a line follows a speaker's name or two words in

@@ -41,6 +41,9 @@ const max_unclear_label_words = 6
 // More words than this before a colon are speech, if a sentence ends among them.
 const max_described_label_words = 20
 
+// A line with fewer characters than this was ended on purpose, and not by wrapping.
+const min_wrapped_line = 45
+
 const name_particles: List<Text> = [
   "al", "bin", "da", "de", "del", "der", "la", "of", "the", "van", "von",
 ]
@@ -101,6 +104,13 @@ pub fn parse(name: Str, contents: Str) -> Transcript {
     }
   }
 
+  // A label that could be wrapped speech is believed if it's also used where it couldn't be.
+  sure_labels =
+    Set.of(turns.filter(turn => not may_be_wrapped(turn, lines)).map(turn => turn.speaker))
+  for index, turn in turns {
+    if index > 0 and not sure_labels.has(turn.speaker) { fail Unreadable.unclear_label(turn.line) }
+  }
+
   for edit turn in turns {
     turn.speech = turn.speech.replace("\\:", ":").replace("\\：", "：")
   }
@@ -123,10 +133,24 @@ fn new_turn(line: Str, number: Size, known_speakers: Set<Text>) -> Turn? {
       if name.size > max_unclear_label_words { return none }
       fail Unreadable.unclear_label(number)
     }
+
+    // In "No. BO: She did", the first word is the last speaker's.
+    if name[..name.size - 1].any(sentences.can_end) and not is_in_capitals(speaker) {
+      fail Unreadable.unclear_label(number)
+    }
   }
 
   time = label.first_where(is_time).map(word => Text(word.trim_chars(time_brackets)))
   Turn { speaker, line: number, time, speech: line[colon + 1..].trim() }
+}
+
+// Whether a turn's label could be part of the sentence above it, as in "I told" and then "Bo: no".
+fn may_be_wrapped(turn: Turn, lines: [Text]) -> Bool {
+  above = lines.get(turn.line - 2) else return false
+  runs_on(above)
+    and above.char_count() >= min_wrapped_line
+    and turn.time is none
+    and turn.speaker != unicode.upper(turn.speaker)
 }
 
 // A label can be indented, and can describe its speaker at any length. So the words before a colon

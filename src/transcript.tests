@@ -121,6 +121,11 @@ test "a wrapped line of speech isn't taken for someone else's turn" {
   expect parse("t", "BO: Hi.\n{above}\n{line}") fails :unclear_label(3)
 }
 
+test "a sentence that ends before a label isn't taken for part of the name" {
+  expect parse("t", "ANA: Did I lie?\nNo. BO: She did.") fails :unclear_label(2)
+  expect attributed("A: a.\nGen. Bo Li Jr.: b.\nSUB. LI: c") == "A/a. Gen. Bo Li Jr./b. SUB. LI/c"
+}
+
 test "a name that ends in a digit isn't taken for a time" {
   expect parse("t", "Speaker 2: a\nANA: b\nSpeaker 2:30 came.") fails :unclear_label(3)
 }
