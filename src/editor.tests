@@ -64,6 +64,18 @@ test "a retyped word is restored when the cursor leaves it" {
   expect after("#<<~not" + each(">", "\n", "<<<<", "\t")) == "“It is not safe.”"
 }
 
+test "a last word that's retyped with the writer's comma or full stop is restored" {
+  expect after("#<~safe,\n") == "“It is not safe,”"
+  expect after("#<~~not.\n") == "“It is not.”"
+}
+
+test "a retyped word is restored once the word next to it is" {
+  var writing = Editor.new(Article.new())
+  writing.apply(:quote(trimmed("ANA: It is not safe to drink.", [1, 2, 3])))
+  writing.press("\t>not>safe\n")
+  expect writing.article.printed() == "“It … not safe to drink.”\n"
+}
+
 test "a retyped word is restored when its quotation is taken out" {
   expect after("#<<~not-+") == "“It is not safe.”"
 }
