@@ -3,6 +3,8 @@
 import ./article { Article }
 import ./checker { outside_brackets }
 import ./editor { Editor }
+import ./ending { Ending }
+import ./quotation { Quotation }
 import ./samples
 
 // Each word is used once, so a printed word shows where it came from. Ana's are in small letters.
@@ -105,4 +107,39 @@ test "any run of words that's erased and retyped leaves no marks" {
   for c in words[from..to].join(" ").chars { writing.apply(:write("{c}")) }
   writing.finish_typing()
   expect writing.article.printed() == "“{words.join(" ")}”\n"
+}
+
+const remark: List<Text> = ["We", "knew", "it,", "and", "said", "nothing."]
+const remark_turn = "ANA: We knew it, and said nothing."
+
+// Returns what's printed after the cursor has left the quotation.
+fn printed_after_leaving(quoted: Quotation) -> Text {
+  var writing = Editor.new(Article.new())
+  writing.apply(:quote(quoted))
+  writing.apply(:next_quotation)
+  writing.apply(:new_paragraph)
+  writing.article.printed().trim()
+}
+
+test "retyped words print just as if they had never been cut, however the quotation is closed" {
+  from = each(1..6)
+  (to, closer) = (each(from + 1..=6), each(Ending.comma, Ending.full_stop))
+  var retyped = samples.pulled(remark_turn, 0, from), uncut = samples.pulled(remark_turn, 0, to)
+  retyped.set_addition(from, remark[from..to].join(" ").trim_end_chars(closers) + closer.mark)
+  uncut.ending = closer
+  expect printed_after_leaving(retyped) == uncut.text()
+}
+
+test "and so do words that were retyped in pieces, at any places in their cut" {
+  from = each(1..4)
+  to = each(from + 2..=5)
+  split = each(from + 1..to)
+  first_gap = each(1..5)
+
+  // What's retyped reaches the end of the cut, but may not reach its start.
+  var retyped = samples.trimmed(remark_turn, List.filled_by(to - 1, at => 1 + at))
+  retyped.set_addition(min(first_gap, to - 1), remark[from..split].join(" "))
+  retyped.set_addition(to, remark[split..to].join(" "))
+  uncut = samples.trimmed(remark_turn, List.filled_by(from - 1, at => 1 + at))
+  expect printed_after_leaving(retyped) == uncut.text()
 }
