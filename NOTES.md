@@ -43,7 +43,8 @@ Quotations
 - Retyped words are restored at the next space, or when the cursor leaves them, if they repeat the
   start or the end of the cut. Case has to match, punctuation may be left off, and a straight
   apostrophe matches a curly one. Words from the middle of a cut stay in brackets, and can be
-  restored with Ctrl-T.
+  restored with Ctrl-T. Last words that are retyped with a closing comma or full stop are restored
+  when the cursor leaves them.
 - A listed word is found whatever its case, its punctuation or the shape of its apostrophe, and at
   the start of a contraction such as "nobody's".
 - A warning never blocks an edit or an export. A listed word in brackets doesn't lift one, and

@@ -260,7 +260,7 @@ fn Editor.settle(edit self) {
   spot = @cursor.inside else return
   before = @quotation() else panic("a cursor with a spot is at a quotation")
   var settled: Quotation = copy before
-  retyping.settle_all(edit settled)
+  retyping.finish(edit settled)
   if settled.added != before.added { @put_quotation(settled, trimming.nearest(settled, spot)) }
 }
 

@@ -67,6 +67,15 @@ test "a retyped word is restored when the cursor leaves it" {
 test "a last word that's retyped with the writer's comma or full stop is restored" {
   expect after("#<~safe,\n") == "“It is not safe,”"
   expect after("#<~~not.\n") == "“It is not.”"
+  expect after("#<~unsafe,\n") == "“It is not [unsafe,]”"
+  expect after("#<~safe, I think\n") == "“It is not [safe, I think]”"
+}
+
+test "retyping doesn't turn a question into a statement" {
+  var writing = Editor.new(Article.new())
+  writing.apply(:quote(trimmed("ANA: It is safe?")))
+  writing.press("<~safe.\n")
+  expect writing.article.printed() == "“It is [safe.]”\n"
 }
 
 test "a retyped word is restored once the word next to it is" {

@@ -1,5 +1,6 @@
 // Typing cut words again restores them, so that they lose their brackets and their ellipsis.
 import unicode
+import ./ending { Ending }
 import ./plain_text
 import ./quotation { Quotation }
 import ./transcript { Span }
@@ -31,6 +32,13 @@ spec fn is_grown_from(before: Quotation, after: Quotation) -> Bool {
     and after.speaker == before.speaker
     and after.original == before.original
     and every word in before.kept { after.kept.has(word) }
+}
+
+// Whether every cut that had been restored still is.
+spec fn stays_restored(before: Quotation, after: Quotation) -> Bool {
+  is_grown_from(before, after) and every cut: Span {
+    if before.is_enclosed(cut) and is_restored(before, cut) { is_restored(after, cut) }
+  }
 }
 
 // Restores any of the words added in `gap` that repeat the start or the end of the cut there, and
@@ -139,7 +147,7 @@ pub fn settle_all(edit quoted: Quotation) {
     }
   }
 
-  claim every word in (old quoted).kept { quoted.kept.has(word) }
+  claim stays_restored(old quoted, quoted)
 
   spec before = quoted
   gaps = quoted.added.keys().sorted()
@@ -148,7 +156,7 @@ pub fn settle_all(edit quoted: Quotation) {
   }
 
   for at, gap in gaps {
-    invariant is_grown_from(before, quoted)
+    invariant stays_restored(before, quoted)
     invariant every index in 0..gaps.size {
       every cut: Span {
         if is_retyped(before, gaps[index], cut, unicode.words(before.addition(gaps[index]))) {
@@ -177,6 +185,47 @@ pub fn settle_all(edit quoted: Quotation) {
       prove previous.is_enclosed(cut)
     }
   }
+}
+
+// Restores all that can be, now that the writer has stopped typing.
+pub fn finish(edit quoted: Quotation) {
+  claim every gap, text in (old quoted).added {
+    every cut: Span {
+      if is_retyped(old quoted, gap, cut, unicode.words(text)) { is_restored(quoted, cut) }
+    }
+  }
+
+  var kept_count = quoted.kept.size
+  settle_all(edit quoted)
+  spec settled = quoted
+
+  // A word that comes back may leave another retyped one at the end of what's still cut.
+  while quoted.kept.size > kept_count {
+    invariant stays_restored(settled, quoted)
+
+    kept_count = quoted.kept.size
+    settle_all(edit quoted)
+  }
+
+  if closed(quoted) is some(restored) { quoted = restored }
+}
+
+// Returns the quotation with its last words restored, if they were retyped with a closing comma or
+// full stop, as in “It is not [safe,]”.
+fn closed(quoted: Quotation) -> Quotation? {
+  claim if result is some(after) { stays_restored(quoted, after) }
+
+  last = try quoted.parts().last()
+  if last.kind is not :addition { return none }
+  typed = quoted.addition(last.from)
+  ending = try Ending.all.first_where(each => each is not :as_spoken and typed.ends_with(each.mark))
+
+  var restored = copy quoted
+  restored.set_addition(last.from, typed.trim_suffix(ending.mark))
+  _ = settle(edit restored, last.from)
+  restored.ending = ending
+  (_, printed) = try restored.printed_parts().last()
+  if printed.ends_with(ending.mark) { restored } else { none }
 }
 
 // Punctuation needn't be retyped. Case matters, since "[The]" is how a capital is supplied.
