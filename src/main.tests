@@ -1,8 +1,8 @@
 // These tests run the real main on a simulated machine.
 import extra/tui
 import server/scenarios {
-  CommandResult, HostProcess, becomes_true, power_loss, read_file, run_command, set_disk_fault,
-  start_command, wait, write_file,
+  CommandResult, HostProcess, becomes_true, power_loss, read_file, remove_file, run_command,
+  set_disk_fault, start_command, wait, write_file,
 }
 
 const speech = "ANA: It is not safe to drink.\nQ: Since when?\nANA: March."
@@ -104,6 +104,17 @@ test "writing survives a signal at once, and a crash after a moment" with scenar
     second = open("dam")
     press(second, "", "My lead")
     close(second)
+  })
+}
+
+test "a story.json that's removed while it's open is written again" with scenarios {
+  on_machine(() => {
+    process = open("dam ana.txt")
+    press(process, "Precious", "Precious")
+    wait(1500ms)
+    remove_file("dam/story.json")
+    if each(true, false) { press(process, "\x13", "Saved.") } else { close(process) }
+    expect read_file("dam/story.json")?.contains("Precious") == true
   })
 }
 
