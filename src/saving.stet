@@ -11,24 +11,28 @@ pub fn handle(story_folder: Path, edit state: App) {
     save(story_folder, edit state)
   }
 
-  if ui.is_pressed(:char('s'), mods: :ctrl) {
-    state.editor.finish_typing()
-    save(story_folder, edit state)
-    if state.save_problem is none {
-      export(story_folder, state) catch e {
-        state.announce("Saved, but not exported: {e}")
-        return
-      }
-
-      state.announce("Saved. The story's folder has article.txt and fact-check.html.")
-    }
-  }
+  if ui.is_pressed(:char('s'), mods: :ctrl) { save_and_export(story_folder, edit state) }
 
   if ui.is_pressed(:char('q'), mods: :ctrl) or ui.is_pressed(:char('c'), mods: :ctrl) {
     was_warned = state.save_problem is not none
     save(story_folder, edit state)
     if state.save_problem is none or was_warned { ui.quit() }
   }
+}
+
+fn save_and_export(story_folder: Path, edit state: App) {
+  // The writer is only told "Saved" if the story has just been written.
+  claim before App.announce(_, _) { folder.save returned _ }
+
+  state.editor.finish_typing()
+  save(story_folder, edit state)
+  if state.save_problem is not none { return }
+  export(story_folder, state) catch e {
+    state.announce("Saved, but not exported: {e}")
+    return
+  }
+
+  state.announce("Saved. The story's folder has article.txt and fact-check.html.")
 }
 
 fn save(story_folder: Path, edit state: App) {
@@ -53,6 +57,7 @@ fn export(story_folder: Path, state: App) {
 // Runs however the editor ended. Work that can't be saved is printed, so that it can be copied.
 pub fn finish(story_folder: Path, edit state: App) {
   claim if succeeds and state.is_unsaved() { folder.save returned _ }
+  claim if succeeds { folder.save returned _ or folder.has_story returned true }
 
   state.editor.finish_typing()
   if state.is_unsaved() {
