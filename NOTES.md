@@ -86,6 +86,8 @@ Saving
   left as it is.
 - A new story isn't started in a folder that already has an article.txt or a fact-check.html. After
   that, both are overwritten at each export.
+- Ctrl-S always writes story.json, over anything that another program has put there. Quitting
+  writes it if it's missing, or if there are changes to save.
 - If a save fails, the editor says so and keeps trying. Quitting after that prints the article.
 - Undo doesn't reach back past the opening of the story. What's undone can be redone until the next
   edit, wherever the cursor is moved.

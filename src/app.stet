@@ -15,7 +15,8 @@ pub data App {
   notice: Text = "",
   // The column that a run of Up and Down keys started from.
   goal_column: Size? = none,
-  saved_revision: Int = 0,
+  // This is none if what's on the disk can't be relied on.
+  saved_revision: Int? = 0,
   // Shown until a save succeeds.
   save_problem: Text? = none,
 }

@@ -24,7 +24,9 @@ fn save_and_export(story_folder: Path, edit state: App) {
   // The writer is only told "Saved" if the story has just been written.
   claim before App.announce(_, _) { folder.save returned _ }
 
+  // Another program may have removed or replaced the file since the last save.
   state.editor.finish_typing()
+  state.saved_revision = none
   save(story_folder, edit state)
   if state.save_problem is not none { return }
   export(story_folder, state) catch e {
@@ -60,7 +62,7 @@ pub fn finish(story_folder: Path, edit state: App) {
   claim if succeeds { folder.save returned _ or folder.has_story returned true }
 
   state.editor.finish_typing()
-  if state.is_unsaved() {
+  if state.is_unsaved() or not (folder.has_story(story_folder) catch _ { false }) {
     folder.save(story_folder, state.story()) catch e {
       Console.print(state.editor.article.printed())
       fail folder.Failure { message: "can't save the article, so it's printed above: {e}" }
