@@ -43,6 +43,8 @@ pub fn save(folder: Path, current: Story) {
 
 // Writes the article for the magazine, and the sheet for its fact-checker.
 pub fn export(folder: Path, title: Str, written: Article, listed: WordList) {
+  // If this is interrupted, no sheet is better than one for an older article.
+  io.remove("{folder}/fact-check.html")
   io.save("{folder}/article.txt", written.printed())
   io.save("{folder}/fact-check.html", sheet.render(title, written, listed))
 }
