@@ -118,6 +118,8 @@ test "what has been undone isn't lost by moving the cursor, or by erasing nothin
   expect after("ab(" + each("~", "_") + ")") == "ab"
 }
 
+test "nor by a space that a quotation ignores" { expect after("#\t_( )") == "“is not safe.”" }
+
 test "restoring a retyped word can be undone, however the word was finished" {
   var writing = Editor.new(Article.new())
   writing.press("#<<~not")
