@@ -143,3 +143,23 @@ test "a quotation that's moved keeps its marks and its link" {
   expect after("#a\t>_->+\t>is ") == "a“It is not safe.”"
   expect after("a#b\t<-\n+") == "a\n\n“It is not safe.”b"
 }
+
+test "a command that leaves the article as it was isn't an edit" {
+  var writing = Editor.new(Article.new())
+  writing.press("a #" + "<".repeat(each(0..8)))
+  (before, revision) = (copy writing.article, writing.revision)
+  writing.apply(
+    each(
+      Command.write(each(" ", ".", ",", "", "\x07")),
+      :quote(trimmed("ANA: It is not safe.")),
+      :erase_back,
+      :erase_forward,
+      :restore_cut,
+      :restore_original,
+      :take_out,
+      :put_back,
+    )
+  ) catch _ {}
+
+  expect (writing.revision == revision) == (writing.article == before)
+}
