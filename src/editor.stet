@@ -211,6 +211,7 @@ fn Editor.put_back(edit self) {
 }
 
 fn Editor.insert(edit self, paragraphs: [Paragraph]) {
+  if paragraphs is [only] and only.text.is_empty() { return }
   @replace(@cursor.position, @cursor.position, paragraphs)
 }
 
@@ -240,9 +241,14 @@ fn Editor.erase<E>(
 // Changes the quotation that the cursor is inside.
 fn Editor.trim<E>(edit self, change: fn(edit Quotation, Spot) -> Spot fails E) {
   spot = @cursor.inside else fail trimming.Refusal.not_in_quotation
-  var quoted: Quotation = @quotation() else panic("a cursor with a spot is at a quotation")
+  before = @quotation() else panic("a cursor with a spot is at a quotation")
+  var quoted: Quotation = copy before
   inside = change(edit quoted, spot)
-  @put_quotation(quoted, inside)
+  if quoted.has_same_edits(before) {
+    @cursor.inside = inside
+  } else {
+    @put_quotation(quoted, inside)
+  }
 }
 
 fn Editor.put_quotation(edit self, take quoted: Quotation, inside: Spot) {

@@ -166,6 +166,11 @@ pub fn Quotation.set_addition(edit self, gap: Size, take text: Addition) {
 
 pub fn Quotation.clear_additions(edit self) { @added.clear() }
 
+// Compares two versions of one quotation, without reading through their transcript.
+pub fn Quotation.has_same_edits(self, other: Quotation) -> Bool {
+  @kept == other.kept and @added == other.added and @ending == other.ending
+}
+
 spec fn has_part(parts: [Part], kind: PartKind, from: Int) -> Bool {
   parts.any(part => part.kind == kind and part.from == from)
 }
