@@ -49,3 +49,9 @@ test "a search ignores case and apostrophes' shapes, and goes round" {
 test "Tab goes to the next transcript, and drops the selection" {
   expect pulled("... \t") == "“No comment.”"
 }
+
+test "a search finds a word however the transcript typeset it" {
+  (said, typed) = each(("isn‘t", "isn't"), ("cafe\u{301}", "café"), ("ne\u{ad}ver", "never"))
+  var picker = Picker.new([interview("ANA: Well {said} so.")])
+  expect picker.find(typed) and picker.word == 1
+}
