@@ -1,5 +1,6 @@
 // A cursor in the transcripts, with which the writer chooses words to quote.
 import unicode
+import ./plain_text
 import ./quotation { Quotation }
 import ./transcript { Span, Transcript }
 
@@ -83,4 +84,4 @@ pub fn Picker.find(edit self, phrase: Str) -> Bool {
   false
 }
 
-fn search_key(word: Str) -> Text { unicode.fold_simple(word).replace("’", "'") }
+fn search_key(word: Str) -> Text { unicode.fold_simple(plain_text.as_typed(word)) }
