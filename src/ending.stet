@@ -50,3 +50,8 @@ test "any other punctuation is left alone" {
   word = each("safe?", "safe!", "40%", "40°", "(laughs)", "\"no.\"", "dogs'", "well—", "C++")
   expect each(Ending.all).applied_to(word) == word
 }
+
+test "a word can be closed if its last letter has a separate accent or vowel sign" {
+  word = each("cafe\u{301}", "पानी")
+  expect Ending.comma.applied_to(word) == "{word},"
+}
