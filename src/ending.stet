@@ -1,6 +1,6 @@
 // The comma or full stop that closes a quotation belongs to the writer's sentence, as in “It's
 // safe,” she said. So it can be changed without a mark.
-import unicode
+import ./plain_text
 
 pub table Ending | mark: Str {
   as_spoken      | ""
@@ -30,7 +30,7 @@ pub fn Ending.applied_to(self, word: Str) -> Text {
   if self is :as_spoken { return word }
   var stem = word
   last = stem.next_back() else return word
-  if unicode.is_letter(last) or unicode.is_digit(last) { return word + @mark }
+  if plain_text.is_word_char(last) { return word + @mark }
 
   // The last dot of "U.S." or "well..." is part of the word.
   is_abbreviated = last == '.' and stem.has('.') and not stem[stem.size - 1].is_digit()

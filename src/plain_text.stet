@@ -40,3 +40,8 @@ pub fn as_typed(text: Str) -> Text {
 
   unicode.nfc(typed)
 }
+
+// An accent or a vowel sign can be a character of its own, which follows its letter.
+pub fn is_word_char(c: Char) -> Bool {
+  unicode.is_letter(c) or unicode.is_digit(c) or unicode.category(c).label.starts_with("M")
+}

@@ -238,8 +238,7 @@ fn is_in_capitals(text: Str) -> Bool { text == unicode.upper(text) and text != u
 // Returns whether text stops in the middle of a sentence, with no sign of being interrupted.
 fn runs_on(text: Str) -> Bool {
   var trimmed = unicode.trim(text)
-  trimmed.next_back() is some(last)
-    and (unicode.is_letter(last) or unicode.is_digit(last) or last == ',')
+  trimmed.next_back() is some(last) and (plain_text.is_word_char(last) or last == ',')
 }
 
 // Returns the offset of each colon that could end a label, which one after a backslash can't.
