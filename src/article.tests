@@ -36,3 +36,5 @@ test "quotations stay with their text when a paragraph is split and joined" {
 test "prose can't forge a quotation or hold a control character" {
   expect Paragraph.of_prose("a\x1ab\tc\x1bé").text == "ab cé"
 }
+
+test "an invisible character isn't a word" { expect count_words("a \u{200b} b \u{200d}") == 2 }
