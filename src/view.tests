@@ -198,6 +198,12 @@ const any_keys: List<Text> = [
   "not ",
   "\u{301}",
   "水",
+  "\u{200b}",
+  "\u{200d}",
+  "\u{a0}",
+  "\u{2028}",
+  "\u{202e}",
+  "\u{600}",
   "🇫",
   "\r",
   "\t",
