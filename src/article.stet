@@ -72,10 +72,13 @@ pub fn Paragraph.printed(self) -> Text {
   printed
 }
 
-// A dash or an ellipsis by itself isn't a word.
+// A dash, an ellipsis or an invisible character by itself isn't a word.
 pub fn count_words(text: Str) -> Size {
-  unicode.words(text)
-    .count(word => not unicode.trim_where(word, unicode.is_punctuation_or_symbol).is_empty())
+  unicode.words(text).count(word => not unicode.trim_where(word, is_wordless).is_empty())
+}
+
+fn is_wordless(c: Char) -> Bool {
+  unicode.is_punctuation_or_symbol(c) or unicode.is_default_ignorable(c)
 }
 
 fn words_in(paragraphs: [Frozen<Paragraph>]) -> Size {
