@@ -60,7 +60,7 @@ Transcripts
   So is a name that holds the end of a sentence, as "No. Bo" does, unless it's all in capitals.
 - A label may be wrapped speech if the line above it has 45 characters or more and stops in
   mid-sentence. It's refused there unless it's in capitals, has a time, or is spelled the same way
-  in a clear place.
+  on another turn.
 - Unclear words before a colon count as speech only if a sentence ends among more than 20 of them, or if they start
   in small letters, carry on an unfinished sentence from the line above, and are indented or more
   than six. A colon with a backslash before it is always speech, and the backslash is dropped.

@@ -212,6 +212,7 @@ test "a label is still clear after an unfinished line, if it can't be a wrapped 
     "{long}\nBO: No.",
     "{long}\n[00:09] Bo: No.",
     "{long}\nBo: no\nAna: Yes.\nBo: No.",
+    "{long}\nBo: no\n{long}\nBo: no",
   )
   expect refused_line(contents) is none
 }

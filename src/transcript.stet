@@ -104,11 +104,13 @@ pub fn parse(name: Str, contents: Str) -> Transcript {
     }
   }
 
-  // A label that could be wrapped speech is believed if it's also used where it couldn't be.
-  sure_labels =
-    Set.of(turns.filter(turn => not may_be_wrapped(turn, lines)).map(turn => turn.speaker))
+  // A label that could be wrapped speech is believed if it's used again.
+  var label_counts = Map<Text, Int>()
+  for turn in turns { label_counts.increment(turn.speaker) }
   for index, turn in turns {
-    if index > 0 and not sure_labels.has(turn.speaker) { fail Unreadable.unclear_label(turn.line) }
+    if index > 0 and label_counts[turn.speaker] == 1 and may_be_wrapped(turn, lines) {
+      fail Unreadable.unclear_label(turn.line)
+    }
   }
 
   for edit turn in turns {
@@ -209,7 +211,7 @@ fn ends_with_name(words: [Str], speakers: Set<Text>) -> Bool {
   text = unicode.name_key(words.join(" "))
   speakers.any(speaker => {
     var before = text.strip_suffix(speaker) else return false
-    not (before.next_back() is some(c) and unicode.is_letter(c))
+    not (before.next_back() is some(c) and plain_text.is_word_char(c))
   })
 }
 

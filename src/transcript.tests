@@ -126,6 +126,10 @@ test "a sentence that ends before a label isn't taken for part of the name" {
   expect attributed("A: a.\nGen. Bo Li Jr.: b.\nSUB. LI: c") == "A/a. Gen. Bo Li Jr./b. SUB. LI/c"
 }
 
+test "a speaker's number isn't found at the end of a year" {
+  expect parse("t", "1: Why?\n2: It began in 2021: a leak.").turns.size == 2
+}
+
 test "a name that ends in a digit isn't taken for a time" {
   expect parse("t", "Speaker 2: a\nANA: b\nSpeaker 2:30 came.") fails :unclear_label(3)
 }
