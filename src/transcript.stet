@@ -1,7 +1,8 @@
 // An interview, as a list of words that each have a speaker.
 import unicode
+import ./labels
 import ./plain_text
-import ./sentences { starts_small }
+import ./sentences
 
 // What one person said before the next label. `line` is the label's line in the imported file.
 pub data Turn { speaker: Text, line: Size, time: Text?, speech: Text }
@@ -34,19 +35,6 @@ pub Unreadable is Shown {
     }
   }
 }
-
-// A phrase this short before a colon could be a speaker, even if it isn't capitalized.
-const max_unclear_label_words = 6
-
-// More words than this before a colon are speech, if a sentence ends among them.
-const max_described_label_words = 20
-
-// A line with fewer characters than this was ended on purpose, and not by wrapping.
-const min_wrapped_line = 45
-
-const name_particles: List<Text> = [
-  "al", "bin", "da", "de", "del", "der", "la", "of", "the", "van", "von",
-]
 
 pub fn Transcript.new(name: Str, take turns: List<Turn>) -> Transcript {
   // Each word's speaker has the name on its turn's label, so two people never count as one.
@@ -84,12 +72,15 @@ pub fn parse(name: Str, contents: Str) -> Transcript {
   var turns = List<Turn>(), known_speakers = Set<Text>(), speech_by_line = List<(Size, Text)>()
   lines = plain_text.lines(contents.trim_prefix("\u{feff}"))
   for index, line in lines {
-    if new_turn(line, index + 1, known_speakers) is some(turn) {
+    if labels.new_turn(line, index + 1, known_speakers) is some(turn) {
       known_speakers.add(unicode.name_key(turn.speaker))
       speech_by_line.push((turn.line, turn.speech))
       turns.push(turn)
     } else if edit turns.last() is some(turn) and not line.is_blank() {
-      if may_begin_with_label(line, lines[index - 1]) { fail Unreadable.unclear_label(index + 1) }
+      if labels.may_begin_with_label(line, lines[index - 1]) {
+        fail Unreadable.unclear_label(index + 1)
+      }
+
       speech_by_line.push((index + 1, line))
       turn.speech.add(" {line.trim()}")
     }
@@ -98,8 +89,8 @@ pub fn parse(name: Str, contents: Str) -> Transcript {
   // This waits until every speaker is known, since someone may break in before their first turn.
   labeled_lines = Set.of(turns.map(turn => turn.line))
   for (number, speech) in speech_by_line {
-    if may_hold_label(speech, known_speakers) { fail Unreadable.unclear_label(number) }
-    if not labeled_lines.has(number) and may_lack_colon(speech, known_speakers) {
+    if labels.may_hold_label(speech, known_speakers) { fail Unreadable.unclear_label(number) }
+    if not labeled_lines.has(number) and labels.may_lack_colon(speech, known_speakers) {
       fail Unreadable.missing_colon(number)
     }
   }
@@ -108,7 +99,7 @@ pub fn parse(name: Str, contents: Str) -> Transcript {
   var label_counts = Map<Text, Int>()
   for turn in turns { label_counts.increment(turn.speaker) }
   for index, turn in turns {
-    if index > 0 and label_counts[turn.speaker] == 1 and may_be_wrapped(turn, lines) {
+    if index > 0 and label_counts[turn.speaker] == 1 and labels.may_be_wrapped(turn, lines) {
       fail Unreadable.unclear_label(turn.line)
     }
   }
@@ -119,155 +110,6 @@ pub fn parse(name: Str, contents: Str) -> Transcript {
 
   Transcript.new(name, turns)
 }
-
-// Missing a label would put one person's words in another's mouth, so this fails if it can't tell.
-fn new_turn(line: Str, number: Size, known_speakers: Set<Text>) -> Turn? {
-  colon = try colons(line).first()
-  if line[colon] != ':' { return none }
-  label = unicode.words(line[..colon])
-  name = label.filter(word => not is_time(word))
-  if name.is_empty() { return none }
-
-  speaker = name.join(" ")
-  if not known_speakers.has(unicode.name_key(speaker)) {
-    if line[0].is_space() and speaker != unicode.upper(speaker) { return none }
-    if not is_capitalized(name) {
-      if name.size > max_unclear_label_words { return none }
-      fail Unreadable.unclear_label(number)
-    }
-
-    // In "No. BO: She did", the first word is the last speaker's.
-    if name[..name.size - 1].any(sentences.can_end) and not is_in_capitals(speaker) {
-      fail Unreadable.unclear_label(number)
-    }
-  }
-
-  time = label.first_where(is_time).map(word => Text(word.trim_chars(time_brackets)))
-  Turn { speaker, line: number, time, speech: line[colon + 1..].trim() }
-}
-
-// Whether a turn's label could be part of the sentence above it, as in "I told" and then "Bo: no".
-fn may_be_wrapped(turn: Turn, lines: [Text]) -> Bool {
-  above = lines.get(turn.line - 2) else return false
-  runs_on(above)
-    and above.char_count() >= min_wrapped_line
-    and turn.time is none
-    and turn.speaker != unicode.upper(turn.speaker)
-}
-
-// A label can be indented, and can describe its speaker at any length. So the words before a colon
-// only pass for speech if they carry on the sentence above, or run through sentences of their own.
-fn may_begin_with_label(line: Str, above: Str) -> Bool {
-  colon = colons(line).first() else return false
-  words = untimed_words(line[..colon])
-  if words.is_empty() { return false }
-  if words.size > max_described_label_words and words.any(sentences.can_end) { return false }
-
-  first = words.first_where(word => not is_particle(word)) else words[0]
-  not (runs_on(above) and starts_small(first) and first == unicode.lower(first))
-}
-
-// A turn may begin with a slip, as in "BO LI; No", or be marked in another program's way.
-fn may_lack_colon(line: Str, speakers: Set<Text>) -> Bool {
-  words = untimed_words(line)
-  if words.is_empty() { return false }
-  if words[0] == "Q." or words[0].starts_with(">>") { return true }
-  has_time = unicode.words(line).any(is_time)
-  if has_time and is_capitalized(words) and runs_on(words.join(" ")) { return true }
-
-  name = unicode
-    .split_where(line.replace(" - ", ";"), c => c is ';' | '\t' | '–' | '—')
-    .map(part => untimed_words(part).join(" "))
-    .first_where(part => not part.is_empty())
-  if name is some(first) and speakers.has(unicode.name_key(first)) { return true }
-
-  // Speech can begin with a name, but not with one in capitals. The "A" of "A lot" doesn't count.
-  any count in 1..=min(words.size, max_unclear_label_words) {
-    start = words[..count].join(" ").trim_suffix(".")
-    start.size > 1 and is_in_capitals(start) and speakers.has(unicode.name_key(start))
-  }
-}
-
-// Two turns may have been run together on one line, as in "It leaked. BO LI: No comment."
-fn may_hold_label(speech: Str, speakers: Set<Text>) -> Bool {
-  // The colon of "Speaker 2:30 came" looks like part of a time.
-  if speech.cut(':') is (start, some(_)) and speakers.has(unicode.name_key(start)) { return true }
-
-  var from = 0
-  for colon in colons(speech) {
-    words = untimed_words(speech[from..colon])
-    from = colon
-    if words.is_empty() { continue }
-    if ends_with_name(words, speakers) or is_named_sentence(words, speakers) { return true }
-    if is_named_aside(words.join(" ")) { return true }
-  }
-
-  false
-}
-
-// Someone can break in at any point, as in "We had a BO LI:".
-fn ends_with_name(words: [Str], speakers: Set<Text>) -> Bool {
-  if words.size > 1 and words.last_items(2).all(is_in_capitals) { return true }
-  text = unicode.name_key(words.join(" "))
-  speakers.any(speaker => {
-    var before = text.strip_suffix(speaker) else return false
-    not (before.next_back() is some(c) and plain_text.is_word_char(c))
-  })
-}
-
-// Whether the last sentence of these words is a name, perhaps with a description after it. One
-// capitalized word, as in "Look: it leaked", is speech unless it's a speaker's name.
-fn is_named_sentence(words: [Str], speakers: Set<Text>) -> Bool {
-  last_break = words[..words.size - 1].find_last_where(word => {
-    not runs_on(word) and not sentences.is_title_or_initial(word)
-  })
-
-  sentence = words[(last_break else -1) + 1..].join(" ")
-  name = unicode.words(sentence.cut(',').0.cut('(').0)
-  is_in_capitals(sentence)
-    or speakers.has(unicode.name_key(name.join(" ")))
-    or (name.size > 1 and is_capitalized(name))
-}
-
-// Whether text stops inside brackets that could begin with a name, as in "It leaked. [Lawyer".
-fn is_named_aside(text: Str) -> Bool {
-  (_, some(aside)) = text.replace("[", "(").replace("]", ")").cut_last('(') else return false
-  not aside.has(')') and not starts_small(aside)
-}
-
-fn is_in_capitals(text: Str) -> Bool { text == unicode.upper(text) and text != unicode.lower(text) }
-
-// Returns whether text stops in the middle of a sentence, with no sign of being interrupted.
-fn runs_on(text: Str) -> Bool {
-  var trimmed = unicode.trim(text)
-  trimmed.next_back() is some(last) and (plain_text.is_word_char(last) or last == ',')
-}
-
-// Returns the offset of each colon that could end a label, which one after a backslash can't.
-fn colons(line: Str) -> List<Size> {
-  var offsets = List<Size>()
-  for (at, c) in unicode.char_indices(line) {
-    if c is not ':' | '：' or line.get(at - 1) is some('\\') { continue }
-    is_in_time = line.get(at - 1) is some('0'..='9') and line.get(at + 1) is some('0'..='9')
-    if not is_in_time { offsets.push(at) }
-  }
-
-  offsets
-}
-
-const time_brackets = ascii_set("[]()")
-
-fn is_time(word: Str) -> Bool {
-  word.has(':') and word.trim_chars(time_brackets).bytes.all(b => b is '0'..='9' | ':' | '.')
-}
-
-fn untimed_words(text: Str) -> List<Str> { unicode.words(text).filter(word => not is_time(word)) }
-
-fn is_capitalized(name: [Str]) -> Bool {
-  not starts_small(name[0]) and name.all(word => not starts_small(word) or is_particle(word))
-}
-
-fn is_particle(word: Str) -> Bool { name_particles.any(each => each == word) }
 
 pub fn Transcript.renamed(self, name: Str) -> Transcript { Transcript { ..self, name } }
 
