@@ -8,15 +8,21 @@
 - **How far apart are "distant" remarks?** More than 40 words, or any distance if someone else spoke
   in between.
 - **How strict should reading a transcript be?** Refusing every colon that isn't escaped would be
-  safest, but tiresome. So these are still read as the last speaker's words:
+  safest, but tiresome. So some layouts still break rule 1. These are read as the last speaker's:
   - a label in small letters, indented or long, straight after a line that stops in mid-sentence
-  - a label in the middle of a line that the rules below miss, such as "It leaked. Lawyer: No." if
-    the lawyer never begins a line
-  - a change of speaker with no colon that the rules below miss, such as "Bo Li No comment"
+  - a label in mid-line that the rules below miss, such as "It leaked. Lawyer: No." if the lawyer
+    never begins a line
+  - a change of speaker with no colon that they miss, such as "Bo Li No comment"
 
-  And a wrapped line of speech is read as a label if it begins with a word in capitals and a colon,
-  or with a label that's used elsewhere, as in "I told" and then "Bo: no". So is "Look: no" where it
-  begins both a line and a sentence.
+  And speech that begins a line as a label would, such as "Bo: no" after "I told", is read as one
+  unless it looks wrapped, as below. People who share a label, such as "UNKNOWN", count as one.
+- **Does a sentence go on after someone interrupts it?** It doesn't. So from "I would not say", "Mm"
+  and "it was dangerous", the last part can be quoted with no warning, though the sheet shows all
+  three. If it went on, every such quotation would be warned of as a join.
+- **Should a transcriber's notes be quotable?** They're read as speech. So "(pause)", a time on a
+  line of its own and a subtitle file's cue numbers are printed with no brackets, unless they're cut.
+- **Are one speaker's turns distant if only their times are far apart?** They aren't. If the
+  questions were left out of a transcript, two answers can be joined with no mark or warning.
 
 ## Rules that must always hold
 1. Nobody is quoted as saying what they didn't. Every word outside brackets is in the transcript, in
@@ -34,9 +40,10 @@ Quotations
 - A sentence ends at its `.`, `?` or `!`, or where someone else speaks, but not at its own speaker's
   next label. It goes on past an initial, a title or a common abbreviation, and past a number or a
   capitalized or quoted word if a small letter or a digit follows, as in "Yahoo! staff" or "No. 5".
+  A rare abbreviation can still end one too soon. A saved quotation keeps the original that it had.
 - A selection that crosses turns quotes only the speaker of the word where it was started.
 - A quoted word is cut whole, with its punctuation. A quotation always keeps at least one.
-- Brackets can't be typed or pasted into a quotation.
+- Brackets can't be typed or pasted into a quotation. Other scripts' look-alikes, such as `］`, can.
 - A comma or a full stop that's typed after the last word replaces its `.`, `,`, `;` or `:` with no
   brackets. Any other punctuation that's typed is bracketed, and no other, such as `?`, `!` or `%`,
   is ever replaced.
@@ -56,14 +63,13 @@ Transcripts
 - A line names a speaker if what's before its colon is capitalized, or is a name that's been used.
   Names are compared without case, and otherwise have to be spelled alike to be one speaker.
 - A transcript is refused if a line begins with words and a colon that may or may not be a label.
-  An indented name is unclear too, unless it's known or is all in capitals.
-  So is a name that holds the end of a sentence, as "No. Bo" does, unless it's all in capitals.
-- A label may be wrapped speech if the line above it has 45 characters or more and stops in
-  mid-sentence. It's refused there unless it's in capitals, has a time, or is spelled the same way
-  on another turn.
-- Unclear words before a colon count as speech only if a sentence ends among more than 20 of them, or if they start
+  An indented name is unclear too, and so is one like "No. Bo" in which a sentence ends, unless it's
+  known or is all in capitals.
+- Such words count as speech only if a sentence ends among more than 20 of them, or if they start
   in small letters, carry on an unfinished sentence from the line above, and are indented or more
   than six. A colon with a backslash before it is always speech, and the backslash is dropped.
+- A label looks wrapped if the line above it has 45 characters or more and stops in mid-sentence.
+  It's then refused, unless it's in capitals, has a time, or is spelled the same way on another turn.
 - It's also refused if a colon in the middle of a line follows a speaker's name or two words in
   capitals, or is in brackets that don't begin with a small letter. So is one whose sentence up to
   there is in capitals, or is a speaker's name or several capitalized words, perhaps with a

@@ -37,7 +37,7 @@ pub Unreadable is Shown {
 }
 
 pub fn Transcript.new(name: Str, take turns: List<Turn>) -> Transcript {
-  // Each word's speaker has the name on its turn's label, so two people never count as one.
+  // Each word's speaker has the name on its turn's label, so two names never count as one.
   claim if succeeds {
     result.turns == old turns and every word in result.words {
       word.turn < result.turns.size
