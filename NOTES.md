@@ -1,21 +1,6 @@
 # Notes
 
 ## Open questions about the spec
-- **Does trimming the start or the end of a quotation leave an ellipsis?** The spec only requires
-  marks for internal omissions, so it doesn't. Such a trim is still checked for listed words.
-- **Does a bracketed word that stands in for a cut one need an ellipsis too?** Many magazines print
-  only the brackets. The spec says that every internal omission is marked, so both are printed.
-- **How far apart are "distant" remarks?** More than 40 words, or any distance if someone else spoke
-  in between.
-- **How strict should reading a transcript be?** Refusing every colon that isn't escaped would be
-  safest, but tiresome. So some layouts still break rule 1. These are read as the last speaker's:
-  - a label in small letters, indented or long, straight after a line that stops in mid-sentence
-  - a label in mid-line that the rules below miss, such as "It leaked. Lawyer: No." if the lawyer
-    never begins a line
-  - a change of speaker with no colon that they miss, such as "Bo Li No comment"
-
-  And speech that begins a line as a label would, such as "Bo: no" after "I told", is read as one
-  unless it looks wrapped, as below. People who share a label, such as "UNKNOWN", count as one.
 - **Does a sentence go on after someone interrupts it?** It doesn't. So from "I would not say", "Mm"
   and "it was dangerous", the last part can be quoted with no warning, though the sheet shows all
   three. If it went on, every such quotation would be warned of as a join.
@@ -40,10 +25,13 @@ Quotations
 - A sentence ends at its `.`, `?` or `!`, or where someone else speaks, but not at its own speaker's
   next label. It goes on past an initial, a title or a common abbreviation, and past a number or a
   capitalized or quoted word if a small letter or a digit follows, as in "Yahoo! staff" or "No. 5".
-  A rare abbreviation can still end one too soon. A saved quotation keeps the original that it had.
+  A saved quotation keeps the original that it had.
+- A trimmed start or end has no ellipsis, but is still checked for listed words.
+- A bracketed word that stands in for a cut one keeps its ellipsis.
+- Remarks are distant if more than 40 words, or any of another speaker's, came between them.
 - A selection that crosses turns quotes only the speaker of the word where it was started.
 - A quoted word is cut whole, with its punctuation. A quotation always keeps at least one.
-- Brackets can't be typed or pasted into a quotation. Other scripts' look-alikes, such as `］`, can.
+- Brackets can't be typed or pasted into a quotation.
 - A comma or a full stop that's typed after the last word replaces its `.`, `,`, `;` or `:` with no
   brackets. Any other punctuation that's typed is bracketed, and no other, such as `?`, `!` or `%`,
   is ever replaced.
@@ -77,6 +65,8 @@ Transcripts
 - It's refused too if a line may begin a turn but has no colon. That's one that's only a name and a
   time, or begins with `>>`, with `Q.` or with a speaker's name in capitals. A speaker's name in any
   case counts if it's alone, or before a semicolon, a dash or a tab.
+- Other colons needn't be escaped, so some layouts can still break rule 1. README.md lists them.
+- A subtitle file is read like any other, so its cue numbers and unbracketed times are speech.
 - Lines before the first speaker are a heading, and aren't imported.
 - A transcriber's `[ ]` become `( )`, and `…` becomes `...`, so those marks are always the writer's.
 - A transcript that has changed is added as a second one, such as "ana.txt (2)". Existing quotations
@@ -84,7 +74,7 @@ Transcripts
 
 The sheet
 - It shows at least 50 words of the transcript on each side of an original, where there are that many.
-- Prose in double quotation marks is listed as having no source. Single marks aren't looked for.
+- Prose in double quotation marks is listed as having no source.
 
 Saving
 - Only one editor can have a story open. Ctrl-C quits as Ctrl-Q does.
