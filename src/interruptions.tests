@@ -1,0 +1,31 @@
+import ./writer { Writer, quoting, restore_original, right, transcripts }
+
+const denial = "ANA: I would not say\nQ: Mm.\nANA: it was dangerous."
+
+test "an interruption doesn't hide the start of a sentence" {
+  var writing = quoting(denial, 5, 8)
+  expect writing.printed() == "“it was dangerous.”"
+  expect writing.warnings() == ["A cut removes “not”."]
+
+  writing.press(restore_original)
+  expect writing.printed() == "“I would not say … it was dangerous.”"
+  expect writing.warnings()
+    == ["A cut joins remarks that were 1 word apart, and someone else spoke in between."]
+}
+
+test "nor its end, if it's ten words or fewer" {
+  (close, count, is_warned) =
+    each((",", 1, true), (",", 10, true), (",", 11, false), (".", 1, false))
+  speech = "ANA: The water is safe{close}\nQ: {"Right. ".repeat(count)}\nANA: only if you boil it."
+  var writing = quoting(speech, 0, 4)
+  expect writing.warnings().join("") == if is_warned { "A cut removes “only”, “if”." } else { "" }
+}
+
+test "Enter quotes all of an interrupted sentence, or else the interruption" {
+  word = each(0..8)
+  var writing = Writer.new(denial)
+  writing.press("{transcripts}{right.repeat(word)}\r")
+  expect writing.printed()
+    == if word == 4 { "“Mm.”" } else { "“I would not say … it was dangerous.”" }
+  expect writing.panel().starts_with(if word == 4 { " Q, " } else { " ANA, " })
+}
