@@ -1,7 +1,7 @@
 // A fact-checker, who has the recordings and reads only text. This is written from the spec, and
 // shares no code with the editor.
 
-// One word of a recording. `sentence` counts from that recording's start.
+// One word of a recording. `sentence` is the position of its sentence's first word.
 pub data Said { text: Text, speaker: Text, recording: Size, sentence: Size }
 
 // Each word is used once, so a printed word shows where it came from. Both have an Ana.
@@ -12,7 +12,7 @@ pub const recordings: List<Text> = [
     ANA: About 40% a3, if a4. {List.filled_by(70, n => "f{n}{if n % 7 == 6 { "." } else { "" }}").join(" ")}
     ANA: A5 isn’t a6; café a7.
     """,
-  "ANA: B1 nobody’s b2.\nBO: B3 b4\nANA: B5 b6.",
+  "ANA: B1 nobody’s b2.\nBO: B3 b4\nANA: B5 b6.\nBO: b7 hardly.\nANA: B8 only\nBO: B9.\nANA: b10 b11.",
 ]
 
 // All of the recordings' words, end to end. A position is an index into this.
@@ -21,19 +21,23 @@ pub const said: List<Said> = listen()
 fn listen() -> List<Said> {
   var words = List<Said>()
   for recording, contents in recordings {
-    var sentence = 0
     for line in contents.lines() {
       (speaker, speech) = line.cut(':')
       for text in (speech else "").words() {
+        sentence = open_sentence(words, speaker, recording) else words.size
         words.push(Said { text, speaker, recording, sentence })
-        if text.bytes.last() is some('.' | '?' | '!') { sentence += 1 }
       }
-
-      sentence += 1
     }
   }
 
   words
+}
+
+// A sentence that hasn't ended goes on, if others have said ten words or fewer since.
+fn open_sentence(words: [Said], speaker: Str, recording: Size) -> Size? {
+  last = try words.last_items(11).last_where(word => word.speaker == speaker)
+  has_ended = last.recording != recording or last.text.bytes.last() is some('.' | '?' | '!')
+  if has_ended { none } else { last.sentence }
 }
 
 // Returns each quotation in the text, with its quotation marks.
@@ -101,6 +105,8 @@ const listed: List<(Text, Text)> = [
   ("not", "not"),
   ("never", "never"),
   ("if", "if"),
+  ("only", "only"),
+  ("hardly", "hardly"),
   ("isn’t", "isn't"),
   ("nobody’s", "nobody"),
 ]
@@ -119,7 +125,7 @@ pub fn due_warnings(quoted: [Size], original: [Size]) -> List<Text> {
   if not removed.is_empty() { due.push("A cut removes {removed.join(", ")}.") }
   for at in 1..quoted.size {
     between = said[quoted[at - 1] + 1..quoted[at]]
-    start = "A cut joins remarks that were {between.size} words apart"
+    start = "A cut joins remarks that were {between.size.with_noun("word", "words")} apart"
     if between.any(word => word.speaker != speaker) {
       due.push("{start}, and someone else spoke in between.")
     } else if between.size > 40 {
@@ -169,6 +175,7 @@ fn read_entry(section: Str) -> Entry {
 
   expect marked == quoted and is_whole_sentences(original) and is_whole_sentences(shown)
   for position, word in said {
+    if quoted.any(each => said[each].sentence == word.sentence) { expect original.has(position) }
     is_near = original[0] - 50 <= position <= original[original.size - 1] + 50
     if is_near and word.recording == first.recording { expect shown.has(position) }
   }
@@ -181,13 +188,8 @@ fn read_entry(section: Str) -> Entry {
 fn is_whole_sentences(positions: [Size]) -> Bool {
   (first, last) = (positions[0], positions[positions.size - 1])
   positions == List.filled_by(last + 1 - first, at => first + at)
-    and not is_same_sentence(first - 1, first)
-    and not is_same_sentence(last, last + 1)
-}
-
-fn is_same_sentence(one: Int, other: Int) -> Bool {
-  said.get(one)?.recording == said.get(other)?.recording
-    and said.get(one)?.sentence == said.get(other)?.sentence
+    and said[first].sentence == first
+    and not said[last + 1..].any(word => word.sentence == said[last].sentence)
 }
 
 test "the checker traces an honest quotation" {

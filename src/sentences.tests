@@ -60,3 +60,34 @@ test "notes that were typed in small letters still have sentences" {
   expect samples.interview("ANA: it leaked. why? we knew.").sentence_at(2)
     == Span { from: 2, to: 3 }
 }
+
+type Person = ana | bo | cy
+type Length = Int where 0 <= it <= 12
+
+// Someone says this many words, and may finish their sentence.
+type Remark = (Person, Length, Bool)
+
+test "people who talk over each other each have their own sentences" (remarks: List<Remark>) {
+  // Each sentence is the positions of its words. An open one waits for its speaker.
+  var speech = "Q: Well?", count = 1, said = List<List<Size>>(), open = Map<Text, Size>()
+  for (person, length, is_finished) in remarks {
+    speech.add("\n{person.name.upper_ascii()}:{" Word".repeat(length)}")
+    if length == 0 { continue }
+    var sentence = said.size
+    if open.swap_remove(person.name) is some(waiting)
+        and said[waiting].any(word => count - word - 1 <= 10) {
+      sentence = waiting
+    }
+
+    if sentence == said.size { said.push([]) }
+    said[sentence].extend(List.filled_by(length, at => count + at))
+    count += length
+    if is_finished { speech.add(".") } else { open[person.name] = sentence }
+  }
+
+  interview = samples.interview(speech)
+  for words in said {
+    whole = Span { from: words[0], to: words[words.size - 1] + 1 }
+    for word in words { expect interview.sentence_at(word) == whole }
+  }
+}

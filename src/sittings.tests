@@ -41,6 +41,9 @@ table Key   | bytes: Str                 | weight: F64 {
 // A pull selects from one position to a nearby one, in either direction.
 type Step = press(Key) | pull(u8, length: u8) | reopen
 
+// The long turn's middle is passed over, so that pulls often meet.
+const pull_starts = [0, 2, 3, 5, 8, 10, 12, 13, 30, 54, 55, 85, 87, 90, 93, 96, 99, 101, 102]
+
 type Sitting { state: App, session: ui.Session, opened_with: Text }
 
 fn Sitting.open(take saved: Story) -> Sitting {
@@ -96,8 +99,7 @@ fn Sitting.take_step(edit self, step: Step) {
       @expect_effect(key, before, was_inside)
     }
     :pull(at, length) => {
-      // The long turn's middle is passed over, so that pulls often meet.
-      from = [0, 2, 3, 5, 8, 10, 12, 13, 30, 54, 55, 85, 87, 90, 93, 96][Int(at) % 16]
+      from = pull_starts[Int(at) % pull_starts.size]
       @pull(from, from + Int(length) % 12 - 3)
       expect quotations_in(@printed()).size
         == quotations_in(before).size + if was_inside { 0 } else { 1 }
@@ -216,7 +218,10 @@ test "nor does a long sitting" {
   weights = Key.all.map(key => key.weight)
   write(List.filled_by(150, _ => {
     if rng.chance(0.02) { return :reopen }
-    if rng.chance(0.12) { return :pull(u8(rng.below(16)), u8(rng.below(12))) }
+    if rng.chance(0.12) {
+      return :pull(u8(rng.below(pull_starts.size)), u8(rng.below(12)))
+    }
+
     :press(Key.all[rng.weighted(weights) else panic("the weights are positive")])
   }))
 }

@@ -123,10 +123,27 @@ pub fn Transcript.turn_span(self, turn: Size) -> Span {
   }
 }
 
+// Whether `after` is the next word that someone said after `before`, in the same sentence.
+spec fn Transcript.goes_on(self, before: Int, after: Int) -> Bool {
+  0 <= before < after < @words.size
+    and after - before - 1 <= 10
+    and @words[after].speaker == @words[before].speaker
+    and (every word in before + 1..after { @words[word].speaker != @words[before].speaker })
+    and not sentences.is_break(@words[before].text, @words[after].text)
+}
+
 // Returns the sentence that a word is in. It can run over several turns, if they're one speaker's.
 pub fn Transcript.sentence_at(self, word: Size) -> Span {
   require word < @words.size
   claim result.from <= word < result.to <= @words.size
+
+  // It never stops where its speaker's sentence goes on.
+  claim every other in 0..@words.size {
+    not @goes_on(other, result.from) and not @goes_on(result.to - 1, other)
+  }
+
+  claim @words[result.from].speaker == @words[word].speaker
+  claim @words[result.to - 1].speaker == @words[word].speaker
 
   var from = word, last = word
   while from > 0 and not @ends_sentence(from - 1) { from -= 1 }
