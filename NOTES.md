@@ -1,9 +1,6 @@
 # Notes
 
 ## Open questions about the spec
-- **Does a sentence go on after someone interrupts it?** It doesn't. So from "I would not say", "Mm"
-  and "it was dangerous", the last part can be quoted with no warning, though the sheet shows all
-  three. If it went on, every such quotation would be warned of as a join.
 - **Should a transcriber's notes be quotable?** They're read as speech. So "(pause)", a time on a
   line of its own and a subtitle file's cue numbers are printed with no brackets, unless they're cut.
 - **Are one speaker's turns distant if only their times are far apart?** They aren't. If the
@@ -14,7 +11,8 @@
    the same order, and from the one speaker.
 2. No cut is hidden. Wherever words are missing from the inside of a quotation, there's an ellipsis.
 3. When I put the original words back, the marks that I no longer need go away.
-4. I'm warned whenever a cut removes a listed word or joins distant remarks.
+4. I'm warned whenever a cut removes a listed word from a sentence that I quote, even an interrupted
+   one, and whenever a quotation joins distant remarks.
 5. The fact-checker's sheet has every quotation, exactly as it's printed, beside the source around it.
 6. I don't lose my writing, and a saved quotation stays tied to the words that I pulled.
 
@@ -22,10 +20,11 @@
 Quotations
 - A quotation's original is the whole sentences that it touches, and all that's between them. Pulling
   part of a sentence counts as cutting the rest.
-- A sentence ends at its `.`, `?` or `!`, or where someone else speaks, but not at its own speaker's
-  next label. It goes on past an initial, a title or a common abbreviation, and past a number or a
+- A sentence ends at its `.`, `?` or `!`, or where others say more than ten words before its speaker's
+  next. It goes on past an initial, a title or a common abbreviation, and past a number or a
   capitalized or quoted word if a small letter or a digit follows, as in "Yahoo! staff" or "No. 5".
-  A saved quotation keeps the original that it had.
+  That's so across an interruption too, and an interrupter's own sentence goes on in the same way.
+- A quotation that was saved with part of a sentence as its original gets the rest when it's opened.
 - A trimmed start or end has no ellipsis, but is still checked for listed words.
 - A bracketed word that stands in for a cut one keeps its ellipsis.
 - Remarks are distant if more than 40 words, or any of another speaker's, came between them.

@@ -106,7 +106,7 @@ const listed: List<(Text, Text)> = [
   ("never", "never"),
   ("if", "if"),
   ("only", "only"),
-  ("hardly", "hardly"),
+  ("hardly.", "hardly"),
   ("isn’t", "isn't"),
   ("nobody’s", "nobody"),
 ]

@@ -1,3 +1,4 @@
+import ./story { Story }
 import ./writer { Writer, quoting, restore_original, right, transcripts }
 
 const denial = "ANA: I would not say\nQ: Mm.\nANA: it was dangerous."
@@ -28,4 +29,15 @@ test "Enter quotes all of an interrupted sentence, or else the interruption" {
   expect writing.printed()
     == if word == 4 { "“Mm.”" } else { "“I would not say … it was dangerous.”" }
   expect writing.panel().starts_with(if word == 4 { " Q, " } else { " ANA, " })
+}
+
+test "a quotation that was saved with half of its sentence is warned of too" {
+  var writing = Writer.open(Story.from_json("""
+    \{"paragraphs":[[\{"quotation":\{"transcript":"ana.txt","original":\{"from":5,"to":8},
+    "kept":[5,6,7],"words":"it was dangerous.","added":[],"ending":"as_spoken"}}]],
+    "transcripts":[\{"name":"ana.txt","turns":[\{"speaker":"ANA","line":1,"speech":"I would not say"},
+    \{"speaker":"Q","line":2,"speech":"Mm."},\{"speaker":"ANA","line":3,"speech":"it was dangerous."}]}]}
+    """))
+  expect writing.printed() == "“it was dangerous.”"
+  expect writing.warnings() == ["A cut removes “not”."]
 }

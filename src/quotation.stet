@@ -94,16 +94,16 @@ pub fn Quotation.restore(edit self, span: Span) {
 
   for word in span.from..span.to {
     if not @is_by_speaker(word) { continue }
-    if not (@original.from <= word < @original.to) {
-      sentence = @source.sentence_at(word)
-      @original = Span {
-        from: min(@original.from, sentence.from),
-        to: max(@original.to, sentence.to),
-      }
-    }
-
+    if not (@original.from <= word < @original.to) { @widen(@source.sentence_at(word)) }
     @kept.add(word)
   }
+}
+
+// Makes the original reach over `span` too.
+pub fn Quotation.widen(edit self, span: Span) {
+  require span.to <= @source.words.size
+
+  @original = Span { from: min(@original.from, span.from), to: max(@original.to, span.to) }
 }
 
 // Whether `span` runs from one kept word to the next, or to an end of the original.

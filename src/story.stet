@@ -119,7 +119,8 @@ fn Story.read_quotation(self, saved: SavedQuotation) -> Quotation? {
   // What's loaded quotes the words that were saved, from the transcript that they were saved with.
   claim if result is some(loaded) {
     loaded.source.name == saved.transcript
-      and loaded.original == saved.original
+      and loaded.original.from <= saved.original.from
+      and saved.original.to <= loaded.original.to
       and loaded.kept == Set.of(saved.kept)
       and kept_words(loaded) == saved.words
   }
@@ -132,6 +133,9 @@ fn Story.read_quotation(self, saved: SavedQuotation) -> Quotation? {
     quoted.set_addition(gap, plain_text.one_line(text))
   }
 
+  // An earlier version may have ended a sentence too soon, which would hide a cut.
+  quoted.widen(quoted.source.sentence_at(saved.kept[0]))
+  quoted.widen(quoted.source.sentence_at(saved.kept[saved.kept.size - 1]))
   quoted.ending = saved.ending
   quoted
 }

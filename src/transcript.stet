@@ -4,6 +4,9 @@ import ./labels
 import ./plain_text
 import ./sentences
 
+// An unfinished sentence goes on if other people say no more words than this in the middle of it.
+const max_interruption = 10
+
 // What one person said before the next label. `line` is the label's line in the imported file.
 pub data Turn { speaker: Text, line: Size, time: Text?, speech: Text }
 
@@ -132,7 +135,8 @@ spec fn Transcript.goes_on(self, before: Int, after: Int) -> Bool {
     and not sentences.is_break(@words[before].text, @words[after].text)
 }
 
-// Returns the sentence that a word is in. It can run over several turns, if they're one speaker's.
+// Returns the sentence that a word is in. It can run over several of its speaker's turns, and then
+// includes any short interruptions.
 pub fn Transcript.sentence_at(self, word: Size) -> Span {
   require word < @words.size
   claim result.from <= word < result.to <= @words.size
@@ -146,12 +150,37 @@ pub fn Transcript.sentence_at(self, word: Size) -> Span {
   claim @words[result.to - 1].speaker == @words[word].speaker
 
   var from = word, last = word
-  while from > 0 and not @ends_sentence(from - 1) { from -= 1 }
-  while last + 1 < @words.size and not @ends_sentence(last) { last += 1 }
+  while @previous_in_sentence(from) is some(previous) { from = previous }
+  while @next_in_sentence(last) is some(next) { last = next }
   Span { from, to: last + 1 }
 }
 
-fn Transcript.ends_sentence(self, index: Size) -> Bool {
-  (word, next) = (@words[index], @words[index + 1])
-  next.speaker != word.speaker or sentences.is_break(word.text, next.text)
+pub fn Transcript.next_in_sentence(self, word: Size) -> Size? {
+  require word < @words.size
+  claim every other in 0..@words.size { @goes_on(word, other) == (result == other) }
+  claim if result is some(next) { word < next < @words.size }
+
+  for next in word + 1..min(word + max_interruption + 2, @words.size) {
+    if @words[next].speaker != @words[word].speaker { continue }
+    return if sentences.is_break(@words[word].text, @words[next].text) { none } else { next }
+  }
+
+  none
+}
+
+pub fn Transcript.previous_in_sentence(self, word: Size) -> Size? {
+  require word < @words.size
+  claim every other in 0..@words.size { @goes_on(other, word) == (result == other) }
+  claim if result is some(previous) { previous < word }
+
+  for previous in reverse max(word - max_interruption - 1, 0)..word {
+    if @words[previous].speaker != @words[word].speaker { continue }
+    return if sentences.is_break(@words[previous].text, @words[word].text) {
+      none
+    } else {
+      previous
+    }
+  }
+
+  none
 }
