@@ -35,7 +35,8 @@ Quotations
   brackets. Any other punctuation that's typed is bracketed, and no other, such as `?`, `!` or `%`,
   is ever replaced.
 - Retyped words are restored at the next space, or when the cursor leaves them, if they repeat the
-  start or the end of the cut. Case has to match, punctuation may be left off, and a straight
+  start or the end of the cut, apart from an interruption of their sentence.
+  Case has to match, punctuation may be left off, and a straight
   apostrophe matches a curly one. Words from the middle of a cut stay in brackets, and can be
   restored with Ctrl-T. Last words that are retyped with a closing comma or full stop are restored
   when the cursor leaves them.

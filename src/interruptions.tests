@@ -1,5 +1,5 @@
 import ./story { Story }
-import ./writer { Writer, quoting, restore_original, right, transcripts }
+import ./writer { Writer, delete, left, quoting, restore_original, right, transcripts }
 
 const denial = "ANA: I would not say\nQ: Mm.\nANA: it was dangerous."
 
@@ -40,4 +40,26 @@ test "a quotation that was saved with half of its sentence is warned of too" {
     """))
   expect writing.printed() == "“it was dangerous.”"
   expect writing.warnings() == ["A cut removes “not”."]
+}
+
+test "whatever was trimmed from an interrupted sentence can be retyped" {
+  words = ["I", "would", "not", "say", "it", "was", "dangerous."]
+  count = each(1..7)
+  var writing = Writer.new(denial)
+  writing.press("{transcripts}\r\t")
+  writing.press(
+    if each(false, true) {
+      "{delete.repeat(count)}{words[..count].join(" ")} \r"
+    } else {
+      "\r{left}{"\x7f".repeat(count)}{words[7 - count..].join(" ")}\r"
+    }
+  )
+
+  expect writing.printed() == "“I would not say … it was dangerous.”"
+}
+
+test "the writer's own words stay on their side of an interruption" {
+  var writing = quoting(denial, 0, 4)
+  writing.press("{right.repeat(4)}that \r")
+  expect writing.printed() == "“I would not say [that]”"
 }

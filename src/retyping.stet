@@ -63,7 +63,8 @@ pub fn settle(edit quoted: Quotation, gap: Size, is_finished: Bool = true) -> Si
   addition = Text(quoted.addition(gap))
   typed = unicode.words(addition)
   cut = quoted.cut_around(gap)
-  (leading, trailing) = repeated_ends(quoted, cut, typed, is_finished)
+  own = without_interruptions(quoted, cut)
+  (leading, trailing) = repeated_ends(quoted, own, typed, is_finished)
   prove every other: Span {
     if quoted.is_enclosed(other) and not (other.from <= gap <= other.to) {
       cut.to < other.from or other.to < cut.from
@@ -71,10 +72,13 @@ pub fn settle(edit quoted: Quotation, gap: Size, is_finished: Bool = true) -> Si
   }
 
   quoted.set_addition(gap, "")
-  quoted.restore(Span { from: cut.from, to: cut.from + leading })
-  quoted.restore(Span { from: cut.to - trailing, to: cut.to })
+  quoted.restore(Span { from: own.from, to: own.from + leading })
+  quoted.restore(Span { from: own.to - trailing, to: own.to })
 
-  rest_gap = gap.clamp(cut.from + leading, cut.to - trailing)
+  rest_gap = gap.clamp(
+    if leading > 0 { own.from + leading } else { cut.from },
+    if trailing > 0 { own.to - trailing } else { cut.to },
+  )
   if leading + trailing < typed.size {
     // The rest may be pushed up against another addition.
     rest = typed[leading..typed.size - trailing].join(" ")
@@ -84,6 +88,24 @@ pub fn settle(edit quoted: Quotation, gap: Size, is_finished: Bool = true) -> Si
   }
 
   if trailing > 0 { cut.to } else { rest_gap }
+}
+
+// Leaves off an interruption at either end of a cut, since a retyped sentence goes on past it.
+fn without_interruptions(quoted: Quotation, cut: Span) -> Span {
+  require quoted.original.from <= cut.from <= cut.to <= quoted.original.to
+  claim cut.from <= result.from <= result.to <= cut.to
+  claim if every word in cut.from..cut.to { quoted.is_by_speaker(word) } { result == cut }
+
+  var from = cut.from, to = cut.to
+  if from > 0 and quoted.kept.has(from - 1) {
+    from = min(quoted.source.next_in_sentence(from - 1) else from, to)
+  }
+
+  if quoted.kept.has(to) and quoted.source.previous_in_sentence(to) is some(previous) {
+    to = max(previous + 1, from)
+  }
+
+  Span { from, to }
 }
 
 // Returns how many of the typed words repeat the start of the cut, and how many its end.
