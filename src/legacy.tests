@@ -1,0 +1,79 @@
+// Stories as the first version saved them. It counted a transcriber's notes as words.
+import ./ending { Ending }
+
+import ./story { Story }
+import ./transcript { Turn }
+import ./writer { Writer }
+
+data Saved {
+  original: (Size, Size),
+  kept: List<Size>,
+  added: Text = "",
+  ending: Ending = :as_spoken,
+}
+
+fn old_json(contents: Str, quotations: [Saved]) -> Text {
+  turns = transcript_turns(contents)
+  speech = turns.map(turn => turn.speech).join(" ").replace("[", "(").replace("]", ")")
+  words = speech.words().list()
+  paragraphs = quotations.map(each => """
+    [\{"quotation":\{"transcript":"ana.txt","original":\{"from":{each.original.0},"to":{each.original.1}},
+    "kept":{each.kept},"words":"{each.kept.map(word => words[word]).join(" ")}",
+    "added":[{each.added}],"ending":"{each.ending.name}"}}]
+    """)
+  saved_turns = turns.map(turn => """
+    \{"speaker":"{turn.speaker}","line":{turn.line},"speech":"{turn.speech}"}
+    """)
+  """
+    \{"paragraphs":[{paragraphs.join(",")}],
+    "transcripts":[\{"name":"ana.txt","turns":[{saved_turns.join(",")}]}]}
+    """
+}
+
+fn transcript_turns(contents: Str) -> List<Turn> {
+  var turns = List<Turn>()
+  for index, line in contents.lines() {
+    (speaker, speech) = line.cut(':')
+    turns.push(Turn { speaker, line: index + 1, time: none, speech: (speech else "").trim() })
+  }
+
+  turns
+}
+
+fn opened(contents: Str, quotations: [Saved]) -> Writer {
+  Writer.open(Story.from_json(old_json(contents, quotations)))
+}
+
+fn reopened(writing: Writer) -> Writer {
+  Writer.open(Story.from_json(writing.state.story().to_json()))
+}
+
+const leak = "ANA: It leaked. [pause] We fixed it. Nobody was hurt."
+const with_pause = Saved { original: (0, 6), kept: [0, 1, 2, 3, 4, 5] }
+const after_pause = Saved { original: (6, 9), kept: [6, 7, 8] }
+
+test "an old story's quotations print as they did, however often it's saved" {
+  writing = opened(leak, [with_pause, after_pause])
+  printed = "“It leaked. (pause) We fixed it.”\n\n“Nobody was hurt.”"
+  expect writing.printed() == printed and reopened(writing).printed() == printed
+}
+
+test "so do their ellipses, their punctuation and their endings, wherever the cursor goes" {
+  (speech, kept, added, ending, printed) = each(
+    ("So. [pause] Yes.", "02", "", Ending.as_spoken, "So. … Yes."),
+    ("Fixed it (laughs).", "01", "", Ending.as_spoken, "Fixed it"),
+    ("Fixed it (laughs).", "012", "", Ending.comma, "Fixed it (laughs),"),
+    ("So.(sighs)Yes. Oh well.", "01", "", Ending.as_spoken, "So.(sighs)Yes. Oh"),
+    ("So. [laughs] Yes.", "1", "", Ending.as_spoken, "(laughs)"),
+    ("[laughs] [00:09] [sighs]", "012", "", Ending.as_spoken, "(laughs) (00:09) (sighs)"),
+    ("To Acme Inc.", "012", "", Ending.comma, "To Acme Inc,"),
+    ("To Acme Inc.,", "012", "", Ending.full_stop, "To Acme Inc.."),
+    ("It rose 40%", "012", "", Ending.comma, "It rose 40%"),
+    ("It rose 40%", "012", `[3,","]`, Ending.as_spoken, "It rose 40% [,]"),
+  )
+  saved = Saved { original: (0, 3), kept: kept.bytes.map(digit => Int(digit - '0')), added, ending }
+  var writing = opened("ANA: {speech}", [saved])
+  expect writing.printed() == "“{printed}”"
+  writing.press(writer.right.repeat(9))
+  expect reopened(writing).printed() == "“{printed}”" and writing.sheet().contains("“{printed}”")
+}
