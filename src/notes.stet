@@ -1,0 +1,1 @@
+// Tells a transcriber's notes from speech.
