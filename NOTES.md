@@ -1,20 +1,20 @@
 # Notes
 
 ## Open questions about the spec
-- **Should a transcriber's notes be quotable?** They're read as speech. So "(pause)", a time on a
-  line of its own and a subtitle file's cue numbers are printed with no brackets, unless they're cut.
 - **Are one speaker's turns distant if only their times are far apart?** They aren't. If the
   questions were left out of a transcript, two answers can be joined with no mark or warning.
 
 ## Rules that must always hold
 1. Nobody is quoted as saying what they didn't. Every word outside brackets is in the transcript, in
    the same order, and from the one speaker.
-2. No cut is hidden. Wherever words are missing from the inside of a quotation, there's an ellipsis.
+2. No cut is hidden. Only a transcriber's note can be left out of the inside of a quotation without
+   an ellipsis.
 3. When I put the original words back, the marks that I no longer need go away.
 4. I'm warned whenever a cut removes a listed word from a sentence that I quote, even an interrupted
    one, and whenever a quotation joins distant remarks.
 5. The fact-checker's sheet has every quotation, exactly as it's printed, beside the source around it.
-6. I don't lose my writing, and a saved quotation stays tied to the words that I pulled.
+6. I don't lose my writing, and a saved quotation stays tied to the words that I pulled. A story
+   that an earlier version saved opens with every quotation printed as it was.
 
 ## Other rules
 Quotations
@@ -71,6 +71,16 @@ Transcripts
 - A transcriber's `[ ]` become `( )`, and `…` becomes `...`, so those marks are always the writer's.
 - A transcript that has changed is added as a second one, such as "ana.txt (2)". Existing quotations
   stay tied to the first.
+
+Transcribers' notes
+- A note needn't have spaces around it, and may have them inside its brackets. One that's straight
+  after another opening bracket, as in "((laughs))", is read as speech.
+- A time in a note has two digits below 60 after each colon, so "(3:1)" is speech.
+- Punctuation straight after a note goes to the turn's word before it. If there's no such word, or it
+  ends in `.`, `,`, `;`, `:`, `?`, `!` or a dash already, the punctuation stays with the note. A
+  closing quotation mark or bracket goes to the word either way.
+- A turn that's only a note doesn't count as someone speaking. A file that has only notes has no
+  speech, and is refused.
 
 The sheet
 - It shows at least 50 words of the transcript on each side of an original, where there are that many.

@@ -77,3 +77,16 @@ test "so do their ellipses, their punctuation and their endings, wherever the cu
   writing.press(writer.right.repeat(9))
   expect reopened(writing).printed() == "“{printed}”" and writing.sheet().contains("“{printed}”")
 }
+
+test "a new quotation from an old story's transcript has no notes" {
+  var writing = opened(leak, [with_pause])
+  writing.press("\r{writer.left}{writer.transcripts} ..\r")
+  printed = "“It leaked. We fixed it.”\n\n“It leaked. (pause) We fixed it.”"
+  expect writing.printed() == printed and reopened(writing).printed() == printed
+}
+
+test "the transcript opens at an old quotation's words, and adds the ones that are chosen" {
+  var writing = opened(leak, [after_pause])
+  writing.press("\t{writer.transcripts}{writer.left}\r")
+  expect writing.printed() == "“We fixed it. Nobody was hurt.”"
+}

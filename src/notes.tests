@@ -1,4 +1,7 @@
+import ./plain_text
+import ./quotation { Quotation }
 import ./samples
+import ./transcript { Span, Transcript, Turn }
 import ./warnings
 import ./writer { Writer, delete, quoting, right, transcripts }
 
@@ -61,6 +64,23 @@ table Spoken | text: Str {
   unclosed   | "(sighs of"
 }
 
+// This doesn't go through import, which refuses a line that looks like just a name and a time.
+fn trimmed_turns(contents: Str, cuts: [Size]) -> Quotation {
+  var turns = List<Turn>()
+  for index, line in contents.lines() {
+    if line.cut_text(": ") is (speaker, some(speech)) {
+      turns.push(Turn { speaker, line: index + 1, time: none, speech })
+    } else {
+      turns[turns.size - 1].speech.add(" {line}")
+    }
+  }
+
+  source = Frozen.of(Transcript.new("ana.txt", turns))
+  var quoted = Quotation.pull(source, 0, Span { from: 0, to: source.words.size })
+  for word in cuts { quoted.cut(word) }
+  quoted
+}
+
 test "a quotation reads the same with notes as without, wherever it's cut" (
   speech: List<(List<(Remark, Setting)>, Spoken)>,
   cuts: List<u8>,
@@ -74,9 +94,48 @@ test "a quotation reads the same with notes as without, wherever it's cut" (
 
   words = plain.words().list()[1..].map(word => Text(word))
   cut: List<Size> = cuts.filter_map(at => if 0 < at < words.size { Size(at) } else { none })
-  (with_notes, without) = (samples.trimmed(noted, cut), samples.trimmed(plain, cut))
+  (with_notes, without) = (trimmed_turns(noted, cut), samples.trimmed(plain, cut))
   expect with_notes.source.words.map(word => word.text) == words
   expect with_notes.text() == without.text()
   listed = warnings.WordList.standard()
   expect warnings.describe(with_notes, listed) == warnings.describe(without, listed)
 }
+
+test "punctuation after a note goes to the turn's word before it, if that has none" {
+  (speech, printed) = each(
+    ("Is it (laughs)? Yes [sighs] (pause), it is", "Is it? Yes, it is"),
+    ("It leaked, (laughs). We left. [pause]!", "It leaked, We left."),
+    ("We left\nANA: (laughs). So", "We left So"),
+    ("It rose 40% (coughs).", "It rose 40%."),
+    ("Well(pause)—no—(sighs)—yes", "Well— no— yes"),
+    (`He said "no" (laughs).`, `He said "no".`),
+    (`He said "no. (laughs)." So`, `He said "no." So`),
+    ("It's (pause)-5 (pause)'cause (pause).5", "It's -5 'cause .5"),
+  )
+  expect samples.trimmed("ANA: {speech}").text() == "“{printed}”"
+}
+
+test "a note doesn't count among the words of an interruption or a join" {
+  between = "{"Mm. [pause] ".repeat(10)}"
+  var writing = quoting("ANA: It is not\nQ: {between}\nANA: safe.", 13, 14)
+  expect writing.warnings() == ["A cut removes “not”."]
+
+  var quoted = samples.pulled("ANA: First. {between.repeat(4)}Last.", 0, 1)
+  quoted.restore(Span { from: 41, to: 42 })
+  expect quoted.text() == "“First. … Last.”"
+  expect warnings.describe(quoted, warnings.WordList.standard()).is_empty()
+}
+
+test "any text is split with no letter or digit lost, but those of its notes" (pieces: List<u8>) {
+  parts = ["(", ")", " ", "pause", "0:09", ".", "\"", "é", "—", "(sighs)", "5", "-"]
+  text = pieces.map(at => Text(parts[Int(at) % parts.size])).join("")
+  speech = split(text)
+  var tokens = speech.words.map(word => Text(word.text))
+  for note in reverse speech.notes { tokens.insert(note.gap, note.text) }
+  expect letters_and_digits(tokens.join("")) == letters_and_digits(text)
+  expect without_spaces(tokens.join("")).size == without_spaces(text).size
+}
+
+fn letters_and_digits(text: Str) -> List<Char> { text.char_list().filter(plain_text.is_word_char) }
+
+fn without_spaces(text: Str) -> Text { text.replace(" ", "") }

@@ -58,7 +58,7 @@ pub fn Picker.show_source_of(edit self, quoted: Quotation, gap: Size) {
   }
 
   @mark = none
-  @go_to(min(gap, quoted.original.to - 1))
+  @go_to(@transcript().position_of(quoted.source.words[min(gap, quoted.original.to - 1)]))
 }
 
 pub fn Picker.show_next_transcript(edit self) {

@@ -125,7 +125,7 @@ fn window(picker: Picker, open: read Quotation?, columns: Size, reach: Size) -> 
       word = interview.words[index]
       is_selected = selection.from <= index < selection.to and word.speaker == speaker
       role = if open is some(quoted) and quoted.source.name == interview.name {
-        excerpt.role(quoted, index)
+        excerpt.role(quoted, quoted.source.position_of(word))
       } else {
         :context
       }

@@ -21,6 +21,9 @@ data SavedQuotation {
   words: Text,
   added: List<(Size, Addition)>,
   ending: Ending,
+  // Whether the positions are in the transcript's legacy reading, as all of the first version's
+  // are.
+  is_legacy: Bool = true,
 }
 
 SavedStory is Json { is_saved = true }
@@ -76,6 +79,7 @@ fn saved_quotation(quoted: Quotation) -> SavedQuotation {
     words: kept_words(quoted),
     added: quoted.added.keys().sorted().map(gap => (gap, quoted.added[gap])),
     ending: quoted.ending,
+    is_legacy: quoted.source.reading is not :current,
   }
 }
 
@@ -89,33 +93,51 @@ pub fn Story.from_json(contents: [u8]) -> Story {
   var story = Story.new()
   for each in saved.transcripts {
     if story.transcript_named(each.name) is not none { fail Damage.bad_transcript }
-    interview = Transcript.new(each.name, each.turns) catch _ { fail Damage.bad_transcript }
-    story.transcripts.push(Frozen.of(interview))
+    story.transcripts.push(Frozen.of(read_transcript(each) catch _ { fail Damage.bad_transcript }))
   }
 
   if story.transcripts.is_empty() { fail Damage.bad_transcript }
-  var paragraphs = List<Paragraph>()
+  var paragraphs = List<Paragraph>(), sources = Sources { current: story.transcripts }
   for index, pieces in saved.paragraphs {
-    paragraphs.push(story.read_paragraph(pieces) else fail Damage.bad_quotation(index + 1))
+    paragraphs.push(sources.read_paragraph(pieces) else fail Damage.bad_quotation(index + 1))
   }
 
   _ = story.article.replace(Position {}, Position {}, paragraphs)
   story
 }
 
-fn Story.read_paragraph(self, pieces: [SavedPiece]) -> Paragraph? {
+// The first version could save a transcript that has nothing but notes.
+fn read_transcript(saved: SavedTranscript) -> Transcript {
+  Transcript.new(saved.name, saved.turns) catch :no_speech {
+    Transcript.new(saved.name, saved.turns, :legacy)
+  }
+}
+
+// What saved quotations point at. A legacy reading is only made once a quotation needs it.
+type Sources { current: List<Frozen<Transcript>>, legacy: Map<Text, Frozen<Transcript>> = Map() }
+
+fn Sources.source_of(edit self, saved: SavedQuotation) -> Frozen<Transcript>? {
+  current = copy try @current.first_where(each => each.name == saved.transcript)
+  if not saved.is_legacy {
+    return if current.reading is :current { current } else { none }
+  }
+
+  @legacy.get_or_insert_by(current.name, () => Frozen.of(current.legacy_reading()))
+}
+
+fn Sources.read_paragraph(edit self, pieces: [SavedPiece]) -> Paragraph? {
   var paragraph = Paragraph.of_prose("")
   for piece in pieces {
     paragraph.append(match piece {
       :prose(text) => Paragraph.of_prose(text)
-      :quotation(saved) => Paragraph.of_quotation(try @read_quotation(saved))
+      :quotation(saved) => Paragraph.of_quotation(try read_quotation(try @source_of(saved), saved))
     })
   }
 
   paragraph
 }
 
-fn Story.read_quotation(self, saved: SavedQuotation) -> Quotation? {
+fn read_quotation(source: Frozen<Transcript>, saved: SavedQuotation) -> Quotation? {
   // What's loaded quotes the words that were saved, from the transcript that they were saved with.
   claim if result is some(loaded) {
     loaded.source.name == saved.transcript
@@ -125,7 +147,7 @@ fn Story.read_quotation(self, saved: SavedQuotation) -> Quotation? {
       and kept_words(loaded) == saved.words
   }
 
-  source = try @transcript_named(saved.transcript)
+  if source.name != saved.transcript { return none }
   var quoted = try Quotation.rebuild(source, saved.original, saved.kept)
   if kept_words(quoted) != saved.words { return none }
   for (gap, text) in saved.added {

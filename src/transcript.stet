@@ -1,6 +1,7 @@
 // An interview, as a list of words that each have a speaker.
 import unicode
 import ./labels
+import ./notes
 import ./plain_text
 import ./sentences
 
@@ -10,17 +11,27 @@ const max_interruption = 10
 // What one person said before the next label. `line` is the label's line in the imported file.
 pub data Turn { speaker: Text, line: Size, time: Text?, speech: Text }
 
-// `speaker` and `turn` are positions in a Transcript's `speakers` and `turns`.
-pub data Word { text: Text, speaker: Size, turn: Size }
+// `speaker` and `turn` are positions in a Transcript's `speakers` and `turns`, and `offset` orders
+// the words of a turn.
+pub data Word { text: Text, speaker: Size, turn: Size, offset: Size }
+
+// Something that the transcriber wrote just before the word at `gap`, and that nobody said.
+pub data Note { text: Text, turn: Size, gap: Size }
 
 // The words from `from` up to, but not including, `to`.
 pub data Span { from: Size, to: Size }
+
+// The first version of the editor counted notes as words. The quotations that it saved are still
+// read that way, so that they print as they did.
+pub type Reading = current | legacy
 
 pub type Transcript {
   pub readonly name: Text,
   pub readonly turns: List<Turn>,
   pub readonly speakers: List<Text>,
   pub readonly words: List<Word>,
+  pub readonly notes: List<Note>,
+  pub readonly reading: Reading,
 }
 
 pub type Unreadable = no_speech | unclear_label(line: Size) | missing_colon(line: Size)
@@ -39,7 +50,11 @@ pub Unreadable is Shown {
   }
 }
 
-pub fn Transcript.new(name: Str, take turns: List<Turn>) -> Transcript {
+pub fn Transcript.new(
+  name: Str,
+  take turns: List<Turn>,
+  take reading: Reading = :current,
+) -> Transcript {
   // Each word's speaker has the name on its turn's label, so two names never count as one.
   claim if succeeds {
     result.turns == old turns and every word in result.words {
@@ -51,16 +66,23 @@ pub fn Transcript.new(name: Str, take turns: List<Turn>) -> Transcript {
   }
 
   var speakers = List<Text>(), speaker_by_key = Map<Text, Size>(), words = List<Word>()
+  var all_notes = List<Note>()
   for index, turn in turns {
     speaker = speaker_by_key.get_or_insert(unicode.name_key(turn.speaker), speakers.size)
     if speaker == speakers.size { speakers.push(turn.speaker) }
-    for text in unicode.words(without_marks(turn.speech)) {
-      words.push(Word { text, speaker, turn: index })
+    text = without_marks(turn.speech)
+    speech = if reading is :current { notes.split(text) } else { notes.split_at_spaces(text) }
+    for note in speech.notes {
+      all_notes.push(Note { text: note.text, turn: index, gap: words.size + note.gap })
+    }
+
+    for word in speech.words {
+      words.push(Word { text: word.text, speaker, turn: index, offset: word.offset })
     }
   }
 
   if words.is_empty() { fail Unreadable.no_speech }
-  Transcript { name, turns, speakers, words }
+  Transcript { name, turns, speakers, words, notes: all_notes, reading }
 }
 
 // Square brackets and the ellipsis character have to mean the writer's changes, so a transcriber's
@@ -116,7 +138,17 @@ pub fn parse(name: Str, contents: Str) -> Transcript {
 
 pub fn Transcript.renamed(self, name: Str) -> Transcript { Transcript { ..self, name } }
 
+pub fn Transcript.legacy_reading(self) -> Transcript {
+  Transcript.new(@name, @turns, :legacy) catch _ { panic("it has at least this one's words") }
+}
+
 pub fn Transcript.turn_of(self, word: Size) -> read Turn { @turns[@words[word].turn] }
+
+// Finds a word that may be from another reading of this transcript. A note that was read as a word
+// gives the word before it, or else the first.
+pub fn Transcript.position_of(self, word: Word) -> Size {
+  max(@words.partition_point(each => (each.turn, each.offset) <= (word.turn, word.offset)) - 1, 0)
+}
 
 // Returns the words of a turn, which may have none.
 pub fn Transcript.turn_span(self, turn: Size) -> Span {

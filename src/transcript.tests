@@ -139,7 +139,7 @@ test "a file with no speech is refused" {
 }
 
 test "a transcriber's brackets and ellipses can't pass for the writer's" {
-  expect attributed("A: Well… [laughs]") == "A/Well... A/(laughs)"
+  expect attributed("A: Well… [inaudible]") == "A/Well... A/(inaudible)"
 }
 
 test "a sentence ends at its punctuation or its turn" {

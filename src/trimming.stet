@@ -213,7 +213,11 @@ pub fn include(edit quoted: Quotation, spot: Spot, passage: Quotation) -> Spot {
     fail Refusal.other_source
   }
 
-  for word in passage.kept { quoted.restore(Span { from: word, to: word + 1 }) }
+  for kept in passage.kept {
+    word = quoted.source.position_of(passage.source.words[kept])
+    quoted.restore(Span { from: word, to: word + 1 })
+  }
+
   retyping.settle_all(edit quoted)
   nearest(quoted, spot)
 }
