@@ -2,17 +2,18 @@
 // shares no code with the editor.
 
 // One word of a recording. `sentence` is the position of its sentence's first word.
-pub data Said { text: Text, speaker: Text, recording: Size, sentence: Size }
+// `notes` is what the transcriber wrote after it.
+pub data Said { text: Text, speaker: Text, recording: Size, sentence: Size, notes: List<Text> = [] }
 
 // Each word is used once, so a printed word shows where it came from. Both have an Ana.
 pub const recordings: List<Text> = [
   """
-    ANA: Well it's not safe. Why a1 a2?
-    Q: Q1 never q2!
+    ANA: Well it's (sighs) not safe. (pause) Why a1 a2?
+    Q: Q1 never q2! (coughs)
     ANA: About 40% a3, if a4. {List.filled_by(70, n => "f{n}{if n % 7 == 6 { "." } else { "" }}").join(" ")}
     ANA: A5 isn’t a6; café a7.
     """,
-  "ANA: B1 nobody’s b2.\nBO: B3 b4\nANA: B5 b6.\nBO: b7 hardly.\nANA: B8 only\nBO: B9.\nANA: b10 b11.",
+  "ANA: B1 (laughs) (Pause) nobody’s b2.\nBO: B3 b4\nANA: B5 b6.\nBO: b7 hardly.\nANA: B8 only\nBO: B9.\nANA: b10 b11.",
 ]
 
 // All of the recordings' words, end to end. A position is an index into this.
@@ -24,6 +25,11 @@ fn listen() -> List<Said> {
     for line in contents.lines() {
       (speaker, speech) = line.cut(':')
       for text in (speech else "").words() {
+        if text.starts_with("(") {
+          words[words.size - 1].notes.push(text)
+          continue
+        }
+
         sentence = open_sentence(words, speaker, recording) else words.size
         words.push(Said { text, speaker, recording, sentence })
       }
@@ -38,6 +44,11 @@ fn open_sentence(words: [Said], speaker: Str, recording: Size) -> Size? {
   last = try words.last_items(11).last_where(word => word.speaker == speaker)
   has_ended = last.recording != recording or last.text.bytes.last() is some('.' | '?' | '!')
   if has_ended { none } else { last.sentence }
+}
+
+// Returns these words with their notes, as a source has to show them.
+pub fn with_notes(positions: [Size]) -> Text {
+  positions.flat_map(position => [Text(said[position].text)] + said[position].notes).join(" ")
 }
 
 // Returns each quotation in the text, with its quotation marks.
@@ -155,13 +166,19 @@ fn read_entry(section: Str) -> Entry {
   expect section.contains(" · {first.speaker}, tape{first.recording}.txt line ")
 
   // The source has each word under its speaker's name, and marks just those that are quoted.
-  var shown = List<Size>(), marked = List<Size>(), original = List<Size>()
+  var shown = List<Size>(), marked = List<Size>(), original = List<Size>(), source = ""
   for turn in between_each(section, "<span class='speaker'>", "</p>") {
     (speaker, some(speech)) = turn.cut_text(":</span>") else panic("a turn has a speaker")
     var tag = ""
     for token in speech.replace("<", " <").replace(">", "> ").words() {
       if token.starts_with("<") {
         tag = token
+        continue
+      }
+
+      source.add(" {token}")
+      if token.starts_with("(") {
+        expect tag != "<mark>" and tag != "<del>"
         continue
       }
 
@@ -173,6 +190,7 @@ fn read_entry(section: Str) -> Entry {
     }
   }
 
+  expect source.ends_with(with_notes(shown))
   expect marked == quoted and is_whole_sentences(original) and is_whole_sentences(shown)
   for position, word in said {
     if quoted.any(each => said[each].sentence == word.sentence) { expect original.has(position) }

@@ -22,16 +22,28 @@ pub fn surroundings(quoted: Quotation, margin: Size) -> Span {
   Span { from: quoted.source.sentence_at(first).from, to: quoted.source.sentence_at(last).to }
 }
 
-// Splits a span where one turn ends and the next begins.
-pub fn by_turn(quoted: Quotation, span: Span) -> List<Span> {
-  var spans = List<Span>(), from = span.from
-  while from < span.to {
-    to = min(quoted.source.turn_span(quoted.source.words[from].turn).to, span.to)
-    spans.push(Span { from, to })
-    from = to
+// The part of a turn that's shown. It has no words if the turn is only notes.
+pub data Passage { turn: Size, span: Span }
+
+// Splits a span where one turn ends and the next begins. A turn that's only notes is included if
+// it's among the span's words, or next to them.
+pub fn by_turn(quoted: Quotation, span: Span) -> List<Passage> {
+  source = quoted.source
+  first = min(source.words[span.from].turn, (source.words.get(span.from - 1)?.turn else -1) + 1)
+  end = max(
+    source.words[span.to - 1].turn + 1,
+    source.words.get(span.to)?.turn else source.turns.size,
+  )
+  var passages = List<Passage>()
+  for turn in first..end {
+    whole = source.turn_span(turn)
+    shown = Span { from: max(whole.from, span.from), to: min(whole.to, span.to) }
+    if shown.from < shown.to or not source.tokens(turn, shown).is_empty() {
+      passages.push(Passage { turn, span: shown })
+    }
   }
 
-  spans
+  passages
 }
 
 // Returns who is quoted, and where in the transcript their turn begins.

@@ -22,6 +22,24 @@ test "a note isn't quoted, counted or marked" {
   expect writing.printed() == "“It leaked. We fixed it.”"
 }
 
+test "the panel and the sheet show each note where it came" {
+  var writing = quoting_all("ANA: It leaked. [Pause] We fixed it (laughs).")
+  expect writing.panel().contains("ANA: It leaked. (Pause) We fixed it. (laughs)")
+  expect writing.sheet()
+    .contains("<mark>It leaked.</mark> (Pause) <mark>We fixed it.</mark> (laughs)")
+}
+
+test "they show a turn that's only a note, though nobody spoke in it" {
+  var writing =
+    quoting_all("Q: [sighs]\nANA: (coughs), It's safe.\nQ:\nQ: [laughs]\nANA: Yes.\nQ: [pause]")
+  expect writing.printed() == "“It's safe. Yes.”" and writing.warnings().is_empty()
+  turns = ["Q: (sighs)", "ANA: (coughs), It's safe.", "Q: (laughs)", "ANA: Yes.", "Q: (pause)"]
+  expect writing.panel().lines()[1..6].map(row => row.trim()) == turns
+  for note in ["(sighs)", "(laughs)", "(pause)"] {
+    expect writing.sheet().contains("Q:</span> {note}")
+  }
+}
+
 test "anything else in brackets may stand for speech" {
   var writing = quoting_all("ANA: I did [inaudible] sign it at\n10:30")
   expect writing.printed() == "“I did (inaudible) sign it at 10:30”"

@@ -82,7 +82,12 @@ fn press(edit browser: Browser, key: Key, columns: Size, rows: Size) -> Outcome?
 
 fn move_down(edit picker: Picker, distance: Int, columns: Size) {
   shown = window(picker, none, columns, distance.abs() + 1)
-  if shown.place_below(distance, shown.column) is some(word) { picker.go_to(word) }
+  if shown.place_below(distance, shown.column) is some(word) { return picker.go_to(word) }
+
+  // The rows within reach may be all notes, where the cursor can't stop.
+  turn = picker.transcript().turn_span(picker.transcript().words[picker.word].turn)
+  beyond = if distance > 0 { turn.to } else { turn.from - 1 }
+  if distance != 0 and 0 <= beyond < picker.transcript().words.size { picker.go_to(beyond) }
 }
 
 fn search_line(edit browser: Browser) {
@@ -117,11 +122,20 @@ fn window(picker: Picker, open: read Quotation?, columns: Size, reach: Size) -> 
   speaker = interview.words[picker.anchor()].speaker
   flow.around(interview.turns.size, interview.words[picker.word].turn, picker.word, reach, turn => {
     span = interview.turn_span(turn)
-    if span.from == span.to { return [] }
+    tokens = interview.tokens(turn, span)
+    if tokens.is_empty() { return [] }
 
     var row = Row<Size> {}
     row.add("{interview.turns[turn].speaker}: ", styles.heading)
-    for index in span.from..span.to {
+    for token in tokens {
+      index = match token {
+        :word(at) => at
+        :note(text) => {
+          row.add("{text} ", styles.muted)
+          continue
+        }
+      }
+
       word = interview.words[index]
       is_selected = selection.from <= index < selection.to and word.speaker == speaker
       role = if open is some(quoted) and quoted.source.name == interview.name {

@@ -55,3 +55,15 @@ test "a search finds a word however the transcript typeset it" {
   var picker = Picker.new([interview("ANA: Well {said} so.")])
   expect picker.find(typed) and picker.word == 1
 }
+
+test "notes are shown, and the cursor passes over any number of them" {
+  notes = "\nQ: [laughs]".repeat(each(1, 2, 9))
+  var picker = Picker.new([interview("ANA: Yes (sighs).{notes}\nANA: No.{notes}")])
+  for (distance, word) in [(1, 1), (1, 1), (-1, 0), (-1, 0)] {
+    move_down(edit picker, distance, 80)
+    expect picker.word == word
+  }
+
+  rows = window(picker, none, 80, 2).rows.map(row => row.glyphs.map(glyph => glyph.text).join(""))
+  expect rows[..3] == ["ANA: Yes. (sighs) ", "", "Q: (laughs) "]
+}

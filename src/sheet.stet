@@ -2,9 +2,8 @@
 import markup
 import unicode
 import ./article { Article, Piece }
-import ./excerpt
+import ./excerpt { Passage, Role }
 import ./quotation { Quotation }
-import ./transcript { Span }
 import ./warnings { WordList }
 
 // The least that's shown of the transcript on each side of a quotation's original.
@@ -94,22 +93,23 @@ fn start_of(prose: Str) -> Str {
   if prose.size <= prose_bytes { prose } else { prose.first_bytes(prose_bytes).cut_last(' ').0 }
 }
 
-fn source_turn(quoted: Quotation, span: Span) -> Html {
-  var runs = List<Html>(), from = span.from
-  for to in span.from + 1..=span.to {
-    role = excerpt.role(quoted, from)
-    if to < span.to and excerpt.role(quoted, to) == role { continue }
-    text = quoted.source.words[from..to].map(word => word.text).join(" ")
-    runs.push(match role {
+fn source_turn(quoted: Quotation, passage: Passage) -> Html {
+  shown = quoted.source.tokens(passage.turn, passage.span).map(token => match token {
+    :word(word) => (excerpt.role(quoted, word), quoted.source.words[word].text[..])
+    :note(text) => (Role.context, text)
+  })
+
+  var runs = List<Html>()
+  for run in shown.chunks_by(((role, _)) => role) {
+    text = run.map(((_, each)) => each).join(" ")
+    runs.push(match run[0].0 {
       :quoted => " <mark>{text}</mark>"
       :cut => " <del>{text}</del>"
       :context => " {text}"
     })
-
-    from = to
   }
 
-  turn = quoted.source.turn_of(span.from)
+  turn = quoted.source.turns[passage.turn]
   "<p><small>{excerpt.location(turn)}</small><span class='speaker'>{turn.speaker}:</span>{runs}</p>"
 }
 

@@ -145,7 +145,7 @@ fn Sitting.expect_screen(edit self, entries: [Entry]) {
   positions = @state.editor.article.quotation_positions()
   entry = entries[positions.find(@state.editor.cursor.position) else panic("it's at a quotation")]
   below = rows[panel + 1..].join(" ").words().filter(word => not word.ends_with(":")).join(" ")
-  expect below.contains(entry.original.map(position => said[position].text).join(" "))
+  expect below.contains(checker.with_notes(entry.original))
   expect rows[panel..].filter(row => row.starts_with("!")).map(row => Text(row.trim()))
     == entry.warnings.map(warning => "! {warning}")
 }

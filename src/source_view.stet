@@ -2,7 +2,7 @@
 import extra/term_ui as ui
 import extra/tui { Run, Style }
 import ./article
-import ./excerpt { Role }
+import ./excerpt { Passage, Role }
 import ./flow { Row, Window }
 import ./quotation { Quotation }
 import ./styles
@@ -101,12 +101,18 @@ pub fn show_hint(max_rows: Size) {
 // A place is a word of the transcript.
 fn window(quoted: Quotation, span: Span, focus: Size, columns: Size, reach: Size) -> Window<Size> {
   turns = excerpt.by_turn(quoted, span)
-  flow.around(turns.size, turns.partition_point(turn => turn.to <= focus), focus, reach, index => {
+  block = turns.partition_point(each => each.span.to <= focus)
+  flow.around(turns.size, block, focus, reach, index => {
+    Passage { turn, span: words } = turns[index]
     var row = Row<Size> {}
-    row.add("{quoted.source.turn_of(turns[index].from).speaker}:", styles.heading)
-    for word in turns[index].from..turns[index].to {
+    row.add("{quoted.source.turns[turn].speaker}:", styles.heading)
+    for token in quoted.source.tokens(turn, words) {
       row.add(" ", styles.plain)
-      row.add(quoted.source.words[word].text, style_of(excerpt.role(quoted, word)), word)
+      match token {
+        :word(word) =>
+          row.add(quoted.source.words[word].text, style_of(excerpt.role(quoted, word)), word)
+        :note(text) => row.add(text, styles.muted)
+      }
     }
 
     row.wrap(max(columns - flow.margin, 0))

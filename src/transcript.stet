@@ -18,6 +18,9 @@ pub data Word { text: Text, speaker: Size, turn: Size, offset: Size }
 // Something that the transcriber wrote just before the word at `gap`, and that nobody said.
 pub data Note { text: Text, turn: Size, gap: Size }
 
+// What's shown of a turn.
+pub type Token = word(Size) | note(Str)
+
 // The words from `from` up to, but not including, `to`.
 pub data Span { from: Size, to: Size }
 
@@ -156,6 +159,22 @@ pub fn Transcript.turn_span(self, turn: Size) -> Span {
     from: @words.partition_point(word => word.turn < turn),
     to: @words.partition_point(word => word.turn <= turn),
   }
+}
+
+// Returns some of a turn's words, with the turn's notes that came among them or at either end.
+pub fn Transcript.tokens(self, turn: Size, span: Span) -> List<Token> {
+  var tokens = List<Token>()
+  var next = @notes.partition_point(note => (note.turn, note.gap) < (turn, span.from))
+  for gap in span.from..=span.to {
+    while @notes.get(next) is some(note) and note.turn == turn and note.gap == gap {
+      tokens.push(:note(note.text))
+      next += 1
+    }
+
+    if gap < span.to { tokens.push(:word(gap)) }
+  }
+
+  tokens
 }
 
 // Whether `after` is the next word that someone said after `before`, in the same sentence.
