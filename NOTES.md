@@ -88,6 +88,9 @@ The sheet
 
 Saving
 - Only one editor can have a story open. Ctrl-C quits as Ctrl-Q does.
+- A quotation that was saved by the first version prints as it did, notes and all, until it's edited.
+  Any edit, even Ctrl-O, brings it under today's rules, unless it quotes nothing but notes. Its
+  warnings are today's from the start.
 - A story.json that's damaged, or whose quotations don't match their transcripts, is refused and
   left as it is.
 - A new story isn't started in a folder that already has an article.txt or a fact-check.html. After

@@ -1,6 +1,7 @@
 // An article with a cursor, and the commands that edit it. It knows nothing of keys or the screen.
 import ./article { Article, Paragraph, Position }
 import ./graphemes
+import ./legacy
 import ./plain_text
 import ./quotation { Quotation }
 import ./retyping
@@ -244,7 +245,10 @@ fn Editor.trim<E>(edit self, change: fn(edit Quotation, Spot) -> Spot fails E) {
   before = @quotation() else panic("a cursor with a spot is at a quotation")
   var quoted: Quotation = copy before
   inside = change(edit quoted, spot)
-  if quoted.has_same_edits(before) {
+  is_same = quoted.has_same_edits(before)
+  if legacy.updated(quoted) is some(current) and (not is_same or current.text() != before.text()) {
+    @put_quotation(current, legacy.same_spot(quoted, current, inside))
+  } else if is_same {
     @cursor.inside = inside
   } else {
     @put_quotation(quoted, inside)
@@ -265,6 +269,9 @@ fn just_after(quotation_position: Position) -> Position {
 fn Editor.settle(edit self) {
   spot = @cursor.inside else return
   before = @quotation() else panic("a cursor with a spot is at a quotation")
+
+  // Nothing has been typed in an old quotation, and passing through it mustn't change it.
+  if legacy.updated(before) is not none { return }
   var settled: Quotation = copy before
   retyping.finish(edit settled)
   if settled.added != before.added { @put_quotation(settled, trimming.nearest(settled, spot)) }

@@ -1,4 +1,5 @@
 // Stories as the first version saved them. It counted a transcriber's notes as words.
+import ./checker
 import ./ending { Ending }
 
 import ./story { Story }
@@ -89,4 +90,66 @@ test "the transcript opens at an old quotation's words, and adds the ones that a
   var writing = opened(leak, [after_pause])
   writing.press("\t{writer.transcripts}{writer.left}\r")
   expect writing.printed() == "“We fixed it. Nobody was hurt.”"
+}
+
+test "an edit drops an old quotation's notes, and can be undone" {
+  (keys, printed) = each(
+    (writer.restore_original, "“It leaked. We fixed it.”"),
+    ("{writer.right.repeat(2)}{writer.delete}", "“It leaked. We fixed it.”"),
+    ("{writer.right.repeat(3)}{writer.delete}", "“It leaked. … fixed it.”"),
+    ("{writer.transcripts}/hurt\r\r", "“It leaked. We fixed it. Nobody was hurt.”"),
+  )
+  var writing = opened(leak, [with_pause])
+  writing.press("\t{keys}")
+  expect writing.printed() == printed and reopened(writing).printed() == printed
+  writing.press("\x1a")
+  expect writing.printed() == "“It leaked. (pause) We fixed it.”"
+}
+
+test "a key that changes nothing in an old quotation isn't an edit" {
+  var writing = opened(leak, [after_pause])
+  writing.press("\t {writer.restore_original}")
+  expect not writing.state.is_unsaved()
+}
+
+test "typing carries on where it was, when additions on each side of a note meet" {
+  var writing = opened(leak, [Saved { ..with_pause, added: `[2,"so"]` }])
+  writing.press("\t{writer.right.repeat(5)}then")
+  expect writing.printed() == "“It leaked. [so then] We fixed it.”"
+}
+
+test "an old quotation that's only a note can be added to" {
+  var writing = opened(leak, [Saved { original: (2, 6), kept: [2] }])
+  writing.press("\t{writer.transcripts}/hurt\r\r")
+  expect writing.printed() == "“Nobody was hurt.”"
+}
+
+test "an old quotation's sentence and warnings don't count notes as words" {
+  speech = "ANA: Yes. [sighs]\nQ: Why?\nANA: It's not\nQ: {"[pause] ".repeat(11)}Mm.\nANA: safe."
+  var writing = opened(speech, [Saved { original: (17, 18), kept: [17], added: `[17,"not"]` }])
+  writing.press("\t{writer.right.repeat(9)}")
+  expect writing.printed() == "“[not] safe.”" and writing.warnings() == ["A cut removes “not”."]
+  expect writing.panel().contains("ana.txt line 3")
+    and writing.sheet().contains("<del>It&#39;s not</del>")
+}
+
+const messy =
+  "ANA: [sighs] a(pause)b, ( laughs ). c\nQ: X [pause]\nANA: d (0:09).\nQ: Y.\nANA: [coughs]"
+
+test "whatever an old quotation kept, an edit leaves just the words that were spoken" (
+  kept: List<u8>,
+  gaps: List<u8>,
+) {
+  // These are Ana's old positions, and what she said at each.
+  said = [(0, ""), (1, "a b,"), (2, ""), (3, ""), (4, ""), (5, "c"), (8, "d."), (9, ""), (11, "")]
+  chosen = said.filter(((at, _)) => at == 5 or kept.any(each => Int(each) % 12 == at))
+  added = Set.of(gaps.map(gap => Int(gap) % 13)).keys().map(gap => "[{gap},\"z\"]").join(",")
+  saved = Saved { original: (0, 12), kept: chosen.map(((at, _)) => Size(at)), added }
+  writing = opened(messy, [saved])
+  before = writing.state.editor.nearby_quotation() else panic("it has one")
+  after = updated(before) else panic("it has a spoken word")
+  printed = checker.outside_brackets(after.text()).filter(token => token != "+" and token != "…")
+  expect printed.join(" ")
+    == chosen.map(((_, words)) => words).filter(words => words != "").join(" ")
+  expect after.text().count("z") == before.text().count("z")
 }

@@ -2,6 +2,7 @@
 import json { Json }
 import ./article { Article, Paragraph, Position }
 import ./ending { Ending }
+import ./legacy
 import ./plain_text
 import ./quotation { Addition, Quotation }
 import ./transcript { Span, Transcript, Turn }
@@ -109,7 +110,7 @@ pub fn Story.from_json(contents: [u8]) -> Story {
 // The first version could save a transcript that has nothing but notes.
 fn read_transcript(saved: SavedTranscript) -> Transcript {
   Transcript.new(saved.name, saved.turns) catch :no_speech {
-    Transcript.new(saved.name, saved.turns, :legacy)
+    Transcript.new(saved.name, saved.turns, :legacy(none))
   }
 }
 
@@ -122,7 +123,7 @@ fn Sources.source_of(edit self, saved: SavedQuotation) -> Frozen<Transcript>? {
     return if current.reading is :current { current } else { none }
   }
 
-  @legacy.get_or_insert_by(current.name, () => Frozen.of(current.legacy_reading()))
+  @legacy.get_or_insert_by(current.name, () => transcript.legacy_reading(current))
 }
 
 fn Sources.read_paragraph(edit self, pieces: [SavedPiece]) -> Paragraph? {
@@ -155,9 +156,7 @@ fn read_quotation(source: Frozen<Transcript>, saved: SavedQuotation) -> Quotatio
     quoted.set_addition(gap, plain_text.one_line(text))
   }
 
-  // An earlier version may have ended a sentence too soon, which would hide a cut.
-  quoted.widen(quoted.source.sentence_at(saved.kept[0]))
-  quoted.widen(quoted.source.sentence_at(saved.kept[saved.kept.size - 1]))
+  legacy.complete_original(edit quoted)
   quoted.ending = saved.ending
   quoted
 }

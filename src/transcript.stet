@@ -25,8 +25,9 @@ pub type Token = word(Size) | note(Str)
 pub data Span { from: Size, to: Size }
 
 // The first version of the editor counted notes as words. The quotations that it saved are still
-// read that way, so that they print as they did.
-pub type Reading = current | legacy
+// read that way, so that they print as they did. Today's reading comes with that one, unless the
+// transcript is all notes.
+pub type Reading = current | legacy(Frozen<Transcript>?)
 
 pub type Transcript {
   pub readonly name: Text,
@@ -141,8 +142,11 @@ pub fn parse(name: Str, contents: Str) -> Transcript {
 
 pub fn Transcript.renamed(self, name: Str) -> Transcript { Transcript { ..self, name } }
 
-pub fn Transcript.legacy_reading(self) -> Transcript {
-  Transcript.new(@name, @turns, :legacy) catch _ { panic("it has at least this one's words") }
+pub fn legacy_reading(source: Frozen<Transcript>) -> Frozen<Transcript> {
+  if source.reading is not :current { return source }
+  Frozen.of(Transcript.new(source.name, source.turns, :legacy(source)) catch _ {
+    panic("it has at least the words of today's reading")
+  })
 }
 
 pub fn Transcript.turn_of(self, word: Size) -> read Turn { @turns[@words[word].turn] }

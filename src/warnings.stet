@@ -1,5 +1,6 @@
 // Finds the cuts that could change what a speaker meant.
 import unicode
+import ./legacy
 import ./plain_text
 import ./quotation { Quotation }
 import ./transcript { Span }
@@ -128,6 +129,14 @@ fn is_interrupted(quoted: Quotation, span: Span) -> Bool {
 
 // Returns a sentence for each thing that's wrong, for the writer and the fact-checker.
 pub fn describe(quoted: Quotation, list: WordList) -> List<Text> {
+  if legacy.updated(quoted) is some(current) {
+    messages_for(current, list)
+  } else {
+    messages_for(quoted, list)
+  }
+}
+
+fn messages_for(quoted: Quotation, list: WordList) -> List<Text> {
   // Neither kind of cut goes without its warning, whatever else is wrong.
   claim every word in quoted.original.from..quoted.original.to {
     if quoted.is_by_speaker(word) and not quoted.kept.has(word) and is_listed(quoted, word, list) {
