@@ -8,12 +8,12 @@ pub data Said { text: Text, speaker: Text, recording: Size, sentence: Size, note
 // Each word is used once, so a printed word shows where it came from. Both have an Ana.
 pub const recordings: List<Text> = [
   """
-    ANA: Well it's (sighs) not safe. (pause) Why a1 a2?
+    ANA: Well it's (sighs) not (0:05) safe. (pause) Why a1 (9:00) a2?
     Q: Q1 never q2! (coughs)
     ANA: About 40% a3, if a4. {List.filled_by(70, n => "f{n}{if n % 7 == 6 { "." } else { "" }}").join(" ")}
     ANA: A5 isn’t a6; café a7.
     """,
-  "ANA: B1 (laughs) (Pause) nobody’s b2.\nBO: B3 b4\nANA: B5 b6.\nBO: b7 hardly.\nANA: B8 only\nBO: B9.\nANA: b10 b11.",
+  "ANA: B1 (laughs) (Pause) nobody’s (1:00) b2.\nBO: B3 (0:10) b4\nANA: B5 b6.\nBO: b7 hardly.\nANA: B8 only\nBO: B9.\nANA: b10 b11.",
 ]
 
 // All of the recordings' words, end to end. A position is an index into this.
@@ -122,6 +122,13 @@ const listed: List<(Text, Text)> = [
   ("nobody’s", "nobody"),
 ]
 
+// The word after each jump in time.
+const jumps: List<(Text, Text)> = [("a2?", "from 0:05 to 9:00"), ("b4", "from 1:00 to 0:10")]
+
+fn position_of(text: Str) -> Size {
+  said.find_where(word => word.text == text) else panic("{text} was never said")
+}
+
 // Returns the warnings that rule 4 asks for, given a quotation's words and those of its original.
 pub fn due_warnings(quoted: [Size], original: [Size]) -> List<Text> {
   speaker = said[quoted[0]].speaker
@@ -141,6 +148,9 @@ pub fn due_warnings(quoted: [Size], original: [Size]) -> List<Text> {
       due.push("{start}, and someone else spoke in between.")
     } else if between.size > 40 {
       due.push("{start}.")
+    } else if jumps.first_where(((next, _)) => quoted[at - 1] < position_of(next) <= quoted[at])
+        is some((_, times)) {
+      due.push("This joins remarks across a jump in time, {times}.")
     }
   }
 
@@ -182,7 +192,7 @@ fn read_entry(section: Str) -> Entry {
         continue
       }
 
-      position = said.find_where(word => word.text == token) else panic("{token} was never said")
+      position = position_of(token)
       expect said[position].speaker == speaker
       shown.push(position)
       if tag == "<mark>" { marked.push(position) }

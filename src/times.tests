@@ -1,3 +1,7 @@
+import ./quotation { Quotation }
+import ./samples
+import ./transcript { Span }
+import ./warnings { WordList }
 import ./writer { quoting }
 
 fn jump_warning(from: Str, to: Str) -> Text {
@@ -18,4 +22,64 @@ test "a time counts as a note too" {
   expect writing.printed() == "“I signed it. That was a mistake.”"
   expect writing.warnings() == [jump_warning("00:01:00", "00:47:30")]
   expect writing.screen().contains("! “I signed")
+}
+
+type Place = label | empty_label | other_label | note | own_line
+type Count = Int where 0 <= it <= 4
+
+// How much later a time is than the last, where `limit` is the most that the words between allow.
+type Delay = earlier | same | limit | over_limit | much_later
+
+// A time is written, and then Ana says some words.
+type Stretch = (Place, Delay, Bool, Count)
+
+fn written(seconds: Int, has_hours: Bool) -> Text {
+  minutes = if has_hours {
+    "{seconds / 3600}:{(seconds / 60 % 60).zero_pad(2)}"
+  } else {
+    "{seconds / 60}"
+  }
+
+  "{minutes}:{(seconds % 60).zero_pad(2)}"
+}
+
+test "a join is warned of just if the clock jumped in it" (stretches: List<Stretch>) {
+  var speech = "[9:00:00] ANA: so", count = 1, since = 1, now = 9 * 3600, last = "9:00:00"
+  var jumps = List<(Size, Text)>()
+  for (place, delay, has_hours, length) in stretches {
+    now += match delay {
+      :earlier => -1
+      :same => 0
+      :limit => 120 + since
+      :over_limit => 121 + since
+      :much_later => 2790
+    }
+
+    time = written(now, has_hours)
+    speech.add(match place {
+      :label => "\n[{time}] ANA:"
+      :empty_label => "\nANA ({time}):\nANA:"
+      :other_label => "\n{time} Q:\nANA:"
+      :note => " ({time})"
+      :own_line => "\n[{time}]\nANA:"
+    })
+
+    if delay is not :same | :limit { jumps.push((count, "from {last} to {time}")) }
+    speech.add(" so".repeat(length))
+    (count, since, last) = (count + length, length, time)
+  }
+
+  source = samples.interview(speech)
+  for before in 0..min(count, 12) {
+    for after in before + 1..min(count, 12) {
+      var quoted = Quotation.pull(source, before, Span { from: before, to: before + 1 })
+      quoted.restore(Span { from: after, to: after + 1 })
+      crossed = jumps.filter(((gap, _)) => before < gap <= after)
+      messages = warnings.describe(quoted, WordList.standard())
+      expect messages.size == min(crossed.size, 1)
+        and messages.join("").count("from") == crossed.size
+      for (_, times) in crossed { expect messages[0].contains(times) }
+      expect quoted.text() == if after == before + 1 { "“so so”" } else { "“so … so”" }
+    }
+  }
 }
