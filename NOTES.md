@@ -1,8 +1,6 @@
 # Notes
 
 ## Open questions about the spec
-- **Are one speaker's turns distant if only their times are far apart?** They aren't. If the
-  questions were left out of a transcript, two answers can be joined with no mark or warning.
 
 ## Rules that must always hold
 1. Nobody is quoted as saying what they didn't. Every word outside brackets is in the transcript, in
@@ -27,7 +25,12 @@ Quotations
 - A quotation that was saved with part of a sentence as its original gets the rest when it's opened.
 - A trimmed start or end has no ellipsis, but is still checked for listed words.
 - A bracketed word that stands in for a cut one keeps its ellipsis.
-- Remarks are distant if more than 40 words, or any of another speaker's, came between them.
+- Remarks are distant if more than 40 words, any of another speaker's, or a jump in time came between
+  them. A join has one warning, which names the times of its jumps if that's its only fault. A jump
+  adds no ellipsis.
+- A time on a label or in a note is a jump if it's earlier than the one before, or later by more than
+  two minutes plus a second for each word that anyone spoke between them. Two parts are minutes and
+  seconds. Fractions count, a fourth part (frames) doesn't, and a time that can't be read is skipped.
 - A selection that crosses turns quotes only the speaker of the word where it was started.
 - A quoted word is cut whole, with its punctuation. A quotation always keeps at least one.
 - Brackets can't be typed or pasted into a quotation.
@@ -67,7 +70,8 @@ Transcripts
   case counts if it's alone, or before a semicolon, a dash or a tab.
 - Other colons needn't be escaped, so some layouts can still break rule 1. README.md lists them.
 - A subtitle file is read like any other, so its cue numbers and unbracketed times are speech.
-- Lines before the first speaker are a heading, and aren't imported.
+- Lines before the first speaker are a heading, and aren't imported. But if the last of them is just
+  a time in brackets, it's the time of a first turn that has none.
 - A transcriber's `[ ]` become `( )`, and `…` becomes `...`, so those marks are always the writer's.
 - A transcript that has changed is added as a second one, such as "ana.txt (2)". Existing quotations
   stay tied to the first.

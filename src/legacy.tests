@@ -133,6 +133,13 @@ test "an old quotation's sentence and warnings don't count notes as words" {
     and writing.sheet().contains("<del>It&#39;s not</del>")
 }
 
+test "an old quotation is warned of a jump in time" {
+  var writing =
+    opened("ANA: [1:00] Yes. [47:30] No.", [Saved { original: (0, 4), kept: [1, 2, 3] }])
+  expect writing.printed() == "“Yes. (47:30) No.”"
+  expect writing.warnings() == ["This joins remarks across a jump in time, from 1:00 to 47:30."]
+}
+
 const messy =
   "ANA: [sighs] a(pause)b, ( laughs ). c\nQ: X [pause]\nANA: d (0:09).\nQ: Y.\nANA: [coughs]"
 

@@ -8,7 +8,7 @@ const sounds: List<Text> = ["pause", "laughs", "laughter", "sighs", "coughs"]
 pub data Said { text: Text, offset: Size }
 
 // `text` has its brackets, and `gap` is how many of the turn's words came before it.
-pub data Noted { text: Text, gap: Size }
+pub data Noted { text: Text, gap: Size, time: Text? }
 
 pub data Speech { words: List<Said> = [], notes: List<Noted> = [] }
 
@@ -57,7 +57,7 @@ fn Speech.add_note(edit self, note: Str, marks: Str) {
     text.add(marks)
   }
 
-  @notes.push(Noted { text, gap: @words.size })
+  @notes.push(Noted { text, gap: @words.size, time: time_in(note) })
 }
 
 const brackets = ascii_set("()")
@@ -68,6 +68,12 @@ fn note_end(text: Str, start: Size) -> Size? {
   if text[close] != ')' or text.get(start - 1) is some('(') { return none }
   inside = unicode.trim(text[start + 1..close])
   if sounds.has(inside.lower_ascii()) or is_time(inside) { close + 1 } else { none }
+}
+
+// Returns the time, if this is nothing but one in brackets.
+pub fn time_in(text: Str) -> Text? {
+  inside = unicode.trim(try (try text.strip_prefix("(")).strip_suffix(")"))
+  if is_time(inside) { inside } else { none }
 }
 
 // "0:09" and "00:12:03.5" are times, but "3:1" and "30:70" aren't.

@@ -54,7 +54,7 @@ table Remark | text: Str {
   sighs      | "( sighs )"
   coughs     | "(coughs)"
   short_time | "[0:09]"
-  long_time  | "(00:00:09.5)"
+  long_time  | "(00:00:09.0)"
 }
 
 // How a note is set between two words.

@@ -83,3 +83,52 @@ test "a join is warned of just if the clock jumped in it" (stretches: List<Stret
     }
   }
 }
+
+test "a join that's distant already has just that warning" {
+  var writing = quoting("[1:00] ANA: I signed.\n[1:05] Q: And?\n[47:30] ANA: Sorry.", 0, 4)
+  expect writing.warnings()
+    == ["A cut joins remarks that were 1 word apart, and someone else spoke in between."]
+}
+
+test "a listed word's warning doesn't stand in for a jump's" {
+  var writing = quoting("[1:00] ANA: I never signed\n[47:30] ANA: it.", 2, 4)
+  expect writing.warnings() == ["A cut removes “never”.", jump_warning("1:00", "47:30")]
+}
+
+test "everyone's words allow more time, and notes don't" {
+  (time, is_jump) = each(("2:04", false), ("2:05", true))
+  var writing = quoting("[0:00] Q: Why (laughs) is that?\nANA: So. [pause] [{time}] Yes.", 3, 5)
+  expect writing.warnings().size == if is_jump { 1 } else { 0 }
+}
+
+test "times are compared exactly, however they're written" {
+  (first, second, is_jump) = each(
+    ("59:59", "01:00:00", false),
+    ("90:00", "1:30:00", false),
+    ("0:01.1", "2:02.10", false),
+    ("0:01.1", "2:02.101", true),
+    ("0:01.5", "0:01.25", true),
+    ("1:2:3", "1:5:0", true),
+    ("00:01:00:24", "00:03:01:00", false),
+    ("00:01:00:24", "00:47:30:00", true),
+    ("23:59:59", "00:00:01", true),
+    ("0:01", "999999999999999999:00:00", true),
+  )
+  var writing = quoting("[{first}] ANA: Yes.\n[{second}] ANA: No.", 0, 2)
+  expect writing.warnings().join("") == if is_jump { jump_warning(first, second) } else { "" }
+}
+
+test "a time that can't be read doesn't hide a jump" {
+  var writing = quoting(
+    "[1:00] ANA: Yes.\n[{each("1:2:3:4:5", "1.2:3", "{"9".repeat(20)}:00")}] ANA: So.\n[9:00] ANA: No.",
+    0,
+    3,
+  )
+  expect writing.warnings() == [jump_warning("1:00", "9:00")]
+}
+
+test "a time alone above the first label counts, but no other part of a heading does" {
+  (heading, is_jump) = each(("Tape 1\n[1:00]\n", true), ("Taped [1:00]", false), ("1:00", false))
+  var writing = quoting("{heading}\nANA: Yes.\n[47:30]\nANA: No.", 0, 2)
+  expect writing.warnings().size == if is_jump { 1 } else { 0 }
+}

@@ -4,6 +4,7 @@ import ./labels
 import ./notes
 import ./plain_text
 import ./sentences
+import ./times { Jump, Stamp }
 
 // An unfinished sentence goes on if other people say no more words than this in the middle of it.
 const max_interruption = 10
@@ -35,6 +36,8 @@ pub type Transcript {
   pub readonly speakers: List<Text>,
   pub readonly words: List<Word>,
   pub readonly notes: List<Note>,
+  // The jumps in time that come just before each word.
+  pub readonly jumps: Map<Size, List<Jump>>,
   pub readonly reading: Reading,
 }
 
@@ -70,14 +73,17 @@ pub fn Transcript.new(
   }
 
   var speakers = List<Text>(), speaker_by_key = Map<Text, Size>(), words = List<Word>()
-  var all_notes = List<Note>()
+  var all_notes = List<Note>(), stamps = List<Stamp>()
   for index, turn in turns {
     speaker = speaker_by_key.get_or_insert(unicode.name_key(turn.speaker), speakers.size)
     if speaker == speakers.size { speakers.push(turn.speaker) }
     text = without_marks(turn.speech)
     speech = if reading is :current { notes.split(text) } else { notes.split_at_spaces(text) }
+    if turn.time is some(time) { stamps.push(Stamp { text: time, gap: words.size }) }
     for note in speech.notes {
-      all_notes.push(Note { text: note.text, turn: index, gap: words.size + note.gap })
+      gap = words.size + note.gap
+      all_notes.push(Note { text: note.text, turn: index, gap })
+      if note.time is some(time) { stamps.push(Stamp { text: time, gap }) }
     }
 
     for word in speech.words {
@@ -86,7 +92,7 @@ pub fn Transcript.new(
   }
 
   if words.is_empty() { fail Unreadable.no_speech }
-  Transcript { name, turns, speakers, words, notes: all_notes, reading }
+  Transcript { name, turns, speakers, words, notes: all_notes, jumps: times.jumps(stamps), reading }
 }
 
 // Square brackets and the ellipsis character have to mean the writer's changes, so a transcriber's
@@ -135,6 +141,12 @@ pub fn parse(name: Str, contents: Str) -> Transcript {
 
   for edit turn in turns {
     turn.speech = turn.speech.replace("\\:", ":").replace("\\：", "：")
+  }
+
+  // Some transcripts put each time on the line above its label, and so the first is in the heading.
+  if edit turns.first() is some(first) and first.time is none {
+    above = lines[..first.line - 1].last_where(line => not line.is_blank()) else ""
+    first.time = notes.time_in(unicode.trim(without_marks(above)))
   }
 
   Transcript.new(name, turns)

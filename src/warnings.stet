@@ -100,9 +100,7 @@ fn distant_joins(quoted: Quotation) -> List<Span> {
         if is_distant_join(quoted, other, word) { other == before }
       }
 
-      if between.to - between.from > max_words_between or is_interrupted(quoted, between) {
-        joins.push(between)
-      }
+      if is_far(quoted, between) or has_jump(quoted, between) { joins.push(between) }
     }
 
     previous = word
@@ -117,7 +115,16 @@ spec fn is_distant_join(quoted: Quotation, before: Int, after: Int) -> Bool {
     and quoted.kept.has(after)
     and (every word in before + 1..after { not quoted.kept.has(word) })
     and (after - before - 1 > 40
-      or any word in before + 1..after { quoted.source.words[word].speaker != quoted.speaker })
+      or any word in before + 1..after { quoted.source.words[word].speaker != quoted.speaker }
+      or any gap in before + 1..after + 1 { quoted.source.jumps.has(gap) })
+}
+
+fn is_far(quoted: Quotation, between: Span) -> Bool {
+  between.to - between.from > max_words_between or is_interrupted(quoted, between)
+}
+
+fn has_jump(quoted: Quotation, between: Span) -> Bool {
+  any gap in between.from..between.to + 1 { quoted.source.jumps.has(gap) }
 }
 
 fn is_interrupted(quoted: Quotation, span: Span) -> Bool {
@@ -182,7 +189,18 @@ fn removal_message(words: [Text]) -> Text {
 }
 
 fn join_message(quoted: Quotation, join: Span) -> Text {
+  if not is_far(quoted, join) { return jump_message(quoted, join) }
   distance = (join.to - join.from).with_noun("word", "words")
   remark = if is_interrupted(quoted, join) { ", and someone else spoke in between" } else { "" }
   "A cut joins remarks that were {distance} apart{remark}."
+}
+
+fn jump_message(quoted: Quotation, join: Span) -> Text {
+  var times = List<Text>()
+  for gap in join.from..=join.to {
+    jumps = quoted.source.jumps.get(gap) else continue
+    for jump in jumps { times.push("from {jump.from} to {jump.to}") }
+  }
+
+  "This joins remarks across a jump in time, {times.join(" and ")}."
 }
