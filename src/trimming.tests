@@ -130,3 +130,14 @@ test "what can't be done is refused" {
   expect after(">^") fails :no_cut
   expect after(">^", "ANA: Yes.\nQ: Why?\nANA: Because.") fails :no_cut
 }
+
+test "an abbreviation keeps its dot before a closing comma, and gets no second full stop" {
+  sale = "ANA: We sold it to Acme Inc."
+  expect after(">>>>>>,", sale) == "We sold it to Acme Inc.,|"
+  expect after(">>>>>>" + each(".", ",."), sale) == "We sold it to Acme Inc.|"
+}
+
+test "a quotation can be closed after a percentage or an apostrophe" {
+  expect after(">>>__,", "ANA: It rose 40% last year.") == "It rose 40%,|"
+  expect after(">>>>_.", "ANA: It was the kids' idea.") == "It was the kids'.|"
+}
