@@ -25,7 +25,12 @@ pub fn Ending.applied_to(self, word: Str) -> Text {
   claim is_same_word(word, result)
   claim if self is :as_spoken { result == word }
   claim result == word or result.ends_with(@mark)
-  claim if word.bytes.last() is some('?' | '!' | '%') { result == word }
+  claim if word.bytes.last() is some('?' | '!') { result == word }
+
+  // A word that ends in a digit, a percent sign or an ASCII letter always gets its mark.
+  claim if word.bytes.last() is some('0'..='9' | '%' | 'a'..='z' | 'A'..='Z') {
+    result == word + @mark
+  }
 
   if self is :as_spoken { return word }
   var stem = word
@@ -54,4 +59,26 @@ test "any other punctuation is left alone" {
 test "a word can be closed if its last letter has a separate accent or vowel sign" {
   word = each("cafe\u{301}", "पानी")
   expect Ending.comma.applied_to(word) == "{word},"
+}
+
+test "each kind of word is closed with one mark, and loses no dot of its own" {
+  stem = each(
+    "safe",
+    "3.5",
+    "40%",
+    "kids'",
+    "kids’",
+    "cafe\u{301}'",
+    "Inc.",
+    "etc.",
+    "Dr.",
+    "(Gen.",
+    "J.",
+    "U.S.",
+    "well...",
+  )
+  has_dot = stem.ends_with(".")
+  word = stem + each("", ",", ";", ":", if has_dot { "" } else { "." })
+  expect Ending.comma.applied_to(word) == "{stem},"
+  expect Ending.full_stop.applied_to(word) == if has_dot { stem } else { "{stem}." }
 }
