@@ -35,8 +35,9 @@ Quotations
 - A quoted word is cut whole, with its punctuation. A quotation always keeps at least one.
 - Brackets can't be typed or pasted into a quotation.
 - A comma or a full stop that's typed after the last word replaces its `.`, `,`, `;` or `:` with no
-  brackets. Any other punctuation that's typed is bracketed, and no other, such as `?`, `!` or `%`,
-  is ever replaced.
+  brackets, and needs none after `%` or after an apostrophe that follows a letter. A title, an initial
+  or a known abbreviation keeps its dot before a comma, and gets no second full stop. Any other
+  punctuation that's typed is bracketed, and no other, such as `?`, `!` or `%`, is ever replaced.
 - Retyped words are restored at the next space, or when the cursor leaves them, if they repeat the
   start or the end of the cut, apart from an interruption of their sentence.
   Case has to match, punctuation may be left off, and a straight
@@ -92,9 +93,9 @@ The sheet
 
 Saving
 - Only one editor can have a story open. Ctrl-C quits as Ctrl-Q does.
-- A quotation that was saved by the first version prints as it did, notes and all, until it's edited.
-  Any edit, even Ctrl-O, brings it under today's rules, unless it quotes nothing but notes. Its
-  warnings are today's from the start.
+- A quotation that was saved by the first version prints as it did, with any notes and its old
+  ending, until it's edited. Any edit, even Ctrl-O, brings it under today's rules, unless it quotes
+  nothing but notes. Its warnings are today's from the start.
 - A story.json that's damaged, or whose quotations don't match their transcripts, is refused and
   left as it is.
 - A new story isn't started in a folder that already has an article.txt or a fact-check.html. After

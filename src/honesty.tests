@@ -143,3 +143,10 @@ test "and so do words that were retyped in pieces, at any places in their cut" {
   uncut = samples.trimmed(remark_turn, List.filled_by(from - 1, at => 1 + at))
   expect printed_after_leaving(retyped) == uncut.text()
 }
+
+test "an abbreviation or a percentage can be retyped with its closing mark" {
+  (said, typed) = each(("Inc.", "Inc.,"), ("Inc.,", "Inc."), ("40%", "40%,"), ("kids’", "kids'."))
+  var retyped = samples.pulled("ANA: So {said} then", 0, 1)
+  retyped.set_addition(1, typed)
+  expect printed_after_leaving(retyped) == "“So {typed.replace("'", "’")}”"
+}

@@ -160,3 +160,10 @@ test "whatever an old quotation kept, an edit leaves just the words that were sp
     == chosen.map(((_, words)) => words).filter(words => words != "").join(" ")
   expect after.text().count("z") == before.text().count("z")
 }
+
+test "an old quotation's ending is mended by typing it again" {
+  var writing =
+    opened("ANA: To Acme Inc.", [Saved { original: (0, 3), kept: [0, 1, 2], ending: :comma }])
+  writing.press("\t{writer.right.repeat(3)},")
+  expect writing.printed() == "“To Acme Inc.,”"
+}

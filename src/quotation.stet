@@ -247,7 +247,10 @@ pub fn Quotation.printed_parts(self) -> List<(Part, Text)> {
 
   var printed = @parts().map(part => (part, @part_text(part)))
   if edit printed.last() is some(last) and last.0.kind is :word {
-    last.1 = @ending.applied_to(last.1)
+    last.1 = match @source.reading {
+      :current => @ending.applied_to(last.1)
+      :legacy(_) => @ending.plainly_applied_to(last.1)
+    }
   }
 
   printed

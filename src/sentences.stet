@@ -27,7 +27,14 @@ pub fn can_end(word: Str) -> Bool {
 
   // "U.S." and "well..." don't end one.
   stem = text.strip_suffix(".") else return false
-  not (stem.has('.') or is_title_or_initial(text) or abbreviations.has(stem.lower_ascii()))
+  not (stem.has('.') or is_abbreviation(text))
+}
+
+// Whether this is a title, an initial or a common abbreviation, with its dot.
+pub fn is_abbreviation(word: Str) -> Bool {
+  text = unquoted(word)
+  stem = text.strip_suffix(".") else return false
+  is_title_or_initial(text) or abbreviations.has(stem.lower_ascii())
 }
 
 pub fn is_title_or_initial(word: Str) -> Bool {

@@ -108,11 +108,12 @@ test "a comma or a full stop closes the quotation with no brackets, and only the
   expect after(">>>>>>.~") == "It is not safe to|"
   expect after(">,") == "It [,|] is not safe to drink."
   expect after(">.", "ANA: Safe?") == "Safe? [.|]"
-  expect after(">.", "ANA: Safe!") == "Safe! [.|]" and after(">,", "ANA: 40%") == "40% [,|]"
+  expect after(">.", "ANA: Safe!") == "Safe! [.|]" and after(">,", "ANA: 40°") == "40° [,|]"
 }
 
 test "a closing comma doesn't eat into a word that becomes the last one later" {
-  expect after(">>,<_", "ANA: 40% more") == "40%|"
+  expect after(">>,<_", "ANA: 40% more") == "40%,|"
+  expect after(">>,<_", "ANA: 40° more") == "40°|" and after(">>,<_", "ANA: Why? So") == "Why?|"
 }
 
 test "a passage from another transcript isn't included, even if its speaker has the same name" {
