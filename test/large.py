@@ -1,8 +1,8 @@
 #!/usr/bin/env python3
 """Edits a book-length story in the built program, $PROGRAM, and checks what it exports.
 
-The transcript has 200,000 words. The article has 50,000 words and 300 quotations, one of which
-joins the two ends of the transcript.
+The transcript has 200,000 words, 6,000 notes and 2,000 times. The article has 50,000 words and 300
+quotations, one of which joins the two ends of the transcript.
 """
 import fcntl
 import os
@@ -19,7 +19,8 @@ TRANSCRIPTS, SAVE, QUIT = "\x14", "\x13", "\x11"
 
 with open("long.txt", "w") as file:
     for turn in range(2000):
-        file.write(f"Q: What about item{turn} then?\nANA: Well item{turn} was not ready.")
+        file.write(f"[{turn * 9}:00] Q: What about item{turn} then?\nQ: [coughs]\n")
+        file.write(f"ANA: Well item{turn} was [pause] not ready (laughs).")
         file.write(" We looked at it again and again all year long." * 9 + " Sorry.\n")
 
 
