@@ -53,8 +53,7 @@ fn gap_in(source: Transcript, quoted: Quotation, gap: Size) -> Size {
   source.words.partition_point(word => quoted.source.position_of(word) < gap)
 }
 
-// The first version ended some sentences too soon. This has the source show all that's cut from
-// them.
+// The first version ended some sentences too soon, so its originals may need widening.
 pub fn complete_original(edit quoted: Quotation) {
   current = updated(quoted) else return
   from = quoted.source.position_of(current.source.words[current.original.from])

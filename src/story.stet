@@ -22,8 +22,7 @@ data SavedQuotation {
   words: Text,
   added: List<(Size, Addition)>,
   ending: Ending,
-  // Whether the positions are in the transcript's legacy reading, as all of the first version's
-  // are.
+  // Whether the positions count notes as words, as the first version's all do.
   is_legacy: Bool = true,
 }
 

@@ -12,8 +12,8 @@ const max_interruption = 10
 // What one person said before the next label. `line` is the label's line in the imported file.
 pub data Turn { speaker: Text, line: Size, time: Text?, speech: Text }
 
-// `speaker` and `turn` are positions in a Transcript's `speakers` and `turns`, and `offset` orders
-// the words of a turn.
+// `speaker` and `turn` are positions in a Transcript's `speakers` and `turns`, and `offset` is
+// where the word begins in its turn, which is the same in either Reading.
 pub data Word { text: Text, speaker: Size, turn: Size, offset: Size }
 
 // Something that the transcriber wrote just before the word at `gap`, and that nobody said.

@@ -136,6 +136,8 @@ fn is_interrupted(quoted: Quotation, span: Span) -> Bool {
 
 // Returns a sentence for each thing that's wrong, for the writer and the fact-checker.
 pub fn describe(quoted: Quotation, list: WordList) -> List<Text> {
+  claim if quoted.source.reading is :current { result == messages_for(quoted, list) }
+
   if legacy.updated(quoted) is some(current) {
     messages_for(current, list)
   } else {
