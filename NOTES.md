@@ -1,6 +1,12 @@
 # Notes
 
 ## Open questions about the spec
+- **Should an old quotation lose its notes by itself?** It has to open as it was, so "(pause)" and
+  "Inc," stay in print, with no warning, until that quotation is edited.
+- **Is an initial a known abbreviation?** It's taken for one, as it is in finding sentences. So a
+  closing comma gives "John F.,", but also "Plan B.,".
+- **Should a file that has only notes be imported?** Import was to get no stricter, but there's
+  nothing in it to quote, so it's refused as having no speech. One that's already in a story opens.
 
 ## Rules that must always hold
 1. Nobody is quoted as saying what they didn't. Every word outside brackets is in the transcript, in
@@ -18,32 +24,34 @@
 Quotations
 - A quotation's original is the whole sentences that it touches, and all that's between them. Pulling
   part of a sentence counts as cutting the rest.
-- A sentence ends at its `.`, `?` or `!`, or where others say more than ten words before its speaker's
-  next. It goes on past an initial, a title or a common abbreviation, and past a number or a
-  capitalized or quoted word if a small letter or a digit follows, as in "Yahoo! staff" or "No. 5".
-  That's so across an interruption too, and an interrupter's own sentence goes on in the same way.
+- A sentence ends at its `.`, `?` or `!`, or where others say more than ten words before its
+  speaker's next. It goes on past an initial, a title or a common abbreviation, and past a number or
+  a capitalized or quoted word if a small letter or a digit follows, as in "Yahoo! staff" or "No.
+  5". That's so across an interruption too, and an interrupter's own sentence goes on in the same
+  way.
 - A quotation that was saved with part of a sentence as its original gets the rest when it's opened.
 - A trimmed start or end has no ellipsis, but is still checked for listed words.
 - A bracketed word that stands in for a cut one keeps its ellipsis.
-- Remarks are distant if more than 40 words, any of another speaker's, or a jump in time came between
-  them. A join has one warning, which names the times of its jumps if that's its only fault. A jump
-  adds no ellipsis.
-- A time on a label or in a note is a jump if it's earlier than the one before, or later by more than
-  two minutes plus a second for each word that anyone spoke between them. Two parts are minutes and
-  seconds. Fractions count, a fourth part (frames) doesn't, and a time that can't be read is skipped.
+- Remarks are distant if more than 40 words, any of another speaker's, or a jump in time came
+  between them. A join has one warning, which names the times of its jumps if that's its only fault.
+  A jump adds no ellipsis.
+- A time on a label or in a note is a jump if it's earlier than the one before, or later by more
+  than two minutes plus a second for each word that anyone spoke between them. Two parts are minutes
+  and seconds. Fractions count, a fourth part (frames) doesn't, and a time that can't be read is
+  skipped.
 - A selection that crosses turns quotes only the speaker of the word where it was started.
 - A quoted word is cut whole, with its punctuation. A quotation always keeps at least one.
 - Brackets can't be typed or pasted into a quotation.
 - A comma or a full stop that's typed after the last word replaces its `.`, `,`, `;` or `:` with no
-  brackets, and needs none after `%` or after an apostrophe that follows a letter. A title, an initial
-  or a known abbreviation keeps its dot before a comma, and gets no second full stop. Any other
-  punctuation that's typed is bracketed, and no other, such as `?`, `!` or `%`, is ever replaced.
+  brackets, and needs none after `%` or after an apostrophe that follows a letter. A title, an
+  initial or a known abbreviation keeps its dot before a comma, and gets no second full stop. Any
+  other punctuation that's typed is bracketed, and no other, such as `?`, `!` or `%`, is ever
+  replaced.
 - Retyped words are restored at the next space, or when the cursor leaves them, if they repeat the
-  start or the end of the cut, apart from an interruption of their sentence.
-  Case has to match, punctuation may be left off, and a straight
-  apostrophe matches a curly one. Words from the middle of a cut stay in brackets, and can be
-  restored with Ctrl-T. Last words that are retyped with a closing comma or full stop are restored
-  when the cursor leaves them.
+  start or the end of the cut, apart from an interruption of their sentence. Case has to match,
+  punctuation may be left off, and a straight apostrophe matches a curly one. Words from the middle
+  of a cut stay in brackets, and can be restored with Ctrl-T. Last words that are retyped with a
+  closing comma or full stop are restored when the cursor leaves them.
 - A listed word is found whatever its case, its punctuation or the shape of its apostrophe, and at
   the start of a contraction such as "nobody's".
 - A warning never blocks an edit or an export. A listed word in brackets doesn't lift one, and
@@ -81,11 +89,10 @@ Transcribers' notes
 - A note needn't have spaces around it, and may have them inside its brackets. One that's straight
   after another opening bracket, as in "((laughs))", is read as speech.
 - A time in a note has two digits below 60 after each colon, so "(3:1)" is speech.
-- Punctuation straight after a note goes to the turn's word before it. If there's no such word, or it
-  ends in `.`, `,`, `;`, `:`, `?`, `!` or a dash already, the punctuation stays with the note. A
+- Punctuation straight after a note goes to the turn's word before it. If there's no such word, or
+  it ends in `.`, `,`, `;`, `:`, `?`, `!` or a dash already, the punctuation stays with the note. A
   closing quotation mark or bracket goes to the word either way.
-- A turn that's only a note doesn't count as someone speaking. A file that has only notes has no
-  speech, and is refused.
+- A turn that's only a note doesn't count as someone speaking.
 
 The sheet
 - It shows at least 50 words of the transcript on each side of an original, where there are that many.
