@@ -1,12 +1,13 @@
 # Notes
 
 ## Open questions about the spec
-- **Should an old quotation lose its notes by itself?** It has to open as it was, so "(pause)" and
-  "Inc," stay in print, with no warning, until that quotation is edited.
-- **Is an initial a known abbreviation?** It's taken for one, as it is in finding sentences. So a
-  closing comma gives "John F.,", but also "Plan B.,".
-- **Should a file that has only notes be imported?** Import was to get no stricter, but there's
-  nothing in it to quote, so it's refused as having no speech. One that's already in a story opens.
+- **What if an undo would split a quotation that's been taken out?** That happens if I merge two
+  speakers, quote across them, take it out and undo as far as the merge. The undo works, and Ctrl-U
+  is refused until those words have one speaker again.
+- **Should renaming change a name's case?** A name in any case means that speaker, so renaming ANA
+  to Ana changes nothing.
+- **What about text between cues?** It isn't a cue's, but dropping it could hide a cut. So the file
+  is refused, naming the line.
 
 ## Rules that must always hold
 1. Nobody is quoted as saying what they didn't. Every word outside brackets is in the transcript, in
@@ -19,6 +20,9 @@
 5. The fact-checker's sheet has every quotation, exactly as it's printed, beside the source around it.
 6. I don't lose my writing, and a saved quotation stays tied to the words that I pulled. A story
    that an earlier version saved opens with every quotation printed as it was.
+7. No correction of a speaker, or undoing of one, changes how a quotation prints or leaves it quoting
+   two speakers.
+8. The sheet never hides whom the file gave any words that it shows.
 
 ## Other rules
 Quotations
@@ -47,6 +51,7 @@ Quotations
   initial or a known abbreviation keeps its dot before a comma, and gets no second full stop. Any
   other punctuation that's typed is bracketed, and no other, such as `?`, `!` or `%`, is ever
   replaced.
+- An initial is an abbreviation, so a closing comma gives "John F.,", and also "Plan B.,".
 - Retyped words are restored at the next space, or when the cursor leaves them, if they repeat the
   start or the end of the cut, apart from an interruption of their sentence. Case has to match,
   punctuation may be left off, and a straight apostrophe matches a curly one. Words from the middle
@@ -59,7 +64,7 @@ Quotations
 - The panel has up to four rows for warnings. If they need more, its last row says how many aren't
   shown in full, and the sheet has them all.
 
-Transcripts
+Transcripts with a name and a colon before each turn
 - A line names a speaker if what's before its colon is capitalized, or is a name that's been used.
   Names are compared without case, and otherwise have to be spelled alike to be one speaker.
 - A transcript is refused if a line begins with words and a colon that may or may not be a label.
@@ -78,12 +83,53 @@ Transcripts
   time, or begins with `>>`, with `Q.` or with a speaker's name in capitals. A speaker's name in any
   case counts if it's alone, or before a semicolon, a dash or a tab.
 - Other colons needn't be escaped, so some layouts can still break rule 1. README.md lists them.
-- A subtitle file is read like any other, so its cue numbers and unbracketed times are speech.
 - Lines before the first speaker are a heading, and aren't imported. But if the last of them is just
   a time in brackets, it's the time of a first turn that has none.
+
+Otter's files and captions
+- A file is Otter's if two or more lines are just a name of up to six words, two or more spaces and
+  a time. Each begins a turn, and what's above the first is a heading. The name can be in any case
+  but has no colon, and the time has no brackets. A last line that begins `Transcribed by` isn't
+  speech.
+- Captions begin with `WEBVTT`, or with a number and then a line with `-->`. Only a cue's text is
+  speech, without its tags, and with `&amp;`, `&lt;` and `&gt;` decoded. Nothing else is quoted or
+  counted, or leaves a mark.
+- The tags are those of WebVTT and SubRip. Anything else in angle brackets, such as `<inaudible>`,
+  may stand for speech, and is treated as words.
+- A cue's start is its time, for citing and for jumps, and it's cited by the line that has its times.
+- Each `<v Name>` begins a turn. Otherwise the speaker is up to six words, in any case, before a
+  colon on the cue's first line. A cue with no name is the last speaker's, or else UNKNOWN's.
+- A cue's line that begins with `>>`, or a dash and a space, is refused. So is a cue that begins
+  like "No. Bo:", where a sentence ends before a speaker's name or capitals.
+- After the first cue, text that's in no cue and no NOTE, STYLE or REGION block is refused. So is a
+  cue with no blank line between it and the last.
+- In both layouts any other colon is speech, unless it follows a speaker's name, or its sentence up
+  to there on that line is all capitals. That's refused, and so is a line that may begin a turn but
+  has no colon, as above. Notes and `\:` work as in any transcript.
+
+All transcripts
+- A file that has only notes is refused as having no speech. One that's already in a story opens.
 - A transcriber's `[ ]` become `( )`, and `…` becomes `...`, so those marks are always the writer's.
 - A transcript that has changed is added as a second one, such as "ana.txt (2)". Existing quotations
-  stay tied to the first.
+  stay tied to the first. So is a caption file that an earlier version read as plain text. Naming
+  the same file again adds nothing, and keeps its corrections.
+
+Putting speakers right
+- `s` lists those who have words, in the order that they first speak. It stays open after a renaming.
+- `g` gives away just the highlighted words, which are one speaker's.
+- A name that the transcript has, in any case, means that speaker and keeps its spelling. The file's
+  own names always count. Escape or a blank name changes nothing, and other transcripts are never
+  affected.
+- A quotation follows its words to their new speaker. A correction that would leave it with two is
+  refused, naming its paragraph as the sheet numbers them. One that Ctrl-U can put back counts too.
+- Sentences, warnings and citations follow at once. A sentence that I pulled and then trimmed away
+  stays in the original, whoever it's given to.
+- If a correction makes bracketed words repeat a cut, they stay in brackets until that quotation is
+  next edited.
+- A correction is saved, undone and redone like any edit. In a transcript, Ctrl-Z and Ctrl-Y only
+  reach corrections, since an edit to the article can't be seen there.
+- A turn that's only notes is shown under whoever has most of the words that the file gave its
+  speaker. The notes that an old quotation prints go with its words.
 
 Transcribers' notes
 - A note needn't have spaces around it, and may have them inside its brackets. One that's straight
@@ -96,6 +142,9 @@ Transcribers' notes
 
 The sheet
 - It shows at least 50 words of the transcript on each side of an original, where there are that many.
+- Wherever it shows words whose speaker's name differs from the file's, it gives both, as in
+  `Ana (in the file: Speaker 3)`. That goes for a quotation's heading too. Giving the words back
+  removes it.
 - Prose in double quotation marks is listed as having no source.
 
 Saving
