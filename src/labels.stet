@@ -14,6 +14,9 @@ const max_described_label_words = 20
 // A line with fewer characters than this was ended on purpose, and not by wrapping.
 const min_wrapped_line = 45
 
+// The most words in a name that Otter or a caption gives.
+pub const max_machine_name_words = 6
+
 const name_particles: List<Text> = [
   "al", "bin", "da", "de", "del", "der", "la", "of", "the", "van", "von",
 ]
@@ -88,14 +91,16 @@ pub fn may_lack_colon(line: Str, speakers: Set<Text>) -> Bool {
 
 // Two turns may have been run together on one line, as in "It leaked. BO LI: No comment."
 pub fn may_hold_label(speech: Str, speakers: Set<Text>) -> Bool {
-  // The colon of "Speaker 2:30 came" looks like part of a time.
-  if speech.cut(':') is (start, some(_)) and speakers.has(unicode.name_key(start)) { return true }
+  if begins_with_name(speech, speakers) { return true }
 
   var from = 0
   for colon in colons(speech) {
     words = untimed_words(speech[from..colon])
     from = colon
     if words.is_empty() { continue }
+
+    // Someone can break in at any point, as in "We had a BO LI:".
+    if words.size > 1 and words.last_items(2).all(is_in_capitals) { return true }
     if ends_with_name(words, speakers) or is_named_sentence(words, speakers) { return true }
     if is_named_aside(words.join(" ")) { return true }
   }
@@ -103,9 +108,48 @@ pub fn may_hold_label(speech: Str, speakers: Set<Text>) -> Bool {
   false
 }
 
-// Someone can break in at any point, as in "We had a BO LI:".
+// Speech from one line of Otter's file or of a caption. `has_name` is whether its speaker was named
+// just before it on that line.
+pub data SpeechLine { text: Text, number: Size, has_name: Bool }
+
+// A machine names its speakers in one place, so most other colons are speech. This fails at the
+// first line that still looks like a change of speaker.
+pub fn refuse_hidden_turns(lines: [SpeechLine], names: [Text]) {
+  speakers = Set.of(names.map(name => unicode.name_key(name)))
+  for at, line in lines {
+    is_wrapped = not line.has_name and at > 0 and lines[at - 1].number == line.number - 1
+    above = if is_wrapped { lines[at - 1].text[..] } else { "" }
+    if has_buried_name(line.text, above, speakers) { fail Unreadable.buried_name(line.number) }
+    if not line.has_name and may_lack_colon(line.text, speakers) {
+      fail Unreadable.unnamed_turn(line.number)
+    }
+  }
+}
+
+// Whether a colon follows a sentence in capitals, or a speaker's name, which may begin `above`.
+fn has_buried_name(speech: Str, above: Str, speakers: Set<Text>) -> Bool {
+  if begins_with_name(speech, speakers) { return true }
+
+  var from = 0
+  for colon in colons(speech) {
+    words = untimed_words(speech[from..colon])
+    if ends_with_name(if from == 0 { untimed_words(above) + words } else { words }, speakers) {
+      return true
+    }
+
+    if not words.is_empty() and is_in_capitals(last_sentence(words)) { return true }
+    from = colon
+  }
+
+  false
+}
+
+// The colon of "Speaker 2:30 came" looks like part of a time.
+fn begins_with_name(speech: Str, speakers: Set<Text>) -> Bool {
+  speech.cut(':') is (start, some(_)) and speakers.has(unicode.name_key(start))
+}
+
 fn ends_with_name(words: [Str], speakers: Set<Text>) -> Bool {
-  if words.size > 1 and words.last_items(2).all(is_in_capitals) { return true }
   text = unicode.name_key(words.join(" "))
   speakers.any(speaker => {
     var before = text.strip_suffix(speaker) else return false
@@ -116,15 +160,19 @@ fn ends_with_name(words: [Str], speakers: Set<Text>) -> Bool {
 // Whether the last sentence of these words is a name, perhaps with a description after it. One
 // capitalized word, as in "Look: it leaked", is speech unless it's a speaker's name.
 fn is_named_sentence(words: [Str], speakers: Set<Text>) -> Bool {
-  last_break = words[..words.size - 1].find_last_where(word => {
-    not runs_on(word) and not sentences.is_title_or_initial(word)
-  })
-
-  sentence = words[(last_break else -1) + 1..].join(" ")
+  sentence = last_sentence(words)
   name = unicode.words(sentence.cut(',').0.cut('(').0)
   is_in_capitals(sentence)
     or speakers.has(unicode.name_key(name.join(" ")))
     or (name.size > 1 and is_capitalized(name))
+}
+
+fn last_sentence(words: [Str]) -> Text {
+  last_break = words[..words.size - 1].find_last_where(word => {
+    not runs_on(word) and not sentences.is_title_or_initial(word)
+  })
+
+  words[(last_break else -1) + 1..].join(" ")
 }
 
 // Whether text stops inside brackets that could begin with a name, as in "It leaked. [Lawyer".

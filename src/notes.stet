@@ -77,7 +77,7 @@ pub fn time_in(text: Str) -> Text? {
 }
 
 // "0:09" and "00:12:03.5" are times, but "3:1" and "30:70" aren't.
-fn is_time(text: Str) -> Bool {
+pub fn is_time(text: Str) -> Bool {
   (whole, fraction) = text.cut('.')
   parts = whole.split(':').list()
   2 <= parts.size <= 4

@@ -17,3 +17,12 @@ pub fn trimmed(contents: Str, cuts: [Size] = []) -> Quotation {
   for word in cuts { quoted.cut(word) }
   quoted
 }
+
+// Returns what each person says until another speaks, as in "ANA: Yes. | Q: Why?".
+pub fn attributed(contents: Str) -> Text {
+  source = interview(contents)
+  source.words
+    .chunks_by(word => word.speaker)
+    .map(run => "{source.speakers[run[0].speaker]}: {run.map(word => word.text).join(" ")}")
+    .join(" | ")
+}

@@ -2,6 +2,7 @@
 import unicode
 import ./labels
 import ./notes
+import ./otter
 import ./plain_text
 import ./sentences
 import ./times { Jump, Stamp }
@@ -11,6 +12,11 @@ const max_interruption = 10
 
 // What one person said before the next label. `line` is the label's line in the imported file.
 pub data Turn { speaker: Text, line: Size, time: Text?, speech: Text }
+
+pub fn Turn.add_line(edit self, line: Str) {
+  if not @speech.is_empty() { @speech.push(' ') }
+  @speech.add(line.trim())
+}
 
 // `speaker` and `turn` are positions in a Transcript's `speakers` and `turns`, and `offset` is
 // where the word begins in its turn, which is the same in either Reading.
@@ -41,7 +47,13 @@ pub type Transcript {
   pub readonly reading: Reading,
 }
 
-pub type Unreadable = no_speech | unclear_label(line: Size) | missing_colon(line: Size)
+pub type Unreadable =
+  | no_speech
+  | unclear_label(line: Size)
+  | missing_colon(line: Size)
+  // These are for a machine's layouts, which are mended in other ways.
+  | buried_name(line: Size)
+  | unnamed_turn(line: Size)
 
 pub Unreadable is Shown {
   fn text(self) -> LogLine {
@@ -52,6 +64,12 @@ pub Unreadable is Shown {
       }
       :missing_colon(line) => {
         "line {line} may begin a turn, but has no colon. If so, start it with a name and a colon. If not, join it to the line above"
+      }
+      :buried_name(line) => {
+        "line {line} may name a speaker before a colon. If so, give them a turn or a cue of their own, like the others. If not, put a \\ before the colon"
+      }
+      :unnamed_turn(line) => {
+        "line {line} may begin someone else's turn. If so, give them a turn or a cue of their own, like the others. If not, join it to the speech above"
       }
     }
   }
@@ -101,11 +119,20 @@ fn without_marks(speech: Str) -> Text {
   plain_text.one_line(speech).replace("[", "(").replace("]", ")").replace("…", "...")
 }
 
+pub fn parse(name: Str, contents: Str) -> Transcript {
+  lines = plain_text.lines(contents.trim_prefix("\u{feff}"))
+  var turns = if otter.is_otter(lines) { otter.turns(lines) } else { labeled_turns(lines) }
+  for edit turn in turns {
+    turn.speech = turn.speech.replace("\\:", ":").replace("\\：", "：")
+  }
+
+  Transcript.new(name, turns)
+}
+
 // Reads lines such as `[00:12:03] MARIA OKAFOR: It leaked.` A line with no label continues the turn
 // above it, and what comes before the first label is a heading.
-pub fn parse(name: Str, contents: Str) -> Transcript {
+fn labeled_turns(lines: [Text]) -> List<Turn> {
   var turns = List<Turn>(), known_speakers = Set<Text>(), speech_by_line = List<(Size, Text)>()
-  lines = plain_text.lines(contents.trim_prefix("\u{feff}"))
   for index, line in lines {
     if labels.new_turn(line, index + 1, known_speakers) is some(turn) {
       known_speakers.add(unicode.name_key(turn.speaker))
@@ -139,17 +166,13 @@ pub fn parse(name: Str, contents: Str) -> Transcript {
     }
   }
 
-  for edit turn in turns {
-    turn.speech = turn.speech.replace("\\:", ":").replace("\\：", "：")
-  }
-
   // Some transcripts put each time on the line above its label, and so the first is in the heading.
   if edit turns.first() is some(first) and first.time is none {
     above = lines[..first.line - 1].last_where(line => not line.is_blank()) else ""
     first.time = notes.time_in(unicode.trim(without_marks(above)))
   }
 
-  Transcript.new(name, turns)
+  turns
 }
 
 pub fn Transcript.renamed(self, name: Str) -> Transcript { Transcript { ..self, name } }

@@ -109,7 +109,7 @@ test "a colon in the middle of a line is speech if no name comes before it" {
 test "a turn whose colon is missing isn't added to the turn above" {
   contents = each(
     "BO LI: Hi.\nANA: It leaked.\nBO LI; No comment.",
-    "Date: 3 March\n\nAna Ruiz  0:03\nIt leaked.\n\nBo Li  0:09\nNo comment.",
+    "Date: 3 March\n\nAna Ruiz  0:03\nIt leaked.\n\nBo Li 0:09\nNo comment.",
     "Witness: Ana Ruiz\n\nQ. Did you lie?\nA. No.",
   )
   expect parse("t", contents) fails :missing_colon(3)
