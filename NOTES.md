@@ -102,7 +102,7 @@ Otter's files and captions
 - A cue's line that begins with `>>`, or a dash and a space, is refused. So is a cue that begins
   like "No. Bo:", where a sentence ends before a speaker's name or capitals.
 - After the first cue, text that's in no cue and no NOTE, STYLE or REGION block is refused. So is a
-  cue with no blank line between it and the last.
+  cue with no blank line between it and another cue or one of those blocks.
 - In both layouts any other colon is speech, unless it follows a speaker's name, or its sentence up
   to there on that line is all capitals. That's refused, and so is a line that may begin a turn but
   has no colon, as above. Notes and `\:` work as in any transcript.

@@ -1,6 +1,7 @@
 // Tells a speaker's label from speech. Mistaking either for the other would put one person's words
 // in another's mouth, so a line that could be both is refused.
 import unicode
+import ./notes
 import ./plain_text
 import ./sentences { starts_small }
 import ./transcript { Turn, Unreadable }
@@ -108,9 +109,23 @@ pub fn may_hold_label(speech: Str, speakers: Set<Text>) -> Bool {
   false
 }
 
+// Returns the name that a cue begins with, and the rest of that line.
+pub fn cue_label(line: Str) -> (Text, Text)? {
+  colon = try colons(line).first()
+  label = unicode.words(line[..colon])
+  name = label.filter(word => not is_time(word) and not is_note(word))
+  if not (1 <= name.size <= max_machine_name_words) { return none }
+  rest = line[colon..].trim_prefix(line[colon..].first_chars(1))
+  (name.join(" "), "{label.filter(is_note).join(" ")} {rest}")
+}
+
+fn is_note(word: Str) -> Bool {
+  notes.split(word.replace("[", "(").replace("]", ")")).words.is_empty()
+}
+
 // Speech from one line of Otter's file or of a caption. `has_name` is whether its speaker was named
-// just before it on that line.
-pub data SpeechLine { text: Text, number: Size, has_name: Bool }
+// just before it on that line, and `label` is that name if a colon followed it.
+pub data SpeechLine { text: Text, number: Size, has_name: Bool, label: Text = "" }
 
 // A machine names its speakers in one place, so most other colons are speech. This fails at the
 // first line that still looks like a change of speaker.
@@ -119,7 +134,10 @@ pub fn refuse_hidden_turns(lines: [SpeechLine], names: [Text]) {
   for at, line in lines {
     is_wrapped = not line.has_name and at > 0 and lines[at - 1].number == line.number - 1
     above = if is_wrapped { lines[at - 1].text[..] } else { "" }
-    if has_buried_name(line.text, above, speakers) { fail Unreadable.buried_name(line.number) }
+    if has_buried_name(line.text, above, speakers) or begins_with_speech(line.label, speakers) {
+      fail Unreadable.buried_name(line.number)
+    }
+
     if not line.has_name and may_lack_colon(line.text, speakers) {
       fail Unreadable.unnamed_turn(line.number)
     }
@@ -142,6 +160,15 @@ fn has_buried_name(speech: Str, above: Str, speakers: Set<Text>) -> Bool {
   }
 
   false
+}
+
+// In "No. Bo: She did", the first word is the last speaker's, and would be lost in the name.
+fn begins_with_speech(label: Str, speakers: Set<Text>) -> Bool {
+  words = unicode.words(label)
+  end = words.first_items(max(words.size - 1, 0)).find_last_where(sentences.can_end)
+    else return false
+  name = words[end + 1..].join(" ")
+  speakers.has(unicode.name_key(name)) or (is_in_capitals(name) and not is_in_capitals(label))
 }
 
 // The colon of "Speaker 2:30 came" looks like part of a time.

@@ -13,7 +13,8 @@ import ./transcript { Transcript }
 import ./view
 
 // Edits the article in the folder STORY, which is made if it's new. Each TRANSCRIPT is copied into
-// the story, so name it only once. It's plain text, with a name and a colon before each turn.
+// the story, so name it only once. It's Otter's text, WebVTT or SubRip captions, or plain text with
+// a name and a colon before each turn.
 data Options { story: cli.File, transcripts: List<cli.File> = [] }
 
 Options is cli.Cli { story as "STORY", transcripts as "TRANSCRIPT" }

@@ -24,9 +24,10 @@ pub fn jumps(stamps: [Stamp]) -> Map<Size, List<Jump>> {
   found
 }
 
-// Reads "12:03", "00:12:03" or "00:12:03.5". A fourth part counts frames, and is left out.
+// Reads "12:03", "00:12:03", "00:12:03.5" or SubRip's "00:12:03,500". A fourth part counts frames,
+// and is left out.
 fn parse(text: Str) -> Duration? {
-  (whole, fraction) = text.cut('.')
+  (whole, fraction) = text.cut(if text.has(',') { ',' } else { '.' })
   parts = whole.split(':').list()
   if not (2 <= parts.size <= 4) { return none }
 

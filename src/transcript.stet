@@ -1,5 +1,6 @@
 // An interview, as a list of words that each have a speaker.
 import unicode
+import ./captions
 import ./labels
 import ./notes
 import ./otter
@@ -10,7 +11,8 @@ import ./times { Jump, Stamp }
 // An unfinished sentence goes on if other people say no more words than this in the middle of it.
 const max_interruption = 10
 
-// What one person said before the next label. `line` is the label's line in the imported file.
+// What one person said before the next label or cue. `line` is the label's line in the imported
+// file, or the line that has the cue's times.
 pub data Turn { speaker: Text, line: Size, time: Text?, speech: Text }
 
 pub fn Turn.add_line(edit self, line: Str) {
@@ -54,6 +56,7 @@ pub type Unreadable =
   // These are for a machine's layouts, which are mended in other ways.
   | buried_name(line: Size)
   | unnamed_turn(line: Size)
+  | outside_cue(line: Size)
 
 pub Unreadable is Shown {
   fn text(self) -> LogLine {
@@ -70,6 +73,9 @@ pub Unreadable is Shown {
       }
       :unnamed_turn(line) => {
         "line {line} may begin someone else's turn. If so, give them a turn or a cue of their own, like the others. If not, join it to the speech above"
+      }
+      :outside_cue(line) => {
+        "line {line} doesn't fit in a cue. Each cue needs a blank line before it and a line of times, and has no blank line in its text"
       }
     }
   }
@@ -97,7 +103,12 @@ pub fn Transcript.new(
     if speaker == speakers.size { speakers.push(turn.speaker) }
     text = without_marks(turn.speech)
     speech = if reading is :current { notes.split(text) } else { notes.split_at_spaces(text) }
-    if turn.time is some(time) { stamps.push(Stamp { text: time, gap: words.size }) }
+
+    // The turns of one cue share its time, which comes before all of their words.
+    if turn.time is some(time) and turns.get(index - 1)?.line != turn.line {
+      stamps.push(Stamp { text: time, gap: words.size })
+    }
+
     for note in speech.notes {
       gap = words.size + note.gap
       all_notes.push(Note { text: note.text, turn: index, gap })
@@ -121,7 +132,14 @@ fn without_marks(speech: Str) -> Text {
 
 pub fn parse(name: Str, contents: Str) -> Transcript {
   lines = plain_text.lines(contents.trim_prefix("\u{feff}"))
-  var turns = if otter.is_otter(lines) { otter.turns(lines) } else { labeled_turns(lines) }
+  var turns = if captions.is_captions(lines) {
+    captions.turns(lines)
+  } else if otter.is_otter(lines) {
+    otter.turns(lines)
+  } else {
+    labeled_turns(lines)
+  }
+
   for edit turn in turns {
     turn.speech = turn.speech.replace("\\:", ":").replace("\\：", "：")
   }
