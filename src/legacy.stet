@@ -16,9 +16,9 @@ pub fn updated(quoted: Quotation) -> Quotation? {
   }
 
   from = gap_in(source.value, quoted, quoted.original.from)
-  said = source.words[from..gap_in(source.value, quoted, quoted.original.to)]
-  first = from + try said.find_where(word => word.speaker == quoted.speaker)
-  last = from + try said.find_last_where(word => word.speaker == quoted.speaker)
+  said = source.speaker_of[from..gap_in(source.value, quoted, quoted.original.to)]
+  first = from + try said.find_where(speaker => speaker == quoted.speaker)
+  last = from + try said.find_last_where(speaker => speaker == quoted.speaker)
   original = Span { from: source.sentence_at(first).from, to: source.sentence_at(last).to }
   var current = try Quotation.rebuild(source, original, kept)
 

@@ -119,7 +119,7 @@ table style_of(role: Role) -> Style {
 fn window(picker: Picker, open: read Quotation?, columns: Size, reach: Size) -> Window<Size> {
   interview = picker.transcript()
   selection = picker.selection()
-  speaker = interview.words[picker.anchor()].speaker
+  speaker = interview.speaker_of[picker.anchor()]
   flow.around(interview.turns.size, interview.words[picker.word].turn, picker.word, reach, turn => {
     span = interview.turn_span(turn)
     tokens = interview.tokens(turn, span)
@@ -137,7 +137,8 @@ fn window(picker: Picker, open: read Quotation?, columns: Size, reach: Size) -> 
       }
 
       word = interview.words[index]
-      is_selected = selection.from <= index < selection.to and word.speaker == speaker
+      is_selected =
+        selection.from <= index < selection.to and interview.speaker_of[index] == speaker
       role = if open is some(quoted) and quoted.source.name == interview.name {
         excerpt.role(quoted, quoted.source.position_of(word))
       } else {

@@ -22,7 +22,7 @@ pub type Quotation {
   claim @original.from < @original.to <= @source.words.size
   claim @kept.size > 0
   claim every word in @kept {
-    @original.from <= word < @original.to and @source.words[word].speaker == @speaker
+    @original.from <= word < @original.to and @source.speaker_of[word] == @speaker
   }
   claim every gap, _ in @added { @original.from <= gap <= @original.to }
 
@@ -35,12 +35,12 @@ pub data Part { kind: PartKind, from: Size, to: Size }
 // as cut, so that starting just after a "not" is noticed.
 pub fn Quotation.pull(take source: Frozen<Transcript>, anchor: Size, span: Span) -> Quotation {
   require span.from <= anchor < span.to <= source.words.size
-  claim result.speaker == source.words[anchor].speaker and result.added.is_empty()
+  claim result.speaker == source.speaker_of[anchor] and result.added.is_empty()
   claim every word: Size {
     result.kept.has(word) == (span.from <= word < span.to and result.is_by_speaker(word))
   }
 
-  speaker = source.words[anchor].speaker
+  speaker = source.speaker_of[anchor]
   original = source.sentence_at(anchor)
   var quotation = Quotation { source, speaker, original, kept: Set.of([anchor]), added: Map() }
   quotation.restore(span)
@@ -58,13 +58,13 @@ pub fn Quotation.rebuild(
     return none
   }
 
-  speaker = source.words[first].speaker
-  if kept.any(word => source.words[word].speaker != speaker) { return none }
+  speaker = source.speaker_of[first]
+  if kept.any(word => source.speaker_of[word] != speaker) { return none }
   Quotation { source, speaker, original, kept: Set.of(kept), added: Map() }
 }
 
 pub fn Quotation.is_by_speaker(self, word: Size) -> Bool {
-  word < @source.words.size and @source.words[word].speaker == @speaker
+  word < @source.words.size and @source.speaker_of[word] == @speaker
 }
 
 pub fn Quotation.cut(edit self, word: Size) {

@@ -10,7 +10,7 @@ pub spec fn is_retyped(quoted: Quotation, gap: Int, cut: Span, typed: [Str]) -> 
   quoted.is_lone_cut(gap, cut)
     and typed.size == cut.to - cut.from
     and every word in cut.from..cut.to {
-      quoted.source.words[word].speaker == quoted.speaker
+      quoted.source.speaker_of[word] == quoted.speaker
         and typed[word - cut.from] == quoted.source.words[word].text
     }
 }

@@ -21,8 +21,9 @@ pub fn trimmed(contents: Str, cuts: [Size] = []) -> Quotation {
 // Returns what each person says until another speaks, as in "ANA: Yes. | Q: Why?".
 pub fn attributed(contents: Str) -> Text {
   source = interview(contents)
-  source.words
-    .chunks_by(word => word.speaker)
-    .map(run => "{source.speakers[run[0].speaker]}: {run.map(word => word.text).join(" ")}")
+  List
+    .filled_by(source.words.size, at => (source.speaker_of[at], source.words[at].text[..]))
+    .chunks_by(((speaker, _)) => speaker)
+    .map(run => "{source.speakers[run[0].0]}: {run.map(((_, text)) => text).join(" ")}")
     .join(" | ")
 }

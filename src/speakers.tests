@@ -124,9 +124,16 @@ test "every kind of label is noticed after every kind of line" {
   expect_attributed(script)
 }
 
+// Returns each word, and its speaker's name in capitals.
+fn attributions(interview: Transcript) -> List<(Text, Text)> {
+  List.filled_by(interview.words.size, at => {
+    (interview.words[at].text, unicode.upper(interview.speakers[interview.speaker_of[at]]))
+  })
+}
+
 fn expect_attributed(script: Script) {
   interview = parse_with_mending(script.lines)
-  expect interview.words.map(word => (word.text, unicode.upper(interview.speakers[word.speaker])))
+  expect attributions(interview)
     == script.truth.map(((word, person)) => (word, unicode.upper(person.full_name)))
 }
 
@@ -200,7 +207,10 @@ test "wrapping a turn at any width gives none of it to anyone else" {
 
   interview = parse_with_mending(lines.map(text => Line { text, mended: text.replace(":", "\\:") }))
   expect interview.speakers == ["BO", "ANA"]
-  expect interview.words.filter(word => word.speaker == 1).map(word => word.text).join(" ")
+  expect attributions(interview)
+      .filter(((_, name)) => name == "ANA")
+      .map(((word, _)) => word)
+      .join(" ")
     == speech.words().list().join(" ")
 }
 

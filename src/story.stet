@@ -67,7 +67,10 @@ pub fn Story.to_json(self) -> Text {
         :quotation(quoted) => SavedPiece.quotation(saved_quotation(quoted))
       })
     ),
-    transcripts: @transcripts.map(each => SavedTranscript { name: each.name, turns: each.turns }),
+    transcripts: @transcripts.map(each => SavedTranscript {
+      name: each.name,
+      turns: each.turns.value,
+    }),
   })
 }
 

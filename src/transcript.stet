@@ -20,9 +20,9 @@ pub fn Turn.add_line(edit self, line: Str) {
   @speech.add(line.trim())
 }
 
-// `speaker` and `turn` are positions in a Transcript's `speakers` and `turns`, and `offset` is
-// where the word begins in its turn, which is the same in either Reading.
-pub data Word { text: Text, speaker: Size, turn: Size, offset: Size }
+// `turn` is a position in a Transcript's `turns`, and `offset` is where the word begins in its
+// turn, which is the same in either Reading.
+pub data Word { text: Text, turn: Size, offset: Size }
 
 // Something that the transcriber wrote just before the word at `gap`, and that nobody said.
 pub data Note { text: Text, turn: Size, gap: Size }
@@ -38,16 +38,20 @@ pub data Span { from: Size, to: Size }
 // transcript is all notes.
 pub type Reading = current | legacy(Frozen<Transcript>?)
 
+// What comes from the file is frozen, so that versions with different speakers can share it.
 pub type Transcript {
   pub readonly name: Text,
-  pub readonly turns: List<Turn>,
-  pub readonly speakers: List<Text>,
-  pub readonly words: List<Word>,
-  pub readonly notes: List<Note>,
+  pub readonly turns: Frozen<List<Turn>>,
+  pub readonly words: Frozen<List<Word>>,
+  pub readonly notes: Frozen<List<Note>>,
   // The jumps in time that come just before each word.
-  pub readonly jumps: Map<Size, List<Jump>>,
+  pub readonly jumps: Frozen<Map<Size, List<Jump>>>,
   pub readonly reading: Reading,
+  pub readonly speakers: List<Text>,
+  // Who said each word, as a position in `speakers`.
+  pub readonly speaker_of: List<Size>,
 }
+  claim @speaker_of.size == @words.size
 
 pub type Unreadable =
   | no_speech
@@ -88,16 +92,16 @@ pub fn Transcript.new(
 ) -> Transcript {
   // Each word's speaker has the name on its turn's label, so two names never count as one.
   claim if succeeds {
-    result.turns == old turns and every word in result.words {
+    result.turns.value == old turns and every at, word in result.words.value {
       word.turn < result.turns.size
-        and word.speaker < result.speakers.size
-        and unicode.name_key(result.speakers[word.speaker])
+        and result.speaker_of[at] < result.speakers.size
+        and unicode.name_key(result.speakers[result.speaker_of[at]])
           == unicode.name_key(result.turns[word.turn].speaker)
     }
   }
 
   var speakers = List<Text>(), speaker_by_key = Map<Text, Size>(), words = List<Word>()
-  var all_notes = List<Note>(), stamps = List<Stamp>()
+  var all_notes = List<Note>(), stamps = List<Stamp>(), speaker_of = List<Size>()
   for index, turn in turns {
     speaker = speaker_by_key.get_or_insert(unicode.name_key(turn.speaker), speakers.size)
     if speaker == speakers.size { speakers.push(turn.speaker) }
@@ -116,12 +120,22 @@ pub fn Transcript.new(
     }
 
     for word in speech.words {
-      words.push(Word { text: word.text, speaker, turn: index, offset: word.offset })
+      words.push(Word { text: word.text, turn: index, offset: word.offset })
+      speaker_of.push(speaker)
     }
   }
 
   if words.is_empty() { fail Unreadable.no_speech }
-  Transcript { name, turns, speakers, words, notes: all_notes, jumps: times.jumps(stamps), reading }
+  Transcript {
+    name,
+    turns: Frozen.of(turns),
+    words: Frozen.of(words),
+    notes: Frozen.of(all_notes),
+    jumps: Frozen.of(times.jumps(stamps)),
+    reading,
+    speakers,
+    speaker_of,
+  }
 }
 
 // Square brackets and the ellipsis character have to mean the writer's changes, so a transcriber's
@@ -197,7 +211,7 @@ pub fn Transcript.renamed(self, name: Str) -> Transcript { Transcript { ..self, 
 
 pub fn legacy_reading(source: Frozen<Transcript>) -> Frozen<Transcript> {
   if source.reading is not :current { return source }
-  Frozen.of(Transcript.new(source.name, source.turns, :legacy(source)) catch _ {
+  Frozen.of(Transcript.new(source.name, source.turns.value, :legacy(source)) catch _ {
     panic("it has at least the words of today's reading")
   })
 }
@@ -238,8 +252,8 @@ pub fn Transcript.tokens(self, turn: Size, span: Span) -> List<Token> {
 spec fn Transcript.goes_on(self, before: Int, after: Int) -> Bool {
   0 <= before < after < @words.size
     and after - before - 1 <= 10
-    and @words[after].speaker == @words[before].speaker
-    and (every word in before + 1..after { @words[word].speaker != @words[before].speaker })
+    and @speaker_of[after] == @speaker_of[before]
+    and (every word in before + 1..after { @speaker_of[word] != @speaker_of[before] })
     and not sentences.is_break(@words[before].text, @words[after].text)
 }
 
@@ -254,8 +268,8 @@ pub fn Transcript.sentence_at(self, word: Size) -> Span {
     not @goes_on(other, result.from) and not @goes_on(result.to - 1, other)
   }
 
-  claim @words[result.from].speaker == @words[word].speaker
-  claim @words[result.to - 1].speaker == @words[word].speaker
+  claim @speaker_of[result.from] == @speaker_of[word]
+  claim @speaker_of[result.to - 1] == @speaker_of[word]
 
   var from = word, last = word
   while @previous_in_sentence(from) is some(previous) { from = previous }
@@ -269,7 +283,7 @@ pub fn Transcript.next_in_sentence(self, word: Size) -> Size? {
   claim if result is some(next) { word < next < @words.size }
 
   for next in word + 1..min(word + max_interruption + 2, @words.size) {
-    if @words[next].speaker != @words[word].speaker { continue }
+    if @speaker_of[next] != @speaker_of[word] { continue }
     return if sentences.is_break(@words[word].text, @words[next].text) { none } else { next }
   }
 
@@ -282,7 +296,7 @@ pub fn Transcript.previous_in_sentence(self, word: Size) -> Size? {
   claim if result is some(previous) { previous < word }
 
   for previous in reverse max(word - max_interruption - 1, 0)..word {
-    if @words[previous].speaker != @words[word].speaker { continue }
+    if @speaker_of[previous] != @speaker_of[word] { continue }
     return if sentences.is_break(@words[previous].text, @words[word].text) {
       none
     } else {

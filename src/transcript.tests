@@ -1,7 +1,12 @@
 // Returns each word after its speaker's name.
 fn attributed(contents: Str) -> Text {
   interview = parse("t", contents)
-  interview.words.map(word => "{interview.speakers[word.speaker]}/{word.text}").join(" ")
+  List
+    .filled_by(
+      interview.words.size,
+      at => "{interview.speakers[interview.speaker_of[at]]}/{interview.words[at].text}",
+    )
+    .join(" ")
 }
 
 fn sentence(contents: Str, word: Size) -> Text {
@@ -39,7 +44,7 @@ test "names can be long, and in any script" {
 
 test "a time is kept apart from the name" {
   label = each("[00:12:03] ANA:", "00:12:03 ANA:", "ANA (00:12:03):")
-  expect parse("t", "\n{label} At 10:30.").turns
+  expect parse("t", "\n{label} At 10:30.").turns.value
     == [Turn { speaker: "ANA", line: 2, time: "00:12:03", speech: "At 10:30." }]
 }
 

@@ -115,7 +115,7 @@ spec fn is_distant_join(quoted: Quotation, before: Int, after: Int) -> Bool {
     and quoted.kept.has(after)
     and (every word in before + 1..after { not quoted.kept.has(word) })
     and (after - before - 1 > 40
-      or any word in before + 1..after { quoted.source.words[word].speaker != quoted.speaker }
+      or any word in before + 1..after { quoted.source.speaker_of[word] != quoted.speaker }
       or any gap in before + 1..after + 1 { quoted.source.jumps.has(gap) })
 }
 
@@ -129,9 +129,9 @@ fn has_jump(quoted: Quotation, between: Span) -> Bool {
 
 fn is_interrupted(quoted: Quotation, span: Span) -> Bool {
   claim result
-    == any word in span.from..span.to { quoted.source.words[word].speaker != quoted.speaker }
+    == any word in span.from..span.to { quoted.source.speaker_of[word] != quoted.speaker }
 
-  quoted.source.words[span.from..span.to].any(word => word.speaker != quoted.speaker)
+  quoted.source.speaker_of[span.from..span.to].any(speaker => speaker != quoted.speaker)
 }
 
 // Returns a sentence for each thing that's wrong, for the writer and the fact-checker.
