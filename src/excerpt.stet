@@ -46,10 +46,10 @@ pub fn by_turn(quoted: Quotation, span: Span) -> List<Passage> {
   passages
 }
 
-// Returns who is quoted, and where in the transcript their turn begins.
+// Returns where the speaker's first turn in the original begins.
 pub fn citation(quoted: Quotation) -> Text {
-  turn = quoted.source.turn_of(quoted.original.from)
-  "{quoted.source.speakers[quoted.speaker]}, {quoted.source.name} {location(turn)}"
+  turn = quoted.source.turn_of(quoted.own_words().from)
+  "{quoted.source.name} {location(turn)}"
 }
 
 pub fn location(turn: Turn) -> Text {

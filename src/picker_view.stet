@@ -122,34 +122,37 @@ fn window(picker: Picker, open: read Quotation?, columns: Size, reach: Size) -> 
   speaker = interview.speaker_of[picker.anchor()]
   flow.around(interview.turns.size, interview.words[picker.word].turn, picker.word, reach, turn => {
     span = interview.turn_span(turn)
-    tokens = interview.tokens(turn, span)
-    if tokens.is_empty() { return [] }
-
-    var row = Row<Size> {}
-    row.add("{interview.turns[turn].speaker}: ", styles.heading)
-    for token in tokens {
-      index = match token {
-        :word(at) => at
-        :note(text) => {
-          row.add("{text} ", styles.muted)
-          continue
+    var rows = List<Row<Size>>()
+    for remark in interview.remarks(turn, span) {
+      var row = Row<Size> {}
+      row.add("{interview.name_in(turn, remark.speaker)}: ", styles.heading)
+      for token in remark.tokens {
+        index = match token {
+          :word(at) => at
+          :note(text) => {
+            row.add("{text} ", styles.muted)
+            continue
+          }
         }
+
+        word = interview.words[index]
+        is_selected = selection.from <= index < selection.to and remark.speaker == speaker
+        role = if open is some(quoted) and quoted.source.name == interview.name {
+          excerpt.role(quoted, quoted.source.position_of(word))
+        } else {
+          :context
+        }
+
+        style = Style { ..style_of(role), reverse: is_selected }
+        row.add(word.text, style, index)
+        goes_on =
+          index + 1 < min(selection.to, span.to) and interview.speaker_of[index + 1] == speaker
+        row.add(" ", Style { reverse: is_selected and goes_on })
       }
 
-      word = interview.words[index]
-      is_selected =
-        selection.from <= index < selection.to and interview.speaker_of[index] == speaker
-      role = if open is some(quoted) and quoted.source.name == interview.name {
-        excerpt.role(quoted, quoted.source.position_of(word))
-      } else {
-        :context
-      }
-
-      style = Style { ..style_of(role), reverse: is_selected }
-      row.add(word.text, style, index)
-      row.add(" ", Style { reverse: is_selected and index + 1 < min(selection.to, span.to) })
+      rows.append(row.wrap(max(columns - flow.margin, 0)) + [Row {}])
     }
 
-    row.wrap(max(columns - flow.margin, 0)) + [Row {}]
+    rows
   })
 }

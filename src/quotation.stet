@@ -67,6 +67,20 @@ pub fn Quotation.is_by_speaker(self, word: Size) -> Bool {
   word < @source.words.size and @source.speaker_of[word] == @speaker
 }
 
+// Returns the original from the speaker's first word to their last. That's all of it, unless a
+// sentence that was trimmed from one end has been given to someone else.
+pub fn Quotation.own_words(self) -> Span {
+  said = @source.speaker_of[@original.from..@original.to]
+  (some(first), some(last)) = (
+    said.find(@speaker),
+    said.find_last_where(each => each == @speaker),
+  ) else {
+    panic("a quotation always keeps a word")
+  }
+
+  Span { from: @original.from + first, to: @original.from + last + 1 }
+}
+
 pub fn Quotation.cut(edit self, word: Size) {
   require @kept.size > 1 or not @kept.has(word)
   claim every other: Size {

@@ -2,8 +2,9 @@
 import markup
 import unicode
 import ./article { Article, Piece }
-import ./excerpt { Passage, Role }
+import ./excerpt { Role }
 import ./quotation { Quotation }
+import ./transcript { Remark, Turn }
 import ./warnings { WordList }
 
 // The least that's shown of the transcript on each side of a quotation's original.
@@ -60,12 +61,18 @@ fn linked_entry(
 ) -> Html {
   var problems = List<Html>()
   for message in warnings.describe(quoted, listed) { problems.push(warning(message)) }
-  turns = excerpt.by_turn(quoted, excerpt.surroundings(quoted, context_words))
+  var source = List<Html>()
+  for passage in excerpt.by_turn(quoted, excerpt.surroundings(quoted, context_words)) {
+    for remark in quoted.source.remarks(passage.turn, passage.span) {
+      source.push(source_remark(quoted, passage.turn, remark))
+    }
+  }
+
   """
     <section>
-    <h2>{number}. Paragraph {paragraph} · {excerpt.citation(quoted)}</h2>
+    <h2>{number}. Paragraph {paragraph} · {quoted_names(quoted)}, {excerpt.citation(quoted)}</h2>
     <div><p class="article">{ending_of(beside.0)}<q>{quoted.text()}</q>{start_of(beside.1)}</p>{problems}</div>
-    <div class="source">{turns.map(turn => source_turn(quoted, turn))}</div>
+    <div class="source">{source}</div>
     </section>
 
     """
@@ -93,8 +100,24 @@ fn start_of(prose: Str) -> Str {
   if prose.size <= prose_bytes { prose } else { prose.first_bytes(prose_bytes).cut_last(' ').0 }
 }
 
-fn source_turn(quoted: Quotation, passage: Passage) -> Html {
-  shown = quoted.source.tokens(passage.turn, passage.span).map(token => match token {
+// Returns a speaker's name, and the file's too if it gave their turn to someone else.
+fn credit(name: Str, turn: Turn) -> Text {
+  if unicode.name_key(name) == unicode.name_key(turn.speaker) { return name }
+  "{name} (in the file: {turn.speaker})"
+}
+
+// The file may have given a quotation's words to several people.
+fn quoted_names(quoted: Quotation) -> Text {
+  var credits = Set<Text>()
+  for turn in Set.of(quoted.kept.keys().sorted().map(word => quoted.source.words[word].turn)) {
+    credits.add(credit(quoted.source.speakers[quoted.speaker], quoted.source.turns[turn]))
+  }
+
+  credits.keys().join(" / ")
+}
+
+fn source_remark(quoted: Quotation, at: Size, remark: Remark) -> Html {
+  shown = remark.tokens.map(token => match token {
     :word(word) => (excerpt.role(quoted, word), quoted.source.words[word].text[..])
     :note(text) => (Role.context, text)
   })
@@ -109,8 +132,9 @@ fn source_turn(quoted: Quotation, passage: Passage) -> Html {
     })
   }
 
-  turn = quoted.source.turns[passage.turn]
-  "<p><small>{excerpt.location(turn)}</small><span class='speaker'>{turn.speaker}:</span>{runs}</p>"
+  turn = quoted.source.turns[at]
+  name = credit(quoted.source.name_in(at, remark.speaker), turn)
+  "<p><small>{excerpt.location(turn)}</small><span class='speaker'>{name}:</span>{runs}</p>"
 }
 
 // Returns what's between double quotation marks in prose, or after one that's never closed. A mark

@@ -1,5 +1,6 @@
 import ./article { Paragraph, Position }
-import ./samples { pulled, trimmed }
+import ./samples { interview, pulled, trimmed }
+import ./transcript { Span }
 
 fn sheet_for(paragraphs: [Paragraph]) -> Text {
   var written = Article.new()
@@ -63,4 +64,20 @@ test "quotations that were typed by hand are listed as having no source" {
 test "a transcript can't put markup in the sheet" {
   page = sheet_for([Paragraph.of_quotation(trimmed("<A>: <script>x</script>"))])
   expect not page.contains("<script>") and not page.contains("<A>")
+}
+
+test "words that were given to someone else have both names, and each note is shown once" {
+  var source = interview("Q: Well? It [sighs] leaked.\nAna: Badly. [pause] Why?").into_owned()
+  source.give([1, 2], "ANA")
+  source.give([4], "<Q>")
+  page = sheet_for([
+    Paragraph.of_quotation(Quotation.pull(Frozen.of(source), 1, Span { from: 1, to: 4 })),
+  ])
+  expect elements(page, "h2") == ["1. Paragraph 1 · Ana (in the file: Q) / Ana, ana.txt line 1"]
+  expect page.split_text("class='speaker'>")[1..].map(rest => rest.cut_text("</p>").0) == [
+    "Q:</span> Well?",
+    "Ana (in the file: Q):</span> <mark>It</mark> (sighs) <mark>leaked.</mark>",
+    "Ana:</span> <mark>Badly.</mark> (pause)",
+    "&lt;Q&gt; (in the file: Ana):</span> Why?",
+  ]
 }

@@ -6,7 +6,7 @@ import ./excerpt { Passage, Role }
 import ./flow { Row, Window }
 import ./quotation { Quotation }
 import ./styles
-import ./transcript { Span }
+import ./transcript { Remark, Span }
 import ./warnings { WordList }
 
 // The panel keeps this height unless an original needs more, so the article seldom jumps.
@@ -23,7 +23,8 @@ table style_of(role: Role) -> Style {
 // it.
 pub fn show(quoted: Quotation, gap: Size?, listed: WordList, columns: Size, max_rows: Size) {
   ui.row(style: styles.bar, () => {
-    ui.label(" Source: {excerpt.citation(quoted)}", width: :fill)
+    speaker = quoted.source.speakers[quoted.speaker]
+    ui.label(" Source: {speaker}, {excerpt.citation(quoted)}", width: :fill)
     ui.label(" {article.count_words(quoted.text()).with_noun("word", "words")} ")
   })
 
@@ -104,17 +105,26 @@ fn window(quoted: Quotation, span: Span, focus: Size, columns: Size, reach: Size
   block = turns.partition_point(each => each.span.to <= focus)
   flow.around(turns.size, block, focus, reach, index => {
     Passage { turn, span: words } = turns[index]
-    var row = Row<Size> {}
-    row.add("{quoted.source.turns[turn].speaker}:", styles.heading)
-    for token in quoted.source.tokens(turn, words) {
-      row.add(" ", styles.plain)
-      match token {
-        :word(word) =>
-          row.add(quoted.source.words[word].text, style_of(excerpt.role(quoted, word)), word)
-        :note(text) => row.add(text, styles.muted)
-      }
+    var rows = List<Row<Size>>()
+    for remark in quoted.source.remarks(turn, words) {
+      rows.append(remark_row(quoted, turn, remark).wrap(max(columns - flow.margin, 0)))
     }
 
-    row.wrap(max(columns - flow.margin, 0))
+    rows
   })
+}
+
+fn remark_row(quoted: Quotation, turn: Size, remark: Remark) -> Row<Size> {
+  var row = Row<Size> {}
+  row.add("{quoted.source.name_in(turn, remark.speaker)}:", styles.heading)
+  for token in remark.tokens {
+    row.add(" ", styles.plain)
+    match token {
+      :word(word) =>
+        row.add(quoted.source.words[word].text, style_of(excerpt.role(quoted, word)), word)
+      :note(text) => row.add(text, styles.muted)
+    }
+  }
+
+  row
 }

@@ -5,13 +5,13 @@ import ./ending { Ending }
 import ./legacy
 import ./plain_text
 import ./quotation { Addition, Quotation }
-import ./transcript { Span, Transcript, Turn }
+import ./transcript { Correction, Span, Transcript, Turn }
 
 // No two transcripts have the same name, since that's how quotations refer to them.
 pub data Story { transcripts: List<Frozen<Transcript>>, article: Article }
 
 data SavedStory { paragraphs: List<List<SavedPiece>>, transcripts: List<SavedTranscript> }
-data SavedTranscript { name: Text, turns: List<Turn> }
+data SavedTranscript { name: Text, turns: List<Turn>, corrections: List<Correction> = [] }
 type SavedPiece = prose(Text) | quotation(SavedQuotation)
 
 data SavedQuotation {
@@ -33,7 +33,7 @@ pub type Damage = bad_transcript | bad_quotation(paragraph: Size)
 pub Damage is Shown {
   fn text(self) -> LogLine {
     match self {
-      :bad_transcript => "a transcript is missing, empty or repeated"
+      :bad_transcript => "a transcript is missing, empty, repeated or doesn't match its corrections"
       :bad_quotation(paragraph) =>
         "a quotation in paragraph {paragraph} doesn't match its transcript"
     }
@@ -43,7 +43,8 @@ pub Damage is Shown {
 pub fn Story.new() -> Story { Story { transcripts: [], article: Article.new() } }
 
 // Adds a transcript, unless the story has it already. One that has changed is added under a new
-// name, so that quotations keep the version that they were pulled from.
+// name, so that quotations keep the version that they were pulled from. Correcting its speakers
+// doesn't change its turns.
 pub fn Story.add_transcript(edit self, interview: Transcript) {
   if @transcripts.any(each => each.turns == interview.turns) { return }
   var name = copy interview.name, version = 1
@@ -70,6 +71,7 @@ pub fn Story.to_json(self) -> Text {
     transcripts: @transcripts.map(each => SavedTranscript {
       name: each.name,
       turns: each.turns.value,
+      corrections: each.corrections(),
     }),
   })
 }
@@ -109,11 +111,23 @@ pub fn Story.from_json(contents: [u8]) -> Story {
   story
 }
 
-// The first version could save a transcript that has nothing but notes.
 fn read_transcript(saved: SavedTranscript) -> Transcript {
-  Transcript.new(saved.name, saved.turns) catch :no_speech {
+  // The first version could save a transcript that has nothing but notes.
+  var source = Transcript.new(saved.name, saved.turns) catch :no_speech {
     Transcript.new(saved.name, saved.turns, :legacy(none))
   }
+
+  for correction in saved.corrections {
+    var words = List<Size>()
+    for span in correction.words {
+      if not (span.from < span.to <= source.words.size) { fail Damage.bad_transcript }
+      for word in span.from..span.to { words.push(word) }
+    }
+
+    source.give(words, correction.speaker)
+  }
+
+  source
 }
 
 // What saved quotations point at. A legacy reading is only made once a quotation needs it.

@@ -82,3 +82,20 @@ test "a transcript is added once, and a changed one doesn't replace it" {
 
   expect story.transcripts.map(each => each.name) == ["ana.txt", "ana.txt (2)", "ana.txt (3)"]
 }
+
+fn with_correction() -> Story {
+  var source = interview(speech).into_owned()
+  source.give([2, 3, 5], "Bo")
+  Story { ..Story.new(), transcripts: [Frozen.of(source)] }
+}
+
+test "corrections are saved, and naming the file again keeps them" {
+  var story = Story.from_json(with_correction().to_json())
+  story.add_transcript(interview(speech).value)
+  expect story == with_correction()
+}
+
+test "a correction of words that aren't there is refused" {
+  damaged = with_correction().to_json().replace(`"to":6`, each(`"to":8`, `"to":5`))
+  expect Story.from_json(damaged) fails Damage.bad_transcript
+}

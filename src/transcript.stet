@@ -1,4 +1,6 @@
 // An interview, as a list of words that each have a speaker.
+part attribution
+
 import unicode
 import ./captions
 import ./labels
@@ -48,8 +50,11 @@ pub type Transcript {
   pub readonly jumps: Frozen<Map<Size, List<Jump>>>,
   pub readonly reading: Reading,
   pub readonly speakers: List<Text>,
-  // Who said each word, as a position in `speakers`.
+  // Who said each word, and whom the file gives each turn, as positions in `speakers`.
   pub readonly speaker_of: List<Size>,
+  file_speaker_of: Frozen<List<Size>>,
+  // Who has most of the words of each of the file's speakers, if that's someone else.
+  successors: Map<Size, Size> = Map(),
 }
   claim @speaker_of.size == @words.size
 
@@ -101,10 +106,12 @@ pub fn Transcript.new(
   }
 
   var speakers = List<Text>(), speaker_by_key = Map<Text, Size>(), words = List<Word>()
-  var all_notes = List<Note>(), stamps = List<Stamp>(), speaker_of = List<Size>()
+  var all_notes = List<Note>(), stamps = List<Stamp>()
+  var speaker_of = List<Size>(), file_speaker_of = List<Size>()
   for index, turn in turns {
     speaker = speaker_by_key.get_or_insert(unicode.name_key(turn.speaker), speakers.size)
     if speaker == speakers.size { speakers.push(turn.speaker) }
+    file_speaker_of.push(speaker)
     text = without_marks(turn.speech)
     speech = if reading is :current { notes.split(text) } else { notes.split_at_spaces(text) }
 
@@ -135,6 +142,7 @@ pub fn Transcript.new(
     reading,
     speakers,
     speaker_of,
+    file_speaker_of: Frozen.of(file_speaker_of),
   }
 }
 

@@ -1,0 +1,96 @@
+// Who said a transcript's words, once the writer has put its speakers right. The turns keep the
+// names that the file gave them, and no word moves.
+part of transcript
+
+// The words that a speaker has, but that the file gave to others.
+pub data Correction { speaker: Text, words: List<Span> }
+
+// The part of a turn that one person said.
+pub data Remark { speaker: Size, tokens: List<Token> }
+
+// Returns the speaker that a name means. One that the writer made up only lasts while it has words.
+pub fn Transcript.speaker_named(self, name: Str) -> Size? {
+  speaker = try @position_of_name(name)
+  if @file_speaker_of.has(speaker) or @speaker_of.has(speaker) { speaker } else { none }
+}
+
+fn Transcript.position_of_name(self, name: Str) -> Size? {
+  key = unicode.name_key(name)
+  @speakers.find_where(each => unicode.name_key(each) == key)
+}
+
+// Returns what a speaker says in `span`.
+pub fn Transcript.words_by(self, speaker: Size, span: Span) -> List<Size> {
+  var words = List<Size>()
+  for word in span.from..span.to {
+    if @speaker_of[word] == speaker { words.push(word) }
+  }
+
+  words
+}
+
+// Gives words to the speaker with this name, who may be new.
+pub fn Transcript.give(edit self, words: [Size], name: Str) {
+  speaker = @position_of_name(name) else @speakers.size
+  if speaker == @speakers.size { @speakers.push(name) }
+  if @speaker_named(name) is none { @speakers[speaker] = name }
+  for word in words { @speaker_of[word] = speaker }
+  @successors = @find_successors()
+}
+
+fn Transcript.find_successors(self) -> Map<Size, Size> {
+  var counts = Map<(Size, Size), Int>(), successors = Map<Size, Size>()
+  for at, word in @words {
+    counts.increment((@file_speaker_of[word.turn], @speaker_of[at]))
+  }
+
+  for (in_file, speaker), count in counts {
+    edit successor = successors.get_or_insert(in_file, speaker)
+    if count > counts[(in_file, successor)] { successor = speaker }
+  }
+
+  successors.retain((in_file, speaker) => speaker != in_file)
+  successors
+}
+
+// Returns all that differs from the file, in a form that `give` can repeat.
+pub fn Transcript.corrections(self) -> List<Correction> {
+  var found = @speakers.map(speaker => Correction { speaker, words: [] })
+  for at, speaker in @speaker_of {
+    if speaker == @file_speaker_of[@words[at].turn] { continue }
+    edit spans = found[speaker].words
+    if edit spans.last() is some(last) and last.to == at {
+      last.to = at + 1
+    } else {
+      spans.push(Span { from: at, to: at + 1 })
+    }
+  }
+
+  found.filter(each => not each.words.is_empty())
+}
+
+// Returns some of a turn's words and notes, split wherever their speaker changes.
+pub fn Transcript.remarks(self, turn: Size, span: Span) -> List<Remark> {
+  first = if span.from < span.to { @speaker_of[span.from] } else { @speaker_of_notes(turn) }
+  var remarks = List<Remark>(), open = Remark { speaker: first, tokens: [] }
+  for token in @tokens(turn, span) {
+    if token is :word(word) and @speaker_of[word] != open.speaker {
+      remarks.push(replace(edit open, Remark { speaker: @speaker_of[word], tokens: [] }))
+    }
+
+    open.tokens.push(token)
+  }
+
+  if not open.tokens.is_empty() { remarks.push(open) }
+  remarks
+}
+
+fn Transcript.speaker_of_notes(self, turn: Size) -> Size {
+  @successors.get(@file_speaker_of[turn]) else @file_speaker_of[turn]
+}
+
+// Returns the name to show above a speaker's words in a turn. The file's own speaker is spelled as
+// that turn has it.
+pub fn Transcript.name_in(self, turn: Size, speaker: Size) -> Str {
+  if speaker == @file_speaker_of[turn] { @turns[turn].speaker } else { @speakers[speaker] }
+}
