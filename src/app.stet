@@ -24,14 +24,14 @@ pub data App {
 pub fn App.new(title: Str, take opened: Story, take listed: WordList) -> App {
   App {
     title,
-    editor: Editor.new(opened.article),
+    editor: Editor.new(opened.article, opened.transcripts),
     browser: Browser { picker: Picker.new(opened.transcripts) },
     listed: Frozen.of(listed),
   }
 }
 
 pub fn App.story(self) -> Story {
-  Story { transcripts: @browser.picker.transcripts, article: @editor.article }
+  Story { transcripts: @editor.transcripts, article: @editor.article }
 }
 
 pub fn App.is_unsaved(self) -> Bool { @editor.revision != @saved_revision }

@@ -40,6 +40,10 @@ pub fn Paragraph.slice(self, from: Size, to: Size) -> Paragraph {
   }
 }
 
+pub fn Paragraph.set_quotation(edit self, index: Size, take quoted: Quotation) {
+  @quotations[index] = Frozen.of(quoted)
+}
+
 fn Paragraph.quotations_before(self, offset: Size) -> Size { @text[..offset].count(placeholder) }
 
 pub fn Paragraph.quotation_at(self, offset: Int) -> read Quotation? {
@@ -94,8 +98,8 @@ pub fn Article.end(self) -> Position {
   Position { paragraph: last, offset: @paragraphs[last].text.size }
 }
 
-// Every edit is this one. The first of `inserted` joins the text before `from`, and the last joins
-// the text after `to`. Returns the position after what was inserted.
+// Every edit of the text is this one. The first of `inserted` joins the text before `from`, and the
+// last joins the text after `to`. Returns the position after what was inserted.
 pub fn Article.replace(edit self, from: Position, to: Position, inserted: [Paragraph]) -> Position {
   var edited = List<Frozen<Paragraph>>(), open = @paragraphs[from.paragraph].slice(0, from.offset)
   for index, paragraph in inserted {
@@ -112,6 +116,17 @@ pub fn Article.replace(edit self, from: Position, to: Position, inserted: [Parag
   @word_count = @word_count - removed_words + words_in(edited)
   @paragraphs = @paragraphs[..from.paragraph] + edited + @paragraphs[to.paragraph + 1..]
   end
+}
+
+pub fn Article.set_paragraph(edit self, index: Size, take paragraph: Paragraph) {
+  removed_words = count_words(@paragraphs[index].printed())
+  @word_count = @word_count - removed_words + count_words(paragraph.printed())
+  @paragraphs[index] = Frozen.of(paragraph)
+}
+
+// Paragraphs are numbered as they're printed, with no blank ones.
+pub fn Article.paragraph_number(self, index: Size) -> Size {
+  @paragraphs[..index + 1].count(paragraph => not paragraph.text.is_blank())
 }
 
 // Returns where each quotation is, in order.

@@ -19,6 +19,11 @@ fn Transcript.position_of_name(self, name: Str) -> Size? {
   @speakers.find_where(each => unicode.name_key(each) == key)
 }
 
+// Compares two versions of one transcript.
+pub fn Transcript.has_same_speakers(self, other: Transcript) -> Bool {
+  @speakers == other.speakers and @speaker_of == other.speaker_of
+}
+
 // Returns what a speaker says in `span`.
 pub fn Transcript.words_by(self, speaker: Size, span: Span) -> List<Size> {
   var words = List<Size>()

@@ -1,10 +1,14 @@
-// An article with a cursor, and the commands that edit it. It knows nothing of keys or the screen.
+// An article with its transcripts and a cursor, and the commands that edit them. It knows nothing
+// of keys or the screen.
+import unicode
 import ./article { Article, Paragraph, Position }
+import ./following { Conflict }
 import ./graphemes
 import ./legacy
 import ./plain_text
 import ./quotation { Quotation }
 import ./retyping
+import ./transcript { Transcript }
 import ./trimming { Spot }
 
 // If `inside` is set, the cursor is in the quotation at `position`.
@@ -29,25 +33,35 @@ pub type Command =
   | next_quotation
   | previous_quotation
 
-type Version { article: Article, cursor: Cursor }
+type Version { article: Article, transcripts: List<Frozen<Transcript>>, cursor: Cursor }
 
 pub type Editor {
   pub readonly article: Article,
+  pub readonly transcripts: List<Frozen<Transcript>>,
   pub readonly cursor: Cursor = Cursor {},
-  // Goes up whenever the article changes.
+  // Goes up whenever the article or a transcript changes.
   pub readonly revision: Int = 0,
   past: List<Frozen<Version>> = [],
   future: List<Frozen<Version>> = [],
   // A word is undone whole, and not a letter at a time.
   is_in_word: Bool = false,
+  // Undo doesn't reach this, so its quotations only follow corrections when they're put back.
   clipboard: Frozen<Paragraph>? = none,
 }
   // Saving goes by the revision, so a change that didn't raise it would be lost.
   claim every method {
-    @revision > old @revision or (@revision == old @revision and identical(@article, old @article))
+    @revision > old @revision
+      or (@revision == old @revision
+        and identical(@article, old @article)
+        and identical(@transcripts, old @transcripts))
   }
 
-pub fn Editor.new(take article: Article) -> Editor { Editor { article } }
+pub fn Editor.new(
+  take article: Article,
+  take transcripts: List<Frozen<Transcript>> = [],
+) -> Editor {
+  Editor { article, transcripts }
+}
 
 pub fn Editor.paragraph(self) -> read Paragraph {
   @article.paragraphs[@cursor.position.paragraph].value
@@ -105,8 +119,28 @@ pub fn Editor.finish_typing(edit self) {
   @is_in_word = false
 }
 
+// Gives some words of the transcript at `index` to the speaker with this name. Fails with a
+// Conflict, and then changes nothing.
+pub fn Editor.correct(edit self, index: Size, words: [Size], typed: Str) {
+  name = unicode.words(plain_text.one_line(typed)).join(" ")
+  if plain_text.as_typed(name).is_blank() { return }
+  var corrected = copy @transcripts[index]
+  corrected.edit_value(source => source.give(words, name))
+  if corrected.has_same_speakers(@transcripts[index].value) { return }
+
+  followed = following.article(@article, corrected)
+  if @to_put_back() is some(taken) and following.paragraph(taken, corrected) is none {
+    fail Conflict.taken_out
+  }
+
+  @past.push(@version())
+  @future.clear()
+  (@article, @transcripts[index], @is_in_word) = (followed, corrected, false)
+  @revision += 1
+}
+
 fn Editor.version(self) -> Frozen<Version> {
-  Frozen.of(Version { article: @article, cursor: @cursor })
+  Frozen.of(Version { article: @article, transcripts: @transcripts, cursor: @cursor })
 }
 
 pub fn Editor.undo(edit self) {
@@ -122,7 +156,8 @@ pub fn Editor.redo(edit self) {
 }
 
 fn Editor.return_to(edit self, version: Frozen<Version>) {
-  (@article, @cursor, @is_in_word) = (version.article, version.cursor, false)
+  (@article, @transcripts) = (version.article, version.transcripts)
+  (@cursor, @is_in_word) = (version.cursor, false)
   @revision += 1
 }
 
@@ -206,9 +241,18 @@ fn Editor.take_out(edit self) {
 }
 
 fn Editor.put_back(edit self) {
-  taken = copy @clipboard else return
+  if @clipboard is none { return }
+  taken = @to_put_back() else fail trimming.Refusal.two_speakers
   @step_out()
-  @insert([taken.value])
+  @insert([taken])
+}
+
+// Returns what was taken out, with today's speakers. That's none if it has a quotation of two whose
+// merging has been undone.
+fn Editor.to_put_back(self) -> Paragraph? {
+  var taken: Paragraph = copy (try @clipboard).value
+  for source in @transcripts { taken = try following.paragraph(taken, source) }
+  taken
 }
 
 fn Editor.insert(edit self, paragraphs: [Paragraph]) {
@@ -257,6 +301,7 @@ fn Editor.trim<E>(edit self, change: fn(edit Quotation, Spot) -> Spot fails E) {
 
 fn Editor.put_quotation(edit self, take quoted: Quotation, inside: Spot) {
   position = @cursor.position
+  quoted.keeps_brackets = false
   _ = @article.replace(position, just_after(position), [Paragraph.of_quotation(quoted)])
   @cursor = Cursor { position, inside }
   @revision += 1
@@ -270,8 +315,9 @@ fn Editor.settle(edit self) {
   spot = @cursor.inside else return
   before = @quotation() else panic("a cursor with a spot is at a quotation")
 
-  // Nothing has been typed in an old quotation, and passing through it mustn't change it.
-  if legacy.updated(before) is not none { return }
+  // Nothing has been typed in an old quotation, or in one that has just been corrected, and passing
+  // through it mustn't change it.
+  if before.keeps_brackets or legacy.updated(before) is not none { return }
   var settled: Quotation = copy before
   retyping.finish(edit settled)
   if settled.added != before.added { @put_quotation(settled, trimming.nearest(settled, spot)) }

@@ -18,6 +18,9 @@ pub type Quotation {
   // The writer's words, by gap.
   pub readonly added: Map<Size, Addition>,
   pub ending: Ending = :as_spoken,
+  // A correction of speakers can make an addition repeat a cut. This is set from then until the
+  // next edit, so that the addition isn't taken for a retyping.
+  pub keeps_brackets: Bool = false,
 }
   claim @original.from < @original.to <= @source.words.size
   claim @kept.size > 0
@@ -61,6 +64,26 @@ pub fn Quotation.rebuild(
   speaker = source.speaker_of[first]
   if kept.any(word => source.speaker_of[word] != speaker) { return none }
   Quotation { source, speaker, original, kept: Set.of(kept), added: Map() }
+}
+
+// Returns this quotation in a version of its transcript that has other speakers, or none if its
+// words have two there. Its original is cut down to what's printed.
+pub fn Quotation.moved_to(self, take source: Frozen<Transcript>) -> Quotation? {
+  require source.words.size == @source.words.size
+  require (source.reading is :current) == (@source.reading is :current)
+  require every word in @kept { source.words[word].text == @source.words[word].text }
+
+  first = @kept.keys()[0]
+  speaker = source.speaker_of[first]
+  var from = first, to = first + 1
+  for word in @kept {
+    if source.speaker_of[word] != speaker { return none }
+    (from, to) = (min(from, word), max(to, word + 1))
+  }
+
+  for gap, _ in @added { (from, to) = (min(from, gap), max(to, gap)) }
+  original = Span { from, to }
+  Quotation { ..self, source, speaker, original, keeps_brackets: not @added.is_empty() }
 }
 
 pub fn Quotation.is_by_speaker(self, word: Size) -> Bool {

@@ -41,7 +41,10 @@ fn save(story_folder: Path, edit state: App) {
   // Work only counts as saved once it has been written, and until then the writer is told.
   claim if state.saved_revision != (old state).saved_revision { folder.save returned _ }
   claim if state.is_unsaved() { state.save_problem is not none }
-  claim before folder.save(_, saved) { identical(saved.article, (old state).editor.article) }
+  claim before folder.save(_, saved) {
+    identical(saved.article, (old state).editor.article)
+      and identical(saved.transcripts, (old state).editor.transcripts)
+  }
 
   if not state.is_unsaved() { return }
   folder.save(story_folder, state.story()) catch e {

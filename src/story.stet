@@ -22,6 +22,7 @@ data SavedQuotation {
   words: Text,
   added: List<(Size, Addition)>,
   ending: Ending,
+  keeps_brackets: Bool = false,
   // Whether the positions count notes as words, as the first version's all do.
   is_legacy: Bool = true,
 }
@@ -84,6 +85,7 @@ fn saved_quotation(quoted: Quotation) -> SavedQuotation {
     words: kept_words(quoted),
     added: quoted.added.keys().sorted().map(gap => (gap, quoted.added[gap])),
     ending: quoted.ending,
+    keeps_brackets: quoted.keeps_brackets,
     is_legacy: quoted.source.reading is not :current,
   }
 }
@@ -173,6 +175,6 @@ fn read_quotation(source: Frozen<Transcript>, saved: SavedQuotation) -> Quotatio
   }
 
   legacy.complete_original(edit quoted)
-  quoted.ending = saved.ending
+  (quoted.ending, quoted.keeps_brackets) = (saved.ending, saved.keeps_brackets)
   quoted
 }

@@ -16,6 +16,7 @@ pub table Refusal  | message: Str {
   no_cut           | "There's nothing to restore here. Move next to a cut, or to a trimmed end."
   not_in_quotation | "Move inside a quotation first. Tab goes to the next one."
   other_source     | "A quotation can only hold one speaker's words, from one transcript."
+  two_speakers     | "A quotation in it now has two speakers. Give its words to one of them first."
 }
 
 // The cursor only stops in a gap that's beside something printed.
