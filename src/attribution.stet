@@ -39,8 +39,37 @@ pub fn Transcript.give(edit self, words: [Size], name: Str) {
   speaker = @position_of_name(name) else @speakers.size
   if speaker == @speakers.size { @speakers.push(name) }
   if @speaker_named(name) is none { @speakers[speaker] = name }
-  for word in words { @speaker_of[word] = speaker }
+  @assign(words, speaker)
   @successors = @find_successors()
+}
+
+// Returns this legacy reading with the speakers of `current`, which is today's. A note goes with
+// the next word of its turn, or else with the last.
+pub fn Transcript.with_speakers_of(self, take current: Frozen<Transcript>) -> Transcript {
+  var speaker_of = List<Size>(), next = 0
+  for word in @words {
+    while current.words.get(next) is some(said)
+        and (said.turn, said.offset) < (word.turn, word.offset) {
+      next += 1
+    }
+
+    speaker_of.push(
+      if current.words.get(next)?.turn == word.turn {
+        current.speaker_of[next]
+      } else if current.words.get(next - 1)?.turn == word.turn {
+        current.speaker_of[next - 1]
+      } else {
+        current.speaker_of_notes(word.turn)
+      }
+    )
+  }
+
+  Transcript { ..self, speakers: current.speakers, speaker_of, reading: :legacy(current) }
+}
+
+// Gives words to a speaker that the transcript has.
+pub fn Transcript.assign(edit self, words: [Size], speaker: Size) {
+  for word in words { @speaker_of[word] = speaker }
 }
 
 fn Transcript.find_successors(self) -> Map<Size, Size> {

@@ -2,7 +2,7 @@
 // of keys or the screen.
 import unicode
 import ./article { Article, Paragraph, Position }
-import ./following { Conflict }
+import ./following { Conflict, Corrected }
 import ./graphemes
 import ./legacy
 import ./plain_text
@@ -124,18 +124,19 @@ pub fn Editor.finish_typing(edit self) {
 pub fn Editor.correct(edit self, index: Size, words: [Size], typed: Str) {
   name = unicode.words(plain_text.one_line(typed)).join(" ")
   if plain_text.as_typed(name).is_blank() { return }
-  var corrected = copy @transcripts[index]
-  corrected.edit_value(source => source.give(words, name))
-  if corrected.has_same_speakers(@transcripts[index].value) { return }
+  var source: Transcript = copy @transcripts[index].value
+  source.give(words, name)
+  if source.has_same_speakers(@transcripts[index].value) { return }
 
-  followed = following.article(@article, corrected)
-  if @to_put_back() is some(taken) and following.paragraph(taken, corrected) is none {
+  var corrected = Corrected { current: Frozen.of(source) }
+  followed = corrected.article(@article)
+  if @to_put_back() is some(taken) and corrected.paragraph(taken) is none {
     fail Conflict.taken_out
   }
 
   @past.push(@version())
   @future.clear()
-  (@article, @transcripts[index], @is_in_word) = (followed, corrected, false)
+  (@article, @transcripts[index], @is_in_word) = (followed, corrected.current, false)
   @revision += 1
 }
 
@@ -251,7 +252,11 @@ fn Editor.put_back(edit self) {
 // merging has been undone.
 fn Editor.to_put_back(self) -> Paragraph? {
   var taken: Paragraph = copy (try @clipboard).value
-  for source in @transcripts { taken = try following.paragraph(taken, source) }
+  for current in @transcripts {
+    var corrected = Corrected { current }
+    taken = try corrected.paragraph(taken)
+  }
+
   taken
 }
 

@@ -8,15 +8,13 @@ import ./trimming { Spot }
 // it quotes is notes.
 pub fn updated(quoted: Quotation) -> Quotation? {
   :legacy(some(source)) = quoted.source.reading else return none
-  var kept = List<Size>()
-  for word in quoted.kept.keys().sorted() {
-    for each in gap_in(source.value, quoted, word)..gap_in(source.value, quoted, word + 1) {
-      kept.push(each)
-    }
-  }
 
-  from = gap_in(source.value, quoted, quoted.original.from)
-  said = source.speaker_of[from..gap_in(source.value, quoted, quoted.original.to)]
+  // An edit may have restored an old word such as "a(pause)b", whose halves now have two speakers.
+  kept = spoken(source.value, quoted.source.value, quoted.kept.keys().sorted())
+    .filter(word => source.speaker_of[word] == quoted.speaker)
+
+  from = gap_in(source.value, quoted.source.value, quoted.original.from)
+  said = source.speaker_of[from..gap_in(source.value, quoted.source.value, quoted.original.to)]
   first = from + try said.find_where(speaker => speaker == quoted.speaker)
   last = from + try said.find_last_where(speaker => speaker == quoted.speaker)
   original = Span { from: source.sentence_at(first).from, to: source.sentence_at(last).to }
@@ -33,6 +31,33 @@ pub fn updated(quoted: Quotation) -> Quotation? {
   current
 }
 
+// Returns the words of today's reading, `source`, that are in these words of an old one.
+fn spoken(source: Transcript, reading: Transcript, words: [Size]) -> List<Size> {
+  var found = List<Size>()
+  for word in words {
+    for each in gap_in(source, reading, word)..gap_in(source, reading, word + 1) {
+      found.push(each)
+    }
+  }
+
+  found
+}
+
+// Returns the source for a quotation of these words, or none if two people spoke them. A note is
+// nobody's, so any that an old quotation keeps are counted as its own speaker's.
+pub fn source_for(take reading: Frozen<Transcript>, kept: [Size]) -> Frozen<Transcript>? {
+  :legacy(some(current)) = copy reading.reading else return reading
+  if kept.any(word => word >= reading.words.size) { return none }
+  speakers = spoken(current.value, reading.value, kept).map(word => current.speaker_of[word])
+  speaker = copy speakers.first() else reading.speaker_of[try kept.first()]
+  if speakers.any(other => other != speaker) { return none }
+  if kept.any(word => reading.speaker_of[word] != speaker) {
+    reading.edit_value(own => own.assign(kept, speaker))
+  }
+
+  reading
+}
+
 // Returns where the cursor belongs in `current`, which is `quoted` in today's reading.
 pub fn same_spot(quoted: Quotation, current: Quotation, spot: Spot) -> Spot {
   gap = same_gap(quoted, current, spot.gap)
@@ -46,17 +71,23 @@ pub fn same_spot(quoted: Quotation, current: Quotation, spot: Spot) -> Spot {
 
 // An original that began or ended with a turn of notes has lost the other people's words beside it.
 fn same_gap(quoted: Quotation, current: Quotation, gap: Size) -> Size {
-  gap_in(current.source.value, quoted, gap).clamp(current.original.from, current.original.to)
+  gap_in(current.source.value, quoted.source.value, gap)
+    .clamp(current.original.from, current.original.to)
 }
 
-fn gap_in(source: Transcript, quoted: Quotation, gap: Size) -> Size {
-  source.words.partition_point(word => quoted.source.position_of(word) < gap)
+fn gap_in(source: Transcript, reading: Transcript, gap: Size) -> Size {
+  source.words.partition_point(word => reading.position_of(word) < gap)
 }
 
 // The first version ended some sentences too soon, so its originals may need widening.
 pub fn complete_original(edit quoted: Quotation) {
   current = updated(quoted) else return
-  from = quoted.source.position_of(current.source.words[current.original.from])
-  last = quoted.source.position_of(current.source.words[current.original.to - 1])
-  quoted.widen(Span { from, to: last + 1 })
+  quoted.widen(same_span(quoted, current, current.original))
+}
+
+// Returns the words of `quoted` that hold some words of `current`, which is it in today's reading.
+pub fn same_span(quoted: Quotation, current: Quotation, span: Span) -> Span {
+  from = quoted.source.position_of(current.source.words[span.from])
+  last = quoted.source.position_of(current.source.words[span.to - 1])
+  Span { from, to: last + 1 }
 }

@@ -1,7 +1,7 @@
 // Stories as the first version saved them. It counted a transcriber's notes as words.
 import ./checker
 import ./ending { Ending }
-
+import ./following { Conflict }
 import ./story { Story }
 import ./transcript { Turn }
 import ./writer { Writer }
@@ -166,4 +166,50 @@ test "an old quotation's ending is mended by typing it again" {
     opened("ANA: To Acme Inc.", [Saved { original: (0, 3), kept: [0, 1, 2], ending: :comma }])
   writing.press("\t{writer.right.repeat(3)},")
   expect writing.printed() == "“To Acme Inc.,”"
+}
+
+test "an old quotation follows its words, and takes its notes with it" {
+  with_first = Saved { original: (0, 3), kept: [0, 1, 2] }
+  with_second = Saved { original: (2, 6), kept: [2, 3, 4, 5] }
+  var writing = opened(leak, [with_first, with_second])
+  printed = "“It leaked. (pause)”\n\n“(pause) We fixed it.”"
+  writing.correct([2, 3, 4], "Bo")
+  if each(false, true) { writing = reopened(writing) }
+  expect writing.printed() == printed
+  expect writing.sheet().contains("Paragraph 1 · ANA, ")
+  expect writing.sheet().contains("Paragraph 2 · Bo (in the file: ANA), ")
+  expect writing.sheet().count(">Bo (in the file: ANA):</span>") == 2
+
+  writing.press("\t\t{writer.restore_original}")
+  expect writing.printed() == "“It leaked. (pause)”\n\n“We fixed it.”"
+}
+
+test "an old quotation's warnings follow a correction, and follow it back" {
+  speech = "ANA: I would not say [pause]\nBO: it was dangerous."
+  var writing = opened(speech, [Saved { original: (5, 8), kept: [5, 6, 7] }])
+  writing.correct([4, 5, 6], "ANA")
+  expect writing.warnings() == ["A cut removes “not”."]
+  expect writing.sheet().contains("<del>I would not say (pause)</del>")
+  writing.correct([4, 5, 6], "BO")
+  expect writing.warnings().is_empty() and not writing.sheet().contains("<del>I would")
+}
+
+test "an old quotation can't be split, even inside what it counts as one word" {
+  var writing = opened("ANA: So.(sighs)Yes. Oh.", [Saved { original: (0, 2), kept: [0] }])
+  expect writing.correct([each(0, 1)], "Q") fails Conflict.in_paragraph(1)
+}
+
+test "nor can an edit restore the half of a word that's now someone else's" {
+  var writing = opened("ANA: Well so(sighs)yes.", [Saved { original: (0, 2), kept: [0] }])
+  writing.correct([2], "Q")
+  writing.press("\t{writer.restore_original}")
+  expect reopened(writing).printed() == "“Well so”"
+}
+
+test "an old quotation that's only notes follows a renaming" {
+  speech = each("ANA: [laughs] [sighs] So.", "ANA: [laughs] [sighs]")
+  var writing = opened(speech, [Saved { original: (0, 2), kept: [0, 1] }])
+  writing.correct(List.filled_by(writing.state.editor.transcripts[0].words.size, at => at), "Bo")
+  expect reopened(writing).printed() == "“(laughs) (sighs)”"
+  expect reopened(writing).sheet().contains("Paragraph 1 · Bo (in the file: ANA), ")
 }

@@ -141,7 +141,8 @@ fn Sources.source_of(edit self, saved: SavedQuotation) -> Frozen<Transcript>? {
     return if current.reading is :current { current } else { none }
   }
 
-  @legacy.get_or_insert_by(current.name, () => transcript.legacy_reading(current))
+  reading = @legacy.get_or_insert_by(current.name, () => transcript.legacy_reading(current))
+  legacy.source_for(reading, saved.kept)
 }
 
 fn Sources.read_paragraph(edit self, pieces: [SavedPiece]) -> Paragraph? {

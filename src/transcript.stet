@@ -219,9 +219,11 @@ pub fn Transcript.renamed(self, name: Str) -> Transcript { Transcript { ..self, 
 
 pub fn legacy_reading(source: Frozen<Transcript>) -> Frozen<Transcript> {
   if source.reading is not :current { return source }
-  Frozen.of(Transcript.new(source.name, source.turns.value, :legacy(source)) catch _ {
+  uncorrected = Transcript.new(source.name, source.turns.value, :legacy(source)) catch _ {
     panic("it has at least the words of today's reading")
-  })
+  }
+
+  Frozen.of(uncorrected.with_speakers_of(source))
 }
 
 pub fn Transcript.turn_of(self, word: Size) -> read Turn { @turns[@words[word].turn] }

@@ -35,6 +35,9 @@ pub fn Writer.press(edit self, keys: Str) {
   _ = @screen()
 }
 
+// Gives some words of the first transcript to a speaker, without the keys.
+pub fn Writer.correct(edit self, words: [Size], name: Str) { @state.editor.correct(0, words, name) }
+
 pub fn Writer.screen(edit self) -> Text {
   @session.render((edit provider) => with ui.View = edit provider { view.show(edit @state) }).text()
 }
