@@ -46,6 +46,7 @@ pub fn App.apply(edit self, command: Command) {
 
 pub fn App.open_picker(edit self) {
   @editor.finish_typing()
+  @browser.picker.update(@editor.transcripts)
   if @editor.quotation() is some(quoted) and @editor.cursor.inside is some(spot) {
     @browser.picker.show_source_of(quoted, spot.gap)
   }
@@ -65,4 +66,38 @@ pub fn App.quote_selection(edit self) {
   }
 
   @close_picker()
+}
+
+// Gives some words of the transcript that's shown to the speaker with this name.
+pub fn App.correct(edit self, words: [Size], name: Str) {
+  revision = @editor.revision
+  @editor.correct(@browser.picker.shown, words, name) catch conflict {
+    @announce(conflict.message())
+    return
+  }
+
+  if @editor.revision == revision { return @announce("Nothing has changed.") }
+  @browser.picker.clear_mark()
+  @browser.picker.update(@editor.transcripts)
+}
+
+// A transcript hides the article, so writing that was undone there could be lost unnoticed.
+pub fn App.undo_correction(edit self) {
+  if not @editor.undoes_correction() {
+    return @announce("There's no correction to undo. Other edits are undone in the article.")
+  }
+
+  @editor.undo()
+  @browser.picker.update(@editor.transcripts)
+  @announce("Undid a correction.")
+}
+
+pub fn App.redo_correction(edit self) {
+  if not @editor.redoes_correction() {
+    return @announce("There's no correction to redo. Other edits are redone in the article.")
+  }
+
+  @editor.redo()
+  @browser.picker.update(@editor.transcripts)
+  @announce("Redid a correction.")
 }

@@ -144,6 +144,20 @@ fn Editor.version(self) -> Frozen<Version> {
   Frozen.of(Version { article: @article, transcripts: @transcripts, cursor: @cursor })
 }
 
+pub fn Editor.undoes_correction(self) -> Bool {
+  @past.last() is some(earlier) and @has_other_speakers(earlier.value)
+}
+
+pub fn Editor.redoes_correction(self) -> Bool {
+  @future.last() is some(later) and @has_other_speakers(later.value)
+}
+
+fn Editor.has_other_speakers(self, version: Version) -> Bool {
+  any at in 0..@transcripts.size {
+    not @transcripts[at].has_same_speakers(version.transcripts[at].value)
+  }
+}
+
 pub fn Editor.undo(edit self) {
   earlier = @past.pop() else return
   @future.push(@version())

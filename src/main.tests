@@ -52,6 +52,31 @@ test "a story is reopened with its links, even if its transcript has changed" wi
   })
 }
 
+test "a correction is saved, and naming its file again keeps it" with scenarios {
+  on_machine(() => {
+    write_file("bo.txt", "Speaker 1: I would not say\nSpeaker 3: it was dangerous.")
+    first = open("dam bo.txt")
+    press(first, "\x14/dangerous\r\r", "Source: Speaker 3")
+    wait(1500ms)
+    press(first, "\x14s\rAna\r\x1b[B\rANA\r", "Ana, 7 words")
+    press(first, "\x1a", "Speaker 3, 3 words")
+    press(first, "\x19", "Ana, 7 words")
+    if each(true, false) {
+      close(first)
+    } else {
+      wait(1500ms)
+      power_loss()
+      wait(1s)
+    }
+
+    second = open("dam bo.txt")
+    press(second, "", "A cut removes “not”.")
+    press(second, "\x14", "transcript 1 of 1")
+    close(second)
+    expect read_file("dam/fact-check.html")?.contains("Ana (in the file: Speaker 3)") == true
+  })
+}
+
 test "the article and its sheet are written at Ctrl-S, and again on the way out" with scenarios {
   on_machine(() => {
     process = open("dam ana.txt")

@@ -29,6 +29,17 @@ pub fn Picker.selection(self) -> Span {
 // Only the words of this word's speaker are quoted.
 pub fn Picker.anchor(self) -> Size { @mark else @word }
 
+pub fn Picker.highlighted(self) -> List<Size> {
+  @transcript().words_by(@transcript().speaker_of[@anchor()], @selection())
+}
+
+// Shows the same transcripts with other speakers.
+pub fn Picker.update(edit self, take transcripts: List<Frozen<Transcript>>) {
+  require transcripts.size == @transcripts.size
+
+  @transcripts = transcripts
+}
+
 pub fn Picker.pull(self) -> Quotation {
   Quotation.pull(@transcripts[@shown], @anchor(), @selection())
 }

@@ -1,25 +1,38 @@
-// The screen on which words are chosen from a transcript.
+// The screen on which words are chosen from a transcript, and its speakers are put right.
 import extra/term_ui as ui
 import extra/tui { Key, Style }
 import ./excerpt { Role }
 import ./flow { Row, Window }
 import ./picker { Picker }
 import ./quotation { Quotation }
+import ./speaker_list
 import ./styles
+import ./transcript { Span }
 
 // The cursor in the transcripts, and the phrase that it's looking for.
 pub data Browser {
   picker: Picker,
   phrase: Text = "",
   is_searching: Bool = false,
+  // The row that's chosen, while the speakers are listed.
+  speaker_row: Size? = none,
+  // What's been typed, while a name is being asked for.
+  name: Text? = none,
   notice: Text = "",
 }
 
-pub type Outcome = chosen | canceled
+// `named` asks for some words of the transcript to be given to a speaker.
+pub type Outcome = chosen | canceled | named(words: List<Size>, name: Text) | undo | redo
 
 const help = [
   "Enter quote the highlight   Space start or drop a selection   , . by sentence",
   "/ find   n find again   Tab next transcript   Esc back to the article",
+  "s speakers   g give the highlight to a speaker   ^Z, ^Y undo, redo a correction",
+]
+
+const speakers_help = [
+  "Up, Down choose   Enter rename   Esc back to the transcript",
+  "A name that's already here merges the two.   ^Z undo   ^Y redo",
 ]
 
 // `open` is the quotation that the chosen words will be added to, if they won't make a new one.
@@ -27,32 +40,66 @@ pub fn show(edit browser: Browser, open: read Quotation?) -> Outcome? {
   var outcome: Outcome? = none
   picker = copy browser.picker
   ui.row(style: styles.bar, () => {
-    purpose = if open is none { "Quote from" } else { "Add to the quotation from" }
+    purpose = if browser.speaker_row is not none {
+      "Speakers in"
+    } else if open is none {
+      "Quote from"
+    } else {
+      "Add to the quotation from"
+    }
+
     ui.label(" {purpose} {picker.transcript().name}", width: :fill)
     ui.label("transcript {picker.shown + 1} of {picker.transcripts.size} ")
   })
 
   ui.with_size((columns, rows) => {
-    ui.canvas(
-      (edit frame) => window(browser.picker, open, columns, rows).draw_with_cursor(edit frame)
-    )
-    if browser.is_searching { return }
+    if browser.speaker_row is some(row) {
+      chosen = speaker_list.show(picker.transcript(), row)
+      if browser.name is none { browser.speaker_row = chosen }
+    } else {
+      ui.canvas(
+        (edit frame) => window(browser.picker, open, columns, rows).draw_with_cursor(edit frame)
+      )
+    }
+
+    if browser.is_searching or browser.name is not none { return }
     ui.intercept_keys(event => {
-      :key(key, :plain) = event else return false
       browser.notice = ""
-      outcome = press(edit browser, key, columns, rows)
+      match event {
+        :key(:char('z'), :ctrl) => outcome = :undo
+        :key(:char('y'), :ctrl) => outcome = :redo
+        :key(key, :plain) if browser.speaker_row is not none =>
+          return press_in_list(edit browser, key)
+        :key(key, :plain) => outcome = press(edit browser, key, columns, rows)
+        else => return false
+      }
+
       true
     })
   })
 
   if browser.is_searching {
     search_line(edit browser)
+  } else if browser.name is not none {
+    outcome = name_line(edit browser) else outcome
   } else {
     ui.label(" {browser.notice}", style: styles.notice)
   }
 
-  for line in help { ui.label(" {line}", style: styles.muted) }
+  keys = if browser.speaker_row is none { help[..] } else { speakers_help[..] }
+  for line in keys { ui.label(" {line}", style: styles.muted) }
   outcome
+}
+
+// Returns false for a key that's left to the list.
+fn press_in_list(edit browser: Browser, key: Key) -> Bool {
+  match key {
+    :enter => browser.name = ""
+    :escape => browser.speaker_row = none
+    else => return false
+  }
+
+  true
 }
 
 fn press(edit browser: Browser, key: Key, columns: Size, rows: Size) -> Outcome? {
@@ -74,6 +121,8 @@ fn press(edit browser: Browser, key: Key, columns: Size, rows: Size) -> Outcome?
     :char(' ') => picker.toggle_mark()
     :char('/') => (browser.phrase, browser.is_searching) = ("", true)
     :char('n') => find(edit browser)
+    :char('s') => browser.speaker_row = 0
+    :char('g') => browser.name = ""
     else => {}
   }
 
@@ -100,6 +149,24 @@ fn search_line(edit browser: Browser) {
   })
 
   if ui.is_pressed(:escape) { browser.is_searching = false }
+}
+
+// Asks who said the highlighted words, or all of those of the speaker who is chosen in the list.
+fn name_line(edit browser: Browser) -> Outcome? {
+  var is_entered = false
+  ui.row(() => {
+    prompt = if browser.speaker_row is none { "Speaker's name" } else { "New name" }
+    ui.label(" {prompt}: ", style: styles.notice)
+    if edit browser.name is some(typed) { is_entered = ui.text_input("name", edit typed) }
+  })
+
+  if ui.is_pressed(:escape) { browser.name = none }
+  if not is_entered { return none }
+  name = try browser.name.take()
+  row = browser.speaker_row else return :named(browser.picker.highlighted(), name)
+  source = browser.picker.transcript()
+  speaker = speaker_list.entries(source)[row].speaker
+  :named(source.words_by(speaker, Span { from: 0, to: source.words.size }), name)
 }
 
 fn find(edit browser: Browser) {

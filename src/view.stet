@@ -24,6 +24,9 @@ pub fn show(edit state: App) {
     match picker_view.show(edit state.browser, state.editor.quotation()) {
       some(:chosen) => state.quote_selection()
       some(:canceled) => state.close_picker()
+      some(:named(words, name)) => state.correct(words, name)
+      some(:undo) => state.undo_correction()
+      some(:redo) => state.redo_correction()
       none => {}
     }
   } else {

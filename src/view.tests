@@ -194,6 +194,9 @@ test "Up and Down keep their column, and Home and End go along the row" {
 
 const any_keys: List<Text> = [
   "a",
+  "s",
+  "ga\r",
+  "\x1b",
   " ",
   "not ",
   "\u{301}",
