@@ -2,7 +2,8 @@
 """Edits a book-length story in the built program, $PROGRAM, and checks what it exports.
 
 The transcript has 200,000 words, 6,000 notes and 2,000 times. The article has 50,000 words and 300
-quotations, one of which joins the two ends of the transcript.
+quotations, one of which joins the two ends of the transcript. Its speakers are then corrected, and as
+many words are read from Otter's layout and from 22,000 cues.
 """
 import fcntl
 import os
@@ -15,13 +16,21 @@ import threading
 import time
 
 RIGHT, DELETE, END = "\x1b[C", "\x1b[3~", "\x1b[F"
-TRANSCRIPTS, SAVE, QUIT = "\x14", "\x13", "\x11"
+TRANSCRIPTS, SAVE, QUIT, UNDO, REDO = "\x14", "\x13", "\x11", "\x1a", "\x19"
 
 with open("long.txt", "w") as file:
     for turn in range(2000):
         file.write(f"[{turn * 9}:00] Q: What about item{turn} then?\nQ: [coughs]\n")
         file.write(f"ANA: Well item{turn} was [pause] not ready (laughs).")
         file.write(" We looked at it again and again all year long." * 9 + " Sorry.\n")
+
+with open("otter.txt", "w") as otter, open("zoom.vtt", "w") as zoom:
+    zoom.write("WEBVTT\n")
+    for cue in range(22000):
+        name, minute = f"Speaker {cue // 11 % 5}", f"{cue // 60}:{cue % 60:02}"
+        speech = f"Look: we saw item{cue} again and again all year."
+        otter.write(f"{name}  {minute}\n{speech}\n\n")
+        zoom.write(f"\n{cue}\n{minute}.000 --> {minute}.900\n{name}: {speech}\n")
 
 
 class Editor:
@@ -82,6 +91,9 @@ editor.quit()
 
 editor = Editor("story")
 editor.step("cut", "\t" + RIGHT * 3 + DELETE)
+editor.step("20 corrections", TRANSCRIPTS + "/what about\rgSam\r" * 20)
+editor.step("rename", "s\x1b[B\rAna Ruiz\r")
+editor.step("undo and redo", UNDO * 21 + REDO * 21)
 editor.quit()
 
 with open("story/article.txt") as file:
@@ -90,4 +102,17 @@ assert article.count("decided nothing") == 5000
 assert "“Well item0 was … ready.”" in article and "“Well item298 was not ready.”" in article
 assert "“Well item0 was not ready. [a long time after it] … Sorry.”" in article, article[-300:]
 with open("story/fact-check.html") as file:
-    assert file.read().count("<section>") == 300
+    sheet = file.read()
+assert sheet.count("<section>") == 300 and sheet.count("· Ana Ruiz (in the file: ANA), ") == 300
+assert "Sam (in the file: Q):</span> What about item20 then?" in sheet
+
+started = time.monotonic()
+editor = Editor("story", "otter.txt", "zoom.vtt")
+print(f"two more transcripts: {time.monotonic() - started:.2f} s")
+for _ in range(2):
+    editor.step("quote from a machine", f"{TRANSCRIPTS}\t/item21999\rgBo\r\r")
+editor.quit()
+with open("story/fact-check.html") as file:
+    sheet = file.read()
+assert sheet.count("<q>“Look: we saw item21999 again and again all year.”</q>") == 2
+assert sheet.count("· Bo (in the file: Speaker 4), ") == 2
