@@ -36,6 +36,17 @@ pub fn Transcript.words_by(self, speaker: Size, span: Span) -> List<Size> {
 
 // Gives words to the speaker with this name, who may be new.
 pub fn Transcript.give(edit self, words: [Size], name: Str) {
+  // Those words get that name, no other word changes hands, and nothing from the file is touched.
+  claim every word in words {
+    unicode.name_key(@speakers[@speaker_of[word]]) == unicode.name_key(name)
+  }
+
+  claim every word in 0..@words.size {
+    if not words.has(word) { @speaker_of[word] == (old @speaker_of)[word] }
+  }
+
+  claim identical(@turns, old @turns) and identical(@words, old @words)
+
   speaker = @position_of_name(name) else @speakers.size
   if speaker == @speakers.size { @speakers.push(name) }
   if @speaker_named(name) is none { @speakers[speaker] = name }
@@ -103,11 +114,24 @@ pub fn Transcript.corrections(self) -> List<Correction> {
   found.filter(each => not each.words.is_empty())
 }
 
+spec fn Transcript.is_by_one_speaker(self, remark: Remark) -> Bool {
+  every token in remark.tokens {
+    if token is :word(word) { @speaker_of.get(word) == remark.speaker }
+  }
+}
+
 // Returns some of a turn's words and notes, split wherever their speaker changes.
 pub fn Transcript.remarks(self, turn: Size, span: Span) -> List<Remark> {
+  require span.to <= @words.size
+
+  // No word is put under anyone but its speaker.
+  claim every remark in result { @is_by_one_speaker(remark) }
+
   first = if span.from < span.to { @speaker_of[span.from] } else { @speaker_of_notes(turn) }
   var remarks = List<Remark>(), open = Remark { speaker: first, tokens: [] }
   for token in @tokens(turn, span) {
+    invariant @is_by_one_speaker(open) and every remark in remarks { @is_by_one_speaker(remark) }
+
     if token is :word(word) and @speaker_of[word] != open.speaker {
       remarks.push(replace(edit open, Remark { speaker: @speaker_of[word], tokens: [] }))
     }

@@ -122,6 +122,19 @@ pub fn Editor.finish_typing(edit self) {
 // Gives some words of the transcript at `index` to the speaker with this name. Fails with a
 // Conflict, and then changes nothing.
 pub fn Editor.correct(edit self, index: Size, words: [Size], typed: Str) {
+  claim following.is_same_article(@article, old @article)
+  claim if @revision != old @revision {
+    every paragraph in @article.paragraphs {
+      following.is_up_to_date(paragraph.value, @transcripts[index].value)
+    }
+  }
+
+  claim if @revision == old @revision { identical(self, old self) }
+  claim if fails { @revision == old @revision }
+  claim @transcripts.size == (old @transcripts).size and every at in 0..@transcripts.size {
+    if at != index { identical(@transcripts[at], (old @transcripts)[at]) }
+  }
+
   name = unicode.words(plain_text.one_line(typed)).join(" ")
   if plain_text.as_typed(name).is_blank() { return }
   var source: Transcript = copy @transcripts[index].value

@@ -31,8 +31,37 @@ fn Corrected.source_for(edit self, quoted: Quotation) -> Frozen<Transcript>? {
   legacy.source_for(reading, quoted.kept.keys().sorted())
 }
 
+// Whether they have the same prose, and quotations that print alike.
+pub spec fn is_same_paragraph(a: Paragraph, b: Paragraph) -> Bool {
+  a.text == b.text
+    and a.quotations.size == b.quotations.size
+    and every at in 0..a.quotations.size { a.quotations[at].has_same_print(b.quotations[at].value) }
+}
+
+pub spec fn is_same_article(a: Article, b: Article) -> Bool {
+  a.paragraphs.size == b.paragraphs.size and every at in 0..a.paragraphs.size {
+    is_same_paragraph(a.paragraphs[at].value, b.paragraphs[at].value)
+  }
+}
+
+// Whether each new quotation from this transcript is by one person, as its speakers now stand.
+pub spec fn is_up_to_date(paragraph: Paragraph, source: Transcript) -> Bool {
+  every quoted in paragraph.quotations {
+    if quoted.source.name == source.name and quoted.source.reading is :current {
+      every word in quoted.kept { source.speaker_of.get(word) == quoted.speaker }
+    }
+  }
+}
+
 // Fails with a Conflict.
 pub fn Corrected.article(edit self, written: Article) -> Article {
+  claim if succeeds { is_same_article(result, written) }
+  claim if succeeds {
+    every paragraph in result.paragraphs { is_up_to_date(paragraph.value, @current.value) }
+  }
+
+  claim identical(@current, old @current)
+
   var after = copy written
   for index, before in written.paragraphs {
     if before.quotations.is_empty() { continue }
@@ -47,6 +76,12 @@ pub fn Corrected.article(edit self, written: Article) -> Article {
 
 // Returns none if one of its quotations would have two speakers.
 pub fn Corrected.paragraph(edit self, before: Paragraph) -> Paragraph? {
+  claim if result is some(after) {
+    is_same_paragraph(after, before) and is_up_to_date(after, @current.value)
+  }
+
+  claim identical(@current, old @current)
+
   var after = copy before
   for at, quoted in before.quotations {
     if not @affects(quoted.value) { continue }
@@ -57,6 +92,10 @@ pub fn Corrected.paragraph(edit self, before: Paragraph) -> Paragraph? {
 }
 
 fn followed(before: Quotation, source: Frozen<Transcript>) -> Quotation? {
+  claim if result is some(after) {
+    after.has_same_print(before) and identical(after.source, source)
+  }
+
   var after = try before.moved_to(source)
   after.widen(with_trimmed_sentences(before, after.original))
   if legacy.updated(after) is none {

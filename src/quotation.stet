@@ -73,6 +73,15 @@ pub fn Quotation.moved_to(self, take source: Frozen<Transcript>) -> Quotation? {
   require (source.reading is :current) == (@source.reading is :current)
   require every word in @kept { source.words[word].text == @source.words[word].text }
 
+  // It's refused just if its words have two speakers, and otherwise it prints as it did.
+  claim (result is none) == any word in @kept {
+    any other in @kept { source.speaker_of[word] != source.speaker_of[other] }
+  }
+
+  claim if result is some(moved) {
+    moved.has_same_print(self) and identical(moved.source, old source)
+  }
+
   first = @kept.keys()[0]
   speaker = source.speaker_of[first]
   var from = first, to = first + 1
@@ -203,6 +212,15 @@ pub fn Quotation.set_addition(edit self, gap: Size, take text: Addition) {
 
 pub fn Quotation.clear_additions(edit self) { @added.clear() }
 
+// Whether they have the same words, additions and ending, which `prints_alike` shows is enough.
+pub spec fn Quotation.has_same_print(self, other: Quotation) -> Bool {
+  identical(@kept, other.kept)
+    and identical(@added, other.added)
+    and @ending == other.ending
+    and (@source.reading is :current) == (other.source.reading is :current)
+    and every word in @kept { @source.words[word].text == other.source.words[word].text }
+}
+
 // Compares two versions of one quotation, without reading through their transcript.
 pub fn Quotation.has_same_edits(self, other: Quotation) -> Bool {
   @kept == other.kept and @added == other.added and @ending == other.ending
@@ -210,6 +228,42 @@ pub fn Quotation.has_same_edits(self, other: Quotation) -> Bool {
 
 spec fn has_part(parts: [Part], kind: PartKind, from: Int) -> Bool {
   parts.any(part => part.kind == kind and part.from == from)
+}
+
+// The parts that begin before `end`. They don't depend on the original, or on who spoke.
+spec fn parts_before(kept: Set<Size>, added: Map<Size, Addition>, end: Int) -> [Part] {
+  decreases max(end, 0)
+
+  gap = Size.of(end - 1) else return []
+  next = Size.of(end) else gap
+  before = parts_before(kept, added, gap)
+  if not added.has(gap) and not kept.has(gap) { return before }
+  cut: [Part] = if before.last()?.to is some(from) and from < gap {
+    [Part { kind: :ellipsis, from, to: gap }]
+  } else {
+    []
+  }
+
+  addition: [Part] = if added.has(gap) {
+    [Part { kind: :addition, from: gap, to: gap }]
+  } else {
+    []
+  }
+
+  word: [Part] = if kept.has(gap) { [Part { kind: :word, from: gap, to: next }] } else { [] }
+  before + cut + addition + word
+}
+
+proof fn no_parts_between(kept: Set<Size>, added: Map<Size, Addition>, from: Size, to: Int) {
+  require from <= to <= 1 << 56
+  require every gap: Size {
+    if from <= gap < to { not kept.has(gap) and not added.has(gap) }
+  }
+
+  claim parts_before(kept, added, to) == parts_before(kept, added, from)
+  decreases to
+
+  if from < to { no_parts_between(kept, added, from, to - 1) }
 }
 
 // Returns what's printed between the quotation marks. The editor and the exports all draw from
@@ -247,8 +301,12 @@ pub fn Quotation.parts(self) -> List<Part> {
   claim every word in @kept { has_part(result, :word, word) }
   claim every gap, _ in @added { has_part(result, :addition, gap) }
 
+  claim result == parts_before(@kept, @added, @original.to + 1)
+
   var parts = List<Part>()
+  proof no_parts_between(@kept, @added, 0, @original.from)
   for gap in @original.from..@original.to + 1 {
+    invariant parts == parts_before(@kept, @added, gap)
     invariant every word in @kept {
       if word < gap { has_part(parts, :word, word) }
     }
@@ -313,4 +371,16 @@ pub fn restoring_undoes_a_cut(before: Quotation, word: Size) -> ProofOnly<Bool> 
   after.cut(word)
   after.restore(Span { from: word, to: word + 1 })
   proof_only(after.kept == before.kept and after.added == before.added)
+}
+
+// Who spoke, and how far the original reaches, make no difference to what's printed.
+pub proof fn prints_alike(a: Quotation, b: Quotation) {
+  require a.has_same_print(b)
+  claim a.printed_parts() == b.printed_parts()
+  claim a.text() == b.text()
+
+  end = max(a.original.to, b.original.to) + 1
+  no_parts_between(a.kept, a.added, a.original.to + 1, end)
+  no_parts_between(b.kept, b.added, b.original.to + 1, end)
+  prove a.parts() == b.parts()
 }

@@ -102,6 +102,12 @@ fn start_of(prose: Str) -> Str {
 
 // Returns a speaker's name, and the file's too if it gave their turn to someone else.
 fn credit(name: Str, turn: Turn) -> Text {
+  claim if unicode.name_key(name) == unicode.name_key(turn.speaker) {
+    result == name
+  } else {
+    result == "{name} (in the file: {turn.speaker})"
+  }
+
   if unicode.name_key(name) == unicode.name_key(turn.speaker) { return name }
   "{name} (in the file: {turn.speaker})"
 }

@@ -109,6 +109,17 @@ pub fn Transcript.new(
   var all_notes = List<Note>(), stamps = List<Stamp>()
   var speaker_of = List<Size>(), file_speaker_of = List<Size>()
   for index, turn in turns {
+    invariant speaker_of.size == words.size
+    invariant every key, at in speaker_by_key {
+      at < speakers.size and unicode.name_key(speakers[at]) == key
+    }
+
+    invariant every at, word in words {
+      word.turn < index
+        and speaker_of[at] < speakers.size
+        and unicode.name_key(speakers[speaker_of[at]]) == unicode.name_key(turns[word.turn].speaker)
+    }
+
     speaker = speaker_by_key.get_or_insert(unicode.name_key(turn.speaker), speakers.size)
     if speaker == speakers.size { speakers.push(turn.speaker) }
     file_speaker_of.push(speaker)
@@ -244,6 +255,10 @@ pub fn Transcript.turn_span(self, turn: Size) -> Span {
 
 // Returns some of a turn's words, with the turn's notes that came among them or at either end.
 pub fn Transcript.tokens(self, turn: Size, span: Span) -> List<Token> {
+  claim every token in result {
+    if token is :word(word) { span.from <= word < span.to }
+  }
+
   var tokens = List<Token>()
   var next = @notes.partition_point(note => (note.turn, note.gap) < (turn, span.from))
   for gap in span.from..=span.to {
