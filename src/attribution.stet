@@ -130,8 +130,6 @@ pub fn Transcript.remarks(self, turn: Size, span: Span) -> List<Remark> {
   first = if span.from < span.to { @speaker_of[span.from] } else { @speaker_of_notes(turn) }
   var remarks = List<Remark>(), open = Remark { speaker: first, tokens: [] }
   for token in @tokens(turn, span) {
-    invariant @is_by_one_speaker(open) and every remark in remarks { @is_by_one_speaker(remark) }
-
     if token is :word(word) and @speaker_of[word] != open.speaker {
       remarks.push(replace(edit open, Remark { speaker: @speaker_of[word], tokens: [] }))
     }

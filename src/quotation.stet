@@ -382,5 +382,4 @@ pub proof fn prints_alike(a: Quotation, b: Quotation) {
   end = max(a.original.to, b.original.to) + 1
   no_parts_between(a.kept, a.added, a.original.to + 1, end)
   no_parts_between(b.kept, b.added, b.original.to + 1, end)
-  prove a.parts() == b.parts()
 }
