@@ -99,6 +99,14 @@ test "a quotation that's been taken out counts, and follows its words" {
   expect writing.printed() == "“Who knew?”" and writing.panel().starts_with(" Q, ana.txt line 1")
 }
 
+test "a refusal stays on the screen until the next plain key" {
+  var writing = quoting(leak, 0, 7)
+  writing.press("{transcripts}gQ\r\x0c")
+  expect writing.screen().contains("Refused")
+  writing.press(right)
+  expect not writing.screen().contains("Refused")
+}
+
 test "g gives just what's highlighted, which is one speaker's" {
   var writing = Writer.new("ANA: It is not\nQ: Mm.\nANA: safe. Sorry.")
   writing.press("{transcripts}{each("", " {right.repeat(4)}")}gBo\r")

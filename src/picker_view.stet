@@ -64,7 +64,7 @@ pub fn show(edit browser: Browser, open: read Quotation?) -> Outcome? {
 
     if browser.is_searching or browser.name is not none { return }
     ui.intercept_keys(event => {
-      browser.notice = ""
+      if event is :key(_, :plain) { browser.notice = "" }
       match event {
         :key(:char('z'), :ctrl) => outcome = :undo
         :key(:char('y'), :ctrl) => outcome = :redo
