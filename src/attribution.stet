@@ -45,6 +45,10 @@ pub fn Transcript.give(edit self, words: [Size], name: Str) {
     if not words.has(word) { @speaker_of[word] == (old @speaker_of)[word] }
   }
 
+  claim @speakers.size >= (old @speakers).size and every at, before in old @speakers {
+    unicode.name_key(@speakers[at]) == unicode.name_key(before)
+  }
+
   claim identical(@turns, old @turns) and identical(@words, old @words)
 
   speaker = @position_of_name(name) else @speakers.size
