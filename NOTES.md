@@ -8,6 +8,8 @@
   to Ana changes nothing.
 - **What about text between cues?** It isn't a cue's, but dropping it could hide a cut. So the file
   is refused, naming the line.
+- **Does a sentence in capitals reach back to the line above?** Only its own line is looked at, so
+  "EPA: no" after a line that ends "I told the" is refused. It looks just like someone breaking in.
 
 ## Rules that must always hold
 1. Nobody is quoted as saying what they didn't. Every word outside brackets is in the transcript, in
