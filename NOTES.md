@@ -1,15 +1,12 @@
 # Notes
 
 ## Open questions about the spec
-- **What if an undo would split a quotation that's been taken out?** That happens if I merge two
-  speakers, quote across them, take it out and undo as far as the merge. The undo works, and Ctrl-U
-  is refused until those words have one speaker again.
-- **Should renaming change a name's case?** A name in any case means that speaker, so renaming ANA
-  to Ana changes nothing.
-- **What about text between cues?** It isn't a cue's, but dropping it could hide a cut. So the file
-  is refused, naming the line.
-- **Does a sentence in capitals reach back to the line above?** Only its own line is looked at, so
-  "EPA: no" after a line that ends "I told the" is refused. It looks just like someone breaking in.
+- **Should Ctrl-F change what someone is quoted as saying?** It's asked to replace every match, but
+  swapping a quoted word would break rule 1. It could cut the word and bracket the new one, as in
+  “5 … [percent]”, but that would mark up quotations that I can't see. So those matches are left,
+  and I'm told how many there are and where.
+- **Is a cursor just before a match at it?** It's drawn on the match's first character, so it goes to
+  the end of the replacement.
 
 ## Rules that must always hold
 1. Nobody is quoted as saying what they didn't. Every word outside brackets is in the transcript, in
@@ -25,6 +22,8 @@
 7. No correction of a speaker, or undoing of one, changes how a quotation prints or leaves it quoting
    two speakers.
 8. The sheet never hides whom the file gave any words that it shows.
+9. One Ctrl-Z undoes a whole replacement, and one Ctrl-Y redoes it.
+10. The number that I'm told is the number of replacements that were made.
 
 ## Other rules
 Quotations
@@ -66,6 +65,24 @@ Quotations
 - The panel has up to four rows for warnings. If they need more, its last row says how many aren't
   shown in full, and the sheet has them all.
 
+Replacing
+- Ctrl-F asks what to find and what to put in its place, replaces the matches, and says how many, as
+  in `Replaced 3.` An empty replacement deletes them. It's saved like any edit.
+- A match is exactly what I typed, within one paragraph as it's printed. It never begins or ends
+  between two letters or digits, and an accent is part of its letter. Matches are taken from left to
+  right and don't overlap, and what's put in isn't searched again.
+- Only my own words are replaced: prose, even in quotation marks that I typed, and what's inside a
+  quotation's brackets. A match that takes in a linked quotation's spoken words or its marks is left,
+  and so is one in brackets if the replacement has a bracket. I'm told how many were left, and in
+  which paragraphs as the sheet numbers them.
+- Replacing in brackets is a finished edit of that quotation. Words that now repeat a cut are
+  restored, spaces are evened out and empty brackets go.
+- Escape at either question, or an empty first answer, changes nothing. Nor does finding no match,
+  which I'm told. Replacing words with themselves counts as an edit.
+- The cursor stays beside the text that it was at. If that was replaced, it goes to the end of the
+  replacement.
+- What I've taken out with Ctrl-K is left as it is.
+
 Transcripts with a name and a colon before each turn
 - A line names a speaker if what's before its colon is capitalized, or is a name that's been used.
   Names are compared without case, and otherwise have to be spelled alike to be one speaker.
@@ -103,11 +120,14 @@ Otter's files and captions
   colon on the cue's first line. A cue with no name is the last speaker's, or else UNKNOWN's.
 - A cue's line that begins with `>>`, or a dash and a space, is refused. So is a cue that begins
   like "No. Bo:", where a sentence ends before a speaker's name or capitals.
-- After the first cue, text that's in no cue and no NOTE, STYLE or REGION block is refused. So is a
-  cue with no blank line between it and another cue or one of those blocks.
+- After the first cue, text that's in no cue and no NOTE, STYLE or REGION block is refused, naming the
+  line, since dropping it could hide a cut. So is a cue with no blank line between it and another cue
+  or one of those blocks.
 - In both layouts any other colon is speech, unless it follows a speaker's name, or its sentence up
   to there on that line is all capitals. That's refused, and so is a line that may begin a turn but
   has no colon, as above. Notes and `\:` work as in any transcript.
+- A sentence in capitals is judged on its own line, so "EPA: no" is refused even after a line that
+  ends "I told the".
 
 All transcripts
 - A file that has only notes is refused as having no speech. One that's already in a story opens.
@@ -122,8 +142,11 @@ Putting speakers right
 - A name that the transcript has, in any case, means that speaker and keeps its spelling. The file's
   own names always count. Escape or a blank name changes nothing, and other transcripts are never
   affected.
+- Renaming doesn't change a name's case, so renaming ANA to Ana changes nothing.
 - A quotation follows its words to their new speaker. A correction that would leave it with two is
   refused, naming its paragraph as the sheet numbers them. One that Ctrl-U can put back counts too.
+- Undoing a merge works even if it splits a quotation that's been taken out. Ctrl-U is then refused
+  until those words have one speaker again.
 - Sentences, warnings and citations follow at once. A sentence that I pulled and then trimmed away
   stays in the original, whoever it's given to.
 - If a correction makes bracketed words repeat a cut, they stay in brackets until that quotation is
