@@ -41,7 +41,7 @@ pub fn as_typed(text: Str) -> Text {
   unicode.nfc(typed)
 }
 
+pub fn is_word_char(c: Char) -> Bool { unicode.is_letter(c) or unicode.is_digit(c) or is_accent(c) }
+
 // An accent or a vowel sign can be a character of its own, which follows its letter.
-pub fn is_word_char(c: Char) -> Bool {
-  unicode.is_letter(c) or unicode.is_digit(c) or unicode.category(c).label.starts_with("M")
-}
+pub fn is_accent(c: Char) -> Bool { unicode.category(c).label.starts_with("M") }

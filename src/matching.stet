@@ -1,0 +1,61 @@
+// Finds what the writer is looking for in a line of text, and puts something else in its place.
+import unicode
+import ./plain_text
+
+// Neither has a control character, so replacing can't remove or forge a quotation's placeholder.
+pub type Replacement { pub readonly sought: Text, pub readonly substitute: Text }
+  where sought.size > 0
+
+// Returns none if there's nothing to look for.
+pub fn Replacement.of(sought: Str, substitute: Str) -> Replacement? {
+  line = plain_text.one_line(sought)
+  if line.is_empty() { return none }
+  Replacement { sought: line, substitute: plain_text.one_line(substitute) }
+}
+
+// Returns where each match begins. They're taken from left to right, and don't overlap.
+pub fn Replacement.matches(self, text: Str) -> List<Size> {
+  var starts = List<Size>(), from = 0
+  while text.bytes[from..].find_bytes(@sought) is some(distance) {
+    start = from + distance
+    if is_in_word(text, start) or is_in_word(text, start + @sought.size) {
+      from = start + 1
+    } else {
+      starts.push(start)
+      from = start + @sought.size
+    }
+  }
+
+  starts
+}
+
+// Whether `offset` is between two letters or digits. An accent goes with the character before it.
+fn is_in_word(text: Str, offset: Size) -> Bool {
+  var before = unicode.split_suffix_where(text[..offset], plain_text.is_accent).0
+  var after = text[offset..]
+  before.next_back() is some(last)
+    and plain_text.is_word_char(last)
+    and after.next_char() is some(first)
+    and plain_text.is_word_char(first)
+}
+
+// Replaces each match, and returns how many there were.
+pub fn Replacement.apply(self, edit text: Text) -> Size {
+  starts = @matches(text)
+  var replaced = "", from = 0
+  for start in starts {
+    replaced.add(text[from..start])
+    replaced.add(@substitute)
+    from = start + @sought.size
+  }
+
+  text = replaced + text[from..]
+  starts.size
+}
+
+// Returns where a cursor at `offset` belongs once the matches in `text` have been replaced.
+pub fn Replacement.moved(self, text: Str, offset: Size) -> Size {
+  reached = @matches(text).filter(start => start <= offset)
+  last = reached.last() else return offset
+  max(offset, last + @sought.size) + reached.size * (@substitute.size - @sought.size)
+}
