@@ -1,5 +1,6 @@
 // An article is paragraphs of the writer's prose, with linked quotations set into them.
 import unicode
+import ./matching { Replacement }
 import ./plain_text
 import ./quotation { Quotation }
 
@@ -42,6 +43,11 @@ pub fn Paragraph.slice(self, from: Size, to: Size) -> Paragraph {
 
 pub fn Paragraph.set_quotation(edit self, index: Size, take quoted: Quotation) {
   @quotations[index] = Frozen.of(quoted)
+}
+
+// Returns how many matches were replaced.
+pub fn Paragraph.replace_in_prose(edit self, replacement: Replacement) -> Size {
+  replacement.apply(edit @text)
 }
 
 fn Paragraph.quotations_before(self, offset: Size) -> Size { @text[..offset].count(placeholder) }

@@ -5,8 +5,10 @@ import ./article { Article, Paragraph, Position }
 import ./following { Conflict, Corrected }
 import ./graphemes
 import ./legacy
+import ./matching { Replacement }
 import ./plain_text
 import ./quotation { Quotation }
+import ./replacing { Tally }
 import ./retyping
 import ./transcript { Transcript }
 import ./trimming { Spot }
@@ -151,6 +153,20 @@ pub fn Editor.correct(edit self, index: Size, words: [Size], typed: Str) {
   @future.clear()
   (@article, @transcripts[index], @is_in_word) = (followed, corrected.current, false)
   @revision += 1
+}
+
+// However many matches there are, replacing them is one edit.
+pub fn Editor.replace_all(edit self, replacement: Replacement) -> Tally {
+  (replaced, tally) = replacing.in_article(@article, replacement)
+  if tally.replaced == 0 { return tally }
+
+  moved = replacement.moved(@paragraph().text, @cursor.position.offset)
+  @past.push(@version())
+  @future.clear()
+  (@article, @is_in_word) = (replaced, false)
+  @cursor.position.offset = graphemes.boundary(@paragraph().text, moved)
+  @revision += 1
+  tally
 }
 
 fn Editor.version(self) -> Frozen<Version> {

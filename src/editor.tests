@@ -22,11 +22,18 @@ fn Editor.press(edit self, keys: Str) {
   }
 }
 
-fn after(keys: Str) -> Text {
+fn Editor.swap(edit self, sought: Str, substitute: Str) -> Text {
+  replacement = Replacement.of(sought, substitute) else panic("there's something to look for")
+  @replace_all(replacement).message(sought)
+}
+
+fn editing(keys: Str) -> Editor {
   var writing = Editor.new(Article.new())
   writing.press(keys)
-  writing.article.printed().trim()
+  writing
 }
+
+fn after(keys: Str) -> Text { editing(keys).article.printed().trim() }
 
 test "prose is edited by the character, with no marks" {
   expect after("~_Hx~i thr<e>e>>") == "Hi there"
@@ -162,4 +169,55 @@ test "a command that leaves the article as it was isn't an edit" {
   ) catch _ {}
 
   expect (writing.revision == revision) == (writing.article == before)
+}
+
+test "a replacement is one edit, apart from the typing on either side of it" {
+  var writing = editing("a b\nb a")
+  expect writing.swap("a", "x y") == "Replaced 2." and writing.article.word_count == 6
+  writing.press("z(")
+  expect writing.article.printed() == "x y b\n\nb x y\n"
+  writing.press("(")
+  expect writing.article.printed() == "a b\n\nb a\n" and writing.article.word_count == 4
+  writing.press(")!")
+  expect writing.article.printed() == "x y b\n\nb x y!\n"
+}
+
+test "it ends what can be redone, even if it replaces a word with itself" {
+  var writing = editing("a b(")
+  expect writing.swap("a", "a") == "Replaced 1."
+  writing.press(")(")
+  expect writing.article.printed() == "a \n"
+}
+
+test "it changes nothing if it makes no replacement" {
+  var writing = editing("a #<<~not b(")
+  before = copy writing
+  expect writing.swap("Flint", "x") == "“Flint” isn't in the article."
+  expect writing.swap("safe", "x")
+    == "Replaced 0. Left 1 in a quotation, to edit by hand: paragraph 1."
+  expect writing == before
+}
+
+test "it leaves what was said, and says where" {
+  var writing = editing("safe\n\n# safe #\nb\n#")
+  expect writing.swap("safe", "")
+    == "Replaced 2. Left 3 in quotations, to edit by hand: paragraphs 1, 3."
+  expect writing.article.printed()
+    == "“It is not safe.”  “It is not safe.”\n\nb\n\n“It is not safe.”\n"
+}
+
+test "it leaves a quotation's marks, and any match that runs into or over one" {
+  var writing = editing("a #<<~>> b")
+  before = copy writing
+  expect writing.swap(each("…", "“", "”", "a “It", ".” b", "a “It is … safe.” b"), "x")
+    == "Replaced 0. Left 1 in a quotation, to edit by hand: paragraph 1."
+  expect writing.swap(each("a  b", "not"), "x").ends_with("isn't in the article.")
+  expect writing == before
+}
+
+test "it doesn't leave the cursor inside a character" {
+  var writing = editing("e.\u{301}<")
+  _ = writing.swap(".", "")
+  writing.press("x")
+  expect writing.article.printed() == "e\u{301}x\n"
 }
