@@ -1,9 +1,13 @@
 // The state of the interface, which ties the editor to the transcripts.
 import ./editor { Command, Editor }
+import ./matching { Replacement }
 import ./picker { Picker }
 import ./picker_view { Browser }
 import ./story { Story }
 import ./warnings { WordList }
+
+// What's been typed at Ctrl-F. `sought` is the first answer, once that's been accepted.
+pub data Question { sought: Text? = none, typed: Text = "" }
 
 pub data App {
   title: Text,
@@ -11,6 +15,7 @@ pub data App {
   browser: Browser,
   listed: Frozen<WordList>,
   is_picking: Bool = false,
+  question: Question? = none,
   // Shown until the next key.
   notice: Text = "",
   // The column that a run of Up and Down keys started from.
@@ -42,6 +47,17 @@ pub fn App.announce(edit self, message: Str) {
 
 pub fn App.apply(edit self, command: Command) {
   @editor.apply(command) catch refusal { @announce(refusal.message) }
+}
+
+// Goes on from Ctrl-F's first question to its second, or from that to replacing.
+pub fn App.accept_answer(edit self) {
+  question = @question.take() else return
+  if question.sought is some(sought) {
+    replacement = Replacement.of(sought, question.typed) else return
+    @announce(@editor.replace_all(replacement).message(sought))
+  } else if not question.typed.is_empty() {
+    @question = Question { sought: question.typed }
+  }
 }
 
 pub fn App.open_picker(edit self) {

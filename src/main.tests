@@ -77,6 +77,28 @@ test "a correction is saved, and naming its file again keeps it" with scenarios 
   })
 }
 
+test "a replacement is saved like any edit, and exported around a quotation" with scenarios {
+  on_machine(() => {
+    write_file("ana.txt", "ANA: It leaked.")
+    first = open("dam ana.txt")
+    press(first, "Ruis said, \x14\r Ruis left.\t\x1b[C", "Ruis said, “It leaked.” Ruis left.")
+    wait(1500ms)
+    press(first, "\x06Ruis\r\x1aAna Ruiz\r", "Replaced 2.")
+    if each(true, false) {
+      wait(1500ms)
+      power_loss()
+      wait(1s)
+      close(open("dam"))
+    } else {
+      close(first)
+    }
+
+    expect read_file("dam/article.txt") == "Ana Ruiz said, “It leaked.” Ana Ruiz left.\n"
+    sheet = read_file("dam/fact-check.html") else ""
+    expect sheet.contains("Ana Ruiz said, <q>“It leaked.”</q> Ana Ruiz left.")
+  })
+}
+
 test "the article and its sheet are written at Ctrl-S, and again on the way out" with scenarios {
   on_machine(() => {
     process = open("dam ana.txt")

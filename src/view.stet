@@ -1,7 +1,7 @@
 // The writing screen, and what each key does there.
 import extra/term_ui as ui
 import extra/tui { Event, Key, Mods }
-import ./app { App }
+import ./app { App, Question }
 import ./article_view
 import ./editor { Command }
 import ./picker_view
@@ -10,12 +10,17 @@ import ./styles
 
 const prose_help = [
   "^T quote from a transcript   Tab next quotation   ^S write the sheet",
-  "^K take out the rest   ^U put back   ^Z undo   ^Y redo   ^Q quit",
+  "^K take out the rest   ^U put back   ^F replace   ^Z undo   ^Y redo   ^Q quit",
 ]
 
 const quotation_help = [
   "Backspace, Del cut a word   ^R restore this cut   ^O restore the original",
-  "^T add from the transcript   ^K take out   ^Z undo   Enter leave",
+  "^T add from the transcript   ^K take out   ^F replace   ^Z undo   Enter leave",
+]
+
+const question_help = [
+  "Enter accept   Esc cancel",
+  "Prose and bracketed words are replaced. Quoted words stay as they were said.",
 ]
 
 // This runs again after every key or timer, so the state only changes inside a handler.
@@ -51,9 +56,33 @@ fn show_article(edit state: App) {
     }
   })
 
-  ui.label(" {state.notice}", style: styles.notice)
-  help = if state.editor.cursor.inside is none { prose_help } else { quotation_help }
-  for line in help { ui.label(" {line}", style: styles.muted) }
+  if state.question is none {
+    ui.label(" {state.notice}", style: styles.notice)
+    show_help(if state.editor.cursor.inside is none { prose_help } else { quotation_help })
+  } else {
+    question_line(edit state)
+    show_help(question_help)
+  }
+}
+
+fn show_help(lines: [Str]) {
+  for line in lines { ui.label(" {line}", style: styles.muted) }
+}
+
+fn question_line(edit state: App) {
+  edit question = state.question else return
+  prompt = if question.sought is none { "Find" } else { "Replace with" }
+  var is_entered = false
+  ui.row(() => {
+    ui.label(" {prompt}: ", style: styles.notice)
+    is_entered = ui.text_input(prompt, edit question.typed)
+  })
+
+  if is_entered { state.accept_answer() }
+  if ui.is_pressed(:escape) { state.question = none }
+
+  // This means undo everywhere else in the article, so it mustn't suspend the program here.
+  _ = ui.is_pressed(:char('z'), mods: :ctrl)
 }
 
 fn show_text(edit state: App) {
@@ -62,7 +91,9 @@ fn show_text(edit state: App) {
       article_view.window(state.editor, state.listed, columns, rows).draw_with_cursor(edit frame)
     })
 
-    ui.intercept_keys(event => handle(edit state, event, columns, rows))
+    if state.question is none {
+      ui.intercept_keys(event => handle(edit state, event, columns, rows))
+    }
   })
 }
 
@@ -93,6 +124,7 @@ fn handle(edit state: App, event: Event, columns: Size, rows: Size) -> Bool {
     :paste(text) => state.apply(:write(text))
     :key(:char(c), :plain) => state.apply(:write("{c}"))
     :key(:char('t'), :ctrl) => state.open_picker()
+    :key(:char('f'), :ctrl) => state.question = Question {}
     :key(:char('z'), :ctrl) => state.editor.undo()
     :key(:char('y'), :ctrl) => state.editor.redo()
     :key(:up, _) => move_down(edit state, -1, goal_column, columns)

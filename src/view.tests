@@ -192,6 +192,19 @@ test "Up and Down keep their column, and Home and End go along the row" {
   expect cursor_row("ab{home}x{end}y") == "  xaby|"
 }
 
+test "Ctrl-F is in the help, and asks its two questions below the article" {
+  start = each("a", "{pull}\t")
+  expect screen_after(start).contains("^F replace")
+  expect cursor_row("{start}\x06dam{left}") == " Find: da|m"
+  expect cursor_row("{start}\x06dam\rweir") == " Replace with: weir|"
+  expect cursor_row("{start}\x06dam\rweir\r") == cursor_row(start)
+}
+
+test "keys that are pressed at a question don't reach the article" {
+  keys = "x{backspace}{backspace}\t{up}\x0b\x15\x1a\x19{transcripts}\x1b[200~y\x1b[201~"
+  expect cursor_row("ab{left}\x06{each("", "ab\r")}{keys}\x1b") == "  a|b"
+}
+
 const any_keys: List<Text> = [
   "a",
   "s",
@@ -216,6 +229,8 @@ const any_keys: List<Text> = [
   restore,
   "\x0f",
   "\x0b",
+  "\x06",
+  "\x06a\r",
   "\x1b[1;5D",
   "\x1b[1;5C",
   "\x15",

@@ -35,6 +35,13 @@ pub fn Writer.press(edit self, keys: Str) {
   _ = @screen()
 }
 
+// Answers both of Ctrl-F's questions, and returns what the screen then says.
+pub fn Writer.replace(edit self, sought: Str, substitute: Str) -> Text {
+  @press("\x06{sought}\r{substitute}\r")
+  rows = @screen().lines().map(row => Text(row.trim()))
+  rows[rows.size - 3]
+}
+
 // Gives some words of the first transcript to a speaker, without the keys.
 pub fn Writer.correct(edit self, words: [Size], name: Str) { @state.editor.correct(0, words, name) }
 
