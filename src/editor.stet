@@ -163,6 +163,10 @@ pub fn Editor.replace_all(edit self, replacement: Replacement) -> Tally {
   moved = replacement.moved(@paragraph().text, @cursor.position.offset)
   @past.push(@version())
   @future.clear()
+  if @quotation() is some(quoted) and @cursor.inside is some(spot) {
+    @cursor.inside = replacing.moved_spot(quoted, spot, replacement)
+  }
+
   (@article, @is_in_word) = (replaced, false)
   @cursor.position.offset = graphemes.boundary(@paragraph().text, moved)
   @revision += 1

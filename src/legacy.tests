@@ -213,3 +213,14 @@ test "an old quotation that's only notes follows a renaming" {
   expect reopened(writing).printed() == "“(laughs) (sighs)”"
   expect reopened(writing).sheet().contains("Paragraph 1 · Bo (in the file: ANA), ")
 }
+
+test "replacing only brings an old quotation under today's rules if it changes its brackets" {
+  var writing = opened(leak, [Saved { ..with_pause, added: "[3,\"Bo says\"]" }])
+  writing.press("Al \t{writer.right.repeat(6)}")
+  expect writing.replace("Al", "Cy") == "Replaced 1."
+  expect writing.printed() == "Cy “It leaked. (pause) [Bo says] We fixed it.”"
+  expect writing.replace("Bo", "Dee") == "Replaced 1."
+  writing.press("|")
+  expect writing.printed() == "Cy “It leaked. [Dee |says] We fixed it.”"
+  expect reopened(writing).printed() == writing.printed()
+}

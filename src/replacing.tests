@@ -1,5 +1,5 @@
 // Ctrl-F, from the keyboard.
-import ./writer { Writer, left, right, transcripts }
+import ./writer { Writer, delete, left, right, transcripts }
 
 const undo = "\x1a"
 const redo = "\x19"
@@ -65,7 +65,7 @@ test "no match, Escape and an empty first answer all change nothing" {
 }
 
 test "Escape doesn't even finish a word that's being retyped" {
-  var writing = typing("{transcripts}\r\t\x1b[3~It")
+  var writing = typing("{transcripts}\r\t{delete}It")
   writing.press("\x06It\r\x1b")
   expect writing.printed() == "“[It] leaked.”"
 }
@@ -90,4 +90,98 @@ test "a word that was said is left, unless its quotation was typed by hand" {
   expect writing.replace("leaked", "held")
     == "Replaced 1. Left 1 in a quotation, to edit by hand: paragraph 1."
   expect writing.printed() == "“It held.” “It leaked.”"
+}
+
+// Quotes a sentence, and leaves the cursor in the cut of “The … safe to drink.”
+fn in_cut(keys: Str) -> Writer {
+  var writing = writer.quoting("ANA: The water is not safe to drink.", 0, 7)
+  writing.press(right + delete.repeat(3) + keys)
+  writing
+}
+
+// Returns the article, with a bar typed at the cursor.
+fn with_cursor(edit writing: Writer) -> Text {
+  writing.press("|")
+  writing.printed()
+}
+
+test "words in brackets are the writer's, and are replaced in the same edit as the prose" {
+  var writing = in_cut("Okafer's well\r Okafer said.")
+  before = writing.printed()
+  expect writing.replace("Okafer", "Okafor") == "Replaced 2."
+  expect writing.printed() == "“The [Okafor's well] … safe to drink.” Okafor said."
+  expect writing.sheet().contains("[Okafor&#39;s well]")
+  writing.press(undo)
+  expect writing.printed() == before
+}
+
+test "in one quotation, a bracketed match is replaced and a spoken one is left" {
+  var writing = in_cut("safe well\r")
+  expect writing.replace("safe", "old")
+    == "Replaced 1. Left 1 in a quotation, to edit by hand: paragraph 1."
+  expect writing.printed() == "“The [old well] … safe to drink.”"
+}
+
+test "a bracket can be put in prose, but not in a quotation" {
+  var writing = in_cut("well\r well")
+  substitute = each("x] is [y", "[x", "]")
+  expect writing.replace("well", substitute)
+    == "Replaced 1. Left 1 in a quotation, to edit by hand: paragraph 1."
+  expect writing.printed() == "“The [well] … safe to drink.” {substitute}"
+}
+
+test "nor can a quotation's own brackets be replaced" {
+  var writing = in_cut("well\r")
+  expect writing.replace(each("[", "[well]", "The [well"), "").starts_with("Replaced 0. Left 1 ")
+  expect writing.printed() == "“The [well] … safe to drink.”"
+}
+
+test "empty brackets go, and their cut keeps its ellipsis and its warning" {
+  var writing = in_cut("old well" + each("", "\r"))
+  expect writing.replace("old", "") == "Replaced 1."
+  expect writing.printed() == "“The [well] … safe to drink.”"
+  expect writing.replace("well", each("", " ")) == "Replaced 1."
+  expect writing.printed() == "“The … safe to drink.”"
+  expect writing.warnings() == ["A cut removes “not”."]
+}
+
+test "a replacement that puts the original words back loses their marks, in the same edit" {
+  var writing = in_cut("well" + each("", "\r"))
+  expect writing.replace("well", "water is not") == "Replaced 1."
+  expect writing.printed() == "“The water is not safe to drink.”" and writing.warnings() == []
+  writing.press(left + undo)
+  expect writing.printed() == "“The [well] … safe to drink.”"
+}
+
+test "a cursor in brackets stays beside its text, or goes to the end of the replacement" {
+  (steps, added) =
+    each((0, "Jo Li's old well|"), (2, "Jo Li's old we|ll"), (13, "Jo Li|'s old well"))
+  var writing = in_cut("Bob's old well" + left.repeat(steps))
+  expect writing.replace("Bob", "Jo Li") == "Replaced 1."
+  expect with_cursor(edit writing) == "“The [{added}] … safe to drink.”"
+}
+
+test "so it does if words around it are restored, or spaces are evened out" {
+  (steps, substitute, printed) = each(
+    (2, "water is", "“The water is [old we|ll] … safe to drink.”"),
+    (8, "water", "“The water [|old well] … safe to drink.”"),
+    (10, "water", "“The water [|old well] … safe to drink.”"),
+    (10, "", "“The [|old well] … safe to drink.”"),
+    (4, " a  b ", "“The [a b old |well] … safe to drink.”"),
+  )
+  var writing = in_cut("Bob old well" + left.repeat(steps))
+  expect writing.replace("Bob", substitute) == "Replaced 1."
+  expect with_cursor(edit writing) == printed
+}
+
+test "and if its brackets go altogether" {
+  (substitute, printed) = each(
+    ("water is not", "“The water is not [|] safe to drink.”"),
+    ("water", "“The water [|] … safe to drink.”"),
+    ("is not", "“The … is not [|] safe to drink.”"),
+    ("", "“The [|] … safe to drink.”"),
+  )
+  var writing = in_cut("well")
+  expect writing.replace("well", substitute) == "Replaced 1."
+  expect with_cursor(edit writing) == printed
 }
