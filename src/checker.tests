@@ -78,6 +78,31 @@ pub fn outside_brackets(printed: Str) -> List<Text> {
   outside.words().map(word => Text(word))
 }
 
+// Returns one line with its matches replaced, and how many there were. It looks at each character
+// in turn, and knows the few letters that the tests use.
+pub fn replaced_in(line: Str, sought: Str, substitute: Str) -> (Text, Size) {
+  (chars, wanted) = (line.char_list(), sought.char_list())
+  var replaced = "", count = 0, at = 0
+  while at < chars.size {
+    end = at + wanted.size
+    if chars[at..].first_items(wanted.size) == wanted
+        and is_edge(chars, at)
+        and is_edge(chars, end) {
+      replaced.add(substitute)
+      (count, at) = (count + 1, end)
+    } else {
+      replaced.push_char(chars[at])
+      at += 1
+    }
+  }
+
+  (replaced, count)
+}
+
+fn is_edge(chars: [Char], at: Size) -> Bool {
+  not [at - 1, at].all(each => chars.get(each) is some('a'..='z' | 'A'..='Z' | '0'..='9' | 'é'))
+}
+
 fn without_closer(word: Str) -> Str {
   if word.bytes.last() is some('.' | ',' | ';' | ':') { word[..word.size - 1] } else { word }
 }

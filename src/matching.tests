@@ -1,3 +1,5 @@
+import ./checker
+
 fn replacement(sought: Str, substitute: Str) -> Replacement {
   Replacement.of(sought, substitute) else panic("there's something to look for")
 }
@@ -55,4 +57,20 @@ test "the cursor stays beside its text, or goes to the end of what replaced it" 
   expect with_cursor("Ann Ann |y Ann", "Ann", "Zoë B") == "Zoë B Zoë B |y Zoë B"
   expect with_cursor("Ann {each("|Ann", "A|nn", "Ann|")} y", "Ann", "Bo") == "Bo Bo| y"
   expect with_cursor("x A|nn y", "Ann ", "") == "x |y"
+}
+
+const alphabet: List<Text> = ["a", "a", "A", "é", "1", " ", " ", "—"]
+
+fn spelled(picks: [u8]) -> Text {
+  picks.map(pick => alphabet[Int(pick) % alphabet.size]).join("")
+}
+
+test "the text and the count are a plain model's" (picks: List<u8>, other: List<u8>) {
+  (line, substitute) = (spelled(picks), spelled(other.first_items(3)))
+  for start in 0..min(picks.size, 10) {
+    for length in 1..=3 {
+      sought = spelled(picks[start..].first_items(length))
+      expect replaced(line, sought, substitute) == checker.replaced_in(line, sought, substitute)
+    }
+  }
 }

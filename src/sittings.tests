@@ -39,7 +39,10 @@ table Key   | bytes: Str                 | weight: F64 {
 }
 
 // A pull selects from one position to a nearby one, in either direction.
-type Step = press(Key) | pull(u8, length: u8) | reopen
+type Step = press(Key) | pull(u8, length: u8) | replace(u8, by: u8) | reopen
+
+const sought_texts: List<Text> = ["z", "z", "x", "y", "not", " ", ",", "…", "[", "Well", "z z"]
+const substitutes: List<Text> = ["", "z", "z z", " ", "not", "it's not", "safe.", "z] z [z"]
 
 // The long turn's middle is passed over, so that pulls often meet.
 const pull_starts = [0, 2, 3, 5, 8, 10, 12, 13, 30, 54, 55, 85, 87, 90, 93, 96, 99, 101, 102]
@@ -104,6 +107,8 @@ fn Sitting.take_step(edit self, step: Step) {
       expect quotations_in(@printed()).size
         == quotations_in(before).size + if was_inside { 0 } else { 1 }
     }
+    :replace(at, by) =>
+      @replace(sought_texts[Int(at) % sought_texts.size], substitutes[Int(by) % substitutes.size])
     :reopen => {
       saved = @state.story()
       self = Sitting.open(Story.from_json(saved.to_json()))
@@ -114,6 +119,54 @@ fn Sitting.take_step(edit self, step: Step) {
   entries = checker.read_sheet(sheet.render("dam", @state.editor.article, @state.listed.value))
   expect entries.map(entry => entry.quotation) == quotations_in(@printed())
   @expect_screen(entries)
+}
+
+// Just the writer's words are replaced, the count is right, and one key undoes or redoes it all.
+fn Sitting.replace(edit self, sought: Str, substitute: Str) {
+  (before, editor) = (@printed(), copy @state.editor)
+  @press("\x06{sought}\r{substitute}\r")
+  (after, notice) = (@printed(), copy @state.notice)
+
+  var count = 0, prose = List<Text>()
+  for line in prose_in(before).lines() {
+    (replaced, matches) = checker.replaced_in(line, sought, substitute)
+    if not replaced.is_blank() { prose.push(replaced) }
+    count += matches
+  }
+
+  // A paragraph of spaces isn't printed, and a space in it is still a match.
+  for paragraph in editor.article.paragraphs.filter(each => each.text.is_blank()) {
+    (replaced, matches) = checker.replaced_in(paragraph.text, sought, substitute)
+    count += matches
+    if not replaced.is_blank() { prose.push(replaced) }
+  }
+
+  expect prose_in(after)
+      .lines()
+      .filter(line => not line.is_blank())
+      .map(line => Text(line))
+      .sorted()
+    == prose.sorted()
+  (were, are) = (quotations_in(before), quotations_in(after))
+  expect are.size == were.size
+  for at, quotation in were {
+    added = quotation.split_text("[")[1..].map(rest => Text(rest.cut(']').0))
+    matches = added.sum(text => checker.replaced_in(text, sought, substitute).1)
+    if matches == 0 or substitute.has(']') { expect are[at] == quotation } else { count += matches }
+    expect Set.of(trace_words(are[at])).has_all(Set.of(trace_words(quotation)))
+  }
+
+  if count == 0 {
+    expect @state.editor == editor
+    expect notice.starts_with("Replaced 0. Left") == (checker.replaced_in(before, sought, "").1 > 0)
+    return
+  }
+
+  expect notice.starts_with("Replaced {count}.")
+  @press(Key.undo.bytes)
+  expect @state.editor.article == editor.article and @state.editor.cursor == editor.cursor
+  @press(Key.redo.bytes)
+  expect @printed() == after
 }
 
 fn without_spaces(text: Str) -> Text { text.words().list().join("") }
@@ -216,8 +269,9 @@ test "no keys make an article dishonest, or lose any of it" (steps: Steps) { wri
 test "nor does a long sitting" {
   var rng = random.new(each(0..12))
   weights = Key.all.map(key => key.weight)
-  write(List.filled_by(150, _ => {
+  write(List.filled_by(160, _ => {
     if rng.chance(0.02) { return :reopen }
+    if rng.chance(0.05) { return :replace(u8(rng.below(256)), u8(rng.below(256))) }
     if rng.chance(0.12) {
       return :pull(u8(rng.below(pull_starts.size)), u8(rng.below(12)))
     }

@@ -2,8 +2,8 @@
 """Edits a book-length story in the built program, $PROGRAM, and checks what it exports.
 
 The transcript has 200,000 words, 6,000 notes and 2,000 times. The article has 50,000 words and 300
-quotations, one of which joins the two ends of the transcript. Its speakers are then corrected, and as
-many words are read from Otter's layout and from 22,000 cues.
+quotations, one of which joins the two ends of the transcript. Words are replaced throughout it, its
+speakers are corrected, and as many words are read from Otter's layout and from 22,000 cues.
 """
 import fcntl
 import os
@@ -17,6 +17,7 @@ import time
 
 RIGHT, DELETE, END = "\x1b[C", "\x1b[3~", "\x1b[F"
 TRANSCRIPTS, SAVE, QUIT, UNDO, REDO = "\x14", "\x13", "\x11", "\x1a", "\x19"
+FIND = "\x06"
 
 with open("long.txt", "w") as file:
     for turn in range(2000):
@@ -91,6 +92,9 @@ editor.quit()
 
 editor = Editor("story")
 editor.step("cut", "\t" + RIGHT * 3 + DELETE)
+editor.step("replace 5,000", f"{FIND}board\rcouncil\r")
+editor.step("replace every space and undo", f"{FIND} \r_\r{UNDO}")
+editor.step("replace in the join", f"{FIND}long time\rlong while\r")
 editor.step("20 corrections", TRANSCRIPTS + "/what about\rgSam\r" * 20)
 editor.step("rename", "s\x1b[B\rAna Ruiz\r")
 editor.step("undo and redo", UNDO * 21 + REDO * 21)
@@ -99,8 +103,9 @@ editor.quit()
 with open("story/article.txt") as file:
     article = file.read()
 assert article.count("decided nothing") == 5000
+assert article.count("The council met") == 5000 and "board" not in article
 assert "“Well item0 was … ready.”" in article and "“Well item298 was not ready.”" in article
-assert "“Well item0 was not ready. [a long time after it] … Sorry.”" in article, article[-300:]
+assert "“Well item0 was not ready. [a long while after it] … Sorry.”" in article, article[-300:]
 with open("story/fact-check.html") as file:
     sheet = file.read()
 assert sheet.count("<section>") == 300 and sheet.count("· Ana Ruiz (in the file: ANA), ") == 300
