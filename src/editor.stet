@@ -157,6 +157,10 @@ pub fn Editor.correct(edit self, index: Size, words: [Size], typed: Str) {
 
 // However many matches there are, replacing them is one edit.
 pub fn Editor.replace_all(edit self, replacement: Replacement) -> Tally {
+  claim replacing.keeps_all_speech(old @article, @article)
+  claim identical(@transcripts, old @transcripts) and identical(@clipboard, old @clipboard)
+  claim if result.replaced == 0 { identical(self, old self) } else { @revision > old @revision }
+
   (replaced, tally) = replacing.in_article(@article, replacement)
   if tally.replaced == 0 { return tally }
 
@@ -435,4 +439,25 @@ fn Editor.cursor_to_right(self) -> Cursor {
   }
 
   Cursor { position: Position { paragraph, offset: graphemes.next(@paragraph().text, offset) } }
+}
+
+// One undo takes back a whole replacement, and one redo makes it again.
+pub fn replacing_is_one_edit(before: Editor, replacement: Replacement) -> ProofOnly<Bool> {
+  claim result
+
+  var replaced = copy before
+  tally = replaced.replace_all(replacement)
+  var undone = copy replaced
+  undone.undo()
+  var redone = copy undone
+  redone.redo()
+  proof_only(
+    tally.replaced == 0 or (is_same_version(undone, before) and is_same_version(redone, replaced))
+  )
+}
+
+spec fn is_same_version(a: Editor, b: Editor) -> Bool {
+  identical(a.article, b.article)
+    and identical(a.transcripts, b.transcripts)
+    and a.cursor == b.cursor
 }

@@ -13,17 +13,50 @@ pub fn Replacement.of(sought: Str, substitute: Str) -> Replacement? {
   Replacement { sought: line, substitute: plain_text.one_line(substitute) }
 }
 
+// What's sought is only passed over where it overlaps a match, or begins or ends within a word.
+spec fn Replacement.is_accounted_for(self, text: Str, starts: [Size], at: Int) -> Bool {
+  end = at + @sought.size
+  if appears_at(text.bytes, @sought.bytes, at) {
+    (any start in starts { start <= at < start + @sought.size })
+      or is_in_word(text, at)
+      or is_in_word(text, end)
+  } else {
+    true
+  }
+}
+
 // Returns where each match begins. They're taken from left to right, and don't overlap.
 pub fn Replacement.matches(self, text: Str) -> List<Size> {
+  claim every start in result {
+    start + @sought.size <= text.size and text.bytes[start..start + @sought.size] == @sought.bytes
+  }
+
+  claim every at in 1..result.size { result[at - 1] + @sought.size <= result[at] }
+
+  claim every at in 0..text.size { @is_accounted_for(text, result, at) }
+  claim every start in result {
+    not is_in_word(text, start) and not is_in_word(text, start + @sought.size)
+  }
+
   var starts = List<Size>(), from = 0
   while text.bytes[from..].find_bytes(@sought) is some(distance) {
+    invariant every at in 0..from { @is_accounted_for(text, starts, at) }
+
     start = from + distance
+    prove every at in from..start { not appears_at(text.bytes, @sought.bytes, at) } by {
+      prove not appears_at(text.bytes[from..], @sought.bytes, at - from)
+    }
+
     if is_in_word(text, start) or is_in_word(text, start + @sought.size) {
       from = start + 1
     } else {
       starts.push(start)
       from = start + @sought.size
     }
+  }
+
+  prove every at in from..text.size { not appears_at(text.bytes, @sought.bytes, at) } by {
+    prove not appears_at(text.bytes[from..], @sought.bytes, at - from)
   }
 
   starts
@@ -39,11 +72,29 @@ fn is_in_word(text: Str, offset: Size) -> Bool {
     and plain_text.is_word_char(first)
 }
 
+// The text up to `end`, with the substitute in place of the match at each of `starts`.
+spec fn Replacement.spliced(self, text: [u8], starts: [Size], end: Int) -> [u8] {
+  decreases starts.size
+
+  last = starts.last() else return text.slice(0, end) else []
+  @spliced(text, starts[..starts.size - 1], last)
+    + @substitute.bytes
+    + (text.slice(last + @sought.size, end) else [])
+}
+
 // Replaces each match, and returns how many there were.
 pub fn Replacement.apply(self, edit text: Text) -> Size {
+  claim result == @matches(old text).size
+  claim text.bytes == @spliced((old text).bytes, @matches(old text), (old text).size)
+
   starts = @matches(text)
   var replaced = "", from = 0
-  for start in starts {
+  for at, start in starts {
+    invariant from == if at == 0 { 0 } else { starts[at - 1] + @sought.size }
+    invariant every end in from..text.size + 1 {
+      replaced.bytes + text.bytes[from..end] == @spliced(text.bytes, starts[..at], end)
+    }
+
     replaced.add(text[from..start])
     replaced.add(@substitute)
     from = start + @sought.size

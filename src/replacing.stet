@@ -20,7 +20,24 @@ pub fn Tally.message(self, sought: Str) -> Text {
   "Replaced {@replaced}. Left {@left} in {quotations}, to edit by hand: {paragraphs} {numbers}."
 }
 
+// Whether each quotation still has all of its spoken words. An old one may lose its notes.
+spec fn keeps_speech(before: Paragraph, after: Paragraph) -> Bool {
+  after.quotations.size == before.quotations.size and every at, quoted in before.quotations {
+    if quoted.source.reading is :current {
+      retyping.is_grown_from(quoted.value, after.quotations[at].value)
+    }
+  }
+}
+
+pub spec fn keeps_all_speech(before: Article, after: Article) -> Bool {
+  after.paragraphs.size == before.paragraphs.size and every at, paragraph in before.paragraphs {
+    keeps_speech(paragraph.value, after.paragraphs[at].value)
+  }
+}
+
 pub fn in_article(before: Article, replacement: Replacement) -> (Article, Tally) {
+  claim keeps_all_speech(before, result.0)
+
   var after = copy before, tally = Tally {}, number = 0
   for index, each in before.paragraphs {
     found = replacement.matches(each.printed()).size
@@ -43,6 +60,8 @@ pub fn in_article(before: Article, replacement: Replacement) -> (Article, Tally)
 
 // Returns how many matches were replaced.
 fn in_paragraph(edit paragraph: Paragraph, replacement: Replacement) -> Size {
+  claim keeps_speech(old paragraph, paragraph)
+
   var count = paragraph.replace_in_prose(replacement)
   for at in 0..paragraph.quotations.size {
     var quoted: Quotation = copy paragraph.quotations[at].value
@@ -65,6 +84,8 @@ pub fn moved_spot(before: Quotation, from: Spot, replacement: Replacement) -> Sp
 // Like any other edit, this brings an old quotation under today's rules, and restores words that
 // repeat a cut. Returns how many matches were replaced.
 fn in_quotation(edit quoted: Quotation, edit spot: Spot, replacement: Replacement) -> Size {
+  claim if (old quoted).source.reading is :current { retyping.is_grown_from(old quoted, quoted) }
+
   count = in_brackets(edit quoted, edit spot, replacement)
   if count == 0 { return 0 }
   if legacy.updated(quoted) is some(current) {
@@ -81,6 +102,8 @@ fn in_quotation(edit quoted: Quotation, edit spot: Spot, replacement: Replacemen
 
 // A bracket of the writer's could pass their words off as the speaker's, so none is ever put in.
 fn in_brackets(edit quoted: Quotation, edit spot: Spot, replacement: Replacement) -> Size {
+  claim retyping.is_grown_from(old quoted, quoted)
+
   var count = 0
   for gap in quoted.added.keys() {
     var text = Text(quoted.addition(gap))

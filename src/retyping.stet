@@ -27,7 +27,7 @@ spec fn is_untouched(before: Quotation, after: Quotation, span: Span) -> Bool {
 }
 
 // Whether they quote the same original, and no quoted word has been lost.
-spec fn is_grown_from(before: Quotation, after: Quotation) -> Bool {
+pub spec fn is_grown_from(before: Quotation, after: Quotation) -> Bool {
   identical(after.source, before.source)
     and after.speaker == before.speaker
     and after.original == before.original
@@ -216,6 +216,8 @@ pub fn finish(edit quoted: Quotation) {
       if is_retyped(old quoted, gap, cut, unicode.words(text)) { is_restored(quoted, cut) }
     }
   }
+
+  claim is_grown_from(old quoted, quoted)
 
   var kept_count = quoted.kept.size
   settle_all(edit quoted)
