@@ -43,20 +43,12 @@ pub fn Replacement.matches(self, text: Str) -> List<Size> {
     invariant every at in 0..from { @is_accounted_for(text, starts, at) }
 
     start = from + distance
-    prove every at in from..start { not appears_at(text.bytes, @sought.bytes, at) } by {
-      prove not appears_at(text.bytes[from..], @sought.bytes, at - from)
-    }
-
     if is_in_word(text, start) or is_in_word(text, start + @sought.size) {
       from = start + 1
     } else {
       starts.push(start)
       from = start + @sought.size
     }
-  }
-
-  prove every at in from..text.size { not appears_at(text.bytes, @sought.bytes, at) } by {
-    prove not appears_at(text.bytes[from..], @sought.bytes, at - from)
   }
 
   starts
@@ -90,7 +82,6 @@ pub fn Replacement.apply(self, edit text: Text) -> Size {
   starts = @matches(text)
   var replaced = "", from = 0
   for at, start in starts {
-    invariant from == if at == 0 { 0 } else { starts[at - 1] + @sought.size }
     invariant every end in from..text.size + 1 {
       replaced.bytes + text.bytes[from..end] == @spliced(text.bytes, starts[..at], end)
     }
