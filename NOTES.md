@@ -67,7 +67,8 @@ Quotations
 
 Replacing
 - Ctrl-F asks what to find and what to put in its place, replaces the matches, and says how many, as
-  in `Replaced 3.` An empty replacement deletes them. It's saved like any edit.
+  in `Replaced 3.` An empty replacement deletes them, and a line break in one becomes a space. It's
+  saved like any edit.
 - A match is exactly what I typed, within one paragraph as it's printed. It never begins or ends
   between two letters or digits, and an accent is part of its letter. Matches are taken from left to
   right and don't overlap, and what's put in isn't searched again.

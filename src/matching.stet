@@ -10,7 +10,10 @@ pub type Replacement { pub readonly sought: Text, pub readonly substitute: Text 
 pub fn Replacement.of(sought: Str, substitute: Str) -> Replacement? {
   line = plain_text.one_line(sought)
   if line.is_empty() { return none }
-  Replacement { sought: line, substitute: plain_text.one_line(substitute) }
+  Replacement {
+    sought: line,
+    substitute: plain_text.one_line(plain_text.lines(substitute).join(" ")),
+  }
 }
 
 // What's sought is only passed over where it overlaps a match, or begins or ends within a word.

@@ -52,6 +52,10 @@ test "control characters are neither looked for nor put in" {
   expect replaced("a\x1a", "a\x1a", "b\x1a\tc") == ("b c\x1a", 1)
 }
 
+test "any line break that's pasted as a replacement becomes a space" {
+  expect replaced("a", "a", "x{each("\r\n", "\u{2028}", "\u{2029}")}y") == ("x y", 1)
+}
+
 test "the cursor stays beside its text, or goes to the end of what replaced it" {
   expect with_cursor("x| Ann y Ann", "Ann", "Bo") == "x| Bo y Bo"
   expect with_cursor("Ann Ann |y Ann", "Ann", "Zoë B") == "Zoë B Zoë B |y Zoë B"
