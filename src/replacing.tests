@@ -185,3 +185,13 @@ test "and if its brackets go altogether" {
   expect writing.replace("well", substitute) == "Replaced 1."
   expect with_cursor(edit writing) == printed
 }
+
+test "brackets that a correction made repeat a cut stay until their own quotation is edited" {
+  var writing = writer.quoting("ANA: It is\nQ: not\nANA: safe. Sorry.", 0, 4)
+  writing.press("Bo{right}{right}not\r Al")
+  writing.correct([2], "Ana")
+  expect writing.replace("Al", "Cy") == "Replaced 1."
+  expect writing.printed() == "“[Bo] It is [not] … safe.” Cy"
+  expect writing.replace("Bo", "Dee") == "Replaced 1."
+  expect writing.printed() == "“[Dee] It is not safe.” Cy"
+}
