@@ -84,3 +84,86 @@ README.md or NOTES.md allows each of these. I tried them, and none gave a warnin
 - **Should captions with no punctuation be split?** Each quotation's original is then the whole file,
   which the sheet repeats for each. With 11 quotations on the screen, a key takes about 50 ms for
   11,000 words of captions, and a second for 200,000.
+
+## 2027-01-09, at cfab630
+This looks where the review above didn't, and the code hasn't changed since. I read it, and ran the
+built program on a terminal. These showed no bug:
+- **Older stories.** I built four earlier commits, and wrote 900 stories in them with random keys. Each
+  printed as it had when I opened it, moved through it and corrected its speakers. After more random
+  edits, each reopened to the same article and sheet.
+- **Kills.** Four signals and a closed terminal each saved the last keys. 25 `kill -9`s around saves
+  left a story that opened.
+- **A full disk,** imitated by a limit on file size. It said so, kept the old story, saved once there
+  was room, and otherwise printed the article on quitting.
+- **Size.** A paste of a million words takes 1.4 s. With Ctrl-O on a join across 200,000 words, each
+  key takes 0.3 s.
+
+I also tried moving a story while it's open, more kinds of label and pause, and retyping. I didn't try a
+power cut or a network disk. The bugs are numbered on from those above.
+
+### Bugs, worst first
+8. **An editor whose folder was renamed overwrites the next story of that name.**
+   - Input: start a story `s`, type `One`, and leave it open. In another terminal, run `mv s old`, start
+     a new story `s` from another transcript, write in it, and quit. Type `!` in the first editor.
+   - Right: the new story is left alone, or was refused (rule 6, and only one editor can have a story
+     open). NOTES.md lets Ctrl-S write over another program's file, but I didn't press it there.
+   - Seen: within two seconds `s/story.json` is the first story, `One!`. The new article and its copy of
+     the transcript are gone, and quitting overwrites its article.txt too. Both editors exit with 0.
+     If the first editor already had unsaved keys, it does this with no key pressed. And after
+     `mv s old; cp -r old s`, two editors can have `s` open.
+9. **A pause written as spaced dots hides a cut "never".**
+   - Input: `ANA: I would never . . . say that it is safe.` Select from "say" to the end, and quote it.
+   - Right: `A cut removes “never”.`, as with `never ... say` (rule 4). NOTES.md says that a sentence
+     ends at its `.`, so that rule is at fault too.
+   - Seen: `“say that it is safe.”`, with no warning. Enter on that sentence gives
+     `“. say that it is safe.”` A transcriber's doubt also ends a sentence: `“I thought it was safe.”`
+     from `ANA: I never told [Lee?] I thought it was safe.` has no warning.
+10. **A note or a time on a label becomes part of the name, so warnings are lost.**
+    - Input: `ANA: I would not\nSAM: Go on.\nANA [laughs]: say it is safe.\n`. Quote "say it is safe."
+    - Right: it's Ana's sentence, with a warning for "not" (rule 4), or the file is refused. A note
+      leaves no mark, and the same label in a cue is read as Ana's.
+    - Seen: no warning, and the speaker is "ANA [laughs]". So it is with `[laughs] ANA:`. With labels
+      such as `[00:00:03]ANA:`, `ANA(00:03):` or `[00:00:03,000] ANA:`, every turn has a speaker of its
+      own and no time. Merging them doesn't bring the times back, so `[00:00:01]ANA: It is safe.` and
+      `[00:40:03]ANA: We drank it.` are then joined with no warning.
+11. **"dr." or "mr." in small letters ends a sentence, and hides a cut "never".**
+    - Input: `BO: i never told dr. lee it was safe.` Select from "it" to the end, and quote it.
+    - Right: a warning, as with "Dr." NOTES.md says that a sentence goes on past a title, and README.md
+      only excuses a rare abbreviation.
+    - Seen: `“it was safe.”`, with no warning. "mr." in a caption does the same.
+12. **A retyped word keeps its marks if it was next to a hyphen or in single quotation marks.**
+    - Input: quote `ANA: I would not-- say so.`, cut "not--", type `not` and a space, and press Enter.
+    - Right: it's restored, as `not—` and `"not"` are (rule 3, and "punctuation may be left off").
+    - Seen: `“I would [not] … say so.”`, still with `A cut removes “not”.` The same goes for `not-`,
+      `not–`, `'not'` and `‘not’`.
+13. **A comma or full stop after the last word vanishes if typing goes on.**
+    - Input: quote the first three words of `ANA: It rose 3 points.`, and type `.5` after the "3".
+    - Right: the dot is printed, in brackets if it no longer closes the quotation.
+    - Seen: `“It rose 3 [5]”`. Typing `, she says` after "safe" gives `“It is safe [she says]”`.
+
+Bug 1 isn't only in captions. From `ANA: It is safe.\n\nOFF THE RECORD:\n\nANA: I lied.\n` I got
+`“It is safe. I lied.”` with no mark, and "OFF THE RECORD" isn't on the sheet. Bug 5 also happens when a
+hand-typed quotation has a line break or a linked quotation in it. Pasting `“We knew it\nwas poisoned.”`
+lists only `“We knew it`.
+
+### For the owner to decide
+README.md or NOTES.md allows each of these, or doesn't say. I tried them, and none gave a warning.
+- **Should an autosave write over a story.json that has changed?** If a newer one arrives, as from a
+  synced laptop, one key in an open editor replaces it.
+- **Should `ANA (cont'd):` be Ana?** It's a second speaker, so `“say it is safe.”` from
+  `ANA: I would not\nSAM: Go on.\nANA (cont'd): say it is safe.` has no warning for "not".
+- **Should a quotation be cited at its first quoted word?** The sheet's heading has the start of its
+  original. In captions with no punctuation, words from 00:02:01 were cited at the first cue, 00:00:01.
+- **Should a quotation that's split by "she said" be checked as one?** The halves of
+  `“It is safe.” she said. “We knew.”` can be far apart, with a question between them.
+- **Should clock times be read?** `[10:15 AM] ANA:` and `[11:50 AM] ANA:` are 95 seconds apart, so they
+  join freely, and the speaker is "AM] ANA".
+- **Should these be refused, since they put unspoken words in a quotation?**
+  - YouTube's rolling captions repeat each line: `“it is not it is not it is not safe to drink”`.
+  - With two Otter exports in one file, the first's footer and the second's heading are speech.
+  - With a title above a SubRip file's first cue, the later cues' numbers and times are speech.
+- **Should SubRip have WebVTT's identifiers and notes?** In a hand-edited file, a line of speech after a
+  blank one is dropped if it's just above a cue's times, or begins with `NOTE`. That gave
+  `“I would say so.”` with "never" missing and no ellipsis.
+- **Should a short terminal keep a row for the article?** At 80×12, a quotation with a long original and
+  two warnings leaves none.
