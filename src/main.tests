@@ -1,8 +1,8 @@
 // These tests run the real main on a simulated machine.
 import extra/tui
 import server/scenarios {
-  CommandResult, HostProcess, becomes_true, power_loss, read_file, remove_file, run_command,
-  set_disk_fault, start_command, wait, write_file,
+  CommandResult, HostProcess, becomes_true, main_host, power_loss, read_file, remove_file,
+  run_command, set_disk_fault, start_command, wait, write_file,
 }
 
 const speech = "ANA: It is not safe to drink.\nQ: Since when?\nANA: March."
@@ -173,6 +173,60 @@ test "a second editor can't open a story that's in use" with scenarios {
       == CommandResult { exit_code: 1, stderr: "quoted: that story is open in another editor\n" }
     close(first)
     expect read_file("dam/story.json")?.contains("Mine") == true
+  })
+}
+
+fn story_files() -> List<Text?> {
+  ["story.json", "article.txt", "fact-check.html", "listed-words.txt"].map(
+    name => read_file("dam/{name}")
+  )
+}
+
+test "an editor whose folder was renamed leaves the next story of that name alone" with scenarios {
+  on_machine(() => {
+    first = open("dam ana.txt")
+    press(first, "One", "One")
+    wait(1500ms)
+    main_host().run_function(() => io.rename("dam", "old"))
+    write_file("bo.txt", "BO: No comment.")
+    second = open("dam bo.txt")
+    press(second, "Two", "Two")
+    close(second)
+    files = story_files()
+
+    press(first, "!", "Not saved: another story is there")
+    first.type_text("\x13")
+    wait(1500ms)
+    expect screen(first).contains("another story is there") and not screen(first).contains("Saved")
+    first.type_text(quit)
+    expect first.wait_for_exit(1s) == 1 and screen(first).contains("One!")
+    expect story_files() == files
+  })
+}
+
+test "a newer copy of the story stays until it's deleted" with scenarios {
+  on_machine(() => {
+    process = open("dam ana.txt")
+    press(process, "One\x13", "Saved.")
+    newer = (read_file("dam/story.json") else "").replace("One", "One and more")
+    write_file("dam/story.json", newer)
+    press(process, "!", "Not saved: another story is there")
+    expect read_file("dam/story.json") == newer
+
+    remove_file("dam/story.json")
+    press(process, "\x13", "Saved.")
+    expect read_file("dam/story.json")?.contains(`"One!"`) == true
+    close(process)
+  })
+}
+
+test "a failed Ctrl-S in a transcript takes away the last one's message" with scenarios {
+  on_machine(() => {
+    process = open("dam ana.txt")
+    press(process, "One\x14\x13", "Saved.")
+    write_file("dam/story.json", (read_file("dam/story.json") else "").replace("One", "Two"))
+    press(process, "\x13", "Not saved")
+    expect not screen(process).contains("Saved")
   })
 }
 
