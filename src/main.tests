@@ -230,6 +230,68 @@ test "a failed Ctrl-S in a transcript takes away the last one's message" with sc
   })
 }
 
+// What may become of story.json while its editor is open.
+table Arrival | is_foreign: Bool {
+  untouched   | false
+  missing     | false
+  damaged     | false
+  respaced    | false
+  older       | true
+  newer       | true
+  unrelated   | true
+}
+
+type Occasion = autosave | ctrl_s | ctrl_q | signal
+
+test "whatever it finds and however it saves, an editor only replaces its own story"
+    with scenarios {
+  (arrival, occasion, typed) = (each(Arrival.all), each(Occasion.all), each("", "!"))
+  on_machine(() => {
+    write_file("bo.txt", "BO: No comment.")
+    close(open("other bo.txt"))
+    process = open("dam ana.txt")
+    older = read_file("dam/story.json") else ""
+    press(process, "One\x13", "Saved.")
+    saved = read_file("dam/story.json") else ""
+    match arrival {
+      :untouched => {}
+      :missing => remove_file("dam/story.json")
+      :damaged => write_file("dam/story.json", saved[..20])
+      :respaced => write_file("dam/story.json", "{saved}\n")
+      :older => write_file("dam/story.json", older)
+      :newer => write_file("dam/story.json", saved.replace("One", "One and more"))
+      :unrelated => write_file("dam/story.json", read_file("other/story.json") else "")
+    }
+
+    write_file("dam/article.txt", "Its article")
+    write_file("dam/fact-check.html", "Its sheet")
+    files = story_files()
+
+    press(process, typed, "One{typed}")
+    if occasion is :ctrl_s { process.type_text("\x13") }
+    if occasion is :autosave | :ctrl_s {
+      wait(2500ms)
+      has_tried = occasion is :ctrl_s or typed != ""
+      expect screen(process).contains("Not saved") == (arrival.is_foreign and has_tried)
+    }
+
+    if occasion is :signal { process.signal(:term) } else { process.type_text(quit + quit) }
+    exit_code = process.wait_for_exit(6s)
+    if occasion is not :signal {
+      expect exit_code == if arrival.is_foreign { 1 } else { 0 }
+    }
+
+    if arrival.is_foreign {
+      expect story_files() == files
+      expect screen(process).contains("One{typed}") and screen(process).contains("printed above")
+    } else {
+      expect read_file("dam/article.txt") == "One{typed}\n"
+      is_written = arrival is not :damaged or occasion is :ctrl_s or typed != ""
+      expect read_file("dam/story.json")?.contains("\"One{typed}\"") == is_written
+    }
+  })
+}
+
 test "a failed save is shown, and tried again" with scenarios {
   on_machine(() => {
     process = open("dam ana.txt")
