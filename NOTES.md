@@ -24,6 +24,7 @@
 8. The sheet never hides whom the file gave any words that it shows.
 9. One Ctrl-Z undoes a whole replacement, and one Ctrl-Y redoes it.
 10. The number that I'm told is the number of replacements that were made.
+11. An editor never writes over a story that it didn't read or save.
 
 ## Other rules
 Quotations
@@ -182,8 +183,12 @@ Saving
   left as it is.
 - A new story isn't started in a folder that already has an article.txt or a fact-check.html. After
   that, both are overwritten at each export.
-- Ctrl-S always writes story.json, over anything that another program has put there. Quitting
-  writes it if it's missing, or if there are changes to save.
+- Ctrl-S writes story.json even if it's missing or damaged. Quitting writes it if it's missing, or
+  if there are changes to save.
+- No save replaces a readable story that differs from what this editor last read or saved, nor that
+  story's article and sheet. That's a failed save, even on quitting with no changes. An older copy
+  of my story differs, and the same story with its JSON spaced in another way doesn't. A story.json
+  that the disk won't let the editor read is left too.
 - If a save fails, the editor says so and keeps trying. Quitting after that prints the article.
 - Undo doesn't reach back past the opening of the story. What's undone can be redone until the next
   edit, wherever the cursor is moved.

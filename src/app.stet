@@ -1,5 +1,6 @@
 // The state of the interface, which ties the editor to the transcripts.
 import ./editor { Command, Editor }
+import ./folder { Known }
 import ./matching { Replacement }
 import ./picker { Picker }
 import ./picker_view { Browser }
@@ -22,6 +23,7 @@ pub data App {
   goal_column: Size? = none,
   // This is none if what's on the disk can't be relied on.
   saved_revision: Int? = 0,
+  known: Known = Known.new(),
   // Shown until a save succeeds.
   save_problem: Text? = none,
 }

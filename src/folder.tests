@@ -8,7 +8,7 @@ fn export_with_cuts(cuts: [Size]) {
   var written = Article.new()
   quoted = Paragraph.of_quotation(trimmed("ANA: It is not safe.", cuts))
   _ = written.replace(Position {}, Position {}, [quoted])
-  export("dam", "dam", written, WordList.standard())
+  export("dam", "dam", written, WordList.standard(), Known.new())
 }
 
 // If there's a sheet, it has the quotation as it's printed.
@@ -39,4 +39,37 @@ test "nor does any write that fails, and the next export writes both" {
   expect io.read_text("dam/article.txt") == "“It … not safe.”\n"
     and io.exists("dam/fact-check.html")
   expect_no_stale_sheet()
+}
+
+fn story_saying(prose: Str) -> Story {
+  var written = Story.new()
+  written.add_transcript(samples.interview("ANA: It is not safe.").value)
+  _ = written.article.replace(Position {}, Position {}, [Paragraph.of_prose(prose)])
+  written
+}
+
+test "a save that failed after it was written isn't taken for another story" {
+  io.make_folders("dam")
+  var known = Known.new()
+  save("dam", story_saying("One"), edit known)
+  for prose in ["Two", "Three"] {
+    Fs.failing_changes = [each(0..12)]
+    save("dam", story_saying(prose), edit known) catch io.Error(_) {}
+  }
+
+  Fs.failing_changes = []
+  save("dam", story_saying("Four"), edit known)
+  expect Story.from_json(io.read("dam/story.json")) == story_saying("Four")
+}
+
+test "of two editors that have read one story, only the first to save it can" {
+  io.make_folders("dam")
+  var first = Known.new(), second = Known.new()
+  save("dam", story_saying("One"), edit first)
+  _ = load("dam", edit second)
+  save("dam", story_saying("Two"), edit second)
+  expect save("dam", story_saying("Three"), edit first) fails Failure { .. }
+  expect export("dam", "dam", Article.new(), WordList.standard(), first) fails Failure { .. }
+  expect io.list_names("dam") == ["story.json"]
+  expect Story.from_json(io.read("dam/story.json")) == story_saying("Two")
 }

@@ -7,7 +7,7 @@ import screen_io { ScreenIo }
 import terminal
 import extra/term_ui as ui
 import ./app { App }
-import ./folder { Failure }
+import ./folder { Failure, Known }
 import ./saving
 import ./transcript { Transcript }
 import ./view
@@ -59,11 +59,13 @@ fn run(options: Options) {
   }
 
   _lock = folder.lock(story_folder)
-  var story = folder.load(story_folder)
+  var known = Known.new()
+  var story = folder.load(story_folder, edit known)
   for interview in interviews { story.add_transcript(interview) }
-  if not interviews.is_empty() { folder.save(story_folder, story) }
+  if not interviews.is_empty() { folder.save(story_folder, story, edit known) }
 
   var state = App.new(base_name(options.story), story, folder.listed_words(story_folder))
+  state.known = known
   run_on_screen(story_folder, edit state) catch failure {
     // A terminal that went away mustn't take the last few keys with it.
     saving.finish(story_folder, edit state)

@@ -1,4 +1,5 @@
 // These tests run the real main on a simulated machine.
+import sim
 import extra/tui
 import server/scenarios {
   CommandResult, HostProcess, becomes_true, main_host, power_loss, read_file, remove_file,
@@ -289,6 +290,20 @@ test "whatever it finds and however it saves, an editor only replaces its own st
       is_written = arrival is not :damaged or occasion is :ctrl_s or typed != ""
       expect read_file("dam/story.json")?.contains("\"One{typed}\"") == is_written
     }
+  })
+}
+
+test "a signal in the middle of a save doesn't make its story look like another" with scenarios {
+  on_machine(() => {
+    process = open("dam ana.txt")
+    press(process, "One", "One")
+    operation = each(1..=30)
+    (_, signaled) =
+      sim.pause_at_file_operation(operation, 1s, () => wait(1500ms), _ => { process.signal(:term) })
+
+    if operation == 30 { expect signaled is none }
+    if signaled is none { return close(process) }
+    expect process.wait_for_exit(6s) is not none and read_file("dam/article.txt") == "One\n"
   })
 }
 

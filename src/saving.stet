@@ -24,6 +24,9 @@ fn save_and_export(story_folder: Path, edit state: App) {
   // The writer is only told "Saved" if the story has just been written.
   claim before App.announce(_, _) { folder.save returned _ }
 
+  // A transcript's screen would still be showing the last Ctrl-S's message.
+  state.browser.notice = ""
+
   // Another program may have removed or replaced the file since the last save.
   state.editor.finish_typing()
   state.saved_revision = none
@@ -41,13 +44,13 @@ fn save(story_folder: Path, edit state: App) {
   // Work only counts as saved once it has been written, and until then the writer is told.
   claim if state.saved_revision != (old state).saved_revision { folder.save returned _ }
   claim if state.is_unsaved() { state.save_problem is not none }
-  claim before folder.save(_, saved) {
+  claim before folder.save(_, saved, _) {
     identical(saved.article, (old state).editor.article)
       and identical(saved.transcripts, (old state).editor.transcripts)
   }
 
   if not state.is_unsaved() { return }
-  folder.save(story_folder, state.story()) catch e {
+  folder.save(story_folder, state.story(), edit state.known) catch e {
     state.save_problem = "Not saved: {e}. Ctrl-Q will quit anyway, and print the article."
     return
   }
@@ -56,17 +59,17 @@ fn save(story_folder: Path, edit state: App) {
 }
 
 fn export(story_folder: Path, state: App) {
-  folder.export(story_folder, state.title, state.editor.article, state.listed.value)
+  folder.export(story_folder, state.title, state.editor.article, state.listed.value, state.known)
 }
 
 // Runs however the editor ended. Work that can't be saved is printed, so that it can be copied.
 pub fn finish(story_folder: Path, edit state: App) {
   claim if succeeds and state.is_unsaved() { folder.save returned _ }
-  claim if succeeds { folder.save returned _ or folder.has_story returned true }
+  claim if succeeds { folder.save returned _ or folder.has_own_story returned true }
 
   state.editor.finish_typing()
-  if state.is_unsaved() or not (folder.has_story(story_folder) catch _ { false }) {
-    folder.save(story_folder, state.story()) catch e {
+  if state.is_unsaved() or not folder.has_own_story(story_folder, state.known) {
+    folder.save(story_folder, state.story(), edit state.known) catch e {
       Console.print(state.editor.article.printed())
       fail folder.Failure { message: "can't save the article, so it's printed above: {e}" }
     }
