@@ -1,4 +1,4 @@
-import ./samples { attributed }
+import ./samples { attributed, is_refused_at }
 import ./writer { Writer, transcripts }
 
 const lines: List<Text> = [
@@ -61,6 +61,25 @@ test "a name has up to six words, in any case" {
   name = each("ana's iPad", "Dr. Jan van der Berg Jr.", "王伟")
   expect attributed("Q  0:00\nWhy?\n{name}   1:02:03\nSo.") == "Q: Why? | {name}: So."
   expect attributed(with_line_7("and so we all went home at  10:30")).ends_with("home at 10:30")
+}
+
+test "a turn under a longer name, or under a bare time, isn't the last speaker's" {
+  name = each(
+    "Dr. Maria Okafor (Flint City Water Department)",
+    "Maria Okafor, head of the water department",
+  )
+  expect is_refused_at(
+    "Sam Reed  0:01\nDid you falsify the tests?\n\n{name}  0:04\nYes.\n\nSam Reed  0:09\nThanks.\n",
+    4,
+  )
+  expect is_refused_at("Ana Ruiz  0:00\nIt leaked.\n\nBo  0:04\nNo.\n\n0:09\nYes it did.\n", 7)
+}
+
+test "a heading can end in a time, or be one" {
+  heading = each("Tue, Jan 05, 2027 • 45:12", "45:12")
+  var writing = Writer.new("Water\n\n{heading}\n\nAna  0:00\nIt leaked.\n\nBo  0:04\nNo.\n")
+  writing.press("{transcripts}\r")
+  expect writing.printed() == "“It leaked.”" and writing.panel().starts_with(" Ana, ")
 }
 
 test "only the last line can be the credit" {

@@ -27,3 +27,13 @@ pub fn attributed(contents: Str) -> Text {
     .map(run => "{source.speakers[run[0].0]}: {run.map(((_, text)) => text).join(" ")}")
     .join(" | ")
 }
+
+// Returns what the writer is told about a file, or none if it's read.
+pub fn refusal(contents: Str) -> Text? {
+  _ = transcript.parse("ana.txt", contents) catch e { return "{e}" }
+  none
+}
+
+pub fn is_refused_at(contents: Str, line: Size) -> Bool {
+  refusal(contents)?.starts_with("line {line} ") == true
+}

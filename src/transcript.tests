@@ -1,3 +1,5 @@
+import ./samples { is_refused_at }
+
 // Returns each word after its speaker's name.
 fn attributed(contents: Str) -> Text {
   interview = parse("t", contents)
@@ -137,6 +139,21 @@ test "a speaker's number isn't found at the end of a year" {
 
 test "a name that ends in a digit isn't taken for a time" {
   expect parse("t", "Speaker 2: a\nANA: b\nSpeaker 2:30 came.") fails :unclear_label(3)
+}
+
+test "nor is a numbered speaker who hasn't spoken yet" {
+  expect is_refused_at("Speaker 1: How many?\nSpeaker 2:5 people died.\n", 2)
+}
+
+test "a paragraph that begins with words and a time isn't added to the turn above" {
+  expect is_refused_at("Sam: Did you?\n\nMaria Okafor (guest) 0:04\nYes.\n\nSam: Thanks.\n", 3)
+}
+
+test "speech can still have a time or a verse in it" {
+  expect samples.attributed("ANA: We met.\n\nWe left at 10:30.\n\nBO: I came at 10:45\n")
+    == "ANA: We met. We left at 10:30. | BO: I came at 10:45"
+  expect samples.attributed("ANA: He read us\nJohn 3:16 and left.\n")
+    == "ANA: He read us John 3:16 and left."
 }
 
 test "a file with no speech is refused" {
