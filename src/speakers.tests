@@ -1,6 +1,7 @@
 // Writes transcripts whose true speakers are known, and checks who each word is given to. When a
 // line is refused, it's mended as the message says, by someone who knows who spoke.
 import unicode
+import ./samples { attributed, is_refused_at }
 import ./transcript { Transcript }
 
 table Person | full_name: Str {
@@ -225,4 +226,44 @@ test "a label is still clear after an unfinished line, if it can't be a wrapped 
     "{long}\nBo: no\n{long}\nBo: no",
   )
   expect refused_line(contents) is none
+}
+
+// What a meeting's guest list may have in a name.
+const name_parts: List<Text> = [
+  "Maria", "Dr.", "Okafor,", "head", "of", "(guest)", "[Flint]", "iPad", "•", "2", "王伟", "Who?",
+]
+
+type Name = List<u8> where it.size > 0
+
+table Gap  | text: Str {
+  space    | " "
+  spaces   | "  "
+  tab      | "\t"
+  no_break | "\u{a0}"
+}
+
+test "words under any name and a time never go to the last speaker" (parts: Name, gap: Gap) {
+  name = parts.map(part => name_parts[Int(part) % name_parts.size]).join(" ")
+  for line in ["{name}{gap.text}0:04", " {name}{gap.text}1:02:03.5 "] {
+    for start in ["Bo  0:00\nHi.\nSam  0:01\nWhy?", "Tape 1\nBO: Hi.\n\nSam: Why?"] {
+      for blank in ["", " ", "\u{a0}"] {
+        contents = "{start}\n{blank}\n{line}\nYes."
+        if not is_refused_at(contents, 6) {
+          expect attributed(contents).ends_with("Sam: Why? | {name}: Yes.")
+        }
+      }
+    }
+  }
+}
+
+test "nor do Otter's words under a time with no name" {
+  line = each("", " ", "\t") + each("0:09", "12:09", "1:02:03", "0:09.5") + each("", "  ")
+  expect is_refused_at("Ana  0:00\nHi.\nBo  0:04\nNo.{each("\n\n", "\nSo.\n")}{line}\nYes.", 6)
+}
+
+test "nor do a numbered speaker's that begin with a digit, wherever they come" {
+  label = each("", "  ", "[00:12] ") + each("Speaker ", "SPEAKER ", "speaker ") + each("2", "14")
+  speech = each("5 people died.", "30 came", "1990 Was Bad: so.")
+  above = each("Tape 1\n", "Tape 1\nSpeaker 1: How many?", "Speaker 2: Hi.\nSpeaker 14: We had")
+  expect is_refused_at("{above}\n{label}:{speech}\nSpeaker 1: Oh.", 3)
 }
