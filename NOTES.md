@@ -103,6 +103,8 @@ Transcripts with a name and a colon before each turn
 - It's refused too if a line may begin a turn but has no colon. That's one that's only a name and a
   time, or begins with `>>`, with `Q.` or with a speaker's name in capitals. A speaker's name in any
   case counts if it's alone, or before a semicolon, a dash or a tab.
+- A line that begins with `Speaker`, a number, a colon and a digit is always refused. That's so in any
+  case, indented or after a time, and even above the first turn.
 - Other colons needn't be escaped, so some layouts can still break rule 1. README.md lists them.
 - Lines before the first speaker are a heading, and aren't imported. But if the last of them is just
   a time in brackets, it's the time of a first turn that has none.
@@ -132,6 +134,9 @@ Otter's files and captions
   ends "I told the".
 
 All transcripts
+- Outside captions, once turns have begun, a line is refused if it follows a blank one, is words and
+  then a time with no brackets, and doesn't begin a turn. In Otter's text, so is a line that's only
+  such a time, whatever is above it. The time is written as in a note, with no punctuation after it.
 - A file that has only notes is refused as having no speech. One that's already in a story opens.
 - A transcriber's `[ ]` become `( )`, and `…` becomes `...`, so those marks are always the writer's.
 - A transcript that has changed is added as a second one, such as "ana.txt (2)". Existing quotations

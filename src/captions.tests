@@ -129,6 +129,11 @@ test "so is a line that may begin a turn with no colon" {
   expect transcript.parse("t", with_cues([cue, "Bo Li: Hi."])) fails :unnamed_turn(4)
 }
 
+test "a cue's text can end in a time, or be one" {
+  expect attributed(with_cues(["Ana: So.\n \nWe left at 10:30", "10:45"]))
+    == "Ana: So. We left at 10:30 10:45"
+}
+
 test "a file that names nobody can still say the word unknown" {
   expect attributed(with_cues(["It is\nunknown: so."])) == "UNKNOWN: It is unknown: so."
 }

@@ -90,6 +90,21 @@ pub fn may_lack_colon(line: Str, speakers: Set<Text>) -> Bool {
   }
 }
 
+// A paragraph that begins with words and a bare time is how Otter begins a turn, whatever the name.
+pub fn may_be_header(line: Str, above: Str) -> Bool {
+  unicode.trim(above).is_empty() and unicode.words(line) is [_, .., last] and notes.is_time(last)
+}
+
+// The colon of "Speaker 2:5 people died" looks like part of a time, whether or not they've spoken.
+pub fn has_cramped_label(line: Str) -> Bool {
+  words = unicode.words(line)
+  start = words.find_where(word => not is_time(word)) else return false
+  text = words[start..].first_items(2).join(" ").lower_ascii()
+  (number, some(speech)) =
+    (text.strip_prefix("speaker") else return false).trim().cut(':') else return false
+  notes.is_digits(number) and speech.get(0) is some('0'..='9')
+}
+
 // Two turns may have been run together on one line, as in "It leaked. BO LI: No comment."
 pub fn may_hold_label(speech: Str, speakers: Set<Text>) -> Bool {
   if begins_with_name(speech, speakers) { return true }

@@ -86,7 +86,7 @@ pub fn is_time(text: Str) -> Bool {
     and is_digits(fraction else "0")
 }
 
-fn is_digits(text: Str) -> Bool { not text.is_empty() and text.bytes.all(b => b.is_digit()) }
+pub fn is_digits(text: Str) -> Bool { not text.is_empty() and text.bytes.all(b => b.is_digit()) }
 
 // Returns the punctuation that text begins with, unless it's the start of a word such as "'cause",
 // "-5" or ".5".

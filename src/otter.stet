@@ -2,7 +2,7 @@
 import unicode
 import ./labels { SpeechLine }
 import ./notes
-import ./transcript { Turn }
+import ./transcript { Turn, Unreadable }
 
 pub fn is_otter(lines: [Text]) -> Bool { lines.count(line => header(line) is not none) >= 2 }
 
@@ -20,6 +20,13 @@ pub fn turns(lines: [Text]) -> List<Turn> {
   }
 
   labels.refuse_hidden_turns(speech, found.map(turn => turn.speaker))
+  for line in speech {
+    if labels.may_be_header(line.text, lines[line.number - 2])
+        or notes.is_time(unicode.trim(line.text)) {
+      fail Unreadable.unclear_header(line.number)
+    }
+  }
+
   found
 }
 

@@ -75,6 +75,13 @@ test "a turn under a longer name, or under a bare time, isn't the last speaker's
   expect is_refused_at("Ana Ruiz  0:00\nIt leaked.\n\nBo  0:04\nNo.\n\n0:09\nYes it did.\n", 7)
 }
 
+test "such a line opens once it's mended as its message says" {
+  line = each("\nWe left at 10:30", "10:30")
+  expect transcript.parse("t", with_line_7(line)) fails :unclear_header(_)
+  expect attributed(with_line_7(line.replace(":", "\\:"))).ends_with("safe. {line.trim()}")
+  expect attributed(with_line_7("\nCy  10:30\nYes.")).ends_with("safe. | Cy: Yes.")
+}
+
 test "a heading can end in a time, or be one" {
   heading = each("Tue, Jan 05, 2027 • 45:12", "45:12")
   var writing = Writer.new("Water\n\n{heading}\n\nAna  0:00\nIt leaked.\n\nBo  0:04\nNo.\n")

@@ -62,9 +62,11 @@ pub type Unreadable =
   | no_speech
   | unclear_label(line: Size)
   | missing_colon(line: Size)
+  | cramped_label(line: Size)
   // These are for a machine's layouts, which are mended in other ways.
   | buried_name(line: Size)
   | unnamed_turn(line: Size)
+  | unclear_header(line: Size)
   | outside_cue(line: Size)
 
 pub Unreadable is Shown {
@@ -77,11 +79,17 @@ pub Unreadable is Shown {
       :missing_colon(line) => {
         "line {line} may begin a turn, but has no colon. If so, start it with a name and a colon. If not, join it to the line above"
       }
+      :cramped_label(line) => {
+        "line {line} may name a speaker before a colon. If so, put a space after the colon. If not, put a \\ before it"
+      }
       :buried_name(line) => {
         "line {line} may name a speaker before a colon. If so, give them a turn or a cue of their own, like the others. If not, put a \\ before the colon"
       }
       :unnamed_turn(line) => {
         "line {line} may begin someone else's turn. If so, give them a turn or a cue of their own, like the others. If not, join it to the speech above"
+      }
+      :unclear_header(line) => {
+        "line {line} may begin a turn. If so, make it a name of up to six words, two spaces and the time. If not, put a \\ before the time's colon"
       }
       :outside_cue(line) => {
         "line {line} doesn't fit in a cue. Each cue needs a blank line before it and a line of times, and has no blank line in its text"
@@ -185,6 +193,7 @@ pub fn parse(name: Str, contents: Str) -> Transcript {
 fn labeled_turns(lines: [Text]) -> List<Turn> {
   var turns = List<Turn>(), known_speakers = Set<Text>(), speech_by_line = List<(Size, Text)>()
   for index, line in lines {
+    if labels.has_cramped_label(line) { fail Unreadable.cramped_label(index + 1) }
     if labels.new_turn(line, index + 1, known_speakers) is some(turn) {
       known_speakers.add(unicode.name_key(turn.speaker))
       speech_by_line.push((turn.line, turn.speech))
@@ -203,7 +212,9 @@ fn labeled_turns(lines: [Text]) -> List<Turn> {
   labeled_lines = Set.of(turns.map(turn => turn.line))
   for (number, speech) in speech_by_line {
     if labels.may_hold_label(speech, known_speakers) { fail Unreadable.unclear_label(number) }
-    if not labeled_lines.has(number) and labels.may_lack_colon(speech, known_speakers) {
+    if labeled_lines.has(number) { continue }
+    if labels.may_lack_colon(speech, known_speakers)
+        or labels.may_be_header(speech, lines[number - 2]) {
       fail Unreadable.missing_colon(number)
     }
   }

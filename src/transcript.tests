@@ -138,7 +138,8 @@ test "a speaker's number isn't found at the end of a year" {
 }
 
 test "a name that ends in a digit isn't taken for a time" {
-  expect parse("t", "Speaker 2: a\nANA: b\nSpeaker 2:30 came.") fails :unclear_label(3)
+  expect parse("t", "Speaker 2: a\nANA: b\nSpeaker 2:30 came.") fails :cramped_label(3)
+  expect parse("t", "Juror 2: a\nANA: b\nJuror 2:30 came.") fails :unclear_label(3)
 }
 
 test "nor is a numbered speaker who hasn't spoken yet" {
@@ -147,6 +148,17 @@ test "nor is a numbered speaker who hasn't spoken yet" {
 
 test "a paragraph that begins with words and a time isn't added to the turn above" {
   expect is_refused_at("Sam: Did you?\n\nMaria Okafor (guest) 0:04\nYes.\n\nSam: Thanks.\n", 3)
+}
+
+test "each of those opens once it's mended as its message says" {
+  (line, advice, mended, read) = each(
+    ("Speaker 2:5 died.", "a space after the colon", "Speaker 2: 5 died.", "| Speaker 2: 5 died."),
+    ("Speaker 2:5 died.", "a \\ before it", "Speaker 2\\:5 died.", "Speaker 2:5 died."),
+    ("\nBo (guest) 0:04", "a name and a colon", "\nBo (guest): Yes.", "| Bo (guest): Yes."),
+    ("\nWe left at 10:30", "join it to the line above", "We left at 10:30", "We left at 10:30"),
+  )
+  expect samples.refusal("ANA: So.\n{line}")?.contains(advice) == true
+  expect samples.attributed("ANA: So.\n{mended}") == "ANA: So. {read}"
 }
 
 test "speech can still have a time or a verse in it" {
@@ -172,7 +184,12 @@ test "a sentence ends at its punctuation or its turn" {
 }
 
 test "any text is read or refused" (contents: Text) {
-  interview = parse("t", "A: a\n{contents}") catch :unclear_label(_) | :missing_colon(_) { return }
+  interview = parse("t", "A: a\n{contents}") catch :unclear_label(_)
+      | :missing_colon(_)
+      | :cramped_label(_) {
+    return
+  }
+
   for index, word in interview.words {
     span = interview.turn_span(word.turn)
     expect span.from <= index < span.to
