@@ -1,4 +1,4 @@
-import ./samples { attributed }
+import ./samples { attributed, is_refused_at }
 import ./story { Story }
 import ./writer { Writer, quoting, transcripts }
 
@@ -148,6 +148,26 @@ test "text that may be speech is never dropped for being outside a cue" {
   )
   expect transcript.parse("t", with_cues(["It is"]) + rest) fails Unreadable.outside_cue(line)
   expect attributed(with_cues([" \nIt is\n \nnot safe.\n ", ""])) == "UNKNOWN: It is not safe."
+}
+
+test "words that end in a colon aren't dropped as a name" {
+  contents = """
+    1
+    00:00:01,000 --> 00:00:03,000
+    Ana: I would
+
+    2
+    00:00:03,000 --> 00:00:05,000
+    never say this:
+
+    3
+    00:00:05,000 --> 00:00:07,000
+    Ana: it is safe.
+
+    """
+  expect is_refused_at(contents, 7)
+  expect first_sentence(contents.replace("this:", "this\\:")).printed()
+    == "“I would never say this: it is safe.”"
 }
 
 test "captions with no speech are refused" {

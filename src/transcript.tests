@@ -1,4 +1,5 @@
 import ./samples { is_refused_at }
+import ./writer { Writer }
 
 // Returns each word after its speaker's name.
 fn attributed(contents: Str) -> Text {
@@ -166,6 +167,17 @@ test "speech can still have a time or a verse in it" {
     == "ANA: We met. We left at 10:30. | BO: I came at 10:45"
   expect samples.attributed("ANA: He read us\nJohn 3:16 and left.\n")
     == "ANA: He read us John 3:16 and left."
+}
+
+test "a line that's only words and a colon doesn't vanish from between two turns" {
+  expect is_refused_at("ANA: It is safe.\n\nOFF THE RECORD:\n\nANA: I lied.\n", 3)
+}
+
+test "a label can have no words above the first speech, or if its name has words or a note" {
+  var writing =
+    Writer.new("Transcript:\n\nANA: It is\nSAM:\nANA: safe.\nSAM: Good.\nBO: [laughs]\n")
+  writing.press("{writer.transcripts}\r")
+  expect writing.printed() == "“It is safe.”"
 }
 
 test "a file with no speech is refused" {
