@@ -137,6 +137,9 @@ All transcripts
 - Outside captions, once turns have begun, a line is refused if it follows a blank one, is words and
   then a time with no brackets, and doesn't begin a turn. In Otter's text, so is a line that's only
   such a time, whatever is above it. The time is written as in a note, with no punctuation after it.
+- A file is refused if a name before a colon has no words or note on any of its turns, which include
+  the cues with no name that follow it. In a transcript with colons, such a line above the first
+  spoken word is dropped.
 - A file that has only notes is refused as having no speech. One that's already in a story opens.
 - A transcriber's `[ ]` become `( )`, and `…` becomes `...`, so those marks are always the writer's.
 - A transcript that has changed is added as a second one, such as "ana.txt (2)". Existing quotations

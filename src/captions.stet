@@ -32,6 +32,8 @@ pub fn turns(lines: [Text]) -> List<Turn> {
   }
 
   labels.refuse_hidden_turns(speech, names)
+  labeled = speech.filter(line => not line.label.is_empty()).map(line => (line.label, line.number))
+  labels.refuse_silent_names(labeled, found)
   found
 }
 

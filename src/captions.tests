@@ -170,6 +170,11 @@ test "words that end in a colon aren't dropped as a name" {
     == "“I would never say this: it is safe.”"
 }
 
+test "a name that's alone in a cue can speak in the next, or in a voice tag" {
+  cue = each("No.", "<v BO>No.")
+  expect attributed(with_cues(["Ana: So.", "<v Cy>", "Bo:", cue])) == "Ana: So. | Bo: No."
+}
+
 test "captions with no speech are refused" {
   expect transcript.parse("t", each("WEBVTT", with_cues(["", "[laughs]", "Ana:"]))) fails :no_speech
 }
@@ -195,7 +200,8 @@ test "any cue is read or refused" (parts: List<u8>) {
   text = parts.map(part => Text(marks[Int(part) % marks.size])).join("")
   _ = transcript.parse("t", with_cues(["A: a {text}", text])) catch :buried_name(_)
       | :unnamed_turn(_)
-      | :outside_cue(_) {
+      | :outside_cue(_)
+      | :silent_name(_) {
     return
   }
 }

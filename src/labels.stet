@@ -159,6 +159,22 @@ pub fn refuse_hidden_turns(lines: [SpeechLine], names: [Text]) {
   }
 }
 
+// A name with nothing on any of its turns is shown nowhere, and may really be speech, as in "never
+// say this:". `labels` has each name that came before a colon, with its line.
+pub fn refuse_silent_names(labels: [(Text, Size)], turns: [Turn]) {
+  // A file with no speech at all is refused for that.
+  if not turns.any(turn => turn.has_words()) { return }
+
+  var heard = Set<Text>()
+  for turn in turns {
+    if not turn.is_empty() { heard.add(unicode.name_key(turn.speaker)) }
+  }
+
+  for (name, line) in labels {
+    if not heard.has(unicode.name_key(name)) { fail Unreadable.silent_name(line) }
+  }
+}
+
 // Whether a colon follows a sentence in capitals, or a speaker's name, which may begin `above`.
 fn has_buried_name(speech: Str, above: Str, speakers: Set<Text>) -> Bool {
   if begins_with_name(speech, speakers) { return true }

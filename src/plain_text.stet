@@ -14,11 +14,7 @@ fn is_line_break(c: Char) -> Bool {
 pub fn one_line(text: Str) -> Text {
   var line = ""
   for c in text.chars {
-    if unicode.category(c).label != "Cc" {
-      line.push_char(c)
-    } else if c.is_space() {
-      line.push(' ')
-    }
+    if not is_control(c) { line.push_char(c) } else if c.is_space() { line.push(' ') }
   }
 
   line
@@ -40,6 +36,8 @@ pub fn as_typed(text: Str) -> Text {
 
   unicode.nfc(typed)
 }
+
+pub fn is_control(c: Char) -> Bool { unicode.category(c).label == "Cc" }
 
 pub fn is_word_char(c: Char) -> Bool { unicode.is_letter(c) or unicode.is_digit(c) or is_accent(c) }
 

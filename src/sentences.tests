@@ -85,7 +85,8 @@ test "people who talk over each other each have their own sentences" (remarks: L
     if is_finished { speech.add(".") } else { open[person.name] = sentence }
   }
 
-  interview = samples.interview(speech)
+  // A name with nothing on any of its turns would be refused.
+  interview = samples.interview("{speech}\nANA: [pause]\nBO: [pause]\nCY: [pause]")
   for words in said {
     whole = Span { from: words[0], to: words[words.size - 1] + 1 }
     for word in words { expect interview.sentence_at(word) == whole }

@@ -69,7 +69,8 @@ test "a join is warned of just if the clock jumped in it" (stretches: List<Stret
     (count, since, last) = (count + length, length, time)
   }
 
-  source = samples.interview(speech)
+  // A name with nothing on any of its turns would be refused.
+  source = samples.interview("{speech}\nQ: [pause]")
   for before in 0..min(count, 12) {
     for after in before + 1..min(count, 12) {
       var quoted = Quotation.pull(source, before, Span { from: before, to: before + 1 })

@@ -22,6 +22,13 @@ pub fn Turn.add_line(edit self, line: Str) {
   @speech.add(line.trim())
 }
 
+pub fn Turn.has_words(self) -> Bool { not notes.split(without_marks(@speech)).words.is_empty() }
+
+// Whether it has neither words nor a note.
+pub fn Turn.is_empty(self) -> Bool {
+  @speech.chars.all(c => c.is_space() or plain_text.is_control(c))
+}
+
 // `turn` is a position in a Transcript's `turns`, and `offset` is where the word begins in its
 // turn, which is the same in either Reading.
 pub data Word { text: Text, turn: Size, offset: Size }
@@ -63,6 +70,7 @@ pub type Unreadable =
   | unclear_label(line: Size)
   | missing_colon(line: Size)
   | cramped_label(line: Size)
+  | silent_name(line: Size)
   // These are for a machine's layouts, which are mended in other ways.
   | buried_name(line: Size)
   | unnamed_turn(line: Size)
@@ -81,6 +89,9 @@ pub Unreadable is Shown {
       }
       :cramped_label(line) => {
         "line {line} may name a speaker before a colon. If so, put a space after the colon. If not, put a \\ before it"
+      }
+      :silent_name(line) => {
+        "line {line} has a name before a colon, but that name never says anything. If it's speech, put a \\ before the colon. If not, remove it, or add what was said"
       }
       :buried_name(line) => {
         "line {line} may name a speaker before a colon. If so, give them a turn or a cue of their own, like the others. If not, put a \\ before the colon"
@@ -227,6 +238,10 @@ fn labeled_turns(lines: [Text]) -> List<Turn> {
       fail Unreadable.unclear_label(turn.line)
     }
   }
+
+  // A label with nothing after it can be a heading, such as "Transcript:".
+  first_speech = turns.find_where(turn => turn.has_words()) else turns.size
+  labels.refuse_silent_names(turns[first_speech..].map(turn => (turn.speaker, turn.line)), turns)
 
   // Some transcripts put each time on the line above its label, and so the first is in the heading.
   if edit turns.first() is some(first) and first.time is none {

@@ -170,7 +170,10 @@ test "speech can still have a time or a verse in it" {
 }
 
 test "a line that's only words and a colon doesn't vanish from between two turns" {
-  expect is_refused_at("ANA: It is safe.\n\nOFF THE RECORD:\n\nANA: I lied.\n", 3)
+  contents = "ANA: It is safe.\n\nOFF THE RECORD:\n\nANA: I lied.\n"
+  expect is_refused_at(contents, 3)
+  expect samples.attributed(contents.replace("D:", "D\\:"))
+    == "ANA: It is safe. OFF THE RECORD: I lied."
 }
 
 test "a label can have no words above the first speech, or if its name has words or a note" {
@@ -198,7 +201,8 @@ test "a sentence ends at its punctuation or its turn" {
 test "any text is read or refused" (contents: Text) {
   interview = parse("t", "A: a\n{contents}") catch :unclear_label(_)
       | :missing_colon(_)
-      | :cramped_label(_) {
+      | :cramped_label(_)
+      | :silent_name(_) {
     return
   }
 
