@@ -2,6 +2,7 @@
 // before it from the warnings, and one that's ended too late would raise false ones.
 import ./samples
 import ./transcript { Span }
+import ./writer { Writer }
 
 // What can come inside a sentence without ending it.
 table Middle   | text: Str {
@@ -59,6 +60,31 @@ test "nothing inside a sentence ends it, and each kind of close does" {
 test "notes that were typed in small letters still have sentences" {
   expect samples.interview("ANA: it leaked. why? we knew.").sentence_at(2)
     == Span { from: 2, to: 3 }
+}
+
+// Returns the warnings for a quotation of the last words that are said.
+fn warnings_for(speech: Str, last_words: Str) -> List<Text> {
+  end = samples.interview(speech).words.size
+  var writing = writer.quoting(speech, end - last_words.words().count(), end)
+  expect writing.printed() == "“{last_words}”"
+  writing.warnings()
+}
+
+test "a pause, a transcriber's doubt or a title in small letters doesn't hide a cut" {
+  (speech, last_words) = each(
+    ("ANA: I would never . . . say that it is safe.", "say that it is safe."),
+    ("ANA: I never told [Lee?] I thought it was safe.", "I thought it was safe."),
+    ("BO: i never told dr. lee it was safe.", "it was safe."),
+  )
+  expect warnings_for(speech, last_words) == ["A cut removes “never”."]
+  expect warnings_for("ANA: Did I never go? It was safe.", "It was safe.").is_empty()
+}
+
+test "Enter quotes all of a sentence that has a pause" {
+  var writing = Writer.new("ANA: I would never . . . say that it is safe.")
+  writing.press("{writer.transcripts}{writer.right.repeat(each(0..11))}\r")
+  expect writing.printed() == "“I would never . . . say that it is safe.”"
+  expect writing.warnings().is_empty()
 }
 
 type Person = ana | bo | cy

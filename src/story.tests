@@ -1,4 +1,5 @@
 import ./samples { interview }
+import ./writer { Writer }
 
 const speech = "ANA: It is not safe.\nQ: Why?\nANA: It leaks."
 
@@ -98,4 +99,32 @@ test "corrections are saved, and naming the file again keeps them" {
 test "a correction of words that aren't there is refused" {
   damaged = with_correction().to_json().replace(`"to":6`, each(`"to":8`, `"to":5`))
   expect Story.from_json(damaged) fails Damage.bad_transcript
+}
+
+// An earlier version saved this. Today its first file would be refused, its second has one
+// sentence, and its third has escapes to decode.
+const read_differently = """
+  \{"paragraphs":[
+  [\{"quotation":\{"transcript":"a.srt","original":\{"from":0,"to":5},"kept":[0,1,2,3,4],
+  "words":"I would it is safe.","added":[],"ending":"as_spoken","is_legacy":false}}],
+  [\{"quotation":\{"transcript":"b.txt","original":\{"from":5,"to":11},"kept":[6,7,8,9,10],
+  "words":"say that it is safe.","added":[],"ending":"as_spoken","is_legacy":false}}],
+  [\{"quotation":\{"transcript":"c.srt","original":\{"from":0,"to":3},"kept":[0,1,2],
+  "words":"No&nbsp;way, it&#39;s fine.","added":[],"ending":"as_spoken","is_legacy":false}}]],
+  "transcripts":[
+  \{"name":"a.srt","turns":[\{"speaker":"Ana","line":2,"time":"00:00:01,000","speech":"I would"},
+  \{"speaker":"never say this","line":6,"time":"00:00:03,000","speech":""},
+  \{"speaker":"Ana","line":10,"time":"00:00:05,000","speech":"it is safe."}]},
+  \{"name":"b.txt","turns":[
+  \{"speaker":"ANA","line":1,"speech":"I would never . . . say that it is safe."}]},
+  \{"name":"c.srt","turns":[
+  \{"speaker":"Ana","line":2,"time":"00:00:01,000","speech":"No&nbsp;way, it&#39;s fine."}]}]}
+  """
+
+test "a story whose files would now be read differently prints as it did, with today's warnings" {
+  var writing = Writer.open(Story.from_json(read_differently))
+  writing.press("\t\t")
+  expect writing.printed()
+    == "“I would it is safe.”\n\n“say that it is safe.”\n\n“No&nbsp;way, it&#39;s fine.”"
+  expect writing.warnings() == ["A cut removes “never”."]
 }
