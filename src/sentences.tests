@@ -20,16 +20,35 @@ table Middle   | text: Str {
   brand        | "Yahoo! staff"
   inner_speech | "\"who cares?\" and"
   trailing_off | "well..."
+  pause        | ". . ."
+  long_pause   | ". . . . I"
+  after_word   | "well. . . I"
+  before_word  | ". . .I"
+  quoted_pause | "\"well . . .\" I"
+  omission     | "[. . .] I"
+  split_pause  | ". .\nANA: . I"
+  doubt        | "[Lee?] I"
+  round_doubt  | "(or lee??) I"
+  bare_doubt   | "Lee[?] I"
+  quoted_doubt | "\"to [Lee?]\" I"
+  small_titles | "mr. mrs. ms. dr. prof. lee"
+  odd_title    | "(dR. Li)"
   wrapped      | "the\nboard"
   relabeled    | "that\n[00:04] ANA: Bo"
 }
 
-table Close | text: Str {
-  full_stop | "left. "
-  name      | "met Bo. "
-  question  | "left? "
-  quoted    | "said \"no.\" "
-  new_label | "left!\nANA: "
+table Close       | text: Str {
+  full_stop       | "left. "
+  name            | "met Bo. "
+  question        | "left? "
+  quoted          | "said \"no.\" "
+  spaced          | "left . "
+  paused          | "then . . .left. "
+  paused_question | "left . . .? "
+  doubted         | "met [Lee?]. "
+  bracketed       | "left (or ran)? "
+  common_word     | "met a rep. "
+  new_label       | "left!\nANA: "
 }
 
 type Sentence = (List<Middle>, Close)
@@ -55,6 +74,11 @@ test "each word's sentence is the one that it was said in" (sentences: List<Sent
 
 test "nothing inside a sentence ends it, and each kind of close does" {
   expect_sentences([([each(Middle.all)], each(Close.all)), ([], :full_stop)])
+}
+
+test "it takes three dots, all spaced and all one person's, to make a pause" {
+  rest = each(" . I", " ... I", "\nQ: . . . I", " .\nQ: . I")
+  expect samples.interview("ANA: We left.{rest}").sentence_at(0) == Span { from: 0, to: 2 }
 }
 
 test "notes that were typed in small letters still have sentences" {

@@ -128,3 +128,33 @@ test "a story whose files would now be read differently prints as it did, with t
     == "“I would it is safe.”\n\n“say that it is safe.”\n\n“No&nbsp;way, it&#39;s fine.”"
   expect writing.warnings() == ["A cut removes “never”."]
 }
+
+test "wherever a saved sentence ended, its quotation gets the rest and prints as it did" {
+  source = interview("ANA: Yes. i never told dr. lee it was safe. No.")
+  from = each(1..9)
+  to = each(from + 1..=9)
+  words = source.words[from..to].map(word => word.text).join(" ")
+  var quoted = Quotation.rebuild(
+    source,
+    Span { from, to },
+    List.filled_by(to - from, at => from + at),
+  ) else panic("they're one person's words")
+
+  // The writer may have supplied the word that comes before.
+  added = each("", source.words[from - 1].text)
+  quoted.set_addition(from, added)
+  var story = Story { ..Story.new(), transcripts: [source] }
+  _ = story.article.replace(Position {}, Position {}, [Paragraph.of_quotation(quoted)])
+
+  var writing = Writer.open(Story.from_json(story.to_json()))
+  writing.press(writer.right.repeat(20))
+  expect writing.printed() == if added == "" { "“{words}”" } else { "“[{added}] {words}”" }
+  expect writing.state.editor.nearby_quotation()?.original == Span { from: 1, to: 9 }
+  expect writing.warnings().is_empty() == (from <= 2 < to)
+}
+
+test "a saved quotation that was closed at a title in small letters keeps its ending" {
+  var quoted = samples.pulled("BO: i told dr. lee", 0, 3)
+  quoted.ending = :comma
+  expect quoted.text() == "“i told dr,”"
+}
