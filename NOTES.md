@@ -35,7 +35,11 @@ Quotations
   a capitalized or quoted word if a small letter or a digit follows, as in "Yahoo! staff" or "No.
   5". That's so across an interruption too, and an interrupter's own sentence goes on in the same
   way.
+- A sentence also goes on past three or more spaced dots of one speaker's, a `?` just before a closing
+  square or round bracket, and mr., mrs., ms., dr. and prof. in any case. The first and last dots may
+  touch a word, so "safe. . . . We" goes on, as "safe.... We" does.
 - A quotation that was saved with part of a sentence as its original gets the rest when it's opened.
+  Bracketed words that then repeat a cut stay in brackets until it's next edited.
 - A trimmed start or end has no ellipsis, but is still checked for listed words.
 - A bracketed word that stands in for a cut one keeps its ellipsis.
 - Remarks are distant if more than 40 words, any of another speaker's, or a jump in time came

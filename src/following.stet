@@ -98,14 +98,7 @@ fn followed(before: Quotation, source: Frozen<Transcript>) -> Quotation? {
 
   var after = try before.moved_to(source)
   after.widen(with_trimmed_sentences(before, after.original))
-  if legacy.updated(after) is none {
-    own = after.own_words()
-    after.widen(source.sentence_at(own.from))
-    after.widen(source.sentence_at(own.to - 1))
-  } else {
-    legacy.complete_original(edit after)
-  }
-
+  legacy.complete_original(edit after)
   after
 }
 

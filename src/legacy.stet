@@ -79,10 +79,16 @@ fn gap_in(source: Transcript, reading: Transcript, gap: Size) -> Size {
   source.words.partition_point(word => reading.position_of(word) < gap)
 }
 
-// The first version ended some sentences too soon, so its originals may need widening.
+// Widens an original to whole sentences. Earlier versions ended some too soon, and a correction of
+// speakers can join them.
 pub fn complete_original(edit quoted: Quotation) {
-  current = updated(quoted) else return
-  quoted.widen(same_span(quoted, current, current.original))
+  if updated(quoted) is some(current) {
+    return quoted.widen(same_span(quoted, current, current.original))
+  }
+
+  own = quoted.own_words()
+  quoted.widen(quoted.source.sentence_at(own.from))
+  quoted.widen(quoted.source.sentence_at(own.to - 1))
 }
 
 // Returns the words of `quoted` that hold some words of `current`, which is it in today's reading.

@@ -18,8 +18,9 @@ pub type Quotation {
   // The writer's words, by gap.
   pub readonly added: Map<Size, Addition>,
   pub ending: Ending = :as_spoken,
-  // A correction of speakers can make an addition repeat a cut. This is set from then until the
-  // next edit, so that the addition isn't taken for a retyping.
+  // A correction of speakers, or an original that's widened as it's loaded, can make an addition
+  // repeat a cut. This is set from then until the next edit, so that the addition isn't taken for a
+  // retyping.
   pub keeps_brackets: Bool = false,
 }
   claim @original.from < @original.to <= @source.words.size

@@ -7,19 +7,37 @@ const titles = Set.of(words_of("""
   sgt st supt
   """))
 
+// These are titles in small letters too. Others, such as "rep." and "gen.", are also plain words.
+const sure_titles = Set.of(words_of("dr. mr. mrs. ms. prof."))
+
 const abbreviations =
   Set.of(words_of("approx assn ave blvd co corp dept etc ft inc jr lb lbs ltd oz sr vs"))
 
 fn words_of(list: Str) -> List<Text> { list.words().map(word => Text(word)) }
 
-// Returns whether a sentence ends between two words that one person said.
+// Returns whether a sentence ends between two words that one person said, if they aren't in a
+// pause.
 pub fn is_break(word: Str, next: Str) -> Bool {
-  if not can_end(word) { return false }
+  if not can_end(word) or is_doubted(word) or sure_titles.has(unquoted(word).lower_ascii()) {
+    return false
+  }
 
   // "Yahoo! staff" and "No. 5" go on, but notes that are all in small letters still have sentences.
   is_plain = starts_small(word) and unquoted(word) == word
   is_plain or not (starts_small(next) or next[0].is_digit())
 }
+
+// The question mark of "(Lee?)" is the transcriber's.
+fn is_doubted(word: Str) -> Bool {
+  unquoted(word).ends_with("?") and word.cut_last('?').1?.starts_with(")") == true
+}
+
+// Whether three words in a row hold ". . .", whose outer dots may touch other things.
+pub fn is_pause(first: Str, second: Str, third: Str) -> Bool {
+  first.ends_with(".") and second == "." and third.starts_with(".")
+}
+
+pub fn is_lone_dot(word: Str) -> Bool { unquoted(word) == "." }
 
 pub fn can_end(word: Str) -> Bool {
   text = unquoted(word)

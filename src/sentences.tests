@@ -43,7 +43,7 @@ table Close       | text: Str {
   question        | "left? "
   quoted          | "said \"no.\" "
   spaced          | "left . "
-  paused          | "then . . .left. "
+  paused          | "then . . . left. "
   paused_question | "left . . .? "
   doubted         | "met [Lee?]. "
   bracketed       | "left (or ran)? "

@@ -176,6 +176,10 @@ fn read_quotation(source: Frozen<Transcript>, saved: SavedQuotation) -> Quotatio
   }
 
   legacy.complete_original(edit quoted)
-  (quoted.ending, quoted.keeps_brackets) = (saved.ending, saved.keeps_brackets)
+  quoted.ending = saved.ending
+
+  // An addition may repeat the words that the original has just gained.
+  is_widened = quoted.original != saved.original and not quoted.added.is_empty()
+  quoted.keeps_brackets = saved.keeps_brackets or is_widened
   quoted
 }

@@ -130,7 +130,7 @@ test "a story whose files would now be read differently prints as it did, with t
 }
 
 test "wherever a saved sentence ended, its quotation gets the rest and prints as it did" {
-  source = interview("ANA: Yes. i never told dr. lee it was safe. No.")
+  source = interview("ANA: yes. i never told dr. lee it was safe. No.")
   from = each(1..9)
   to = each(from + 1..=9)
   words = source.words[from..to].map(word => word.text).join(" ")

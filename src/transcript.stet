@@ -305,7 +305,22 @@ spec fn Transcript.goes_on(self, before: Int, after: Int) -> Bool {
     and after - before - 1 <= 10
     and @speaker_of[after] == @speaker_of[before]
     and (every word in before + 1..after { @speaker_of[word] != @speaker_of[before] })
-    and not sentences.is_break(@words[before].text, @words[after].text)
+    and not @is_break(before, after)
+}
+
+// Whether a sentence ends between a word and its speaker's next.
+fn Transcript.is_break(self, word: Size, next: Size) -> Bool {
+  text = @words[word].text
+  sentences.is_break(text, @words[next].text)
+    and not @begins_pause(word)
+    and not (sentences.is_lone_dot(text) and (@begins_pause(word - 1) or @begins_pause(word - 2)))
+}
+
+// Spaced dots stay separate words, since saved quotations point at words by their positions.
+fn Transcript.begins_pause(self, word: Int) -> Bool {
+  0 <= word < @words.size - 2
+    and @speaker_of[word] == @speaker_of[word + 1] == @speaker_of[word + 2]
+    and sentences.is_pause(@words[word].text, @words[word + 1].text, @words[word + 2].text)
 }
 
 // Returns the sentence that a word is in. It can run over several of its speaker's turns, and then
@@ -335,7 +350,7 @@ pub fn Transcript.next_in_sentence(self, word: Size) -> Size? {
 
   for next in word + 1..min(word + max_interruption + 2, @words.size) {
     if @speaker_of[next] != @speaker_of[word] { continue }
-    return if sentences.is_break(@words[word].text, @words[next].text) { none } else { next }
+    return if @is_break(word, next) { none } else { next }
   }
 
   none
@@ -348,11 +363,7 @@ pub fn Transcript.previous_in_sentence(self, word: Size) -> Size? {
 
   for previous in reverse max(word - max_interruption - 1, 0)..word {
     if @speaker_of[previous] != @speaker_of[word] { continue }
-    return if sentences.is_break(@words[previous].text, @words[word].text) {
-      none
-    } else {
-      previous
-    }
+    return if @is_break(previous, word) { none } else { previous }
   }
 
   none
