@@ -79,6 +79,18 @@ test "tags leave no mark, but what only looks like one stays" {
   expect attributed(with_cues(["<v.loud A&amp;B>{text}"])) == "A&B: {said}"
 }
 
+test "an escaped apostrophe doesn't hide a cut" {
+  var writing = quoting(with_cues(["Ana: I don&#39;t think it is safe."]), 3, 6)
+  expect writing.printed() == "“it is safe.”" and writing.warnings() == ["A cut removes “don't”."]
+}
+
+test "an escape is quoted as its character, and is only decoded once" {
+  var spaced = first_sentence(with_cues(["Ana: No&nbsp;way, it&#x27;s fine."]))
+  expect spaced.printed() == "“No way, it's fine.”" and spaced.screen().contains("4 words")
+  expect first_sentence(with_cues(["Ana: It says &amp;#39; and &#91;x&#93;."])).printed()
+    == "“It says &#39; and (x).”"
+}
+
 const counted = "1\n00:00:01,000 --> 00:00:02,000\nWe counted\n\n2\n00:00:02,000 --> 00:00:04,000\n40\n[laughs] leaks."
 
 test "a cue's text can be a number or a note, and has no speaker until one is named" {
