@@ -119,8 +119,10 @@ Otter's files and captions
   but has no colon, and the time has no brackets. A last line that begins `Transcribed by` isn't
   speech.
 - Captions begin with `WEBVTT`, or with a number and then a line with `-->`. Only a cue's text is
-  speech, without its tags, and with `&amp;`, `&lt;` and `&gt;` decoded. Nothing else is quoted or
-  counted, or leaves a mark.
+  speech, without its tags and with its escapes decoded. Nothing else is quoted or counted, or leaves
+  a mark.
+- A code for a control, format, private or unassigned character, or for a line break, isn't
+  printable, and stays as it's written. What's decoded can be part of a label or a note.
 - The tags are those of WebVTT and SubRip. Anything else in angle brackets, such as `<inaudible>`,
   may stand for speech, and is treated as words.
 - A cue's start is its time, for citing and for jumps, and it's cited by the line that has its times.
@@ -147,8 +149,9 @@ All transcripts
 - A file that has only notes is refused as having no speech. One that's already in a story opens.
 - A transcriber's `[ ]` become `( )`, and `…` becomes `...`, so those marks are always the writer's.
 - A transcript that has changed is added as a second one, such as "ana.txt (2)". Existing quotations
-  stay tied to the first. So is a caption file that an earlier version read as plain text. Naming
-  the same file again adds nothing, and keeps its corrections.
+  stay tied to the first. So is a caption file that an earlier version read as plain text, or with
+  fewer escapes decoded. Otherwise, naming the same file again adds nothing, and keeps its
+  corrections.
 
 Putting speakers right
 - `s` lists those who have words, in the order that they first speak. It stays open after a renaming.

@@ -70,7 +70,7 @@ test "tags leave no mark, but what only looks like one stays" {
   (text, said) = each(
     ("un<b>safe</b> <c.loud>now</c><00:00:01.500> <lang en>so</lang>", "unsafe now so"),
     (`{\an8}<FONT color="#fff">It</FONT> is<br/>so`, "It is so"),
-    ("&lt;i&gt; &amp;lt; &quot;", "<i> &lt; &quot;"),
+    ("&lt;i&gt; &amp;lt; &quot;", "<i> &lt; \""),
     (
       "1 < 2 and 3 > 2, a<b and c>d <inaudible> --> \{x}",
       "1 < 2 and 3 > 2, a<b and c>d <inaudible> --> \{x}",

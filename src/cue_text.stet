@@ -20,9 +20,8 @@ pub fn voices(line: Str) -> List<Voice> {
     from = end
     (kind, description) = parts_of(line[at + 1..end - 1])
     if kind == "br" { open.text.push(' ') }
-    if kind == "v" and not description.is_empty() {
-      found.push(replace(edit open, Voice { name: decoded(description) }))
-    }
+    name = unicode.words(decoded(description)).join(" ")
+    if kind == "v" and not name.is_empty() { found.push(replace(edit open, Voice { name })) }
   }
 
   open.text.add(decoded(line[from..]))
@@ -59,6 +58,42 @@ pub fn is_time(text: Str) -> Bool {
   text.has(':') and text.bytes.all(b => b is '0'..='9' | ':' | '.' | ',')
 }
 
+// This is one pass, so what an escape stands for never begins another.
 fn decoded(text: Str) -> Text {
-  text.replace("&lt;", "<").replace("&gt;", ">").replace("&amp;", "&")
+  parts = text.split('&').list()
+  var plain = Text(parts[0])
+  for part in parts[1..] {
+    if part.cut(';') is (escape, some(rest)) and character_for(escape) is some(c) {
+      plain.add("{c}{rest}")
+    } else {
+      plain.add("&{part}")
+    }
+  }
+
+  plain
+}
+
+fn character_for(escape: Str) -> Char? {
+  match escape {
+    "amp" => '&'
+    "lt" => '<'
+    "gt" => '>'
+    "quot" => '"'
+    "apos" => '\''
+    "nbsp" => ' '
+    else => printable_character(try escape.strip_prefix("#"))
+  }
+}
+
+// Reads a code such as "39" or "x27".
+fn printable_character(code: Str) -> Char? {
+  number = if code.get(0) is some('x' | 'X') {
+    code[1..].parse_digits(16)
+  } else {
+    code.parse_digits(10)
+  }
+
+  c = try Char.of(try u32.of(try number))
+  category = unicode.category(c).label
+  if category.starts_with("C") or category is "Zl" | "Zp" { none } else { c }
 }

@@ -60,7 +60,8 @@ pub fn Writer.sheet(self) -> Text {
 // Returns the warnings of an article with one quotation, which the panel and the sheet agree on.
 pub fn Writer.warnings(edit self) -> List<Text> {
   shown = @panel().lines().filter_map(row => row.strip_prefix("! ").map(rest => Text(rest.trim())))
-  expect shown
-    == @sheet().split_text("<p class='warning'>")[1..].map(rest => Text(rest.cut_text("</p>").0))
+  on_sheet =
+    @sheet().split_text("<p class='warning'>")[1..].map(rest => Text(rest.cut_text("</p>").0))
+  expect shown.map(warning => warning.replace("'", "&#39;")) == on_sheet
   shown
 }
