@@ -29,6 +29,27 @@ test "part of a word isn't a match, and nor is another case" {
   expect writing.printed() == "Bo met Anna, ann, JoAnn, Ann2 and Anné."
 }
 
+test "nor is the start of a word that ends in n't" {
+  var writing = typing("Don left. Don't ask Don's son. Don’t.")
+  expect writing.replace("Don", "Dan") == "Replaced 2."
+  expect writing.printed() == "Dan left. Don't ask Dan's son. Don’t."
+  expect writing.replace("'", "’") == "Replaced 2."
+  expect writing.printed() == "Dan left. Don’t ask Dan’s son. Don’t."
+}
+
+test "nor is part of a number" {
+  var writing = typing("1 of 1,000, or 5.1, or 1, or 1.")
+  expect writing.replace("1", "one") == "Replaced 3."
+  expect writing.printed() == "one of 1,000, or 5.1, or one, or one."
+}
+
+test "those aren't replaced in brackets, or counted as left in a quotation" {
+  var writing = Writer.new("ANA: Don't pay 1,000.")
+  writing.press("{transcripts}\r\tDON’T 5.1\r")
+  sought = each("Don", "DON", "1")
+  expect writing.replace(sought, "x") == "“{sought}” isn't in the article."
+}
+
 test "a match is within one paragraph" {
   var writing = typing("It rose 5 per cent, then 9 per\rcent.")
   expect writing.replace("per cent", "percent") == "Replaced 1."
