@@ -87,7 +87,8 @@ pub fn replaced_in(line: Str, sought: Str, substitute: Str) -> (Text, Size) {
     end = at + wanted.size
     if chars[at..].first_items(wanted.size) == wanted
         and is_edge(chars, at)
-        and is_edge(chars, end) {
+        and is_edge(chars, end)
+        and not splits_whole(chars, at, end) {
       replaced.add(substitute)
       (count, at) = (count + 1, end)
     } else {
@@ -101,6 +102,13 @@ pub fn replaced_in(line: Str, sought: Str, substitute: Str) -> (Text, Size) {
 
 fn is_edge(chars: [Char], at: Size) -> Bool {
   not [at - 1, at].all(each => chars.get(each) is some('a'..='z' | 'A'..='Z' | '0'..='9' | 'é'))
+}
+
+// Whether a match would end inside "n't", or begin or end at a digit inside "1,0" or "1.0".
+fn splits_whole(chars: [Char], from: Size, to: Size) -> Bool {
+  chars[to - 1..] is ['n' | 'N', '\'' | '’', 't' | 'T', ..]
+    or chars[to - 1..] is ['0'..='9', ',' | '.', '0'..='9', ..]
+    or chars[..from + 1] is [.., '0'..='9', ',' | '.', '0'..='9']
 }
 
 fn without_closer(word: Str) -> Str {

@@ -63,7 +63,9 @@ test "the cursor stays beside its text, or goes to the end of what replaced it" 
   expect with_cursor("x A|nn y", "Ann ", "") == "x |y"
 }
 
-const alphabet: List<Text> = ["a", "a", "A", "é", "1", " ", " ", "—"]
+const alphabet: List<Text> = [
+  "a", "a", "A", "é", "1", " ", " ", "—", "1", ",", ".", "n", "N", "'t", "’T", "'",
+]
 
 fn spelled(picks: [u8]) -> Text {
   picks.map(pick => alphabet[Int(pick) % alphabet.size]).join("")
@@ -77,4 +79,25 @@ test "the text and the count are a plain model's" (picks: List<u8>, other: List<
       expect replaced(line, sought, substitute) == checker.replaced_in(line, sought, substitute)
     }
   }
+}
+
+// Each of these is one word or one number to a reader.
+const wholes: List<Text> = [
+  "Don", "Don't", "DON’T", "can", "can’t", "don'ts", "1", "5", "000", "1,000", "5.1", "1,000.5",
+  "1.5.1", "١", "١,١",
+]
+
+const separators: List<Text> = [" ", ", ", ". ", "—", " (", "'s "]
+
+test "replacing one word or number never changes another" (picks: List<(u8, u8)>, choice: u8) {
+  sought = wholes[Int(choice) % wholes.size]
+  var line = "", expected = "", count = 0
+  for (pick, after) in picks {
+    (whole, separator) = (wholes[Int(pick) % wholes.size], separators[Int(after) % separators.size])
+    line.add(whole + separator)
+    expected.add(if whole == sought { "x{separator}" } else { whole + separator })
+    if whole == sought { count += 1 }
+  }
+
+  expect replaced(line, sought, "x") == (expected, count)
 }
