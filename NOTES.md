@@ -77,6 +77,9 @@ Replacing
 - A match is exactly what I typed, within one paragraph as it's printed. It never begins or ends
   between two letters or digits, and an accent is part of its letter. Matches are taken from left to
   right and don't overlap, and what's put in isn't searched again.
+- Nor does a match end between the n and the apostrophe of "n't", in any case and with either
+  apostrophe. It doesn't end in a digit that a comma or dot and a digit follow, or begin with one that
+  follows a digit and a comma or dot. These aren't matches, so they aren't counted as left.
 - Only my own words are replaced: prose, even in quotation marks that I typed, and what's inside a
   quotation's brackets. A match that takes in a linked quotation's spoken words or its marks is left,
   and so is one in brackets if the replacement has a bracket. I'm told how many were left, and in

@@ -21,8 +21,8 @@ spec fn Replacement.is_accounted_for(self, text: Str, starts: [Size], at: Int) -
   end = at + @sought.size
   if appears_at(text.bytes, @sought.bytes, at) {
     (any start in starts { start <= at < start + @sought.size })
-      or is_in_word(text, at)
-      or is_in_word(text, end)
+      or not can_begin(text, at)
+      or not can_end(text, end)
   } else {
     true
   }
@@ -38,7 +38,7 @@ pub fn Replacement.matches(self, text: Str) -> List<Size> {
 
   claim every at in 0..text.size { @is_accounted_for(text, result, at) }
   claim every start in result {
-    not is_in_word(text, start) and not is_in_word(text, start + @sought.size)
+    can_begin(text, start) and can_end(text, start + @sought.size)
   }
 
   var starts = List<Size>(), from = 0
@@ -46,15 +46,40 @@ pub fn Replacement.matches(self, text: Str) -> List<Size> {
     invariant every at in 0..from { @is_accounted_for(text, starts, at) }
 
     start = from + distance
-    if is_in_word(text, start) or is_in_word(text, start + @sought.size) {
-      from = start + 1
-    } else {
+    if can_begin(text, start) and can_end(text, start + @sought.size) {
       starts.push(start)
       from = start + @sought.size
+    } else {
+      from = start + 1
     }
   }
 
   starts
+}
+
+// A match can begin at the apostrophe of "n't" or the comma of "1,000", so those can be replaced.
+fn can_begin(text: Str, offset: Size) -> Bool {
+  not (is_in_word(text, offset) or is_mark_in_number(text, offset - 1))
+}
+
+fn can_end(text: Str, offset: Size) -> Bool {
+  not (is_in_word(text, offset) or is_mark_in_number(text, offset) or is_in_negative(text, offset))
+}
+
+// Whether the byte at `at` is a comma or a dot between two digits.
+fn is_mark_in_number(text: Str, at: Int) -> Bool {
+  if text.get(at) is not some(',' | '.') { return false }
+  var before = text[..at], after = text[at + 1..]
+  before.next_back() is some(last)
+    and unicode.is_digit(last)
+    and after.next_char() is some(first)
+    and unicode.is_digit(first)
+}
+
+// Whether `offset` is between the n and the apostrophe of "n't".
+fn is_in_negative(text: Str, offset: Size) -> Bool {
+  text.get(offset - 1) is some('n' | 'N')
+    and text[offset..].first_chars(2).lower_ascii() is "'t" | "’t"
 }
 
 // Whether `offset` is between two letters or digits. An accent goes with the character before it.
