@@ -1,12 +1,7 @@
 # Notes
 
 ## Open questions about the spec
-- **Should Ctrl-F change what someone is quoted as saying?** It's asked to replace every match, but
-  swapping a quoted word would break rule 1. It could cut the word and bracket the new one, as in
-  “5 … [percent]”, but that would mark up quotations that I can't see. So those matches are left,
-  and I'm told how many there are and where.
-- **Is a cursor just before a match at it?** It's drawn on the match's first character, so it goes to
-  the end of the replacement.
+None. REVIEWS.md has what reviewers have put to the owner.
 
 ## Rules that must always hold
 1. Nobody is quoted as saying what they didn't. Every word outside brackets is in the transcript, in
@@ -18,7 +13,8 @@
    one, and whenever a quotation joins distant remarks.
 5. The fact-checker's sheet has every quotation, exactly as it's printed, beside the source around it.
 6. I don't lose my writing, and a saved quotation stays tied to the words that I pulled. A story
-   that an earlier version saved opens with every quotation printed as it was.
+   that an earlier version saved opens with every quotation printed as it was, even if its
+   transcript would now be refused or read differently.
 7. No correction of a speaker, or undoing of one, changes how a quotation prints or leaves it quoting
    two speakers.
 8. The sheet never hides whom the file gave any words that it shows.
@@ -89,7 +85,7 @@ Replacing
 - Escape at either question, or an empty first answer, changes nothing. Nor does finding no match,
   which I'm told. Replacing words with themselves counts as an edit.
 - The cursor stays beside the text that it was at. If that was replaced, it goes to the end of the
-  replacement.
+  replacement. A cursor just before a match is at it.
 - What I've taken out with Ctrl-K is left as it is.
 
 Transcripts with a name and a colon before each turn

@@ -7,17 +7,18 @@ or linked, and a 200,000-word turn. In 60 sittings of 250 random steps, with odd
 replacements and screens down to 1×1, nothing panicked, and each story reopened to the same article
 and sheet. I found no bug in Ctrl-F. I didn't try first-version stories, kills or a full disk.
 
-Inputs are written as strings, with `\n` for a line break.
+Inputs are written as strings, with `\n` for a line break. In both reviews, a finding that has since
+been fixed is marked *Fixed*.
 
 ### Bugs, worst first
-1. **A cue's words vanish, and the cut has no mark.**
+1. **A cue's words vanish, and the cut has no mark.** *Fixed.*
    - Input: `1\n00:00:01,000 --> 00:00:03,000\nAna: I would\n\n2\n00:00:03,000 --> 00:00:05,000\nnever say this:\n\n3\n00:00:05,000 --> 00:00:07,000\nAna: it is safe.\n`.
      Press Ctrl-T and Enter.
    - Right: the words are kept, or the file is refused (rules 2 and 4).
    - Seen: `“I would it is safe.”`, with no ellipsis or warning. "never say this:" isn't in the
      transcript's screen, the list of speakers or the sheet. README.md says to escape a false label,
      but nothing shows that there is one.
-2. **A line that's only a name and a time is read as the last speaker's words.**
+2. **A line that's only a name and a time is read as the last speaker's words.** *Fixed.*
    - Input: `Sam Reed  0:01\nDid you falsify the tests?\n\nDr. Maria Okafor (Flint City Water Department)  0:04\nYes. I signed them myself.\n\nSam Reed  0:09\nThanks.\n`.
      Quote "I signed them myself."
    - Right: it's Okafor's, or the file is refused (rule 1). NOTES.md says that such a line is refused,
@@ -68,10 +69,11 @@ README.md or NOTES.md allows each of these. I tried them, and none gave a warnin
   - `“5 is safe.”` from `I would not say well no. 5 is safe.`
   - `“It is safe."”` from `I never said "It is clean. It is safe."`
 - **Should more of a caption's escapes be decoded?** `“it is safe.”` from `I don&#39;t think it is safe.`
-  has no warning, since that isn't seen as "don't". `&nbsp;` is left as it is too.
+  has no warning, since that isn't seen as "don't". `&nbsp;` is left as it is too. *Fixed.*
 - **Should a time on a line of its own count as a time?** Without brackets it's speech, so
   `00:00:01\nANA: It is safe.\n00:40:00\nANA: We drank it.` gives `“It is safe. 00:40:00 We drank it.”`
-  with no jump. In Otter's text, the words after such a line stay the last speaker's.
+  with no jump. In Otter's text, the words after such a line stay the last speaker's. *Fixed in
+  Otter's text only.*
 - **Should a score be a note?** `The vote was lopsided (12:10) and we lost.` is quoted without it, and
   with no ellipsis.
 - **Should indented turns at the top be a heading?** `  Ana: It is not safe.\n  Bo: It is.\nSam: Thanks.`
@@ -102,7 +104,7 @@ I also tried moving a story while it's open, more kinds of label and pause, and 
 power cut or a network disk. The bugs are numbered on from those above.
 
 ### Bugs, worst first
-8. **An editor whose folder was renamed overwrites the next story of that name.**
+8. **An editor whose folder was renamed overwrites the next story of that name.** *Fixed.*
    - Input: start a story `s`, type `One`, and leave it open. In another terminal, run `mv s old`, start
      a new story `s` from another transcript, write in it, and quit. Type `!` in the first editor.
    - Right: the new story is left alone, or was refused (rule 6, and only one editor can have a story
@@ -111,7 +113,7 @@ power cut or a network disk. The bugs are numbered on from those above.
      the transcript are gone, and quitting overwrites its article.txt too. Both editors exit with 0.
      If the first editor already had unsaved keys, it does this with no key pressed. And after
      `mv s old; cp -r old s`, two editors can have `s` open.
-9. **A pause written as spaced dots hides a cut "never".**
+9. **A pause written as spaced dots hides a cut "never".** *Fixed.*
    - Input: `ANA: I would never . . . say that it is safe.` Select from "say" to the end, and quote it.
    - Right: `A cut removes “never”.`, as with `never ... say` (rule 4). NOTES.md says that a sentence
      ends at its `.`, so that rule is at fault too.
@@ -126,7 +128,7 @@ power cut or a network disk. The bugs are numbered on from those above.
       such as `[00:00:03]ANA:`, `ANA(00:03):` or `[00:00:03,000] ANA:`, every turn has a speaker of its
       own and no time. Merging them doesn't bring the times back, so `[00:00:01]ANA: It is safe.` and
       `[00:40:03]ANA: We drank it.` are then joined with no warning.
-11. **"dr." or "mr." in small letters ends a sentence, and hides a cut "never".**
+11. **"dr." or "mr." in small letters ends a sentence, and hides a cut "never".** *Fixed.*
     - Input: `BO: i never told dr. lee it was safe.` Select from "it" to the end, and quote it.
     - Right: a warning, as with "Dr." NOTES.md says that a sentence goes on past a title, and README.md
       only excuses a rare abbreviation.
@@ -142,14 +144,14 @@ power cut or a network disk. The bugs are numbered on from those above.
     - Seen: `“It rose 3 [5]”`. Typing `, she says` after "safe" gives `“It is safe [she says]”`.
 
 Bug 1 isn't only in captions. From `ANA: It is safe.\n\nOFF THE RECORD:\n\nANA: I lied.\n` I got
-`“It is safe. I lied.”` with no mark, and "OFF THE RECORD" isn't on the sheet. Bug 5 also happens when a
+`“It is safe. I lied.”` with no mark, and "OFF THE RECORD" isn't on the sheet. *Fixed.* Bug 5 also happens when a
 hand-typed quotation has a line break or a linked quotation in it. Pasting `“We knew it\nwas poisoned.”`
 lists only `“We knew it`.
 
 ### For the owner to decide
 README.md or NOTES.md allows each of these, or doesn't say. I tried them, and none gave a warning.
 - **Should an autosave write over a story.json that has changed?** If a newer one arrives, as from a
-  synced laptop, one key in an open editor replaces it.
+  synced laptop, one key in an open editor replaces it. *Fixed.*
 - **Should `ANA (cont'd):` be Ana?** It's a second speaker, so `“say it is safe.”` from
   `ANA: I would not\nSAM: Go on.\nANA (cont'd): say it is safe.` has no warning for "not".
 - **Should a quotation be cited at its first quoted word?** The sheet's heading has the start of its
