@@ -205,6 +205,40 @@ test "an editor whose folder was renamed leaves the next story of that name alon
   })
 }
 
+test "of two editors that save one story at once, one does and the other is told" with scenarios {
+  on_machine(() => {
+    first = open("dam ana.txt")
+    main_host().run_function(() => io.rename("dam", "old"))
+    write_file("dam/story.json", read_file("old/story.json") else "")
+    second = open("dam")
+
+    // The second is told to save at each step of the first one's save in turn.
+    operation = each(1..=80)
+    (_, overlap) = sim.pause_at_file_operation(
+      operation,
+      1s,
+      () => {
+        first.type_text("One\x13")
+        wait(500ms)
+      },
+      _ => second.type_text("Two\x13"),
+    )
+
+    if operation == 80 { expect overlap is none }
+    if overlap is none { second.type_text("Two\x13") }
+    wait(3s)
+    (winner, loser, words) = if screen(first).contains("Not saved") {
+      (second, first, "Two")
+    } else {
+      (first, second, "One")
+    }
+
+    expect screen(winner).contains("Saved.") and screen(loser).contains("another story is there")
+    expect read_file("dam/story.json")?.contains(words) == true
+    expect read_file("dam/article.txt") == "{words}\n"
+  })
+}
+
 test "a newer copy of the story stays until it's deleted" with scenarios {
   on_machine(() => {
     process = open("dam ana.txt")
