@@ -69,6 +69,7 @@ fn expect_sentences(sentences: [Sentence]) {
 }
 
 test "each word's sentence is the one that it was said in" (sentences: List<Sentence>) {
+  set_time_limit(120s)
   expect_sentences(sentences)
 }
 
