@@ -123,6 +123,26 @@ test "Ctrl-S finishes a retyped word before it exports" with scenarios {
   })
 }
 
+test "Ctrl-S saves while a name is being asked for, and leaves the question open" with scenarios {
+  on_machine(() => {
+    process = open("dam ana.txt")
+    press(process, "One\x14gBo\x13", "Speaker's name: Bo")
+    expect becomes_true(3s, () => read_file("dam/article.txt") == "One\n")
+    press(process, "", "Speaker's name: Bo")
+    press(process, "\r", "Bo: It is not safe to drink.")
+    close(process)
+  })
+}
+
+test "quitting at Ctrl-F's second question replaces nothing" with scenarios {
+  on_machine(() => {
+    process = open("dam ana.txt")
+    press(process, "One\x06One\rTwo", "Replace with: Two")
+    close(process)
+    expect read_file("dam/article.txt") == "One\n"
+  })
+}
+
 test "a new story doesn't overwrite the writer's own article.txt" with scenarios {
   on_machine(() => {
     write_file("dam/article.txt", "My draft")

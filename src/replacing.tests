@@ -216,3 +216,13 @@ test "brackets that a correction made repeat a cut stay until their own quotatio
   expect writing.replace("Bo", "Dee") == "Replaced 1."
   expect writing.printed() == "“[Dee] It is not safe.” Cy"
 }
+
+test "a replacement, a refused correction and the sheet all number paragraphs alike" {
+  var writing = Writer.new("ANA: It is safe.\n")
+  writing.press("Lead\r\r \rsafe {transcripts}\r\r\r{transcripts}\r")
+  expect writing.replace("safe", "sound")
+    == "Replaced 1. Left 2 in quotations, to edit by hand: paragraphs 2, 3."
+  writing.press("{transcripts} gBo\r")
+  expect writing.screen().contains("Refused: a quotation in paragraph 2 would have two speakers.")
+  expect writing.sheet().contains("1. Paragraph 2 ") and writing.sheet().contains("2. Paragraph 3 ")
+}

@@ -133,3 +133,17 @@ test "a time alone above the first label counts, but no other part of a heading 
   var writing = quoting("{heading}\nANA: Yes.\n[47:30]\nANA: No.", 0, 2)
   expect writing.warnings().size == if is_jump { 1 } else { 0 }
 }
+
+test "a loosely written time counts on a label, and is speech anywhere else" {
+  var writing = quoting("[1:5] ANA: It was (1:5) odds.\n[9:5] ANA: We lost.\n", 0, 6)
+  expect writing.printed() == "“It was (1:5) odds. We lost.”"
+  expect writing.panel().contains("line 1, at 1:5")
+  expect writing.warnings() == [jump_warning("1:5", "9:5")]
+}
+
+test "a time with a comma is a cue's tag, but isn't a note" {
+  cue = "Ana: It rose <00:00:01,500>fast (00:00:01,500) then."
+  var writing = quoting("WEBVTT\n\n00:01.000 --> 00:02.000\n{cue}\n", 0, 5)
+  expect writing.printed() == "“It rose fast (00:00:01,500) then.”"
+  expect writing.warnings().is_empty()
+}

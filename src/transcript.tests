@@ -211,3 +211,19 @@ test "any text is read or refused" (contents: Text) {
     expect span.from <= index < span.to
   }
 }
+
+test "what only looks like a name in mid-line is refused, except in a machine's layouts" {
+  speech = each("It leaked. Dee Li: No.", "We had a CY ROE: No.")
+  expect is_refused_at("ANA: {speech}\n", 1)
+  expect samples.attributed("WEBVTT\n\n00:01.000 --> 00:02.000\nAna: {speech}\n") == "Ana: {speech}"
+  expect samples.attributed("Ana  0:00\n{speech}\nBo  0:04\nOh.\n") == "Ana: {speech} | Bo: Oh."
+}
+
+test "of two faults, the one that's checked for first is named, wherever it is" {
+  (contents, line) = each(
+    ("ANA: Hi.\nANA: So. BO LI: No.\nSpeaker 2:5 died.\n", 3),
+    ("ANA: Hi.\nOFF THE RECORD:\nANA: So.\n>> No.\n", 4),
+    ("Ana  0:00\nHi.\n\n0:03\nSo.\nBo  0:04\nANA: No.\n", 7),
+  )
+  expect is_refused_at(contents, line)
+}

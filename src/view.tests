@@ -3,6 +3,7 @@ import ./article
 import ./samples
 import ./story { Story }
 import ./warnings { WordList }
+import ./writer
 
 const up = "\x1b[A"
 const down = "\x1b[B"
@@ -54,6 +55,22 @@ test "a quotation is pulled into the prose at the cursor" {
 test "Esc leaves the transcript with nothing quoted" {
   expect screen_after("a{transcripts}").contains("ANA: The water")
   expect cursor_row("a{transcripts} \x1b") == "  a|"
+}
+
+test "n finds a phrase that was typed and then canceled" {
+  var writing = writer.Writer.new("ANA: It is safe. It leaked.\n")
+  writing.press("{transcripts}/leak\x1b")
+  writing.press("n\r")
+  expect writing.printed() == "“It leaked.”"
+}
+
+test "a transcript's message doesn't follow the writer back to the article" {
+  var writing = writer.Writer.new("ANA: It is safe. It leaked.\n")
+  before = writing.screen()
+  writing.press("{transcripts}/zebra\r")
+  expect writing.screen().contains("“zebra” isn't in this transcript.")
+  writing.press("\x1b")
+  expect writing.screen() == before
 }
 
 test "cuts and additions are marked as they're typed" {
