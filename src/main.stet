@@ -8,6 +8,7 @@ import terminal
 import extra/term_ui as ui
 import ./app { App }
 import ./folder { Failure, Known }
+import ./layouts/layouts
 import ./saving
 import ./transcript { Transcript }
 import ./view
@@ -29,7 +30,7 @@ fn base_name(file: cli.File) -> Str {
 
 fn read_transcript(file: cli.File) -> Transcript {
   contents = io.read_text(file.path())
-  transcript.parse(base_name(file), contents) catch e { fail Failure { message: "{file}: {e}" } }
+  layouts.parse(base_name(file), contents) catch e { fail Failure { message: "{file}: {e}" } }
 }
 
 // Takes over the terminal, runs the view until it ends, and then puts the terminal back.

@@ -1,9 +1,10 @@
 // Transcripts and quotations for other tests to share.
+import ./layouts/layouts
 import ./quotation { Quotation }
 import ./transcript { Span, Transcript }
 
 pub fn interview(contents: Str) -> Frozen<Transcript> {
-  Frozen.of(transcript.parse("ana.txt", contents) catch _ { panic("the sample is unreadable") })
+  Frozen.of(layouts.parse("ana.txt", contents) catch _ { panic("the sample is unreadable") })
 }
 
 // Quotes the words from `from` up to `to`, for the speaker of the first.
@@ -30,7 +31,7 @@ pub fn attributed(contents: Str) -> Text {
 
 // Returns what the writer is told about a file, or none if it's read.
 pub fn refusal(contents: Str) -> Text? {
-  _ = transcript.parse("ana.txt", contents) catch e { return "{e}" }
+  _ = layouts.parse("ana.txt", contents) catch e { return "{e}" }
   none
 }
 

@@ -82,6 +82,19 @@ test "it takes three dots, all spaced and all one person's, to make a pause" {
   expect samples.interview("ANA: We left.{rest}").sentence_at(0) == Span { from: 0, to: 2 }
 }
 
+fn sentence(contents: Str, word: Size) -> Text {
+  interview = samples.interview(contents)
+  span = interview.sentence_at(word)
+  interview.words[span.from..span.to].map(each => each.text).join(" ")
+}
+
+test "a sentence ends at its punctuation or its turn" {
+  speech = "A: Hi. Dr. J. Roe of the U.S. said \"no.\" So did I. Then\nB: What?"
+  expect sentence(speech, 3) == "Dr. J. Roe of the U.S. said \"no.\""
+  expect sentence(speech, 9) == "So did I."
+  expect sentence(speech, 12) == "Then" and sentence(speech, 13) == "What?"
+}
+
 test "notes that were typed in small letters still have sentences" {
   expect samples.interview("ANA: it leaked. why? we knew.").sentence_at(2)
     == Span { from: 2, to: 3 }

@@ -5,9 +5,9 @@ import extra/term_ui as ui
 import extra/tui
 import ./app { App }
 import ./checker { Entry, prose_in, quotations_in, said, trace_words }
+import ./layouts/layouts
 import ./sheet
 import ./story { Story }
-import ./transcript
 import ./view
 import ./warnings { WordList }
 
@@ -59,7 +59,7 @@ fn Sitting.open(take saved: Story) -> Sitting {
 fn Sitting.new() -> Sitting {
   var started = Story.new()
   for index, contents in checker.recordings {
-    started.add_transcript(transcript.parse("tape{index}.txt", contents))
+    started.add_transcript(layouts.parse("tape{index}.txt", contents))
   }
 
   var sitting = Sitting.open(started)

@@ -5,7 +5,7 @@ import ./ending { Ending }
 import ./legacy
 import ./plain_text
 import ./quotation { Addition, Quotation }
-import ./transcript { Correction, Span, Transcript, Turn }
+import ./transcript { Correction, NoSpeech, Span, Transcript, Turn }
 
 // No two transcripts have the same name, since that's how quotations refer to them.
 pub data Story { transcripts: List<Frozen<Transcript>>, article: Article }
@@ -115,7 +115,7 @@ pub fn Story.from_json(contents: [u8]) -> Story {
 
 fn read_transcript(saved: SavedTranscript) -> Transcript {
   // The first version could save a transcript that has nothing but notes.
-  var source = Transcript.new(saved.name, saved.turns) catch :no_speech {
+  var source = Transcript.new(saved.name, saved.turns) catch NoSpeech(_) {
     Transcript.new(saved.name, saved.turns, :legacy(none))
   }
 

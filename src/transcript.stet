@@ -2,10 +2,7 @@
 part attribution
 
 import unicode
-import ./captions
-import ./labels
 import ./notes
-import ./otter
 import ./plain_text
 import ./sentences
 import ./times { Jump, Stamp }
@@ -65,49 +62,7 @@ pub type Transcript {
 }
   claim @speaker_of.size == @words.size
 
-pub type Unreadable =
-  | no_speech
-  | unclear_label(line: Size)
-  | missing_colon(line: Size)
-  | cramped_label(line: Size)
-  | silent_name(line: Size)
-  // These are for a machine's layouts, which are mended in other ways.
-  | buried_name(line: Size)
-  | unnamed_turn(line: Size)
-  | unclear_header(line: Size)
-  | outside_cue(line: Size)
-
-pub Unreadable is Shown {
-  fn text(self) -> LogLine {
-    match self {
-      :no_speech => "no speech was found. Begin each turn with a name and a colon"
-      :unclear_label(line) => {
-        "line {line} may name a speaker before a colon. If so, start the line with just the name, in capitals. If not, put a \\ before the colon"
-      }
-      :missing_colon(line) => {
-        "line {line} may begin a turn, but has no colon. If so, start it with a name and a colon. If not, join it to the line above"
-      }
-      :cramped_label(line) => {
-        "line {line} may name a speaker before a colon. If so, put a space after the colon. If not, put a \\ before it"
-      }
-      :silent_name(line) => {
-        "line {line} has a name before a colon, but that name never says anything. If it's speech, put a \\ before the colon. If not, remove it, or add what was said"
-      }
-      :buried_name(line) => {
-        "line {line} may name a speaker before a colon. If so, give them a turn or a cue of their own, like the others. If not, put a \\ before the colon"
-      }
-      :unnamed_turn(line) => {
-        "line {line} may begin someone else's turn. If so, give them a turn or a cue of their own, like the others. If not, join it to the speech above"
-      }
-      :unclear_header(line) => {
-        "line {line} may begin a turn. If so, make it a name of up to six words, two spaces and the time. If not, put a \\ before the time's colon"
-      }
-      :outside_cue(line) => {
-        "line {line} doesn't fit in a cue. Each cue needs a blank line before it and a line of times, and has no blank line in its text"
-      }
-    }
-  }
-}
+pub data NoSpeech {}
 
 pub fn Transcript.new(
   name: Str,
@@ -162,7 +117,7 @@ pub fn Transcript.new(
     }
   }
 
-  if words.is_empty() { fail Unreadable.no_speech }
+  if words.is_empty() { fail NoSpeech {} }
   Transcript {
     name,
     turns: Frozen.of(turns),
@@ -178,78 +133,8 @@ pub fn Transcript.new(
 
 // Square brackets and the ellipsis character have to mean the writer's changes, so a transcriber's
 // are respelled.
-fn without_marks(speech: Str) -> Text {
+pub fn without_marks(speech: Str) -> Text {
   plain_text.one_line(speech).replace("[", "(").replace("]", ")").replace("…", "...")
-}
-
-pub fn parse(name: Str, contents: Str) -> Transcript {
-  lines = plain_text.lines(contents.trim_prefix("\u{feff}"))
-  var turns = if captions.is_captions(lines) {
-    captions.turns(lines)
-  } else if otter.is_otter(lines) {
-    otter.turns(lines)
-  } else {
-    labeled_turns(lines)
-  }
-
-  for edit turn in turns {
-    turn.speech = turn.speech.replace("\\:", ":").replace("\\：", "：")
-  }
-
-  Transcript.new(name, turns)
-}
-
-// Reads lines such as `[00:12:03] MARIA OKAFOR: It leaked.` A line with no label continues the turn
-// above it, and what comes before the first label is a heading.
-fn labeled_turns(lines: [Text]) -> List<Turn> {
-  var turns = List<Turn>(), known_speakers = Set<Text>(), speech_by_line = List<(Size, Text)>()
-  for index, line in lines {
-    if labels.has_cramped_label(line) { fail Unreadable.cramped_label(index + 1) }
-    if labels.new_turn(line, index + 1, known_speakers) is some(turn) {
-      known_speakers.add(unicode.name_key(turn.speaker))
-      speech_by_line.push((turn.line, turn.speech))
-      turns.push(turn)
-    } else if edit turns.last() is some(turn) and not line.is_blank() {
-      if labels.may_begin_with_label(line, lines[index - 1]) {
-        fail Unreadable.unclear_label(index + 1)
-      }
-
-      speech_by_line.push((index + 1, line))
-      turn.speech.add(" {line.trim()}")
-    }
-  }
-
-  // This waits until every speaker is known, since someone may break in before their first turn.
-  labeled_lines = Set.of(turns.map(turn => turn.line))
-  for (number, speech) in speech_by_line {
-    if labels.may_hold_label(speech, known_speakers) { fail Unreadable.unclear_label(number) }
-    if labeled_lines.has(number) { continue }
-    if labels.may_lack_colon(speech, known_speakers)
-        or labels.may_be_header(speech, lines[number - 2]) {
-      fail Unreadable.missing_colon(number)
-    }
-  }
-
-  // A label that could be wrapped speech is believed if it's used again.
-  var label_counts = Map<Text, Int>()
-  for turn in turns { label_counts.increment(turn.speaker) }
-  for index, turn in turns {
-    if index > 0 and label_counts[turn.speaker] == 1 and labels.may_be_wrapped(turn, lines) {
-      fail Unreadable.unclear_label(turn.line)
-    }
-  }
-
-  // A label with nothing after it can be a heading, such as "Transcript:".
-  first_speech = turns.find_where(turn => turn.has_words()) else turns.size
-  labels.refuse_silent_names(turns[first_speech..].map(turn => (turn.speaker, turn.line)), turns)
-
-  // Some transcripts put each time on the line above its label, and so the first is in the heading.
-  if edit turns.first() is some(first) and first.time is none {
-    above = lines[..first.line - 1].last_where(line => not line.is_blank()) else ""
-    first.time = notes.time_in(unicode.trim(without_marks(above)))
-  }
-
-  turns
 }
 
 pub fn Transcript.renamed(self, name: Str) -> Transcript { Transcript { ..self, name } }

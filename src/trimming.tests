@@ -1,3 +1,4 @@
+import ./layouts/layouts
 import ./samples { trimmed }
 
 const remark = "ANA: It is not safe to drink."
@@ -118,7 +119,7 @@ test "a closing comma doesn't eat into a word that becomes the last one later" {
 
 test "a passage from another transcript isn't included, even if its speaker has the same name" {
   var quoted = trimmed(remark)
-  other = Frozen.of(transcript.parse("later.txt", remark))
+  other = Frozen.of(layouts.parse("later.txt", remark))
   expect include(edit quoted, Spot { gap: 0 }, Quotation.pull(other, 0, Span {
     from: 0,
     to: 1,

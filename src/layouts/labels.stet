@@ -1,10 +1,11 @@
 // Tells a speaker's label from speech. Mistaking either for the other would put one person's words
 // in another's mouth, so a line that could be both is refused.
 import unicode
-import ./notes
-import ./plain_text
-import ./sentences { starts_small }
-import ./transcript { Turn, Unreadable }
+import ../notes
+import ../plain_text
+import ../sentences { starts_small }
+import ../transcript { Turn }
+import ./unreadable { Unreadable }
 
 // A phrase this short before a colon could be a speaker, even if it isn't capitalized.
 const max_unclear_label_words = 6

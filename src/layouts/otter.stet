@@ -1,8 +1,9 @@
 // Reads the text that Otter exports, in which a line such as "Sam Reed  0:04" begins each turn.
 import unicode
+import ../notes
+import ../transcript { Turn }
 import ./labels { SpeechLine }
-import ./notes
-import ./transcript { Turn, Unreadable }
+import ./unreadable { Unreadable }
 
 pub fn is_otter(lines: [Text]) -> Bool { lines.count(line => header(line) is not none) >= 2 }
 

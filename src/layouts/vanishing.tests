@@ -1,7 +1,7 @@
 // Writes files in which any line may be a name, speech or a note. A name that's never shown could
 // be speech that was lost, so such a file has to be refused, and no other may be.
-import ./samples { interview, is_refused_at, refusal }
-import ./transcript { Transcript }
+import ../samples { interview, is_refused_at, refusal }
+import ../transcript { Transcript }
 
 table Name | label: Str {
   ana      | "Ana"

@@ -1,8 +1,9 @@
 // Writes transcripts whose true speakers are known, and checks who each word is given to. When a
 // line is refused, it's mended as the message says, by someone who knows who spoke.
 import unicode
-import ./samples { attributed, is_refused_at }
-import ./transcript { Transcript }
+import ../samples { attributed, is_refused_at }
+import ../transcript { Transcript }
+import ./layouts
 
 table Person | full_name: Str {
   ana        | "Ana"
@@ -94,7 +95,7 @@ fn Script.add_more(edit self, carrying: Carrying, is_indented: Bool, stop: Stop)
 fn parse_with_mending(take lines: List<Line>) -> Transcript {
   loop {
     contents = lines.map(line => line.text).join("\n")
-    return transcript.parse("t", contents) catch :unclear_label(number) {
+    return layouts.parse("t", contents) catch :unclear_label(number) {
       mended = copy lines[number - 1].mended else panic("line {number} of {contents} is clear")
       lines = lines[..number - 1]
         + mended.lines().map(text => Line { text, mended: none })
@@ -157,7 +158,7 @@ test "a person who has a turn of their own is noticed anywhere in a line" {
 }
 
 fn refused_line(contents: Str) -> Size? {
-  _ = transcript.parse("t", contents) catch :unclear_label(number) | :missing_colon(number) {
+  _ = layouts.parse("t", contents) catch :unclear_label(number) | :missing_colon(number) {
     return number
   }
 

@@ -1,5 +1,6 @@
-import ./samples { attributed, is_refused_at }
-import ./writer { Writer, transcripts }
+import ../samples { attributed, is_refused_at }
+import ../writer { Writer, transcripts }
+import ./layouts
 
 const lines: List<Text> = [
   "Date: 3 March",
@@ -33,11 +34,11 @@ test "a colon after a speaker's name or a sentence in capitals is refused" {
     "CY: Why?",
     "It leaked. DR. CY ROE: Why?",
   )
-  expect transcript.parse("t", with_line_7(line)) fails :buried_name(7)
+  expect layouts.parse("t", with_line_7(line)) fails :buried_name(7)
 }
 
 test "so is one after a name that's wrapped" {
-  expect transcript.parse("t", with_line_7("Yes. Sam\nReed: Why?")) fails :buried_name(8)
+  expect layouts.parse("t", with_line_7("Yes. Sam\nReed: Why?")) fails :buried_name(8)
 }
 
 test "any other colon is speech, and so is one that's escaped" {
@@ -54,7 +55,7 @@ test "any other colon is speech, and so is one that's escaped" {
 
 test "a line that may begin a turn in some other way is refused" {
   line = each("Cy Roe 0:09", "Cy  [0:09]", ">> Why?", "Q. Why?", "Sam Reed", "SAM REED Why?")
-  expect transcript.parse("t", with_line_7(line)) fails :unnamed_turn(7)
+  expect layouts.parse("t", with_line_7(line)) fails :unnamed_turn(7)
 }
 
 test "a name has up to six words, in any case" {
@@ -77,7 +78,7 @@ test "a turn under a longer name, or under a bare time, isn't the last speaker's
 
 test "such a line opens once it's mended as its message says" {
   line = each("\nWe left at 10:30", "10:30")
-  expect transcript.parse("t", with_line_7(line)) fails :unclear_header(_)
+  expect layouts.parse("t", with_line_7(line)) fails :unclear_header(_)
   expect attributed(with_line_7(line.replace(":", "\\:"))).ends_with("safe. {line.trim()}")
   expect attributed(with_line_7("\nCy  10:30\nYes.")).ends_with("safe. | Cy: Yes.")
 }

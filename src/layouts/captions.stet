@@ -1,9 +1,10 @@
 // Reads WebVTT and SubRip captions, such as Zoom's. Each cue begins a turn, so that it keeps its
 // time, and a sentence goes on from one to the next.
 import unicode
+import ../transcript { Turn }
 import ./cue_text
 import ./labels { SpeechLine }
-import ./transcript { Turn, Unreadable }
+import ./unreadable { Unreadable }
 
 pub fn is_captions(lines: [Text]) -> Bool {
   start = lines.find_where(line => not line.is_blank()) else return false

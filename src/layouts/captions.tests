@@ -1,6 +1,7 @@
-import ./samples { attributed, is_refused_at }
-import ./story { Story }
-import ./writer { Writer, quoting, transcripts }
+import ../samples { attributed, is_refused_at }
+import ../story { Story }
+import ../writer { Writer, quoting, transcripts }
+import ./layouts
 
 fn zoom(name: Str, times: Str = "00:00:06.000 --> 00:00:09.000") -> Text {
   """
@@ -101,8 +102,8 @@ test "a cue's text can be a number or a note, and has no speaker until one is na
 
 test "a line that marks a new speaker without naming them is refused" {
   line = each("- Really?", "— Really?", "<i>- Really?</i>", ">> Really?", "&gt;&gt; Bo: Really?")
-  expect transcript.parse("t", "{counted}\n{line}") fails :unnamed_turn(9)
-  expect transcript.parse("t", with_cues([line])) fails :unnamed_turn(4)
+  expect layouts.parse("t", "{counted}\n{line}") fails :unnamed_turn(9)
+  expect layouts.parse("t", with_cues([line])) fails :unnamed_turn(4)
   expect attributed("{counted}\n-5 of them - or so.").ends_with("-5 of them - or so.")
 }
 
@@ -131,14 +132,14 @@ test "someone who speaks in the middle of a cue is refused" {
     "So. Bo Li: No.",
     "So. CY: No.",
   )
-  expect transcript.parse("t", with_cues([cue, "Bo Li: Hi."])) fails :buried_name(4)
+  expect layouts.parse("t", with_cues([cue, "Bo Li: Hi."])) fails :buried_name(4)
   line = each("Bo Li: No.", "CY: No.")
-  expect transcript.parse("t", with_cues(["Ana: So\n{line}", "Bo Li: Hi."])) fails :buried_name(5)
+  expect layouts.parse("t", with_cues(["Ana: So\n{line}", "Bo Li: Hi."])) fails :buried_name(5)
 }
 
 test "so is a line that may begin a turn with no colon" {
   cue = each("BO LI No.", "Bo Li; No.", "Q. Why?")
-  expect transcript.parse("t", with_cues([cue, "Bo Li: Hi."])) fails :unnamed_turn(4)
+  expect layouts.parse("t", with_cues([cue, "Bo Li: Hi."])) fails :unnamed_turn(4)
 }
 
 test "a cue's text can end in a time, or be one" {
@@ -158,7 +159,7 @@ test "text that may be speech is never dropped for being outside a cue" {
     ("\n40\n00:03.000 --> 00:04.000\nSo.", 6),
     ("\n\n2\nsoon --> later\nSo.", 6),
   )
-  expect transcript.parse("t", with_cues(["It is"]) + rest) fails Unreadable.outside_cue(line)
+  expect layouts.parse("t", with_cues(["It is"]) + rest) fails Unreadable.outside_cue(line)
   expect attributed(with_cues([" \nIt is\n \nnot safe.\n ", ""])) == "UNKNOWN: It is not safe."
 }
 
@@ -188,7 +189,7 @@ test "a name that's alone in a cue can speak in the next, or in a voice tag" {
 }
 
 test "captions with no speech are refused" {
-  expect transcript.parse("t", each("WEBVTT", with_cues(["", "[laughs]", "Ana:"]))) fails :no_speech
+  expect layouts.parse("t", each("WEBVTT", with_cues(["", "[laughs]", "Ana:"]))) fails :no_speech
 }
 
 test "any cue is read or refused" (parts: List<u8>) {
@@ -210,7 +211,7 @@ test "any cue is read or refused" (parts: List<u8>) {
     "-",
   ]
   text = parts.map(part => Text(marks[Int(part) % marks.size])).join("")
-  _ = transcript.parse("t", with_cues(["A: a {text}", text])) catch :buried_name(_)
+  _ = layouts.parse("t", with_cues(["A: a {text}", text])) catch :buried_name(_)
       | :unnamed_turn(_)
       | :outside_cue(_)
       | :silent_name(_) {
@@ -228,7 +229,7 @@ test "captions that were saved as plain text print as they did, and are added ag
     \{"speaker":"Ana","line":5,"speech":"I would not say 2 00:00:06.000 --> 00:00:09.000"},
     \{"speaker":"Ana","line":9,"speech":"it was dangerous."}]}]}
     """)
-  story.add_transcript(transcript.parse("ana.txt", zoom("Ana")))
+  story.add_transcript(layouts.parse("ana.txt", zoom("Ana")))
   expect story.transcripts.map(each => each.name) == ["ana.txt", "ana.txt (2)"]
 
   var writing = Writer.open(story)

@@ -1,5 +1,6 @@
-import ./samples { is_refused_at }
-import ./writer { Writer }
+import ../samples { is_refused_at }
+import ../transcript { Turn }
+import ../writer { Writer }
 
 // Returns each word after its speaker's name.
 fn attributed(contents: Str) -> Text {
@@ -10,12 +11,6 @@ fn attributed(contents: Str) -> Text {
       at => "{interview.speakers[interview.speaker_of[at]]}/{interview.words[at].text}",
     )
     .join(" ")
-}
-
-fn sentence(contents: Str, word: Size) -> Text {
-  interview = parse("t", contents)
-  span = interview.sentence_at(word)
-  interview.words[span.from..span.to].map(each => each.text).join(" ")
 }
 
 test "each word belongs to the label before it" {
@@ -189,13 +184,6 @@ test "a file with no speech is refused" {
 
 test "a transcriber's brackets and ellipses can't pass for the writer's" {
   expect attributed("A: Well… [inaudible]") == "A/Well... A/(inaudible)"
-}
-
-test "a sentence ends at its punctuation or its turn" {
-  speech = "A: Hi. Dr. J. Roe of the U.S. said \"no.\" So did I. Then\nB: What?"
-  expect sentence(speech, 3) == "Dr. J. Roe of the U.S. said \"no.\""
-  expect sentence(speech, 9) == "So did I."
-  expect sentence(speech, 12) == "Then" and sentence(speech, 13) == "What?"
 }
 
 test "any text is read or refused" (contents: Text) {

@@ -1,0 +1,25 @@
+// Reads a transcript's file. Each layout has a module that turns its lines into turns, or refuses
+// them.
+import ../plain_text
+import ../transcript { NoSpeech, Transcript }
+import ./captions
+import ./colons
+import ./otter
+import ./unreadable { Unreadable }
+
+pub fn parse(name: Str, contents: Str) -> Transcript {
+  lines = plain_text.lines(contents.trim_prefix("\u{feff}"))
+  var turns = if captions.is_captions(lines) {
+    captions.turns(lines)
+  } else if otter.is_otter(lines) {
+    otter.turns(lines)
+  } else {
+    colons.turns(lines)
+  }
+
+  for edit turn in turns {
+    turn.speech = turn.speech.replace("\\:", ":").replace("\\：", "：")
+  }
+
+  Transcript.new(name, turns) catch NoSpeech(_) { fail Unreadable.no_speech }
+}
