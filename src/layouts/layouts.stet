@@ -1,5 +1,12 @@
 // Reads a transcript's file. Each layout has a module that turns its lines into turns, or refuses
 // them.
+//
+// A turn begins at a *label*, which is a name and a colon, at a *name line* in Otter's text, or at
+// a cue in captions. What's above the first turn is a *heading*, and is dropped.
+//
+// A refusal names one line. Each layout runs its checks in a fixed order, and each check reads the
+// whole file. So the line that's named is the first fault of the first check that finds one, and
+// may not be the file's first.
 import ../plain_text
 import ../transcript { NoSpeech, Transcript }
 import ./captions

@@ -78,7 +78,7 @@ test "a turn under a longer name, or under a bare time, isn't the last speaker's
 
 test "such a line opens once it's mended as its message says" {
   line = each("\nWe left at 10:30", "10:30")
-  expect layouts.parse("t", with_line_7(line)) fails :unclear_header(_)
+  expect layouts.parse("t", with_line_7(line)) fails :unclear_name_line(_)
   expect attributed(with_line_7(line.replace(":", "\\:"))).ends_with("safe. {line.trim()}")
   expect attributed(with_line_7("\nCy  10:30\nYes.")).ends_with("safe. | Cy: Yes.")
 }

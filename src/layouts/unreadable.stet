@@ -9,7 +9,7 @@ pub type Unreadable =
   // These are for a machine's layouts, which are mended in other ways.
   | buried_name(line: Size)
   | unnamed_turn(line: Size)
-  | unclear_header(line: Size)
+  | unclear_name_line(line: Size)
   | outside_cue(line: Size)
 
 pub Unreadable is Shown {
@@ -34,7 +34,7 @@ pub Unreadable is Shown {
       :unnamed_turn(line) => {
         "line {line} may begin someone else's turn. If so, give them a turn or a cue of their own, like the others. If not, join it to the speech above"
       }
-      :unclear_header(line) => {
+      :unclear_name_line(line) => {
         "line {line} may begin a turn. If so, make it a name of up to six words, two spaces and the time. If not, put a \\ before the time's colon"
       }
       :outside_cue(line) => {
