@@ -1,6 +1,7 @@
 // Tells a transcriber's notes from speech. A note is left out of a quotation with no mark, so
 // anything that may stand for speech, such as "(inaudible)", mustn't be taken for one.
 import unicode
+import ./times
 
 const sounds: List<Text> = ["pause", "laughs", "laughter", "sighs", "coughs"]
 
@@ -67,26 +68,14 @@ fn note_end(text: Str, start: Size) -> Size? {
   close = start + 1 + try text[start + 1..].find_in(brackets)
   if text[close] != ')' or text.get(start - 1) is some('(') { return none }
   inside = unicode.trim(text[start + 1..close])
-  if sounds.has(inside.lower_ascii()) or is_time(inside) { close + 1 } else { none }
+  if sounds.has(inside.lower_ascii()) or times.is_note_time(inside) { close + 1 } else { none }
 }
 
 // Returns the time, if this is nothing but one in brackets.
 pub fn time_in(text: Str) -> Text? {
   inside = unicode.trim(try (try text.strip_prefix("(")).strip_suffix(")"))
-  if is_time(inside) { inside } else { none }
+  if times.is_note_time(inside) { inside } else { none }
 }
-
-// "0:09" and "00:12:03.5" are times, but "3:1" and "30:70" aren't.
-pub fn is_time(text: Str) -> Bool {
-  (whole, fraction) = text.cut('.')
-  parts = whole.split(':').list()
-  2 <= parts.size <= 4
-    and is_digits(parts[0])
-    and parts[1..].all(part => part.bytes is ['0'..='5', '0'..='9'])
-    and is_digits(fraction else "0")
-}
-
-pub fn is_digits(text: Str) -> Bool { not text.is_empty() and text.bytes.all(b => b.is_digit()) }
 
 // Returns the punctuation that text begins with, unless it's the start of a word such as "'cause",
 // "-5" or ".5".

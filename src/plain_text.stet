@@ -20,6 +20,14 @@ pub fn one_line(text: Str) -> Text {
   line
 }
 
+// Square brackets and the ellipsis character have to mean the writer's changes, so a transcriber's
+// are respelled.
+pub fn without_marks(speech: Str) -> Text {
+  with_round_brackets(one_line(speech)).replace("…", "...")
+}
+
+pub fn with_round_brackets(text: Str) -> Text { text.replace("[", "(").replace("]", ")") }
+
 // Returns text as it would come from a keyboard, so that two words which read alike compare equal.
 // Quotation marks are straight, accents are composed and invisible characters are gone.
 pub fn as_typed(text: Str) -> Text {
@@ -36,6 +44,8 @@ pub fn as_typed(text: Str) -> Text {
 
   unicode.nfc(typed)
 }
+
+pub fn is_digits(text: Str) -> Bool { not text.is_empty() and text.bytes.all(b => b.is_digit()) }
 
 pub fn is_control(c: Char) -> Bool { unicode.category(c).label == "Cc" }
 

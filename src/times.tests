@@ -4,6 +4,19 @@ import ./transcript { Span }
 import ./warnings { WordList }
 import ./writer { quoting }
 
+test "what counts as a time depends on where it is" {
+  (text, on_label, in_note, in_cue, duration) = each(
+    ("0:09.5", true, true, true, "9.5s"),
+    ("1:5", true, false, true, "{65s}"),
+    ("[0:09]", true, false, false, "none"),
+    ("0:09,500", false, false, true, "9.5s"),
+    ("1:02:03:04:05", true, false, true, "none"),
+    ("9", false, false, false, "none"),
+  )
+  expect (is_label_time(text), is_note_time(text), is_cue_time(text)) == (on_label, in_note, in_cue)
+  expect (duration_of(text).map(time => "{time}") else "none") == duration
+}
+
 fn jump_warning(from: Str, to: Str) -> Text {
   "This joins remarks across a jump in time, from {from} to {to}."
 }

@@ -19,7 +19,9 @@ pub fn Turn.add_line(edit self, line: Str) {
   @speech.add(line.trim())
 }
 
-pub fn Turn.has_words(self) -> Bool { not notes.split(without_marks(@speech)).words.is_empty() }
+pub fn Turn.has_words(self) -> Bool {
+  not notes.split(plain_text.without_marks(@speech)).words.is_empty()
+}
 
 // Whether it has neither words nor a note.
 pub fn Turn.is_empty(self) -> Bool {
@@ -97,7 +99,7 @@ pub fn Transcript.new(
     speaker = speaker_by_key.get_or_insert(unicode.name_key(turn.speaker), speakers.size)
     if speaker == speakers.size { speakers.push(turn.speaker) }
     file_speaker_of.push(speaker)
-    text = without_marks(turn.speech)
+    text = plain_text.without_marks(turn.speech)
     speech = if reading is :current { notes.split(text) } else { notes.split_at_spaces(text) }
 
     // The turns of one cue share its time, which comes before all of their words.
@@ -129,12 +131,6 @@ pub fn Transcript.new(
     speaker_of,
     file_speaker_of: Frozen.of(file_speaker_of),
   }
-}
-
-// Square brackets and the ellipsis character have to mean the writer's changes, so a transcriber's
-// are respelled.
-pub fn without_marks(speech: Str) -> Text {
-  plain_text.one_line(speech).replace("[", "(").replace("]", ")").replace("…", "...")
 }
 
 pub fn Transcript.renamed(self, name: Str) -> Transcript { Transcript { ..self, name } }

@@ -72,6 +72,6 @@ fn last_sentence(words: [Str]) -> Text {
 
 // Whether text stops inside brackets that could begin with a name, as in "It leaked. [Lawyer".
 fn is_named_aside(text: Str) -> Bool {
-  (_, some(aside)) = text.replace("[", "(").replace("]", ")").cut_last('(') else return false
+  (_, some(aside)) = plain_text.with_round_brackets(text).cut_last('(') else return false
   not aside.has(')') and not starts_small(aside)
 }

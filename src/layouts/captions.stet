@@ -2,10 +2,12 @@
 // time, and a sentence goes on from one to the next.
 import unicode
 import ../notes
+import ../plain_text
 import ../sentences
+import ../times
 import ../transcript { Turn }
 import ./cue_text
-import ./labels { colon_offsets, is_in_capitals, is_time }
+import ./labels { colon_offsets, is_in_capitals }
 import ./machine { SpeechLine }
 import ./unreadable { Unreadable }
 
@@ -114,7 +116,7 @@ fn cues(lines: [Text]) -> List<Cue> {
 
 fn start_time(line: Str) -> Text? {
   (before, some(_)) = line.cut_text("-->") else return none
-  if cue_text.is_time(before.trim()) { before.trim() } else { none }
+  if times.is_cue_time(before.trim()) { before.trim() } else { none }
 }
 
 // Returns a cue's speech in pieces, each with the name that begins a turn there, if one does.
@@ -149,12 +151,12 @@ fn marks_new_speaker(line: Str) -> Bool {
 fn cue_label(line: Str) -> (Text, Text)? {
   colon = try colon_offsets(line).first()
   label = unicode.words(line[..colon])
-  name = label.filter(word => not is_time(word) and not is_note(word))
+  name = label.filter(word => not times.is_label_time(word) and not is_note(word))
   if not (1 <= name.size <= machine.max_name_words) { return none }
   rest = line[colon..].trim_prefix(line[colon..].first_chars(1))
   (name.join(" "), "{label.filter(is_note).join(" ")} {rest}")
 }
 
 fn is_note(word: Str) -> Bool {
-  notes.split(word.replace("[", "(").replace("]", ")")).words.is_empty()
+  notes.split(plain_text.with_round_brackets(word)).words.is_empty()
 }

@@ -2,12 +2,14 @@
 // above it, and what comes before the first label is a heading.
 import unicode
 import ../notes
+import ../plain_text
 import ../sentences { starts_small }
+import ../times { is_label_time }
 import ../transcript { Turn }
 import ./buried_names { has_buried_name }
 import ./labels {
-  colon_offsets, is_capitalized, is_in_capitals, is_particle, is_time, max_unclear_label_words,
-  runs_on, time_brackets, untimed_words,
+  colon_offsets, is_capitalized, is_in_capitals, is_particle, max_unclear_label_words, runs_on,
+  untimed_words,
 }
 import ./unreadable { Unreadable }
 
@@ -30,7 +32,7 @@ pub fn turns(lines: [Text]) -> List<Turn> {
   // Some transcripts put each time on the line above its label, and so the first is in the heading.
   if edit found.first() is some(first) and first.time is none {
     above = lines[..first.line - 1].last_where(line => not line.is_blank()) else ""
-    first.time = notes.time_in(unicode.trim(transcript.without_marks(above)))
+    first.time = notes.time_in(unicode.trim(plain_text.without_marks(above)))
   }
 
   found
@@ -94,7 +96,7 @@ fn new_turn(line: Str, number: Size, known_speakers: Set<Text>) -> Turn? {
   colon = try colon_offsets(line).first()
   if line[colon] != ':' { return none }
   label = unicode.words(line[..colon])
-  name = label.filter(word => not is_time(word))
+  name = label.filter(word => not is_label_time(word))
   if name.is_empty() { return none }
 
   speaker = name.join(" ")
@@ -111,7 +113,7 @@ fn new_turn(line: Str, number: Size, known_speakers: Set<Text>) -> Turn? {
     }
   }
 
-  time = label.first_where(is_time).map(word => Text(word.trim_chars(time_brackets)))
+  time = label.first_where(is_label_time).map(word => Text(times.without_brackets(word)))
   Turn { speaker, line: number, time, speech: line[colon + 1..].trim() }
 }
 
@@ -139,9 +141,9 @@ fn may_begin_with_label(line: Str, above: Str) -> Bool {
 // The colon of "Speaker 2:5 people died" looks like part of a time, whether or not they've spoken.
 fn has_cramped_label(line: Str) -> Bool {
   words = unicode.words(line)
-  start = words.find_where(word => not is_time(word)) else return false
+  start = words.find_where(word => not is_label_time(word)) else return false
   text = words[start..].first_items(2).join(" ").lower_ascii()
   (number, some(speech)) =
     (text.strip_prefix("speaker") else return false).trim().cut(':') else return false
-  notes.is_digits(number) and speech.get(0) is some('0'..='9')
+  plain_text.is_digits(number) and speech.get(0) is some('0'..='9')
 }

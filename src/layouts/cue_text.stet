@@ -1,6 +1,7 @@
 // Takes the markup out of a caption's line. A tag is left out of a quotation with no mark, so
 // anything else in angle brackets, such as "<inaudible>" or "< 5 and >", stays as words.
 import unicode
+import ../times
 
 // What follows a `<v Name>`, or comes before the line's first.
 pub data Voice { name: Text?, text: Text = "" }
@@ -45,17 +46,15 @@ fn tag_end(line: Str, start: Size) -> Size? {
 
 fn is_known(tag: Str) -> Bool {
   (kind, description) = parts_of(tag)
-  is_time(tag) or described_tags.has(kind) or (plain_tags.has(kind) and description.is_empty())
+  times.is_cue_time(tag)
+    or described_tags.has(kind)
+    or (plain_tags.has(kind) and description.is_empty())
 }
 
 // Splits "v.loud Ana Ruiz" into "v" and "Ana Ruiz".
 fn parts_of(tag: Str) -> (Text, Text) {
   (start, rest) = unicode.split_prefix_where(tag.trim_suffix("/"), c => not c.is_space())
   (start.cut('.').0.lower_ascii(), unicode.words(rest).join(" "))
-}
-
-pub fn is_time(text: Str) -> Bool {
-  text.has(':') and text.bytes.all(b => b is '0'..='9' | ':' | '.' | ',')
 }
 
 // This is one pass, so what an escape stands for never begins another.

@@ -3,9 +3,9 @@
 //
 // This has what several layouts share. A check that only one uses is in that layout's module.
 import unicode
-import ../notes
 import ../plain_text
 import ../sentences { starts_small }
+import ../times { is_label_time }
 import ../transcript { Turn }
 import ./unreadable { Unreadable }
 
@@ -22,7 +22,7 @@ pub fn may_lack_colon(line: Str, speakers: Set<Text>) -> Bool {
   words = untimed_words(line)
   if words.is_empty() { return false }
   if words[0] == "Q." or words[0].starts_with(">>") { return true }
-  has_time = unicode.words(line).any(is_time)
+  has_time = unicode.words(line).any(is_label_time)
   if has_time and is_capitalized(words) and runs_on(words.join(" ")) { return true }
 
   name = unicode
@@ -41,7 +41,9 @@ pub fn may_lack_colon(line: Str, speakers: Set<Text>) -> Bool {
 // A paragraph that begins with words and a bare time is how Otter begins a turn, whatever the name.
 // It's looked for in a transcript with colons too, but not in captions.
 pub fn may_be_name_line(line: Str, above: Str) -> Bool {
-  unicode.trim(above).is_empty() and unicode.words(line) is [_, .., last] and notes.is_time(last)
+  unicode.trim(above).is_empty()
+    and unicode.words(line) is [_, .., last]
+    and times.is_note_time(last)
 }
 
 // A name with nothing on any of its turns is shown nowhere, and may really be speech, as in "never
@@ -83,14 +85,8 @@ pub fn colon_offsets(line: Str) -> List<Size> {
   offsets
 }
 
-pub const time_brackets = ascii_set("[]()")
-
-pub fn is_time(word: Str) -> Bool {
-  word.has(':') and word.trim_chars(time_brackets).bytes.all(b => b is '0'..='9' | ':' | '.')
-}
-
 pub fn untimed_words(text: Str) -> List<Str> {
-  unicode.words(text).filter(word => not is_time(word))
+  unicode.words(text).filter(word => not is_label_time(word))
 }
 
 pub fn is_capitalized(name: [Str]) -> Bool {

@@ -1,7 +1,7 @@
 // Reads the text that Otter exports, in which a name line such as "Sam Reed  0:04" begins each
 // turn.
 import unicode
-import ../notes
+import ../times
 import ../transcript { Turn }
 import ./labels
 import ./machine { SpeechLine }
@@ -42,7 +42,7 @@ fn read_lines(lines: [Text]) -> (List<Turn>, List<SpeechLine>) {
 fn refuse_unclear_name_lines(speech: [SpeechLine], lines: [Text]) {
   for line in speech {
     if labels.may_be_name_line(line.text, lines[line.number - 2])
-        or notes.is_time(unicode.trim(line.text)) {
+        or times.is_note_time(unicode.trim(line.text)) {
       fail Unreadable.unclear_name_line(line.number)
     }
   }
@@ -51,7 +51,7 @@ fn refuse_unclear_name_lines(speech: [SpeechLine], lines: [Text]) {
 // Returns the name and the time, if the line is nothing else.
 fn name_line(line: Str) -> (Text, Text)? {
   (before, some(time)) = unicode.trim(line).cut_last(' ') else return none
-  if not before.ends_with(" ") or not notes.is_time(time) or before.has(':') { return none }
+  if not before.ends_with(" ") or not times.is_note_time(time) or before.has(':') { return none }
   name = unicode.words(before)
   if name.size > machine.max_name_words { return none }
   (name.join(" "), time)
