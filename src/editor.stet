@@ -2,14 +2,13 @@
 // of keys or the screen.
 import unicode
 import ./article { Article, Paragraph, Position }
+import ./editing
 import ./following { Conflict, Corrected }
 import ./graphemes
-import ./legacy
 import ./matching { Replacement }
 import ./plain_text
 import ./quotation { Quotation }
 import ./replacing { Tally }
-import ./retyping
 import ./transcript { Transcript }
 import ./trimming { Spot }
 
@@ -345,19 +344,16 @@ fn Editor.trim<E>(edit self, change: fn(edit Quotation, Spot) -> Spot fails E) {
   before = @quotation() else panic("a cursor with a spot is at a quotation")
   var quoted: Quotation = copy before
   inside = change(edit quoted, spot)
-  is_same = quoted.has_same_edits(before)
-  if legacy.updated(quoted) is some(current) and (not is_same or current.text() != before.text()) {
-    @put_quotation(current, legacy.same_spot(quoted, current, inside))
-  } else if is_same {
-    @cursor.inside = inside
+  if editing.is_edit(before, quoted) {
+    moved = editing.release(edit quoted, inside)
+    @put_quotation(quoted, moved)
   } else {
-    @put_quotation(quoted, inside)
+    @cursor.inside = inside
   }
 }
 
 fn Editor.put_quotation(edit self, take quoted: Quotation, inside: Spot) {
   position = @cursor.position
-  quoted.keeps_brackets = false
   _ = @article.replace(position, just_after(position), [Paragraph.of_quotation(quoted)])
   @cursor = Cursor { position, inside }
   @revision += 1
@@ -370,13 +366,8 @@ fn just_after(quotation_position: Position) -> Position {
 fn Editor.settle(edit self) {
   spot = @cursor.inside else return
   before = @quotation() else panic("a cursor with a spot is at a quotation")
-
-  // Nothing has been typed in an old quotation, or in one that has just been corrected, and passing
-  // through it mustn't change it.
-  if before.keeps_brackets or legacy.updated(before) is not none { return }
-  var settled: Quotation = copy before
-  retyping.finish(edit settled)
-  if settled.added != before.added { @put_quotation(settled, trimming.nearest(settled, spot)) }
+  settled = editing.finished(before) else return
+  @put_quotation(settled, trimming.nearest(settled, spot))
 }
 
 fn Editor.go(edit self, target: Cursor) {

@@ -2,8 +2,9 @@
 // did, or else the correction is refused.
 import ./article { Article, Paragraph }
 import ./legacy
+import ./originals
 import ./quotation { Quotation }
-import ./transcript { Span, Transcript }
+import ./transcript { Transcript }
 
 // The quotation that a correction would leave with two speakers.
 pub type Conflict = in_paragraph(Size) | taken_out
@@ -97,30 +98,7 @@ fn followed(before: Quotation, source: Frozen<Transcript>) -> Quotation? {
   }
 
   var after = try before.moved_to(source)
-  after.widen(with_trimmed_sentences(before, after.original))
-  legacy.complete_original(edit after)
+  after.widen_unedited(originals.with_trimmed_sentences(before, after.original))
+  originals.complete(edit after)
   after
-}
-
-// A sentence that was trimmed from either end stays in the original, whoever has it now. So giving
-// it back brings back its warnings.
-fn with_trimmed_sentences(quoted: Quotation, span: Span) -> Span {
-  touched = if legacy.updated(quoted) is some(current) {
-    legacy.same_span(quoted, current, quoted_sentences(current))
-  } else {
-    quoted_sentences(quoted)
-  }
-
-  Span {
-    from: if quoted.original.from < touched.from { quoted.original.from } else { span.from },
-    to: if quoted.original.to > touched.to { quoted.original.to } else { span.to },
-  }
-}
-
-fn quoted_sentences(quoted: Quotation) -> Span {
-  kept = quoted.kept.keys().sorted()
-  Span {
-    from: quoted.source.sentence_at(kept[0]).from,
-    to: quoted.source.sentence_at(kept[kept.size - 1]).to,
-  }
 }

@@ -2,6 +2,7 @@ import ./editor { Editor }
 import ./excerpt
 import ./samples
 import ./story { Story }
+import ./transcript { Span }
 import ./warnings { WordList }
 
 // Quotes the words from `from` up to `to`, and leaves the cursor inside at the start.

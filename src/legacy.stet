@@ -1,12 +1,42 @@
 // A quotation that the first version saved prints as it did, with notes as words, until it's
 // edited. Its warnings and its edits come from today's reading of its transcript.
+//
+// The public functions take any quotation, so their callers needn't ask which kind it is.
 import ./quotation { Quotation }
 import ./transcript { Span, Transcript }
 import ./trimming { Spot }
 
+// Looks at a quotation as it would be in today's reading.
+pub inline fn as_of_today<T: Owned>(quoted: Quotation, look: fn(Quotation) -> T) -> T {
+  if updated(quoted) is some(current) { look(current) } else { look(quoted) }
+}
+
+// Finds a span in today's reading, and returns the quotation's own words that hold it.
+pub fn span_as_of_today(quoted: Quotation, find: fn(Quotation) -> Span) -> Span {
+  current = updated(quoted) else return find(quoted)
+  span = find(current)
+  from = quoted.source.position_of(current.source.words[span.from])
+  last = quoted.source.position_of(current.source.words[span.to - 1])
+  Span { from, to: last + 1 }
+}
+
+pub fn awaits_update(quoted: Quotation) -> Bool { updated(quoted) is not none }
+
+pub fn update_changes_text(quoted: Quotation) -> Bool {
+  updated(quoted) is some(current) and current.text() != quoted.text()
+}
+
+// Puts a quotation in today's reading, and returns where the cursor then belongs.
+pub fn update(edit quoted: Quotation, spot: Spot) -> Spot {
+  current = updated(quoted) else return spot
+  moved = same_spot(quoted, current, spot)
+  quoted = current
+  moved
+}
+
 // Returns the same quotation in today's reading. That's none if it's in it already, or if all that
 // it quotes is notes.
-pub fn updated(quoted: Quotation) -> Quotation? {
+fn updated(quoted: Quotation) -> Quotation? {
   :legacy(some(source)) = quoted.source.reading else return none
 
   // An edit may have restored an old word such as "a(pause)b", whose halves now have two speakers.
@@ -59,7 +89,7 @@ pub fn source_for(take reading: Frozen<Transcript>, kept: [Size]) -> Frozen<Tran
 }
 
 // Returns where the cursor belongs in `current`, which is `quoted` in today's reading.
-pub fn same_spot(quoted: Quotation, current: Quotation, spot: Spot) -> Spot {
+fn same_spot(quoted: Quotation, current: Quotation, spot: Spot) -> Spot {
   gap = same_gap(quoted, current, spot.gap)
   var offset = spot.offset
   for other, text in quoted.added {
@@ -77,23 +107,4 @@ fn same_gap(quoted: Quotation, current: Quotation, gap: Size) -> Size {
 
 fn gap_in(source: Transcript, reading: Transcript, gap: Size) -> Size {
   source.words.partition_point(word => reading.position_of(word) < gap)
-}
-
-// Widens an original to whole sentences. Earlier versions ended some too soon, and a correction of
-// speakers can join them.
-pub fn complete_original(edit quoted: Quotation) {
-  if updated(quoted) is some(current) {
-    return quoted.widen(same_span(quoted, current, current.original))
-  }
-
-  own = quoted.own_words()
-  quoted.widen(quoted.source.sentence_at(own.from))
-  quoted.widen(quoted.source.sentence_at(own.to - 1))
-}
-
-// Returns the words of `quoted` that hold some words of `current`, which is it in today's reading.
-pub fn same_span(quoted: Quotation, current: Quotation, span: Span) -> Span {
-  from = quoted.source.position_of(current.source.words[span.from])
-  last = quoted.source.position_of(current.source.words[span.to - 1])
-  Span { from, to: last + 1 }
 }

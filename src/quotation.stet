@@ -21,7 +21,7 @@ pub type Quotation {
   // A correction of speakers, or an original that's widened as it's loaded, can make an addition
   // repeat a cut. This is set from then until the next edit, so that the addition isn't taken for a
   // retyping.
-  pub keeps_brackets: Bool = false,
+  pub readonly keeps_brackets: Bool = false,
 }
   claim @original.from < @original.to <= @source.words.size
   claim @kept.size > 0
@@ -56,6 +56,7 @@ pub fn Quotation.rebuild(
   take source: Frozen<Transcript>,
   original: Span,
   kept: [Size],
+  keeps_brackets: Bool = false,
 ) -> Quotation? {
   first = try kept.first()
   if original.to > source.words.size or not kept.all(word => original.from <= word < original.to) {
@@ -64,7 +65,7 @@ pub fn Quotation.rebuild(
 
   speaker = source.speaker_of[first]
   if kept.any(word => source.speaker_of[word] != speaker) { return none }
-  Quotation { source, speaker, original, kept: Set.of(kept), added: Map() }
+  Quotation { source, speaker, original, kept: Set.of(kept), added: Map(), keeps_brackets }
 }
 
 // Returns this quotation in a version of its transcript that has other speakers, or none if its
@@ -147,11 +148,22 @@ pub fn Quotation.restore(edit self, span: Span) {
 }
 
 // Makes the original reach over `span` too.
-pub fn Quotation.widen(edit self, span: Span) {
+fn Quotation.widen(edit self, span: Span) {
   require span.to <= @source.words.size
 
   @original = Span { from: min(@original.from, span.from), to: max(@original.to, span.to) }
 }
+
+// The same when nobody has edited it, so an addition isn't taken for a retyping of what it gains.
+pub fn Quotation.widen_unedited(edit self, span: Span) {
+  require span.to <= @source.words.size
+
+  before = copy @original
+  @widen(span)
+  if @original != before and not @added.is_empty() { @keeps_brackets = true }
+}
+
+pub fn Quotation.release_brackets(edit self) { @keeps_brackets = false }
 
 // Whether `span` runs from one kept word to the next, or to an end of the original.
 pub spec fn Quotation.is_enclosed(self, span: Span) -> Bool {

@@ -2,7 +2,7 @@
 // said, and the writer is told where.
 import unicode
 import ./article { Article, Paragraph }
-import ./legacy
+import ./editing
 import ./matching { Replacement }
 import ./quotation { Addition, Quotation }
 import ./retyping
@@ -81,19 +81,14 @@ pub fn moved_spot(before: Quotation, from: Spot, replacement: Replacement) -> Sp
   spot
 }
 
-// Like any other edit, this brings an old quotation under today's rules, and restores words that
-// repeat a cut. Returns how many matches were replaced.
+// Like any other finished edit, this restores words that repeat a cut. Returns how many matches
+// were replaced.
 fn in_quotation(edit quoted: Quotation, edit spot: Spot, replacement: Replacement) -> Size {
   claim if (old quoted).source.reading is :current { retyping.is_grown_from(old quoted, quoted) }
 
   count = in_brackets(edit quoted, edit spot, replacement)
   if count == 0 { return 0 }
-  if legacy.updated(quoted) is some(current) {
-    spot = legacy.same_spot(quoted, current, spot)
-    quoted = current
-  }
-
-  quoted.keeps_brackets = false
+  spot = editing.release(edit quoted, spot)
   typed = copy quoted
   retyping.finish(edit quoted)
   spot = trimming.nearest(quoted, settled_spot(typed, quoted, spot))

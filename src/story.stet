@@ -3,6 +3,7 @@ import json { Json }
 import ./article { Article, Paragraph, Position }
 import ./ending { Ending }
 import ./legacy
+import ./originals
 import ./plain_text
 import ./quotation { Addition, Quotation }
 import ./transcript { Correction, NoSpeech, Span, Transcript, Turn }
@@ -168,18 +169,14 @@ fn read_quotation(source: Frozen<Transcript>, saved: SavedQuotation) -> Quotatio
   }
 
   if source.name != saved.transcript { return none }
-  var quoted = try Quotation.rebuild(source, saved.original, saved.kept)
+  var quoted = try Quotation.rebuild(source, saved.original, saved.kept, saved.keeps_brackets)
   if kept_words(quoted) != saved.words { return none }
   for (gap, text) in saved.added {
     if not (saved.original.from <= gap <= saved.original.to) { return none }
     quoted.set_addition(gap, plain_text.one_line(text))
   }
 
-  legacy.complete_original(edit quoted)
+  originals.complete(edit quoted)
   quoted.ending = saved.ending
-
-  // An addition may repeat the words that the original has just gained.
-  is_widened = quoted.original != saved.original and not quoted.added.is_empty()
-  quoted.keeps_brackets = saved.keeps_brackets or is_widened
   quoted
 }

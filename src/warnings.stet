@@ -138,11 +138,7 @@ fn is_interrupted(quoted: Quotation, span: Span) -> Bool {
 pub fn describe(quoted: Quotation, list: WordList) -> List<Text> {
   claim if quoted.source.reading is :current { result == messages_for(quoted, list) }
 
-  if legacy.updated(quoted) is some(current) {
-    messages_for(current, list)
-  } else {
-    messages_for(quoted, list)
-  }
+  legacy.as_of_today(quoted, current => messages_for(current, list))
 }
 
 fn messages_for(quoted: Quotation, list: WordList) -> List<Text> {
