@@ -3,12 +3,13 @@
 import unicode
 import ./article { Article, Paragraph, Position }
 import ./editing
-import ./following { Conflict, Corrected }
+import ./following { Conflict }
 import ./graphemes
 import ./matching { Replacement }
 import ./plain_text
 import ./quotation { Quotation }
 import ./replacing { Tally }
+import ./sources { Sources }
 import ./transcript { Transcript }
 import ./trimming { Spot }
 
@@ -142,9 +143,9 @@ pub fn Editor.correct(edit self, index: Size, words: [Size], typed: Str) {
   source.give(words, name)
   if source.has_same_speakers(@transcripts[index].value) { return }
 
-  var corrected = Corrected { current: Frozen.of(source) }
-  followed = corrected.article(@article)
-  if @to_put_back() is some(taken) and corrected.paragraph(taken) is none {
+  var corrected = Sources.new(Frozen.of(source))
+  followed = following.in_article(@article, edit corrected)
+  if @to_put_back() is some(taken) and following.in_paragraph(taken, edit corrected) is none {
     fail Conflict.taken_out
   }
 
@@ -303,8 +304,8 @@ fn Editor.put_back(edit self) {
 fn Editor.to_put_back(self) -> Paragraph? {
   var taken: Paragraph = copy (try @clipboard).value
   for current in @transcripts {
-    var corrected = Corrected { current }
-    taken = try corrected.paragraph(taken)
+    var corrected = Sources.new(current)
+    taken = try following.in_paragraph(taken, edit corrected)
   }
 
   taken

@@ -1,9 +1,9 @@
 // When a transcript's speakers are corrected, its quotations follow their words. They print as they
 // did, or else the correction is refused.
 import ./article { Article, Paragraph }
-import ./legacy
 import ./originals
 import ./quotation { Quotation }
+import ./sources { Sources }
 import ./transcript { Transcript }
 
 // The quotation that a correction would leave with two speakers.
@@ -14,22 +14,6 @@ pub fn Conflict.message(self) -> Text {
     :in_paragraph(number) => "Refused: a quotation in paragraph {number} would have two speakers."
     :taken_out => "Refused: a quotation that Ctrl-U can put back would have two speakers."
   }
-}
-
-// A transcript with its new speakers. Its legacy reading is only made once a quotation needs it.
-pub data Corrected { current: Frozen<Transcript>, legacy: Frozen<Transcript>? = none }
-
-fn Corrected.affects(self, quoted: Quotation) -> Bool {
-  if quoted.source.name != @current.name { return false }
-  known = if quoted.source.reading is :legacy(some(current)) { current } else { quoted.source }
-  not known.has_same_speakers(@current.value)
-}
-
-fn Corrected.source_for(edit self, quoted: Quotation) -> Frozen<Transcript>? {
-  if quoted.source.reading is not :legacy(some(_)) { return @current }
-  reading = copy @legacy else Frozen.of(quoted.source.with_speakers_of(@current))
-  @legacy = reading
-  legacy.source_for(reading, quoted.kept.keys().sorted())
 }
 
 // Whether they have the same prose, and quotations that print alike.
@@ -54,20 +38,20 @@ pub spec fn is_up_to_date(paragraph: Paragraph, source: Transcript) -> Bool {
   }
 }
 
-// Fails with a Conflict.
-pub fn Corrected.article(edit self, written: Article) -> Article {
+// `corrected` has the transcript with its new speakers. Fails with a Conflict.
+pub fn in_article(written: Article, edit corrected: Sources) -> Article {
   claim if succeeds { is_same_article(result, written) }
   claim if succeeds {
-    every paragraph in result.paragraphs { is_up_to_date(paragraph.value, @current.value) }
+    every paragraph in result.paragraphs { is_up_to_date(paragraph.value, corrected.current.value) }
   }
 
-  claim identical(@current, old @current)
+  claim identical(corrected.current, (old corrected).current)
 
   var after = copy written
   for index, before in written.paragraphs {
     if before.quotations.is_empty() { continue }
-    paragraph =
-      @paragraph(before.value) else fail Conflict.in_paragraph(written.paragraph_number(index))
+    paragraph = in_paragraph(before.value, edit corrected)
+      else fail Conflict.in_paragraph(written.paragraph_number(index))
 
     after.set_paragraph(index, paragraph)
   }
@@ -76,17 +60,17 @@ pub fn Corrected.article(edit self, written: Article) -> Article {
 }
 
 // Returns none if one of its quotations would have two speakers.
-pub fn Corrected.paragraph(edit self, before: Paragraph) -> Paragraph? {
+pub fn in_paragraph(before: Paragraph, edit corrected: Sources) -> Paragraph? {
   claim if result is some(after) {
-    is_same_paragraph(after, before) and is_up_to_date(after, @current.value)
+    is_same_paragraph(after, before) and is_up_to_date(after, corrected.current.value)
   }
 
-  claim identical(@current, old @current)
+  claim identical(corrected.current, (old corrected).current)
 
   var after = copy before
   for at, quoted in before.quotations {
-    if not @affects(quoted.value) { continue }
-    after.set_quotation(at, try followed(quoted.value, try @source_for(quoted.value)))
+    if not corrected.is_newer_than(quoted.value) { continue }
+    after.set_quotation(at, try followed(quoted.value, try corrected.for_quotation(quoted.value)))
   }
 
   after

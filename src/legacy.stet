@@ -1,7 +1,8 @@
 // A quotation that the first version saved prints as it did, with notes as words, until it's
 // edited. Its warnings and its edits come from today's reading of its transcript.
 //
-// The public functions take any quotation, so their callers needn't ask which kind it is.
+// The public functions that take a quotation take a new one too, so callers needn't ask which it
+// is.
 import ./quotation { Quotation }
 import ./transcript { Span, Transcript }
 import ./trimming { Spot }
@@ -71,6 +72,17 @@ fn spoken(source: Transcript, reading: Transcript, words: [Size]) -> List<Size> 
   }
 
   found
+}
+
+// Returns a transcript as the first version read it, with today's speakers. `earlier` is such a
+// reading with any speakers, which saves splitting the turns again.
+pub fn reading_of(current: Frozen<Transcript>, earlier: read Transcript?) -> Transcript {
+  if earlier is some(reading) { return reading.with_speakers_of(current) }
+  uncorrected = Transcript.new(current.name, current.turns.value, :legacy(current)) catch _ {
+    panic("it has at least the words of today's reading")
+  }
+
+  uncorrected.with_speakers_of(current)
 }
 
 // Returns the source for a quotation of these words, or none if two people spoke them. A note is

@@ -2,10 +2,10 @@
 import json { Json }
 import ./article { Article, Paragraph, Position }
 import ./ending { Ending }
-import ./legacy
 import ./originals
 import ./plain_text
 import ./quotation { Addition, Quotation }
+import ./sources { Sources }
 import ./transcript { Correction, NoSpeech, Span, Transcript, Turn }
 
 // No two transcripts have the same name, since that's how quotations refer to them.
@@ -105,9 +105,11 @@ pub fn Story.from_json(contents: [u8]) -> Story {
   }
 
   if story.transcripts.is_empty() { fail Damage.bad_transcript }
-  var paragraphs = List<Paragraph>(), sources = Sources { current: story.transcripts }
+  var paragraphs = List<Paragraph>(), all_sources = story.transcripts.map(Sources.new)
   for index, pieces in saved.paragraphs {
-    paragraphs.push(sources.read_paragraph(pieces) else fail Damage.bad_quotation(index + 1))
+    paragraphs.push(
+      read_paragraph(pieces, edit all_sources) else fail Damage.bad_quotation(index + 1)
+    )
   }
 
   _ = story.article.replace(Position {}, Position {}, paragraphs)
@@ -133,25 +135,16 @@ fn read_transcript(saved: SavedTranscript) -> Transcript {
   source
 }
 
-// What saved quotations point at. A legacy reading is only made once a quotation needs it.
-type Sources { current: List<Frozen<Transcript>>, legacy: Map<Text, Frozen<Transcript>> = Map() }
-
-fn Sources.source_of(edit self, saved: SavedQuotation) -> Frozen<Transcript>? {
-  current = copy try @current.first_where(each => each.name == saved.transcript)
-  if not saved.is_legacy {
-    return if current.reading is :current { current } else { none }
-  }
-
-  reading = @legacy.get_or_insert_by(current.name, () => transcript.legacy_reading(current))
-  legacy.source_for(reading, saved.kept)
-}
-
-fn Sources.read_paragraph(edit self, pieces: [SavedPiece]) -> Paragraph? {
+fn read_paragraph(pieces: [SavedPiece], edit all_sources: List<Sources>) -> Paragraph? {
   var paragraph = Paragraph.of_prose("")
   for piece in pieces {
     paragraph.append(match piece {
       :prose(text) => Paragraph.of_prose(text)
-      :quotation(saved) => Paragraph.of_quotation(try read_quotation(try @source_of(saved), saved))
+      :quotation(saved) => {
+        at = try all_sources.find_where(each => each.current.name == saved.transcript)
+        source = try all_sources[at].for_saved(saved.kept, saved.is_legacy)
+        Paragraph.of_quotation(try read_quotation(source, saved))
+      }
     })
   }
 

@@ -135,15 +135,6 @@ pub fn Transcript.new(
 
 pub fn Transcript.renamed(self, name: Str) -> Transcript { Transcript { ..self, name } }
 
-pub fn legacy_reading(source: Frozen<Transcript>) -> Frozen<Transcript> {
-  if source.reading is not :current { return source }
-  uncorrected = Transcript.new(source.name, source.turns.value, :legacy(source)) catch _ {
-    panic("it has at least the words of today's reading")
-  }
-
-  Frozen.of(uncorrected.with_speakers_of(source))
-}
-
 pub fn Transcript.turn_of(self, word: Size) -> read Turn { @turns[@words[word].turn] }
 
 // Finds a word that may be from another reading of this transcript. A note that was read as a word
