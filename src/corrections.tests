@@ -1,10 +1,9 @@
 // Putting speakers right, at the keyboard.
-import ./writer { Writer, delete, quoting, restore_original, right, transcripts }
-
-const down = "\x1b[B"
-const escape = "\x1b"
-const undo = "\x1a"
-const redo = "\x19"
+import ./keyboard {
+  delete, down, escape, home, put_back, redo, redraw, restore_original, right, take_out,
+  transcripts, undo,
+}
+import ./writer { Writer, quoting }
 
 // Returns the rows that `s` lists, from the article and back to it.
 fn speakers(edit writing: Writer) -> List<Text> {
@@ -17,7 +16,7 @@ fn speakers(edit writing: Writer) -> List<Text> {
 
 // Gives `count` words away, starting at `first`. Returns the transcript's screen after that.
 fn give(edit writing: Writer, first: Size, count: Size, name: Str) -> Text {
-  writing.press("{transcripts}\x1b[H{right.repeat(first)} {right.repeat(count - 1)}g{name}\r")
+  writing.press("{transcripts}{home}{right.repeat(first)} {right.repeat(count - 1)}g{name}\r")
   screen = writing.screen()
   writing.press(escape)
   screen
@@ -92,16 +91,16 @@ test "quoted words can't be given away, but cut ones can, and can be given back"
 
 test "a quotation that's been taken out counts, and follows its words" {
   var writing = quoting(leak, 2, 4)
-  writing.press("\x0b")
+  writing.press(take_out)
   expect give(edit writing, 3, 1, "Q").contains("Refused: a quotation that Ctrl-U can put back")
   expect not give(edit writing, 2, 2, "Q").contains("Refused")
-  writing.press("\x15")
+  writing.press(put_back)
   expect writing.printed() == "“Who knew?”" and writing.panel().starts_with(" Q, ana.txt line 1")
 }
 
 test "a refusal stays on the screen until the next plain key" {
   var writing = quoting(leak, 0, 7)
-  writing.press("{transcripts}gQ\r\x0c")
+  writing.press("{transcripts}gQ\r{redraw}")
   expect writing.screen().contains("Refused")
   writing.press(right)
   expect not writing.screen().contains("Refused")

@@ -1,5 +1,6 @@
+import ./keyboard { backspace, delete, left, restore_original, right, transcripts }
 import ./story { Story }
-import ./writer { Writer, delete, left, quoting, restore_original, right, transcripts }
+import ./writer { Writer, quoting }
 
 const denial = "ANA: I would not say\nQ: Mm.\nANA: it was dangerous."
 
@@ -51,7 +52,7 @@ test "whatever was trimmed from an interrupted sentence can be retyped" {
     if each(false, true) {
       "{delete.repeat(count)}{words[..count].join(" ")} \r"
     } else {
-      "\r{left}{"\x7f".repeat(count)}{words[7 - count..].join(" ")}\r"
+      "\r{left}{backspace.repeat(count)}{words[7 - count..].join(" ")}\r"
     }
   )
 

@@ -2,6 +2,7 @@
 import ./checker
 import ./ending { Ending }
 import ./following { Conflict }
+import ./keyboard { delete, left, restore_original, right, transcripts, undo }
 import ./story { Story }
 import ./transcript { Turn }
 import ./writer { Writer }
@@ -75,59 +76,59 @@ test "so do their ellipses, their punctuation and their endings, wherever the cu
   saved = Saved { original: (0, 3), kept: kept.bytes.map(digit => Int(digit - '0')), added, ending }
   var writing = opened("ANA: {speech}", [saved])
   expect writing.printed() == "“{printed}”"
-  writing.press(writer.right.repeat(9))
+  writing.press(right.repeat(9))
   expect reopened(writing).printed() == "“{printed}”" and writing.sheet().contains("“{printed}”")
 }
 
 test "a new quotation from an old story's transcript has no notes" {
   var writing = opened(leak, [with_pause])
-  writing.press("\r{writer.left}{writer.transcripts} ..\r")
+  writing.press("\r{left}{transcripts} ..\r")
   printed = "“It leaked. We fixed it.”\n\n“It leaked. (pause) We fixed it.”"
   expect writing.printed() == printed and reopened(writing).printed() == printed
 }
 
 test "the transcript opens at an old quotation's words, and adds the ones that are chosen" {
   var writing = opened(leak, [after_pause])
-  writing.press("\t{writer.transcripts}{writer.left}\r")
+  writing.press("\t{transcripts}{left}\r")
   expect writing.printed() == "“We fixed it. Nobody was hurt.”"
 }
 
 test "an edit drops an old quotation's notes, and can be undone" {
   (keys, printed) = each(
-    (writer.restore_original, "“It leaked. We fixed it.”"),
-    ("{writer.right.repeat(2)}{writer.delete}", "“It leaked. We fixed it.”"),
-    ("{writer.right.repeat(3)}{writer.delete}", "“It leaked. … fixed it.”"),
-    ("{writer.transcripts}/hurt\r\r", "“It leaked. We fixed it. Nobody was hurt.”"),
+    (restore_original, "“It leaked. We fixed it.”"),
+    ("{right.repeat(2)}{delete}", "“It leaked. We fixed it.”"),
+    ("{right.repeat(3)}{delete}", "“It leaked. … fixed it.”"),
+    ("{transcripts}/hurt\r\r", "“It leaked. We fixed it. Nobody was hurt.”"),
   )
   var writing = opened(leak, [with_pause])
   writing.press("\t{keys}")
   expect writing.printed() == printed and reopened(writing).printed() == printed
-  writing.press("\x1a")
+  writing.press(undo)
   expect writing.printed() == "“It leaked. (pause) We fixed it.”"
 }
 
 test "a key that changes nothing in an old quotation isn't an edit" {
   var writing = opened(leak, [after_pause])
-  writing.press("\t {writer.restore_original}")
+  writing.press("\t {restore_original}")
   expect not writing.state.is_unsaved()
 }
 
 test "typing carries on where it was, when additions on each side of a note meet" {
   var writing = opened(leak, [Saved { ..with_pause, added: `[2,"so"]` }])
-  writing.press("\t{writer.right.repeat(5)}then")
+  writing.press("\t{right.repeat(5)}then")
   expect writing.printed() == "“It leaked. [so then] We fixed it.”"
 }
 
 test "an old quotation that's only a note can be added to" {
   var writing = opened(leak, [Saved { original: (2, 6), kept: [2] }])
-  writing.press("\t{writer.transcripts}/hurt\r\r")
+  writing.press("\t{transcripts}/hurt\r\r")
   expect writing.printed() == "“Nobody was hurt.”"
 }
 
 test "an old quotation's sentence and warnings don't count notes as words" {
   speech = "ANA: Yes. [sighs]\nQ: Why?\nANA: It's not\nQ: {"[pause] ".repeat(11)}Mm.\nANA: safe."
   var writing = opened(speech, [Saved { original: (17, 18), kept: [17], added: `[17,"not"]` }])
-  writing.press("\t{writer.right.repeat(9)}")
+  writing.press("\t{right.repeat(9)}")
   expect writing.printed() == "“[not] safe.”" and writing.warnings() == ["A cut removes “not”."]
   expect writing.panel().contains("ana.txt line 3")
     and writing.sheet().contains("<del>It&#39;s not</del>")
@@ -164,7 +165,7 @@ test "whatever an old quotation kept, an edit leaves just the words that were sp
 test "an old quotation's ending is mended by typing it again" {
   var writing =
     opened("ANA: To Acme Inc.", [Saved { original: (0, 3), kept: [0, 1, 2], ending: :comma }])
-  writing.press("\t{writer.right.repeat(3)},")
+  writing.press("\t{right.repeat(3)},")
   expect writing.printed() == "“To Acme Inc.,”"
 }
 
@@ -180,7 +181,7 @@ test "an old quotation follows its words, and takes its notes with it" {
   expect writing.sheet().contains("Paragraph 2 · Bo (in the file: ANA), ")
   expect writing.sheet().count(">Bo (in the file: ANA):</span>") == 2
 
-  writing.press("\t\t{writer.restore_original}")
+  writing.press("\t\t{restore_original}")
   expect writing.printed() == "“It leaked. (pause)”\n\n“We fixed it.”"
 }
 
@@ -202,7 +203,7 @@ test "an old quotation can't be split, even inside what it counts as one word" {
 test "nor can an edit restore the half of a word that's now someone else's" {
   var writing = opened("ANA: Well so(sighs)yes.", [Saved { original: (0, 2), kept: [0] }])
   writing.correct([2], "Q")
-  writing.press("\t{writer.restore_original}")
+  writing.press("\t{restore_original}")
   expect reopened(writing).printed() == "“Well so”"
 }
 
@@ -216,7 +217,7 @@ test "an old quotation that's only notes follows a renaming" {
 
 test "replacing only brings an old quotation under today's rules if it changes its brackets" {
   var writing = opened(leak, [Saved { ..with_pause, added: "[3,\"Bo says\"]" }])
-  writing.press("Al \t{writer.right.repeat(6)}")
+  writing.press("Al \t{right.repeat(6)}")
   expect writing.replace("Al", "Cy") == "Replaced 1."
   expect writing.printed() == "Cy “It leaked. (pause) [Bo says] We fixed it.”"
   expect writing.replace("Bo", "Dee") == "Replaced 1."

@@ -5,12 +5,14 @@ import server/scenarios {
   CommandResult, HostProcess, becomes_true, main_host, power_loss, read_file, remove_file,
   run_command, set_disk_fault, start_command, wait, write_file,
 }
+import ./keyboard {
+  delete, down, find, quit, redo, restore_original, right, save, transcripts, undo,
+}
 
 const speech = "ANA: It is not safe to drink.\nQ: Since when?\nANA: March."
 
 // Quotes the first sentence, and cuts its third word.
-const cut_not = "\x14\r\t\x1b[C\x1b[C\x1b[3~"
-const quit = "\x11"
+const cut_not = "{transcripts}\r\t{right}{right}{delete}"
 
 fn on_machine(scene: fn()) {
   scenarios.run(main, autostart: false, files: [("ana.txt", speech), ("notes.txt", "hi")], scene)
@@ -48,7 +50,7 @@ test "a story is reopened with its links, even if its transcript has changed" wi
     write_file("ana.txt", "ANA: Something else entirely.")
     second = open(each("dam", "dam ana.txt"))
     press(second, "", "A cut removes “not”.")
-    press(second, "\t\x0f", "“It is not safe to drink.”")
+    press(second, "\t{restore_original}", "“It is not safe to drink.”")
     close(second)
   })
 }
@@ -57,11 +59,11 @@ test "a correction is saved, and naming its file again keeps it" with scenarios 
   on_machine(() => {
     write_file("bo.txt", "Speaker 1: I would not say\nSpeaker 3: it was dangerous.")
     first = open("dam bo.txt")
-    press(first, "\x14/dangerous\r\r", "Source: Speaker 3")
+    press(first, "{transcripts}/dangerous\r\r", "Source: Speaker 3")
     wait(1500ms)
-    press(first, "\x14s\rAna\r\x1b[B\rANA\r", "Ana, 7 words")
-    press(first, "\x1a", "Speaker 3, 3 words")
-    press(first, "\x19", "Ana, 7 words")
+    press(first, "{transcripts}s\rAna\r{down}\rANA\r", "Ana, 7 words")
+    press(first, undo, "Speaker 3, 3 words")
+    press(first, redo, "Ana, 7 words")
     if each(true, false) {
       close(first)
     } else {
@@ -72,7 +74,7 @@ test "a correction is saved, and naming its file again keeps it" with scenarios 
 
     second = open("dam bo.txt")
     press(second, "", "A cut removes “not”.")
-    press(second, "\x14", "transcript 1 of 1")
+    press(second, transcripts, "transcript 1 of 1")
     close(second)
     expect read_file("dam/fact-check.html")?.contains("Ana (in the file: Speaker 3)") == true
   })
@@ -82,9 +84,13 @@ test "a replacement is saved like any edit, and exported around a quotation" wit
   on_machine(() => {
     write_file("ana.txt", "ANA: It leaked.")
     first = open("dam ana.txt")
-    press(first, "Ruis said, \x14\r Ruis left.\t\x1b[C", "Ruis said, “It leaked.” Ruis left.")
+    press(
+      first,
+      "Ruis said, {transcripts}\r Ruis left.\t{right}",
+      "Ruis said, “It leaked.” Ruis left.",
+    )
     wait(1500ms)
-    press(first, "\x06Ruis\r\x1aAna Ruiz\r", "Replaced 2.")
+    press(first, "{find}Ruis\r{undo}Ana Ruiz\r", "Replaced 2.")
     if each(true, false) {
       wait(1500ms)
       power_loss()
@@ -103,7 +109,7 @@ test "a replacement is saved like any edit, and exported around a quotation" wit
 test "the article and its sheet are written at Ctrl-S, and again on the way out" with scenarios {
   on_machine(() => {
     process = open("dam ana.txt")
-    press(process, "{cut_not}\x13", "Saved.")
+    press(process, "{cut_not}{save}", "Saved.")
     expect read_file("dam/article.txt") == "“It is … safe to drink.”\n"
     expect read_file("dam/fact-check.html")?.contains("<del>not</del>") == true
 
@@ -117,7 +123,7 @@ test "the article and its sheet are written at Ctrl-S, and again on the way out"
 test "Ctrl-S finishes a retyped word before it exports" with scenarios {
   on_machine(() => {
     process = open("dam ana.txt")
-    press(process, "{cut_not}not\x13", "Saved.")
+    press(process, "{cut_not}not{save}", "Saved.")
     expect read_file("dam/article.txt") == "“It is not safe to drink.”\n"
     close(process)
   })
@@ -126,7 +132,7 @@ test "Ctrl-S finishes a retyped word before it exports" with scenarios {
 test "Ctrl-S saves while a name is being asked for, and leaves the question open" with scenarios {
   on_machine(() => {
     process = open("dam ana.txt")
-    press(process, "One\x14gBo\x13", "Speaker's name: Bo")
+    press(process, "One{transcripts}gBo{save}", "Speaker's name: Bo")
     expect becomes_true(3s, () => read_file("dam/article.txt") == "One\n")
     press(process, "", "Speaker's name: Bo")
     press(process, "\r", "Bo: It is not safe to drink.")
@@ -137,7 +143,7 @@ test "Ctrl-S saves while a name is being asked for, and leaves the question open
 test "quitting at Ctrl-F's second question replaces nothing" with scenarios {
   on_machine(() => {
     process = open("dam ana.txt")
-    press(process, "One\x06One\rTwo", "Replace with: Two")
+    press(process, "One{find}One\rTwo", "Replace with: Two")
     close(process)
     expect read_file("dam/article.txt") == "One\n"
   })
@@ -181,7 +187,7 @@ test "a story.json that's removed while it's open is written again" with scenari
     press(process, "Precious", "Precious")
     wait(1500ms)
     remove_file("dam/story.json")
-    if each(true, false) { press(process, "\x13", "Saved.") } else { close(process) }
+    if each(true, false) { press(process, save, "Saved.") } else { close(process) }
     expect read_file("dam/story.json")?.contains("Precious") == true
   })
 }
@@ -216,7 +222,7 @@ test "an editor whose folder was renamed leaves the next story of that name alon
     files = story_files()
 
     press(first, "!", "Not saved: another story is there")
-    first.type_text("\x13")
+    first.type_text(save)
     wait(1500ms)
     expect screen(first).contains("another story is there") and not screen(first).contains("Saved")
     first.type_text(quit)
@@ -238,14 +244,14 @@ test "of two editors that save one story at once, one does and the other is told
       operation,
       1s,
       () => {
-        first.type_text("One\x13")
+        first.type_text("One{save}")
         wait(500ms)
       },
-      _ => second.type_text("Two\x13"),
+      _ => second.type_text("Two{save}"),
     )
 
     if operation == 80 { expect overlap is none }
-    if overlap is none { second.type_text("Two\x13") }
+    if overlap is none { second.type_text("Two{save}") }
     wait(3s)
     (winner, loser, words) = if screen(first).contains("Not saved") {
       (second, first, "Two")
@@ -262,14 +268,14 @@ test "of two editors that save one story at once, one does and the other is told
 test "a newer copy of the story stays until it's deleted" with scenarios {
   on_machine(() => {
     process = open("dam ana.txt")
-    press(process, "One\x13", "Saved.")
+    press(process, "One{save}", "Saved.")
     newer = (read_file("dam/story.json") else "").replace("One", "One and more")
     write_file("dam/story.json", newer)
     press(process, "!", "Not saved: another story is there")
     expect read_file("dam/story.json") == newer
 
     remove_file("dam/story.json")
-    press(process, "\x13", "Saved.")
+    press(process, save, "Saved.")
     expect read_file("dam/story.json")?.contains(`"One!"`) == true
     close(process)
   })
@@ -278,9 +284,9 @@ test "a newer copy of the story stays until it's deleted" with scenarios {
 test "a failed Ctrl-S in a transcript takes away the last one's message" with scenarios {
   on_machine(() => {
     process = open("dam ana.txt")
-    press(process, "One\x14\x13", "Saved.")
+    press(process, "One{transcripts}{save}", "Saved.")
     write_file("dam/story.json", (read_file("dam/story.json") else "").replace("One", "Two"))
-    press(process, "\x13", "Not saved")
+    press(process, save, "Not saved")
     expect not screen(process).contains("Saved")
   })
 }
@@ -306,7 +312,7 @@ test "whatever it finds and however it saves, an editor only replaces its own st
     close(open("other bo.txt"))
     process = open("dam ana.txt")
     older = read_file("dam/story.json") else ""
-    press(process, "One\x13", "Saved.")
+    press(process, "One{save}", "Saved.")
     saved = read_file("dam/story.json") else ""
     match arrival {
       :untouched => {}
@@ -323,7 +329,7 @@ test "whatever it finds and however it saves, an editor only replaces its own st
     files = story_files()
 
     press(process, typed, "One{typed}")
-    if occasion is :ctrl_s { process.type_text("\x13") }
+    if occasion is :ctrl_s { process.type_text(save) }
     if occasion is :autosave | :ctrl_s {
       wait(2500ms)
       has_tried = occasion is :ctrl_s or typed != ""
@@ -389,7 +395,7 @@ test "a sheet that can't be written is reported, and the story is still saved" w
   on_machine(() => {
     process = open("dam ana.txt")
     write_file("dam/fact-check.html/in the way", "")
-    press(process, "Precious\x13", "Saved, but not exported")
+    press(process, "Precious{save}", "Saved, but not exported")
     process.type_text(quit)
     expect process.wait_for_exit(1s) == 1 and screen(process).contains("wasn't exported")
     expect read_file("dam/story.json")?.contains("Precious") == true
@@ -406,7 +412,7 @@ test "a transcript with an unclear speaker is refused until it's mended" with sc
 
     write_file("bo.txt", "ANA: We had a problem.\nBO LI: She has no comment.")
     process = open("dam bo.txt")
-    press(process, "\x14/comment\r\r", "Source: BO LI, bo.txt line 2")
+    press(process, "{transcripts}/comment\r\r", "Source: BO LI, bo.txt line 2")
     close(process)
   })
 }
@@ -417,7 +423,7 @@ test "the story's own list of words is used" with scenarios {
     expect read_file("dam/listed-words.txt")?.contains("never") == true
     write_file("dam/listed-words.txt", "it")
     process = open("dam")
-    press(process, "\x14\r\t\x1b[3~", "A cut removes “it”.")
+    press(process, "{transcripts}\r\t{delete}", "A cut removes “it”.")
     close(process)
   })
 }

@@ -1,9 +1,10 @@
+import ./keyboard { delete, right }
 import ./plain_text
 import ./quotation { Quotation }
 import ./samples
 import ./transcript { Span, Transcript, Turn }
 import ./warnings
-import ./writer { Writer, delete, quoting, right, transcripts }
+import ./writer { Writer, quoting }
 
 // Quotes all that the first speaker says.
 fn quoting_all(contents: Str) -> Writer {

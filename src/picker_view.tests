@@ -1,9 +1,6 @@
+import ./keyboard { down, left, right }
 import ./samples { interview }
 import ./transcript
-
-const left = "\x1b[D"
-const right = "\x1b[C"
-const down = "\x1b[B"
 
 // Returns the screen after these keys, and what Enter would quote.
 fn after(keys: Str) -> (tui.Frame, Text) {

@@ -1,10 +1,8 @@
 // Ctrl-F, from the keyboard.
-import ./writer { Writer, delete, left, right, transcripts }
-
-const undo = "\x1a"
-const redo = "\x19"
-const take_out = "\x0b"
-const put_back = "\x15"
+import ./keyboard {
+  delete, escape, find, left, paste, put_back, redo, right, take_out, transcripts, undo,
+}
+import ./writer { Writer }
 
 fn typing(keys: Str) -> Writer {
   var writing = Writer.new("ANA: It leaked.")
@@ -73,10 +71,10 @@ test "spaces and punctuation can be replaced or deleted, and the cursor stays wi
 }
 
 test "no match, Escape and an empty first answer all change nothing" {
-  var writing = typing("\x1b[200~The dam held.\x1b[201~")
+  var writing = typing(paste("The dam held."))
   before = copy writing.state.editor
   expect writing.replace("Flint", "x") == "“Flint” isn't in the article."
-  for keys in ["\x06dam\rx\x1b", "\x06dam\x1b", "\x06\r"] {
+  for keys in ["{find}dam\rx{escape}", "{find}dam{escape}", "{find}\r"] {
     writing.press(keys)
     expect writing.state.editor == before and writing.state.question is none
   }
@@ -87,7 +85,7 @@ test "no match, Escape and an empty first answer all change nothing" {
 
 test "Escape doesn't even finish a word that's being retyped" {
   var writing = typing("{transcripts}\r\t{delete}It")
-  writing.press("\x06It\r\x1b")
+  writing.press("{find}It\r{escape}")
   expect writing.printed() == "“[It] leaked.”"
 }
 

@@ -1,5 +1,6 @@
 // Writes speech whose true sentences are known. One that's ended too soon would hide the words
 // before it from the warnings, and one that's ended too late would raise false ones.
+import ./keyboard { right, transcripts }
 import ./samples
 import ./transcript { Span }
 import ./writer { Writer }
@@ -120,7 +121,7 @@ test "a pause, a transcriber's doubt or a title in small letters doesn't hide a 
 
 test "Enter quotes all of a sentence that has a pause" {
   var writing = Writer.new("ANA: I would never . . . say that it is safe.")
-  writing.press("{writer.transcripts}{writer.right.repeat(each(0..11))}\r")
+  writing.press("{transcripts}{right.repeat(each(0..11))}\r")
   expect writing.printed() == "“I would never . . . say that it is safe.”"
   expect writing.warnings().is_empty()
 }

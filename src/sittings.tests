@@ -5,6 +5,10 @@ import extra/term_ui as ui
 import extra/tui
 import ./app { App }
 import ./checker { Entry, prose_in, quotations_in, said, trace_words }
+import ./keyboard {
+  backspace, delete, down, end, escape, find, home, left, paste, put_back, redo, restore_cut,
+  restore_original, right, take_out, transcripts, undo, up,
+}
 import ./layouts/layouts
 import ./sheet
 import ./story { Story }
@@ -12,30 +16,30 @@ import ./view
 import ./warnings { WordList }
 
 // `weight` is how often a long sitting presses the key.
-table Key   | bytes: Str                 | weight: F64 {
-  letter    | "z"                        | 2.0
-  space     | " "                        | 2.0
-  comma     | ","                        | 2.0
-  full_stop | "."                        | 1.0
-  retyped   | "not"                      | 1.0
-  forgery   | "z] z [z"                  | 1.0
-  paste     | "\x1b[200~x …\ny\x1b[201~" | 1.0
-  enter     | "\r"                       | 2.0
-  backspace | "\x7f"                     | 5.0
-  delete    | "\x1b[3~"                  | 5.0
-  left      | "\x1b[D"                   | 4.0
-  right     | "\x1b[C"                   | 6.0
-  up        | "\x1b[A"                   | 1.0
-  down      | "\x1b[B"                   | 1.0
-  home      | "\x1b[H"                   | 1.0
-  end       | "\x1b[F"                   | 1.0
-  tab       | "\t"                       | 4.0
-  restore   | "\x12"                     | 1.0
-  original  | "\x0f"                     | 1.0
-  take_out  | "\x0b"                     | 1.0
-  put_back  | "\x15"                     | 1.0
-  undo      | "\x1a"                     | 2.0
-  redo      | "\x19"                     | 2.0
+table Key   | bytes: Str       | weight: F64 {
+  letter    | "z"              | 2.0
+  space     | " "              | 2.0
+  comma     | ","              | 2.0
+  full_stop | "."              | 1.0
+  retyped   | "not"            | 1.0
+  forgery   | "z] z [z"        | 1.0
+  paste     | paste("x …\ny")  | 1.0
+  enter     | "\r"             | 2.0
+  backspace | backspace        | 5.0
+  delete    | delete           | 5.0
+  left      | left             | 4.0
+  right     | right            | 6.0
+  up        | up               | 1.0
+  down      | down             | 1.0
+  home      | home             | 1.0
+  end       | end              | 1.0
+  tab       | "\t"             | 4.0
+  restore   | restore_cut      | 1.0
+  original  | restore_original | 1.0
+  take_out  | take_out         | 1.0
+  put_back  | put_back         | 1.0
+  undo      | undo             | 2.0
+  redo      | redo             | 2.0
 }
 
 // A pull selects from one position to a nearby one, in either direction.
@@ -83,13 +87,13 @@ fn Sitting.render(edit self) -> tui.Frame {
 fn Sitting.pull(edit self, from: Size, to: Int) {
   recording = said[from].recording
   start = said.find_where(word => word.recording == recording) else panic("it has that word")
-  @press("\x14")
+  @press(transcripts)
   if @state.browser.picker.shown != recording { @press("\t") }
   @state.browser.picker.go_to(from - start)
   @press(" ")
   @state.browser.picker.go_to(to - start)
   @press("\r")
-  if @state.is_picking { @press("\x1b") }
+  if @state.is_picking { @press(escape) }
 }
 
 fn Sitting.printed(self) -> Text { @state.editor.article.printed() }
@@ -124,7 +128,7 @@ fn Sitting.take_step(edit self, step: Step) {
 // Just the writer's words are replaced, the count is right, and one key undoes or redoes it all.
 fn Sitting.replace(edit self, sought: Str, substitute: Str) {
   (before, editor) = (@printed(), copy @state.editor)
-  @press("\x06{sought}\r{substitute}\r")
+  @press("{find}{sought}\r{substitute}\r")
   (after, notice) = (@printed(), copy @state.notice)
 
   var count = 0, prose = List<Text>()

@@ -1,3 +1,4 @@
+import ./keyboard { right }
 import ./samples { interview }
 import ./writer { Writer }
 
@@ -147,7 +148,7 @@ test "wherever a saved sentence ended, its quotation gets the rest and prints as
   _ = story.article.replace(Position {}, Position {}, [Paragraph.of_quotation(quoted)])
 
   var writing = Writer.open(Story.from_json(story.to_json()))
-  writing.press(writer.right.repeat(20))
+  writing.press(right.repeat(20))
   expect writing.printed() == if added == "" { "“{words}”" } else { "“[{added}] {words}”" }
   expect writing.state.editor.nearby_quotation()?.original == Span { from: 1, to: 9 }
   expect writing.warnings().is_empty() == (from <= 2 < to)

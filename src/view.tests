@@ -1,25 +1,19 @@
 // A Session runs the view with no terminal.
 import ./article
+import ./keyboard {
+  backspace, ctrl_end, ctrl_home, ctrl_left, ctrl_right, delete, down, end, escape, find, home,
+  left, page_down, page_up, paste, put_back, redo, restore_cut, restore_original, right, shift_tab,
+  take_out, transcripts, undo, up,
+}
 import ./samples
 import ./story { Story }
 import ./warnings { WordList }
 import ./writer
 
-const up = "\x1b[A"
-const down = "\x1b[B"
-const right = "\x1b[C"
-const left = "\x1b[D"
-const home = "\x1b[H"
-const end = "\x1b[F"
-const delete = "\x1b[3~"
-const backspace = "\x7f"
-const transcripts = "\x14"
-const restore = "\x12"
-
 const speech = "ANA: The water is not safe to drink. We knew.\nQ: Did you lie?\nANA: Yes, we did."
 
 // Quotes the first sentence, and leaves the cursor after it.
-const pull = "\x14\r"
+const pull = "{transcripts}\r"
 
 fn new_app(contents: Str = speech) -> App {
   opened = Story { ..Story.new(), transcripts: [samples.interview(contents)] }
@@ -54,12 +48,12 @@ test "a quotation is pulled into the prose at the cursor" {
 
 test "Esc leaves the transcript with nothing quoted" {
   expect screen_after("a{transcripts}").contains("ANA: The water")
-  expect cursor_row("a{transcripts} \x1b") == "  a|"
+  expect cursor_row("a{transcripts} {escape}") == "  a|"
 }
 
 test "n finds a phrase that was typed and then canceled" {
   var writing = writer.Writer.new("ANA: It is safe. It leaked.\n")
-  writing.press("{transcripts}/leak\x1b")
+  writing.press("{transcripts}/leak{escape}")
   writing.press("n\r")
   expect writing.printed() == "“It leaked.”"
 }
@@ -69,7 +63,7 @@ test "a transcript's message doesn't follow the writer back to the article" {
   before = writing.screen()
   writing.press("{transcripts}/zebra\r")
   expect writing.screen().contains("“zebra” isn't in this transcript.")
-  writing.press("\x1b")
+  writing.press(escape)
   expect writing.screen() == before
 }
 
@@ -82,7 +76,7 @@ test "cuts and additions are marked as they're typed" {
 test "a quotation with a warning is flagged in the margin until it's restored" {
   cut_not = "{pull}\t{right}{right}{right}{delete}"
   expect cursor_row(cut_not) == "! “The water is| … safe to drink.”"
-  expect cursor_row(cut_not + restore) == "  “The water is| not safe to drink.”"
+  expect cursor_row(cut_not + restore_cut) == "  “The water is| not safe to drink.”"
 }
 
 test "the original stays visible below a trimmed quotation, with its warning" {
@@ -105,7 +99,8 @@ test "the original strikes out just the words that were cut" {
 }
 
 test "opening the transcript finishes a retyped word" {
-  expect screen_after("{pull}\t{right}{delete}water{transcripts}\x1b").contains("“The water is not")
+  expect screen_after("{pull}\t{right}{delete}water{transcripts}{escape}")
+    .contains("“The water is not")
 }
 
 // Quotes all of the first speaker's words, and cuts the second of them.
@@ -179,28 +174,27 @@ test "remarks are joined in the order they were said, with a warning" {
 test "another speaker's words can't be added to a quotation" {
   refused = "{pull}\t{transcripts}/lie\r\r"
   expect screen_after(refused).contains("can only hold one speaker's words")
-  expect cursor_row("{refused}\x1b") == "  “|The water is not safe to drink.”"
+  expect cursor_row("{refused}{escape}") == "  “|The water is not safe to drink.”"
 }
 
 test "a refused key says why" {
   expect screen_after("{pull}\t]").contains("Brackets are added for you")
   expect not screen_after("{pull}\t]a").contains("Brackets")
-  expect screen_after(restore).contains("Move inside a quotation first")
+  expect screen_after(restore_cut).contains("Move inside a quotation first")
 }
 
 test "a quotation is taken out and put back, and that's undone and redone" {
-  moved = "{pull} a\t\x0b{end}\x15"
-  expect cursor_row(moved + each("", "\x1a\x19")) == "   a“The water is not safe to drink.”|"
-  expect cursor_row("{moved}\x1a") == "   a|"
+  moved = "{pull} a\t{take_out}{end}{put_back}"
+  expect cursor_row(moved + each("", "{undo}{redo}")) == "   a“The water is not safe to drink.”|"
+  expect cursor_row("{moved}{undo}") == "   a|"
 }
 
 test "Ctrl with an arrow jumps by words, and with Home or End to the article's ends" {
-  (word_left, word_right) = ("\x1b[1;5D", "\x1b[1;5C")
-  expect cursor_row("one  two three{word_left}{word_left}") == "  one  |two three"
-  expect cursor_row("one  two\rx\x1b[1;5H{word_left}{word_right}") == "  one  |two"
-  expect cursor_row("{pull}, ok{word_left}{word_left}")
+  expect cursor_row("one  two three{ctrl_left}{ctrl_left}") == "  one  |two three"
+  expect cursor_row("one  two\rx{ctrl_home}{ctrl_left}{ctrl_right}") == "  one  |two"
+  expect cursor_row("{pull}, ok{ctrl_left}{ctrl_left}")
     == "  “The water is not safe to drink.|”, ok"
-  expect cursor_row("a\rb{up}\x1b[1;5F{word_right}") == "  b|"
+  expect cursor_row("a\rb{up}{ctrl_end}{ctrl_right}") == "  b|"
 }
 
 test "Up and Down keep their column, and Home and End go along the row" {
@@ -212,21 +206,21 @@ test "Up and Down keep their column, and Home and End go along the row" {
 test "Ctrl-F is in the help, and asks its two questions below the article" {
   start = each("a", "{pull}\t")
   expect screen_after(start).contains("^F replace")
-  expect cursor_row("{start}\x06dam{left}") == " Find: da|m"
-  expect cursor_row("{start}\x06dam\rweir") == " Replace with: weir|"
-  expect cursor_row("{start}\x06dam\rweir\r") == cursor_row(start)
+  expect cursor_row("{start}{find}dam{left}") == " Find: da|m"
+  expect cursor_row("{start}{find}dam\rweir") == " Replace with: weir|"
+  expect cursor_row("{start}{find}dam\rweir\r") == cursor_row(start)
 }
 
 test "keys that are pressed at a question don't reach the article" {
-  keys = "x{backspace}{backspace}\t{up}\x0b\x15\x1a\x19{transcripts}\x1b[200~y\x1b[201~"
-  expect cursor_row("ab{left}\x06{each("", "ab\r")}{keys}\x1b") == "  a|b"
+  keys = "x{backspace}{backspace}\t{up}{take_out}{put_back}{undo}{redo}{transcripts}{paste("y")}"
+  expect cursor_row("ab{left}{find}{each("", "ab\r")}{keys}{escape}") == "  a|b"
 }
 
 const any_keys: List<Text> = [
   "a",
   "s",
   "ga\r",
-  "\x1b",
+  escape,
   " ",
   "not ",
   "\u{301}",
@@ -240,19 +234,19 @@ const any_keys: List<Text> = [
   "🇫",
   "\r",
   "\t",
-  "\x1b[Z",
+  shift_tab,
   pull,
   transcripts,
-  restore,
-  "\x0f",
-  "\x0b",
-  "\x06",
-  "\x06a\r",
-  "\x1b[1;5D",
-  "\x1b[1;5C",
-  "\x15",
-  "\x1a",
-  "\x19",
+  restore_cut,
+  restore_original,
+  take_out,
+  find,
+  "{find}a\r",
+  ctrl_left,
+  ctrl_right,
+  put_back,
+  undo,
+  redo,
   up,
   down,
   left,
@@ -261,9 +255,9 @@ const any_keys: List<Text> = [
   end,
   delete,
   backspace,
-  "\x1b[5~",
-  "\x1b[6~",
-  "\x1b[200~x\ny\x1b[201~",
+  page_up,
+  page_down,
+  paste("x\ny"),
 ]
 
 test "no keys on any screen lose the cursor or the word count" (choices: List<u8>, size: (u8, u8)) {

@@ -1,17 +1,12 @@
 // A writer at the keyboard, for other tests to share.
 import extra/term_ui as ui
 import ./app { App }
+import ./keyboard { find, right, transcripts }
 import ./samples
 import ./sheet
 import ./story { Story }
 import ./view
 import ./warnings { WordList }
-
-pub const right = "\x1b[C"
-pub const left = "\x1b[D"
-pub const delete = "\x1b[3~"
-pub const transcripts = "\x14"
-pub const restore_original = "\x0f"
 
 pub type Writer { pub readonly state: App, session: ui.Session }
 
@@ -37,7 +32,7 @@ pub fn Writer.press(edit self, keys: Str) {
 
 // Answers both of Ctrl-F's questions, and returns what the screen then says.
 pub fn Writer.replace(edit self, sought: Str, substitute: Str) -> Text {
-  @press("\x06{sought}\r{substitute}\r")
+  @press("{find}{sought}\r{substitute}\r")
   rows = @screen().lines().map(row => Text(row.trim()))
   rows[rows.size - 3]
 }

@@ -1,6 +1,7 @@
+import ../keyboard { transcripts }
 import ../samples { attributed, is_refused_at }
 import ../story { Story }
-import ../writer { Writer, quoting, transcripts }
+import ../writer { Writer, quoting }
 import ./layouts
 
 fn zoom(name: Str, times: Str = "00:00:06.000 --> 00:00:09.000") -> Text {

@@ -1,3 +1,4 @@
+import ../keyboard { transcripts }
 import ../samples { is_refused_at }
 import ../transcript { Turn }
 import ../writer { Writer }
@@ -174,7 +175,7 @@ test "a line that's only words and a colon doesn't vanish from between two turns
 test "a label can have no words above the first speech, or if its name has words or a note" {
   var writing =
     Writer.new("Transcript:\n\nANA: It is\nSAM:\nANA: safe.\nSAM: Good.\nBO: [laughs]\n")
-  writing.press("{writer.transcripts}\r")
+  writing.press("{transcripts}\r")
   expect writing.printed() == "“It is safe.”"
 }
 

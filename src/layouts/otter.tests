@@ -1,5 +1,6 @@
+import ../keyboard { end, transcripts }
 import ../samples { attributed, is_refused_at }
-import ../writer { Writer, transcripts }
+import ../writer { Writer }
 import ./layouts
 
 const lines: List<Text> = [
@@ -20,7 +21,7 @@ test "a name and a time begin a turn, and the heading and the credit aren't spee
   expect attributed(contents) == "Sam Reed: Was it safe? | Speaker 2: Look: it was not safe."
 
   var writing = Writer.new(contents)
-  writing.press("{transcripts}\x1b[F\r")
+  writing.press("{transcripts}{end}\r")
   expect writing.printed() == "“Look: it was not safe.”"
   expect writing.panel().starts_with(" Speaker 2, ana.txt line 5, at 0:04")
 }
