@@ -46,10 +46,6 @@ fn opened(contents: Str, quotations: [Saved]) -> Writer {
   Writer.open(Story.from_json(old_json(contents, quotations)))
 }
 
-fn reopened(writing: Writer) -> Writer {
-  Writer.open(Story.from_json(writing.state.story().to_json()))
-}
-
 const leak = "ANA: It leaked. [pause] We fixed it. Nobody was hurt."
 const with_pause = Saved { original: (0, 6), kept: [0, 1, 2, 3, 4, 5] }
 const after_pause = Saved { original: (6, 9), kept: [6, 7, 8] }
@@ -57,7 +53,7 @@ const after_pause = Saved { original: (6, 9), kept: [6, 7, 8] }
 test "an old story's quotations print as they did, however often it's saved" {
   writing = opened(leak, [with_pause, after_pause])
   printed = "“It leaked. (pause) We fixed it.”\n\n“Nobody was hurt.”"
-  expect writing.printed() == printed and reopened(writing).printed() == printed
+  expect writing.printed() == printed and writing.reopened().printed() == printed
 }
 
 test "so do their ellipses, their punctuation and their endings, wherever the cursor goes" {
@@ -77,14 +73,14 @@ test "so do their ellipses, their punctuation and their endings, wherever the cu
   var writing = opened("ANA: {speech}", [saved])
   expect writing.printed() == "“{printed}”"
   writing.press(right.repeat(9))
-  expect reopened(writing).printed() == "“{printed}”" and writing.sheet().contains("“{printed}”")
+  expect writing.reopened().printed() == "“{printed}”" and writing.sheet().contains("“{printed}”")
 }
 
 test "a new quotation from an old story's transcript has no notes" {
   var writing = opened(leak, [with_pause])
   writing.press("\r{left}{transcripts} ..\r")
   printed = "“It leaked. We fixed it.”\n\n“It leaked. (pause) We fixed it.”"
-  expect writing.printed() == printed and reopened(writing).printed() == printed
+  expect writing.printed() == printed and writing.reopened().printed() == printed
 }
 
 test "the transcript opens at an old quotation's words, and adds the ones that are chosen" {
@@ -102,7 +98,7 @@ test "an edit drops an old quotation's notes, and can be undone" {
   )
   var writing = opened(leak, [with_pause])
   writing.press("\t{keys}")
-  expect writing.printed() == printed and reopened(writing).printed() == printed
+  expect writing.printed() == printed and writing.reopened().printed() == printed
   writing.press(undo)
   expect writing.printed() == "“It leaked. (pause) We fixed it.”"
 }
@@ -175,7 +171,7 @@ test "an old quotation follows its words, and takes its notes with it" {
   var writing = opened(leak, [with_first, with_second])
   printed = "“It leaked. (pause)”\n\n“(pause) We fixed it.”"
   writing.correct([2, 3, 4], "Bo")
-  if each(false, true) { writing = reopened(writing) }
+  if each(false, true) { writing = writing.reopened() }
   expect writing.printed() == printed
   expect writing.sheet().contains("Paragraph 1 · ANA, ")
   expect writing.sheet().contains("Paragraph 2 · Bo (in the file: ANA), ")
@@ -204,15 +200,15 @@ test "nor can an edit restore the half of a word that's now someone else's" {
   var writing = opened("ANA: Well so(sighs)yes.", [Saved { original: (0, 2), kept: [0] }])
   writing.correct([2], "Q")
   writing.press("\t{restore_original}")
-  expect reopened(writing).printed() == "“Well so”"
+  expect writing.reopened().printed() == "“Well so”"
 }
 
 test "an old quotation that's only notes follows a renaming" {
   speech = each("ANA: [laughs] [sighs] So.", "ANA: [laughs] [sighs]")
   var writing = opened(speech, [Saved { original: (0, 2), kept: [0, 1] }])
   writing.correct(List.filled_by(writing.state.editor.transcripts[0].words.size, at => at), "Bo")
-  expect reopened(writing).printed() == "“(laughs) (sighs)”"
-  expect reopened(writing).sheet().contains("Paragraph 1 · Bo (in the file: ANA), ")
+  expect writing.reopened().printed() == "“(laughs) (sighs)”"
+  expect writing.reopened().sheet().contains("Paragraph 1 · Bo (in the file: ANA), ")
 }
 
 test "replacing only brings an old quotation under today's rules if it changes its brackets" {
@@ -223,5 +219,5 @@ test "replacing only brings an old quotation under today's rules if it changes i
   expect writing.replace("Bo", "Dee") == "Replaced 1."
   writing.press("|")
   expect writing.printed() == "Cy “It leaked. [Dee |says] We fixed it.”"
-  expect reopened(writing).printed() == writing.printed()
+  expect writing.reopened().printed() == writing.printed()
 }

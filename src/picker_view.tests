@@ -1,20 +1,15 @@
-import ./keyboard { down, left, right }
+import ./keyboard { down, left, right, transcripts }
 import ./samples { interview }
-import ./transcript
+import ./story { Story }
+import ./writer { Writer }
 
 // Returns the screen after these keys, and what Enter would quote.
 fn after(keys: Str) -> (tui.Frame, Text) {
-  transcripts: List<Frozen<transcript.Transcript>> = [
-    interview(
-      "Q: Is it safe?\nANA: It isn’t. We knew in March.\nQ:\nQ: So?\nANA: We said nothing."
-    ),
-    interview("BO: No comment."),
-  ]
-  var browser = Browser { picker: Picker.new(transcripts) }, session = ui.Session.new((80, 16))
-  session.send_keys(keys)
-  frame =
-    session.render((edit provider) => with ui.View = edit provider { _ = show(edit browser, none) })
-  (frame, browser.picker.pull().text())
+  first = "Q: Is it safe?\nANA: It isn’t. We knew in March.\nQ:\nQ: So?\nANA: We said nothing."
+  opened = Story { ..Story.new(), transcripts: [interview(first), interview("BO: No comment.")] }
+  var writing = Writer.open(opened, (80, 16))
+  frame = writing.frame_after(transcripts + keys)
+  (frame, writing.state.browser.picker.pull().text())
 }
 
 fn pulled(keys: Str) -> Text { after(keys).1 }

@@ -1,19 +1,14 @@
 // Writes whole articles with random keys, and after each one has the checker read the printed
 // article, the sheet and the screen.
 import random
-import extra/term_ui as ui
-import extra/tui
-import ./app { App }
 import ./checker { Entry, prose_in, quotations_in, said, trace_words }
 import ./keyboard {
   backspace, delete, down, end, escape, find, home, left, paste, put_back, redo, restore_cut,
   restore_original, right, take_out, transcripts, undo, up,
 }
 import ./layouts/layouts
-import ./sheet
 import ./story { Story }
-import ./view
-import ./warnings { WordList }
+import ./writer { Writer }
 
 // `weight` is how often a long sitting presses the key.
 table Key   | bytes: Str       | weight: F64 {
@@ -51,12 +46,11 @@ const substitutes: List<Text> = ["", "z", "z z", " ", "not", "it's not", "safe."
 // The long turn's middle is passed over, so that pulls often meet.
 const pull_starts = [0, 2, 3, 5, 8, 10, 12, 13, 30, 54, 55, 85, 87, 90, 93, 96, 99, 101, 102]
 
-type Sitting { state: App, session: ui.Session, opened_with: Text }
+type Sitting { writing: Writer, opened_with: Text }
 
 fn Sitting.open(take saved: Story) -> Sitting {
   opened_with = saved.article.printed()
-  state = App.new("dam", saved, WordList.standard())
-  Sitting { state, session: ui.Session.new((100, 40)), opened_with }
+  Sitting { writing: Writer.open(saved, (100, 40)), opened_with }
 }
 
 // Starts with two paragraphs that each have a quotation, and the cursor inside the first.
@@ -67,42 +61,33 @@ fn Sitting.new() -> Sitting {
   }
 
   var sitting = Sitting.open(started)
-  sitting.press("x ")
+  sitting.writing.press("x ")
   sitting.pull(0, 3)
-  sitting.press(" y\r")
+  sitting.writing.press(" y\r")
   sitting.pull(5, 11)
-  sitting.press("\t")
+  sitting.writing.press("\t")
   sitting
-}
-
-fn Sitting.press(edit self, keys: Str) {
-  @session.send_keys(keys)
-  _ = @render()
-}
-
-fn Sitting.render(edit self) -> tui.Frame {
-  @session.render((edit provider) => with ui.View = edit provider { view.show(edit @state) })
 }
 
 fn Sitting.pull(edit self, from: Size, to: Int) {
   recording = said[from].recording
   start = said.find_where(word => word.recording == recording) else panic("it has that word")
-  @press(transcripts)
-  if @state.browser.picker.shown != recording { @press("\t") }
-  @state.browser.picker.go_to(from - start)
-  @press(" ")
-  @state.browser.picker.go_to(to - start)
-  @press("\r")
-  if @state.is_picking { @press(escape) }
+  @writing.press(transcripts)
+  if @writing.state.browser.picker.shown != recording { @writing.press("\t") }
+  @writing.state.browser.picker.go_to(from - start)
+  @writing.press(" ")
+  @writing.state.browser.picker.go_to(to - start)
+  @writing.press("\r")
+  if @writing.state.is_picking { @writing.press(escape) }
 }
 
-fn Sitting.printed(self) -> Text { @state.editor.article.printed() }
+fn Sitting.printed(self) -> Text { @writing.state.editor.article.printed() }
 
 fn Sitting.take_step(edit self, step: Step) {
-  (before, was_inside) = (@printed(), @state.editor.cursor.inside is not none)
+  (before, was_inside) = (@printed(), @writing.state.editor.cursor.inside is not none)
   match step {
     :press(key) => {
-      @press(key.bytes)
+      @writing.press(key.bytes)
       @expect_effect(key, before, was_inside)
     }
     :pull(at, length) => {
@@ -114,22 +99,22 @@ fn Sitting.take_step(edit self, step: Step) {
     :replace(at, by) =>
       @replace(sought_texts[Int(at) % sought_texts.size], substitutes[Int(by) % substitutes.size])
     :reopen => {
-      saved = @state.story()
+      saved = @writing.state.story()
       self = Sitting.open(Story.from_json(saved.to_json()))
-      expect @state.story() == saved and @printed() == before
+      expect @writing.state.story() == saved and @printed() == before
     }
   }
 
-  entries = checker.read_sheet(sheet.render("dam", @state.editor.article, @state.listed.value))
+  entries = checker.read_sheet(@writing.sheet())
   expect entries.map(entry => entry.quotation) == quotations_in(@printed())
   @expect_screen(entries)
 }
 
 // Just the writer's words are replaced, the count is right, and one key undoes or redoes it all.
 fn Sitting.replace(edit self, sought: Str, substitute: Str) {
-  (before, editor) = (@printed(), copy @state.editor)
-  @press("{find}{sought}\r{substitute}\r")
-  (after, notice) = (@printed(), copy @state.notice)
+  (before, editor) = (@printed(), copy @writing.state.editor)
+  @writing.press("{find}{sought}\r{substitute}\r")
+  (after, notice) = (@printed(), copy @writing.state.notice)
 
   var count = 0, prose = List<Text>()
   for line in prose_in(before).lines() {
@@ -161,15 +146,16 @@ fn Sitting.replace(edit self, sought: Str, substitute: Str) {
   }
 
   if count == 0 {
-    expect @state.editor == editor
+    expect @writing.state.editor == editor
     expect notice.starts_with("Replaced 0. Left") == (checker.replaced_in(before, sought, "").1 > 0)
     return
   }
 
   expect notice.starts_with("Replaced {count}.")
-  @press(Key.undo.bytes)
-  expect @state.editor.article == editor.article and @state.editor.cursor == editor.cursor
-  @press(Key.redo.bytes)
+  @writing.press(Key.undo.bytes)
+  expect @writing.state.editor.article == editor.article
+    and @writing.state.editor.cursor == editor.cursor
+  @writing.press(Key.redo.bytes)
   expect @printed() == after
 }
 
@@ -178,8 +164,10 @@ fn without_spaces(text: Str) -> Text { text.words().list().join("") }
 // The screen has the article as it's printed, and the original and warnings of a quotation in it.
 fn Sitting.expect_screen(edit self, entries: [Entry]) {
   // This is tall enough for all of the article.
-  @session.resize((100, 30 + 2 * @state.editor.article.paragraphs.size + @printed().size / 50))
-  rows = @render().text().lines().map(row => Text(row))
+  @writing.resize(
+    (100, 30 + 2 * @writing.state.editor.article.paragraphs.size + @printed().size / 50)
+  )
+  rows = @writing.screen().lines().map(row => Text(row))
   panel = rows.find_where(row => row.starts_with(" Source")) else panic("there's no panel")
   page = rows[1..panel].map(row => Text(row.trim_prefix("!"))).join(" ")
   expect without_spaces(page) == without_spaces(@printed())
@@ -198,9 +186,10 @@ fn Sitting.expect_screen(edit self, entries: [Entry]) {
     }
   }
 
-  if @state.editor.cursor.inside is none { return }
-  positions = @state.editor.article.quotation_positions()
-  entry = entries[positions.find(@state.editor.cursor.position) else panic("it's at a quotation")]
+  if @writing.state.editor.cursor.inside is none { return }
+  positions = @writing.state.editor.article.quotation_positions()
+  entry =
+    entries[positions.find(@writing.state.editor.cursor.position) else panic("it's at a quotation")]
   below = rows[panel + 1..].join(" ").words().filter(word => not word.ends_with(":")).join(" ")
   expect below.contains(checker.with_notes(entry.original))
   expect rows[panel..].filter(row => row.starts_with("!")).map(row => Text(row.trim()))
@@ -213,17 +202,17 @@ fn Sitting.expect_effect(edit self, key: Key, before: Str, was_inside: Bool) {
   (were, are) = (quotations_in(before), quotations_in(after))
   match key {
     :undo => if after != before {
-      @press(Key.redo.bytes)
+      @writing.press(Key.redo.bytes)
       expect @printed() == before
-      @press(Key.undo.bytes)
+      @writing.press(Key.undo.bytes)
       expect @printed() == after
     }
     :redo => {}
     :take_out => if after != before {
-      @press(Key.put_back.bytes)
+      @writing.press(Key.put_back.bytes)
       expect prose_in(@printed()) == prose_in(before)
       expect changed_count(were, quotations_in(@printed())) <= if was_inside { 1 } else { 0 }
-      @press(Key.undo.bytes)
+      @writing.press(Key.undo.bytes)
       expect @printed() == after
     }
     :put_back => expect are.size >= were.size
@@ -249,7 +238,7 @@ fn changed_count(were: [Text], are: [Text]) -> Size {
 
 // The quotation at the cursor has no brackets, and leaves out only what other people said.
 fn Sitting.expect_no_marks(self) {
-  printed = @state.editor.quotation()?.text() else panic("the cursor is in a quotation")
+  printed = @writing.state.editor.quotation()?.text() else panic("the cursor is in a quotation")
   quoted = trace_words(printed)
   expect not printed.has('[')
   for position in quoted[0]..quoted[quoted.size - 1] {
@@ -262,7 +251,7 @@ fn write(steps: [Step]) {
   for step in steps { sitting.take_step(step) }
 
   // Every change can be undone, and none takes more than one step for each key.
-  for _ in 0..20 + 10 * steps.size { sitting.state.editor.undo() }
+  for _ in 0..20 + 10 * steps.size { sitting.writing.state.editor.undo() }
   expect sitting.printed() == sitting.opened_with
 }
 

@@ -1,33 +1,20 @@
-// A Session runs the view with no terminal.
 import ./article
 import ./keyboard {
   backspace, ctrl_end, ctrl_home, ctrl_left, ctrl_right, delete, down, end, escape, find, home,
   left, page_down, page_up, paste, put_back, redo, restore_cut, restore_original, right, shift_tab,
   take_out, transcripts, undo, up,
 }
-import ./samples
-import ./story { Story }
-import ./warnings { WordList }
-import ./writer
+import ./warnings
+import ./writer { Writer }
 
 const speech = "ANA: The water is not safe to drink. We knew.\nQ: Did you lie?\nANA: Yes, we did."
 
 // Quotes the first sentence, and leaves the cursor after it.
 const pull = "{transcripts}\r"
 
-fn new_app(contents: Str = speech) -> App {
-  opened = Story { ..Story.new(), transcripts: [samples.interview(contents)] }
-  App.new("dam", opened, WordList.standard())
-}
-
-fn render(edit session: ui.Session, edit state: App) -> tui.Frame {
-  session.render((edit provider) => with ui.View = edit provider { show(edit state) })
-}
-
-fn frame_after(keys: Str, size: (Int, Int) = (80, 24)) -> tui.Frame {
-  var state = new_app(), session = ui.Session.new(size)
-  session.send_keys(keys)
-  render(edit session, edit state)
+fn frame_after(keys: Str, size: (Int, Int) = (80, 24), contents: Str = speech) -> tui.Frame {
+  var writing = Writer.new(contents, size)
+  writing.frame_after(keys)
 }
 
 fn screen_after(keys: Str) -> Text { frame_after(keys).text() }
@@ -52,14 +39,14 @@ test "Esc leaves the transcript with nothing quoted" {
 }
 
 test "n finds a phrase that was typed and then canceled" {
-  var writing = writer.Writer.new("ANA: It is safe. It leaked.\n")
+  var writing = Writer.new("ANA: It is safe. It leaked.\n")
   writing.press("{transcripts}/leak{escape}")
   writing.press("n\r")
   expect writing.printed() == "“It leaked.”"
 }
 
 test "a transcript's message doesn't follow the writer back to the article" {
-  var writing = writer.Writer.new("ANA: It is safe. It leaked.\n")
+  var writing = Writer.new("ANA: It is safe. It leaked.\n")
   before = writing.screen()
   writing.press("{transcripts}/zebra\r")
   expect writing.screen().contains("“zebra” isn't in this transcript.")
@@ -108,9 +95,7 @@ const pull_all_and_cut = "{transcripts} {end}\r\t{right}{delete}"
 
 // Returns the rows from the panel's first warning down to the line for notices.
 fn warnings_shown(contents: Str, size: (Int, Int) = (80, 24)) -> List<Text> {
-  var state = new_app(contents), session = ui.Session.new(size)
-  session.send_keys(pull_all_and_cut)
-  rows = render(edit session, edit state).text().lines().map(row => Text(row.trim()))
+  rows = frame_after(pull_all_and_cut, size, contents).text().lines().map(row => Text(row.trim()))
   panel = rows.find_where(row => row.starts_with("Source:")) else panic("there's no panel")
   help = rows.find_where(row => row.starts_with("Backspace")) else panic("there's no help")
   first = rows[panel..help].find_where(row => row.starts_with("!")) else return []
@@ -153,9 +138,7 @@ test "a warning that's too long for the panel shows its start, and says so" {
 test "the panel grows for a long original, and scrolls with the cursor if it can't" {
   (count, is_whole) = each((110, true), (900, false))
   long = "ANA: First {"word ".repeat(count)}last. Then more."
-  var state = new_app(long), session = ui.Session.new((80, 24))
-  session.send_keys("{pull}{left}")
-  screen = render(edit session, edit state).text()
+  screen = frame_after("{pull}{left}", contents: long).text()
   (_, some(panel)) = screen.cut_text("Source:") else panic("there's no panel")
   expect panel.contains("last.") and panel.contains("First") == is_whole
   expect panel.contains("The original is longer") == not is_whole
@@ -261,10 +244,10 @@ const any_keys: List<Text> = [
 ]
 
 test "no keys on any screen lose the cursor or the word count" (choices: List<u8>, size: (u8, u8)) {
-  var state = new_app(), session = ui.Session.new((Int(size.0) % 60, Int(size.1) % 20))
+  var writing = Writer.new(speech, (Int(size.0) % 60, Int(size.1) % 20))
   for choice in choices.first_items(60) {
-    session.send_keys(any_keys[Int(choice) % any_keys.size])
-    _ = render(edit session, edit state)
+    writing.press(any_keys[Int(choice) % any_keys.size])
+    state = writing.state
     _ = article_view.window(state.editor, state.listed, 40, 0)
     expect state.editor.article.word_count == article.count_words(state.editor.article.printed())
   }

@@ -1,5 +1,6 @@
-// A writer at the keyboard, for other tests to share.
+// A writer at the keyboard. Every test of a screen uses this, unless it runs the real main.
 import extra/term_ui as ui
+import extra/tui
 import ./app { App }
 import ./keyboard { find, right, transcripts }
 import ./samples
@@ -8,15 +9,20 @@ import ./story { Story }
 import ./view
 import ./warnings { WordList }
 
-pub type Writer { pub readonly state: App, session: ui.Session }
+const usual_size = (100, 30)
 
-pub fn Writer.open(take opened: Story) -> Writer {
-  Writer { state: App.new("dam", opened, WordList.standard()), session: ui.Session.new((100, 30)) }
+pub type Writer { pub state: App, session: ui.Session }
+
+pub fn Writer.open(take opened: Story, size: (Int, Int) = usual_size) -> Writer {
+  Writer { state: App.new("dam", opened, WordList.standard()), session: ui.Session.new(size) }
 }
 
-pub fn Writer.new(contents: Str) -> Writer {
-  Writer.open(Story { ..Story.new(), transcripts: [samples.interview(contents)] })
+pub fn Writer.new(contents: Str, size: (Int, Int) = usual_size) -> Writer {
+  Writer.open(Story { ..Story.new(), transcripts: [samples.interview(contents)] }, size)
 }
+
+// Returns a writer who has opened this one's story from its JSON.
+pub fn Writer.reopened(self) -> Writer { Writer.open(Story.from_json(@state.story().to_json())) }
 
 // Quotes the words from `from` up to `to`, and leaves the cursor inside at the start.
 pub fn quoting(contents: Str, from: Size, to: Size) -> Writer {
@@ -25,10 +31,14 @@ pub fn quoting(contents: Str, from: Size, to: Size) -> Writer {
   writer
 }
 
-pub fn Writer.press(edit self, keys: Str) {
+pub fn Writer.frame_after(edit self, keys: Str) -> tui.Frame {
   @session.send_keys(keys)
-  _ = @screen()
+  @session.render((edit provider) => with ui.View = edit provider { view.show(edit @state) })
 }
+
+pub fn Writer.press(edit self, keys: Str) { _ = @frame_after(keys) }
+
+pub fn Writer.resize(edit self, size: (Int, Int)) { @session.resize(size) }
 
 // Answers both of Ctrl-F's questions, and returns what the screen then says.
 pub fn Writer.replace(edit self, sought: Str, substitute: Str) -> Text {
@@ -40,9 +50,7 @@ pub fn Writer.replace(edit self, sought: Str, substitute: Str) -> Text {
 // Gives some words of the first transcript to a speaker, without the keys.
 pub fn Writer.correct(edit self, words: [Size], name: Str) { @state.editor.correct(0, words, name) }
 
-pub fn Writer.screen(edit self) -> Text {
-  @session.render((edit provider) => with ui.View = edit provider { view.show(edit @state) }).text()
-}
+pub fn Writer.screen(edit self) -> Text { @frame_after("").text() }
 
 pub fn Writer.panel(edit self) -> Text { @screen().cut_text(" Source:").1 else "" }
 
