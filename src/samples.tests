@@ -22,6 +22,9 @@ pub fn trimmed(contents: Str, cuts: [Size] = []) -> Quotation {
 // Returns what each person says until another speaks, as in "ANA: Yes. | Q: Why?".
 pub fn attributed(contents: Str) -> Text {
   source = interview(contents)
+
+  // So each space in the result is between two words.
+  expect source.words.all(word => not word.text.has(' '))
   List
     .filled_by(source.words.size, at => (source.speaker_of[at], source.words[at].text[..]))
     .chunks_by(((speaker, _)) => speaker)

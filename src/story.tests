@@ -130,6 +130,12 @@ test "a story whose files would now be read differently prints as it did, with t
   expect writing.warnings() == ["A cut removes “never”."]
 }
 
+fn story_of(quoted: Quotation) -> Story {
+  var story = Story { ..Story.new(), transcripts: [quoted.source] }
+  _ = story.article.replace(Position {}, Position {}, [Paragraph.of_quotation(quoted)])
+  story
+}
+
 test "wherever a saved sentence ended, its quotation gets the rest and prints as it did" {
   source = interview("ANA: yes. i never told dr. lee it was safe. No.")
   from = each(1..9)
@@ -144,10 +150,8 @@ test "wherever a saved sentence ended, its quotation gets the rest and prints as
   // The writer may have supplied the word that comes before.
   added = each("", source.words[from - 1].text)
   quoted.set_addition(from, added)
-  var story = Story { ..Story.new(), transcripts: [source] }
-  _ = story.article.replace(Position {}, Position {}, [Paragraph.of_quotation(quoted)])
 
-  var writing = Writer.open(Story.from_json(story.to_json()))
+  var writing = Writer.open(Story.from_json(story_of(quoted).to_json()))
   writing.press(right.repeat(20))
   expect writing.printed() == if added == "" { "“{words}”" } else { "“[{added}] {words}”" }
   expect writing.state.editor.nearby_quotation()?.original == Span { from: 1, to: 9 }
@@ -158,4 +162,5 @@ test "a saved quotation that was closed at a title in small letters keeps its en
   var quoted = samples.pulled("BO: i told dr. lee", 0, 3)
   quoted.ending = :comma
   expect quoted.text() == "“i told dr,”"
+  expect Story.from_json(story_of(quoted).to_json()).article.printed() == "“i told dr,”\n"
 }

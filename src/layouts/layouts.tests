@@ -1,44 +1,33 @@
 import ../keyboard { transcripts }
-import ../samples { is_refused_at }
+import ../samples { attributed, is_refused_at, refusal }
 import ../transcript { Turn }
 import ../writer { Writer }
-
-// Returns each word after its speaker's name.
-fn attributed(contents: Str) -> Text {
-  interview = parse("t", contents)
-  List
-    .filled_by(
-      interview.words.size,
-      at => "{interview.speakers[interview.speaker_of[at]]}/{interview.words[at].text}",
-    )
-    .join(" ")
-}
 
 test "each word belongs to the label before it" {
   line_end = each("\n", "\r\n", "\r", "\x0b", "\u{2028}")
   expect attributed(["\u{feff}Q: Why?", "ANA:It", "", "leaked.", "Q:", "Oh"].join(line_end))
-    == "Q/Why? ANA/It ANA/leaked. Q/Oh"
+    == "Q: Why? | ANA: It leaked. | Q: Oh"
 }
 
-test "a heading is nobody's words" { expect attributed("The dam\n\nA: Yes.") == "A/Yes." }
+test "a heading is nobody's words" { expect attributed("The dam\n\nA: Yes.") == "A: Yes." }
 
 test "a known speaker is recognized in any case, and when indented" {
-  expect attributed("Ana: a\nQ: b\n  ana: c") == "Ana/a Q/b Ana/c"
+  expect attributed("Ana: a\nQ: b\n  ana: c") == "Ana: a | Q: b | Ana: c"
 }
 
 test "a new speaker in capitals is recognized even when indented" {
-  expect attributed("ANA: a\n  BO: b\n  In Ohio\\: c") == "ANA/a BO/b BO/In BO/Ohio: BO/c"
+  expect attributed("ANA: a\n  BO: b\n  In Ohio\\: c") == "ANA: a | BO: b In Ohio: c"
   expect parse("t", "ANA: a\n  BO: b\n  In Ohio: c") fails :unclear_label(3)
 }
 
 test "control characters don't get into a transcript's words" {
-  expect attributed("A: a\x1bb\tc") == "A/ab A/c"
+  expect attributed("A: a\x1bb\tc") == "A: ab c"
 }
 
 test "names can be long, and in any script" {
   expect attributed("Dr. Jan van der Berg (Head of the Board): Ja")
-    == "Dr. Jan van der Berg (Head of the Board)/Ja"
-  expect attributed("Speaker 2: a\n王伟: b") == "Speaker 2/a 王伟/b"
+    == "Dr. Jan van der Berg (Head of the Board): Ja"
+  expect attributed("Speaker 2: a\n王伟: b") == "Speaker 2: a | 王伟: b"
 }
 
 test "a time is kept apart from the name" {
@@ -49,7 +38,7 @@ test "a time is kept apart from the name" {
 
 test "a line that may or may not name a speaker is refused" {
   expect parse("t", "A: a\nUnknown speaker: b") fails :unclear_label(2)
-  expect attributed("A: a\n  the thing: b") == "A/a A/the A/thing: A/b"
+  expect attributed("A: a\n  the thing: b") == "A: a the thing: b"
   expect parse("t", "A: a\nand so I said to the whole board: no").speakers == ["A"]
 }
 
@@ -69,11 +58,11 @@ test "a label that's long or indented doesn't pass for the last speaker's words"
 }
 
 test "a colon is speech if it's in a sentence that runs on, deep in a paragraph, or escaped" {
-  expect attributed("A: I said\n  this: no") == "A/I A/said A/this: A/no"
+  expect attributed("A: I said\n  this: no") == "A: I said this: no"
   expect parse("t", "A: I said.\n  this: no") fails :unclear_label(2)
   expect parse("t", "A: I said\n\n  this: no") fails :unclear_label(3)
   expect parse("t", "A: a.\n{"We met again. ".repeat(7)}I said: no").speakers == ["A"]
-  expect attributed("A: a.\nNote\\: b\n他说\\：c") == "A/a. A/Note: A/b A/他说：c"
+  expect attributed("A: a.\nNote\\: b\n他说\\：c") == "A: a. Note: b 他说：c"
 }
 
 test "a label in the middle of a line is refused" {
@@ -127,7 +116,8 @@ test "a wrapped line of speech isn't taken for someone else's turn" {
 
 test "a sentence that ends before a label isn't taken for part of the name" {
   expect parse("t", "ANA: Did I lie?\nNo. BO: She did.") fails :unclear_label(2)
-  expect attributed("A: a.\nGen. Bo Li Jr.: b.\nSUB. LI: c") == "A/a. Gen. Bo Li Jr./b. SUB. LI/c"
+  expect attributed("A: a.\nGen. Bo Li Jr.: b.\nSUB. LI: c")
+    == "A: a. | Gen. Bo Li Jr.: b. | SUB. LI: c"
 }
 
 test "a speaker's number isn't found at the end of a year" {
@@ -154,22 +144,21 @@ test "each of those opens once it's mended as its message says" {
     ("\nBo (guest) 0:04", "a name and a colon", "\nBo (guest): Yes.", "| Bo (guest): Yes."),
     ("\nWe left at 10:30", "join it to the line above", "We left at 10:30", "We left at 10:30"),
   )
-  expect samples.refusal("ANA: So.\n{line}")?.contains(advice) == true
-  expect samples.attributed("ANA: So.\n{mended}") == "ANA: So. {read}"
+  expect refusal("ANA: So.\n{line}")?.contains(advice) == true
+  expect attributed("ANA: So.\n{mended}") == "ANA: So. {read}"
 }
 
 test "speech can still have a time or a verse in it" {
-  expect samples.attributed("ANA: We met.\n\nWe left at 10:30.\n\nBO: I came at 10:45\n")
+  expect attributed("ANA: We met.\n\nWe left at 10:30.\n\nBO: I came at 10:45\n")
     == "ANA: We met. We left at 10:30. | BO: I came at 10:45"
-  expect samples.attributed("ANA: He read us\nJohn 3:16 and left.\n")
+  expect attributed("ANA: He read us\nJohn 3:16 and left.\n")
     == "ANA: He read us John 3:16 and left."
 }
 
 test "a line that's only words and a colon doesn't vanish from between two turns" {
   contents = "ANA: It is safe.\n\nOFF THE RECORD:\n\nANA: I lied.\n"
   expect is_refused_at(contents, 3)
-  expect samples.attributed(contents.replace("D:", "D\\:"))
-    == "ANA: It is safe. OFF THE RECORD: I lied."
+  expect attributed(contents.replace("D:", "D\\:")) == "ANA: It is safe. OFF THE RECORD: I lied."
 }
 
 test "a label can have no words above the first speech, or if its name has words or a note" {
@@ -184,7 +173,7 @@ test "a file with no speech is refused" {
 }
 
 test "a transcriber's brackets and ellipses can't pass for the writer's" {
-  expect attributed("A: Well… [inaudible]") == "A/Well... A/(inaudible)"
+  expect attributed("A: Well… [inaudible]") == "A: Well... (inaudible)"
 }
 
 test "any text is read or refused" (contents: Text) {
@@ -204,8 +193,8 @@ test "any text is read or refused" (contents: Text) {
 test "what only looks like a name in mid-line is refused, except in a machine's layouts" {
   speech = each("It leaked. Dee Li: No.", "We had a CY ROE: No.")
   expect is_refused_at("ANA: {speech}\n", 1)
-  expect samples.attributed("WEBVTT\n\n00:01.000 --> 00:02.000\nAna: {speech}\n") == "Ana: {speech}"
-  expect samples.attributed("Ana  0:00\n{speech}\nBo  0:04\nOh.\n") == "Ana: {speech} | Bo: Oh."
+  expect attributed("WEBVTT\n\n00:01.000 --> 00:02.000\nAna: {speech}\n") == "Ana: {speech}"
+  expect attributed("Ana  0:00\n{speech}\nBo  0:04\nOh.\n") == "Ana: {speech} | Bo: Oh."
 }
 
 test "of two faults, the one that's checked for first is named, wherever it is" {

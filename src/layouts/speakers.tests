@@ -1,9 +1,10 @@
 // Writes transcripts whose true speakers are known, and checks who each word is given to. When a
 // line is refused, it's mended as the message says, by someone who knows who spoke.
 import unicode
-import ../samples { attributed, is_refused_at }
+import ../samples { attributed, is_refused_at, refusal }
 import ../transcript { Transcript }
 import ./layouts
+import ./unreadable { Unreadable }
 
 table Person | full_name: Str {
   ana        | "Ana"
@@ -154,15 +155,7 @@ test "a person who has a turn of their own is noticed anywhere in a line" {
   line = "Q: So{stop.mark}{setting.before}{label}: no{setting.after} we left."
   own_turn = "{person.full_name}: Hello."
   (contents, number) = each(("{own_turn}\n{line}", 2), ("{line}\n{own_turn}", 1))
-  expect refused_line(contents) == number
-}
-
-fn refused_line(contents: Str) -> Size? {
-  _ = layouts.parse("t", contents) catch :unclear_label(number) | :missing_colon(number) {
-    return number
-  }
-
-  none
+  expect layouts.parse("t", contents) fails Unreadable.unclear_label(number)
 }
 
 // What a typist or another program may put after a name, where its colon should be.
@@ -181,17 +174,17 @@ test "a known speaker's turn is noticed whatever takes the place of its colon" {
   line = "{each("", "  ", "0:09\t")}{label}{each(Separator.all).text}No comment."
   (own_turn, above) = ("{person.full_name}: Hello.", "Q: So{each(Stop.all).mark}")
   (contents, number) = each(("{own_turn}\n{above}\n{line}", 3), ("{above}\n{line}\n{own_turn}", 2))
-  expect refused_line(contents) == number
+  expect layouts.parse("t", contents) fails Unreadable.missing_colon(number)
 }
 
 test "so is a turn that's marked in some other way" {
   line = each("BO LI No.", "BO LI. No.", "Cy Roe 0:09", "[00:09] Cy", ">> No.", "Q. Why?")
-  expect refused_line("BO LI: Hi.\nANA: It leaked.\n{line}") == 3
+  expect layouts.parse("t", "BO LI: Hi.\nANA: It leaked.\n{line}") fails :missing_colon(3)
 }
 
 test "a line of speech may still begin with a speaker's name, or with a time" {
   line = each("Bo Li was there.", "Bo Li, of course.", "A lot.", "At 10:30 we left", "[00:09]")
-  expect refused_line("BO LI: Hi.\nA: It leaked.\n{line}") is none
+  expect refusal("BO LI: Hi.\nA: It leaked.\n{line}") is none
 }
 
 test "wrapping a turn at any width gives none of it to anyone else" {
@@ -226,7 +219,7 @@ test "a label is still clear after an unfinished line, if it can't be a wrapped 
     "{long}\nBo: no\nAna: Yes.\nBo: No.",
     "{long}\nBo: no\n{long}\nBo: no",
   )
-  expect refused_line(contents) is none
+  expect refusal(contents) is none
 }
 
 // What a meeting's guest list may have in a name.
