@@ -5,6 +5,7 @@ import ./article { Article, Paragraph, Position }
 import ./editing
 import ./following { Conflict }
 import ./graphemes
+import ./history { Change, History, Version }
 import ./matching { Replacement }
 import ./plain_text
 import ./quotation { Quotation }
@@ -35,18 +36,13 @@ pub type Command =
   | next_quotation
   | previous_quotation
 
-type Version { article: Article, transcripts: List<Frozen<Transcript>>, cursor: Cursor }
-
 pub type Editor {
   pub readonly article: Article,
   pub readonly transcripts: List<Frozen<Transcript>>,
   pub readonly cursor: Cursor = Cursor {},
   // Goes up whenever the article or a transcript changes.
   pub readonly revision: Int = 0,
-  past: List<Frozen<Version>> = [],
-  future: List<Frozen<Version>> = [],
-  // A word is undone whole, and not a letter at a time.
-  is_in_word: Bool = false,
+  history: History = History.new(),
   // Undo doesn't reach this, so its quotations only follow corrections when they're put back.
   clipboard: Frozen<Paragraph>? = none,
 }
@@ -87,38 +83,34 @@ pub fn Editor.nearby_quotation(self) -> read Quotation? {
 
 // Fails with a trimming.Refusal, and then changes nothing.
 pub fn Editor.apply(edit self, command: Command) {
-  (before, revision) = (@version(), @revision)
-  is_move = @is_move(command)
-  is_letter = command is :write(text) and text.char_count() == 1 and text != " "
+  (before, change) = (@version(), @change_for(command))
   @run(command)
-  if @revision == revision { return }
-
-  if not (is_letter and @is_in_word) { @past.push(before) }
-  @is_in_word = is_letter
-  if not is_move { @future.clear() }
+  @record(before, change)
 }
 
-// A move can change the article, by finishing a word. That mustn't cost the writer their redo.
-fn Editor.is_move(self, command: Command) -> Bool {
-  command is :left | :right | :word_left | :word_right | :start | :end
-    or command is :next_quotation | :previous_quotation
-    or (command is :new_paragraph and @cursor.inside is not none)
+// A move only changes the article by finishing a word.
+fn Editor.change_for(self, command: Command) -> Change {
+  match command {
+    :write(text) if text.char_count() == 1 and text != " " => :letter
+    :left | :right | :word_left | :word_right | :start | :end => :finished_word
+    :next_quotation | :previous_quotation => :finished_word
+    :new_paragraph if @cursor.inside is not none => :finished_word
+    else => :command
+  }
 }
 
 // `target` has to be a place in the article as it is now.
 pub fn Editor.move_to(edit self, target: Cursor) {
-  (before, revision) = (@version(), @revision)
+  before = @version()
   @go(target)
-  if @revision != revision { @past.push(before) }
+  @record(before, :finished_word)
 }
 
 // Treats the word that's being typed in a quotation as finished, which may restore it.
 pub fn Editor.finish_typing(edit self) {
-  (before, revision) = (@version(), @revision)
+  before = @version()
   @settle()
-  if @revision == revision { return }
-  @past.push(before)
-  @is_in_word = false
+  @record(before, :finished_word)
 }
 
 // Gives some words of the transcript at `index` to the speaker with this name. Fails with a
@@ -149,10 +141,10 @@ pub fn Editor.correct(edit self, index: Size, words: [Size], typed: Str) {
     fail Conflict.taken_out
   }
 
-  @past.push(@version())
-  @future.clear()
-  (@article, @transcripts[index], @is_in_word) = (followed, corrected.current, false)
+  before = @version()
+  (@article, @transcripts[index]) = (followed, corrected.current)
   @revision += 1
+  @record(before, :command)
 }
 
 // However many matches there are, replacing them is one edit.
@@ -165,28 +157,38 @@ pub fn Editor.replace_all(edit self, replacement: Replacement) -> Tally {
   if tally.replaced == 0 { return tally }
 
   moved = replacement.moved(@paragraph().text, @cursor.position.offset)
-  @past.push(@version())
-  @future.clear()
+  before = @version()
   if @quotation() is some(quoted) and @cursor.inside is some(spot) {
     @cursor.inside = replacing.moved_spot(quoted, spot, replacement)
   }
 
-  (@article, @is_in_word) = (replaced, false)
+  @article = replaced
   @cursor.position.offset = graphemes.boundary(@paragraph().text, moved)
   @revision += 1
+  @record(before, :command)
   tally
 }
 
 fn Editor.version(self) -> Frozen<Version> {
-  Frozen.of(Version { article: @article, transcripts: @transcripts, cursor: @cursor })
+  Frozen.of(Version {
+    article: @article,
+    transcripts: @transcripts,
+    cursor: @cursor,
+    revision: @revision,
+  })
+}
+
+// Makes whatever has changed since `before` one step of the history.
+fn Editor.record(edit self, take before: Frozen<Version>, change: Change) {
+  if @revision != before.revision { @history.record(before, change) }
 }
 
 pub fn Editor.undoes_correction(self) -> Bool {
-  @past.last() is some(earlier) and @has_other_speakers(earlier.value)
+  @history.past.last() is some(earlier) and @has_other_speakers(earlier.value)
 }
 
 pub fn Editor.redoes_correction(self) -> Bool {
-  @future.last() is some(later) and @has_other_speakers(later.value)
+  @history.future.last() is some(later) and @has_other_speakers(later.value)
 }
 
 fn Editor.has_other_speakers(self, version: Version) -> Bool {
@@ -195,21 +197,12 @@ fn Editor.has_other_speakers(self, version: Version) -> Bool {
   }
 }
 
-pub fn Editor.undo(edit self) {
-  earlier = @past.pop() else return
-  @future.push(@version())
-  @return_to(earlier)
-}
+pub fn Editor.undo(edit self) { @return_to(@history.undo(@version()) else return) }
 
-pub fn Editor.redo(edit self) {
-  later = @future.pop() else return
-  @past.push(@version())
-  @return_to(later)
-}
+pub fn Editor.redo(edit self) { @return_to(@history.redo(@version()) else return) }
 
 fn Editor.return_to(edit self, version: Frozen<Version>) {
-  (@article, @transcripts) = (version.article, version.transcripts)
-  (@cursor, @is_in_word) = (version.cursor, false)
+  (@article, @transcripts, @cursor) = (version.article, version.transcripts, version.cursor)
   @revision += 1
 }
 
@@ -374,7 +367,8 @@ fn Editor.settle(edit self) {
 fn Editor.go(edit self, target: Cursor) {
   if target.position != @cursor.position or target.inside?.gap != @cursor.inside?.gap { @settle() }
 
-  (@cursor, @is_in_word) = (target, false)
+  @history.end_word()
+  @cursor = target
   if @quotation() is some(quoted) and target.inside is some(spot) {
     @cursor.inside = trimming.nearest(quoted, spot)
   }
