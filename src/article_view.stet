@@ -1,7 +1,8 @@
 // Lays out the article, with each of the cursor's places on the character that follows it.
 import extra/tui { Style }
 import ./article { Position }
-import ./editor { Cursor, Editor }
+import ./cursors { Cursor }
+import ./editor { Editor }
 import ./flow { Row, Window }
 import ./quotation { Quotation }
 import ./styles

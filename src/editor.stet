@@ -2,6 +2,7 @@
 // of keys or the screen.
 import unicode
 import ./article { Article, Paragraph, Position }
+import ./cursors { Cursor }
 import ./editing
 import ./following { Conflict }
 import ./graphemes
@@ -13,9 +14,6 @@ import ./replacing { Tally }
 import ./sources { Sources }
 import ./transcript { Transcript }
 import ./trimming { Spot }
-
-// If `inside` is set, the cursor is in the quotation at `position`.
-pub data Cursor { position: Position = Position {}, inside: Spot? = none }
 
 pub type Command =
   | write(Text)
@@ -66,10 +64,7 @@ pub fn Editor.paragraph(self) -> read Paragraph {
 }
 
 // Returns the quotation that the cursor is inside.
-pub fn Editor.quotation(self) -> read Quotation? {
-  if @cursor.inside is none { return none }
-  @paragraph().quotation_at(@cursor.position.offset)
-}
+pub fn Editor.quotation(self) -> read Quotation? { @cursor.quotation(@article) }
 
 // Returns the quotation that the cursor is at or has last passed in its paragraph, or else the
 // paragraph's first.
@@ -211,36 +206,26 @@ fn Editor.run(edit self, command: Command) {
     :write(text) => @write(text)
     :quote(passage) => @quote(passage)
     :new_paragraph => if @cursor.inside is none { @write("\n") } else { @step_out() }
-    :erase_back => @erase(@cursor_to_left(), trimming.erase_back)
-    :erase_forward => @erase(@cursor_to_right(), trimming.erase_forward)
+    :erase_back => @erase(@cursor.to_left(@article), trimming.erase_back)
+    :erase_forward => @erase(@cursor.to_right(@article), trimming.erase_forward)
     :restore_cut => @trim(trimming.restore_cut)
     :restore_original => @trim(trimming.restore_original)
     :take_out => @take_out()
     :put_back => @put_back()
-    :left => @go(@cursor_to_left())
-    :right => @go(@cursor_to_right())
+    :left => @go(@cursor.to_left(@article))
+    :right => @go(@cursor.to_right(@article))
     :word_left => {
-      @go(@cursor_to_left())
-      while not @is_at_word_edge() { @go(@cursor_to_left()) }
+      @go(@cursor.to_left(@article))
+      while not @cursor.is_at_word_edge(@article) { @go(@cursor.to_left(@article)) }
     }
     :word_right => {
-      @go(@cursor_to_right())
-      while not @is_at_word_edge() { @go(@cursor_to_right()) }
+      @go(@cursor.to_right(@article))
+      while not @cursor.is_at_word_edge(@article) { @go(@cursor.to_right(@article)) }
     }
     :start => @go(Cursor {})
     :end => @go(Cursor { position: @article.end() })
-    :next_quotation => {
-      all = @article.quotation_positions()
-      is_outside = @cursor.inside is none
-      next = all.first_where(
-        each => each > @cursor.position or (is_outside and each == @cursor.position)
-      )
-      @enter(next else all.first())
-    }
-    :previous_quotation => {
-      all = @article.quotation_positions()
-      @enter(all.last_where(each => each < @cursor.position) else all.last())
-    }
+    :next_quotation => @go(@cursor.to_next_quotation(@article) else return)
+    :previous_quotation => @go(@cursor.to_previous_quotation(@article) else return)
   }
 }
 
@@ -277,7 +262,7 @@ fn Editor.take_out(edit self) {
   to = if @cursor.inside is none {
     Position { ..from, offset: @paragraph().text.size }
   } else {
-    just_after(from)
+    @cursor.after_quotation()
   }
 
   if from == to { return }
@@ -348,13 +333,9 @@ fn Editor.trim<E>(edit self, change: fn(edit Quotation, Spot) -> Spot fails E) {
 
 fn Editor.put_quotation(edit self, take quoted: Quotation, inside: Spot) {
   position = @cursor.position
-  _ = @article.replace(position, just_after(position), [Paragraph.of_quotation(quoted)])
+  _ = @article.replace(position, @cursor.after_quotation(), [Paragraph.of_quotation(quoted)])
   @cursor = Cursor { position, inside }
   @revision += 1
-}
-
-fn just_after(quotation_position: Position) -> Position {
-  Position { ..quotation_position, offset: quotation_position.offset + 1 }
 }
 
 fn Editor.settle(edit self) {
@@ -375,56 +356,7 @@ fn Editor.go(edit self, target: Cursor) {
 }
 
 fn Editor.step_out(edit self) {
-  if @cursor.inside is not none { @go(Cursor { position: just_after(@cursor.position) }) }
-}
-
-fn Editor.enter(edit self, target: Position?) {
-  position = target else return
-  quoted = @article.paragraphs[position.paragraph].quotation_at(position.offset) else {
-    panic("the position is a quotation's")
-  }
-
-  @go(Cursor { position, inside: trimming.first_spot(quoted) })
-}
-
-// A jump by words stops at the start of each, at a paragraph's ends, and anywhere in a quotation.
-fn Editor.is_at_word_edge(self) -> Bool {
-  (text, offset) = (@paragraph().text[..], @cursor.position.offset)
-  if @cursor.inside is not none or offset == 0 or offset == text.size { return true }
-  text[offset - 1] == ' ' and text[offset] != ' '
-}
-
-fn Editor.cursor_to_left(self) -> Cursor {
-  Position { paragraph, offset } = @cursor.position
-  if @quotation() is some(quoted) and @cursor.inside is some(spot) {
-    return Cursor { ..@cursor, inside: trimming.left_of(quoted, spot) }
-  }
-
-  if offset == 0 {
-    if paragraph == 0 { return @cursor }
-    end = @article.paragraphs[paragraph - 1].text.size
-    return Cursor { position: Position { paragraph: paragraph - 1, offset: end } }
-  }
-
-  Cursor {
-    position: Position { paragraph, offset: graphemes.previous(@paragraph().text, offset) },
-    inside: @paragraph().quotation_at(offset - 1).map(trimming.last_spot),
-  }
-}
-
-fn Editor.cursor_to_right(self) -> Cursor {
-  Position { paragraph, offset } = @cursor.position
-  if @paragraph().quotation_at(offset) is some(quoted) {
-    spot = @cursor.inside else return Cursor { ..@cursor, inside: trimming.first_spot(quoted) }
-    if trimming.right_of(quoted, spot) is some(inside) { return Cursor { ..@cursor, inside } }
-  }
-
-  if @cursor.position == @article.end() { return @cursor }
-  if offset == @paragraph().text.size {
-    return Cursor { position: Position { paragraph: paragraph + 1 } }
-  }
-
-  Cursor { position: Position { paragraph, offset: graphemes.next(@paragraph().text, offset) } }
+  if @cursor.inside is not none { @go(Cursor { position: @cursor.after_quotation() }) }
 }
 
 // One undo takes back a whole replacement, and one redo makes it again.

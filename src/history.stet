@@ -1,6 +1,6 @@
 // The versions that undo and redo go back to.
 import ./article { Article }
-import ./editor { Cursor }
+import ./cursors { Cursor }
 import ./transcript { Transcript }
 
 pub data Version {
