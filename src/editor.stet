@@ -2,6 +2,7 @@
 // of keys or the screen.
 import unicode
 import ./article { Article, Paragraph, Position }
+import ./clipboard { Clipping }
 import ./cursors { Cursor }
 import ./editing
 import ./following { Conflict }
@@ -41,8 +42,7 @@ pub type Editor {
   // Goes up whenever the article or a transcript changes.
   pub readonly revision: Int = 0,
   history: History = History.new(),
-  // Undo doesn't reach this, so its quotations only follow corrections when they're put back.
-  clipboard: Frozen<Paragraph>? = none,
+  clipboard: Clipping? = none,
 }
   // Saving goes by the revision, so a change that didn't raise it would be lost.
   claim every method {
@@ -132,7 +132,7 @@ pub fn Editor.correct(edit self, index: Size, words: [Size], typed: Str) {
 
   var corrected = Sources.new(Frozen.of(source))
   followed = following.in_article(@article, edit corrected)
-  if @to_put_back() is some(taken) and following.in_paragraph(taken, edit corrected) is none {
+  if @clipboard is some(clipping) and clipping.is_split_by(edit corrected, @transcripts) {
     fail Conflict.taken_out
   }
 
@@ -266,27 +266,15 @@ fn Editor.take_out(edit self) {
   }
 
   if from == to { return }
-  @clipboard = Frozen.of(@paragraph().slice(from.offset, to.offset))
+  @clipboard = Clipping.new(@paragraph().slice(from.offset, to.offset))
   @replace(from, to, [])
 }
 
 fn Editor.put_back(edit self) {
-  if @clipboard is none { return }
-  taken = @to_put_back() else fail trimming.Refusal.two_speakers
+  clipping = @clipboard else return
+  taken = clipping.to_put_back(@transcripts) else fail trimming.Refusal.two_speakers
   @step_out()
   @insert([taken])
-}
-
-// Returns what was taken out, with today's speakers. That's none if it has a quotation of two whose
-// merging has been undone.
-fn Editor.to_put_back(self) -> Paragraph? {
-  var taken: Paragraph = copy (try @clipboard).value
-  for current in @transcripts {
-    var corrected = Sources.new(current)
-    taken = try following.in_paragraph(taken, edit corrected)
-  }
-
-  taken
 }
 
 fn Editor.insert(edit self, paragraphs: [Paragraph]) {
