@@ -130,9 +130,16 @@ pub fn Article.set_paragraph(edit self, index: Size, take paragraph: Paragraph) 
   @paragraphs[index] = Frozen.of(paragraph)
 }
 
-// Paragraphs are numbered as they're printed, with no blank ones.
-pub fn Article.paragraph_number(self, index: Size) -> Size {
-  @paragraphs[..index + 1].count(paragraph => not paragraph.text.is_blank())
+// Returns the number that the writer is told for each paragraph. They're counted as they're
+// printed, with no blank ones.
+pub fn Article.paragraph_numbers(self) -> List<Size> {
+  var numbers = List<Size>(), number = 0
+  for paragraph in @paragraphs {
+    if not paragraph.text.is_blank() { number += 1 }
+    numbers.push(number)
+  }
+
+  numbers
 }
 
 // Returns where each quotation is, in order.

@@ -51,7 +51,7 @@ pub fn in_article(written: Article, edit corrected: Sources) -> Article {
   for index, before in written.paragraphs {
     if before.quotations.is_empty() { continue }
     paragraph = in_paragraph(before.value, edit corrected)
-      else fail Conflict.in_paragraph(written.paragraph_number(index))
+      else fail Conflict.in_paragraph(written.paragraph_numbers()[index])
 
     after.set_paragraph(index, paragraph)
   }

@@ -38,23 +38,23 @@ pub spec fn keeps_all_speech(before: Article, after: Article) -> Bool {
 pub fn in_article(before: Article, replacement: Replacement) -> (Article, Tally) {
   claim keeps_all_speech(before, result.0)
 
-  var after = copy before, tally = Tally {}, number = 0
+  var after = copy before, tally = Tally {}, left_at = List<Size>()
   for index, each in before.paragraphs {
     found = replacement.matches(each.printed()).size
     var paragraph: Paragraph = copy each.value
     replaced = if found > 0 { in_paragraph(edit paragraph, replacement) } else { 0 }
     tally.replaced += replaced
-
-    // These are numbered as they're printed, with no blank ones.
-    if not paragraph.text.is_blank() { number += 1 }
     if found > replaced {
       tally.left += found - replaced
-      tally.left_in.push(number)
+      left_at.push(index)
     }
 
     if replaced > 0 { after.set_paragraph(index, paragraph) }
   }
 
+  // Replacing can leave a paragraph blank, so they're numbered afterward.
+  numbers = after.paragraph_numbers()
+  tally.left_in = left_at.map(index => numbers[index])
   (after, tally)
 }
 

@@ -16,11 +16,9 @@ const prose_bytes = 100
 const style: Html = embed "sheet_style.html"
 
 pub fn render(title: Str, written: Article, listed: WordList) -> Text {
-  var entries = List<Html>(), number = 0
-  for paragraph in written.paragraphs {
-    // These are numbered as they're printed, with no blank ones.
-    if not paragraph.text.is_blank() { number += 1 }
-    pieces = paragraph.pieces().map(((_, piece)) => piece)
+  var entries = List<Html>()
+  for index, number in written.paragraph_numbers() {
+    pieces = written.paragraphs[index].pieces().map(((_, piece)) => piece)
     for at, piece in pieces {
       match piece {
         :quotation(quoted) => {
