@@ -3,21 +3,43 @@ import ./editor { Command, Editor }
 import ./folder { Known }
 import ./matching { Replacement }
 import ./picker { Picker }
-import ./picker_view { Browser }
+import ./speaker_list
 import ./story { Story }
 import ./warnings { WordList }
 
-// What's been typed at Ctrl-F. `sought` is the first answer, once that's been accepted.
-pub data Question { sought: Text? = none, typed: Text = "" }
+// What the screen is doing. `row` is the one that's chosen in the list of speakers.
+pub type Mode =
+  // These show the article.
+  | writing
+  | asking_what_to_replace
+  | asking_for_substitute(sought: Text)
+  // These show a transcript.
+  | picking
+  | asking_for_phrase
+  | asking_who_spoke
+  // These show its speakers.
+  | listing_speakers(row: Size)
+  | asking_for_new_name(row: Size)
+
+pub fn Mode.shows_article(self) -> Bool {
+  self is :writing | :asking_what_to_replace | :asking_for_substitute(_)
+}
+
+pub fn Mode.speaker_row(self) -> Size? {
+  if self is :listing_speakers(row) | :asking_for_new_name(row) { row } else { none }
+}
 
 pub data App {
   title: Text,
   editor: Editor,
-  browser: Browser,
+  picker: Picker,
   listed: Frozen<WordList>,
-  is_picking: Bool = false,
-  question: Question? = none,
-  // Shown until the next key.
+  mode: Mode = :writing,
+  // What's been typed, while the mode asks a question.
+  answer: Text = "",
+  // What was last typed at `/`, which `n` looks for again.
+  phrase: Text = "",
+  // Shown below either screen until its keys clear it, unless a question is there.
   notice: Text = "",
   // The column that a run of Up and Down keys started from.
   goal_column: Size? = none,
@@ -32,7 +54,7 @@ pub fn App.new(title: Str, take opened: Story, take listed: WordList) -> App {
   App {
     title,
     editor: Editor.new(opened.article, opened.transcripts),
-    browser: Browser { picker: Picker.new(opened.transcripts) },
+    picker: Picker.new(opened.transcripts),
     listed: Frozen.of(listed),
   }
 }
@@ -43,42 +65,61 @@ pub fn App.story(self) -> Story {
 
 pub fn App.is_unsaved(self) -> Bool { @editor.revision != @saved_revision }
 
-pub fn App.announce(edit self, message: Str) {
-  if @is_picking { @browser.notice = message } else { @notice = message }
-}
+pub fn App.announce(edit self, message: Str) { @notice = message }
 
 pub fn App.apply(edit self, command: Command) {
   @editor.apply(command) catch refusal { @announce(refusal.message) }
 }
 
-// Goes on from Ctrl-F's first question to its second, or from that to replacing.
 pub fn App.accept_answer(edit self) {
-  question = @question.take() else return
-  if question.sought is some(sought) {
-    replacement = Replacement.of(sought, question.typed) else return
-    @announce(@editor.replace_all(replacement).message(sought))
-  } else if not question.typed.is_empty() {
-    @question = Question { sought: question.typed }
+  (question, answer) = (copy @mode, copy @answer)
+  @close_question()
+  match question {
+    :asking_what_to_replace => if not answer.is_empty() { @mode = :asking_for_substitute(answer) }
+    :asking_for_substitute(sought) => {
+      replacement = Replacement.of(sought, answer) else return
+      @announce(@editor.replace_all(replacement).message(sought))
+    }
+    :asking_for_phrase => @find_phrase()
+    :asking_who_spoke => @correct(@picker.highlighted(), answer)
+    :asking_for_new_name(row) => @correct(speaker_list.words_at(@picker.transcript(), row), answer)
+    :writing | :picking | :listing_speakers(_) => {}
   }
+}
+
+// Goes back to the mode that the question was asked from. A phrase is kept even if it's canceled.
+pub fn App.close_question(edit self) {
+  if @mode is :asking_for_phrase { @phrase = @answer }
+  @answer = ""
+  @mode = match @mode {
+    :writing | :asking_what_to_replace | :asking_for_substitute(_) => :writing
+    :picking | :asking_for_phrase | :asking_who_spoke => :picking
+    :listing_speakers(row) | :asking_for_new_name(row) => :listing_speakers(row)
+  }
+}
+
+pub fn App.find_phrase(edit self) {
+  if @phrase.is_blank() { return }
+  if not @picker.find(@phrase) { @announce("“{@phrase}” isn't in this transcript.") }
 }
 
 pub fn App.open_picker(edit self) {
   @editor.finish_typing()
-  @browser.picker.update(@editor.transcripts)
+  @picker.update(@editor.transcripts)
   if @editor.quotation() is some(quoted) and @editor.cursor.inside is some(spot) {
-    @browser.picker.show_source_of(quoted, spot.gap)
+    @picker.show_source_of(quoted, spot.gap)
   }
 
-  @is_picking = true
+  @mode = :picking
 }
 
 pub fn App.close_picker(edit self) {
-  @browser.picker.clear_mark()
-  @is_picking = false
+  @picker.clear_mark()
+  @mode = :writing
 }
 
 pub fn App.quote_selection(edit self) {
-  @editor.apply(:quote(@browser.picker.pull())) catch refusal {
+  @editor.apply(:quote(@picker.pull())) catch refusal {
     @announce(refusal.message)
     return
   }
@@ -87,16 +128,16 @@ pub fn App.quote_selection(edit self) {
 }
 
 // Gives some words of the transcript that's shown to the speaker with this name.
-pub fn App.correct(edit self, words: [Size], name: Str) {
+fn App.correct(edit self, words: [Size], name: Str) {
   revision = @editor.revision
-  @editor.correct(@browser.picker.shown, words, name) catch conflict {
+  @editor.correct(@picker.shown, words, name) catch conflict {
     @announce(conflict.message())
     return
   }
 
   if @editor.revision == revision { return @announce("Nothing has changed.") }
-  @browser.picker.clear_mark()
-  @browser.picker.update(@editor.transcripts)
+  @picker.clear_mark()
+  @picker.update(@editor.transcripts)
 }
 
 // A transcript hides the article, so writing that was undone there could be lost unnoticed.
@@ -106,7 +147,7 @@ pub fn App.undo_correction(edit self) {
   }
 
   @editor.undo()
-  @browser.picker.update(@editor.transcripts)
+  @picker.update(@editor.transcripts)
   @announce("Undid a correction.")
 }
 
@@ -116,6 +157,6 @@ pub fn App.redo_correction(edit self) {
   }
 
   @editor.redo()
-  @browser.picker.update(@editor.transcripts)
+  @picker.update(@editor.transcripts)
   @announce("Redid a correction.")
 }

@@ -1,4 +1,5 @@
 // Putting speakers right, at the keyboard.
+import ./app { Mode }
 import ./keyboard {
   delete, down, escape, home, put_back, redo, redraw, restore_original, right, take_out,
   transcripts, undo,
@@ -116,8 +117,9 @@ test "g gives just what's highlighted, which is one speaker's" {
 
 test "Escape or a blank name changes nothing" {
   var writing = Writer.new(leak)
-  writing.press("{transcripts}{each("g", "s\r")}{each("Bo{escape}", "\r", "  \r")}")
-  expect not writing.state.is_unsaved() and writing.state.is_picking
+  (keys, mode) = each(("g", Mode.picking), ("s\r", Mode.listing_speakers(0)))
+  writing.press("{transcripts}{keys}{each("Bo{escape}", "\r", "  \r")}")
+  expect not writing.state.is_unsaved() and writing.state.mode == mode
   expect not writing.screen().contains("Bo") and not writing.screen().contains("name:")
 }
 

@@ -291,6 +291,17 @@ test "a failed Ctrl-S in a transcript takes away the last one's message" with sc
   })
 }
 
+test "so it does while a question hides that message" with scenarios {
+  on_machine(() => {
+    process = open("dam ana.txt")
+    press(process, "One{transcripts}/safe{save}", "Find: safe")
+    expect becomes_true(3s, () => read_file("dam/article.txt") == "One\n")
+    write_file("dam/story.json", (read_file("dam/story.json") else "").replace("One", "Two"))
+    press(process, "{save}\r", "Not saved")
+    expect not screen(process).contains("Find:") and not screen(process).contains("Saved")
+  })
+}
+
 // What may become of story.json while its editor is open.
 table Arrival | is_foreign: Bool {
   untouched   | false

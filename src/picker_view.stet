@@ -1,28 +1,14 @@
 // The screen on which words are chosen from a transcript, and its speakers are put right.
 import extra/term_ui as ui
-import extra/tui { Key, Style }
+import extra/tui { Event, Key, Style }
+import ./app { App }
 import ./excerpt { Role }
 import ./flow { Row, Window }
+import ./footer
 import ./picker { Picker }
 import ./quotation { Quotation }
 import ./speaker_list
 import ./styles
-import ./transcript { Span }
-
-// The cursor in the transcripts, and the phrase that it's looking for.
-pub data Browser {
-  picker: Picker,
-  phrase: Text = "",
-  is_searching: Bool = false,
-  // The row that's chosen, while the speakers are listed.
-  speaker_row: Size? = none,
-  // What's been typed, while a name is being asked for.
-  name: Text? = none,
-  notice: Text = "",
-}
-
-// `named` asks for some words of the transcript to be given to a speaker.
-pub type Outcome = chosen | canceled | named(words: List<Size>, name: Text) | undo | redo
 
 const help = [
   "Enter quote the highlight   Space start or drop a selection   , . by sentence",
@@ -35,78 +21,82 @@ const speakers_help = [
   "A name that's already here merges the two.   ^Z undo   ^Y redo",
 ]
 
-// `open` is the quotation that the chosen words will be added to, if they won't make a new one.
-pub fn show(edit browser: Browser, open: read Quotation?) -> Outcome? {
-  var outcome: Outcome? = none
-  picker = copy browser.picker
+pub fn show(edit state: App) {
   ui.row(style: styles.bar, () => {
-    purpose = if browser.speaker_row is not none {
+    purpose = if state.mode.speaker_row() is not none {
       "Speakers in"
-    } else if open is none {
+    } else if state.editor.quotation() is none {
       "Quote from"
     } else {
       "Add to the quotation from"
     }
 
-    ui.label(" {purpose} {picker.transcript().name}", width: :fill)
-    ui.label("transcript {picker.shown + 1} of {picker.transcripts.size} ")
+    ui.label(" {purpose} {state.picker.transcript().name}", width: :fill)
+    ui.label("transcript {state.picker.shown + 1} of {state.picker.transcripts.size} ")
   })
 
   ui.with_size((columns, rows) => {
-    if browser.speaker_row is some(row) {
-      chosen = speaker_list.show(picker.transcript(), row)
-      if browser.name is none { browser.speaker_row = chosen }
+    if state.mode.speaker_row() is some(row) {
+      chosen = speaker_list.show(state.picker.transcript(), row)
+      if state.mode is :listing_speakers(_) { state.mode = :listing_speakers(chosen) }
     } else {
-      ui.canvas(
-        (edit frame) => window(browser.picker, open, columns, rows).draw_with_cursor(edit frame)
-      )
+      ui.canvas((edit frame) => {
+        window(state.picker, state.editor.quotation(), columns, rows).draw_with_cursor(edit frame)
+      })
     }
 
-    if browser.is_searching or browser.name is not none { return }
-    ui.intercept_keys(event => {
-      if event is :key(_, :plain) { browser.notice = "" }
-      match event {
-        :key(:char('z'), :ctrl) => outcome = :undo
-        :key(:char('y'), :ctrl) => outcome = :redo
-        :key(key, :plain) if browser.speaker_row is not none =>
-          return press_in_list(edit browser, key)
-        :key(key, :plain) => outcome = press(edit browser, key, columns, rows)
-        else => return false
-      }
-
-      true
-    })
+    ui.intercept_keys(event => handle(edit state, event, columns, rows))
   })
 
-  if browser.is_searching {
-    search_line(edit browser)
-  } else if browser.name is not none {
-    outcome = name_line(edit browser) else outcome
-  } else {
-    ui.label(" {browser.notice}", style: styles.notice)
-  }
-
-  keys = if browser.speaker_row is none { help[..] } else { speakers_help[..] }
-  for line in keys { ui.label(" {line}", style: styles.muted) }
-  outcome
+  footer.show(
+    edit state,
+    if state.mode.speaker_row() is none { help[..] } else { speakers_help[..] },
+  )
 }
 
-// Returns false for a key that's left to the list.
-fn press_in_list(edit browser: Browser, key: Key) -> Bool {
-  match key {
-    :enter => browser.name = ""
-    :escape => browser.speaker_row = none
+// Returns false for an event that's left to a question, the list or saving.
+fn handle(edit state: App, event: Event, columns: Size, rows: Size) -> Bool {
+  // A save that fails mustn't leave the last one's message, even behind a question.
+  if event is :key(:char('s'), :ctrl) { state.notice = "" }
+  if state.mode is not :picking | :listing_speakers(_) { return false }
+
+  if event is :key(_, :plain) { state.notice = "" }
+  match event {
+    :key(:char('z'), :ctrl) => state.undo_correction()
+    :key(:char('y'), :ctrl) => state.redo_correction()
+    :key(key, :plain) if state.mode.speaker_row() is some(row) =>
+      return press_in_list(edit state, key, row)
+    :key(key, :plain) => press(edit state, key, columns, rows)
     else => return false
   }
 
   true
 }
 
-fn press(edit browser: Browser, key: Key, columns: Size, rows: Size) -> Outcome? {
-  edit picker = browser.picker
+fn press_in_list(edit state: App, key: Key, row: Size) -> Bool {
   match key {
-    :enter => return :chosen
-    :escape => return :canceled
+    :enter => state.mode = :asking_for_new_name(row)
+    :escape => state.mode = :picking
+    else => return false
+  }
+
+  true
+}
+
+fn press(edit state: App, key: Key, columns: Size, rows: Size) {
+  match key {
+    :enter => state.quote_selection()
+    :escape => state.close_picker()
+    :char('/') => state.mode = :asking_for_phrase
+    :char('n') => state.find_phrase()
+    :char('s') => state.mode = :listing_speakers(0)
+    :char('g') => state.mode = :asking_who_spoke
+    else => move(edit state.picker, key, columns, rows)
+  }
+}
+
+fn move(edit picker: Picker, key: Key, columns: Size, rows: Size) {
+  match key {
     :left => picker.go_to(picker.word - 1)
     :right => picker.go_to(picker.word + 1)
     :up => move_down(edit picker, -1, columns)
@@ -119,14 +109,8 @@ fn press(edit browser: Browser, key: Key, columns: Size, rows: Size) -> Outcome?
     :char(',') => picker.go_to_sentence_start()
     :char('.') => picker.go_to_sentence_end()
     :char(' ') => picker.toggle_mark()
-    :char('/') => (browser.phrase, browser.is_searching) = ("", true)
-    :char('n') => find(edit browser)
-    :char('s') => browser.speaker_row = 0
-    :char('g') => browser.name = ""
     else => {}
   }
-
-  none
 }
 
 fn move_down(edit picker: Picker, distance: Int, columns: Size) {
@@ -139,50 +123,14 @@ fn move_down(edit picker: Picker, distance: Int, columns: Size) {
   if distance != 0 and 0 <= beyond < picker.transcript().words.size { picker.go_to(beyond) }
 }
 
-fn search_line(edit browser: Browser) {
-  ui.row(() => {
-    ui.label(" Find: ", style: styles.notice)
-    if ui.text_input("phrase", edit browser.phrase) {
-      browser.is_searching = false
-      find(edit browser)
-    }
-  })
-
-  if ui.is_pressed(:escape) { browser.is_searching = false }
-}
-
-// Asks who said the highlighted words, or all of those of the speaker who is chosen in the list.
-fn name_line(edit browser: Browser) -> Outcome? {
-  var is_entered = false
-  ui.row(() => {
-    prompt = if browser.speaker_row is none { "Speaker's name" } else { "New name" }
-    ui.label(" {prompt}: ", style: styles.notice)
-    if edit browser.name is some(typed) { is_entered = ui.text_input("name", edit typed) }
-  })
-
-  if ui.is_pressed(:escape) { browser.name = none }
-  if not is_entered { return none }
-  name = try browser.name.take()
-  row = browser.speaker_row else return :named(browser.picker.highlighted(), name)
-  source = browser.picker.transcript()
-  speaker = speaker_list.entries(source)[row].speaker
-  :named(source.words_by(speaker, Span { from: 0, to: source.words.size }), name)
-}
-
-fn find(edit browser: Browser) {
-  if browser.phrase.is_blank() { return }
-  if not browser.picker.find(browser.phrase) {
-    browser.notice = "“{browser.phrase}” isn't in this transcript."
-  }
-}
-
 table style_of(role: Role) -> Style {
   :quoted  => styles.quoted
   :cut     => styles.cut
   :context => styles.plain
 }
 
-// A place is a word of the transcript.
+// A place is a word of the transcript. `open` is the quotation that the chosen words will be added
+// to, if they won't make a new one.
 fn window(picker: Picker, open: read Quotation?, columns: Size, reach: Size) -> Window<Size> {
   interview = picker.transcript()
   selection = picker.selection()

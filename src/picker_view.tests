@@ -9,7 +9,7 @@ fn after(keys: Str) -> (tui.Frame, Text) {
   opened = Story { ..Story.new(), transcripts: [interview(first), interview("BO: No comment.")] }
   var writing = Writer.open(opened, (80, 16))
   frame = writing.frame_after(transcripts + keys)
-  (frame, writing.state.browser.picker.pull().text())
+  (frame, writing.state.picker.pull().text())
 }
 
 fn pulled(keys: Str) -> Text { after(keys).1 }

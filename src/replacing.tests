@@ -76,7 +76,7 @@ test "no match, Escape and an empty first answer all change nothing" {
   expect writing.replace("Flint", "x") == "“Flint” isn't in the article."
   for keys in ["{find}dam\rx{escape}", "{find}dam{escape}", "{find}\r"] {
     writing.press(keys)
-    expect writing.state.editor == before and writing.state.question is none
+    expect writing.state.editor == before and writing.state.mode is :writing
   }
 
   writing.press(undo)

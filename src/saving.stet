@@ -24,9 +24,6 @@ fn save_and_export(story_folder: Path, edit state: App) {
   // The writer is only told "Saved" if the story has just been written.
   claim before App.announce(_, _) { folder.save returned _ }
 
-  // A transcript's screen would still be showing the last Ctrl-S's message.
-  state.browser.notice = ""
-
   // Another program may have removed or replaced the file since the last save.
   state.editor.finish_typing()
   state.saved_revision = none

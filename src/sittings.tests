@@ -73,12 +73,12 @@ fn Sitting.pull(edit self, from: Size, to: Int) {
   recording = said[from].recording
   start = said.find_where(word => word.recording == recording) else panic("it has that word")
   @writing.press(transcripts)
-  if @writing.state.browser.picker.shown != recording { @writing.press("\t") }
-  @writing.state.browser.picker.go_to(from - start)
+  if @writing.state.picker.shown != recording { @writing.press("\t") }
+  @writing.state.picker.go_to(from - start)
   @writing.press(" ")
-  @writing.state.browser.picker.go_to(to - start)
+  @writing.state.picker.go_to(to - start)
   @writing.press("\r")
-  if @writing.state.is_picking { @writing.press(escape) }
+  if @writing.state.mode is :picking { @writing.press(escape) }
 }
 
 fn Sitting.printed(self) -> Text { @writing.state.editor.article.printed() }

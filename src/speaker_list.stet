@@ -1,15 +1,15 @@
 // The list of a transcript's speakers, from which one is chosen for renaming.
 import extra/term_ui as ui
 import ./styles
-import ./transcript { Transcript }
+import ./transcript { Span, Transcript }
 
 // How many of each speaker's words are shown.
 const sample_words = 8
 
-pub data Entry { speaker: Size, count: Size = 0, sample: Text = "" }
+data Entry { speaker: Size, count: Size = 0, sample: Text = "" }
 
 // Returns those who have words, in the order that they first speak.
-pub fn entries(source: Transcript) -> List<Entry> {
+fn entries(source: Transcript) -> List<Entry> {
   var found = Map<Size, Entry>()
   for at, speaker in source.speaker_of {
     edit entry = found.get_or_insert_by(speaker, () => Entry { speaker })
@@ -19,6 +19,11 @@ pub fn entries(source: Transcript) -> List<Entry> {
   }
 
   found.values()
+}
+
+// Returns all the words of the speaker who is listed in this row.
+pub fn words_at(source: Transcript, row: Size) -> List<Size> {
+  source.words_by(entries(source)[row].speaker, Span { from: 0, to: source.words.size })
 }
 
 // Returns the row that's chosen, which the arrows move.

@@ -1,9 +1,10 @@
 // The writing screen, and what each key does there.
 import extra/term_ui as ui
 import extra/tui { Event, Key, Mods }
-import ./app { App, Question }
+import ./app { App }
 import ./article_view
 import ./editor { Command }
+import ./footer
 import ./picker_view
 import ./source_view
 import ./styles
@@ -25,19 +26,7 @@ const question_help = [
 
 // This runs again after every key or timer, so the state only changes inside a handler.
 pub fn show(edit state: App) {
-  if state.is_picking {
-    match picker_view.show(edit state.browser, state.editor.quotation()) {
-      some(:chosen) => state.quote_selection()
-      some(:canceled) => state.close_picker()
-      some(:named(words, name)) => state.correct(words, name)
-      some(:undo) => state.undo_correction()
-      some(:redo) => state.redo_correction()
-      none => {}
-    }
-  } else {
-    show_article(edit state)
-  }
-
+  if state.mode.shows_article() { show_article(edit state) } else { picker_view.show(edit state) }
   if state.save_problem is some(problem) { ui.text(problem, style: styles.warning) }
 }
 
@@ -56,33 +45,17 @@ fn show_article(edit state: App) {
     }
   })
 
-  if state.question is none {
-    ui.label(" {state.notice}", style: styles.notice)
-    show_help(if state.editor.cursor.inside is none { prose_help } else { quotation_help })
+  if state.mode is :writing {
+    footer.show(
+      edit state,
+      if state.editor.cursor.inside is none { prose_help } else { quotation_help },
+    )
   } else {
-    question_line(edit state)
-    show_help(question_help)
+    footer.show(edit state, question_help)
+
+    // This means undo everywhere else in the article, so it mustn't suspend the program here.
+    _ = ui.is_pressed(:char('z'), mods: :ctrl)
   }
-}
-
-fn show_help(lines: [Str]) {
-  for line in lines { ui.label(" {line}", style: styles.muted) }
-}
-
-fn question_line(edit state: App) {
-  edit question = state.question else return
-  prompt = if question.sought is none { "Find" } else { "Replace with" }
-  var is_entered = false
-  ui.row(() => {
-    ui.label(" {prompt}: ", style: styles.notice)
-    is_entered = ui.text_input(prompt, edit question.typed)
-  })
-
-  if is_entered { state.accept_answer() }
-  if ui.is_pressed(:escape) { state.question = none }
-
-  // This means undo everywhere else in the article, so it mustn't suspend the program here.
-  _ = ui.is_pressed(:char('z'), mods: :ctrl)
 }
 
 fn show_text(edit state: App) {
@@ -91,7 +64,7 @@ fn show_text(edit state: App) {
       article_view.window(state.editor, state.listed, columns, rows).draw_with_cursor(edit frame)
     })
 
-    if state.question is none {
+    if state.mode is :writing {
       ui.intercept_keys(event => handle(edit state, event, columns, rows))
     }
   })
@@ -124,7 +97,7 @@ fn handle(edit state: App, event: Event, columns: Size, rows: Size) -> Bool {
     :paste(text) => state.apply(:write(text))
     :key(:char(c), :plain) => state.apply(:write("{c}"))
     :key(:char('t'), :ctrl) => state.open_picker()
-    :key(:char('f'), :ctrl) => state.question = Question {}
+    :key(:char('f'), :ctrl) => state.mode = :asking_what_to_replace
     :key(:char('z'), :ctrl) => state.editor.undo()
     :key(:char('y'), :ctrl) => state.editor.redo()
     :key(:up, _) => move_down(edit state, -1, goal_column, columns)
