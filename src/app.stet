@@ -1,6 +1,6 @@
 // The state of the interface, which ties the editor to the transcripts.
 import ./editor { Command, Editor }
-import ./folder { Known }
+import ./folder { OwnStory }
 import ./matching { Replacement }
 import ./picker { Picker }
 import ./speaker_list
@@ -45,17 +45,24 @@ pub data App {
   goal_column: Size? = none,
   // This is none if what's on the disk can't be relied on.
   saved_revision: Int? = 0,
-  known: Known = Known.new(),
+  // Tells this editor's story.json from one that it mustn't write over.
+  own_story: OwnStory,
   // Shown until a save succeeds.
   save_problem: Text? = none,
 }
 
-pub fn App.new(title: Str, take opened: Story, take listed: WordList) -> App {
+pub fn App.new(
+  title: Str,
+  take opened: Story,
+  take listed: WordList,
+  take own_story: OwnStory,
+) -> App {
   App {
     title,
     editor: Editor.new(opened.article, opened.transcripts),
     picker: Picker.new(opened.transcripts),
     listed: Frozen.of(listed),
+    own_story,
   }
 }
 

@@ -24,17 +24,17 @@ pub fn has_story(folder: Path) -> Bool { io.exists("{folder}/story.json") }
 
 // What one editor has had in story.json. The lock doesn't keep other stories out, since it goes
 // with the folder if that's renamed, and other programs ignore it.
-pub type Known {
+pub type OwnStory {
   // What it last read or saved.
   contents: Frozen<List<u8>>? = none,
   // What it has tried to save since, which may have been written even though that failed.
   attempt: Frozen<List<u8>>? = none,
 }
 
-pub fn Known.new() -> Known { Known {} }
+pub fn OwnStory.new() -> OwnStory { OwnStory {} }
 
 // Whether a story.json can be read, and is none of this editor's stories.
-fn Known.is_foreign(self, found: [u8]) -> Bool {
+fn OwnStory.is_foreign(self, found: [u8]) -> Bool {
   if @contents?.value == found or @attempt?.value == found { return false }
   theirs = Story.from_json(found) catch _ { return false }
   contents = @contents else return true
@@ -45,7 +45,7 @@ fn Known.is_foreign(self, found: [u8]) -> Bool {
 }
 
 // Reads story.json, and fails if it's a story that this editor mustn't write over.
-fn Known.check(self, folder: Path) -> file_changes.Snapshot {
+fn OwnStory.check(self, folder: Path) -> file_changes.Snapshot {
   claim if succeeds and result.bytes is some(found) { not @is_foreign(found) }
 
   seen = file_changes.snapshot("{folder}/story.json")
@@ -57,12 +57,12 @@ fn Known.check(self, folder: Path) -> file_changes.Snapshot {
 }
 
 // Whether there's a story.json, and it isn't another story's.
-pub fn has_own_story(folder: Path, known: Known) -> Bool {
-  (known.check(folder) catch _ { return false }).bytes is not none
+pub fn has_own_story(folder: Path, own_story: OwnStory) -> Bool {
+  (own_story.check(folder) catch _ { return false }).bytes is not none
 }
 
 // Returns a new story if the folder has none.
-pub fn load(folder: Path, edit known: Known) -> Story {
+pub fn load(folder: Path, edit own_story: OwnStory) -> Story {
   contents = io.read("{folder}/story.json") catch io.Error { reason: :missing, .. } {
     if io.exists("{folder}/article.txt") or io.exists("{folder}/fact-check.html") {
       fail Failure {
@@ -77,34 +77,34 @@ pub fn load(folder: Path, edit known: Known) -> Story {
     fail Failure { message: "story.json is damaged, and was left as it is: {e}" }
   }
 
-  known = Known { contents: Frozen.of(contents) }
+  own_story = OwnStory { contents: Frozen.of(contents) }
   loaded
 }
 
-pub fn save(folder: Path, current: Story, edit known: Known) {
+pub fn save(folder: Path, current: Story, edit own_story: OwnStory) {
   claim if succeeds { file_changes.Snapshot.replace_if_unchanged returned _ }
   claim before file_changes.Snapshot.replace_if_unchanged(seen, _, _) {
-    if seen.bytes is some(found) { not (old known).is_foreign(found) }
+    if seen.bytes is some(found) { not (old own_story).is_foreign(found) }
   }
 
   claim never uses files except [file_changes.snapshot, file_changes.Snapshot.replace_if_unchanged]
 
   contents = Frozen.of(current.to_json().into_bytes())
-  seen = known.check(folder)
-  if known.attempt is some(tried) and seen.bytes == tried.value { known.contents = tried }
-  known.attempt = contents
+  seen = own_story.check(folder)
+  if own_story.attempt is some(tried) and seen.bytes == tried.value { own_story.contents = tried }
+  own_story.attempt = contents
   seen.replace_if_unchanged("{folder}/story.json", contents.value)
-  known = Known { contents }
+  own_story = OwnStory { contents }
 }
 
 // Writes the article for the magazine, and the sheet for its fact-checker.
-pub fn export(folder: Path, title: Str, written: Article, listed: WordList, known: Known) {
-  claim before io.remove(_, _) { Known.check returned _ }
-  claim before io.save(_, _, _) { Known.check returned _ }
+pub fn export(folder: Path, title: Str, written: Article, listed: WordList, own_story: OwnStory) {
+  claim before io.remove(_, _) { OwnStory.check returned _ }
+  claim before io.save(_, _, _) { OwnStory.check returned _ }
 
   // These are made first, so that the check is as fresh as it can be.
   (printed, page) = (written.printed(), sheet.render(title, written, listed))
-  _ = known.check(folder)
+  _ = own_story.check(folder)
 
   // If this is interrupted, no sheet is better than one for an older article.
   io.remove("{folder}/fact-check.html")

@@ -8,7 +8,7 @@ fn export_with_cuts(cuts: [Size]) {
   var written = Article.new()
   quoted = Paragraph.of_quotation(trimmed("ANA: It is not safe.", cuts))
   _ = written.replace(Position {}, Position {}, [quoted])
-  export("dam", "dam", written, WordList.standard(), Known.new())
+  export("dam", "dam", written, WordList.standard(), OwnStory.new())
 }
 
 // If there's a sheet, it has the quotation as it's printed.
@@ -50,21 +50,21 @@ fn story_saying(prose: Str) -> Story {
 
 test "a save that failed after it was written isn't taken for another story" {
   io.make_folders("dam")
-  var known = Known.new()
-  save("dam", story_saying("One"), edit known)
+  var own_story = OwnStory.new()
+  save("dam", story_saying("One"), edit own_story)
   for prose in ["Two", "Three"] {
     Fs.failing_changes = [each(0..12)]
-    save("dam", story_saying(prose), edit known) catch io.Error(_) {}
+    save("dam", story_saying(prose), edit own_story) catch io.Error(_) {}
   }
 
   Fs.failing_changes = []
-  save("dam", story_saying("Four"), edit known)
+  save("dam", story_saying("Four"), edit own_story)
   expect Story.from_json(io.read("dam/story.json")) == story_saying("Four")
 }
 
 test "of two editors that have read one story, only the first to save it can" {
   io.make_folders("dam")
-  var first = Known.new(), second = Known.new()
+  var first = OwnStory.new(), second = OwnStory.new()
   save("dam", story_saying("One"), edit first)
   _ = load("dam", edit second)
   save("dam", story_saying("Two"), edit second)

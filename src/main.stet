@@ -7,7 +7,7 @@ import screen_io { ScreenIo }
 import terminal
 import extra/term_ui as ui
 import ./app { App }
-import ./folder { Failure, Known }
+import ./folder { Failure, OwnStory }
 import ./layouts/layouts
 import ./saving
 import ./transcript { Transcript }
@@ -60,13 +60,13 @@ fn run(options: Options) {
   }
 
   _lock = folder.lock(story_folder)
-  var known = Known.new()
-  var story = folder.load(story_folder, edit known)
+  var own_story = OwnStory.new()
+  var story = folder.load(story_folder, edit own_story)
   for interview in interviews { story.add_transcript(interview) }
-  if not interviews.is_empty() { folder.save(story_folder, story, edit known) }
+  if not interviews.is_empty() { folder.save(story_folder, story, edit own_story) }
 
-  var state = App.new(base_name(options.story), story, folder.listed_words(story_folder))
-  state.known = known
+  listed = folder.listed_words(story_folder)
+  var state = App.new(base_name(options.story), story, listed, own_story)
   run_on_screen(story_folder, edit state) catch failure {
     // A terminal that went away mustn't take the last few keys with it.
     saving.finish(story_folder, edit state)

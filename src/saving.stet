@@ -47,7 +47,7 @@ fn save(story_folder: Path, edit state: App) {
   }
 
   if not state.is_unsaved() { return }
-  folder.save(story_folder, state.story(), edit state.known) catch e {
+  folder.save(story_folder, state.story(), edit state.own_story) catch e {
     state.save_problem = "Not saved: {e}. Ctrl-Q will quit anyway, and print the article."
     return
   }
@@ -56,7 +56,9 @@ fn save(story_folder: Path, edit state: App) {
 }
 
 fn export(story_folder: Path, state: App) {
-  folder.export(story_folder, state.title, state.editor.article, state.listed.value, state.known)
+  folder.export(
+    story_folder, state.title, state.editor.article, state.listed.value, state.own_story,
+  )
 }
 
 // Runs however the editor ended. Work that can't be saved is printed, so that it can be copied.
@@ -65,8 +67,8 @@ pub fn finish(story_folder: Path, edit state: App) {
   claim if succeeds { folder.save returned _ or folder.has_own_story returned true }
 
   state.editor.finish_typing()
-  if state.is_unsaved() or not folder.has_own_story(story_folder, state.known) {
-    folder.save(story_folder, state.story(), edit state.known) catch e {
+  if state.is_unsaved() or not folder.has_own_story(story_folder, state.own_story) {
+    folder.save(story_folder, state.story(), edit state.own_story) catch e {
       Console.print(state.editor.article.printed())
       fail folder.Failure { message: "can't save the article, so it's printed above: {e}" }
     }

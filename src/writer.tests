@@ -2,6 +2,7 @@
 import extra/term_ui as ui
 import extra/tui
 import ./app { App }
+import ./folder { OwnStory }
 import ./keyboard { find, right, transcripts }
 import ./samples
 import ./sheet
@@ -14,7 +15,8 @@ const usual_size = (100, 30)
 pub type Writer { pub state: App, session: ui.Session }
 
 pub fn Writer.open(take opened: Story, size: (Int, Int) = usual_size) -> Writer {
-  Writer { state: App.new("dam", opened, WordList.standard()), session: ui.Session.new(size) }
+  state = App.new("dam", opened, WordList.standard(), OwnStory.new())
+  Writer { state, session: ui.Session.new(size) }
 }
 
 pub fn Writer.new(contents: Str, size: (Int, Int) = usual_size) -> Writer {
