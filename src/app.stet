@@ -72,6 +72,16 @@ pub fn App.story(self) -> Story {
 
 pub fn App.is_unsaved(self) -> Bool { @editor.revision != @saved_revision }
 
+// Ctrl-S begins with this.
+pub fn App.prepare_to_save(edit self) {
+  // Only plain keys clear a transcript's notice, so it may still be the last Ctrl-S's.
+  if not @mode.shows_article() { @notice = "" }
+  @editor.finish_typing()
+
+  // Another program may have removed or replaced the file since the last save.
+  @saved_revision = none
+}
+
 pub fn App.announce(edit self, message: Str) { @notice = message }
 
 pub fn App.apply(edit self, command: Command) {

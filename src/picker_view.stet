@@ -45,7 +45,9 @@ pub fn show(edit state: App) {
       })
     }
 
-    ui.intercept_keys(event => handle(edit state, event, columns, rows))
+    if state.mode is :picking | :listing_speakers(_) {
+      ui.intercept_keys(event => handle(edit state, event, columns, rows))
+    }
   })
 
   footer.show(
@@ -54,12 +56,8 @@ pub fn show(edit state: App) {
   )
 }
 
-// Returns false for an event that's left to a question, the list or saving.
+// Returns false for an event that's left to the list or to saving.
 fn handle(edit state: App, event: Event, columns: Size, rows: Size) -> Bool {
-  // A save that fails mustn't leave the last one's message, even behind a question.
-  if event is :key(:char('s'), :ctrl) { state.notice = "" }
-  if state.mode is not :picking | :listing_speakers(_) { return false }
-
   if event is :key(_, :plain) { state.notice = "" }
   match event {
     :key(:char('z'), :ctrl) => state.undo_correction()

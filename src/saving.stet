@@ -24,9 +24,7 @@ fn save_and_export(story_folder: Path, edit state: App) {
   // The writer is only told "Saved" if the story has just been written.
   claim before App.announce(_, _) { folder.save returned _ }
 
-  // Another program may have removed or replaced the file since the last save.
-  state.editor.finish_typing()
-  state.saved_revision = none
+  state.prepare_to_save()
   save(story_folder, edit state)
   if state.save_problem is not none { return }
   export(story_folder, state) catch e {
