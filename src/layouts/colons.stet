@@ -24,8 +24,8 @@ data SpokenLine { text: Text, number: Size, has_label: Bool }
 
 pub fn turns(lines: [Text]) -> List<Turn> {
   // The order of these decides which line is named.
-  var (found, speech) = read_lines(lines)
-  refuse_hidden_turns(speech, found, lines)
+  var (found, speech, speakers) = read_lines(lines)
+  refuse_hidden_turns(speech, speakers, lines)
   refuse_wrapped_labels(found, lines)
   refuse_silent_names(found)
 
@@ -38,8 +38,9 @@ pub fn turns(lines: [Text]) -> List<Turn> {
   found
 }
 
-// Fails at a line that may or may not begin with a label.
-fn read_lines(lines: [Text]) -> (List<Turn>, List<SpokenLine>) {
+// Returns the turns, their speech and their speakers' keys. Fails at a line that may or may not
+// begin with a label.
+fn read_lines(lines: [Text]) -> (List<Turn>, List<SpokenLine>, Set<Text>) {
   var found = List<Turn>(), speech = List<SpokenLine>(), known_speakers = Set<Text>()
   for index, line in lines {
     number = index + 1
@@ -55,12 +56,11 @@ fn read_lines(lines: [Text]) -> (List<Turn>, List<SpokenLine>) {
     }
   }
 
-  (found, speech)
+  (found, speech, known_speakers)
 }
 
 // This waits until every speaker is known, since someone may break in before their first turn.
-fn refuse_hidden_turns(speech: [SpokenLine], found: [Turn], lines: [Text]) {
-  speakers = Set.of(found.map(turn => unicode.name_key(turn.speaker)))
+fn refuse_hidden_turns(speech: [SpokenLine], speakers: Set<Text>, lines: [Text]) {
   for line in speech {
     if has_buried_name(line.text, speakers, :with_colons) {
       fail Unreadable.unclear_label(line.number)
