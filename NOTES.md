@@ -1,7 +1,7 @@
 # Notes
 
 ## Open questions about the spec
-None. REVIEWS.md has what reviewers have put to the owner.
+None.
 
 ## Rules that must always hold
 1. Nobody is quoted as saying what they didn't. Every word outside brackets is in the transcript, in
