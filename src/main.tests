@@ -55,6 +55,36 @@ test "a story is reopened with its links, even if its transcript has changed" wi
   })
 }
 
+const sample: [u8] = embed "../examples/okafor.txt"
+
+test "the README's example runs as it's shown" with scenarios {
+  on_machine(() => {
+    write_file("examples/okafor.txt", sample)
+    process = open("tmp/water examples/okafor.txt")
+    press(process, "{transcripts}/would not\r\r\t{right}{right}{delete}", "A cut removes")
+    rows = screen(process).lines().filter(row => not row.is_blank()).map(row => Text(row))
+    expect rows[..7] == [
+      " water                                                                  8 words",
+      "! “I would … say that the water was dangerous.”",
+      " Source: MARIA OKAFOR, okafor.txt line 12, at 00:00:34                  8 words",
+      "  REPORTER: Was the water safe to drink?",
+      "  MARIA OKAFOR: I would not say that the water was dangerous. It was over the",
+      "  limit, and the limit is there for a reason.",
+      "! A cut removes “not”.",
+    ]
+
+    press(process, save, "Saved.")
+    sheet = read_file("tmp/water/fact-check.html") else ""
+    expect sheet.contains("1. Paragraph 1 · MARIA OKAFOR, okafor.txt line 12, at 00:00:34")
+    expect sheet.contains("<q>“I would … say that the water was dangerous.”</q>")
+    expect sheet.contains("A cut removes “not”.") and sheet.contains("<del>not</del>")
+
+    press(process, "not ", "  “I would not say that the water was dangerous.”")
+    expect not screen(process).contains("A cut removes")
+    close(process)
+  })
+}
+
 test "a correction is saved, and naming its file again keeps it" with scenarios {
   on_machine(() => {
     write_file("bo.txt", "Speaker 1: I would not say\nSpeaker 3: it was dangerous.")
